@@ -1,0 +1,40 @@
+# Notes
+
+## Open questions
+- **Does "the owners agree" mean all of them?** Here it does, so one owner who never answers holds up a change of terms.
+- **What if the survey itself breaks the limit,** as when a storm opens a stand, or two planned stands turn out to touch? A refusal would hide a real clearing from the people about to cut. So the surveyor is warned and may record it anyway, and the plan shows the clearing as over the limit until an owner moves a cut.
+- **Was a cut made once its year has passed?** The app assumes so. If it wasn't, the surveyor corrects the stand's record.
+
+## Rules that must always hold
+Who may see and do what:
+- Only a forest's owners, its surveyor and the admins can see it. Nobody else can tell that it exists.
+- Only a surveyor or an admin can start a forest.
+- Only a forest's surveyor records its stands, their neighbors and its owners. An admin can step in for any surveyor.
+- Only a stand's owner can choose, move or withdraw its felling year. Not even an admin can.
+- A stand that changes hands loses its planned year, so nobody is held to another person's choice.
+- Every stand belongs to one of the forest's owners.
+- Nobody can agree to terms in someone else's name.
+- Nothing in the logbook is ever changed or removed.
+
+The limit:
+- A stand is open from its felling year until it has grown back. Felled in 2030 with 10 years to grow back, it's open from 2030 to 2039.
+- Touching stands are one clearing for as long as they're open, whoever owns them. So are stands that are joined through other open ones.
+- If one stand touches another, the other touches it.
+- No felling year is saved that would put its stand in a clearing larger than the limit, in any year. A clearing of exactly the limit is allowed.
+- When two owners' choices together break the limit, the earlier save stands. The later is refused, and told the year, the stands, their owners and the nearest year that fits.
+- The year that's offered is the nearest one that fits.
+- The terms change only when every owner has agreed to the same proposal, and no planned cut would break it.
+- Nobody can choose a year until there are terms.
+- Nobody can choose a year that has passed, or take back a cut whose year has passed.
+
+## Other rules
+- The year changes at midnight in Finland.
+- A stand has one planned year at a time: this year, or one of the 49 after it. It can't be felled again until it has grown back.
+- Of two years that are equally near, the later is offered, since the trees go on growing.
+- A stand that's larger than the limit can't be planned. The surveyor has to record it as smaller stands.
+- An owner can always withdraw a year that hasn't passed.
+- Any owner, or the surveyor, can propose terms. An owner who proposes them has agreed to them. A forest has one proposal at a time, and any owner can turn it down.
+- An owner who is added later comes in under the terms that are in force.
+- An owner can't be removed while they have stands.
+- Areas are in hectares, to two decimals. A forest has up to 500 stands and 100 owners, and regrowth takes 1 to 40 years.
+- The map is a sketch. Only the recorded areas and neighbors decide what's a clearing.
