@@ -1,0 +1,63 @@
+// Which open stands join into one clearing.
+import ./plan { Hectares, Plan, RegrowthYears }
+
+// Stands that are open and joined in one year, by id.
+pub data Clearing { year: Int, stand_ids: List<Int>, area: Hectares }
+
+// This is what "joined" means in every claim. The stands are all different and all open, and each
+// but the first touches one that comes before it. Owners play no part.
+pub spec fn are_joined(plan: Plan, ids: [Int], year: Int, regrowth: RegrowthYears) -> Bool {
+  ids.size > 0
+    and every i in 0..ids.size { plan.is_open(ids[i], year, regrowth) }
+    and every i in 0..ids.size {
+      every j in 0..i { ids[j] != ids[i] }
+    }
+    and every i in 1..ids.size {
+      any j in 0..i { plan.touch(ids[j], ids[i]) }
+    }
+}
+
+// No other open stand touches any of these.
+pub spec fn is_whole(plan: Plan, ids: [Int], year: Int, regrowth: RegrowthYears) -> Bool {
+  every id in ids {
+    every other: Int {
+      if plan.touch(id, other) and plan.is_open(other, year, regrowth) { ids.has(other) }
+    }
+  }
+}
+
+// The clearing that the stand `seed` is part of. It has to be open that year.
+pub fn around(plan: Plan, seed: Int, year: Int, regrowth: RegrowthYears) -> Clearing {
+  require plan.is_open(seed, year, regrowth)
+  claim result.year == year and result.stand_ids.has(seed)
+  claim are_joined(plan, result.stand_ids, year, regrowth)
+  claim is_whole(plan, result.stand_ids, year, regrowth)
+  claim result.area == plan.area_of(result.stand_ids)
+
+  var found: List<Int> = [seed], searched = 0
+  while searched < found.size {
+    from = found[searched]
+    for id, stand in plan.stands {
+      if stand.is_open(year, regrowth) and plan.touch(from, id) and not found.has(id) {
+        found.push(id)
+      }
+    }
+
+    searched += 1
+  }
+
+  Clearing { year, area: plan.area_of(found), stand_ids: found }
+}
+
+// Every clearing in that year, largest first.
+pub fn in_year(plan: Plan, year: Int, regrowth: RegrowthYears) -> List<Clearing> {
+  var clearings = List<Clearing>(), placed = Set<Int>()
+  for id, stand in plan.stands {
+    if placed.has(id) or not stand.is_open(year, regrowth) { continue }
+    clearing = around(plan, id, year, regrowth)
+    for member in clearing.stand_ids { placed.add(member) }
+    clearings.push(clearing)
+  }
+
+  clearings.sorted_by(clearing => -clearing.area.units)
+}

@@ -1,0 +1,85 @@
+// A forest's stands, which of them touch, and when each is felled. Everyone in a forest is sent its
+// whole Plan, so nothing in here can be a secret from them.
+import time
+
+pub const max_stands = 500
+
+// An owner can choose this year, or one of the 49 after it.
+pub const years_ahead = 50
+
+pub type Hectares = Decimal(2)
+
+// A form shows the message that follows each `where`.
+pub type Area = Hectares where 0.01 <= it <= 1_000, "Enter an area from 0.01 to 1,000 hectares."
+pub type Year = Int where 1900 <= it <= 9999, "Enter a year such as 2024."
+pub type RegrowthYears = Int where 1 <= it <= 40, "Enter from 1 to 40 years."
+pub type Meters = Int where -20_000 <= it <= 20_000, "The map ends 20,000 meters from its middle."
+
+pub type StandNumber = Text
+  where not it.is_blank() and it.char_count() <= 5, "Enter a number such as 12 or 12a."
+
+// What the owners agree on.
+pub data Terms { largest_clearing: Area, regrowth_years: RegrowthYears }
+
+pub table Trees | label: Str {
+  pine          | "Pine"
+  spruce        | "Spruce"
+  birch         | "Birch"
+  mixed         | "Mixed"
+}
+
+// Where a stand's middle is on the sketch map.
+pub data Spot { east: Meters, north: Meters }
+
+// `felled` is a cut that has been made, and `planned` is the year that the owner has chosen.
+pub data Stand {
+  number: StandNumber,
+  owner_id: Text,
+  area: Area,
+  trees: Trees,
+  spot: Spot,
+  felled: Year? = none,
+  planned: Year? = none,
+}
+
+// Stands are by id. A border has the lower of its two ids first.
+pub data Plan { stands: Map<Int, Stand> = Map(), borders: Set<(Int, Int)> = Set() }
+
+// Whether a cut in `cut_year` leaves its stand open in `year`.
+pub fn leaves_open(cut_year: Year?, year: Int, regrowth: RegrowthYears) -> Bool {
+  claim result == (cut_year is some(cut) and 0 <= year - cut < regrowth)
+
+  cut_year is some(cut) and cut <= year < cut + regrowth
+}
+
+pub fn Stand.is_open(self, year: Int, regrowth: RegrowthYears) -> Bool {
+  claim result == (leaves_open(@felled, year, regrowth) or leaves_open(@planned, year, regrowth))
+
+  [@felled, @planned].any(cut => leaves_open(cut, year, regrowth))
+}
+
+pub fn Plan.is_open(self, id: Int, year: Int, regrowth: RegrowthYears) -> Bool {
+  @stands.get(id) is some(stand) and stand.is_open(year, regrowth)
+}
+
+pub fn border(a: Int, b: Int) -> (Int, Int) { (min(a, b), max(a, b)) }
+
+pub fn Plan.touch(self, a: Int, b: Int) -> Bool { @borders.has(border(a, b)) }
+
+pub proof fn touching_goes_both_ways(plan: Plan, a: Int, b: Int) {
+  claim plan.touch(a, b) == plan.touch(b, a)
+}
+
+pub fn Plan.neighbors(self, id: Int) -> List<Int> {
+  @stands.keys().filter(other => @touch(id, other))
+}
+
+// A stand's area in ares, which are hundredths of a hectare.
+pub fn Plan.ares(self, id: Int) -> Int { @stands.get(id)?.area.units else 0 }
+
+pub fn Plan.area_of(self, ids: [Int]) -> Hectares { Hectares.units(ids.sum(id => @ares(id))) }
+
+// Finland is two hours ahead of UTC in winter, which is when the year changes.
+pub fn year_in_finland(now: Moment) -> Year {
+  Year.of(time.date(now + 2h).year) else panic("the clock is between 1900 and 9999")
+}
