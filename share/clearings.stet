@@ -61,3 +61,52 @@ pub fn in_year(plan: Plan, year: Int, regrowth: RegrowthYears) -> List<Clearing>
 
   clearings.sorted_by(clearing => -clearing.area.units)
 }
+
+// ## Proofs
+
+// A joined group that shares a stand with a whole clearing is no larger than that clearing.
+pub proof fn is_largest(
+  plan: Plan,
+  whole: [Int],
+  group: [Int],
+  year: Int,
+  regrowth: RegrowthYears,
+) {
+  require is_whole(plan, whole, year, regrowth) and are_joined(plan, group, year, regrowth)
+  require any id in group { whole.has(id) }
+  claim group.sum(id => plan.ares(id)) <= whole.sum(id => plan.ares(id))
+
+  in_or_out_together(plan, whole, group, group.size, year, regrowth)
+  part_is_no_larger(plan, group, whole)
+}
+
+proof fn in_or_out_together(
+  plan: Plan,
+  whole: [Int],
+  group: [Int],
+  count: Int,
+  year: Int,
+  regrowth: RegrowthYears,
+) {
+  require is_whole(plan, whole, year, regrowth) and are_joined(plan, group, year, regrowth)
+  require 1 <= count <= group.size
+  claim every i in 0..count { whole.has(group[i]) == whole.has(group[0]) }
+
+  if count > 1 {
+    in_or_out_together(plan, whole, group, count - 1, year, regrowth)
+  }
+}
+
+proof fn part_is_no_larger(plan: Plan, part: [Int], whole: [Int]) {
+  require every i in 0..part.size {
+    every j in 0..i { part[j] != part[i] }
+  }
+
+  require every id in part { whole.has(id) }
+  claim part.sum(id => plan.ares(id)) <= whole.sum(id => plan.ares(id))
+
+  last = part.last() else return
+  at = whole.find(last) else return
+  part_is_no_larger(plan, part[..part.size - 1], whole.without(at))
+  sum_without(whole, at, id => plan.ares(id))
+}

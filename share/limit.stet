@@ -1,0 +1,114 @@
+// Whether a felling year keeps within the limit, and the nearest one that does. The page previews a
+// choice with these functions, and the server decides with them.
+import ./clearings { Clearing, are_joined }
+import ./plan { Plan, Stand, Terms, Year, years_ahead }
+
+// In that year, the stand isn't part of any joined group that's larger than the limit.
+pub spec fn is_within_limit(plan: Plan, terms: Terms, id: Int, year: Int) -> Bool {
+  every group: List<Int> {
+    if group.has(id) and are_joined(plan, group, year, terms.regrowth_years) {
+      group.sum(member => plan.ares(member)) <= terms.largest_clearing.units
+    }
+  }
+}
+
+// That holds in every year that the stand's planned cut leaves it open.
+pub spec fn keeps_limit(plan: Plan, terms: Terms, id: Int) -> Bool {
+  if plan.stands.get(id)?.planned is some(start) {
+    every year in start..start + terms.regrowth_years { is_within_limit(plan, terms, id, year) }
+  }
+}
+
+// The first clearing over the limit that the stand's planned cut is part of.
+pub fn first_breach(plan: Plan, terms: Terms, id: Int) -> Clearing? {
+  claim (result is none) == keeps_limit(plan, terms, id)
+  claim if result is some(breach) {
+    breach.stand_ids.has(id) and breach.area > terms.largest_clearing
+  }
+
+  start = try plan.stands.get(id)?.planned
+  for year in start..start + terms.regrowth_years {
+    invariant every earlier in start..year { is_within_limit(plan, terms, id, earlier) }
+
+    clearing = clearings.around(plan, id, year, terms.regrowth_years)
+    if clearing.area > terms.largest_clearing { return clearing }
+    prove every group: List<Int> {
+      if group.has(id) and are_joined(plan, group, year, terms.regrowth_years) {
+        group.sum(member => plan.ares(member)) <= clearing.area.units
+      }
+    } by {
+      clearings.is_largest(plan, clearing.stand_ids, group, year, terms.regrowth_years)
+    }
+  }
+
+  none
+}
+
+// The stands whose cuts are still to be made, and would be part of a clearing over the limit.
+pub fn cuts_over(plan: Plan, terms: Terms) -> List<Int> {
+  plan.stands.filter_map((id, stand) => {
+    if stand.planned != stand.felled and first_breach(plan, terms, id) is not none {
+      id
+    } else {
+      none
+    }
+  })
+}
+
+// The plan as it would be if the stand had this year, or none.
+pub fn with_year(plan: Plan, id: Int, year: Year?) -> Plan {
+  var changed = copy plan
+  if plan.stands.get(id) is some(stand) { changed.stands[id] = Stand { ..stand, planned: year } }
+  changed
+}
+
+pub type Objection = has_passed | too_far_ahead | still_open(until: Int) | too_large(Clearing)
+
+// Why the stand can't be felled in `year`, or none if it can.
+pub fn objection(plan: Plan, terms: Terms, this_year: Year, id: Int, year: Year) -> Objection? {
+  claim (result is none) == fits(plan, terms, this_year, id, year)
+
+  if year < this_year { return :has_passed }
+  if year >= this_year + years_ahead { return :too_far_ahead }
+  if plan.stands.get(id)?.felled is some(felled) and year < felled + terms.regrowth_years {
+    return :still_open(felled + terms.regrowth_years - 1)
+  }
+
+  :too_large(try first_breach(with_year(plan, id, year), terms, id))
+}
+
+pub spec fn fits(plan: Plan, terms: Terms, this_year: Year, id: Int, year: Year) -> Bool {
+  0 <= year - this_year < years_ahead
+    and (if plan.stands.get(id)?.felled is some(felled) { year - felled >= terms.regrowth_years })
+    and keeps_limit(with_year(plan, id, year), terms, id)
+}
+
+// The year that fits and is nearest to `wanted`. Of two that are equally near, it's the later.
+pub fn nearest_year(plan: Plan, terms: Terms, this_year: Year, id: Int, wanted: Year) -> Year? {
+  claim if result is some(offered) { fits(plan, terms, this_year, id, offered) }
+  claim every other: Year {
+    if fits(plan, terms, this_year, id, other) {
+      result is some(offered) and is_no_farther(offered, other, wanted)
+    }
+  }
+
+  var nearest: Year? = none
+  for year in this_year..min(this_year + years_ahead, 10_000) {
+    invariant if nearest is some(best) { best < year and fits(plan, terms, this_year, id, best) }
+    invariant every other: Year {
+      if other < year and fits(plan, terms, this_year, id, other) {
+        nearest is some(best) and is_no_farther(best, other, wanted)
+      }
+    }
+
+    if nearest is some(found) and (year - wanted).abs() > (found - wanted).abs() { break }
+    if objection(plan, terms, this_year, id, year) is none { nearest = year }
+  }
+
+  nearest
+}
+
+spec fn is_no_farther(offered: Int, other: Int, wanted: Int) -> Bool {
+  (near, far) = ((offered - wanted).abs(), (other - wanted).abs())
+  near < far or (near == far and offered >= other)
+}
