@@ -14,3 +14,15 @@
 .sign-in-again > .row { order: -1 }
 .sign-in-again::backdrop { background: var(--background) }
 fieldset[name=code] { display: contents }
+
+/* A forest's screens */
+main.forest { max-width: 82rem; gap: 1.25rem }
+.sections { display: flex; gap: 1.5rem; overflow-x: auto; border-bottom: 1px solid var(--border) }
+.sections a {
+  padding: .5rem 0; border-bottom: 2px solid transparent; white-space: nowrap;
+  color: var(--muted-foreground); font-weight: 500; text-decoration: none;
+}
+.sections a:hover { color: var(--foreground) }
+.sections a[aria-current] { border-color: var(--primary); color: var(--foreground) }
+.with-aside { display: grid; grid-template-columns: minmax(0, 1fr); gap: 1.5rem; align-items: start }
+@media (min-width: 60rem) { .with-aside { grid-template-columns: minmax(0, 1fr) 25rem } }

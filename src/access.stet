@@ -1,13 +1,12 @@
 // Who may see and do what. Queries and mutations get their forests from these functions, and don't
 // test the user themselves.
-import server/backend { User }
+import calls
+import server/backend { Tx, User }
 import server/private_rows
+import /share/shown_forest { Standing }
 import ./forest { Forest }
 import ./roles { Role }
 import ./state { State }
-
-// What someone is in one forest. They may be both, and a stranger is neither.
-pub data Standing { is_owner: Bool, is_surveyor: Bool }
 
 // An admin can step in for any surveyor. A surveyor who is demoted loses their forests.
 pub fn standing(saved: Forest, user_id: Str, rank: Int) -> Standing {
@@ -28,6 +27,28 @@ pub fn visible_forest(db: State, user_id: Str, rank: Int, id: Str) -> Forest? {
   saved = try stored.read(private_rows.read_as(id))
   Standing { is_owner, is_surveyor } = standing(saved, user_id, rank)
   if is_owner or is_surveyor { saved } else { none }
+}
+
+const no_such_forest = "There's no such forest, or you aren't in it."
+
+pub fn forest_to_show(db: State, user: User, id: Str) -> Forest {
+  visible_forest(db, user.id, user.role, id) else fail calls.not_found(no_such_forest)
+}
+
+pub type Action = | survey
+
+// Why someone in a forest may not do `action` there, or none if they may. The first row that
+// matches wins.
+table refusal(action: Action, is_surveyor: Bool) -> Str? {
+  :survey | false => "Only this forest's surveyor can do that."
+  _       | _     => none
+}
+
+pub fn forest_to_change(db: State, tx: Tx, id: Str, action: Action) -> Forest {
+  saved = visible_forest(db, tx.user_id, tx.role, id) else fail calls.not_found(no_such_forest)
+  Standing { is_surveyor, .. } = standing(saved, tx.user_id, tx.role)
+  if refusal(action, is_surveyor) is some(reason) { fail calls.forbidden(reason) }
+  saved
 }
 
 // The forests that the user may see, by id.

@@ -1,6 +1,7 @@
-// Starting a forest, and listing someone's forests.
+// Starting a forest, and showing one.
 import server/backend { Staff, Tx, User }
 import server/private_rows { Private }
+import /share/shown_forest { Owner, ShownForest }
 import ./access
 import ./account
 import ./forest { Forest }
@@ -8,14 +9,27 @@ import ./state { State }
 
 pub type ForestName = forest.ForestName
 
-pub data ListedForest { key id: Text, name: Text, surveyor: Text }
+export query mine(user: User, db: State) -> List<ShownForest> {
+  access.forests_of(db, user).map((id, saved) => shown(db, user, id, saved))
+}
 
-export query mine(user: User, db: State) -> List<ListedForest> {
-  access.forests_of(db, user).map((id, saved) => ListedForest {
+export query one(user: User, db: State, id: Text) -> ShownForest {
+  shown(db, user, id, access.forest_to_show(db, user, id))
+}
+
+fn shown(db: State, user: User, id: Str, saved: Forest) -> ShownForest {
+  ShownForest {
     id,
     name: saved.name,
+    surveyor_id: saved.surveyor_id,
     surveyor: account.name_of(db, saved.surveyor_id),
-  })
+    owners: saved.owner_ids.map(owner_id => Owner {
+      id: owner_id,
+      name: account.name_of(db, owner_id),
+    }),
+    my_id: user.id,
+    standing: access.standing(saved, user.id, user.role),
+  }
 }
 
 // Returns the new forest's id.

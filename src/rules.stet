@@ -7,3 +7,12 @@ import ./roles { Role }
 pub fn may_start(new: Forest, user_id: Str, rank: Int) -> Bool {
   rank >= Role.surveyor.rank() and new == Forest { name: new.name, surveyor_id: user_id }
 }
+
+pub fn is_surveyor(was: Forest, user_id: Str, rank: Int) -> Bool {
+  rank >= Role.admin.rank() or (rank >= Role.surveyor.rank() and was.surveyor_id == user_id)
+}
+
+// The records are the parts of a forest that its surveyor keeps.
+pub fn has_same_records(was: Forest, now: Forest) -> Bool {
+  now.name == was.name and now.surveyor_id == was.surveyor_id and now.owner_ids == was.owner_ids
+}

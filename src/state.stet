@@ -23,6 +23,10 @@ pub type State {
 
 pub State is store.Tables
 
+pub fn State.save_forest(edit self, id: Str, take saved: Forest) {
+  @forests.put(id, Private(id, saved))
+}
+
 pub data ForestIndexes { person: store.Index<Text> }
 
 pub ForestIndexes is store.Indexes<Text, Private<Forest>> {
@@ -65,7 +69,20 @@ pub State is saved_state.Stored {
     })
 
     tx.guard_rule("only a surveyor can start a forest", started_by_surveyor)
+
+    surveyor_keeps_records = all_edits(before, after, (was, now) => {
+      rules.is_surveyor(was, tx.user_id, tx.role) or rules.has_same_records(was, now)
+    })
+
+    tx.guard_rule("only a forest's surveyor changes its records", surveyor_keeps_records)
   }
+}
+
+// Whether `rule` is true of each forest that a change has edited, as it was and as it is now.
+fn all_edits(before: State, after: State, rule: fn(Forest, Forest) -> Bool) -> Bool {
+  after.forests.all_changes(before.forests, (_, old_row, new_row) => {
+    rule(opened(old_row) else return true, opened(new_row) else return true)
+  })
 }
 
 // The rules have to look inside every forest. main.stet claims that nothing else calls this.

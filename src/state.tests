@@ -21,3 +21,31 @@ test "only a surveyor can start a forest, and only in their own name" {
   expect broken_rule(State {}, "sanna", :owner, db => db.forests.put("f", new)) is not none
   expect broken_rule(State {}, "risto", :surveyor, db => db.forests.put("f", new)) is not none
 }
+
+// Sanna surveys it, and Aino and Eero are its owners.
+fn sample_forest() -> Forest {
+  Forest { name: "Kuusiharju", surveyor_id: "sanna", owner_ids: ["aino", "eero"] }
+}
+
+// Returns the rule that stops this edit of the sample forest, or none if it's allowed.
+fn stopped_by(user_id: Str, make_edit: fn(edit Forest)) -> Text? {
+  var before = State {}, edited = sample_forest()
+  before.save_forest("f", sample_forest())
+  make_edit(edit edited)
+  role: Role = match user_id {
+    "admin" => :admin
+    "sanna" | "risto" => :surveyor
+    else => :owner
+  }
+
+  broken_rule(before, user_id, role, db => db.save_forest("f", edited))
+}
+
+test "only a forest's surveyor changes its records" {
+  expect stopped_by(each("sanna", "admin"), it => it.owner_ids.push("liisa")) is none
+  rule = "only a forest's surveyor changes its records"
+  other = each("aino", "risto")
+  expect stopped_by(other, it => it.owner_ids.push("liisa")) == rule
+  expect stopped_by(other, it => it.name = "Mine") == rule
+  expect stopped_by(other, it => it.surveyor_id = other) == rule
+}

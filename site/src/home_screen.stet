@@ -1,6 +1,8 @@
 // The first screen, which lists the user's forests.
+import router
+import ../../share/shown_forest { ShownForest }
 import ../../src/account
-import ../../src/forests { ListedForest }
+import ../../src/forests
 import ./layout { Field, Shell }
 
 view HomeScreen() at "/" in Shell {
@@ -16,16 +18,16 @@ view HomeScreen() at "/" in Shell {
       </p>
     }
     <ul class="forests">
-      for listed in @mine { <ForestCard listed={listed}/> }
+      for forest in @mine { <ForestCard forest={forest}/> }
     </ul>
     if @is_staff { <NewForestForm/> }
   </main>
 }
 
-view ForestCard(listed: ListedForest) {
+view ForestCard(forest: ShownForest) {
   <li class="card">
-    <h2>{listed.name}</h2>
-    <p class="muted">"Surveyed by {listed.surveyor}"</p>
+    <h2><a href="/forests/{forest.id}/owners">{forest.name}</a></h2>
+    <p class="muted">"Surveyed by {forest.surveyor}"</p>
   </li>
 }
 
@@ -33,8 +35,8 @@ view NewForestForm() {
   <form
     class="card"
     on.submit={
-      _ = await Server.forests.start(form)
-      form.reset()
+      id = await Server.forests.start(form)
+      router.push("/forests/{id}/owners")
     }
   >
     <hgroup>

@@ -1,0 +1,71 @@
+// Who owns land in a forest. Its surveyor adds and removes them here.
+import widgets/dialog
+import widgets/toasts
+import ../../share/shown_forest { Owner, ShownForest }
+import ../../src/forests
+import ../../src/owners
+import ./forest_frame { ForestFrame }
+import ./layout { Field, Shell }
+
+view OwnersScreen(id: Text) at "/forests/{id}/owners" in Shell {
+  live forest = await Server.forests.one(id)
+
+  <ForestFrame forest={@forest} section={:owners}>
+    <div class="with-aside">
+      <section class="stack">
+        <h2>"Owners"</h2>
+        if @forest.owners.is_empty() {
+          <p class="empty">"Add the owners first, and then record their stands."</p>
+        }
+        <ul class="list owners" tabindex="-1">
+          for owner in @forest.owners { <OwnerRow forest={@forest} owner={owner}/> }
+        </ul>
+      </section>
+      if @forest.standing.is_surveyor {
+        <aside class="stack"><NewOwnerForm forest_id={id}/></aside>
+      }
+    </div>
+  </ForestFrame>
+}
+
+view OwnerRow(forest: ShownForest, owner: Owner) {
+  <li>
+    <div>
+      <strong>{owner.name}</strong>
+    </div>
+    if forest.standing.is_surveyor {
+      <button
+        class="ghost small"
+        aria-label="Remove {owner.name}"
+        on.click={
+          question = "Remove {owner.name} from {forest.name}?"
+          detail = "They'll no longer see this forest, or have a say in its terms."
+          if await dialog.confirm(question, detail, accept: "Remove", is_destructive: true) {
+            await Server.owners.remove(forest.id, owner.id)
+          }
+        }
+      >
+        "Remove"
+      </button>
+    }
+  </li>
+}
+
+view NewOwnerForm(forest_id: Text) {
+  <form
+    class="card"
+    on.submit={
+      is_invited = await Server.owners.add(forest_id, form)
+      form.reset()
+      toasts.show(if is_invited { "Added, and invited by email." } else { "Added." }, :success)
+    }
+  >
+    <hgroup>
+      <h2>"Add an owner"</h2>
+      <p>"If they have no account yet, they're invited by email."</p>
+    </hgroup>
+    <Field label="Their name" name="name" required autocomplete="off"/>
+    <Field label="Their email" name="email" type="email" required autocomplete="off"/>
+    <footer><button class="primary">"Add owner"</button></footer>
+  </form>
+}

@@ -1,0 +1,73 @@
+import test_tabs { css }
+import server/scenarios { anonymous, checkpoint }
+import ./account { joined, mailed_code, signed_in }
+import ./main { play }
+import ./people { invited }
+import ./village { village }
+import ./reset
+import ./forests
+
+test "the surveyor invites an owner, who then sees the forest" with scenarios, test_tabs {
+  play(() => {
+    (here, since) = (village(), checkpoint())
+    tab = here.sanna.open_tab("/forests/{here.id}/owners")
+    tab.type("Their name", "Liisa")
+    tab.type("Their email", "liisa@example.com")
+    tab.click("Add owner")
+    expect tab.is_visible("Added, and invited by email.")
+    expect tab.texts(css(".owners strong")) == ["Aino", "Eero", "Liisa"]
+
+    anonymous().send(Server.reset.set_password(mailed_code("Liisa", since), "a-password"))
+    expect signed_in("Liisa").send(Server.forests.mine()).map(it => it.name) == ["Kuusiharju"]
+  })
+}
+
+test "nobody is added twice, or renamed by being added" with scenarios {
+  play(() => {
+    (here, _) = (village(), joined("Liisa"))
+    expect here.sanna.send(Server.owners.add(here.id, "Aino", "AINO@example.com")) fails e
+      and e.message == "Aino is already an owner here."
+    expect not here.sanna.send(Server.owners.add(here.id, "Someone else", "liisa@example.com"))
+    expect here.forest().owners.map(it => it.name) == ["Aino", "Eero", "Liisa"]
+  })
+}
+
+test "an owner who is removed can no longer see the forest" with scenarios, test_tabs {
+  play(() => {
+    here = village()
+    tab = here.sanna.open_tab("/forests/{here.id}/owners")
+    tab.click("Remove Eero")
+    tab.click(css("dialog button", text: "Remove"))
+    expect tab.texts(css(".owners strong")) == ["Aino"]
+    expect here.eero.send(Server.forests.one(here.id)) fails e and e.kind is :not_found
+    expect here.eero.send(Server.forests.mine()).is_empty()
+  })
+}
+
+test "only the forest's surveyor or an admin can change who its owners are"
+    with scenarios, test_tabs {
+  play(() => {
+    (here, (rival, _)) = (village(), invited("Risto", :surveyor))
+    removing = Server.owners.remove(here.id, here.eero_id)
+    adding = Server.owners.add(here.id, "Risto", "risto@example.com")
+    tab = here.aino.open_tab("/forests/{here.id}/owners")
+    expect not tab.is_visible("Add owner") and not tab.is_visible("Remove Eero")
+    expect here.aino.send(removing) fails e and e.kind is :forbidden
+    expect rival.send(adding) fails e and e.kind is :not_found
+
+    // Being a surveyor elsewhere gives an owner no more say here.
+    _ = signed_in("admin").send(adding)
+    expect rival.send(removing) fails e and e.kind is :forbidden
+  })
+}
+
+test "an invitation can't be withdrawn from someone who is still in a forest" with scenarios {
+  play(() => {
+    here = village()
+    _ = here.sanna.send(Server.owners.add(here.id, "Liisa", "lisa@example.com"))
+    liisa_id = here.forest().owners[2].id
+    expect here.sanna.send(Server.people.withdraw(liisa_id)) fails e and e.kind is :invalid
+    here.sanna.send(Server.owners.remove(here.id, liisa_id))
+    here.sanna.send(Server.people.withdraw(liisa_id))
+  })
+}
