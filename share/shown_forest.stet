@@ -1,4 +1,5 @@
 // A forest as the people in it see it.
+import ./plan { Plan }
 
 pub data Owner { key id: Text, name: Text }
 
@@ -13,4 +14,5 @@ pub data ShownForest {
   owners: List<Owner>,
   my_id: Text,
   standing: Standing,
+  plan: Plan,
 }

@@ -1,4 +1,6 @@
 // A forest is a group of adjoining parcels that are planned together.
+import calls
+import /share/plan { Plan, Stand }
 
 pub const max_owners = 100
 
@@ -6,4 +8,14 @@ pub const max_owners = 100
 pub type ForestName = Text
   where not it.is_blank() and it.char_count() <= 60, "Enter a name of up to 60 characters."
 
-pub data Forest { name: ForestName, surveyor_id: Text, owner_ids: List<Text> = [] }
+pub data Forest {
+  name: ForestName,
+  surveyor_id: Text,
+  owner_ids: List<Text> = [],
+  plan: Plan = Plan {},
+  last_stand_id: Int = 0,  // An id is never used twice, so an old screen can't mean a new stand.
+}
+
+pub fn no_such_stand() -> calls.CallError { calls.not_found("That stand has been removed.") }
+
+pub fn Forest.stand(self, id: Int) -> Stand { @plan.stands.get(id) else fail no_such_stand() }

@@ -58,6 +58,11 @@ fn NewOwner.invite(self, staff: Staff, edit db: State, edit tx: Tx) -> members.M
 export mutation remove(_: Staff, edit db: State, edit tx: Tx, id: Text, owner_id: Text) {
   var saved = access.forest_to_change(db, tx, id, :survey)
   if not saved.owner_ids.has(owner_id) { fail calls.not_found("They're no longer an owner here.") }
+  if saved.plan.stands.any((_, stand) => stand.owner_id == owner_id) {
+    name = account.name_of(db, owner_id)
+    fail calls.invalid("{name} still has stands here. Give those to another owner first.")
+  }
+
   saved.owner_ids.retain(other => other != owner_id)
   db.save_forest(id, saved)
   tx.withhold_stored_responses(owner_id)

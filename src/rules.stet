@@ -1,5 +1,6 @@
 // How a forest may change. `State.rules` holds every change to these, whichever mutation made it.
 // They don't call the mutations' helpers, or a mistake in one would be in the rule too.
+import /share/plan { Stand }
 import ./forest { Forest }
 import ./roles { Role }
 
@@ -15,4 +16,13 @@ pub fn is_surveyor(was: Forest, user_id: Str, rank: Int) -> Bool {
 // The records are the parts of a forest that its surveyor keeps.
 pub fn has_same_records(was: Forest, now: Forest) -> Bool {
   now.name == was.name and now.surveyor_id == was.surveyor_id and now.owner_ids == was.owner_ids
+    and now.plan.borders == was.plan.borders
+    and was.plan.stands.all((id, _) => now.plan.stands.has(id))
+    and now.plan.stands.all((id, stand) => {
+      was.plan.stands.get(id) is some(old_stand) and Stand { ..old_stand, planned: stand.planned } == stand
+    })
+}
+
+pub fn has_owner_for_each_stand(saved: Forest) -> Bool {
+  saved.plan.stands.all((_, stand) => saved.owner_ids.has(stand.owner_id))
 }

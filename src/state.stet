@@ -75,6 +75,12 @@ pub State is saved_state.Stored {
     })
 
     tx.guard_rule("only a forest's surveyor changes its records", surveyor_keeps_records)
+
+    stands_are_owned = all_edits(before, after, (was, now) => {
+      rules.has_owner_for_each_stand(now) or not rules.has_owner_for_each_stand(was)
+    })
+
+    tx.guard_rule("every stand belongs to one of the forest's owners", stands_are_owned)
   }
 }
 

@@ -1,5 +1,6 @@
 // These tests break each rule in `State.rules` on purpose. The mutations never do, so nothing else
 // would notice if a rule were weakened or removed.
+import /share/plan { in_a_row, stand }
 
 // Returns the rule that stops `user_id` from making this edit, or none if it's allowed.
 fn broken_rule(before: State, user_id: Str, role: Role, make_edit: fn(edit State)) -> Text? {
@@ -22,9 +23,10 @@ test "only a surveyor can start a forest, and only in their own name" {
   expect broken_rule(State {}, "risto", :surveyor, db => db.forests.put("f", new)) is not none
 }
 
-// Sanna surveys it, and Aino and Eero are its owners.
+// Sanna surveys it. Aino's stand 1 touches Eero's stand 2.
 fn sample_forest() -> Forest {
-  Forest { name: "Kuusiharju", surveyor_id: "sanna", owner_ids: ["aino", "eero"] }
+  row = in_a_row([stand(3.0), stand(2.0, owner: "eero")])
+  Forest { name: "Kuusiharju", surveyor_id: "sanna", owner_ids: ["aino", "eero"], plan: row }
 }
 
 // Returns the rule that stops this edit of the sample forest, or none if it's allowed.
@@ -48,4 +50,15 @@ test "only a forest's surveyor changes its records" {
   expect stopped_by(other, it => it.owner_ids.push("liisa")) == rule
   expect stopped_by(other, it => it.name = "Mine") == rule
   expect stopped_by(other, it => it.surveyor_id = other) == rule
+  expect stopped_by(other, it => it.plan.stands[1].area = 0.5) == rule
+  expect stopped_by(other, it => it.plan.stands[3] = stand(1.0)) == rule
+  expect stopped_by(other, it => it.plan.stands.swap_remove(2)) == rule
+  expect stopped_by(other, it => it.plan.borders.clear()) == rule
+}
+
+test "every stand belongs to one of the forest's owners" {
+  rule = "every stand belongs to one of the forest's owners"
+  expect stopped_by("sanna", it => it.plan.stands[1].owner_id = "eero") is none
+  expect stopped_by("sanna", it => it.plan.stands[1].owner_id = "liisa") == rule
+  expect stopped_by("sanna", it => it.owner_ids = ["aino"]) == rule
 }

@@ -1,10 +1,14 @@
 // The people that most scenes start with.
+import calls { Edit }
 import server/scenarios { TestClient }
+import /share/plan { Area, Spot, Stand }
+import /share/survey { Survey }
 import /share/shown_forest { ShownForest }
 import ./account { email_of, joined }
 import ./forests
 import ./owners
 import ./people { invited }
+import ./stands
 
 // Sanna surveys the forest `id`, and Aino and Eero are its owners.
 pub data Village {
@@ -31,3 +35,21 @@ pub fn new_owner(surveyor: TestClient, forest_id: Str, name: Str) -> TestClient 
 }
 
 pub fn Village.forest(self) -> ShownForest { @sanna.send(Server.forests.one(@id)) }
+
+pub fn Village.stand(self, id: Int) -> Stand { @forest().plan.stands[id] }
+
+pub fn Village.survey(self, id: Int) -> Survey { survey.of(@forest().plan, id) else never }
+
+// Records a stand to the east of the others, numbered from 1, and returns its id.
+pub fn Village.add_stand(self, owner_id: Str, area: Area, neighbors: List<Int> = []) -> Int {
+  count = @forest().plan.stands.size
+  spot = Spot { east: 140 * count, north: 0 }
+  @sanna.send(Server.stands.add(@id, Survey { number: "{count + 1}", owner_id, area, spot, neighbors }))
+}
+
+pub fn Village.correct(self, id: Int, make_edit: fn(edit Survey)) {
+  seen = @survey(id)
+  var typed = copy seen
+  make_edit(edit typed)
+  _ = @sanna.send(Server.stands.correct(@id, id, Edit.of(seen, typed)))
+}

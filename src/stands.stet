@@ -1,0 +1,84 @@
+// The surveyor records a forest's stands, corrects them and removes them.
+import calls { Edit, Seen }
+import unicode
+import server/backend { Staff, Tx }
+import /share/plan { Stand, max_stands, year_in_finland }
+import /share/survey { Survey }
+import ./access
+import ./forest { Forest }
+import ./state { State }
+
+// Returns the new stand's id.
+export mutation add(_: Staff, edit db: State, edit tx: Tx, id: Text, details: Survey) -> Int {
+  var saved = access.forest_to_change(db, tx, id, :survey)
+  if saved.plan.stands.size >= max_stands {
+    fail calls.invalid("A forest can have up to {max_stands} stands.")
+  }
+
+  saved.last_stand_id += 1
+  stand_id = saved.last_stand_id
+  record(edit saved, tx, stand_id, details)
+  db.save_forest(id, saved)
+  stand_id
+}
+
+export mutation correct(
+  _: Staff,
+  edit db: State,
+  edit tx: Tx,
+  id: Text,
+  stand_id: Int,
+  change: Edit<Survey>,
+) -> Survey {
+  var saved = access.forest_to_change(db, tx, id, :survey)
+  details = change.over(survey_of(saved, stand_id))
+  record(edit saved, tx, stand_id, details)
+  db.save_forest(id, saved)
+  survey_of(saved, stand_id)
+}
+
+// `seen` has the stand's planned year, so one that was chosen meanwhile isn't removed unseen.
+export mutation remove(
+  _: Staff,
+  edit db: State,
+  edit tx: Tx,
+  id: Text,
+  stand_id: Int,
+  seen: Seen<Stand>,
+) {
+  var saved = access.forest_to_change(db, tx, id, :survey)
+  seen.check_unchanged(saved.stand(stand_id))
+  saved.plan = survey.removed(saved.plan, stand_id)
+  db.save_forest(id, saved)
+}
+
+fn survey_of(saved: Forest, stand_id: Int) -> Survey {
+  survey.of(saved.plan, stand_id) else fail forest.no_such_stand()
+}
+
+fn record(edit saved: Forest, tx: Tx, stand_id: Int, details: Survey) {
+  check_survey(saved, stand_id, details, year_in_finland(tx.now))
+  saved.plan = survey.applied(saved.plan, stand_id, details)
+}
+
+fn check_survey(saved: Forest, stand_id: Int, details: Survey, this_year: Int) {
+  number = unicode.name_key(details.number)
+  if saved.plan.stands.any(
+    (id, other) => id != stand_id and unicode.name_key(other.number) == number
+  ) {
+    fail calls.invalid("Another stand has that number.", field: "number")
+  }
+
+  if not saved.owner_ids.has(details.owner_id) {
+    fail calls.invalid("Choose one of this forest's owners.", field: "owner_id")
+  }
+
+  if details.felled is some(year) and year > this_year {
+    fail calls.invalid("That year hasn't come yet. Only the owner can plan a cut.", field: "felled")
+  }
+
+  if details.neighbors.has(stand_id) { fail calls.invalid("A stand can't be its own neighbor.") }
+  if not details.neighbors.all(id => saved.plan.stands.has(id)) {
+    fail calls.invalid("One of those neighbors has been removed.")
+  }
+}
