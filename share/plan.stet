@@ -74,6 +74,16 @@ pub fn Plan.neighbors(self, id: Int) -> List<Int> {
   @stands.keys().filter(other => @touch(id, other))
 }
 
+// The ids in the order of their stands' numbers, where 9 comes before 9b and 10.
+pub fn Plan.in_order(self, ids: [Int]) -> List<Int> {
+  ids.sorted_by(id => number_order(@stands.get(id)?.number else ""))
+}
+
+fn number_order(number: Str) -> (Int, Text) {
+  digits = number.first_bytes(number.bytes.find_where(c => not c.is_digit()) else number.size)
+  (digits.to_int() else Int.max_value(), number)
+}
+
 // A stand's area in ares, which are hundredths of a hectare.
 pub fn Plan.ares(self, id: Int) -> Int { @stands.get(id)?.area.units else 0 }
 

@@ -1,10 +1,13 @@
 // A forest as the people in it see it.
-import ./plan { Plan }
+import ./plan { Plan, Terms }
 
 pub data Owner { key id: Text, name: Text }
 
 // What someone is in one forest. They may be both, and a stranger is neither.
 pub data Standing { is_owner: Bool, is_surveyor: Bool }
+
+// Terms that are waiting for every owner to agree.
+pub data Proposal { terms: Terms, proposer_id: Text, agreed_ids: List<Text> = [] }
 
 pub data ShownForest {
   key id: Text,
@@ -15,4 +18,6 @@ pub data ShownForest {
   my_id: Text,
   standing: Standing,
   plan: Plan,
+  terms: Terms?,
+  proposal: Proposal?,
 }

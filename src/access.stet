@@ -35,19 +35,25 @@ pub fn forest_to_show(db: State, user: User, id: Str) -> Forest {
   visible_forest(db, user.id, user.role, id) else fail calls.not_found(no_such_forest)
 }
 
-pub type Action = | survey
+pub type Action = survey | propose | agree | turn_down
 
 // Why someone in a forest may not do `action` there, or none if they may. The first row that
 // matches wins.
-table refusal(action: Action, is_surveyor: Bool) -> Str? {
-  :survey | false => "Only this forest's surveyor can do that."
-  _       | _     => none
+table refusal(action: Action, is_surveyor: Bool, is_owner: Bool, is_proposer: Bool) -> Str? {
+  :survey | false | _ | _ => "Only this forest's surveyor can do that."
+  :agree | _ | false | _ => "Only the owners can agree to terms."
+  :turn_down | _ | false | false => "Only an owner can turn down someone else's proposal."
+  _ | _ | _ | _ => none
 }
 
 pub fn forest_to_change(db: State, tx: Tx, id: Str, action: Action) -> Forest {
   saved = visible_forest(db, tx.user_id, tx.role, id) else fail calls.not_found(no_such_forest)
-  Standing { is_surveyor, .. } = standing(saved, tx.user_id, tx.role)
-  if refusal(action, is_surveyor) is some(reason) { fail calls.forbidden(reason) }
+  Standing { is_surveyor, is_owner } = standing(saved, tx.user_id, tx.role)
+  is_proposer = saved.proposal?.proposer_id == tx.user_id
+  if refusal(action, is_surveyor, is_owner, is_proposer) is some(reason) {
+    fail calls.forbidden(reason)
+  }
+
   saved
 }
 

@@ -1,6 +1,7 @@
 // A forest is a group of adjoining parcels that are planned together.
 import calls
-import /share/plan { Plan, Stand }
+import /share/plan { Plan, Stand, Terms }
+import /share/shown_forest { Proposal }
 
 pub const max_owners = 100
 
@@ -13,6 +14,8 @@ pub data Forest {
   surveyor_id: Text,
   owner_ids: List<Text> = [],
   plan: Plan = Plan {},
+  terms: Terms? = none,
+  proposal: Proposal? = none,
   last_stand_id: Int = 0,  // An id is never used twice, so an old screen can't mean a new stand.
 }
 

@@ -30,6 +30,8 @@ fn shown(db: State, user: User, id: Str, saved: Forest) -> ShownForest {
     my_id: user.id,
     standing: access.standing(saved, user.id, user.role),
     plan: saved.plan,
+    terms: saved.terms,
+    proposal: saved.proposal,
   }
 }
 

@@ -1,6 +1,7 @@
 // How a forest may change. `State.rules` holds every change to these, whichever mutation made it.
 // They don't call the mutations' helpers, or a mistake in one would be in the rule too.
-import /share/plan { Stand }
+import /share/limit
+import /share/plan { Stand, Terms }
 import ./forest { Forest }
 import ./roles { Role }
 
@@ -25,4 +26,23 @@ pub fn has_same_records(was: Forest, now: Forest) -> Bool {
 
 pub fn has_owner_for_each_stand(saved: Forest) -> Bool {
   saved.plan.stands.all((_, stand) => saved.owner_ids.has(stand.owner_id))
+}
+
+// Whether this owner is making the change, or had already agreed to just these terms.
+fn consents(was: Forest, owner_id: Str, terms: Terms, user_id: Str) -> Bool {
+  owner_id == user_id
+    or (was.proposal is some(proposal) and proposal.terms == terms and proposal.agreed_ids.has(owner_id))
+}
+
+pub fn agrees_only_for_self(was: Forest, now: Forest, user_id: Str) -> Bool {
+  proposal = now.proposal else return true
+  proposal.agreed_ids.all(id => consents(was, id, proposal.terms, user_id))
+}
+
+pub fn has_agreed_terms(was: Forest, now: Forest, user_id: Str) -> Bool {
+  if now.terms == was.terms { return true }
+  terms = now.terms else return false
+  was.owner_ids.has(user_id)
+    and was.owner_ids.all(id => consents(was, id, terms, user_id))
+    and limit.cuts_over(now.plan, terms).is_empty()
 }

@@ -81,6 +81,17 @@ pub State is saved_state.Stored {
     })
 
     tx.guard_rule("every stand belongs to one of the forest's owners", stands_are_owned)
+
+    own_agreement =
+      all_edits(before, after, (was, now) => rules.agrees_only_for_self(was, now, tx.user_id))
+    tx.guard_rule("nobody agrees in someone else's name", own_agreement)
+
+    terms_are_agreed =
+      all_edits(before, after, (was, now) => rules.has_agreed_terms(was, now, tx.user_id))
+    tx.guard_rule(
+      "new terms have every owner's agreement, and the plan fits them",
+      terms_are_agreed,
+    )
   }
 }
 

@@ -1,6 +1,7 @@
 // These tests break each rule in `State.rules` on purpose. The mutations never do, so nothing else
 // would notice if a rule were weakened or removed.
-import /share/plan { in_a_row, stand }
+import /share/plan { Terms, in_a_row, stand }
+import /share/shown_forest { Proposal }
 
 // Returns the rule that stops `user_id` from making this edit, or none if it's allowed.
 fn broken_rule(before: State, user_id: Str, role: Role, make_edit: fn(edit State)) -> Text? {
@@ -23,11 +24,20 @@ test "only a surveyor can start a forest, and only in their own name" {
   expect broken_rule(State {}, "risto", :surveyor, db => db.forests.put("f", new)) is not none
 }
 
-// Sanna surveys it. Aino's stand 1 touches Eero's stand 2.
+// Sanna surveys it. Aino's stand 1 touches Eero's stand 2, and she has agreed to `proposed`.
 fn sample_forest() -> Forest {
   row = in_a_row([stand(3.0), stand(2.0, owner: "eero")])
-  Forest { name: "Kuusiharju", surveyor_id: "sanna", owner_ids: ["aino", "eero"], plan: row }
+  Forest {
+    name: "Kuusiharju",
+    surveyor_id: "sanna",
+    owner_ids: ["aino", "eero"],
+    plan: row,
+    terms: Terms { largest_clearing: 4.0, regrowth_years: 5 },
+    proposal: Proposal { terms: proposed, proposer_id: "aino", agreed_ids: ["aino"] },
+  }
 }
+
+const proposed = Terms { largest_clearing: 3.0, regrowth_years: 5 }
 
 // Returns the rule that stops this edit of the sample forest, or none if it's allowed.
 fn stopped_by(user_id: Str, make_edit: fn(edit Forest)) -> Text? {
@@ -61,4 +71,25 @@ test "every stand belongs to one of the forest's owners" {
   expect stopped_by("sanna", it => it.plan.stands[1].owner_id = "eero") is none
   expect stopped_by("sanna", it => it.plan.stands[1].owner_id = "liisa") == rule
   expect stopped_by("sanna", it => it.owner_ids = ["aino"]) == rule
+}
+
+test "nobody agrees in someone else's name" {
+  rule = "nobody agrees in someone else's name"
+  both = Proposal { terms: proposed, proposer_id: "aino", agreed_ids: ["aino", "eero"] }
+  expect stopped_by("eero", it => it.proposal = both) is none
+  expect stopped_by(each("aino", "sanna"), it => it.proposal = both) == rule
+  altered = Proposal { ..both, terms: Terms { ..proposed, largest_clearing: 50.0 } }
+  expect stopped_by("eero", it => it.proposal = altered) == rule
+}
+
+test "new terms have every owner's agreement, and the plan fits them" {
+  rule = "new terms have every owner's agreement, and the plan fits them"
+  expect stopped_by("eero", it => it.terms = proposed) is none
+  expect stopped_by(each("aino", "sanna", "admin"), it => it.terms = proposed) == rule
+  expect stopped_by("eero", it => it.terms = Terms { ..proposed, regrowth_years: 1 }) == rule
+  expect stopped_by("eero", it => it.terms = none) == rule
+  expect stopped_by("eero", it => {
+    it.terms = proposed
+    for id in [1, 2] { it.plan.stands[id].planned = 2030 }
+  }) == rule
 }

@@ -1,10 +1,11 @@
 // The people that most scenes start with.
-import calls { Edit }
+import calls { Edit, Seen }
 import server/scenarios { TestClient }
-import /share/plan { Area, Spot, Stand }
+import /share/plan { Area, Spot, Stand, Terms }
 import /share/survey { Survey }
 import /share/shown_forest { ShownForest }
 import ./account { email_of, joined }
+import ./agreement
 import ./forests
 import ./owners
 import ./people { invited }
@@ -52,4 +53,11 @@ pub fn Village.correct(self, id: Int, make_edit: fn(edit Survey)) {
   var typed = copy seen
   make_edit(edit typed)
   _ = @sanna.send(Server.stands.correct(@id, id, Edit.of(seen, typed)))
+}
+
+pub const usual_terms = Terms { largest_clearing: 4.0, regrowth_years: 5 }
+
+pub fn Village.agree_on(self, terms: Terms) {
+  @aino.send(Server.agreement.propose(@id, terms))
+  @eero.send(Server.agreement.agree(@id, Seen.of(terms)))
 }

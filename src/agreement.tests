@@ -1,0 +1,79 @@
+import server/scenarios
+import ./account { joined }
+import ./main { play }
+import ./owners
+import ./village { new_owner, usual_terms, village }
+
+with scenarios
+
+const looser = Terms { largest_clearing: 9.0, regrowth_years: 5 }
+
+test "terms come into force when the last owner agrees, and not before" {
+  play(() => {
+    here = village()
+    liisa = new_owner(here.sanna, here.id, "Liisa")
+    agreeing = Server.agreement.agree(here.id, Seen.of(usual_terms))
+    here.aino.send(Server.agreement.propose(here.id, usual_terms))
+
+    // Agreeing twice doesn't count for two.
+    for _ in 0..2 { here.eero.send(agreeing) }
+    expect here.forest().terms is none
+    liisa.send(agreeing)
+    expect here.forest().terms == usual_terms and here.forest().proposal is none
+  })
+}
+
+test "the surveyor can propose terms, but has no say in them" {
+  play(() => {
+    here = village()
+    here.sanna.send(Server.agreement.propose(here.id, usual_terms))
+    expect here.forest().proposal?.agreed_ids == some([])
+    expect here.sanna.send(Server.agreement.agree(here.id, Seen.of(usual_terms))) fails e
+      and e.message == "Only the owners can agree to terms."
+    here.sanna.send(Server.agreement.turn_down(here.id, Seen.of(usual_terms)))
+
+    here.aino.send(Server.agreement.propose(here.id, looser))
+    expect here.sanna.send(Server.agreement.turn_down(here.id, Seen.of(looser))) fails e
+      and e.kind is :forbidden
+    expect joined("Mallory").send(Server.agreement.agree(here.id, Seen.of(looser))) fails e
+      and e.kind is :not_found
+  })
+}
+
+test "one owner can turn a proposal down, which leaves the terms as they were" {
+  play(() => {
+    here = village()
+    here.agree_on(usual_terms)
+    expect here.aino.send(Server.agreement.propose(here.id, usual_terms)) fails e
+      and e.message == "Those terms are already in force."
+    here.aino.send(Server.agreement.propose(here.id, looser))
+    here.eero.send(Server.agreement.turn_down(here.id, Seen.of(looser)))
+    expect here.forest().terms == usual_terms and here.forest().proposal is none
+  })
+}
+
+test "nobody agrees to a proposal that they haven't seen" {
+  play(() => {
+    here = village()
+    late = Server.agreement.agree(here.id, Seen.of(usual_terms))
+    here.aino.send(Server.agreement.propose(here.id, usual_terms))
+    expect here.eero.send(Server.agreement.propose(here.id, looser)) fails e
+      and e.message.contains("already a proposal")
+    here.aino.send(Server.agreement.turn_down(here.id, Seen.of(usual_terms)))
+    expect here.eero.send(late) fails e and e.message == "That proposal has already been settled."
+    here.aino.send(Server.agreement.propose(here.id, looser))
+    expect here.eero.send(late) fails e and e.code == "changed_elsewhere"
+    expect here.forest().terms is none
+  })
+}
+
+test "removing the one owner who hasn't agreed doesn't itself change the terms" {
+  play(() => {
+    here = village()
+    here.aino.send(Server.agreement.propose(here.id, looser))
+    here.sanna.send(Server.owners.remove(here.id, here.eero_id))
+    expect here.forest().terms is none
+    here.aino.send(Server.agreement.agree(here.id, Seen.of(looser)))
+    expect here.forest().terms == looser
+  })
+}
