@@ -89,6 +89,28 @@ pub fn Plan.ares(self, id: Int) -> Int { @stands.get(id)?.area.units else 0 }
 
 pub fn Plan.area_of(self, ids: [Int]) -> Hectares { Hectares.units(ids.sum(id => @ares(id))) }
 
+// A planned cut whose year has passed is taken to have been made.
+pub fn Stand.as_of(self, this_year: Year) -> Stand {
+  // No clearing that's still open is forgotten.
+  claim every year: Int, regrowth: RegrowthYears {
+    if year >= this_year and (@felled else this_year) <= this_year {
+      result.is_open(year, regrowth) == @is_open(year, regrowth)
+    }
+  }
+
+  if @planned is some(year) and year < this_year {
+    Stand { ..self, felled: max(year, @felled else year), planned: none }
+  } else {
+    self
+  }
+}
+
+pub fn Plan.as_of(self, this_year: Year) -> Plan {
+  var current = copy self
+  for id, stand in @stands { current.stands[id] = stand.as_of(this_year) }
+  current
+}
+
 // Finland is two hours ahead of UTC in winter, which is when the year changes.
 pub fn year_in_finland(now: Moment) -> Year {
   Year.of(time.date(now + 2h).year) else panic("the clock is between 1900 and 9999")

@@ -1,5 +1,5 @@
 // A forest as the people in it see it.
-import ./plan { Plan, Terms }
+import ./plan { Plan, Terms, Year }
 
 pub data Owner { key id: Text, name: Text }
 
@@ -17,6 +17,7 @@ pub data ShownForest {
   owners: List<Owner>,
   my_id: Text,
   standing: Standing,
+  this_year: Year,
   plan: Plan,
   terms: Terms?,
   proposal: Proposal?,

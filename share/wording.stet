@@ -1,5 +1,7 @@
 // How areas, years and stands are put into words, both on the page and in the server's refusals.
-import ./plan { Hectares, Plan, Terms }
+import ./limit { Objection }
+import ./plan { Hectares, Plan, Terms, Year, years_ahead }
+import ./shown_forest { Owner }
 
 // As in "4.0 ha" or "4.25 ha". It's never rounded, so an area over the limit never looks equal to
 // it.
@@ -27,4 +29,33 @@ pub fn listed(items: [Text]) -> Text {
 pub fn stands(plan: Plan, ids: [Int]) -> Text {
   numbers = plan.in_order(ids).filter_map(id => plan.stands.get(id)?.number)
   "{if numbers.size == 1 { "stand" } else { "stands" }} {listed(numbers)}"
+}
+
+// As in "stand 4 (Aino) and stands 7 and 12 (Eero)".
+pub fn stands_by_owner(plan: Plan, owners: [Owner], ids: [Int]) -> Text {
+  listed(owners.filter_map(owner => {
+    theirs = ids.filter(id => plan.stands.get(id)?.owner_id == owner.id)
+    if theirs.is_empty() { none } else { "{stands(plan, theirs)} ({owner.name})" }
+  }))
+}
+
+pub fn objection(plan: Plan, terms: Terms, owners: [Owner], id: Int, reason: Objection) -> Text {
+  stand = plan.stands[id]
+  largest = hectares(terms.largest_clearing)
+  match reason {
+    :has_passed => "That year has passed."
+    :too_far_ahead => "The plan only looks {years_ahead} years ahead."
+    :still_open(until) => "Stand {stand.number} is still growing back until the end of {until}."
+    :too_large(_) if stand.area > terms.largest_clearing =>
+      "Stand {stand.number} is {hectares(stand.area)} by itself, and the limit is {largest}. Ask the surveyor to record it as smaller stands."
+    :too_large(clearing) => {
+      others = stands_by_owner(plan, owners, clearing.stand_ids.filter(other => other != id))
+      "In {clearing.year}, stand {stand.number} would join {others} in one clearing of {hectares(clearing.area)}. The limit is {largest}."
+    }
+  }
+}
+
+pub fn offer(nearest: Year?) -> Text {
+  year = nearest else return "No year fits as things stand."
+  "The nearest year that fits is {year}."
 }

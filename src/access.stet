@@ -3,6 +3,7 @@
 import calls
 import server/backend { Tx, User }
 import server/private_rows
+import /share/plan { year_in_finland }
 import /share/shown_forest { Standing }
 import ./forest { Forest }
 import ./roles { Role }
@@ -35,25 +36,27 @@ pub fn forest_to_show(db: State, user: User, id: Str) -> Forest {
   visible_forest(db, user.id, user.role, id) else fail calls.not_found(no_such_forest)
 }
 
-pub type Action = survey | propose | agree | turn_down
+pub type Action = survey | propose | agree | turn_down | choose_year(stand_id: Int)
 
-// Why someone in a forest may not do `action` there, or none if they may. The first row that
-// matches wins.
-table refusal(action: Action, is_surveyor: Bool, is_owner: Bool, is_proposer: Bool) -> Str? {
-  :survey | false | _ | _ => "Only this forest's surveyor can do that."
-  :agree | _ | false | _ => "Only the owners can agree to terms."
-  :turn_down | _ | false | false => "Only an owner can turn down someone else's proposal."
-  _ | _ | _ | _ => none
+// Why someone in a forest may not do `action` there, or none if they may.
+fn refusal(saved: Forest, user_id: Str, rank: Int, action: Action) -> Str? {
+  Standing { is_surveyor, is_owner } = standing(saved, user_id, rank)
+  match action {
+    :survey if not is_surveyor => "Only this forest's surveyor can do that."
+    :agree if not is_owner => "Only the owners can agree to terms."
+    :turn_down if not is_owner and saved.proposal?.proposer_id != user_id =>
+      "Only an owner can turn down someone else's proposal."
+    :choose_year(id) if saved.plan.stands.get(id) is some(stand) and stand.owner_id != user_id =>
+      "Only a stand's owner can choose its year."
+    else => none
+  }
 }
 
+// Returns the forest as it is this year, if the user may do `action` there.
 pub fn forest_to_change(db: State, tx: Tx, id: Str, action: Action) -> Forest {
-  saved = visible_forest(db, tx.user_id, tx.role, id) else fail calls.not_found(no_such_forest)
-  Standing { is_surveyor, is_owner } = standing(saved, tx.user_id, tx.role)
-  is_proposer = saved.proposal?.proposer_id == tx.user_id
-  if refusal(action, is_surveyor, is_owner, is_proposer) is some(reason) {
-    fail calls.forbidden(reason)
-  }
-
+  found = visible_forest(db, tx.user_id, tx.role, id) else fail calls.not_found(no_such_forest)
+  saved = found.as_of(year_in_finland(tx.now))
+  if refusal(saved, tx.user_id, tx.role, action) is some(reason) { fail calls.forbidden(reason) }
   saved
 }
 

@@ -1,6 +1,6 @@
 // A forest is a group of adjoining parcels that are planned together.
 import calls
-import /share/plan { Plan, Stand, Terms }
+import /share/plan { Plan, Stand, Terms, Year }
 import /share/shown_forest { Proposal }
 
 pub const max_owners = 100
@@ -17,6 +17,10 @@ pub data Forest {
   terms: Terms? = none,
   proposal: Proposal? = none,
   last_stand_id: Int = 0,  // An id is never used twice, so an old screen can't mean a new stand.
+}
+
+pub fn Forest.as_of(self, this_year: Year) -> Forest {
+  Forest { ..self, plan: @plan.as_of(this_year) }
 }
 
 pub fn no_such_stand() -> calls.CallError { calls.not_found("That stand has been removed.") }

@@ -1,6 +1,7 @@
 // Starting a forest, and showing one.
-import server/backend { Staff, Tx, User }
+import server/backend { Now, Staff, Tx, User }
 import server/private_rows { Private }
+import /share/plan { year_in_finland }
 import /share/shown_forest { Owner, ShownForest }
 import ./access
 import ./account
@@ -9,30 +10,33 @@ import ./state { State }
 
 pub type ForestName = forest.ForestName
 
-export query mine(user: User, db: State) -> List<ShownForest> {
-  access.forests_of(db, user).map((id, saved) => shown(db, user, id, saved))
+export query mine(user: User, now: Now, db: State) -> List<ShownForest> {
+  access.forests_of(db, user).map((id, saved) => shown(db, user, now, id, saved))
 }
 
-export query one(user: User, db: State, id: Text) -> ShownForest {
-  shown(db, user, id, access.forest_to_show(db, user, id))
+export query one(user: User, now: Now, db: State, id: Text) -> ShownForest {
+  shown(db, user, now, id, access.forest_to_show(db, user, id))
 }
 
-fn shown(db: State, user: User, id: Str, saved: Forest) -> ShownForest {
+fn shown(db: State, user: User, now: Moment, id: Str, saved: Forest) -> ShownForest {
+  this_year = year_in_finland(now)
   ShownForest {
     id,
     name: saved.name,
     surveyor_id: saved.surveyor_id,
     surveyor: account.name_of(db, saved.surveyor_id),
-    owners: saved.owner_ids.map(owner_id => Owner {
-      id: owner_id,
-      name: account.name_of(db, owner_id),
-    }),
+    owners: owners_of(db, saved),
     my_id: user.id,
     standing: access.standing(saved, user.id, user.role),
-    plan: saved.plan,
+    this_year,
+    plan: saved.plan.as_of(this_year),
     terms: saved.terms,
     proposal: saved.proposal,
   }
+}
+
+pub fn owners_of(db: State, saved: Forest) -> List<Owner> {
+  saved.owner_ids.map(id => Owner { id, name: account.name_of(db, id) })
 }
 
 // Returns the new forest's id.

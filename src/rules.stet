@@ -46,3 +46,22 @@ pub fn has_agreed_terms(was: Forest, now: Forest, user_id: Str) -> Bool {
     and was.owner_ids.all(id => consents(was, id, terms, user_id))
     and limit.cuts_over(now.plan, terms).is_empty()
 }
+
+// A stand's year is set or withdrawn by its owner. It also goes when the stand changes hands.
+pub fn has_owners_choices(was: Forest, now: Forest, user_id: Str) -> Bool {
+  now.plan.stands.all((id, stand) => {
+    if was.plan.stands.get(id) is some(old_stand) and old_stand.owner_id == stand.owner_id {
+      stand.planned == old_stand.planned or stand.owner_id == user_id
+    } else {
+      stand.planned is none
+    }
+  })
+}
+
+pub fn has_choices_that_fit(was: Forest, now: Forest, this_year: Int) -> Bool {
+  now.plan.stands.all((id, stand) => {
+    year = stand.planned else return true
+    was.plan.stands.get(id)?.planned == year
+      or (year >= this_year and now.terms is some(terms) and limit.first_breach(now.plan, terms, id) is none)
+  })
+}

@@ -4,6 +4,7 @@ import server/members
 import server/private_rows { Private }
 import server/saved_state
 import server/store
+import /share/plan { Year, year_in_finland }
 import ./forest { Forest }
 import ./roles { Role }
 import ./rules
@@ -57,6 +58,7 @@ pub State is saved_state.Stored {
   // nothing is saved. rules.stet spells out those about a forest.
   fn rules(before: State, after: State, edit tx: saved_state.Tx) {
     State { names, forests } = after
+    this_year = year_in_finland(tx.now)
 
     only_own_name = names.all_changes(before.names, (member_id, _, _) => member_id == tx.user_id)
     tx.guard_rule(
@@ -70,24 +72,48 @@ pub State is saved_state.Stored {
 
     tx.guard_rule("only a surveyor can start a forest", started_by_surveyor)
 
-    surveyor_keeps_records = all_edits(before, after, (was, now) => {
+    surveyor_keeps_records = all_edits(before, after, this_year, (was, now) => {
       rules.is_surveyor(was, tx.user_id, tx.role) or rules.has_same_records(was, now)
     })
 
     tx.guard_rule("only a forest's surveyor changes its records", surveyor_keeps_records)
 
-    stands_are_owned = all_edits(before, after, (was, now) => {
+    stands_are_owned = all_edits(before, after, this_year, (was, now) => {
       rules.has_owner_for_each_stand(now) or not rules.has_owner_for_each_stand(was)
     })
 
     tx.guard_rule("every stand belongs to one of the forest's owners", stands_are_owned)
 
-    own_agreement =
-      all_edits(before, after, (was, now) => rules.agrees_only_for_self(was, now, tx.user_id))
+    owners_choose = all_edits(
+      before,
+      after,
+      this_year,
+      (was, now) => rules.has_owners_choices(was, now, tx.user_id),
+    )
+    tx.guard_rule("only a stand's owner chooses its year", owners_choose)
+
+    choices_fit = all_edits(
+      before,
+      after,
+      this_year,
+      (was, now) => rules.has_choices_that_fit(was, now, this_year),
+    )
+    tx.guard_rule("a chosen year hasn't passed, and keeps within the limit", choices_fit)
+
+    own_agreement = all_edits(
+      before,
+      after,
+      this_year,
+      (was, now) => rules.agrees_only_for_self(was, now, tx.user_id),
+    )
     tx.guard_rule("nobody agrees in someone else's name", own_agreement)
 
-    terms_are_agreed =
-      all_edits(before, after, (was, now) => rules.has_agreed_terms(was, now, tx.user_id))
+    terms_are_agreed = all_edits(
+      before,
+      after,
+      this_year,
+      (was, now) => rules.has_agreed_terms(was, now, tx.user_id),
+    )
     tx.guard_rule(
       "new terms have every owner's agreement, and the plan fits them",
       terms_are_agreed,
@@ -96,9 +122,16 @@ pub State is saved_state.Stored {
 }
 
 // Whether `rule` is true of each forest that a change has edited, as it was and as it is now.
-fn all_edits(before: State, after: State, rule: fn(Forest, Forest) -> Bool) -> Bool {
+// In the first, any cut whose year has passed already counts as made.
+fn all_edits(
+  before: State,
+  after: State,
+  this_year: Year,
+  rule: fn(Forest, Forest) -> Bool,
+) -> Bool {
   after.forests.all_changes(before.forests, (_, old_row, new_row) => {
-    rule(opened(old_row) else return true, opened(new_row) else return true)
+    (some(was), some(now)) = (opened(old_row), opened(new_row)) else return true
+    rule(was.as_of(this_year), now)
   })
 }
 

@@ -1,11 +1,14 @@
 // These tests break each rule in `State.rules` on purpose. The mutations never do, so nothing else
 // would notice if a rule were weakened or removed.
+import time
 import /share/plan { Terms, in_a_row, stand }
 import /share/shown_forest { Proposal }
 
+const in_2027 = time.parse("2027-06-01T12:00:00Z") else panic("that's a moment")
+
 // Returns the rule that stops `user_id` from making this edit, or none if it's allowed.
 fn broken_rule(before: State, user_id: Str, role: Role, make_edit: fn(edit State)) -> Text? {
-  var after = copy before, tx = saved_state.fake_tx(user_id, Moment.epoch(), role.rank())
+  var after = copy before, tx = saved_state.fake_tx(user_id, in_2027, role.rank())
   make_edit(edit after)
   saved_state.run_rules(before, after, edit tx)
   tx.broken_rule.map(error => "{error.text()}")
@@ -24,9 +27,10 @@ test "only a surveyor can start a forest, and only in their own name" {
   expect broken_rule(State {}, "risto", :surveyor, db => db.forests.put("f", new)) is not none
 }
 
-// Sanna surveys it. Aino's stand 1 touches Eero's stand 2, and she has agreed to `proposed`.
+// Sanna surveys it. Aino's stand 1 touches Eero's stand 2, which touches her stand 3. The year of
+// that one has passed. She has agreed to `proposed`.
 fn sample_forest() -> Forest {
-  row = in_a_row([stand(3.0), stand(2.0, owner: "eero")])
+  row = in_a_row([stand(3.0, planned: 2030), stand(2.0, owner: "eero"), stand(0.5, planned: 2026)])
   Forest {
     name: "Kuusiharju",
     surveyor_id: "sanna",
@@ -41,7 +45,7 @@ const proposed = Terms { largest_clearing: 3.0, regrowth_years: 5 }
 
 // Returns the rule that stops this edit of the sample forest, or none if it's allowed.
 fn stopped_by(user_id: Str, make_edit: fn(edit Forest)) -> Text? {
-  var before = State {}, edited = sample_forest()
+  var before = State {}, edited = sample_forest().as_of(2027)
   before.save_forest("f", sample_forest())
   make_edit(edit edited)
   role: Role = match user_id {
@@ -61,14 +65,14 @@ test "only a forest's surveyor changes its records" {
   expect stopped_by(other, it => it.name = "Mine") == rule
   expect stopped_by(other, it => it.surveyor_id = other) == rule
   expect stopped_by(other, it => it.plan.stands[1].area = 0.5) == rule
-  expect stopped_by(other, it => it.plan.stands[3] = stand(1.0)) == rule
+  expect stopped_by(other, it => it.plan.stands[4] = stand(1.0)) == rule
   expect stopped_by(other, it => it.plan.stands.swap_remove(2)) == rule
   expect stopped_by(other, it => it.plan.borders.clear()) == rule
 }
 
 test "every stand belongs to one of the forest's owners" {
   rule = "every stand belongs to one of the forest's owners"
-  expect stopped_by("sanna", it => it.plan.stands[1].owner_id = "eero") is none
+  expect stopped_by("sanna", it => it.plan.stands[2].owner_id = "aino") is none
   expect stopped_by("sanna", it => it.plan.stands[1].owner_id = "liisa") == rule
   expect stopped_by("sanna", it => it.owner_ids = ["aino"]) == rule
 }
@@ -88,8 +92,31 @@ test "new terms have every owner's agreement, and the plan fits them" {
   expect stopped_by(each("aino", "sanna", "admin"), it => it.terms = proposed) == rule
   expect stopped_by("eero", it => it.terms = Terms { ..proposed, regrowth_years: 1 }) == rule
   expect stopped_by("eero", it => it.terms = none) == rule
-  expect stopped_by("eero", it => {
-    it.terms = proposed
-    for id in [1, 2] { it.plan.stands[id].planned = 2030 }
-  }) == rule
+
+  // Stand 1 is over this limit.
+  var was = sample_forest()
+  was.plan.stands[1].area = 3.5
+  expect not rules.has_agreed_terms(was, Forest { ..was, terms: proposed }, "eero")
+}
+
+test "only a stand's owner chooses its year" {
+  rule = "only a stand's owner chooses its year"
+  other = each("eero", "sanna", "admin")
+  expect stopped_by("aino", it => it.plan.stands[1].planned = 2040) is none
+  expect stopped_by(other, it => it.plan.stands[1].planned = 2040) == rule
+  expect stopped_by(other, it => it.plan.stands[1].planned = none) == rule
+  expect stopped_by("sanna", it => it.plan.stands[1].owner_id = "eero") == rule
+  expect stopped_by("sanna", it => it.plan.stands[4] = stand(1.0, planned: 2040)) == rule
+}
+
+test "a chosen year hasn't passed, and keeps within the limit" {
+  rule = "a chosen year hasn't passed, and keeps within the limit"
+  expect stopped_by("eero", it => it.plan.stands[2].planned = 2035) is none
+  expect stopped_by("eero", it => it.plan.stands[2].planned = 2034) == rule
+  expect stopped_by("aino", it => it.plan.stands[1].planned = 2026) == rule
+}
+
+test "an owner can't take back a cut whose year has passed" {
+  expect stopped_by("aino", it => it.plan.stands[3].felled = none)
+    == "only a forest's surveyor changes its records"
 }

@@ -1,7 +1,7 @@
 // The people that most scenes start with.
-import calls { Edit, Seen }
+import calls { Edit, ExportCall, Seen }
 import server/scenarios { TestClient }
-import /share/plan { Area, Spot, Stand, Terms }
+import /share/plan { Area, Spot, Stand, Terms, Year }
 import /share/survey { Survey }
 import /share/shown_forest { ShownForest }
 import ./account { email_of, joined }
@@ -10,6 +10,7 @@ import ./forests
 import ./owners
 import ./people { invited }
 import ./stands
+import ./years
 
 // Sanna surveys the forest `id`, and Aino and Eero are its owners.
 pub data Village {
@@ -60,4 +61,13 @@ pub const usual_terms = Terms { largest_clearing: 4.0, regrowth_years: 5 }
 pub fn Village.agree_on(self, terms: Terms) {
   @aino.send(Server.agreement.propose(@id, terms))
   @eero.send(Server.agreement.agree(@id, Seen.of(terms)))
+}
+
+// These two give the call that a page would make if it showed the stand as it is now.
+pub fn Village.choosing(self, id: Int, year: Year) -> ExportCall<()> {
+  Server.years.choose(@id, id, Seen.of(@stand(id)), year)
+}
+
+pub fn Village.withdrawing(self, id: Int) -> ExportCall<()> {
+  Server.years.withdraw(@id, id, Seen.of(@stand(id)))
 }

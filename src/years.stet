@@ -1,0 +1,44 @@
+// An owner chooses their stand's felling year, or withdraws it. Changes are saved one at a time, so
+// of two choices that together break the limit, the later one is refused.
+import calls { Seen }
+import server/backend { Tx }
+import /share/limit
+import /share/plan { Stand, Year, year_in_finland }
+import /share/wording
+import ./access
+import ./forests
+import ./state { State }
+
+const changed_meanwhile = "This stand has changed since you saw it. Look again, and then choose."
+
+export mutation choose(
+  edit db: State,
+  edit tx: Tx,
+  id: Text,
+  stand_id: Int,
+  seen: Seen<Stand>,
+  year: Year,
+) {
+  var saved = access.forest_to_change(db, tx, id, :choose_year(stand_id))
+  seen.check_unchanged(saved.stand(stand_id), changed_meanwhile)
+  terms = saved.terms else fail calls.invalid("The owners have to agree on the limit first.")
+  this_year = year_in_finland(tx.now)
+
+  if limit.objection(saved.plan, terms, this_year, stand_id, year) is some(objection) {
+    why = wording.objection(saved.plan, terms, forests.owners_of(db, saved), stand_id, objection)
+    nearest = limit.nearest_year(saved.plan, terms, this_year, stand_id, year)
+    fail calls.invalid("{why} {wording.offer(nearest)}").with_code("year_refused")
+  }
+
+  saved.plan = limit.with_year(saved.plan, stand_id, year)
+  db.save_forest(id, saved)
+}
+
+export mutation withdraw(edit db: State, edit tx: Tx, id: Text, stand_id: Int, seen: Seen<Stand>) {
+  var saved = access.forest_to_change(db, tx, id, :choose_year(stand_id))
+  stand = saved.stand(stand_id)
+  seen.check_unchanged(stand, changed_meanwhile)
+  if stand.planned is none { fail calls.invalid("This stand has no year to withdraw.") }
+  saved.plan = limit.with_year(saved.plan, stand_id, none)
+  db.save_forest(id, saved)
+}
