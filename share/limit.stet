@@ -5,6 +5,7 @@ import ./plan { Plan, Stand, Terms, Year, years_ahead }
 
 // In that year, the stand isn't part of any joined group that's larger than the limit.
 pub spec fn is_within_limit(plan: Plan, terms: Terms, id: Int, year: Int) -> Bool {
+  opaque
   every group: List<Int> {
     if group.has(id) and are_joined(plan, group, year, terms.regrowth_years) {
       group.sum(member => plan.ares(member)) <= terms.largest_clearing.units
@@ -14,6 +15,7 @@ pub spec fn is_within_limit(plan: Plan, terms: Terms, id: Int, year: Int) -> Boo
 
 // That holds in every year that the stand's planned cut leaves it open.
 pub spec fn keeps_limit(plan: Plan, terms: Terms, id: Int) -> Bool {
+  opaque
   if plan.stands.get(id)?.planned is some(start) {
     every year in start..start + terms.regrowth_years { is_within_limit(plan, terms, id, year) }
   }
@@ -46,6 +48,10 @@ pub fn first_breach(plan: Plan, terms: Terms, id: Int) -> Clearing? {
 
 // The stands whose cuts are still to be made, and would be part of a clearing over the limit.
 pub fn cuts_over(plan: Plan, terms: Terms) -> List<Int> {
+  claim every id, stand in plan.stands {
+    result.has(id) == (stand.planned != stand.felled and not keeps_limit(plan, terms, id))
+  }
+
   plan.stands.filter_map((id, stand) => {
     if stand.planned != stand.felled and first_breach(plan, terms, id) is not none {
       id
@@ -111,4 +117,24 @@ pub fn nearest_year(plan: Plan, terms: Terms, this_year: Year, id: Int, wanted: 
 spec fn is_no_farther(offered: Int, other: Int, wanted: Int) -> Bool {
   (near, far) = ((offered - wanted).abs(), (other - wanted).abs())
   near < far or (near == far and offered >= other)
+}
+
+// The harm that must never happen: an accepted choice, or a withdrawal, leaves a joined group over
+// the limit that wasn't there before. This covers every group in every year, whoever owns it.
+pub proof fn no_choice_makes_a_large_clearing(
+  plan: Plan,
+  terms: Terms,
+  this_year: Year,
+  id: Int,
+  choice: Year?,
+  year: Int,
+  group: List<Int>,
+) {
+  require if choice is some(chosen) { objection(plan, terms, this_year, id, chosen) is none }
+  require are_joined(with_year(plan, id, choice), group, year, terms.regrowth_years)
+  claim group.sum(member => plan.ares(member)) <= terms.largest_clearing.units
+    or are_joined(plan, group, year, terms.regrowth_years)
+
+  after = with_year(plan, id, choice)
+  sum_same(group, member => plan.ares(member), member => after.ares(member))
 }

@@ -64,7 +64,11 @@ pub fn Plan.is_open(self, id: Int, year: Int, regrowth: RegrowthYears) -> Bool {
 
 pub fn border(a: Int, b: Int) -> (Int, Int) { (min(a, b), max(a, b)) }
 
-pub fn Plan.touch(self, a: Int, b: Int) -> Bool { @borders.has(border(a, b)) }
+pub fn Plan.touch(self, a: Int, b: Int) -> Bool {
+  claim result == (@borders.has((a, b)) and a <= b or @borders.has((b, a)) and b <= a)
+
+  @borders.has(border(a, b))
+}
 
 pub proof fn touching_goes_both_ways(plan: Plan, a: Int, b: Int) {
   claim plan.touch(a, b) == plan.touch(b, a)
@@ -85,19 +89,16 @@ fn number_order(number: Str) -> (Int, Text) {
 }
 
 // A stand's area in ares, which are hundredths of a hectare.
-pub fn Plan.ares(self, id: Int) -> Int { @stands.get(id)?.area.units else 0 }
+pub fn Plan.ares(self, id: Int) -> Int {
+  claim if @stands.get(id) is some(stand) { Hectares.units(result) == stand.area }
+
+  @stands.get(id)?.area.units else 0
+}
 
 pub fn Plan.area_of(self, ids: [Int]) -> Hectares { Hectares.units(ids.sum(id => @ares(id))) }
 
 // A planned cut whose year has passed is taken to have been made.
 pub fn Stand.as_of(self, this_year: Year) -> Stand {
-  // No clearing that's still open is forgotten.
-  claim every year: Int, regrowth: RegrowthYears {
-    if year >= this_year and (@felled else this_year) <= this_year {
-      result.is_open(year, regrowth) == @is_open(year, regrowth)
-    }
-  }
-
   if @planned is some(year) and year < this_year {
     Stand { ..self, felled: max(year, @felled else year), planned: none }
   } else {
@@ -105,10 +106,22 @@ pub fn Stand.as_of(self, this_year: Year) -> Stand {
   }
 }
 
+pub proof fn no_open_cut_is_forgotten(
+  stand: Stand,
+  this_year: Year,
+  year: Int,
+  regrowth: RegrowthYears,
+) {
+  require (stand.felled else this_year) <= this_year <= year
+  claim stand.as_of(this_year).is_open(year, regrowth) == stand.is_open(year, regrowth)
+}
+
 pub fn Plan.as_of(self, this_year: Year) -> Plan {
-  var current = copy self
-  for id, stand in @stands { current.stands[id] = stand.as_of(this_year) }
-  current
+  claim identical(result.borders, @borders)
+
+  var stands = Map<Int, Stand>()
+  for id, stand in @stands { stands[id] = stand.as_of(this_year) }
+  Plan { stands, borders: @borders }
 }
 
 // Finland is two hours ahead of UTC in winter, which is when the year changes.

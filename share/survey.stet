@@ -18,14 +18,28 @@ pub fn of(plan: Plan, id: Int) -> Survey? {
   Survey { number, owner_id, area, trees, spot, felled, neighbors: plan.neighbors(id).sorted() }
 }
 
-// The plan with this stand added or corrected. A stand that changes hands loses its planned year.
+// The plan with this stand added or corrected.
 pub fn applied(plan: Plan, id: Int, survey: Survey) -> Plan {
+  claim every other: Int {
+    other == id or result.stands.get(other) == plan.stands.get(other)
+  }
+
+  claim result.stands.get(id) is some(stand)
+    and stand.owner_id == survey.owner_id
+    and (stand.planned == kept_year(plan, id, survey.owner_id))
+
   Survey { number, owner_id, area, trees, spot, felled, neighbors } = survey
-  planned = if plan.stands.get(id) is some(was) and was.owner_id == owner_id { was.planned } else { none }
+  planned = kept_year(plan, id, owner_id)
   var stands = copy plan.stands, borders = borders_without(plan, id)
   stands[id] = Stand { number, owner_id, area, trees, spot, felled, planned }
   for other in neighbors { borders.add(border(id, other)) }
   Plan { stands, borders }
+}
+
+// A stand that changes hands loses its planned year.
+fn kept_year(plan: Plan, id: Int, owner_id: Str) -> Year? {
+  was = try plan.stands.get(id)
+  if was.owner_id == owner_id { was.planned } else { none }
 }
 
 pub fn removed(plan: Plan, id: Int) -> Plan {

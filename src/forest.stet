@@ -1,5 +1,6 @@
 // A forest is a group of adjoining parcels that are planned together.
 import calls
+import /share/limit
 import /share/plan { Plan, Stand, Terms, Year }
 import /share/shown_forest { Proposal }
 
@@ -26,3 +27,16 @@ pub fn Forest.as_of(self, this_year: Year) -> Forest {
 pub fn no_such_stand() -> calls.CallError { calls.not_found("That stand has been removed.") }
 
 pub fn Forest.stand(self, id: Int) -> Stand { @plan.stands.get(id) else fail no_such_stand() }
+
+pub fn Forest.set_year(edit self, id: Int, year: Year?) {
+  claim identical(self, Forest { ..old self, plan: limit.with_year(old @plan, id, year) })
+  claim @plan.borders == old @plan.borders
+  claim every other, stand in @plan.stands {
+    (old @plan).stands.get(other) is some(was)
+      and stand == Stand { ..was, planned: if other == id { year } else { was.planned } }
+  }
+
+  claim every other, _ in (old @plan).stands { @plan.stands.has(other) }
+
+  @plan = limit.with_year(@plan, id, year)
+}

@@ -4,7 +4,7 @@ import server/members
 import server/private_rows { Private }
 import server/saved_state
 import server/store
-import /share/plan { Year, year_in_finland }
+import /share/plan { year_in_finland }
 import ./forest { Forest }
 import ./roles { Role }
 import ./rules
@@ -58,7 +58,6 @@ pub State is saved_state.Stored {
   // nothing is saved. rules.stet spells out those about a forest.
   fn rules(before: State, after: State, edit tx: saved_state.Tx) {
     State { names, forests } = after
-    this_year = year_in_finland(tx.now)
 
     only_own_name = names.all_changes(before.names, (member_id, _, _) => member_id == tx.user_id)
     tx.guard_rule(
@@ -66,72 +65,57 @@ pub State is saved_state.Stored {
       only_own_name or tx.role >= Role.surveyor.rank(),
     )
 
-    started_by_surveyor = forests.all_changes(before.forests, (_, was, now) => {
+    start = forests.all_changes(before.forests, (_, was, now) => {
       was is not none or (opened(now) is some(new) and rules.may_start(new, tx.user_id, tx.role))
     })
 
-    tx.guard_rule("only a surveyor can start a forest", started_by_surveyor)
+    kept_start = tx.keeps_rule("only a surveyor can start a forest", start)
+    proved require kept_start
 
-    surveyor_keeps_records = all_edits(before, after, this_year, (was, now) => {
-      rules.is_surveyor(was, tx.user_id, tx.role) or rules.has_same_records(was, now)
-    })
+    records = all_edits(before, after, tx, it => it.respects_records())
+    kept_records = tx.keeps_rule("only a forest's surveyor changes its records", records)
+    proved require kept_records
 
-    tx.guard_rule("only a forest's surveyor changes its records", surveyor_keeps_records)
+    owned = all_edits(before, after, tx, it => it.keeps_stands_owned())
+    kept_owned = tx.keeps_rule("every stand belongs to one of the forest's owners", owned)
+    proved require kept_owned
 
-    stands_are_owned = all_edits(before, after, this_year, (was, now) => {
-      rules.has_owner_for_each_stand(now) or not rules.has_owner_for_each_stand(was)
-    })
+    years = all_edits(before, after, tx, it => it.respects_owners_years())
+    kept_years = tx.keeps_rule("only a stand's owner chooses its year", years)
+    proved require kept_years
 
-    tx.guard_rule("every stand belongs to one of the forest's owners", stands_are_owned)
+    limit = all_edits(before, after, tx, it => it.respects_limit())
+    kept_limit = tx.keeps_rule("a chosen year hasn't passed, and keeps within the limit", limit)
+    proved require kept_limit
 
-    owners_choose = all_edits(
-      before,
-      after,
-      this_year,
-      (was, now) => rules.has_owners_choices(was, now, tx.user_id),
-    )
-    tx.guard_rule("only a stand's owner chooses its year", owners_choose)
+    consent = all_edits(before, after, tx, it => it.agrees_only_for_self())
+    kept_consent = tx.keeps_rule("nobody agrees in someone else's name", consent)
+    proved require kept_consent
 
-    choices_fit = all_edits(
-      before,
-      after,
-      this_year,
-      (was, now) => rules.has_choices_that_fit(was, now, this_year),
-    )
-    tx.guard_rule("a chosen year hasn't passed, and keeps within the limit", choices_fit)
-
-    own_agreement = all_edits(
-      before,
-      after,
-      this_year,
-      (was, now) => rules.agrees_only_for_self(was, now, tx.user_id),
-    )
-    tx.guard_rule("nobody agrees in someone else's name", own_agreement)
-
-    terms_are_agreed = all_edits(
-      before,
-      after,
-      this_year,
-      (was, now) => rules.has_agreed_terms(was, now, tx.user_id),
-    )
-    tx.guard_rule(
-      "new terms have every owner's agreement, and the plan fits them",
-      terms_are_agreed,
-    )
+    terms = all_edits(before, after, tx, it => it.has_agreed_terms())
+    kept_terms =
+      tx.keeps_rule("new terms have every owner's agreement, and the plan fits them", terms)
+    proved require kept_terms
   }
 }
 
-// Whether `rule` is true of each forest that a change has edited, as it was and as it is now.
-// In the first, any cut whose year has passed already counts as made.
+// Whether `rule` is true of each forest that a change has edited.
 fn all_edits(
   before: State,
   after: State,
-  this_year: Year,
-  rule: fn(Forest, Forest) -> Bool,
+  tx: saved_state.Tx,
+  rule: fn(rules.Change) -> Bool,
 ) -> Bool {
   after.forests.all_changes(before.forests, (_, old_row, new_row) => {
-    (some(was), some(now)) = (opened(old_row), opened(new_row)) else return true
-    rule(was.as_of(this_year), now)
+    (some(saved), some(now)) = (opened(old_row), opened(new_row)) else return true
+    this_year = year_in_finland(tx.now)
+    rule(rules.Change {
+      was: saved.as_of(this_year),
+      now,
+      user_id: tx.user_id,
+      rank: tx.role,
+      this_year,
+    })
   })
 }
 

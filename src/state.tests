@@ -96,7 +96,8 @@ test "new terms have every owner's agreement, and the plan fits them" {
   // Stand 1 is over this limit.
   var was = sample_forest()
   was.plan.stands[1].area = 3.5
-  expect not rules.has_agreed_terms(was, Forest { ..was, terms: proposed }, "eero")
+  now = Forest { ..was, terms: proposed }
+  expect not rules.Change { was, now, user_id: "eero", rank: 0, this_year: 2027 }.has_agreed_terms()
 }
 
 test "only a stand's owner chooses its year" {

@@ -46,7 +46,13 @@ pub fn Village.survey(self, id: Int) -> Survey { survey.of(@forest().plan, id) e
 pub fn Village.add_stand(self, owner_id: Str, area: Area, neighbors: List<Int> = []) -> Int {
   count = @forest().plan.stands.size
   spot = Spot { east: 140 * count, north: 0 }
-  @sanna.send(Server.stands.add(@id, Survey { number: "{count + 1}", owner_id, area, spot, neighbors }))
+  @sanna.send(Server.stands.add(@id, Survey {
+    number: "{count + 1}",
+    owner_id,
+    area,
+    spot,
+    neighbors,
+  }))
 }
 
 pub fn Village.correct(self, id: Int, make_edit: fn(edit Survey)) {

@@ -6,6 +6,7 @@ import /share/limit
 import /share/plan { Stand, Year, year_in_finland }
 import /share/wording
 import ./access
+import ./forest { Forest }
 import ./forests
 import ./state { State }
 
@@ -21,17 +22,21 @@ export mutation choose(
 ) {
   var saved = access.forest_to_change(db, tx, id, :choose_year(stand_id))
   seen.check_unchanged(saved.stand(stand_id), changed_meanwhile)
-  terms = saved.terms else fail calls.invalid("The owners have to agree on the limit first.")
-  this_year = year_in_finland(tx.now)
-
-  if limit.objection(saved.plan, terms, this_year, stand_id, year) is some(objection) {
-    why = wording.objection(saved.plan, terms, forests.owners_of(db, saved), stand_id, objection)
-    nearest = limit.nearest_year(saved.plan, terms, this_year, stand_id, year)
-    fail calls.invalid("{why} {wording.offer(nearest)}").with_code("year_refused")
-  }
-
-  saved.plan = limit.with_year(saved.plan, stand_id, year)
+  check_year(db, saved, year_in_finland(tx.now), stand_id, year)
+  saved.set_year(stand_id, year)
   db.save_forest(id, saved)
+}
+
+// The rules would all hold if every year were refused, so this claims just when one is accepted.
+fn check_year(db: State, saved: Forest, this_year: Year, stand_id: Int, year: Year) {
+  claim succeeds
+    == (saved.terms is some(agreed) and limit.fits(saved.plan, agreed, this_year, stand_id, year))
+
+  terms = saved.terms else fail calls.invalid("The owners have to agree on the limit first.")
+  objection = limit.objection(saved.plan, terms, this_year, stand_id, year) else return
+  why = wording.objection(saved.plan, terms, forests.owners_of(db, saved), stand_id, objection)
+  nearest = limit.nearest_year(saved.plan, terms, this_year, stand_id, year)
+  fail calls.invalid("{why} {wording.offer(nearest)}").with_code("year_refused")
 }
 
 export mutation withdraw(edit db: State, edit tx: Tx, id: Text, stand_id: Int, seen: Seen<Stand>) {
@@ -39,6 +44,6 @@ export mutation withdraw(edit db: State, edit tx: Tx, id: Text, stand_id: Int, s
   stand = saved.stand(stand_id)
   seen.check_unchanged(stand, changed_meanwhile)
   if stand.planned is none { fail calls.invalid("This stand has no year to withdraw.") }
-  saved.plan = limit.with_year(saved.plan, stand_id, none)
+  saved.set_year(stand_id, none)
   db.save_forest(id, saved)
 }
