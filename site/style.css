@@ -26,3 +26,10 @@ main.forest { max-width: 82rem; gap: 1.25rem }
 .sections a[aria-current] { border-color: var(--primary); color: var(--foreground) }
 .with-aside { display: grid; grid-template-columns: minmax(0, 1fr); gap: 1.5rem; align-items: start }
 @media (min-width: 60rem) { .with-aside { grid-template-columns: minmax(0, 1fr) 25rem } }
+
+.logbook > li { align-items: start }
+.logbook p { overflow-wrap: anywhere }
+.logbook blockquote {
+  margin: .35rem 0; padding: .6rem .9rem; border: 0; border-radius: var(--radius);
+  background: var(--muted); color: inherit; white-space: pre-wrap; overflow-wrap: anywhere;
+}

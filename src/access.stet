@@ -3,11 +3,12 @@
 import calls
 import server/backend { Tx, User }
 import server/private_rows
+import server/store
 import /share/plan { year_in_finland }
 import /share/shown_forest { Standing }
 import ./forest { Forest }
 import ./roles { Role }
-import ./state { State }
+import ./state { Entry, State }
 
 // An admin can step in for any surveyor. A surveyor who is demoted loses their forests.
 pub fn standing(saved: Forest, user_id: Str, rank: Int) -> Standing {
@@ -36,7 +37,25 @@ pub fn forest_to_show(db: State, user: User, id: Str) -> Forest {
   visible_forest(db, user.id, user.role, id) else fail calls.not_found(no_such_forest)
 }
 
-pub type Action = survey | propose | agree | turn_down | choose_year(stand_id: Int)
+// One page of a forest's logbook, newest first, with each entry's id.
+pub fn logbook(
+  db: State,
+  user: User,
+  id: Str,
+  cursor: Str,
+  size: Size,
+) -> store.Page<(Text, Entry)> {
+  claim if succeeds { visible_forest(db, user.id, user.role, id) is not none }
+
+  _ = forest_to_show(db, user, id)
+  reader = private_rows.read_as(id)
+  db.logbook.all()
+    .under(id)
+    .reversed()
+    .page(cursor, size, (key, stored) => { some((key.1, copy try stored.read(reader))) })
+}
+
+pub type Action = survey | propose | agree | turn_down | leave_note | choose_year(stand_id: Int)
 
 // Why someone in a forest may not do `action` there, or none if they may.
 fn refusal(saved: Forest, user_id: Str, rank: Int, action: Action) -> Str? {

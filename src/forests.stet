@@ -43,5 +43,6 @@ pub fn owners_of(db: State, saved: Forest) -> List<Owner> {
 export mutation start(_: Staff, edit db: State, edit tx: Tx, name: ForestName) -> Text {
   id = tx.new_id()
   db.forests.insert(id, Private(id, Forest { name, surveyor_id: tx.user_id }))
+  db.write_in_logbook(edit tx, id, "started the forest")
   id
 }

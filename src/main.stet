@@ -17,8 +17,12 @@ import ./people
 import ./routes
 import ./state { database }
 
-// Only access.stet and the rules can look inside a saved forest. This doesn't cover a copy of one.
-claim never uses private_rows.read_as except [access.visible_forest, state.State.rules]
+// Only access.stet and the rules can look inside a forest or its logbook.
+claim never uses private_rows.read_as except [
+  access.visible_forest,
+  access.logbook,
+  state.State.rules,
+]
 
 fn main() {
   system.private_file_modes()  // so that this machine's other users can't read what it saves

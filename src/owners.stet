@@ -28,8 +28,9 @@ NewOwner is backend.Change {
       fail calls.invalid("That account has been disabled.", field: "email")
     }
 
+    name = account.name_of(db, member.id)
     if saved.owner_ids.has(member.id) {
-      fail calls.invalid("{account.name_of(db, member.id)} is already an owner here.", "email")
+      fail calls.invalid("{name} is already an owner here.", field: "email")
     }
 
     if saved.owner_ids.size >= max_owners {
@@ -37,7 +38,7 @@ NewOwner is backend.Change {
     }
 
     saved.owner_ids.push(member.id)
-    db.save_forest(@forest_id, saved)
+    db.save_forest(edit tx, @forest_id, saved, "added {name} as an owner")
     known is none
   }
 }
@@ -58,12 +59,12 @@ fn NewOwner.invite(self, staff: Staff, edit db: State, edit tx: Tx) -> members.M
 export mutation remove(_: Staff, edit db: State, edit tx: Tx, id: Text, owner_id: Text) {
   var saved = access.forest_to_change(db, tx, id, :survey)
   if not saved.owner_ids.has(owner_id) { fail calls.not_found("They're no longer an owner here.") }
+  name = account.name_of(db, owner_id)
   if saved.plan.stands.any((_, stand) => stand.owner_id == owner_id) {
-    name = account.name_of(db, owner_id)
     fail calls.invalid("{name} still has stands here. Give those to another owner first.")
   }
 
   saved.owner_ids.retain(other => other != owner_id)
-  db.save_forest(id, saved)
+  db.save_forest(edit tx, id, saved, "removed {name} as an owner")
   tx.withhold_stored_responses(owner_id)
 }

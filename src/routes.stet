@@ -5,6 +5,7 @@ import ./account
 import ./account_mail
 import ./agreement
 import ./forests
+import ./logbook
 import ./owners
 import ./people
 import ./reset
@@ -24,6 +25,7 @@ pub fn add(edit router: backend.Router) {
   account.add_routes(edit router)
   agreement.add_routes(edit router)
   forests.add_routes(edit router)
+  logbook.add_routes(edit router)
   owners.add_routes(edit router)
   people.add_routes(edit router)
   reset.add_routes(edit router)

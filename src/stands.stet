@@ -2,9 +2,11 @@
 import calls { Edit, Seen }
 import unicode
 import server/backend { Staff, Tx }
-import /share/plan { Stand, max_stands, year_in_finland }
+import /share/plan { Plan, Stand, max_stands, year_in_finland }
 import /share/survey { Survey }
+import /share/wording
 import ./access
+import ./account
 import ./forest { Forest }
 import ./state { State }
 
@@ -18,7 +20,8 @@ export mutation add(_: Staff, edit db: State, edit tx: Tx, id: Text, details: Su
   saved.last_stand_id += 1
   stand_id = saved.last_stand_id
   record(edit saved, tx, stand_id, details)
-  db.save_forest(id, saved)
+  (area, owner) = (wording.hectares(details.area), account.name_of(db, details.owner_id))
+  db.save_forest(edit tx, id, saved, "recorded stand {details.number}, of {area}, as {owner}'s")
   stand_id
 }
 
@@ -31,10 +34,14 @@ export mutation correct(
   change: Edit<Survey>,
 ) -> Survey {
   var saved = access.forest_to_change(db, tx, id, :survey)
-  details = change.over(survey_of(saved, stand_id))
-  record(edit saved, tx, stand_id, details)
-  db.save_forest(id, saved)
-  survey_of(saved, stand_id)
+  was = survey_of(saved, stand_id)
+  record(edit saved, tx, stand_id, change.over(was))
+  now = survey_of(saved, stand_id)
+  if now != was {
+    db.save_forest(edit tx, id, saved, correction(db, saved.plan, was, now))
+  }
+
+  now
 }
 
 // `seen` has the stand's planned year, so one that was chosen meanwhile isn't removed unseen.
@@ -49,7 +56,31 @@ export mutation remove(
   var saved = access.forest_to_change(db, tx, id, :survey)
   seen.check_unchanged(saved.stand(stand_id))
   saved.plan = survey.removed(saved.plan, stand_id)
-  db.save_forest(id, saved)
+  db.save_forest(edit tx, id, saved, "removed stand {seen.value.number}")
+}
+
+// Spells out each change that can affect a clearing, since the owners rely on those.
+fn correction(db: State, current: Plan, was: Survey, now: Survey) -> Text {
+  var changes = List<Text>()
+  if now.number != was.number { changes.push("now number {now.number}") }
+  if now.owner_id != was.owner_id { changes.push("now {account.name_of(db, now.owner_id)}'s") }
+  if now.area != was.area {
+    changes.push("{wording.hectares(was.area)} to {wording.hectares(now.area)}")
+  }
+
+  if now.felled != was.felled {
+    changes.push(if now.felled is some(year) { "last felled in {year}" } else { "not felled" })
+  }
+
+  gained = now.neighbors.filter(id => not was.neighbors.has(id))
+  lost = was.neighbors.filter(id => not now.neighbors.has(id))
+  if not gained.is_empty() { changes.push("touches {wording.stands(current, gained)}") }
+  if not lost.is_empty() {
+    changes.push("no longer touches {wording.stands(current, lost)}")
+  }
+
+  if changes.is_empty() { changes.push("its trees or its place on the map") }
+  "corrected stand {was.number}: {changes.join(", ")}"
 }
 
 fn survey_of(saved: Forest, stand_id: Int) -> Survey {

@@ -13,6 +13,9 @@ import ./rules
 pub type UserName = Text
   where not it.is_blank() and it.char_count() <= 100, "Enter a name of up to 100 characters."
 
+// A note is in its author's own words. Any other text follows their name, as in "planned stand 4".
+pub data Entry { at: Moment, author_id: Text, text: Text, is_note: Bool }
+
 pub type State {
   // By user id. Show these to others, and not email addresses.
   pub names: store.Table<Text, UserName> = store.Table(),
@@ -20,12 +23,34 @@ pub type State {
   // By id, which is also each row's owner. A whole forest is one row, since a rule about one stand
   // can depend on any other.
   pub forests: store.Table<Text, Private<Forest>, store.InMemory, ForestIndexes> = store.Table(),
+
+  // By the forest's id and then the entry's. Each row's owner is its forest.
+  pub logbook: store.Table<(Text, Text), Private<Entry>> = store.Table(),
 }
 
 pub State is store.Tables
 
-pub fn State.save_forest(edit self, id: Str, take saved: Forest) {
+// `deed` says what the user did, for the logbook.
+pub fn State.save_forest(
+  edit self,
+  edit tx: saved_state.Tx,
+  id: Str,
+  take saved: Forest,
+  deed: Str,
+) {
   @forests.put(id, Private(id, saved))
+  @write_in_logbook(edit tx, id, deed)
+}
+
+pub fn State.write_in_logbook(
+  edit self,
+  edit tx: saved_state.Tx,
+  id: Str,
+  text: Str,
+  is_note: Bool = false,
+) {
+  entry = Entry { at: tx.now, author_id: tx.user_id, text, is_note }
+  @logbook.insert((id, tx.new_id()), Private(id, entry))
 }
 
 pub data ForestIndexes { person: store.Index<Text> }
@@ -57,7 +82,7 @@ pub State is saved_state.Stored {
   // This runs after every change, whichever mutation, job or sign-up made it. If a rule is broken,
   // nothing is saved. rules.stet spells out those about a forest.
   fn rules(before: State, after: State, edit tx: saved_state.Tx) {
-    State { names, forests } = after
+    State { names, forests, logbook } = after
 
     only_own_name = names.all_changes(before.names, (member_id, _, _) => member_id == tx.user_id)
     tx.guard_rule(
@@ -96,6 +121,13 @@ pub State is saved_state.Stored {
     kept_terms =
       tx.keeps_rule("new terms have every owner's agreement, and the plan fits them", terms)
     proved require kept_terms
+
+    is_logged = forests.all_changes(before.forests, (id, _, _) => {
+      logbook.count_under(id) > before.logbook.count_under(id)
+    })
+
+    tx.guard_rule("each change to a forest is in its logbook", is_logged)
+    tx.guard_rule("the logbook is never changed", logbook.all_old_rows(before.logbook, _ => false))
   }
 }
 

@@ -7,24 +7,40 @@ import /share/shown_forest { Proposal }
 const in_2027 = time.parse("2027-06-01T12:00:00Z") else panic("that's a moment")
 
 // Returns the rule that stops `user_id` from making this edit, or none if it's allowed.
-fn broken_rule(before: State, user_id: Str, role: Role, make_edit: fn(edit State)) -> Text? {
+fn broken_rule(
+  before: State,
+  user_id: Str,
+  role: Role,
+  make_edit: fn(edit State, edit saved_state.Tx),
+) -> Text? {
   var after = copy before, tx = saved_state.fake_tx(user_id, in_2027, role.rank())
-  make_edit(edit after)
+  make_edit(edit after, edit tx)
   saved_state.run_rules(before, after, edit tx)
   tx.broken_rule.map(error => "{error.text()}")
 }
 
 test "only staff can set someone else's name" {
-  expect broken_rule(State {}, "aino", :owner, db => db.names.put("aino", "Aino")) is none
-  expect broken_rule(State {}, "eero", :owner, db => db.names.put("aino", "Aino")) is not none
-  expect broken_rule(State {}, "sanna", :surveyor, db => db.names.put("aino", "Aino")) is none
+  expect broken_rule(State {}, "aino", :owner, (db, _) => db.names.put("aino", "Aino")) is none
+  expect broken_rule(State {}, "eero", :owner, (db, _) => db.names.put("aino", "Aino")) is not none
+  expect broken_rule(State {}, "sanna", :surveyor, (db, _) => db.names.put("aino", "Aino")) is none
 }
 
 test "only a surveyor can start a forest, and only in their own name" {
-  new = Private("f", Forest { name: "Kuusiharju", surveyor_id: "sanna" })
-  expect broken_rule(State {}, "sanna", :surveyor, db => db.forests.put("f", new)) is none
-  expect broken_rule(State {}, "sanna", :owner, db => db.forests.put("f", new)) is not none
-  expect broken_rule(State {}, "risto", :surveyor, db => db.forests.put("f", new)) is not none
+  new = Forest { name: "Kuusiharju", surveyor_id: "sanna" }
+  expect broken_rule(
+    State {},
+    "sanna",
+    :surveyor,
+    (db, tx) => db.save_forest(edit tx, "f", new, ""),
+  ) is none
+  expect broken_rule(State {}, "sanna", :owner, (db, tx) => db.save_forest(edit tx, "f", new, ""))
+    is not none
+  expect broken_rule(
+    State {},
+    "risto",
+    :surveyor,
+    (db, tx) => db.save_forest(edit tx, "f", new, ""),
+  ) is not none
 }
 
 // Sanna surveys it. Aino's stand 1 touches Eero's stand 2, which touches her stand 3. The year of
@@ -46,7 +62,7 @@ const proposed = Terms { largest_clearing: 3.0, regrowth_years: 5 }
 // Returns the rule that stops this edit of the sample forest, or none if it's allowed.
 fn stopped_by(user_id: Str, make_edit: fn(edit Forest)) -> Text? {
   var before = State {}, edited = sample_forest().as_of(2027)
-  before.save_forest("f", sample_forest())
+  before.forests.put("f", Private("f", sample_forest()))
   make_edit(edit edited)
   role: Role = match user_id {
     "admin" => :admin
@@ -54,7 +70,7 @@ fn stopped_by(user_id: Str, make_edit: fn(edit Forest)) -> Text? {
     else => :owner
   }
 
-  broken_rule(before, user_id, role, db => db.save_forest("f", edited))
+  broken_rule(before, user_id, role, (db, tx) => db.save_forest(edit tx, "f", edited, "edited it"))
 }
 
 test "only a forest's surveyor changes its records" {
@@ -120,4 +136,16 @@ test "a chosen year hasn't passed, and keeps within the limit" {
 test "an owner can't take back a cut whose year has passed" {
   expect stopped_by("aino", it => it.plan.stands[3].felled = none)
     == "only a forest's surveyor changes its records"
+}
+
+test "the logbook has each change to a forest, and is never changed itself" {
+  var before = State {}, tx = saved_state.fake_tx("sanna", in_2027, Role.surveyor.rank())
+  new = Forest { name: "Kuusiharju", surveyor_id: "sanna" }
+  expect broken_rule(before, "sanna", :surveyor, (db, _) => db.forests.put("f", Private("f", new)))
+    == "each change to a forest is in its logbook"
+
+  before.save_forest(edit tx, "f", new, "started the forest")
+  key = before.logbook.all().keys()[0]
+  expect broken_rule(before, "admin", :admin, (db, _) => db.logbook.remove(key))
+    == "the logbook is never changed"
 }

@@ -21,10 +21,17 @@ export mutation choose(
   year: Year,
 ) {
   var saved = access.forest_to_change(db, tx, id, :choose_year(stand_id))
-  seen.check_unchanged(saved.stand(stand_id), changed_meanwhile)
+  stand = saved.stand(stand_id)
+  seen.check_unchanged(stand, changed_meanwhile)
   check_year(db, saved, year_in_finland(tx.now), stand_id, year)
+  if stand.planned == year { return }
+  deed = match stand.planned {
+    some(earlier) => "moved stand {stand.number} from {earlier} to {year}"
+    none => "planned stand {stand.number} for {year}"
+  }
+
   saved.set_year(stand_id, year)
-  db.save_forest(id, saved)
+  db.save_forest(edit tx, id, saved, deed)
 }
 
 // The rules would all hold if every year were refused, so this claims just when one is accepted.
@@ -43,7 +50,7 @@ export mutation withdraw(edit db: State, edit tx: Tx, id: Text, stand_id: Int, s
   var saved = access.forest_to_change(db, tx, id, :choose_year(stand_id))
   stand = saved.stand(stand_id)
   seen.check_unchanged(stand, changed_meanwhile)
-  if stand.planned is none { fail calls.invalid("This stand has no year to withdraw.") }
+  year = stand.planned else fail calls.invalid("This stand has no year to withdraw.")
   saved.set_year(stand_id, none)
-  db.save_forest(id, saved)
+  db.save_forest(edit tx, id, saved, "withdrew {year} as the year for stand {stand.number}")
 }

@@ -3,6 +3,7 @@ import ../../share/shown_forest { ShownForest }
 
 pub table Section | label: Str {
   owners          | "Owners"
+  logbook         | "Logbook"
 }
 
 pub view ForestFrame(forest: ShownForest, section: Section, children: view()) {
