@@ -14,7 +14,7 @@ Who may see and do what:
 - A stand that changes hands loses its planned year, so nobody is held to another person's choice.
 - Every stand belongs to one of the forest's owners.
 - Nobody can agree to terms in someone else's name.
-- Nothing in the logbook is ever changed or removed.
+- Each change to a forest is in its logbook, and nothing there is changed or removed while the forest exists.
 
 The limit:
 - A stand is open from its felling year until it has grown back. Felled in 2030 with 10 years to grow back, it's open from 2030 to 2039.
@@ -35,6 +35,7 @@ The limit:
 - An owner can always withdraw a year that hasn't passed.
 - Any owner, or the surveyor, can propose terms. An owner who proposes them has agreed to them. A forest has one proposal at a time, and any owner can turn it down.
 - An owner who is added later comes in under the terms that are in force.
-- An owner can't be removed while they have stands.
+- An owner can't be removed while they have stands, and a forest can't be deleted while it has owners.
+- A surveyor can hand a forest over to another. One who is demoted loses their forests.
 - Areas are in hectares, to two decimals. A forest has up to 500 stands and 100 owners, and regrowth takes 1 to 40 years.
 - The map is a sketch. Only the recorded areas and neighbors decide what's a clearing.

@@ -1,4 +1,5 @@
-// Starting a forest, and showing one.
+// Showing a forest, and what its surveyor does to it as a whole.
+import calls { Edit }
 import server/backend { Now, Staff, Tx, User }
 import server/private_rows { Private }
 import /share/plan { year_in_finland }
@@ -45,4 +46,40 @@ export mutation start(_: Staff, edit db: State, edit tx: Tx, name: ForestName) -
   db.forests.insert(id, Private(id, Forest { name, surveyor_id: tx.user_id }))
   db.write_in_logbook(edit tx, id, "started the forest")
   id
+}
+
+export mutation rename(
+  _: Staff,
+  edit db: State,
+  edit tx: Tx,
+  id: Text,
+  name: Edit<ForestName>,
+) -> ForestName {
+  var saved = access.forest_to_change(db, tx, id, :survey)
+  new_name = name.over(saved.name)
+  if new_name != saved.name {
+    saved.name = new_name
+    db.save_forest(edit tx, id, saved, "renamed the forest {new_name}")
+  }
+
+  new_name
+}
+
+export mutation hand_over(_: Staff, edit db: State, edit tx: Tx, id: Text, surveyor_id: Text) {
+  var saved = access.forest_to_change(db, tx, id, :survey)
+  if not access.can_survey(tx, surveyor_id) {
+    fail calls.invalid("Choose someone who is a surveyor.", field: "surveyor_id")
+  }
+
+  saved.surveyor_id = surveyor_id
+  db.save_forest(edit tx, id, saved, "handed the forest over to {account.name_of(db, surveyor_id)}")
+}
+
+export mutation delete(_: Staff, edit db: State, edit tx: Tx, id: Text) {
+  if not access.forest_to_change(db, tx, id, :survey).owner_ids.is_empty() {
+    fail calls.invalid("This forest still has owners, so it can't be deleted.")
+  }
+
+  db.forests.remove(id)
+  for key in db.logbook.all().under(id).keys() { db.logbook.remove(key) }
 }

@@ -3,6 +3,8 @@ import server/scenarios { anonymous }
 import ./account { joined, signed_in }
 import ./main { play }
 import ./people { invited }
+import ./village { village }
+import ./owners
 
 test "a surveyor starts a forest, which only they and the admins see" with scenarios, test_tabs {
   play(() => {
@@ -25,5 +27,46 @@ test "an owner can't start a forest, and is told how to get into one" with scena
     expect tab.has_text(css("main"), "Ask your surveyor to add you")
     expect not tab.is_visible("Start a forest")
     expect aino.send(Server.forests.start("Mine")) fails e and e.kind is :forbidden
+  })
+}
+
+test "the surveyor renames a forest and hands it over" with scenarios, test_tabs {
+  play(() => {
+    (here, (risto, _)) = (village(), invited("Risto", :surveyor))
+    expect here.sanna.send(Server.forests.hand_over(here.id, here.aino_id)) fails e
+      and e.message == "Choose someone who is a surveyor."
+
+    tab = here.sanna.open_tab("/forests/{here.id}/settings")
+    tab.type("Name of the forest", "Koivuniemi")
+    tab.click("Rename")
+    tab.type(css("select"), "Risto")
+    tab.click("Hand over")
+    expect tab.address() == "/" and tab.count(css(".forests li")) == 0
+    expect risto.send(Server.forests.mine()).map(it => it.name) == ["Koivuniemi"]
+  })
+}
+
+test "a surveyor who is demoted loses their forests, and an admin steps in" with scenarios {
+  play(() => {
+    (here, admin, (risto, risto_id)) = (village(), signed_in("admin"), invited("Risto", :surveyor))
+    admin.send(Server.people.set_role(here.forest().surveyor_id, :owner))
+    expect signed_in("Sanna").send(Server.forests.one(here.id)) fails e and e.kind is :not_found
+    admin.send(Server.forests.hand_over(here.id, risto_id))
+    expect risto.send(Server.forests.one(here.id)).standing.is_surveyor
+  })
+}
+
+test "a forest can only be deleted once it has no owners" with scenarios, test_tabs {
+  play(() => {
+    here = village()
+    tab = here.sanna.open_tab("/forests/{here.id}/settings")
+    expect tab.is_disabled("Delete this forest")
+    expect here.sanna.send(Server.forests.delete(here.id)) fails e and e.kind is :invalid
+    for id in [here.aino_id, here.eero_id] { here.sanna.send(Server.owners.remove(here.id, id)) }
+
+    tab.reload()
+    tab.click("Delete this forest")
+    tab.click("Delete it")
+    expect tab.address() == "/" and here.sanna.send(Server.forests.mine()).is_empty()
   })
 }

@@ -10,16 +10,20 @@ pub fn may_start(new: Forest, user_id: Str, rank: Int) -> Bool {
   rank >= Role.surveyor.rank() and new == Forest { name: new.name, surveyor_id: user_id }
 }
 
+pub fn may_delete(was: Forest, user_id: Str, rank: Int) -> Bool {
+  is_surveyor(was, user_id, rank) and was.owner_ids.is_empty()
+}
+
+fn is_surveyor(saved: Forest, user_id: Str, rank: Int) -> Bool {
+  rank >= Role.admin.rank() or (rank >= Role.surveyor.rank() and saved.surveyor_id == user_id)
+}
+
 // One person's change to a forest. In `was`, any cut whose year has passed already counts as made.
 pub data Change { was: Forest, now: Forest, user_id: Text, rank: Int, this_year: Year }
 
 // ## The surveyor's records
 
-pub fn Change.respects_records(self) -> Bool { @is_by_surveyor() or @has_same_records() }
-
-fn Change.is_by_surveyor(self) -> Bool {
-  @rank >= Role.admin.rank() or (@rank >= Role.surveyor.rank() and @was.surveyor_id == @user_id)
-}
+pub fn Change.respects_records(self) -> Bool { is_surveyor(@was, @user_id, @rank) or @has_same_records() }
 
 // The records are all of a forest but its terms and its planned years.
 fn Change.has_same_records(self) -> Bool {

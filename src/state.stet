@@ -97,6 +97,14 @@ pub State is saved_state.Stored {
     kept_start = tx.keeps_rule("only a surveyor can start a forest", start)
     proved require kept_start
 
+    deletion = forests.all_changes(before.forests, (_, was, now) => {
+      now is not none or (opened(was) is some(gone) and rules.may_delete(gone, tx.user_id, tx.role))
+    })
+
+    kept_deletion =
+      tx.keeps_rule("only its surveyor can delete a forest, once it has no owners", deletion)
+    proved require kept_deletion
+
     records = all_edits(before, after, tx, it => it.respects_records())
     kept_records = tx.keeps_rule("only a forest's surveyor changes its records", records)
     proved require kept_records
@@ -123,11 +131,12 @@ pub State is saved_state.Stored {
     proved require kept_terms
 
     is_logged = forests.all_changes(before.forests, (id, _, _) => {
-      logbook.count_under(id) > before.logbook.count_under(id)
+      not forests.has(id) or logbook.count_under(id) > before.logbook.count_under(id)
     })
 
     tx.guard_rule("each change to a forest is in its logbook", is_logged)
-    tx.guard_rule("the logbook is never changed", logbook.all_old_rows(before.logbook, _ => false))
+    is_fixed = logbook.all_old_rows(before.logbook, entry => not forests.has(entry.owner))
+    tx.guard_rule("the logbook is never changed", is_fixed)
   }
 }
 

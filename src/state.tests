@@ -149,3 +149,12 @@ test "the logbook has each change to a forest, and is never changed itself" {
   expect broken_rule(before, "admin", :admin, (db, _) => db.logbook.remove(key))
     == "the logbook is never changed"
 }
+
+test "only its surveyor can delete a forest, once it has no owners" {
+  var before = State {}
+  before.forests.put("full", Private("full", sample_forest()))
+  before.forests.put("empty", Private("empty", Forest { name: "New", surveyor_id: "sanna" }))
+  expect broken_rule(before, "sanna", :surveyor, (db, _) => db.forests.remove("empty")) is none
+  expect broken_rule(before, "risto", :surveyor, (db, _) => db.forests.remove("empty")) is not none
+  expect broken_rule(before, "sanna", :surveyor, (db, _) => db.forests.remove("full")) is not none
+}

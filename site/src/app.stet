@@ -8,6 +8,7 @@ import ./logbook_screen
 import ./owners_screen
 import ./people_screen
 import ./reset_screens
+import ./settings_screen
 import ./sign_in { SignInForm }
 
 // The page's settings, which an ordinary app leaves as they are.

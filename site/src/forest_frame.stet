@@ -4,6 +4,7 @@ import ../../share/shown_forest { ShownForest }
 pub table Section | label: Str {
   owners          | "Owners"
   logbook         | "Logbook"
+  settings | "Settings"
 }
 
 pub view ForestFrame(forest: ShownForest, section: Section, children: view()) {
@@ -16,7 +17,7 @@ pub view ForestFrame(forest: ShownForest, section: Section, children: view()) {
       </hgroup>
     </header>
     <nav class="sections" aria-label="This forest">
-      for other in Section.all {
+      for other in Section.all if other != :settings or forest.standing.is_surveyor {
         <a href="/forests/{forest.id}/{other.name}" aria-current={if other == section { "page" }}>
           {other.label}
         </a>
