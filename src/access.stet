@@ -97,5 +97,7 @@ pub fn forests_of(db: State, user: User) -> Map<Text, Forest> {
 
 // Whether a forest can be handed over to this person.
 pub fn can_survey(tx: Tx, user_id: Str) -> Bool {
-  tx.members.get(user_id) is some(member) and member.role >= Role.surveyor.rank() and not member.disabled
+  tx.members.get(user_id) is some(member)
+    and member.role >= Role.surveyor.rank()
+    and not member.disabled
 }

@@ -1,23 +1,32 @@
+import calls { Edit }
 import server/access_test { Customer }
 import server/scenarios { anonymous }
 import server/two_worlds
-import ./account { joined, signed_in }
+import /share/plan { Terms }
+import ./account { email_of, joined, signed_in }
+import ./agreement
+import ./forests
+import ./logbook
 import ./main { play }
+import ./owners
 import ./people { invited }
+import ./stands
+import ./village { Village, new_owner, usual_terms }
+import ./years { two_neighbors }
 
-// This fails if a user can see or change what's another's, or use what's only for staff. It finds
-// each export by itself.
-test "each route keeps users apart" with scenarios {
+// This fails if someone can see or change another forest, or use what's only for surveyors. It
+// finds each export by itself.
+test "each route keeps forests apart" with scenarios {
   set_time_limit(5m)
-  access_test.run(play, set_up_users, [
+  access_test.run(play, set_up_forest, [
     :shared("/_calls/account/join"),
     :shared("/_calls/reset/*"),
   ])
 }
 
-// The test above lets a `:shared` route send anything. This one plays a scene twice, changing only
-// a secret, and fails if any route then sends an outsider something different.
-test "only staff can tell what a member's email address is" with scenarios {
+// These two play a scene twice, changing only a secret, and fail if any route then sends an
+// outsider something different.
+test "only surveyors and admins can tell what someone's email address is" with scenarios {
   set_time_limit(5m)
   two_worlds.run(play, worlds => {
     (admin, (bo, _)) = (signed_in("admin"), invited("bo"))
@@ -30,24 +39,80 @@ test "only staff can tell what a member's email address is" with scenarios {
   })
 }
 
+test "nobody outside a forest can tell what's planned there, not even another surveyor"
+    with scenarios {
+  set_time_limit(5m)
+  two_worlds.run(play, worlds => {
+    (here, (rival, _), stranger) = (two_neighbors(), invited("Risto", :surveyor), joined("Mallory"))
+    _ = worlds.secretly_either(
+      owner: here.aino,
+      outsiders: [copy stranger, copy rival, anonymous()],
+      () => here.aino.post_call(here.choosing(1, 2030)),
+      () => here.aino.post_call(here.choosing(1, 2040)),
+    )
+
+    correcting = Server.stands.correct(here.id, 1, Edit.of(here.survey(1), here.survey(2)))
+    for outsider in [rival, stranger] { expect outsider.send(correcting) fails _ }
+  })
+}
+
+test "an owner who has sold up and left can do nothing more" with scenarios {
+  play(() => {
+    here = two_neighbors()
+    here.correct(2, it => it.owner_id = here.aino_id)
+    here.sanna.send(Server.owners.remove(here.id, here.eero_id))
+    proposing = Server.agreement.propose(here.id, Terms { ..usual_terms, regrowth_years: 1 })
+    for call in [proposing, here.choosing(2, 2030), here.withdrawing(2)] {
+      expect here.eero.send(call) fails e and e.kind is :not_found
+    }
+  })
+}
+
 // List what a lower role may use after `except`, so that a route that's added later is refused too.
 const only_for_admins = """
   /_calls/people/* except /_calls/people/list /_calls/people/invite /_calls/people/withdraw
   /_calls/people/set_disabled
   """
 
-// This is called for each of two users, on one server. If the test can't make an export work, it
-// prints a line to add here, and a release waits for that.
-fn set_up_users(name: Str) -> Customer {
-  (user, signed_out, admin) = (joined(name), joined("old-{name}"), signed_in("admin"))
+const only_for_surveyors: List<Text> = [
+  "/_calls/people/*",
+  "/_calls/owners/*",
+  "/_calls/stands/*",
+  "/_calls/forests/start",
+  "/_calls/forests/rename",
+  "/_calls/forests/hand_over",
+  "/_calls/forests/delete",
+]
+
+// This is called for each of two forests, on one server. If the test can't make an export work, it
+// prints a line to add here.
+fn set_up_forest(name: Str) -> Customer {
+  (signed_out, admin) = (joined("old-{name}"), signed_in("admin"))
   expect signed_out.post("/_calls/sign_out", "").status() == 204
-  ((clerk, _), (leaver, leaver_id)) =
-    (invited("clerk-{name}", :surveyor), invited("left-{name}", :surveyor))
+  ((surveyor, _), (leaver, leaver_id)) =
+    (invited("clerk-{name}", :surveyor), invited("left-{name}"))
+  here = forest_with_plans(name, surveyor)
+  _ = surveyor.send(Server.owners.add(here.id, "left-{name}", email_of("left-{name}")))
   Customer {
-    people: [user],
-    staff: [copy admin, copy clerk],  // They may see every user's data.
-    staff_only: ["/_calls/people/*", "/_calls/forests/start"],
-    refused: [(signed_out, "/_calls/account/my_name"), (clerk, only_for_admins)],
-    leavers: [(leaver, admin.new_call(Server.people.set_disabled(leaver_id, true)))],
+    people: [here.aino, here.eero],
+    staff: [copy admin, copy surveyor],
+    staff_only: only_for_surveyors,
+    refused: [(signed_out, "/_calls/account/my_name"), (surveyor, only_for_admins)],
+    leavers: [(leaver, admin.new_call(Server.owners.remove(here.id, leaver_id)))],
   }
+}
+
+fn forest_with_plans(name: Str, surveyor: scenarios.TestClient) -> Village {
+  id = surveyor.send(Server.forests.start("{name} forest"))
+  (aino, eero) = (new_owner(surveyor, id, name), new_owner(surveyor, id, "second-{name}"))
+  listed = surveyor.send(Server.forests.one(id)).owners
+  here = Village { id, sanna: surveyor, aino, eero, aino_id: listed[0].id, eero_id: listed[1].id }
+  here.agree_on(usual_terms)
+  for _ in 0..2 { _ = here.add_stand(here.aino_id, 1.0) }
+  here.aino.send(here.choosing(1, 2030))
+  here.aino.send(here.choosing(2, 2030))
+  here.aino.send(here.withdrawing(2))
+  here.aino.send(Server.agreement.propose(id, Terms { ..usual_terms, regrowth_years: 6 }))
+  here.aino.send(Server.logbook.add_note(id, "A note from {name}"))
+  here
 }
