@@ -22,3 +22,21 @@ pub data ShownForest {
   terms: Terms?,
   proposal: Proposal?,
 }
+
+pub fn ShownForest.owner_name(self, id: Str) -> Text {
+  @owners.first_where(owner => owner.id == id)?.name else ""
+}
+
+// Which of the style sheet's eight colors stands for this owner.
+pub fn ShownForest.owner_color(self, id: Str) -> Int {
+  (@owners.find_where(owner => owner.id == id) else 0) % 8
+}
+
+// Their stands' ids, by number.
+pub fn ShownForest.stands_of(self, owner_id: Str) -> List<Int> {
+  @plan.in_order(@plan.stands.filter((_, stand) => stand.owner_id == owner_id).keys())
+}
+
+pub fn ShownForest.awaits_my_answer(self) -> Bool {
+  @standing.is_owner and @proposal is some(proposal) and not proposal.agreed_ids.has(@my_id)
+}

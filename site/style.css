@@ -33,3 +33,20 @@ main.forest { max-width: 82rem; gap: 1.25rem }
   margin: .35rem 0; padding: .6rem .9rem; border: 0; border-radius: var(--radius);
   background: var(--muted); color: inherit; white-space: pre-wrap; overflow-wrap: anywhere;
 }
+
+.explanation { display: grid; gap: .5rem; max-width: 42rem; color: var(--muted-foreground) }
+.sections .badge { margin-inline-start: .5rem }
+
+/* The owners' colors keep away from the map's greens, sand and red. Each takes white text. */
+.owner-0 { --owner: #2563a8 }
+.owner-1 { --owner: #8a4bb0 }
+.owner-2 { --owner: #0b7f86 }
+.owner-3 { --owner: #b23a78 }
+.owner-4 { --owner: #8a5a1c }
+.owner-5 { --owner: #56606e }
+.owner-6 { --owner: #5a55d2 }
+.owner-7 { --owner: #6c7016 }
+.owner-name::before {
+  content: ""; display: inline-block; width: .7em; height: .7em; margin-inline-end: .45em;
+  border-radius: 50%; background: var(--owner);
+}

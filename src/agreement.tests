@@ -1,8 +1,10 @@
-import server/scenarios
+import test_tabs { css }
+import server/scenarios { becomes_true }
 import ./account { joined }
 import ./main { play }
 import ./owners
 import ./village { new_owner, usual_terms, village }
+import ./years { two_neighbors }
 
 with scenarios
 
@@ -75,5 +77,46 @@ test "removing the one owner who hasn't agreed doesn't itself change the terms" 
     expect here.forest().terms is none
     here.aino.send(Server.agreement.agree(here.id, Seen.of(looser)))
     expect here.forest().terms == looser
+  })
+}
+
+// ## Through the page
+
+test "one owner proposes terms, and the other is asked and agrees" with test_tabs {
+  play(() => {
+    here = village()
+    address = "/forests/{here.id}/terms"
+    (aino, eero) = (here.aino.open_tab(address), here.eero.open_tab(address))
+    aino.type("Largest clearing, in hectares", "3,5")
+    aino.type("Years to grow back", "0")
+    aino.click("Propose")
+    expect aino.is_visible("Enter from 1 to 40 years.")
+    aino.type("Years to grow back", "12")
+    aino.click("Propose")
+    expect aino.texts(css(".proposal .badge")) == ["Agreed", "Not yet"]
+    expect not aino.is_visible("I agree") and not aino.is_visible("Your turn")
+    expect not here.sanna.open_tab(address).is_visible("Turn down")
+
+    expect becomes_true(15s, () => eero.is_visible("Your turn"))
+    eero.click("I agree")
+    expect eero.texts(css(".in-force dd")) == ["3.5 ha", "12 years"]
+    expect eero.has_text(css(".explanation"), "felled in 2027 is open to the end of 2038")
+  })
+}
+
+test "a proposal shows which planned cuts stand in its way" with test_tabs {
+  play(() => {
+    here = two_neighbors()
+    here.aino.send(here.choosing(1, 2030))
+    here.eero.send(here.choosing(2, 2040))
+    here.eero.send(Server.agreement.propose(here.id, Terms {
+      ..usual_terms,
+      largest_clearing: 2.5,
+    }))
+
+    tab = here.aino.open_tab("/forests/{here.id}/terms")
+    expect tab.has_text(css(".proposal"), "What's planned for stand 1 (Aino) would break")
+    tab.click("Turn down")
+    expect tab.is_visible("Propose new terms")
   })
 }

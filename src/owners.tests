@@ -71,3 +71,12 @@ test "an invitation can't be withdrawn from someone who is still in a forest" wi
     here.sanna.send(Server.people.withdraw(liisa_id))
   })
 }
+
+test "each owner is listed with their stands and their area" with scenarios, test_tabs {
+  play(() => {
+    here = village()
+    _ = (here.add_stand(here.eero_id, 1.25), here.add_stand(here.eero_id, 2.5))
+    tab = here.aino.open_tab("/forests/{here.id}/owners")
+    expect tab.texts(css(".owners small")) == ["No stands yet", "3.75 ha in stands 1 and 2"]
+  })
+}

@@ -2,9 +2,10 @@
 import widgets/dialog
 import widgets/toasts
 import ../../share/shown_forest { Owner, ShownForest }
+import ../../share/wording
 import ../../src/forests
 import ../../src/owners
-import ./forest_frame { ForestFrame }
+import ./forest_frame { ForestFrame, OwnerName }
 import ./layout { Field, Shell }
 
 view OwnersScreen(id: Text) at "/forests/{id}/owners" in Shell {
@@ -29,11 +30,18 @@ view OwnersScreen(id: Text) at "/forests/{id}/owners" in Shell {
 }
 
 view OwnerRow(forest: ShownForest, owner: Owner) {
+  live theirs = forest.stands_of(owner.id)
+
   <li>
     <div>
-      <strong>{owner.name}</strong>
+      <strong><OwnerName forest={forest} owner_id={owner.id}/></strong>
+      <small>
+        if @theirs.is_empty() { "No stands yet" } else {
+          "{wording.hectares(forest.plan.area_of(@theirs))} in {wording.stands(forest.plan, @theirs)}"
+        }
+      </small>
     </div>
-    if forest.standing.is_surveyor {
+    if forest.standing.is_surveyor and @theirs.is_empty() {
       <button
         class="ghost small"
         aria-label="Remove {owner.name}"

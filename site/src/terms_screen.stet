@@ -1,0 +1,117 @@
+// The terms that are in force, and the proposal that's waiting for the owners.
+import calls
+import editing { Draft }
+import ../../share/limit
+import ../../share/plan { Terms }
+import ../../share/shown_forest { Proposal, ShownForest }
+import ../../share/wording
+import ../../src/agreement
+import ../../src/forests
+import ./forest_frame { AreaField, ForestFrame, OwnerName }
+import ./layout { Field, Shell }
+
+view TermsScreen(id: Text) at "/forests/{id}/terms" in Shell {
+  live forest = await Server.forests.one(id)
+
+  <ForestFrame forest={@forest} section={:terms}>
+    <div class="with-aside">
+      <section class="stack in-force">
+        <h2>"Terms in force"</h2>
+        if @forest.terms is some(terms) {
+          <TermsFigures terms={terms}/>
+        } else {
+          <p class="empty">"There are none yet. Nobody can choose a year until every owner has agreed."</p>
+        }
+        <HowItWorks regrowth={@forest.terms?.regrowth_years else 10} year={@forest.this_year}/>
+      </section>
+      <aside>
+        if @forest.proposal is some(proposal) {
+          <OpenProposal forest={@forest} proposal={proposal}/>
+        } else {
+          <ProposalForm forest={@forest}/>
+        }
+      </aside>
+    </div>
+  </ForestFrame>
+}
+
+view TermsFigures(terms: Terms) {
+  <dl class="stats">
+    <div><dt>"Largest clearing"</dt><dd>{wording.hectares(terms.largest_clearing)}</dd></div>
+    <div><dt>"Time to grow back"</dt><dd>{terms.regrowth_years.with_noun("year", "years")}</dd></div>
+  </dl>
+}
+
+view HowItWorks(regrowth: Int, year: Int) {
+  <h3>"How they work"</h3>
+  <ul class="explanation">
+    <li>
+      "A felled stand is open until it has grown back. If that takes {regrowth.with_noun("year", "years")}, one that's felled in {year} is open to the end of {year + regrowth - 1}."
+    </li>
+    <li>"Touching stands count as one clearing for as long as they're open, whoever owns them."</li>
+    <li>"If two choices together would break the limit, the one that was saved first stands."</li>
+    <li>"The terms only change when every owner agrees, and every planned cut fits the new ones."</li>
+  </ul>
+}
+
+view ProposalForm(forest: ShownForest) {
+  var draft = Draft<Terms>.blank().preset((edit new) => if forest.terms is some(terms) { new.set(terms) })
+
+  <form class="card" edits={edit @draft} key={forest.id} on.submit={await Server.agreement.propose(forest.id, form)}>
+    <hgroup>
+      <h2>if forest.terms is none { "Propose terms" } else { "Propose new terms" }</h2>
+      <p>"They come into force when every owner has agreed."</p>
+    </hgroup>
+    <AreaField label="Largest clearing, in hectares" area={edit @draft.largest_clearing}/>
+    <Field label="Years to grow back" inputmode="numeric" value={edit @draft.regrowth_years} required/>
+    <footer><button class="primary">"Propose"</button></footer>
+  </form>
+}
+
+view OpenProposal(forest: ShownForest, proposal: Proposal) {
+  live in_the_way = limit.cuts_over(forest.plan, proposal.terms)
+
+  <div class="card stack proposal">
+    <h2>"Proposed terms"</h2>
+    <TermsFigures terms={proposal.terms}/>
+    if not @in_the_way.is_empty() {
+      <p class="alert warning">
+        "What's planned for {wording.stands_by_owner(forest.plan, forest.owners, @in_the_way)} would break these terms. Some of those years have to move before the last owner can agree."
+      </p>
+    }
+    <ul class="list">
+      for owner in forest.owners {
+        <li>
+          <div><OwnerName forest={forest} owner_id={owner.id}/></div>
+          if proposal.agreed_ids.has(owner.id) {
+            <span class="badge success">"Agreed"</span>
+          } else {
+            <span class="badge">"Not yet"</span>
+          }
+        </li>
+      }
+    </ul>
+    <Answers forest={forest} proposal={proposal}/>
+  </div>
+}
+
+view Answers(forest: ShownForest, proposal: Proposal) {
+  live decision = calls.deciding_on(proposal.terms)
+  live is_mine = proposal.proposer_id == forest.my_id
+
+  // That happens if the surveyor removes the only owner who hadn't agreed.
+  live is_unanimous = forest.owners.all(owner => proposal.agreed_ids.has(owner.id))
+
+  <div class="row">
+    if forest.awaits_my_answer() or (forest.standing.is_owner and @is_unanimous) {
+      <button class="primary" on.click={await Server.agreement.agree(forest.id, @decision.seen)}>
+        if @is_unanimous { "Put into force" } else { "I agree" }
+      </button>
+    }
+    if forest.standing.is_owner or @is_mine {
+      <button on.click={await Server.agreement.turn_down(forest.id, @decision.seen)}>
+        if @is_mine { "Withdraw proposal" } else { "Turn down" }
+      </button>
+    }
+  </div>
+}
