@@ -1,5 +1,5 @@
 // A forest as the people in it see it.
-import ./plan { Plan, Terms, Year }
+import ./plan { Hectares, Plan, Terms, Year }
 
 pub data Owner { key id: Text, name: Text }
 
@@ -39,4 +39,8 @@ pub fn ShownForest.stands_of(self, owner_id: Str) -> List<Int> {
 
 pub fn ShownForest.awaits_my_answer(self) -> Bool {
   @standing.is_owner and @proposal is some(proposal) and not proposal.agreed_ids.has(@my_id)
+}
+
+pub fn ShownForest.is_over_limit(self, area: Hectares) -> Bool {
+  @terms is some(terms) and area > terms.largest_clearing
 }

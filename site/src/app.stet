@@ -7,6 +7,7 @@ import ./home_screen
 import ./logbook_screen
 import ./owners_screen
 import ./people_screen
+import ./plan_screen
 import ./reset_screens
 import ./settings_screen
 import ./sign_in { SignInForm }

@@ -5,6 +5,7 @@ import ../../share/shown_forest { ShownForest }
 import ../../share/wording
 
 pub table Section | label: Str {
+  plan | "Plan"
   terms | "Terms"
   owners          | "Owners"
   logbook         | "Logbook"

@@ -26,7 +26,7 @@ view HomeScreen() at "/" in Shell {
 
 view ForestCard(forest: ShownForest) {
   <li class="card">
-    <h2><a href="/forests/{forest.id}/owners">{forest.name}</a></h2>
+    <h2><a href="/forests/{forest.id}/plan">{forest.name}</a></h2>
     <p class="muted">"Surveyed by {forest.surveyor}"</p>
   </li>
 }

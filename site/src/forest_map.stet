@@ -1,0 +1,95 @@
+// The sketch map, with one year's clearings on it. These views go inside an <svg>, whose units are
+// meters.
+import ../../share/clearings { Clearing }
+import ../../share/plan { Stand, Trees }
+import ../../share/shown_forest { ShownForest }
+import ../../share/wording
+import ./geometry { Frame, Point }
+import ./sketch { Patch, Sketch }
+
+// The stands themselves. Each clearing is outlined and then painted over, which leaves a line only
+// round its outer edge.
+pub view Ground(forest: ShownForest, drawing: Sketch, clearings: List<Clearing> = []) {
+  <Textures/>
+  for id, patch in drawing.patches key id {
+    trees = forest.plan.stands.get(id)?.trees else continue
+    <polygon class="wood wood-{trees.name}" points={points(patch)}/>
+    <polygon class="texture" fill={texture(trees)} points={points(patch)}/>
+  }
+  for clearing in clearings key clearing.stand_ids[0] {
+    patches = clearing.stand_ids.filter_map(id => drawing.patches.get(id))
+    <g class="clearing" class.over={forest.is_over_limit(clearing.area)}>
+      for patch in patches { <polygon class="rim" points={points(patch)}/> }
+      for patch in patches {
+        <polygon class="open" points={points(patch)}/>
+        <polygon class="texture" fill="url(#stumps)" points={points(patch)}/>
+      }
+    </g>
+  }
+  for (a, b) in drawing.links key (a, b) {
+    (some(from), some(to)) = (drawing.patches.get(a), drawing.patches.get(b)) else continue
+    <line class="far-border" x1={from.middle.x} y1={from.middle.y} x2={to.middle.x} y2={to.middle.y}/>
+  }
+}
+
+// Each kind of tree has a mark, as on a survey map.
+view Textures() {
+  <defs>
+    for trees in Trees.all {
+      <pattern id={trees.name} width="44" height="44" patternUnits="userSpaceOnUse">
+        <path class="tree" d={mark(trees)} transform="translate(11 12)"/>
+        <path class="tree" d={mark(if trees is :mixed { :birch } else { trees })} transform="translate(33 34)"/>
+      </pattern>
+    }
+    <pattern id="stumps" width="22" height="22" patternUnits="userSpaceOnUse">
+      <circle class="stump" cx="5" cy="5" r="1.3"/>
+      <circle class="stump" cx="16" cy="16" r="1.3"/>
+    </pattern>
+  </defs>
+}
+
+table texture(trees: Trees) -> Literal {
+  :pine => "url(#pine)"
+  :spruce => "url(#spruce)"
+  :birch => "url(#birch)"
+  :mixed => "url(#mixed)"
+}
+
+table mark(trees: Trees) -> Literal {
+  :spruce or :mixed => "M0-8 5 4H1V7H-1V4H-5Z"
+  :pine => "M0-7 6-1H1V7H-1V-1H-6Z"
+  :birch => "M-1 7V2A4.5 4.5 0 1 1 1 2V7Z"
+}
+
+// A stand's number in its owner's color, over its planned year.
+pub view Marker(forest: ShownForest, stand: Stand, patch: Patch, frame: Frame) {
+  <g transform="translate({patch.middle.x} {patch.middle.y}) scale({text_scale(frame)})">
+    <g class="marker owner-{forest.owner_color(stand.owner_id)}">
+      half = max(12, 5 + 4 * stand.number.char_count())
+      <rect x={-half} y="-12" width={2 * half} height="24" rx="12"/>
+      <text class="stand-number" y="4.5">{stand.number}</text>
+      if stand.planned is some(year) { <text class="stand-year" y="26">"{year}"</text> }
+    </g>
+  </g>
+}
+
+// The area of each clearing that has several stands, on the border where the first two join.
+pub view AreaTags(forest: ShownForest, drawing: Sketch, clearings: List<Clearing>, frame: Frame) {
+  for clearing in clearings key clearing.stand_ids[0] {
+    [first, second, ..] = clearing.stand_ids.filter_map(id => drawing.patches.get(id)) else continue
+    Point { x, y } = first.middle.toward(second.middle, 0.5)
+    <g transform="translate({x} {y}) scale({text_scale(frame)})">
+      <g class="area-tag" class.over={forest.is_over_limit(clearing.area)}>
+        <rect x="-27" y="-10" width="54" height="20" rx="4"/>
+        <text y="4.5">{wording.hectares(clearing.area)}</text>
+      </g>
+    </g>
+  }
+}
+
+pub fn points(patch: Patch) -> Text {
+  patch.corners.map(corner => "{corner.x.to_fixed(1)},{corner.y.to_fixed(1)}").join(" ")
+}
+
+// Text keeps its size on the screen as the forest grows, until it would crowd the stands.
+fn text_scale(frame: Frame) -> F64 { min(frame.width / 720.0, 2.2) }

@@ -1,0 +1,104 @@
+// A forest's main screen: the map in any year to come, and that year's clearings.
+import icons { Icon }
+import extra/zoomable { Zoomable }
+import ../../share/clearings { Clearing }
+import ../../share/shown_forest { ShownForest }
+import ../../share/wording
+import ../../src/forests
+import ./forest_frame { ForestFrame, OwnerName }
+import ./forest_map { AreaTags, Ground, Marker }
+import ./layout { Shell }
+import ./outlook
+import ./sketch { Sketch }
+import ./timeline { Timeline }
+
+// The year is kept in the address, so a link shows a neighbor the same thing.
+view PlanScreen(id: Text, edit year: Int? = none) at "/forests/{id}/plan" in Shell {
+  live forest = await Server.forests.one(id)
+  live drawing = Sketch.of(@forest.plan)
+  live years = outlook.years(@forest)
+  live last_year = @years.last()?.year else @forest.this_year
+  live shown_year = (@year else @forest.this_year).clamp(@forest.this_year, @last_year)
+  live clearings = @years.get(@shown_year - @forest.this_year)?.clearings else []
+
+  <ForestFrame forest={@forest} section={:plan}>
+    if not @forest.plan.stands.is_empty() {
+      <div class="with-aside">
+        <section class="card map-card" aria-label="Map">
+          if @forest.terms is some(terms) {
+            <YearStepper year={@shown_year} first={@forest.this_year} last={@last_year} on.show={@year = value}/>
+            <Timeline forest={@forest} limit={terms.largest_clearing} years={@years} shown={@shown_year} on.show={@year = value}/>
+          }
+          <PlanMap forest={@forest} drawing={@drawing} clearings={@clearings}/>
+          <Legend forest={@forest}/>
+        </section>
+        <aside class="stack">
+          if @forest.terms is not none {
+            <YearsClearings forest={@forest} year={@shown_year} clearings={@clearings}/>
+          }
+        </aside>
+      </div>
+    }
+  </ForestFrame>
+}
+
+view YearStepper(year: Int, first: Int, last: Int, on.show: Int) {
+  <div class="row stepper">
+    <h2>"The forest in {year}"</h2>
+    <button class="icon ghost small" aria-label="Year before" disabled={year <= first} on.click={on.show(year - 1)}>
+      <Icon name={icons.chevron_left}/>
+    </button>
+    <button class="icon ghost small" aria-label="Year after" disabled={year >= last} on.click={on.show(year + 1)}>
+      <Icon name={icons.chevron_right}/>
+    </button>
+    <small class="muted end wide-only">"Each bar is that year's largest clearing"</small>
+  </div>
+}
+
+view PlanMap(forest: ShownForest, drawing: Sketch, clearings: List<Clearing>) {
+  live frame = drawing.frame(20.0)
+
+  <div class="map fitted">
+    <Zoomable label="Sketch map of the stands" fills={true}>
+      <svg class="drawing" viewBox="{@frame.left} {@frame.top} {@frame.width} {@frame.height}">
+        <Ground forest={forest} drawing={drawing} clearings={clearings}/>
+        for id, patch in drawing.patches key id {
+          stand = forest.plan.stands.get(id) else continue
+          <Marker forest={forest} stand={stand} patch={patch} frame={@frame}/>
+        }
+        <AreaTags forest={forest} drawing={drawing} clearings={clearings} frame={@frame}/>
+      </svg>
+    </Zoomable>
+  </div>
+}
+
+view Legend(forest: ShownForest) {
+  <div class="legend">
+    for owner in forest.owners { <OwnerName forest={forest} owner_id={owner.id}/> }
+    <span class="swatch end">"Open"</span>
+    <span class="swatch over">"Over the limit"</span>
+  </div>
+}
+
+view YearsClearings(forest: ShownForest, year: Int, clearings: List<Clearing>) {
+  <div class="card stack">
+    <h2>"Clearings in {year}"</h2>
+    if clearings.is_empty() { <p class="muted">"No stand is open in {year}."</p> } else {
+      <ul class="list clearings">
+        for clearing in clearings key clearing.stand_ids[0] {
+          <li>
+            <div>
+              <strong>{wording.hectares(clearing.area)}</strong>
+              <small>{wording.stands_by_owner(forest.plan, forest.owners, clearing.stand_ids)}</small>
+            </div>
+            if forest.is_over_limit(clearing.area) {
+              <span class="badge danger">"Over the limit"</span>
+            } else if clearing.stand_ids.size > 1 {
+              <span class="badge warning">"Joined"</span>
+            }
+          </li>
+        }
+      </ul>
+    }
+  </div>
+}

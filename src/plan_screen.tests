@@ -1,0 +1,48 @@
+// What the plan shows, against answers that were worked out by hand from kuusiharju.tests.
+import test_tabs { css }
+import server/scenarios
+import ./kuusiharju { kuusiharju }
+import ./main { play }
+
+with scenarios, test_tabs
+
+test "the map and the list show each year's joined clearings" {
+  play(() => {
+    here = kuusiharju()
+    tab = here.aino.open_tab("/forests/{here.id}/plan")
+    expect tab.texts(css(".clearings small")) == ["stand 4 (Aino)"]
+    expect tab.is_disabled("Year before")
+
+    tab.click("2033: largest clearing 3.5 ha")
+    expect tab.texts(css(".clearings strong")) == ["3.5 ha", "3.0 ha"]
+    expect tab.texts(css(".clearings small"))
+      == ["stands 12 and 13 (Liisa)", "stand 3 (Aino) and stand 7 (Eero)"]
+    expect tab.texts(css(".area-tag")) == ["3.5 ha", "3.0 ha"]
+    expect tab.count(css(".clearing")) == 2 and tab.count(css(".clearing .open")) == 4
+    expect tab.count(css(".over .open")) == 0
+
+    // Stand 12 grows back at the end of 2035, and stand 3 at the end of 2036.
+    for _ in 0..3 { tab.press("right") }
+    expect tab.texts(css(".clearings strong")) == ["3.0 ha", "1.1 ha"]
+    tab.click("Year after")
+    expect tab.texts(css(".clearings small")) == ["stand 7 (Eero)", "stand 13 (Liisa)"]
+    expect tab.address().ends_with("?year=2037")
+  })
+}
+
+test "the bars run until the last cut has grown back, and are to scale with the limit" {
+  play(() => {
+    here = kuusiharju()
+    tab = here.eero.open_tab("/forests/{here.id}/plan?year=9999")
+    expect tab.count(css(".timeline button")) == 24
+    expect tab.is_visible("2049: largest clearing 2.1 ha")
+      and tab.is_visible("No stand is open in 2050.")
+
+    // The chart is 4.4 ha tall. In 2036 it has Aino's 1.8 ha and Eero's 1.2 ha.
+    expect tab.attribute(css(".limit"), "style") is some(style) and style.contains("90.9%")
+    expect tab.attribute(css("#year-2036 .owner-0"), "style") is some(style)
+      and style.contains("40.9%")
+    expect tab.attribute(css("#year-2036 .owner-1"), "style") is some(style)
+      and style.contains("27.3%")
+  })
+}
