@@ -16,7 +16,7 @@
 fieldset[name=code] { display: contents }
 
 /* A forest's screens */
-main.forest { gap: 1rem; padding-top: 1.25rem }
+main.forest { gap: 1.25rem; padding-top: 1.25rem }
 main.forest > header { margin: 0 }
 main.forest > header hgroup { display: flex; flex-wrap: wrap; align-items: baseline; gap: 0 1rem }
 .sections { display: flex; gap: 1.5rem; overflow-x: auto; border-bottom: 1px solid var(--border) }
@@ -41,9 +41,9 @@ main.forest > header hgroup { display: flex; flex-wrap: wrap; align-items: basel
 
 /* The owners' colors keep away from the map's greens, sand and red. Each takes white text. */
 .owner-0 { --owner: #2563a8 }
-.owner-1 { --owner: #b23a78 }
+.owner-1 { --owner: #9145ad }
 .owner-2 { --owner: #08807a }
-.owner-3 { --owner: #7a45b5 }
+.owner-3 { --owner: #b23a78 }
 .owner-4 { --owner: #8a5a1c }
 .owner-5 { --owner: #56606e }
 .owner-6 { --owner: #5a55d2 }
@@ -62,15 +62,21 @@ main.forest > header hgroup { display: flex; flex-wrap: wrap; align-items: basel
   --map-over-rim: light-dark(#b3261e, #f2685c);
 }
 .map-card { display: grid; grid-template-columns: minmax(0, 1fr); gap: .5rem; padding: 1rem }
+.map-card > * { margin-block: 0 }
 .stepper { gap: .25rem; flex-wrap: nowrap }
 .stepper h2 { margin-inline-end: .5rem; font-variant-numeric: tabular-nums }
 .map { overflow: hidden; aspect-ratio: 3 / 2; width: 100%; border-radius: var(--radius); background: var(--map-ground) }
+@media (max-width: 40rem) { .map.fitted { aspect-ratio: 1 } }
 .map .drawing { display: block; width: 100%; height: 100% }
 @media (min-width: 60rem) { .map.fitted { aspect-ratio: auto; height: clamp(23rem, 100dvh - 25.5rem, 34rem) } }
 .legend { display: flex; flex-wrap: wrap; gap: .25rem 1rem; color: var(--muted-foreground); font-size: .85rem }
-.legend .end { margin-inline-start: auto }
+.legend .end { display: flex; gap: 1rem; margin-inline-start: auto }
 .swatch::before {
   content: ""; display: inline-block; width: .9em; height: .9em; margin-inline-end: .4em; vertical-align: -.1em;
   border: 1.5px solid var(--map-open-rim); border-radius: 3px; background: var(--map-open);
 }
 .swatch.over::before { border-color: var(--map-over-rim); background: var(--map-over) }
+.stand-panel { --gap: .75rem }
+.stand-panel h2 { outline: none }
+.facts p { margin: 0 0 .25rem }
+.list small { white-space: normal }

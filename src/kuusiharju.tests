@@ -6,8 +6,8 @@ import ./agreement
 import ./stands
 import ./village { Village, new_owner, village }
 
-// Each row has a stand's area, its trees, its spot, and the earlier stands that it touches. Stands 1
-// to 5 are Aino's, 6 to 10 are Eero's, and 11 to 14 are Liisa's.
+// Each row has a stand's area, its trees, its spot, and the earlier stands that it touches. Stands
+// 1 to 5 are Aino's, 6 to 10 are Eero's, and 11 to 14 are Liisa's.
 const rows: List<(Area, Trees, (Int, Int), List<Int>)> = [
   (2.1, :pine, (0, 0), []),
   (1.4, :spruce, (130, 60), [1]),
@@ -33,7 +33,14 @@ pub fn kuusiharju() -> Village {
   owners = here.forest().owners
   for i, (area, trees, (east, north), neighbors) in rows {
     (number, owner_id, spot) = ("{i + 1}", owners[i / 5].id, Spot { east, north })
-    _ = here.sanna.send(Server.stands.add(here.id, Survey { number, owner_id, area, trees, spot, neighbors }))
+    _ = here.sanna.send(Server.stands.add(here.id, Survey {
+      number,
+      owner_id,
+      area,
+      trees,
+      spot,
+      neighbors,
+    }))
   }
 
   here.correct(4, it => it.felled = 2023)

@@ -23,7 +23,9 @@ pub data Change { was: Forest, now: Forest, user_id: Text, rank: Int, this_year:
 
 // ## The surveyor's records
 
-pub fn Change.respects_records(self) -> Bool { is_surveyor(@was, @user_id, @rank) or @has_same_records() }
+pub fn Change.respects_records(self) -> Bool {
+  is_surveyor(@was, @user_id, @rank) or @has_same_records()
+}
 
 // The records are all of a forest but its terms and its planned years.
 fn Change.has_same_records(self) -> Bool {

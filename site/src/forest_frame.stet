@@ -5,11 +5,11 @@ import ../../share/shown_forest { ShownForest }
 import ../../share/wording
 
 pub table Section | label: Str {
-  plan | "Plan"
-  terms | "Terms"
+  plan            | "Plan"
+  terms           | "Terms"
   owners          | "Owners"
   logbook         | "Logbook"
-  settings | "Settings"
+  settings        | "Settings"
 }
 
 pub view ForestFrame(forest: ShownForest, section: Section, children: view()) {
@@ -28,7 +28,9 @@ pub view ForestFrame(forest: ShownForest, section: Section, children: view()) {
       for other in Section.all if other != :settings or forest.standing.is_surveyor {
         <a href="/forests/{forest.id}/{other.name}" aria-current={if other == section { "page" }}>
           {other.label}
-          if other is :terms and forest.awaits_my_answer() { <span class="badge warning">"Your turn"</span> }
+          if other is :terms and forest.awaits_my_answer() {
+            <span class="badge warning">"Your turn"</span>
+          }
         </a>
       }
     </nav>

@@ -15,6 +15,11 @@ text { text-anchor: middle; font-weight: 650; user-select: none }
 .rim { fill: none; stroke: var(--rim); stroke-width: 6px }
 .open { fill: var(--fill); stroke: color-mix(in srgb, var(--rim) 30%, var(--fill)); stroke-width: 1px }
 
+.target { fill: transparent; cursor: pointer; outline: none }
+.target:hover { fill: #fff3 }
+.target[aria-pressed=true] { stroke: light-dark(#14201a, white); stroke-width: 3px }
+.target:focus-visible { fill: #fff5; stroke: light-dark(#14201a, white); stroke-width: 2px; stroke-dasharray: 6 3 }
+
 .marker, .area-tag { pointer-events: none }
 .marker rect { fill: var(--owner); stroke: white; stroke-width: 1.5 }
 .stand-number { fill: white; font-size: 13px }

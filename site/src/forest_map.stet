@@ -27,8 +27,15 @@ pub view Ground(forest: ShownForest, drawing: Sketch, clearings: List<Clearing> 
     </g>
   }
   for (a, b) in drawing.links key (a, b) {
-    (some(from), some(to)) = (drawing.patches.get(a), drawing.patches.get(b)) else continue
-    <line class="far-border" x1={from.middle.x} y1={from.middle.y} x2={to.middle.x} y2={to.middle.y}/>
+    from = drawing.patches.get(a) else continue
+    to = drawing.patches.get(b) else continue
+    <line
+      class="far-border"
+      x1={from.middle.x}
+      y1={from.middle.y}
+      x2={to.middle.x}
+      y2={to.middle.y}
+    />
   }
 }
 
@@ -38,7 +45,11 @@ view Textures() {
     for trees in Trees.all {
       <pattern id={trees.name} width="44" height="44" patternUnits="userSpaceOnUse">
         <path class="tree" d={mark(trees)} transform="translate(11 12)"/>
-        <path class="tree" d={mark(if trees is :mixed { :birch } else { trees })} transform="translate(33 34)"/>
+        <path
+          class="tree"
+          d={mark(if trees is :mixed { :birch } else { trees })}
+          transform="translate(33 34)"
+        />
       </pattern>
     }
     <pattern id="stumps" width="22" height="22" patternUnits="userSpaceOnUse">
@@ -49,16 +60,31 @@ view Textures() {
 }
 
 table texture(trees: Trees) -> Literal {
-  :pine => "url(#pine)"
+  :pine   => "url(#pine)"
   :spruce => "url(#spruce)"
-  :birch => "url(#birch)"
-  :mixed => "url(#mixed)"
+  :birch  => "url(#birch)"
+  :mixed  => "url(#mixed)"
 }
 
 table mark(trees: Trees) -> Literal {
   :spruce or :mixed => "M0-8 5 4H1V7H-1V4H-5Z"
-  :pine => "M0-7 6-1H1V7H-1V-1H-6Z"
-  :birch => "M-1 7V2A4.5 4.5 0 1 1 1 2V7Z"
+  :pine             => "M0-7 6-1H1V7H-1V-1H-6Z"
+  :birch            => "M-1 7V2A4.5 4.5 0 1 1 1 2V7Z"
+}
+
+// Lies over a stand, and makes it a button.
+pub view Target(forest: ShownForest, stand: Stand, patch: Patch, is_picked: Bool, on.pick) {
+  <polygon
+    class="target"
+    points={points(patch)}
+    role="button"
+    tabindex="0"
+    aria-label="Stand {stand.number}, {forest.owner_name(stand.owner_id)}'s"
+    aria-pressed={is_picked}
+    on.click={on.pick()}
+    on.keydown.enter={on.pick()}
+    on.keydown.space.prevent={on.pick()}
+  />
 }
 
 // A stand's number in its owner's color, over its planned year.

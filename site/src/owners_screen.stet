@@ -36,7 +36,9 @@ view OwnerRow(forest: ShownForest, owner: Owner) {
     <div>
       <strong><OwnerName forest={forest} owner_id={owner.id}/></strong>
       <small>
-        if @theirs.is_empty() { "No stands yet" } else {
+        if @theirs.is_empty() {
+          "No stands yet"
+        } else {
           "{wording.hectares(forest.plan.area_of(@theirs))} in {wording.stands(forest.plan, @theirs)}"
         }
       </small>

@@ -2,66 +2,141 @@
 import icons { Icon }
 import extra/zoomable { Zoomable }
 import ../../share/clearings { Clearing }
+import ../../share/limit
+import ../../share/plan { Year }
 import ../../share/shown_forest { ShownForest }
 import ../../share/wording
 import ../../src/forests
 import ./forest_frame { ForestFrame, OwnerName }
-import ./forest_map { AreaTags, Ground, Marker }
+import ./forest_map { AreaTags, Ground, Marker, Target }
 import ./layout { Shell }
 import ./outlook
 import ./sketch { Sketch }
+import ./stand_panel { OwnStands, StandPanel }
 import ./timeline { Timeline }
 
-// The year is kept in the address, so a link shows a neighbor the same thing.
-view PlanScreen(id: Text, edit year: Int? = none) at "/forests/{id}/plan" in Shell {
+// The year and the picked stand are kept in the address, so a link shows a neighbor the same thing.
+view PlanScreen(
+  id: Text,
+  edit year: Int? = none,
+  edit stand: Int? = none,
+) at "/forests/{id}/plan" in Shell {
   live forest = await Server.forests.one(id)
-  live drawing = Sketch.of(@forest.plan)
-  live years = outlook.years(@forest)
-  live last_year = @years.last()?.year else @forest.this_year
-  live shown_year = (@year else @forest.this_year).clamp(@forest.this_year, @last_year)
-  live clearings = @years.get(@shown_year - @forest.this_year)?.clearings else []
 
   <ForestFrame forest={@forest} section={:plan}>
     if not @forest.plan.stands.is_empty() {
-      <div class="with-aside">
-        <section class="card map-card" aria-label="Map">
-          if @forest.terms is some(terms) {
-            <YearStepper year={@shown_year} first={@forest.this_year} last={@last_year} on.show={@year = value}/>
-            <Timeline forest={@forest} limit={terms.largest_clearing} years={@years} shown={@shown_year} on.show={@year = value}/>
-          }
-          <PlanMap forest={@forest} drawing={@drawing} clearings={@clearings}/>
-          <Legend forest={@forest}/>
-        </section>
-        <aside class="stack">
-          if @forest.terms is not none {
-            <YearsClearings forest={@forest} year={@shown_year} clearings={@clearings}/>
-          }
-        </aside>
-      </div>
+      <Planner forest={@forest} year={edit @year} picked={edit @stand}/>
     }
   </ForestFrame>
 }
 
-view YearStepper(year: Int, first: Int, last: Int, on.show: Int) {
+view Planner(forest: ShownForest, edit year: Int?, edit picked: Int?) {
+  // The year that the picked stand's owner is trying. All but the stand's own panel show the forest
+  // as if it were saved.
+  var trial: Year? = none
+  live preview = with_trial(forest, @picked, @trial)
+
+  live drawing = Sketch.of(forest.plan)
+  live years = outlook.years(@preview)
+  live last_year = @years.last()?.year else forest.this_year
+  live shown_year = (@year else forest.this_year).clamp(forest.this_year, @last_year)
+  live clearings = @years.get(@shown_year - forest.this_year)?.clearings else []
+
+  // A trial belongs to one stand, however another comes to be picked.
+  task drop_trial {
+    restart on @picked
+
+    @trial = none
+  }
+
+  <div class="with-aside">
+    <section class="card map-card" aria-label="Map">
+      if forest.terms is some(terms) {
+        <YearStepper
+          year={@shown_year}
+          first={forest.this_year}
+          last={@last_year} is_trial={@trial is not none}
+          on.show={@year = value}
+        />
+        <Timeline
+          forest={@preview}
+          limit={terms.largest_clearing}
+          years={@years}
+          shown={@shown_year}
+          on.show={@year = value}
+        />
+      }
+      <PlanMap forest={@preview} drawing={@drawing} clearings={@clearings} picked={edit @picked}/>
+      <Legend forest={forest}/>
+    </section>
+    <aside class="stack">
+      if @picked is some(id) and forest.plan.stands.get(id) is some(stand) {
+        <StandPanel
+          key={id}
+          forest={forest}
+          id={id}
+          stand={stand}
+          trial={edit @trial}
+          on.show={@year = value}
+          on.close={@picked = none}
+        />
+      } else {
+        <OwnStands forest={forest} on.pick={@picked = value}/>
+      }
+      if forest.terms is not none {
+        <YearsClearings forest={@preview} year={@shown_year} clearings={@clearings}/>
+      }
+    </aside>
+  </div>
+}
+
+fn with_trial(forest: ShownForest, picked: Int?, trial: Year?) -> ShownForest {
+  (some(id), some(year)) = (picked, trial) else return forest
+  if forest.plan.stands.get(id)?.owner_id != forest.my_id { return forest }
+  ShownForest { ..forest, plan: limit.with_year(forest.plan, id, year) }
+}
+
+view YearStepper(year: Int, first: Int, last: Int, is_trial: Bool, on.show: Int) {
   <div class="row stepper">
     <h2>"The forest in {year}"</h2>
-    <button class="icon ghost small" aria-label="Year before" disabled={year <= first} on.click={on.show(year - 1)}>
+    <button
+      class="icon ghost small"
+      aria-label="Year before"
+      disabled={year <= first}
+      on.click={on.show(year - 1)}
+    >
       <Icon name={icons.chevron_left}/>
     </button>
-    <button class="icon ghost small" aria-label="Year after" disabled={year >= last} on.click={on.show(year + 1)}>
+    <button
+      class="icon ghost small"
+      aria-label="Year after"
+      disabled={year >= last}
+      on.click={on.show(year + 1)}
+    >
       <Icon name={icons.chevron_right}/>
     </button>
+    if is_trial { <span class="badge warning">"Not saved"</span> }
     <small class="muted end wide-only">"Each bar is that year's largest clearing"</small>
   </div>
 }
 
-view PlanMap(forest: ShownForest, drawing: Sketch, clearings: List<Clearing>) {
+view PlanMap(forest: ShownForest, drawing: Sketch, clearings: List<Clearing>, edit picked: Int?) {
   live frame = drawing.frame(20.0)
 
   <div class="map fitted">
     <Zoomable label="Sketch map of the stands" fills={true}>
       <svg class="drawing" viewBox="{@frame.left} {@frame.top} {@frame.width} {@frame.height}">
         <Ground forest={forest} drawing={drawing} clearings={clearings}/>
+        for id, patch in drawing.patches key id {
+          stand = forest.plan.stands.get(id) else continue
+          <Target
+            forest={forest}
+            stand={stand}
+            patch={patch}
+            is_picked={id == @picked}
+            on.pick={@picked = id}
+          />
+        }
         for id, patch in drawing.patches key id {
           stand = forest.plan.stands.get(id) else continue
           <Marker forest={forest} stand={stand} patch={patch} frame={@frame}/>
@@ -75,21 +150,24 @@ view PlanMap(forest: ShownForest, drawing: Sketch, clearings: List<Clearing>) {
 view Legend(forest: ShownForest) {
   <div class="legend">
     for owner in forest.owners { <OwnerName forest={forest} owner_id={owner.id}/> }
-    <span class="swatch end">"Open"</span>
-    <span class="swatch over">"Over the limit"</span>
+    <span class="end"><span class="swatch">"Open"</span><span class="swatch over">"Over the limit"</span></span>
   </div>
 }
 
 view YearsClearings(forest: ShownForest, year: Int, clearings: List<Clearing>) {
   <div class="card stack">
     <h2>"Clearings in {year}"</h2>
-    if clearings.is_empty() { <p class="muted">"No stand is open in {year}."</p> } else {
+    if clearings.is_empty() {
+      <p class="muted">"No stand is open in {year}."</p>
+    } else {
       <ul class="list clearings">
         for clearing in clearings key clearing.stand_ids[0] {
           <li>
             <div>
               <strong>{wording.hectares(clearing.area)}</strong>
-              <small>{wording.stands_by_owner(forest.plan, forest.owners, clearing.stand_ids)}</small>
+              <small>
+                {wording.stands_by_owner(forest.plan, forest.owners, clearing.stand_ids)}
+              </small>
             </div>
             if forest.is_over_limit(clearing.area) {
               <span class="badge danger">"Over the limit"</span>

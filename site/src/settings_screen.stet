@@ -76,7 +76,11 @@ view Deletion(forest: ShownForest) {
         class="danger"
         disabled={not forest.owners.is_empty()}
         on.click={
-          if await dialog.confirm("Delete {forest.name}?", accept: "Delete it", is_destructive: true) {
+          if await dialog.confirm(
+            "Delete {forest.name}?",
+            accept: "Delete it",
+            is_destructive: true,
+          ) {
             await Server.forests.delete(forest.id)
             router.push("/")
           }

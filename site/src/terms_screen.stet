@@ -20,7 +20,9 @@ view TermsScreen(id: Text) at "/forests/{id}/terms" in Shell {
         if @forest.terms is some(terms) {
           <TermsFigures terms={terms}/>
         } else {
-          <p class="empty">"There are none yet. Nobody can choose a year until every owner has agreed."</p>
+          <p class="empty">
+            "There are none yet. Nobody can choose a year until every owner has agreed."
+          </p>
         }
         <HowItWorks regrowth={@forest.terms?.regrowth_years else 10} year={@forest.this_year}/>
       </section>
@@ -38,7 +40,9 @@ view TermsScreen(id: Text) at "/forests/{id}/terms" in Shell {
 view TermsFigures(terms: Terms) {
   <dl class="stats">
     <div><dt>"Largest clearing"</dt><dd>{wording.hectares(terms.largest_clearing)}</dd></div>
-    <div><dt>"Time to grow back"</dt><dd>{terms.regrowth_years.with_noun("year", "years")}</dd></div>
+    <div>
+      <dt>"Time to grow back"</dt><dd>{terms.regrowth_years.with_noun("year", "years")}</dd>
+    </div>
   </dl>
 }
 
@@ -50,20 +54,35 @@ view HowItWorks(regrowth: Int, year: Int) {
     </li>
     <li>"Touching stands count as one clearing for as long as they're open, whoever owns them."</li>
     <li>"If two choices together would break the limit, the one that was saved first stands."</li>
-    <li>"The terms only change when every owner agrees, and every planned cut fits the new ones."</li>
+    <li>
+      "The terms only change when every owner agrees, and every planned cut fits the new ones."
+    </li>
   </ul>
 }
 
 view ProposalForm(forest: ShownForest) {
-  var draft = Draft<Terms>.blank().preset((edit new) => if forest.terms is some(terms) { new.set(terms) })
+  var draft =
+    Draft<Terms>.blank().preset((edit new) => if forest.terms is some(terms) { new.set(terms) })
 
-  <form class="card" edits={edit @draft} key={forest.id} on.submit={await Server.agreement.propose(forest.id, form)}>
+  <form
+    class="card"
+    edits={edit @draft}
+    key={forest.id}
+    on.submit={await Server.agreement.propose(forest.id, form)}
+  >
     <hgroup>
-      <h2>if forest.terms is none { "Propose terms" } else { "Propose new terms" }</h2>
+      <h2>
+        if forest.terms is none { "Propose terms" } else { "Propose new terms" }
+      </h2>
       <p>"They come into force when every owner has agreed."</p>
     </hgroup>
     <AreaField label="Largest clearing, in hectares" area={edit @draft.largest_clearing}/>
-    <Field label="Years to grow back" inputmode="numeric" value={edit @draft.regrowth_years} required/>
+    <Field
+      label="Years to grow back"
+      inputmode="numeric"
+      value={edit @draft.regrowth_years}
+      required
+    />
     <footer><button class="primary">"Propose"</button></footer>
   </form>
 }

@@ -6,7 +6,13 @@ import ../../share/shown_forest { ShownForest }
 import ../../share/wording
 import ./outlook { PlanYear }
 
-pub view Timeline(forest: ShownForest, limit: Hectares, years: List<PlanYear>, shown: Int, on.show: Int) {
+pub view Timeline(
+  forest: ShownForest,
+  limit: Hectares,
+  years: List<PlanYear>,
+  shown: Int,
+  on.show: Int,
+) {
   live tallest = years.filter_map(it => it.clearings.first()?.area.units).max() else 0
   live top = max(@tallest, limit.units) * 11 / 10
 
@@ -25,7 +31,7 @@ pub view Timeline(forest: ShownForest, limit: Hectares, years: List<PlanYear>, s
     on.keydown.right={step(1)}
   >
     for PlanYear { year, clearings } in years key year {
-      largest = clearings.first()
+      largest: read Clearing? = clearings.first()
       <button
         id="year-{year}"
         class="plain year"
@@ -39,14 +45,23 @@ pub view Timeline(forest: ShownForest, limit: Hectares, years: List<PlanYear>, s
         <span class="bar">
           for id in largest?.stand_ids else [] {
             stand = forest.plan.stands.get(id) else continue
-            <span class="part owner-{forest.owner_color(stand.owner_id)}" style.height="{percent(stand.area, @top)}%"></span>
+            <span
+              class="part owner-{forest.owner_color(stand.owner_id)}"
+              style.height="{percent(stand.area, @top)}%"
+            ></span>
           }
         </span>
-        <span class="tick">if year == shown or (year % 5 == 0 and (year - shown).abs() > years.size / 12) { "{year}" }</span>
+        <span class="tick">
+          if year == shown or (year % 5 == 0 and (year - shown).abs() > years.size / 12) {
+            "{year}"
+          }
+        </span>
       </button>
     }
     <div class="scale" aria-hidden="true">
-      <div class="limit" style.bottom="{percent(limit, @top)}%">"Limit {wording.hectares(limit)}"</div>
+      <div class="limit" style.bottom="{percent(limit, @top)}%">
+        "Limit {wording.hectares(limit)}"
+      </div>
     </div>
   </div>
 }

@@ -1,0 +1,130 @@
+// An owner tries years for their stand, sees what each would lead to, and saves one.
+import calls
+import widgets/toasts
+import ../../share/clearings
+import ../../share/limit { Objection }
+import ../../share/plan { Stand, Terms, Year, years_ahead }
+import ../../share/shown_forest { ShownForest }
+import ../../share/wording
+import ../../src/years
+
+// `trial` is the year that's being tried, which the map shows as if it were saved. `on.show` is
+// given the year that's most worth looking at for it.
+pub view YearPicker(
+  forest: ShownForest,
+  terms: Terms,
+  id: Int,
+  stand: Stand,
+  edit trial: Year?,
+  on.show: Int,
+) {
+  live decision = calls.deciding_on(stand)
+  live picked = @trial else stand.planned
+  live objection = if @picked is some(year) { objection_to(forest, terms, id, year) } else { none }
+
+  // The server's words, if a neighbor's save got there first.
+  var refusal: Text? = none
+
+  fn try_year(year: Year) {
+    @refusal = none
+    @trial = if year == stand.planned { none } else { year }
+    on.show(
+      if objection_to(forest, terms, id, year) is some(:too_large(clearing)) {
+        clearing.year
+      } else {
+        year
+      }
+    )
+  }
+
+  fn save(year: Year) {
+    await Server.years.choose(forest.id, id, @decision.seen, year) catch error {
+      if error.code != "year_refused" { fail error }
+      @refusal = error.message
+      return
+    }
+
+    (@trial, @refusal) = (none, none)
+    toasts.show("Stand {stand.number} is planned for {year}.", :success)
+  }
+
+  <YearGrid forest={forest} terms={terms} id={id} picked={@picked} on.pick={try_year(value)}/>
+  <div class="verdict" role="status">
+    if @refusal is some(message) {
+      <p class="alert danger">"Not saved. {message}"</p>
+    } else if @picked is some(year) {
+      <Verdict forest={forest} terms={terms} id={id} year={year} objection={@objection}/>
+    } else {
+      <p class="muted">"Pick a year to see it on the map. Nothing is saved until you say so."</p>
+    }
+  </div>
+  <div class="row">
+    if @picked is some(year) and @objection is not none {
+      if limit.nearest_year(forest.plan, terms, forest.this_year, id, year) is some(nearest) {
+        <button class="primary" on.click={try_year(nearest)}>"Try {nearest} instead"</button>
+      }
+    } else if @trial is some(year) {
+      <button class="primary" on.click={await save(year)}>"Save {year}"</button>
+    }
+    if @trial is not none {
+      <button class="ghost" on.click={(@trial, @refusal) = (none, none)}>"Cancel"</button>
+    } else if stand.planned is some(year) {
+      <button on.click={await Server.years.withdraw(forest.id, id, @decision.seen)}>
+        "Withdraw {year}"
+      </button>
+    }
+  </div>
+}
+
+fn objection_to(forest: ShownForest, terms: Terms, id: Int, year: Year) -> Objection? {
+  limit.objection(forest.plan, terms, forest.this_year, id, year)
+}
+
+// Every year that can be chosen, a decade to a row.
+view YearGrid(forest: ShownForest, terms: Terms, id: Int, picked: Year?, on.pick: Year) {
+  live choices = List.filled_by(years_ahead, i => {
+    year = Year(forest.this_year + i)
+    (year, objection_to(forest, terms, id, year) is none)
+  })
+
+  <fieldset class="years" data-never-store="">
+    <legend>"Felling year" <small class="muted">" · crossed-out years don't fit"</small></legend>
+    <div class="year-grid">
+      for (year, fits) in @choices key year {
+        <label class.blocked={not fits} style.grid-column={year % 10 + 1}>
+          <input
+            type="radio"
+            name="felling-year"
+            aria-label={if fits { "{year}" } else { "{year}, which doesn't fit" }}
+            checked={year == picked}
+            on.change={on.pick(year)}
+          />
+          "{year}"
+        </label>
+      }
+    </div>
+  </fieldset>
+}
+
+view Verdict(forest: ShownForest, terms: Terms, id: Int, year: Year, objection: Objection?) {
+  if objection is some(reason) {
+    why = wording.objection(forest.plan, terms, forest.owners, id, reason)
+    nearest = limit.nearest_year(forest.plan, terms, forest.this_year, id, year)
+    <p class="alert danger">"{why} {wording.offer(nearest)}"</p>
+  } else {
+    <p class="alert success">{forecast(forest, terms, id, year)}</p>
+  }
+}
+
+// What a year that fits would lead to.
+fn forecast(forest: ShownForest, terms: Terms, id: Int, year: Year) -> Text {
+  (with_cut, regrowth) = (limit.with_year(forest.plan, id, year), terms.regrowth_years)
+  each_year = List.filled_by(regrowth, i => clearings.around(with_cut, id, year + i, regrowth))
+  opening = "{year} fits. The stand is open in {wording.years(year, year + regrowth - 1)}"
+  largest =
+    each_year.max_by(it => (it.area.units, -it.year)) else panic("it's open for a year at least")
+  others = largest.stand_ids.filter(other => other != id)
+  if others.is_empty() { return "{opening}, and joins no other clearing." }
+  names = wording.stands_by_owner(forest.plan, forest.owners, others)
+  "{opening}. Its clearing is largest in {largest.year}, at {wording.hectares(largest.area)} with {names}."
+}
