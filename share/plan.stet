@@ -83,6 +83,10 @@ pub fn Plan.in_order(self, ids: [Int]) -> List<Int> {
   ids.sorted_by(id => number_order(@stands.get(id)?.number else ""))
 }
 
+pub fn Plan.numbers(self, ids: [Int]) -> List<Text> {
+  @in_order(ids).filter_map(id => @stands.get(id)?.number)
+}
+
 fn number_order(number: Str) -> (Int, Text) {
   digits = number.first_bytes(number.bytes.find_where(c => not c.is_digit()) else number.size)
   (digits.to_int() else Int.max_value(), number)

@@ -27,7 +27,7 @@ pub fn listed(items: [Text]) -> Text {
 
 // As in "stand 4" or "stands 4, 7 and 12".
 pub fn stands(plan: Plan, ids: [Int]) -> Text {
-  numbers = plan.in_order(ids).filter_map(id => plan.stands.get(id)?.number)
+  numbers = plan.numbers(ids)
   "{if numbers.size == 1 { "stand" } else { "stands" }} {listed(numbers)}"
 }
 

@@ -11,6 +11,7 @@ import ./plan_screen
 import ./reset_screens
 import ./settings_screen
 import ./sign_in { SignInForm }
+import ./stands_screen
 import ./terms_screen
 
 // The page's settings, which an ordinary app leaves as they are.

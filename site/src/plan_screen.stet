@@ -55,7 +55,8 @@ view Planner(forest: ShownForest, edit year: Int?, edit picked: Int?) {
         <YearStepper
           year={@shown_year}
           first={forest.this_year}
-          last={@last_year} is_trial={@trial is not none}
+          last={@last_year}
+          is_trial={@trial is not none}
           on.show={@year = value}
         />
         <Timeline
@@ -150,7 +151,9 @@ view PlanMap(forest: ShownForest, drawing: Sketch, clearings: List<Clearing>, ed
 view Legend(forest: ShownForest) {
   <div class="legend">
     for owner in forest.owners { <OwnerName forest={forest} owner_id={owner.id}/> }
-    <span class="end"><span class="swatch">"Open"</span><span class="swatch over">"Over the limit"</span></span>
+    <span class="end">
+      <span class="swatch">"Open"</span><span class="swatch over">"Over the limit"</span>
+    </span>
   </div>
 }
 
