@@ -27,9 +27,10 @@ pub fn ShownForest.owner_name(self, id: Str) -> Text {
   @owners.first_where(owner => owner.id == id)?.name else ""
 }
 
-// Which of the style sheet's eight colors stands for this owner.
+// Which of the style sheet's eight colors stands for this owner. The last is gray, and is also for
+// a new stand that has no owner yet.
 pub fn ShownForest.owner_color(self, id: Str) -> Int {
-  (@owners.find_where(owner => owner.id == id) else 0) % 8
+  (@owners.find_where(owner => owner.id == id) else 7) % 8
 }
 
 // Their stands' ids, by number.

@@ -26,7 +26,7 @@ main.forest > header hgroup { display: flex; flex-wrap: wrap; align-items: basel
 }
 .sections a:hover { color: var(--foreground) }
 .sections a[aria-current] { border-color: var(--primary); color: var(--foreground) }
-.with-aside { display: grid; grid-template-columns: minmax(0, 1fr); gap: 1.5rem; align-items: start }
+.with-aside { max-width: none; display: grid; grid-template-columns: minmax(0, 1fr); gap: 1.5rem; align-items: start }
 @media (min-width: 60rem) { .with-aside { grid-template-columns: minmax(0, 1fr) 25rem } }
 
 .logbook > li { align-items: start }
@@ -45,9 +45,9 @@ main.forest > header hgroup { display: flex; flex-wrap: wrap; align-items: basel
 .owner-2 { --owner: #08807a }
 .owner-3 { --owner: #b23a78 }
 .owner-4 { --owner: #8a5a1c }
-.owner-5 { --owner: #56606e }
+.owner-5 { --owner: #6c7016 }
 .owner-6 { --owner: #5a55d2 }
-.owner-7 { --owner: #6c7016 }
+.owner-7 { --owner: #56606e }
 .owner-name::before {
   content: ""; display: inline-block; width: .7em; height: .7em; margin-inline-end: .45em;
   border-radius: 50%; background: var(--owner);
@@ -80,3 +80,10 @@ main.forest > header hgroup { display: flex; flex-wrap: wrap; align-items: basel
 .stand-panel h2 { outline: none }
 .facts p { margin: 0 0 .25rem }
 .list small { white-space: normal }
+
+/* Recording a stand */
+.placing { cursor: crosshair }
+.pair { display: grid; grid-template-columns: repeat(2, minmax(0, 1fr)); gap: 1rem; align-items: start }
+.neighbors { display: grid; gap: .4rem }
+.suggestion { display: flex; align-items: center; justify-content: space-between; gap: .75rem }
+.suggestion button { flex: none }

@@ -1,8 +1,10 @@
 // The survey, through the page.
 import test_tabs { css }
 import server/scenarios
+import /share/survey { Survey }
 import ./kuusiharju { kuusiharju }
 import ./main { play }
+import ./village { village }
 
 with scenarios, test_tabs
 
@@ -17,5 +19,72 @@ test "the table lists every stand by number, and adds up those that it shows" {
     expect tab.is_visible("26.8 ha in all")
     tab.type("Search", "Liisa")
     expect tab.count(css("tbody .row-link")) == 4 and tab.is_visible("8.2 ha in all")
+  })
+}
+
+test "the surveyor records two stands, and is reminded that they touch" {
+  play(() => {
+    here = village()
+    tab = here.sanna.open_tab("/forests/{here.id}/stands")
+    expect tab.is_visible("No stands have been recorded yet.")
+    tab.click("Record a stand")
+    tab.type("Area, in hectares", "2,25")
+    tab.type("Owner", "Aino")
+    tab.click("Record stand")
+    expect tab.value("Number") == "2" and tab.value("Area, in hectares") == ""
+
+    tab.type("Area, in hectares", "1.5")
+    tab.type("Owner", "Eero")
+    tab.type("Trees", "Birch")
+    tab.type("Last felled, if it's still growing back", "2024")
+    tab.point_at(css("svg.placing"), -100.0, -80.0)
+    tab.pointer_down()
+    tab.pointer_up()
+    expect tab.is_visible("On the map, it lies against stand 1.")
+    tab.click("They touch")
+    tab.click("Record stand")
+
+    Survey { number, owner_id, area, trees, spot, felled, neighbors } = here.survey(2)
+    expect (number, owner_id, felled) == ("2", here.eero_id, some(2024))
+    expect area == 1.5 and trees is :birch and neighbors == [1] and here.stand(1).area == 2.25
+    expect (spot.east + 100).abs() <= 2 and (spot.north - 80).abs() <= 2
+  })
+}
+
+test "the surveyor's mistakes are explained, and then they correct a stand and remove it" {
+  play(() => {
+    here = kuusiharju()
+    tab = here.sanna.open_tab("/forests/{here.id}/stands")
+    tab.click("Stand 3")
+    tab.type("Area, in hectares", "0")
+    tab.click("Save")
+    expect tab.is_visible("Enter an area from 0.01 to 1,000 hectares.")
+    tab.type("Area, in hectares", "1.75")
+    tab.type("Number", "4")
+    tab.click("Save")
+    expect tab.is_visible("Another stand has that number.")
+
+    tab.type("Number", "3a")
+    tab.type("Owner", "Eero")
+    expect tab.has_text(css("form"), "It's planned for 2029. That goes when it changes hands")
+    tab.type("Stands that it touches", "8")
+    tab.click(css("[role=option]", text: "stand 8"))
+    tab.click("Save")
+    expect here.survey(3).neighbors == [1, 2, 4, 5, 6, 7, 8] and here.stand(3).area == 1.75
+
+    tab.click("Stand 3a")
+    tab.click("Remove")
+    tab.click("Remove it")
+    expect tab.count(css("tbody .row-link")) == 13
+  })
+}
+
+test "an owner isn't offered the surveyor's forms" {
+  play(() => {
+    here = village()
+    tab = here.aino.open_tab("/forests/{here.id}/stands")
+    expect not tab.is_visible("Record a stand")
+    tab.visit("/forests/{here.id}/new-stand")
+    expect tab.is_visible("Only this forest's surveyor can record stands.")
   })
 }

@@ -11,6 +11,7 @@ import ./plan_screen
 import ./reset_screens
 import ./settings_screen
 import ./sign_in { SignInForm }
+import ./stand_editor
 import ./stands_screen
 import ./terms_screen
 

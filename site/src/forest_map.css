@@ -17,7 +17,8 @@ text { text-anchor: middle; font-weight: 650; user-select: none }
 
 .target { fill: transparent; cursor: pointer; outline: none }
 .target:hover { fill: #fff3 }
-.target[aria-pressed=true] { stroke: light-dark(#14201a, white); stroke-width: 3px }
+.highlight { fill: #fff4 }
+.highlight, .target[aria-pressed=true] { stroke: light-dark(#14201a, white); stroke-width: 3px }
 .target:focus-visible { fill: #fff5; stroke: light-dark(#14201a, white); stroke-width: 2px; stroke-dasharray: 6 3 }
 
 .marker, .area-tag { pointer-events: none }

@@ -87,8 +87,17 @@ pub view Target(forest: ShownForest, stand: Stand, patch: Patch, is_picked: Bool
   />
 }
 
+pub view Highlight(patch: Patch) { <polygon class="highlight" points={points(patch)}/> }
+
+pub view Markers(forest: ShownForest, drawing: Sketch, frame: Frame) {
+  for id, patch in drawing.patches key id {
+    stand = forest.plan.stands.get(id) else continue
+    <Marker forest={forest} stand={stand} patch={patch} frame={frame}/>
+  }
+}
+
 // A stand's number in its owner's color, over its planned year.
-pub view Marker(forest: ShownForest, stand: Stand, patch: Patch, frame: Frame) {
+view Marker(forest: ShownForest, stand: Stand, patch: Patch, frame: Frame) {
   <g transform="translate({patch.middle.x} {patch.middle.y}) scale({text_scale(frame)})">
     <g class="marker owner-{forest.owner_color(stand.owner_id)}">
       half = max(12, 5 + 4 * stand.number.char_count())
@@ -113,7 +122,7 @@ pub view AreaTags(forest: ShownForest, drawing: Sketch, clearings: List<Clearing
   }
 }
 
-pub fn points(patch: Patch) -> Text {
+fn points(patch: Patch) -> Text {
   patch.corners.map(corner => "{corner.x.to_fixed(1)},{corner.y.to_fixed(1)}").join(" ")
 }
 

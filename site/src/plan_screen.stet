@@ -8,7 +8,7 @@ import ../../share/shown_forest { ShownForest }
 import ../../share/wording
 import ../../src/forests
 import ./forest_frame { ForestFrame, OwnerName }
-import ./forest_map { AreaTags, Ground, Marker, Target }
+import ./forest_map { AreaTags, Ground, Markers, Target }
 import ./layout { Shell }
 import ./outlook
 import ./sketch { Sketch }
@@ -138,10 +138,7 @@ view PlanMap(forest: ShownForest, drawing: Sketch, clearings: List<Clearing>, ed
             on.pick={@picked = id}
           />
         }
-        for id, patch in drawing.patches key id {
-          stand = forest.plan.stands.get(id) else continue
-          <Marker forest={forest} stand={stand} patch={patch} frame={@frame}/>
-        }
+        <Markers forest={forest} drawing={drawing} frame={@frame}/>
         <AreaTags forest={forest} drawing={drawing} clearings={clearings} frame={@frame}/>
       </svg>
     </Zoomable>

@@ -50,6 +50,9 @@ pub view StandPanel(
     } else {
       <p class="muted">"You can choose its year once the owners have agreed on the terms."</p>
     }
+    if forest.standing.is_surveyor {
+      <div><a class="button" href="/forests/{forest.id}/stands/{id}">"Correct the record"</a></div>
+    }
   </div>
 }
 

@@ -10,7 +10,7 @@ import ./layout { Shell }
 
 data StandRow {
   id: Int,
-  position: Int,  // The first column sorts by this, so that stand 9 comes before stand 10.
+  position: Text,  // The first column sorts by this, so that stand 9 comes before stand 10.
   number: Text,
   owner_id: Text,
   owner: Text,
@@ -49,9 +49,7 @@ view StandsScreen(id: Text) at "/forests/{id}/stands" in Shell {
     <DataTable table={@table} label="Stands" empty="No stands have been recorded yet.">
       view cell(row, field) {
         match field {
-          "position" => <a class="row-link" href="/forests/{id}/plan?stand={row.id}">
-            "Stand {row.number}"
-          </a>
+          "position" => <a class="row-link" href={address(@forest, row.id)}>"Stand {row.number}"</a>
           "owner" => <OwnerName forest={@forest} owner_id={row.owner_id}/>
           "area" => "{row.area} ha"
           "felled" => "{year_text(row.felled)}"
@@ -61,9 +59,21 @@ view StandsScreen(id: Text) at "/forests/{id}/stands" in Shell {
       }
       view buttons() {
         <span class="muted total">"{wording.hectares(@total)} in all"</span>
+        if @forest.standing.is_surveyor {
+          <a class="button primary" href="/forests/{id}/new-stand">"Record a stand"</a>
+        }
       }
     </DataTable>
   </ForestFrame>
+}
+
+// The surveyor comes here to correct a stand, and an owner to find it on the map.
+fn address(forest: ShownForest, id: Int) -> Href {
+  if forest.standing.is_surveyor {
+    "/forests/{forest.id}/stands/{id}"
+  } else {
+    "/forests/{forest.id}/plan?stand={id}"
+  }
 }
 
 // The table would write a year as 2,030.
@@ -77,7 +87,7 @@ fn rows(forest: ShownForest) -> List<StandRow> {
     owner = forest.owner_name(owner_id)
     found.push(StandRow {
       id,
-      position,
+      position: position.zero_pad(3),
       number,
       owner_id,
       owner,

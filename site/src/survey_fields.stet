@@ -1,0 +1,146 @@
+// The map and the fields that the forms for a new stand and for a correction share.
+import editing { Draft }
+import widgets/combobox { MultiSelect, Option }
+import ../../share/plan { Plan, Spot, Trees }
+import ../../share/shown_forest { ShownForest }
+import ../../share/survey { Survey }
+import ../../share/wording
+import ./forest_frame { AreaField }
+import ./forest_map { Ground, Highlight, Markers }
+import ./geometry { Point }
+import ./layout { Field }
+import ./sketch { Sketch }
+
+// The children are the form's buttons.
+pub view SurveyFields(
+  forest: ShownForest,
+  id: Int,
+  title: Str,
+  edit draft: Draft<Survey>,
+  children: view(),
+) {
+  // The forest as it would be if the form were saved. A field that's blank gets a stand-in.
+  live typed = Survey {
+    number: @draft.number.value() else "?",
+    owner_id: @draft.owner_id.value() else "",
+    area: @draft.area.value() else 1.5,
+    trees: @draft.trees.value() else :pine,
+    spot: @draft.spot.value() else Spot { east: 0, north: 0 },
+    felled: @draft.felled.value() else none,
+    neighbors: (@draft.neighbors.value() else []).filter(other => forest.plan.stands.has(other)),
+  }
+
+  live preview = ShownForest { ..forest, plan: survey.applied(forest.plan, id, @typed) }
+
+  <div class="card map-card">
+    <p class="muted">
+      "Click where the stand's middle is. The sketch only has to be roughly right."
+    </p>
+    <PlacingMap saved={forest.plan} preview={@preview} id={id} on.place={@draft.spot.set(value)}/>
+    <details>
+      <summary>"Type its place instead"</summary>
+      <div class="pair">
+        <Field label="Meters east" value={edit @draft.spot.east}/>
+        <Field label="Meters north" value={edit @draft.spot.north}/>
+      </div>
+    </details>
+  </div>
+  <div class="card stack">
+    <h2>{title}</h2>
+    <div class="pair">
+      <Field label="Number" value={edit @draft.number} required autocomplete="off"/>
+      <AreaField label="Area, in hectares" area={edit @draft.area}/>
+      <div>
+        <label>
+          "Owner"
+          <select value={edit @draft.owner_id} required>
+            <option value="">"Choose…"</option>
+            for owner in forest.owners { <option value={owner.id}>{owner.name}</option> }
+          </select>
+        </label>
+      </div>
+      <label>
+        "Trees"
+        <select value={edit @draft.trees}>
+          for trees in Trees.all { <option value={trees.name}>{trees.label}</option> }
+        </select>
+      </label>
+    </div>
+    if forest.plan.stands.get(id) is some(was)
+        and was.planned is some(year)
+        and was.owner_id != @typed.owner_id {
+      <p class="alert warning">
+        "It's planned for {year}. That goes when it changes hands, and the new owner chooses afresh."
+      </p>
+    }
+    <NeighborsField plan={@preview.plan} id={id} on.change={@draft.neighbors.set(value)}/>
+    <Field
+      label="Last felled, if it's still growing back"
+      inputmode="numeric"
+      placeholder="Year"
+      value={edit @draft.felled}
+    />
+    <div class="row">children()</div>
+  </div>
+}
+
+view PlacingMap(saved: Plan, preview: ShownForest, id: Int, on.place: Spot) {
+  live drawing = Sketch.of(preview.plan)
+
+  // The frame keeps still while the stand is moved, unless that's typed to somewhere outside it.
+  live usual = Sketch.of(saved).frame(130.0)
+  live frame = if @drawing.patches.all((_, patch) => @usual.has(patch.middle)) {
+    @usual
+  } else {
+    @drawing.frame(130.0)
+  }
+
+  <div class="map">
+    <svg
+      class="drawing placing"
+      role="presentation"
+      viewBox="{@frame.left} {@frame.top} {@frame.width} {@frame.height}"
+      on.click={
+        x = @frame.left + @frame.width * event.x / event.width
+        y = @frame.top + @frame.height * event.y / event.height
+        on.place(sketch.spot_at(Point { x, y }))
+      }
+    >
+      <Ground forest={preview} drawing={@drawing}/>
+      if @drawing.patches.get(id) is some(patch) { <Highlight patch={patch}/> }
+      <Markers forest={preview} drawing={@drawing} frame={@frame}/>
+    </svg>
+  </div>
+}
+
+// A missed neighbor would hide a clearing, so this points out any that the map suggests.
+view NeighborsField(plan: Plan, id: Int, on.change: List<Int>) {
+  var search = ""
+  live chosen = plan.neighbors(id)
+  live missed = sketch.lying_against(plan, id).filter(other => not @chosen.has(other))
+  live offered = options(plan, plan.stands.keys().filter(other => other != id))
+    .filter(option => option.label.lower_ascii().contains(@search.trim().lower_ascii()))
+
+  <div class="neighbors">
+    <label for="neighbors">"Stands that it touches"</label>
+    <MultiSelect
+      id="neighbors"
+      chosen={options(plan, @chosen)}
+      options={@offered}
+      on.search={@search = value}
+      on.change={on.change(value.filter_map(option => option.value.to_int()).sorted())}
+    />
+    if not @missed.is_empty() {
+      <div class="alert warning suggestion">
+        <span>"On the map, it lies against {wording.stands(plan, @missed)}."</span>
+        <button type="button" class="small" on.click={on.change((@chosen + @missed).sorted())}>
+          "They touch"
+        </button>
+      </div>
+    }
+  </div>
+}
+
+fn options(plan: Plan, ids: [Int]) -> List<Option> {
+  plan.in_order(ids).map(id => Option { value: "{id}", label: wording.stands(plan, [id]) })
+}
