@@ -61,6 +61,13 @@ pub fn cuts_over(plan: Plan, terms: Terms) -> List<Int> {
   })
 }
 
+// The cuts that a change to the survey would newly put over the limit.
+pub fn newly_over(before: Plan, after: Plan, terms: Terms?) -> List<Int> {
+  agreed = terms else return []
+  already = cuts_over(before, agreed)
+  cuts_over(after, agreed).filter(id => not already.has(id))
+}
+
 // The plan as it would be if the stand had this year, or none.
 pub fn with_year(plan: Plan, id: Int, year: Year?) -> Plan {
   var changed = copy plan

@@ -86,4 +86,5 @@ main.forest > header hgroup { display: flex; flex-wrap: wrap; align-items: basel
 .pair { display: grid; grid-template-columns: repeat(2, minmax(0, 1fr)); gap: 1rem; align-items: start }
 .neighbors { display: grid; gap: .4rem }
 .suggestion { display: flex; align-items: center; justify-content: space-between; gap: .75rem }
-.suggestion button { flex: none }
+.suggestion :is(button, .button) { flex: none }
+.breach { display: grid; gap: .5rem }

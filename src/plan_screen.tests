@@ -1,8 +1,10 @@
 // What the plan shows, against answers that were worked out by hand from kuusiharju.tests.
 import test_tabs { css }
 import server/scenarios
+import ./agreement
 import ./kuusiharju { kuusiharju }
 import ./main { play }
+import ./village { usual_terms, village }
 
 with scenarios, test_tabs
 
@@ -44,5 +46,47 @@ test "the bars run until the last cut has grown back, and are to scale with the 
       and style.contains("40.9%")
     expect tab.attribute(css("#year-2036 .owner-1"), "style") is some(style)
       and style.contains("27.3%")
+  })
+}
+
+test "a new forest says what has to be done next" {
+  play(() => {
+    here = village()
+    address = "/forests/{here.id}/plan"
+    expect here.sanna.open_tab(address).texts(css(".next-step a")) == ["Record a stand"]
+    _ = here.add_stand(here.aino_id, 1.0)
+    expect here.aino.open_tab(address).texts(css(".next-step a")) == ["Propose terms"]
+    here.aino.send(Server.agreement.propose(here.id, usual_terms))
+    expect here.aino.open_tab(address).texts(css(".next-step a")) == ["See who has"]
+
+    tab = here.eero.open_tab(address)
+    tab.click("Read them")
+    tab.click("I agree")
+    tab.click("Plan")
+    expect tab.count(css(".next-step")) == 0
+  })
+}
+
+test "a storm puts a planned cut over the limit, and its owner is led to a year that fits" {
+  play(() => {
+    here = kuusiharju()
+    survey = here.sanna.open_tab("/forests/{here.id}/stands/5")
+    survey.type("Last felled, if it's still growing back", "2027")
+
+    // Stand 7 joins the clearing through stand 3.
+    expect survey.has_text(css(".breach"), "stand 3 (Aino) and stand 7 (Eero) over the limit")
+    survey.click("Save")
+    expect survey.has_text(css("form"), "Confirm that it's right") and here.stand(5).felled is none
+    survey.click("It's right, so record it anyway")
+    survey.click("Save")
+    expect here.stand(5).felled == 2027
+
+    tab = here.aino.open_tab("/forests/{here.id}/plan")
+    expect tab.has_text(css(".next-step"), "stand 3 (Aino) and stand 7 (Eero) is over the limit")
+    tab.click("Move your year")
+    expect tab.is_visible("The forest in 2029") and tab.texts(css(".area-tag.over")) == ["5.3 ha"]
+    tab.click("Try 2035 instead")
+    tab.click("Save 2035")
+    expect tab.count(css(".next-step")) == 0 and tab.count(css(".timeline .over")) == 0
   })
 }

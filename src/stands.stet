@@ -2,6 +2,7 @@
 import calls { Edit, Seen }
 import unicode
 import server/backend { Staff, Tx }
+import /share/limit
 import /share/plan { Plan, Stand, max_stands, year_in_finland }
 import /share/survey { Survey }
 import /share/wording
@@ -11,7 +12,14 @@ import ./forest { Forest }
 import ./state { State }
 
 // Returns the new stand's id.
-export mutation add(_: Staff, edit db: State, edit tx: Tx, id: Text, details: Survey) -> Int {
+export mutation add(
+  _: Staff,
+  edit db: State,
+  edit tx: Tx,
+  id: Text,
+  details: Survey,
+  accepts_breach: Bool = false,
+) -> Int {
   var saved = access.forest_to_change(db, tx, id, :survey)
   if saved.plan.stands.size >= max_stands {
     fail calls.invalid("A forest can have up to {max_stands} stands.")
@@ -19,7 +27,7 @@ export mutation add(_: Staff, edit db: State, edit tx: Tx, id: Text, details: Su
 
   saved.last_stand_id += 1
   stand_id = saved.last_stand_id
-  record(edit saved, tx, stand_id, details)
+  record(edit saved, tx, stand_id, details, accepts_breach)
   (area, owner) = (wording.hectares(details.area), account.name_of(db, details.owner_id))
   db.save_forest(edit tx, id, saved, "recorded stand {details.number}, of {area}, as {owner}'s")
   stand_id
@@ -32,10 +40,11 @@ export mutation correct(
   id: Text,
   stand_id: Int,
   change: Edit<Survey>,
+  accepts_breach: Bool = false,
 ) -> Survey {
   var saved = access.forest_to_change(db, tx, id, :survey)
   was = survey_of(saved, stand_id)
-  record(edit saved, tx, stand_id, change.over(was))
+  record(edit saved, tx, stand_id, change.over(was), accepts_breach)
   now = survey_of(saved, stand_id)
   if now != was {
     db.save_forest(edit tx, id, saved, correction(db, saved.plan, was, now))
@@ -87,9 +96,22 @@ fn survey_of(saved: Forest, stand_id: Int) -> Survey {
   survey.of(saved.plan, stand_id) else fail forest.no_such_stand()
 }
 
-fn record(edit saved: Forest, tx: Tx, stand_id: Int, details: Survey) {
+// The survey has to be able to say what's really on the ground, even if that's over the limit. But
+// the surveyor is told first, in case it's a slip.
+fn record(edit saved: Forest, tx: Tx, stand_id: Int, details: Survey, accepts_breach: Bool) {
   check_survey(saved, stand_id, details, year_in_finland(tx.now))
-  saved.plan = survey.applied(saved.plan, stand_id, details)
+  recorded = survey.applied(saved.plan, stand_id, details)
+  if not accepts_breach { check_no_breach(saved, recorded) }
+  saved.plan = recorded
+}
+
+fn check_no_breach(saved: Forest, recorded: Plan) {
+  over = limit.newly_over(saved.plan, recorded, saved.terms)
+  if over.is_empty() { return }
+  stands = wording.stands(recorded, over)
+  fail calls.invalid(
+    "This puts what's planned for {stands} over the limit. Confirm that it's right, and save again."
+  )
 }
 
 fn check_survey(saved: Forest, stand_id: Int, details: Survey, this_year: Int) {

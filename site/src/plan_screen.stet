@@ -10,6 +10,7 @@ import ../../src/forests
 import ./forest_frame { ForestFrame, OwnerName }
 import ./forest_map { AreaTags, Ground, Markers, Target }
 import ./layout { Shell }
+import ./next_step { NextStepNotice }
 import ./outlook
 import ./sketch { Sketch }
 import ./stand_panel { OwnStands, StandPanel }
@@ -24,7 +25,10 @@ view PlanScreen(
   live forest = await Server.forests.one(id)
 
   <ForestFrame forest={@forest} section={:plan}>
-    if not @forest.plan.stands.is_empty() {
+    <NextStepNotice forest={@forest}/>
+    if @forest.plan.stands.is_empty() {
+      <p class="empty">"The map appears here once the surveyor has recorded some stands."</p>
+    } else {
       <Planner forest={@forest} year={edit @year} picked={edit @stand}/>
     }
   </ForestFrame>

@@ -1,6 +1,7 @@
 // The map and the fields that the forms for a new stand and for a correction share.
 import editing { Draft }
 import widgets/combobox { MultiSelect, Option }
+import ../../share/limit
 import ../../share/plan { Plan, Spot, Trees }
 import ../../share/shown_forest { ShownForest }
 import ../../share/survey { Survey }
@@ -31,6 +32,7 @@ pub view SurveyFields(
   }
 
   live preview = ShownForest { ..forest, plan: survey.applied(forest.plan, id, @typed) }
+  live over = limit.newly_over(forest.plan, @preview.plan, forest.terms)
 
   <div class="card map-card">
     <p class="muted">
@@ -80,6 +82,16 @@ pub view SurveyFields(
       placeholder="Year"
       value={edit @draft.felled}
     />
+    if not @over.is_empty() {
+      <div class="alert danger breach">
+        <p>
+          "This puts what's planned for {wording.stands_by_owner(@preview.plan, forest.owners, @over)} over the limit. The plan will show that until a year is moved."
+        </p>
+        <label>
+          <input type="checkbox" name="accepts_breach"/> "It's right, so record it anyway"
+        </label>
+      </div>
+    }
     <div class="row">children()</div>
   </div>
 }

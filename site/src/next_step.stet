@@ -1,0 +1,75 @@
+// What a forest is waiting for, if anything. That's a step of setting it up, the user's answer to a
+// proposal, or a year that has to move.
+import ../../share/limit
+import ../../share/shown_forest { ShownForest }
+import ../../share/wording
+
+// `button` leads to `address`, where that can be dealt with.
+pub data NextStep { text: Text, button: Text, address: Href, is_urgent: Bool = false }
+
+pub fn of(forest: ShownForest) -> NextStep? {
+  if forest.plan.stands.is_empty() and forest.standing.is_surveyor { return first_records(forest) }
+  if breach(forest) is some(step) { return step }
+
+  address: Href = "/forests/{forest.id}/terms"
+  if forest.awaits_my_answer() {
+    return NextStep {
+      text: "Terms have been proposed, and need your answer.",
+      button: "Read them",
+      address,
+    }
+  }
+
+  if forest.terms is not none { return none }
+  text = "Years can be chosen once every owner has agreed on the largest clearing, and the time to grow back."
+  NextStep {
+    text,
+    button: if forest.proposal is none { "Propose terms" } else { "See who has" },
+    address,
+  }
+}
+
+fn first_records(forest: ShownForest) -> NextStep {
+  if forest.owners.is_empty() {
+    NextStep {
+      text: "Start by adding the owners.",
+      button: "Add owners",
+      address: "/forests/{forest.id}/owners",
+    }
+  } else {
+    NextStep {
+      text: "Next, record the stands.",
+      button: "Record a stand",
+      address: "/forests/{forest.id}/new-stand",
+    }
+  }
+}
+
+// No choice can break the limit, but a correction to the survey can.
+fn breach(forest: ShownForest) -> NextStep? {
+  terms = try forest.terms
+  over = forest.plan.in_order(limit.cuts_over(forest.plan, terms))
+  own = over.first_where(id => forest.plan.stands[id].owner_id == forest.my_id)
+  id = if own is some(mine) { mine } else { try over.first() }
+  year = try limit.first_breach(forest.plan, terms, id)?.year
+  stands = wording.stands_by_owner(forest.plan, forest.owners, over)
+  NextStep {
+    text: "Since the survey changed, what's planned for {stands} is over the limit.",
+    button: if own is none { "Show where" } else { "Move your year" },
+    address: "/forests/{forest.id}/plan?stand={id}&year={year}",
+    is_urgent: true,
+  }
+}
+
+pub view NextStepNotice(forest: ShownForest) {
+  if of(forest) is some(step) {
+    <div
+      class="alert suggestion next-step"
+      class.danger={step.is_urgent}
+      class.warning={not step.is_urgent}
+    >
+      <span>{step.text}</span>
+      <a class="button small" href={step.address}>{step.button}</a>
+    </div>
+  }
+}
