@@ -88,3 +88,9 @@ main.forest > header hgroup { display: flex; flex-wrap: wrap; align-items: basel
 .suggestion { display: flex; align-items: center; justify-content: space-between; gap: .75rem }
 .suggestion :is(button, .button) { flex: none }
 .breach { display: grid; gap: .5rem }
+
+/* The table of clearings */
+.names { display: inline-flex; flex-wrap: wrap; gap: 0 1rem }
+.gauge { display: inline-block; overflow: hidden; width: 6rem; height: .5rem; margin-inline-end: .75rem; border-radius: 1rem; background: var(--muted) }
+.gauge > span { display: block; height: 100%; background: var(--map-open-rim) }
+.gauge.over > span { background: var(--map-over-rim) }

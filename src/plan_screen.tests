@@ -1,10 +1,11 @@
 // What the plan shows, against answers that were worked out by hand from kuusiharju.tests.
-import test_tabs { css }
+import test_tabs { BrowserTab, css }
 import server/scenarios
 import ./agreement
 import ./kuusiharju { kuusiharju }
 import ./main { play }
 import ./village { usual_terms, village }
+import ./years { two_neighbors }
 
 with scenarios, test_tabs
 
@@ -89,4 +90,44 @@ test "a storm puts a planned cut over the limit, and its owner is led to a year 
     tab.click("Save 2035")
     expect tab.count(css(".next-step")) == 0 and tab.count(css(".timeline .over")) == 0
   })
+}
+
+test "the table has every clearing to come, as it joins and parts" {
+  play(() => {
+    here = kuusiharju()
+    tab = here.eero.open_tab("/forests/{here.id}/clearings")
+    (years, stands, areas) = (column(tab, 1), column(tab, 2), column(tab, 4))
+    expect List.filled_by(years.size, i => "{years[i]}: {stands[i]}, {areas[i]}") == [
+      "2027–2028: 4, 0.90 ha",
+      "2028–2032: 12, 2.40 ha",
+      "2029–2030: 3 + 4, 2.70 ha",
+      "2031: 3, 1.80 ha",
+      "2032–2036: 3 + 7, 3.00 ha",
+      "2033–2035: 12 + 13, 3.50 ha",
+      "2036–2040: 13, 1.10 ha",
+      "2037–2039: 7, 1.20 ha",
+      "2040–2047: 10, 1.50 ha",
+      "2042–2049: 1, 2.10 ha",
+    ]
+    expect column(tab, 5)[2..5] == ["One owner's stands", "One stand", "Across owners"]
+    expect tab.texts(css("tbody tr:nth-child(5) .owner-name")) == ["Aino", "Eero"]
+    tab.click("2032–2036")
+    expect tab.is_visible("The forest in 2032")
+  })
+}
+
+test "stands that join, part and join again get a row for each time" {
+  play(() => {
+    here = two_neighbors()
+    here.correct(2, it => (it.area, it.felled) = (1.0, 2023))
+    here.aino.send(here.choosing(1, 2027))
+    here.eero.send(here.choosing(2, 2030))
+    tab = here.eero.open_tab("/forests/{here.id}/clearings")
+    expect column(tab, 1) == ["2027", "2028–2029", "2030–2031", "2032–2034"]
+    expect column(tab, 2) == ["1 + 2", "1", "1 + 2", "2"]
+  })
+}
+
+fn column(tab: BrowserTab, number: Int) -> List<Text> {
+  tab.texts(css("tbody td:nth-child({number})"))
 }

@@ -3,6 +3,7 @@ import calls { CallError }
 import site
 import ./layout { Layout }
 import ./account_screen
+import ./clearings_screen
 import ./home_screen
 import ./logbook_screen
 import ./owners_screen

@@ -6,6 +6,7 @@ import ../../share/wording
 
 pub table Section | label: Str {
   plan            | "Plan"
+  clearings       | "Clearings"
   stands          | "Stands"
   terms           | "Terms"
   owners          | "Owners"
