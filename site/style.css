@@ -70,11 +70,12 @@ main.forest > header hgroup { display: flex; flex-wrap: wrap; align-items: basel
 .map .drawing { display: block; width: 100%; height: 100% }
 @media (min-width: 60rem) { .map.fitted { aspect-ratio: auto; height: clamp(23rem, 100dvh - 25.5rem, 34rem) } }
 .legend { display: flex; flex-wrap: wrap; gap: .25rem 1rem; color: var(--muted-foreground); font-size: .85rem }
-.legend .end { display: flex; gap: 1rem; margin-inline-start: auto }
+.legend .end { display: flex; flex-wrap: wrap; gap: .25rem 1rem; margin-inline-start: auto }
 .swatch::before {
   content: ""; display: inline-block; width: .9em; height: .9em; margin-inline-end: .4em; vertical-align: -.1em;
   border: 1.5px solid var(--map-open-rim); border-radius: 3px; background: var(--map-open);
 }
+.swatch.dashed::before { height: 0; border-width: 2px 0 0; border-style: dashed; border-color: currentColor; border-radius: 0; vertical-align: .25em; width: 1.4em }
 .swatch.over::before { border-color: var(--map-over-rim); background: var(--map-over) }
 .stand-panel { --gap: .75rem }
 .stand-panel h2 { outline: none }
@@ -94,3 +95,25 @@ main.forest > header hgroup { display: flex; flex-wrap: wrap; align-items: basel
 .gauge { display: inline-block; overflow: hidden; width: 6rem; height: .5rem; margin-inline-end: .75rem; border-radius: 1rem; background: var(--muted) }
 .gauge > span { display: block; height: 100%; background: var(--map-open-rim) }
 .gauge.over > span { background: var(--map-over-rim) }
+
+/* The list of forests */
+.forests { display: grid; grid-template-columns: repeat(auto-fill, minmax(min(19rem, 100%), 1fr)); gap: 1.25rem }
+.new-forest { align-content: center; border-style: dashed; background: none }
+.forests:empty { display: none }
+.forests article { position: relative; display: grid; align-content: start; gap: .35rem; margin: 0; padding: 1rem }
+.forests article > * { margin: 0 }
+.forests article:hover { border-color: var(--primary) }
+.forests .map { margin-bottom: .5rem }
+.forests h2 a { color: inherit; font: 600 1.3rem var(--font-heading); text-decoration: none; overflow-wrap: anywhere }
+.forests h2 a::after { content: ""; position: absolute; inset: 0 }
+.forests .status { align-items: baseline; white-space: normal }
+
+/* What a visitor sees */
+.welcome { display: grid; gap: 2rem 4rem; align-items: center; align-content: center; max-width: 64rem; min-height: 100dvh; margin-inline: auto; padding: 1.5rem }
+@media (min-width: 52rem) { .welcome { grid-template-columns: minmax(0, 1fr) 22rem } }
+@media (max-width: 52rem) { .welcome .map { display: none } }
+.welcome h1 { font-size: 2.3rem; line-height: 1.1 }
+.app-name { display: flex; align-items: center; gap: .5rem; color: var(--primary-text); font-weight: 600 }
+
+/* A card's own padding already sets its buttons off. */
+.card > footer { padding-top: 0; border: 0 }

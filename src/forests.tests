@@ -1,6 +1,7 @@
-import test_tabs { css }
+import test_tabs { css, open_tab }
 import server/scenarios { anonymous }
-import ./account { joined, signed_in }
+import ./account { join_by_form, joined, signed_in }
+import ./kuusiharju { kuusiharju }
 import ./main { play }
 import ./people { invited }
 import ./village { village }
@@ -13,7 +14,7 @@ test "a surveyor starts a forest, which only they and the admins see" with scena
     tab.type("Name of the forest", "Kuusiharju")
     tab.click("Start a forest")
     tab.visit("/")
-    expect tab.texts(css(".forests h2")) == ["Kuusiharju"]
+    expect tab.texts(css("article h2")) == ["Kuusiharju"]
     expect signed_in("admin").send(Server.forests.mine()).map(it => it.surveyor) == ["Sanna"]
     expect rival.send(Server.forests.mine()).is_empty()
     expect anonymous().send(Server.forests.mine()) fails e and e.kind is :signed_out
@@ -41,7 +42,7 @@ test "the surveyor renames a forest and hands it over" with scenarios, test_tabs
     tab.click("Rename")
     tab.type(css("select"), "Risto")
     tab.click("Hand over")
-    expect tab.address() == "/" and tab.count(css(".forests li")) == 0
+    expect tab.address() == "/" and tab.count(css("article")) == 0
     expect risto.send(Server.forests.mine()).map(it => it.name) == ["Koivuniemi"]
   })
 }
@@ -68,5 +69,24 @@ test "a forest can only be deleted once it has no owners" with scenarios, test_t
     tab.click("Delete this forest")
     tab.click("Delete it")
     expect tab.address() == "/" and here.sanna.send(Server.forests.mine()).is_empty()
+  })
+}
+
+test "a forest's card has its size, and the owner's own next cut" with scenarios, test_tabs {
+  play(() => {
+    here = kuusiharju()
+    expect here.eero.open_tab("/").texts(css("article p"))
+      == ["26.8 ha · 14 stands · 3 owners", "Your next cut is stand 7, in 2032."]
+    expect here.sanna.open_tab("/").texts(css("article p")) == ["26.8 ha · 14 stands · 3 owners"]
+  })
+}
+
+test "a visitor joins, and a forest that isn't theirs stays hidden" with scenarios, test_tabs {
+  play(() => {
+    (here, tab) = (village(), open_tab("/"))
+    expect tab.texts(css(".area-tag")) == ["5.7 ha"]
+    join_by_form(tab, "mallory")
+    tab.visit("/forests/{here.id}/plan")
+    expect tab.is_visible("There's no such forest, or you aren't in it.")
   })
 }

@@ -32,11 +32,17 @@ view ClearingsScreen(id: Text) at "/forests/{id}/clearings" in Shell {
     data_table.column("kind", "Kind", filter: true),
   ]
 
+  live empty = if @forest.terms is none {
+    "Clearings are worked out once the owners have agreed on the terms."
+  } else {
+    "No stand is open, or planned to be."
+  }
+
   live table = data_table.table(@rows, row => "{row.years} {row.stands}", @columns)
 
   <ForestFrame forest={@forest} section={:clearings}>
     <p class="muted">"Each row is one clearing, for as long as the same stands make it up."</p>
-    <DataTable table={@table} label="Clearings" empty="No stand is open, or planned to be.">
+    <DataTable table={@table} label="Clearings" empty={@empty}>
       view cell(row, field) {
         match field {
           "years" => <a class="row-link" href="/forests/{id}/plan?year={row.first_year}">

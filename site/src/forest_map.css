@@ -30,3 +30,4 @@ text { text-anchor: middle; font-weight: 650; user-select: none }
 .area-tag text { fill: white; font-size: 12px }
 
 @media (max-width: 40rem) { .marker, .area-tag { transform: scale(1.55) } }
+.textures { position: absolute; width: 0; height: 0 }

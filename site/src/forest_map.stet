@@ -1,4 +1,4 @@
-// The sketch map, with one year's clearings on it. These views go inside an <svg>, whose units are
+// The sketch map, with one year's clearings on it. Its parts go inside an <svg>, whose units are
 // meters.
 import ../../share/clearings { Clearing }
 import ../../share/plan { Stand, Trees }
@@ -7,10 +7,29 @@ import ../../share/wording
 import ./geometry { Frame, Point }
 import ./sketch { Patch, Sketch }
 
+// A whole map that's only to look at.
+pub view StillMap(forest: ShownForest, clearings: List<Clearing>, is_labeled: Bool = false) {
+  live drawing = Sketch.of(forest.plan)
+  live frame = @drawing.frame(20.0)
+
+  <div class="map">
+    <svg
+      class="drawing"
+      aria-hidden="true"
+      viewBox="{@frame.left} {@frame.top} {@frame.width} {@frame.height}"
+    >
+      <Ground forest={forest} drawing={@drawing} clearings={clearings}/>
+      if is_labeled {
+        <Markers forest={forest} drawing={@drawing} frame={@frame}/>
+        <AreaTags forest={forest} drawing={@drawing} clearings={clearings} frame={@frame}/>
+      }
+    </svg>
+  </div>
+}
+
 // The stands themselves. Each clearing is outlined and then painted over, which leaves a line only
 // round its outer edge.
 pub view Ground(forest: ShownForest, drawing: Sketch, clearings: List<Clearing> = []) {
-  <Textures/>
   for id, patch in drawing.patches key id {
     trees = forest.plan.stands.get(id)?.trees else continue
     <polygon class="wood wood-{trees.name}" points={points(patch)}/>
@@ -39,9 +58,9 @@ pub view Ground(forest: ShownForest, drawing: Sketch, clearings: List<Clearing> 
   }
 }
 
-// Each kind of tree has a mark, as on a survey map.
-view Textures() {
-  <defs>
+// Each kind of tree has a mark, as on a survey map. The layout draws these once, for every map.
+pub view Textures() {
+  <svg class="textures" aria-hidden="true">
     for trees in Trees.all {
       <pattern id={trees.name} width="44" height="44" patternUnits="userSpaceOnUse">
         <path class="tree" d={mark(trees)} transform="translate(11 12)"/>
@@ -56,7 +75,7 @@ view Textures() {
       <circle class="stump" cx="5" cy="5" r="1.3"/>
       <circle class="stump" cx="16" cy="16" r="1.3"/>
     </pattern>
-  </defs>
+  </svg>
 }
 
 table texture(trees: Trees) -> Literal {

@@ -1,9 +1,13 @@
 // The first screen, which lists the user's forests.
 import router
+import ../../share/clearings
 import ../../share/shown_forest { ShownForest }
+import ../../share/wording
 import ../../src/account
 import ../../src/forests
+import ./forest_map { StillMap }
 import ./layout { Field, Shell }
+import ./next_step
 
 view HomeScreen() at "/" in Shell {
   live mine = await Server.forests.mine()
@@ -17,26 +21,54 @@ view HomeScreen() at "/" in Shell {
         "You aren't in a felling plan yet. Ask your surveyor to add you, by the email address that you sign in with."
       </p>
     }
-    <ul class="forests">
+    <div class="forests">
       for forest in @mine { <ForestCard forest={forest}/> }
-    </ul>
-    if @is_staff { <NewForestForm/> }
+      if @is_staff { <NewForestForm/> }
+    </div>
   </main>
 }
 
 view ForestCard(forest: ShownForest) {
-  <li class="card">
+  live ids = forest.plan.stands.keys()
+  live open_now = forest.terms.map(
+    terms => clearings.in_year(forest.plan, forest.this_year, terms.regrowth_years)
+  )
+
+  <article class="card">
+    <StillMap forest={forest} clearings={@open_now else []}/>
     <h2><a href="/forests/{forest.id}/plan">{forest.name}</a></h2>
-    <p class="muted">"Surveyed by {forest.surveyor}"</p>
-  </li>
+    <p class="muted">
+      "{wording.hectares(forest.plan.area_of(@ids))} · {@ids.size.with_noun("stand", "stands")} · "
+      {forest.owners.size.with_noun("owner", "owners")}
+    </p>
+    if next_cut(forest) is some((year, number)) {
+      <p>"Your next cut is stand {number}, in {year}."</p>
+    }
+    if next_step.of(forest) is some(step) {
+      <p class="status" class.danger={step.is_urgent} class.warning={not step.is_urgent}>
+        {step.text}
+      </p>
+    }
+  </article>
+}
+
+fn next_cut(forest: ShownForest) -> (Int, Text)? {
+  own = forest.stands_of(forest.my_id).map(id => forest.plan.stands[id])
+  own
+    .filter_map(stand => if stand.planned == stand.felled {
+      none
+    } else {
+      (Int(try stand.planned), Text(stand.number))
+    })
+    .min_by(cut => cut.0)
 }
 
 view NewForestForm() {
   <form
-    class="card"
+    class="card new-forest"
     on.submit={
       id = await Server.forests.start(form)
-      router.push("/forests/{id}/owners")
+      router.push("/forests/{id}/plan")
     }
   >
     <hgroup>

@@ -11,33 +11,42 @@ view PeopleScreen() at "/people" in Shell {
   <title>"People"</title>
   <main class="flow">
     <h1>"People"</h1>
-    <ul class="list">
-      for person in @everyone { <PersonRow person={person} is_admin={@is_admin}/> }
-    </ul>
-    <h2>"Invite someone"</h2>
-    <form
-      class="card"
-      on.submit={
-        await Server.people.invite(form)
-        form.reset()
-      }
-    >
-      <Field label="Their name" name="name" required autocomplete="off"/>
-      <Field label="Their email" name="email" type="email" required autocomplete="off"/>
-      <label>
-        "Their role"
-        <select name="role">
-          for role in Role.all.filter(it => @is_admin or it is :owner) key role {
-            <option value={role}>{role.name}</option>
-          }
-        </select>
-      </label>
-      if @is_admin {
-        <p class="muted">"An admin can demote or disable any other admin, including you."</p>
-      }
-      <button class="primary">"Invite"</button>
-    </form>
+    <div class="with-aside">
+      <ul class="list">
+        for person in @everyone { <PersonRow person={person} is_admin={@is_admin}/> }
+      </ul>
+      <InvitationForm is_admin={@is_admin}/>
+    </div>
   </main>
+}
+
+view InvitationForm(is_admin: Bool) {
+  <form
+    class="card"
+    on.submit={
+      await Server.people.invite(form)
+      form.reset()
+    }
+  >
+    <hgroup>
+      <h2>"Invite someone"</h2>
+      <p>"This only gives them an account. To put an owner in a forest, add them there."</p>
+    </hgroup>
+    <Field label="Their name" name="name" required autocomplete="off"/>
+    <Field label="Their email" name="email" type="email" required autocomplete="off"/>
+    <label>
+      "Their role"
+      <select name="role">
+        for role in Role.all.filter(it => is_admin or it is :owner) key role {
+          <option value={role}>{role.name}</option>
+        }
+      </select>
+    </label>
+    if is_admin {
+      <p class="muted">"An admin can demote or disable any other admin, including you."</p>
+    }
+    <footer><button class="primary">"Invite"</button></footer>
+  </form>
 }
 
 view PersonRow(person: Person, is_admin: Bool) {
@@ -52,6 +61,7 @@ view PersonRow(person: Person, is_admin: Bool) {
     if person.may_change {
       for role in Role.all.filter(it => is_admin and it != person.role) key role {
         <button
+          class="small"
           aria-label="Make {person.email} {role.name}"
           on.click={await Server.people.set_role(person.id, role)}
         >
@@ -60,6 +70,7 @@ view PersonRow(person: Person, is_admin: Bool) {
       }
       verb = if person.is_disabled { "Enable" } else { "Disable" }
       <button
+        class="small"
         aria-label="{verb} {person.email}"
         on.click={await Server.people.set_disabled(person.id, not person.is_disabled)}
       >
@@ -67,6 +78,7 @@ view PersonRow(person: Person, is_admin: Bool) {
       </button>
       if person.is_invited {
         <button
+          class="small"
           aria-label="Delete {person.email}"
           on.click={await Server.people.withdraw(person.id)}
         >

@@ -72,7 +72,7 @@ view Planner(forest: ShownForest, edit year: Int?, edit picked: Int?) {
         />
       }
       <PlanMap forest={@preview} drawing={@drawing} clearings={@clearings} picked={edit @picked}/>
-      <Legend forest={forest}/>
+      <Legend forest={forest} has_links={not @drawing.links.is_empty()}/>
     </section>
     <aside class="stack">
       if @picked is some(id) and forest.plan.stands.get(id) is some(stand) {
@@ -149,10 +149,11 @@ view PlanMap(forest: ShownForest, drawing: Sketch, clearings: List<Clearing>, ed
   </div>
 }
 
-view Legend(forest: ShownForest) {
+view Legend(forest: ShownForest, has_links: Bool) {
   <div class="legend">
     for owner in forest.owners { <OwnerName forest={forest} owner_id={owner.id}/> }
     <span class="end">
+      if has_links { <span class="swatch dashed">"Also touch"</span> }
       <span class="swatch">"Open"</span><span class="swatch over">"Over the limit"</span>
     </span>
   </div>

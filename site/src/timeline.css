@@ -1,4 +1,4 @@
-.timeline { --bars: 4.5rem; position: relative; display: flex; margin-top: .25rem; padding-inline: .5rem }
+.timeline { --bars: 4.5rem; position: relative; display: flex; margin-top: .6rem; padding-inline: .5rem }
 .year { flex: 1 1 0; display: grid; min-width: 0; min-height: 0; padding: 0; gap: 0; border-radius: 4px; grid-template-columns: minmax(0, 1fr) }
 .year:hover, .year[aria-pressed=true] { background: var(--accent) }
 .bar {
