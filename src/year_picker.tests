@@ -1,9 +1,12 @@
 // Choosing a year through the page. The answers were worked out by hand from kuusiharju.tests.
 import test_tabs { css }
 import server/scenarios { becomes_true, wait }
+import /share/plan { Terms }
+import ./agreement
 import ./kuusiharju { kuusiharju }
 import ./logbook
 import ./main { play }
+import ./village { usual_terms }
 import ./years { two_neighbors }
 
 with scenarios, test_tabs
@@ -105,5 +108,19 @@ test "a year is saved once, whatever the network does" {
     expect tab.is_visible("Withdraw 2030")
     entries = here.aino.send(Server.logbook.list(here.id, none)).entries
     expect entries.count(entry => entry.text.contains("2030")) == 1
+  })
+}
+
+test "while stricter terms are proposed, an owner is shown a year that would fit those" {
+  play(() => {
+    here = two_neighbors()
+    here.aino.send(here.choosing(1, 2030))
+    here.eero.send(here.choosing(2, 2035))
+    here.aino.send(Server.agreement.propose(here.id, Terms { ..usual_terms, regrowth_years: 7 }))
+    tab = here.eero.open_tab("/forests/{here.id}/plan?stand=2")
+    expect tab.texts(css(".verdict .warning"))
+      == ["It wouldn't fit the terms that are proposed. The nearest year that would is 2037."]
+    tab.click("2037")
+    expect tab.count(css(".verdict .warning")) == 0
   })
 }

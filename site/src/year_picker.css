@@ -11,3 +11,5 @@
 .year-grid label:has(:focus-visible) { outline: 2px solid var(--ring); outline-offset: 1px }
 .year-grid input { position: absolute; inset: 0; width: 100%; height: 100%; margin: 0; opacity: 0; cursor: pointer }
 @media (max-width: 26rem) { .year-grid label { font-size: .68rem } }
+.verdict { display: grid; gap: .5rem }
+.verdict p { margin: 0 }

@@ -113,7 +113,21 @@ view Verdict(forest: ShownForest, terms: Terms, id: Int, year: Year, objection: 
     <p class="alert danger">"{why} {wording.offer(nearest)}"</p>
   } else {
     <p class="alert success">{forecast(forest, terms, id, year)}</p>
+
+    // This is how an owner finds a year that lets stricter terms come into force.
+    if forest.proposal?.terms is some(proposed)
+        and objection_to(forest, proposed, id, year) is not none {
+      nearest = limit.nearest_year(forest.plan, proposed, forest.this_year, id, year)
+      <p class="alert warning">
+        "It wouldn't fit the terms that are proposed. {under_proposal(nearest)}"
+      </p>
+    }
   }
+}
+
+fn under_proposal(nearest: Year?) -> Text {
+  year = nearest else return "No year would."
+  "The nearest year that would is {year}."
 }
 
 // What a year that fits would lead to.
