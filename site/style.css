@@ -36,6 +36,8 @@ main.forest > header hgroup { display: flex; flex-wrap: wrap; align-items: basel
   background: var(--muted); color: inherit; white-space: pre-wrap; overflow-wrap: anywhere;
 }
 
+@media (max-width: 59.99rem) { .first-on-phone { order: -1 } }
+.settings > * { align-content: start }
 .explanation { display: grid; gap: .5rem; max-width: 42rem; color: var(--muted-foreground) }
 .sections .badge { margin-inline-start: .5rem }
 
@@ -116,4 +118,4 @@ main.forest > header hgroup { display: flex; flex-wrap: wrap; align-items: basel
 .app-name { display: flex; align-items: center; gap: .5rem; color: var(--primary-text); font-weight: 600 }
 
 /* A card's own padding already sets its buttons off. */
-.card > footer { padding-top: 0; border: 0 }
+.card > footer { margin-top: 0; padding-top: 0; border: 0 }

@@ -1,6 +1,6 @@
 // Joining, signing in, and a user's own account.
-import calls
-import server/backend { Password, Session, User }
+import calls { Edit }
+import server/backend { Password, Session, Tx, User }
 import ../share/joining { anyone_may_join }
 import ./account_mail
 import ./roles { Role }
@@ -11,6 +11,13 @@ pub type UserName = state.UserName
 pub fn name_of(db: State, user_id: Str) -> Text { db.names.get(user_id) else "" }
 
 export query my_name(user: User, db: State) -> Text { name_of(db, user.id) }
+
+// The first admin starts out as just "Admin", and anyone who's invited is named by someone else.
+export mutation rename(edit db: State, edit tx: Tx, name: Edit<UserName>) -> UserName {
+  new_name = name.over(db.names.get(tx.user_id) else panic("every account has a name"))
+  db.names.put(tx.user_id, new_name)
+  new_name
+}
 
 export query is_staff(user: User) -> Bool { user.role >= Role.surveyor.rank() }
 export query is_admin(user: User) -> Bool { user.role >= Role.admin.rank() }

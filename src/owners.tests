@@ -1,4 +1,4 @@
-import test_tabs { css }
+import test_tabs { css, in_row }
 import server/scenarios { anonymous, checkpoint }
 import ./account { joined, mailed_code, signed_in }
 import ./main { play }
@@ -16,6 +16,8 @@ test "the surveyor invites an owner, who then sees the forest" with scenarios, t
     tab.click("Add owner")
     expect tab.is_visible("Added, and invited by email.")
     expect tab.texts(css(".owners strong")) == ["Aino", "Eero", "Liisa"]
+    expect tab.texts(css(".owners li:last-child .badge")) == ["Invited"]
+      and tab.count(css(".owners .badge")) == 1
 
     anonymous().send(Server.reset.set_password(mailed_code("Liisa", since), "a-password"))
     expect signed_in("Liisa").send(Server.forests.mine()).map(it => it.name) == ["Kuusiharju"]

@@ -24,7 +24,7 @@ view LogbookScreen(id: Text, before: Text? = none) at "/forests/{id}/logbook" in
           }
         </nav>
       </section>
-      <aside><NoteForm forest_id={id}/></aside>
+      <aside class="first-on-phone"><NoteForm forest_id={id}/></aside>
     </div>
   </ForestFrame>
 }

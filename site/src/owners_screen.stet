@@ -5,6 +5,7 @@ import ../../share/shown_forest { Owner, ShownForest }
 import ../../share/wording
 import ../../src/forests
 import ../../src/owners
+import ../../src/people
 import ./forest_frame { ForestFrame, OwnerName }
 import ./layout { Field, Shell }
 
@@ -43,6 +44,7 @@ view OwnerRow(forest: ShownForest, owner: Owner) {
         }
       </small>
     </div>
+    if forest.standing.is_surveyor { <Account id={owner.id}/> }
     if forest.standing.is_surveyor and @theirs.is_empty() {
       <button
         class="ghost small"
@@ -59,6 +61,20 @@ view OwnerRow(forest: ShownForest, owner: Owner) {
       </button>
     }
   </li>
+}
+
+// An owner who can't sign in can't agree to terms, so the surveyor needs to see that.
+view Account(id: Text) {
+  live everyone = Server.people.list()
+
+  if @everyone is some(listed) and listed.first_where(it => it.id == id) is some(person) {
+    <span class="muted wide-only">{person.email}</span>
+    if person.is_disabled {
+      <span class="badge danger">"Disabled"</span>
+    } else if person.is_invited {
+      <span class="badge warning">"Invited"</span>
+    }
+  }
 }
 
 view NewOwnerForm(forest_id: Text) {

@@ -14,7 +14,7 @@ view SettingsScreen(id: Text) at "/forests/{id}/settings" in Shell {
 
   <ForestFrame forest={@forest} section={:settings}>
     if @forest.standing.is_surveyor {
-      <div class="columns">
+      <div class="columns settings">
         <NameForm forest={@forest}/>
         <HandOverForm forest={@forest}/>
         <Deletion forest={@forest}/>
@@ -36,7 +36,7 @@ view NameForm(forest: ShownForest) {
   >
     <h2>"Name"</h2>
     <Field label="Name of the forest" value={edit @draft} required/>
-    <footer><button>"Rename"</button></footer>
+    <button>"Rename"</button>
   </form>
 }
 
@@ -55,15 +55,17 @@ view HandOverForm(forest: ShownForest) {
     }
   >
     <h2>"Surveyor"</h2>
-    <label>
-      "New surveyor"
-      <select name="surveyor_id" required>
-        <option value="">"Choose…"</option>
-        for person in @others { <option value={person.id}>{person.name}</option> }
-      </select>
-      <small>"They take the place of {forest.surveyor}."</small>
-    </label>
-    <footer><button>"Hand over"</button></footer>
+    <div>
+      <label>
+        "New surveyor"
+        <select name="surveyor_id" required>
+          <option value="">"Choose…"</option>
+          for person in @others { <option value={person.id}>{person.name}</option> }
+        </select>
+        <small>"They take the place of {forest.surveyor}."</small>
+      </label>
+    </div>
+    <button>"Hand over"</button>
   </form>
 }
 

@@ -26,7 +26,7 @@ view TermsScreen(id: Text) at "/forests/{id}/terms" in Shell {
         }
         <HowItWorks regrowth={@forest.terms?.regrowth_years else 10} year={@forest.this_year}/>
       </section>
-      <aside>
+      <aside class.first-on-phone={@forest.proposal is not none}>
         if @forest.proposal is some(proposal) {
           <OpenProposal forest={@forest} proposal={proposal}/>
         } else {
