@@ -51,6 +51,18 @@ pub fn around(plan: Plan, seed: Int, year: Int, regrowth: RegrowthYears) -> Clea
 
 // Every clearing in that year, largest first.
 pub fn in_year(plan: Plan, year: Int, regrowth: RegrowthYears) -> List<Clearing> {
+  claim every clearing in result {
+    are_joined(plan, clearing.stand_ids, year, regrowth)
+      and is_whole(plan, clearing.stand_ids, year, regrowth)
+      and clearing.area == plan.area_of(clearing.stand_ids)
+  }
+
+  claim every id, stand in plan.stands {
+    if stand.is_open(year, regrowth) {
+      any clearing in result { clearing.stand_ids.has(id) }
+    }
+  }
+
   var clearings = List<Clearing>(), placed = Set<Int>()
   for id, stand in plan.stands {
     if placed.has(id) or not stand.is_open(year, regrowth) { continue }

@@ -14,6 +14,8 @@ pub data Survey {
 }
 
 pub fn of(plan: Plan, id: Int) -> Survey? {
+  claim (result is not none) == plan.stands.has(id)
+
   Stand { number, owner_id, area, trees, spot, felled, .. } = try plan.stands.get(id)
   Survey { number, owner_id, area, trees, spot, felled, neighbors: plan.neighbors(id).sorted() }
 }

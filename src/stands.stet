@@ -44,13 +44,11 @@ export mutation correct(
 ) -> Survey {
   var saved = access.forest_to_change(db, tx, id, :survey)
   was = survey_of(saved, stand_id)
-  record(edit saved, tx, stand_id, change.over(was), accepts_breach)
-  now = survey_of(saved, stand_id)
-  if now != was {
-    db.save_forest(edit tx, id, saved, correction(db, saved.plan, was, now))
-  }
-
-  now
+  typed = change.over(was)
+  if typed == was { return typed }
+  record(edit saved, tx, stand_id, typed, accepts_breach)
+  db.save_forest(edit tx, id, saved, correction(db, saved.plan, was, typed))
+  survey_of(saved, stand_id)
 }
 
 // `seen` has the stand's planned year, so one that was chosen meanwhile isn't removed unseen.
@@ -81,7 +79,7 @@ fn correction(db: State, current: Plan, was: Survey, now: Survey) -> Text {
     changes.push(if now.felled is some(year) { "last felled in {year}" } else { "not felled" })
   }
 
-  gained = now.neighbors.filter(id => not was.neighbors.has(id))
+  gained = current.stands.keys().filter(id => now.neighbors.has(id) and not was.neighbors.has(id))
   lost = was.neighbors.filter(id => not now.neighbors.has(id))
   if not gained.is_empty() { changes.push("touches {wording.stands(current, gained)}") }
   if not lost.is_empty() {
@@ -99,6 +97,13 @@ fn survey_of(saved: Forest, stand_id: Int) -> Survey {
 // The survey has to be able to say what's really on the ground, even if that's over the limit. But
 // the surveyor is told first, in case it's a slip.
 fn record(edit saved: Forest, tx: Tx, stand_id: Int, details: Survey, accepts_breach: Bool) {
+  claim identical(saved, Forest { ..old saved, plan: saved.plan })
+
+  // No survey gives a stand a year.
+  claim every id, stand in saved.plan.stands {
+    stand.planned is none or (old saved).plan.stands.get(id)?.planned == stand.planned
+  }
+
   check_survey(saved, stand_id, details, year_in_finland(tx.now))
   recorded = survey.applied(saved.plan, stand_id, details)
   if not accepts_breach { check_no_breach(saved, recorded) }

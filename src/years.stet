@@ -24,14 +24,15 @@ export mutation choose(
   stand = saved.stand(stand_id)
   seen.check_unchanged(stand, changed_meanwhile)
   check_year(db, saved, year_in_finland(tx.now), stand_id, year)
-  if stand.planned == year { return }
-  deed = match stand.planned {
-    some(earlier) => "moved stand {stand.number} from {earlier} to {year}"
-    none => "planned stand {stand.number} for {year}"
-  }
-
   saved.set_year(stand_id, year)
-  db.save_forest(edit tx, id, saved, deed)
+  db.save_forest(edit tx, id, saved, deed(stand, year))
+}
+
+fn deed(stand: Stand, year: Year) -> Text {
+  match stand.planned {
+    some(earlier) if earlier != year => "moved stand {stand.number} from {earlier} to {year}"
+    else => "planned stand {stand.number} for {year}"
+  }
 }
 
 // The rules would all hold if every year were refused, so this claims just when one is accepted.
