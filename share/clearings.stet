@@ -26,13 +26,17 @@ pub spec fn is_whole(plan: Plan, ids: [Int], year: Int, regrowth: RegrowthYears)
   }
 }
 
+pub spec fn is_clearing(plan: Plan, it: Clearing, year: Int, regrowth: RegrowthYears) -> Bool {
+  are_joined(plan, it.stand_ids, year, regrowth)
+    and is_whole(plan, it.stand_ids, year, regrowth)
+    and it.area.units == it.stand_ids.sum(id => plan.ares(id))
+}
+
 // The clearing that the stand `seed` is part of. It has to be open that year.
 pub fn around(plan: Plan, seed: Int, year: Int, regrowth: RegrowthYears) -> Clearing {
   require plan.is_open(seed, year, regrowth)
   claim result.year == year and result.stand_ids.has(seed)
-  claim are_joined(plan, result.stand_ids, year, regrowth)
-  claim is_whole(plan, result.stand_ids, year, regrowth)
-  claim result.area == plan.area_of(result.stand_ids)
+  claim is_clearing(plan, result, year, regrowth)
 
   var found: List<Int> = [seed], searched = 0
   while searched < found.size {
@@ -51,12 +55,7 @@ pub fn around(plan: Plan, seed: Int, year: Int, regrowth: RegrowthYears) -> Clea
 
 // Every clearing in that year, largest first.
 pub fn in_year(plan: Plan, year: Int, regrowth: RegrowthYears) -> List<Clearing> {
-  claim every clearing in result {
-    are_joined(plan, clearing.stand_ids, year, regrowth)
-      and is_whole(plan, clearing.stand_ids, year, regrowth)
-      and clearing.area == plan.area_of(clearing.stand_ids)
-  }
-
+  claim every clearing in result { is_clearing(plan, clearing, year, regrowth) }
   claim every id, stand in plan.stands {
     if stand.is_open(year, regrowth) {
       any clearing in result { clearing.stand_ids.has(id) }

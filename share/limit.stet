@@ -33,39 +33,11 @@ pub fn first_breach(plan: Plan, terms: Terms, id: Int) -> Clearing? {
     invariant every earlier in start..year { is_within_limit(plan, terms, id, earlier) }
 
     clearing = clearings.around(plan, id, year, terms.regrowth_years)
+    proof whole_clearing_decides(plan, terms, year, clearing)
     if clearing.area > terms.largest_clearing { return clearing }
-    prove every group: List<Int> {
-      if group.has(id) and are_joined(plan, group, year, terms.regrowth_years) {
-        group.sum(member => plan.ares(member)) <= clearing.area.units
-      }
-    } by {
-      clearings.is_largest(plan, clearing.stand_ids, group, year, terms.regrowth_years)
-    }
   }
 
   none
-}
-
-// The stands whose cuts are still to be made, and would be part of a clearing over the limit.
-pub fn cuts_over(plan: Plan, terms: Terms) -> List<Int> {
-  claim every id, stand in plan.stands {
-    result.has(id) == (stand.planned != stand.felled and not keeps_limit(plan, terms, id))
-  }
-
-  plan.stands.filter_map((id, stand) => {
-    if stand.planned != stand.felled and first_breach(plan, terms, id) is not none {
-      id
-    } else {
-      none
-    }
-  })
-}
-
-// The cuts that a change to the survey would newly put over the limit.
-pub fn newly_over(before: Plan, after: Plan, terms: Terms?) -> List<Int> {
-  agreed = terms else return []
-  already = cuts_over(before, agreed)
-  cuts_over(after, agreed).filter(id => not already.has(id))
 }
 
 // The plan as it would be if the stand had this year, or none.
@@ -124,6 +96,30 @@ pub fn nearest_year(plan: Plan, terms: Terms, this_year: Year, id: Int, wanted: 
 spec fn is_no_farther(offered: Int, other: Int, wanted: Int) -> Bool {
   (near, far) = ((offered - wanted).abs(), (other - wanted).abs())
   near < far or (near == far and offered >= other)
+}
+
+// ## Proofs
+
+pub spec fn speaks_for_its_stands(plan: Plan, terms: Terms, year: Int, clearing: Clearing) -> Bool {
+  every id in clearing.stand_ids {
+    is_within_limit(plan, terms, id, year) == (clearing.area <= terms.largest_clearing)
+  }
+}
+
+// A clearing's area settles whether each of its stands is within the limit.
+pub proof fn whole_clearing_decides(plan: Plan, terms: Terms, year: Int, clearing: Clearing) {
+  require clearings.is_clearing(plan, clearing, year, terms.regrowth_years)
+  claim speaks_for_its_stands(plan, terms, year, clearing)
+
+  prove every id: Int, group: List<Int> {
+    if clearing.stand_ids.has(id)
+        and group.has(id)
+        and are_joined(plan, group, year, terms.regrowth_years) {
+      group.sum(member => plan.ares(member)) <= clearing.area.units
+    }
+  } by {
+    clearings.is_largest(plan, clearing.stand_ids, group, year, terms.regrowth_years)
+  }
 }
 
 // The harm that must never happen: an accepted choice, or a withdrawal, leaves a joined group over

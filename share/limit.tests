@@ -45,11 +45,6 @@ test "no year fits a stand that's over the limit by itself" {
   expect nearest_year(in_a_row([stand(4.01)]), terms, 2027, 1, 2030) is none
 }
 
-test "a cut that has been made isn't one that could move" {
-  row = in_a_row([stand(3.0, planned: 2027, felled: 2027), stand(2.0, planned: 2028)])
-  expect cuts_over(row, terms) == [2]
-}
-
 test "a year is refused just when a slow model finds a clearing over the limit" (
   drawn: List<DrawnStand>,
   id: Small,

@@ -2,7 +2,7 @@
 // the last of them agrees to it.
 import calls { Seen }
 import server/backend { Tx }
-import /share/limit
+import /share/breaches
 import /share/plan { Terms }
 import /share/shown_forest { Proposal }
 import /share/wording
@@ -61,7 +61,7 @@ fn add_agreement(edit saved: Forest, take proposal: Proposal, owner_id: Str) {
     return
   }
 
-  in_the_way = limit.cuts_over(saved.plan, proposal.terms)
+  in_the_way = breaches.cuts_over(saved.plan, proposal.terms)
   if not in_the_way.is_empty() {
     stands = wording.stands(saved.plan, in_the_way)
     fail calls.invalid(

@@ -1,5 +1,6 @@
 // How a forest may change. `State.rules` holds every change to these, whichever mutation made it.
 // They don't call access.stet, or a mistake there would be in the rule too.
+import /share/breaches
 import /share/limit
 import /share/plan { Stand, Terms, Year }
 import ./forest { Forest }
@@ -85,7 +86,7 @@ pub fn Change.has_agreed_terms(self) -> Bool {
   terms = @now.terms else return false
   @was.owner_ids.has(@user_id)
     and @was.owner_ids.all(id => @has_consent(id, terms))
-    and limit.cuts_over(@now.plan, terms).is_empty()
+    and breaches.cuts_over(@now.plan, terms).is_empty()
 }
 
 // Whether this owner is making the change, or had already agreed to just these terms.

@@ -2,7 +2,7 @@
 import calls { Edit, Seen }
 import unicode
 import server/backend { Staff, Tx }
-import /share/limit
+import /share/breaches
 import /share/plan { Plan, Stand, max_stands, year_in_finland }
 import /share/survey { Survey }
 import /share/wording
@@ -111,7 +111,7 @@ fn record(edit saved: Forest, tx: Tx, stand_id: Int, details: Survey, accepts_br
 }
 
 fn check_no_breach(saved: Forest, recorded: Plan) {
-  over = limit.newly_over(saved.plan, recorded, saved.terms)
+  over = breaches.newly_over(saved.plan, recorded, saved.terms)
   if over.is_empty() { return }
   stands = wording.stands(recorded, over)
   fail calls.invalid(

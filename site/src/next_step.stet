@@ -1,5 +1,6 @@
 // What a forest is waiting for, if anything. That's a step of setting it up, the user's answer to a
 // proposal, or a year that has to move.
+import ../../share/breaches
 import ../../share/limit
 import ../../share/shown_forest { ShownForest }
 import ../../share/wording
@@ -48,7 +49,7 @@ fn first_records(forest: ShownForest) -> NextStep {
 // No choice can break the limit, but a correction to the survey can.
 fn breach(forest: ShownForest) -> NextStep? {
   terms = try forest.terms
-  over = forest.plan.in_order(limit.cuts_over(forest.plan, terms))
+  over = forest.plan.in_order(breaches.cuts_over(forest.plan, terms))
   own = over.first_where(id => forest.plan.stands[id].owner_id == forest.my_id)
   id = if own is some(mine) { mine } else { try over.first() }
   year = try limit.first_breach(forest.plan, terms, id)?.year

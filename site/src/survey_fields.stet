@@ -1,7 +1,7 @@
 // The map and the fields that the forms for a new stand and for a correction share.
 import editing { Draft }
 import widgets/combobox { MultiSelect, Option }
-import ../../share/limit
+import ../../share/breaches
 import ../../share/plan { Plan, Spot, Trees }
 import ../../share/shown_forest { ShownForest }
 import ../../share/survey { Survey }
@@ -32,7 +32,7 @@ pub view SurveyFields(
   }
 
   live preview = ShownForest { ..forest, plan: survey.applied(forest.plan, id, @typed) }
-  live over = limit.newly_over(forest.plan, @preview.plan, forest.terms)
+  live over = breaches.newly_over(forest.plan, @preview.plan, forest.terms)
 
   <div class="card map-card">
     <p class="muted">

@@ -1,7 +1,7 @@
 // The terms that are in force, and the proposal that's waiting for the owners.
 import calls
 import editing { Draft }
-import ../../share/limit
+import ../../share/breaches
 import ../../share/plan { Terms }
 import ../../share/shown_forest { Proposal, ShownForest }
 import ../../share/wording
@@ -88,7 +88,7 @@ view ProposalForm(forest: ShownForest) {
 }
 
 view OpenProposal(forest: ShownForest, proposal: Proposal) {
-  live in_the_way = limit.cuts_over(forest.plan, proposal.terms)
+  live in_the_way = breaches.cuts_over(forest.plan, proposal.terms)
 
   <div class="card stack proposal">
     <h2>"Proposed terms"</h2>

@@ -1,0 +1,72 @@
+// Which planned cuts are over a limit. No choice of year can cause that, but stricter terms or a
+// correction to the survey can.
+import ./clearings
+import ./limit { is_within_limit, keeps_limit }
+import ./plan { Plan, Terms }
+
+// The stands whose cuts are still to be made, and would be part of a clearing over the limit.
+pub fn cuts_over(plan: Plan, terms: Terms) -> List<Int> {
+  claim every id, stand in plan.stands {
+    result.has(id) == (stand.planned != stand.felled and not keeps_limit(plan, terms, id))
+  }
+
+  // Each year's clearings are found once, and not once for each of their stands.
+  var over = List<Int>(), by_year = Map<Int, Set<Int>>()
+  for id, stand in plan.stands {
+    invariant every year, ids in by_year { are_all_over(plan, terms, year, ids) }
+    invariant every other, it in plan.stands {
+      over.has(other)
+        == (not _rest.has(other)
+          and it.planned != it.felled
+          and not keeps_limit(plan, terms, other))
+    }
+
+    if stand.planned != stand.felled and is_over(plan, terms, id, edit by_year) { over.push(id) }
+  }
+
+  over
+}
+
+// The cuts that a change to the survey would newly put over the limit.
+pub fn newly_over(before: Plan, after: Plan, terms: Terms?) -> List<Int> {
+  agreed = terms else return []
+  already = cuts_over(before, agreed)
+  cuts_over(after, agreed).filter(id => not already.has(id))
+}
+
+fn is_over(plan: Plan, terms: Terms, id: Int, edit by_year: Map<Int, Set<Int>>) -> Bool {
+  proved require every year, ids in by_year { are_all_over(plan, terms, year, ids) }
+  claim every year, ids in by_year { are_all_over(plan, terms, year, ids) }
+  claim result == not keeps_limit(plan, terms, id)
+
+  start = plan.stands.get(id)?.planned else return false
+  for year in start..start + terms.regrowth_years {
+    invariant every known, ids in by_year { are_all_over(plan, terms, known, ids) }
+    invariant every earlier in start..year { is_within_limit(plan, terms, id, earlier) }
+
+    if not by_year.has(year) { by_year[year] = stands_over(plan, terms, year) }
+    if by_year[year].has(id) { return true }
+  }
+
+  false
+}
+
+// The stands in all of that year's clearings that are over the limit.
+fn stands_over(plan: Plan, terms: Terms, year: Int) -> Set<Int> {
+  claim are_all_over(plan, terms, year, result)
+
+  found = clearings.in_year(plan, year, terms.regrowth_years)
+  prove every clearing in found { limit.speaks_for_its_stands(plan, terms, year, clearing) } by {
+    limit.whole_clearing_decides(plan, terms, year, clearing)
+  }
+
+  Set.of(found.filter(it => it.area > terms.largest_clearing).flat_map(it => it.stand_ids))
+}
+
+spec fn are_all_over(plan: Plan, terms: Terms, year: Int, ids: Set<Int>) -> Bool {
+  every id: Int {
+    if plan.is_open(id, year, terms.regrowth_years) {
+      ids.has(id) == not is_within_limit(plan, terms, id, year)
+    }
+  }
+}

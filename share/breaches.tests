@@ -1,0 +1,16 @@
+import ./plan { in_a_row, stand }
+
+const terms = Terms { largest_clearing: 4.0, regrowth_years: 5 }
+
+test "a cut that has been made isn't one that could move" {
+  row = in_a_row([stand(3.0, planned: 2027, felled: 2027), stand(2.0, planned: 2028)])
+  expect cuts_over(row, terms) == [2]
+}
+
+test "a survey is only blamed for the cuts that weren't over the limit already" {
+  before =
+    in_a_row([stand(4.5, planned: 2030), stand(1.0, planned: 2040), stand(1.0, planned: 2050)])
+  var after = copy before
+  after.stands[2].area = 5.0
+  expect newly_over(before, after, terms) == [2]
+}

@@ -1,0 +1,78 @@
+#!/usr/bin/env node
+// Runs the built server with the largest forest that it allows: 500 stands in a grid, every one of
+// them planned, with the longest regrowth. It checks the answers, and prints the slowest calls.
+import assert from "node:assert/strict";
+import { spawn } from "node:child_process";
+import { randomUUID } from "node:crypto";
+import { setTimeout as sleep } from "node:timers/promises";
+
+const [columns, rows] = [25, 20];
+const admin = { email: "admin@example.com", password: "a-long-password" };
+const slowest = {};
+let cookie = "";
+
+async function call(name, body) {
+  const started = performance.now();
+  const reply = await fetch(`${process.env.URL}/_calls/${name}`, {
+    method: "POST",
+    headers: { "content-type": "application/json", "idempotency-key": randomUUID(), cookie },
+    body: JSON.stringify(body),
+  });
+  const result = await reply.json();
+  slowest[name] = Math.max(slowest[name] ?? 0, Math.round(performance.now() - started));
+  cookie = reply.headers.get("set-cookie")?.split(";")[0] ?? cookie;
+  if (!reply.ok) throw new Error(`${reply.status}: ${result.message}`);
+  return result;
+}
+
+async function waitForServer() {
+  for (let tries = 0; tries < 300; tries++) {
+    if (await fetch(`${process.env.URL}/healthz`).then((reply) => reply.ok, () => false)) return;
+    await sleep(100);
+  }
+  throw new Error("the server didn't start");
+}
+
+function survey(index, owner_id) {
+  const [column, row] = [index % columns, Math.floor(index / columns)];
+  const neighbors = [...(column > 0 ? [index] : []), ...(row > 0 ? [index + 1 - columns] : [])];
+  const spot = { east: column * 140, north: row * 140 };
+  return { number: `${index + 1}`, owner_id, area: 2, trees: "pine", spot, neighbors };
+}
+
+async function run() {
+  await waitForServer();
+  await call("account/sign_in", admin);
+  const id = await call("forests/start", { name: "Largest" });
+  await call("owners/add", { id, name: "Admin", email: admin.email });
+  const me = (await call("forests/one", { id })).my_id;
+  const count = columns * rows;
+  for (let i = 0; i < count; i++) await call("stands/add", { id, details: survey(i, me) });
+  await assert.rejects(call("stands/add", { id, details: survey(count, me) }), /up to 500 stands/);
+
+  // The whole forest is 1,000 ha, so the last stand is the one that takes it over the limit.
+  const propose = (largest_clearing, regrowth_years = 40) =>
+    call("agreement/propose", { id, terms: { largest_clearing, regrowth_years } });
+  await propose(998, 1); // The first 499 choices are quicker with a short regrowth.
+  const { this_year, plan } = await call("forests/one", { id });
+  const stands = new Map(plan.stands);
+  const choose = (stand_id, year) =>
+    call("years/choose", { id, stand_id, seen: stands.get(stand_id), year });
+  for (let stand = 1; stand < count; stand++) await choose(stand, this_year + 1);
+  await propose(998);
+  await assert.rejects(choose(count, this_year), new RegExp(`1000.0 ha.* is ${this_year + 41}`));
+
+  // New terms are checked against every cut.
+  await assert.rejects(propose(997), /can't come into force/);
+  await propose(1000);
+  await choose(count, this_year);
+  console.log("The slowest of each call, in milliseconds:", slowest);
+}
+
+const settings = { ADMIN_EMAIL: admin.email, ADMIN_PASSWORD: admin.password };
+const server = spawn(process.env.PROGRAM, { env: { ...process.env, ...settings }, stdio: "ignore" });
+try {
+  await run();
+} finally {
+  server.kill();
+}
