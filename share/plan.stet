@@ -58,6 +58,11 @@ pub fn Stand.is_open(self, year: Int, regrowth: RegrowthYears) -> Bool {
   [@felled, @planned].any(cut => leaves_open(cut, year, regrowth))
 }
 
+// The planned year, unless the surveyor has already recorded that cut as made.
+pub fn Stand.cut_to_come(self) -> Year? {
+  if @planned == @felled { none } else { @planned }
+}
+
 pub fn Plan.is_open(self, id: Int, year: Int, regrowth: RegrowthYears) -> Bool {
   @stands.get(id) is some(stand) and stand.is_open(year, regrowth)
 }

@@ -19,7 +19,7 @@ fieldset[name=code] { display: contents }
 main.forest { gap: 1.25rem; padding-top: 1.25rem }
 main.forest > header { margin: 0 }
 main.forest > header hgroup { display: flex; flex-wrap: wrap; align-items: baseline; gap: 0 1rem }
-.sections { display: flex; gap: 1.5rem; overflow-x: auto; border-bottom: 1px solid var(--border) }
+.sections { display: flex; flex-wrap: wrap; gap: 0 clamp(.8rem, 3vw, 1.5rem); border-bottom: 1px solid var(--border) }
 .sections a {
   padding: .5rem 0; border-bottom: 2px solid transparent; white-space: nowrap;
   color: var(--muted-foreground); font-weight: 500; text-decoration: none;
@@ -77,7 +77,7 @@ main.forest > header hgroup { display: flex; flex-wrap: wrap; align-items: basel
   content: ""; display: inline-block; width: .9em; height: .9em; margin-inline-end: .4em; vertical-align: -.1em;
   border: 1.5px solid var(--map-open-rim); border-radius: 3px; background: var(--map-open);
 }
-.swatch.dashed::before { height: 0; border-width: 2px 0 0; border-style: dashed; border-color: currentColor; border-radius: 0; vertical-align: .25em; width: 1.4em }
+.swatch.dashed::before { height: 0; border-width: 2px 0 0; border-style: dashed; border-color: currentColor; border-radius: 0; background: none; vertical-align: .25em; width: 1.4em }
 .swatch.over::before { border-color: var(--map-over-rim); background: var(--map-over) }
 .stand-panel { --gap: .75rem }
 .stand-panel h2 { outline: none }

@@ -23,6 +23,11 @@ test "the map and the list show each year's joined clearings" {
     expect tab.texts(css(".area-tag")) == ["3.5 ha", "3.0 ha"]
     expect tab.count(css(".clearing")) == 2 and tab.count(css(".clearing .open")) == 4
     expect tab.count(css(".over .open")) == 0
+    expect ["3, Aino's", "7, Eero's", "12, Liisa's", "13, Liisa's"].all(
+      it => is_painted_open(tab, it)
+    )
+    expect tab.texts(css(".marker.owner-2 .stand-number")) == ["11", "12", "13", "14"]
+    expect tab.texts(css(".stand-year")) == ["2042", "2029", "2032", "2040", "2028", "2033"]
 
     // Stand 12 grows back at the end of 2035, and stand 3 at the end of 2036.
     for _ in 0..3 { tab.press("right") }
@@ -30,6 +35,23 @@ test "the map and the list show each year's joined clearings" {
     tab.click("Year after")
     expect tab.texts(css(".clearings small")) == ["stand 7 (Eero)", "stand 13 (Liisa)"]
     expect tab.address().ends_with("?year=2037")
+  })
+}
+
+fn is_painted_open(tab: BrowserTab, stand: Str) -> Bool {
+  points = tab.attribute("Stand {stand}", "points") else return false
+  tab.count(css(".open[points='{points}']")) == 1
+}
+
+test "a clearing of exactly the limit isn't shown as over it" {
+  play(() => {
+    here = two_neighbors()
+    here.correct(2, it => it.area = 1.0)
+    here.aino.send(here.choosing(1, 2030))
+    here.eero.send(here.choosing(2, 2030))
+    tab = here.aino.open_tab("/forests/{here.id}/plan?year=2030")
+    expect tab.is_visible("2030: largest clearing 4.0 ha") and tab.count(css(".clearing.over")) == 0
+    expect tab.texts(css(".clearings .badge")) == ["Joined"]
   })
 }
 
@@ -111,6 +133,8 @@ test "the table has every clearing to come, as it joins and parts" {
     ]
     expect column(tab, 5)[2..5] == ["One owner's stands", "One stand", "Across owners"]
     expect tab.texts(css("tbody tr:nth-child(5) .owner-name")) == ["Aino", "Eero"]
+    expect tab.attribute(css("tbody tr:nth-child(5) .gauge span"), "style") is some(style)
+      and style.contains("75%")
     tab.click("2032–2036")
     expect tab.is_visible("The forest in 2032")
   })

@@ -124,3 +124,14 @@ test "while stricter terms are proposed, an owner is shown a year that would fit
     expect tab.count(css(".verdict .warning")) == 0
   })
 }
+
+test "this year's cut isn't offered for moving once the surveyor has recorded it as made" {
+  play(() => {
+    here = two_neighbors()
+    here.aino.send(here.choosing(1, 2027))
+    here.correct(1, it => it.felled = 2027)
+    tab = here.aino.open_tab("/forests/{here.id}/plan?stand=1")
+    expect tab.has_text(css(".facts"), "Felled in 2027") and tab.count(css(".verdict .alert")) == 0
+    expect not tab.is_visible("Withdraw 2027")
+  })
+}

@@ -146,4 +146,4 @@ fn points(patch: Patch) -> Text {
 }
 
 // Text keeps its size on the screen as the forest grows, until it would crowd the stands.
-fn text_scale(frame: Frame) -> F64 { min(frame.width / 720.0, 2.2) }
+fn text_scale(frame: Frame) -> F64 { min(frame.width / 720.0, 1.7) }

@@ -54,13 +54,8 @@ view ForestCard(forest: ShownForest) {
 
 fn next_cut(forest: ShownForest) -> (Int, Text)? {
   own = forest.stands_of(forest.my_id).map(id => forest.plan.stands[id])
-  own
-    .filter_map(stand => if stand.planned == stand.felled {
-      none
-    } else {
-      (Int(try stand.planned), Text(stand.number))
-    })
-    .min_by(cut => cut.0)
+  cuts = own.filter_map(stand => (Int(try stand.cut_to_come()), Text(stand.number)))
+  cuts.min_by(((year, _)) => year)
 }
 
 view NewForestForm() {

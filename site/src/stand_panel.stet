@@ -86,10 +86,9 @@ pub view OwnStands(forest: ShownForest, on.pick: Int) {
 }
 
 fn schedule(stand: Stand) -> Text {
-  match (stand.felled, stand.planned) {
-    (some(felled), some(planned)) if planned != felled =>
-      "Felled in {felled}, planned for {planned}"
-    (some(felled), _) => "Felled in {felled}"
+  match (stand.felled, stand.cut_to_come()) {
+    (some(felled), some(planned)) => "Felled in {felled}, planned for {planned}"
+    (some(felled), none) => "Felled in {felled}"
     (none, some(planned)) => "Planned for {planned}"
     (none, none) => "No year yet"
   }

@@ -15,6 +15,7 @@ pub view Timeline(
 ) {
   live tallest = years.filter_map(it => it.clearings.first()?.area.units).max() else 0
   live top = max(@tallest, limit.units) * 11 / 10
+  live years_between_ticks = if years.size > 32 { 10 } else { 5 }
 
   fn step(by: Int) {
     if not years.any(it => it.year == shown + by) { return }
@@ -24,7 +25,6 @@ pub view Timeline(
 
   <div
     class="timeline"
-    class.long={years.size > 32}
     role="group"
     aria-label="The largest clearing in each year"
     on.keydown.left={step(-1)}
@@ -52,7 +52,8 @@ pub view Timeline(
           }
         </span>
         <span class="tick">
-          if year == shown or (year % 5 == 0 and (year - shown).abs() > years.size / 12) {
+          if year == shown
+              or (year % @years_between_ticks == 0 and (year - shown).abs() > years.size / 12) {
             "{year}"
           }
         </span>

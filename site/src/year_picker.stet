@@ -19,7 +19,7 @@ pub view YearPicker(
   on.show: Int,
 ) {
   live decision = calls.deciding_on(stand)
-  live picked = @trial else stand.planned
+  live picked = @trial else stand.cut_to_come()
   live objection = if @picked is some(year) { objection_to(forest, terms, id, year) } else { none }
 
   // The server's words, if a neighbor's save got there first.
@@ -27,7 +27,7 @@ pub view YearPicker(
 
   fn try_year(year: Year) {
     @refusal = none
-    @trial = if year == stand.planned { none } else { year }
+    @trial = if year == stand.cut_to_come() { none } else { year }
     on.show(
       if objection_to(forest, terms, id, year) is some(:too_large(clearing)) {
         clearing.year
@@ -68,7 +68,7 @@ pub view YearPicker(
     }
     if @trial is not none {
       <button class="ghost" on.click={(@trial, @refusal) = (none, none)}>"Cancel"</button>
-    } else if stand.planned is some(year) {
+    } else if stand.cut_to_come() is some(year) {
       <button on.click={await Server.years.withdraw(forest.id, id, @decision.seen)}>
         "Withdraw {year}"
       </button>
