@@ -25,7 +25,9 @@ pub spec fn keeps_limit(plan: Plan, terms: Terms, id: Int) -> Bool {
 pub fn first_breach(plan: Plan, terms: Terms, id: Int) -> Clearing? {
   claim (result is none) == keeps_limit(plan, terms, id)
   claim if result is some(breach) {
-    breach.stand_ids.has(id) and breach.area > terms.largest_clearing
+    breach.stand_ids.has(id)
+      and breach.area > terms.largest_clearing
+      and clearings.is_clearing(plan, breach, breach.year, terms.regrowth_years)
   }
 
   start = try plan.stands.get(id)?.planned

@@ -53,3 +53,8 @@ test "the year changes at midnight in Finland" {
   expect year_in_finland(time.parse("2027-12-31T21:59:59Z") else never) == 2027
   expect year_in_finland(time.parse("2027-12-31T22:00:00Z") else never) == 2028
 }
+
+test "a cut whose year has passed becomes the stand's last felling, and no other does" {
+  row = in_a_row([stand(1.0, planned: 2026, felled: 1990), stand(1.0, planned: 2027)])
+  expect row.as_of(2027) == in_a_row([stand(1.0, felled: 2026), stand(1.0, planned: 2027)])
+}

@@ -42,3 +42,8 @@ test "every stand is drawn inside the frame, even when they're on one spot" (
     expect corners.size >= 3 and corners.all(corner => frame.has(corner))
   }
 }
+
+test "north is up, and a click there gives the same spot back" {
+  spot = Spot { east: 30, north: 200 }
+  expect point_of(spot) == Point { x: 30.0, y: -200.0 } and spot_at(point_of(spot)) == spot
+}
