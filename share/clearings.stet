@@ -27,6 +27,7 @@ pub spec fn is_whole(plan: Plan, ids: [Int], year: Int, regrowth: RegrowthYears)
 }
 
 pub spec fn is_clearing(plan: Plan, it: Clearing, year: Int, regrowth: RegrowthYears) -> Bool {
+  opaque
   are_joined(plan, it.stand_ids, year, regrowth)
     and is_whole(plan, it.stand_ids, year, regrowth)
     and it.area.units == it.stand_ids.sum(id => plan.ares(id))

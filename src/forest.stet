@@ -3,6 +3,7 @@ import calls
 import /share/limit
 import /share/plan { Plan, Stand, Terms, Year }
 import /share/shown_forest { Proposal }
+import ./rules
 
 pub const max_owners = 100
 
@@ -30,13 +31,10 @@ pub fn Forest.stand(self, id: Int) -> Stand { @plan.stands.get(id) else fail no_
 
 pub fn Forest.set_year(edit self, id: Int, year: Year?) {
   claim identical(self, Forest { ..old self, plan: limit.with_year(old @plan, id, year) })
-  claim @plan.borders == old @plan.borders
+  claim rules.has_same_records(old self, self)
   claim every other, stand in @plan.stands {
-    (old @plan).stands.get(other) is some(was)
-      and stand == Stand { ..was, planned: if other == id { year } else { was.planned } }
+    stand.planned == (if other == id { year } else { (old @plan).stands.get(other)?.planned })
   }
-
-  claim every other, _ in (old @plan).stands { @plan.stands.has(other) }
 
   @plan = limit.with_year(@plan, id, year)
 }

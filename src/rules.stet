@@ -25,22 +25,20 @@ pub data Change { was: Forest, now: Forest, user_id: Text, rank: Int, this_year:
 // ## The surveyor's records
 
 pub fn Change.respects_records(self) -> Bool {
-  is_surveyor(@was, @user_id, @rank) or @has_same_records()
+  is_surveyor(@was, @user_id, @rank) or has_same_records(@was, @now)
 }
 
 // The records are all of a forest but its terms and its planned years.
-fn Change.has_same_records(self) -> Bool {
-  @now.name == @was.name
-    and @now.surveyor_id == @was.surveyor_id
-    and @now.owner_ids == @was.owner_ids
-    and @now.plan.borders == @was.plan.borders
-    and @was.plan.stands.all((id, _) => @has_same_survey(id))
-    and @now.plan.stands.all((id, _) => @was.plan.stands.has(id))
-}
-
-fn Change.has_same_survey(self, id: Int) -> Bool {
-  (some(was), some(now)) = (@was.plan.stands.get(id), @now.plan.stands.get(id)) else return false
-  Stand { ..was, planned: none } == Stand { ..now, planned: none }
+pub fn has_same_records(was: Forest, now: Forest) -> Bool {
+  now.name == was.name
+    and now.surveyor_id == was.surveyor_id
+    and now.owner_ids == was.owner_ids
+    and now.plan.borders == was.plan.borders
+    and was.plan.stands.all((id, _) => now.plan.stands.has(id))
+    and now.plan.stands.all((id, stand) => {
+      was.plan.stands.get(id) is some(earlier)
+        and Stand { ..earlier, planned: stand.planned } == stand
+    })
 }
 
 // A stand is only given to one of the owners, and an owner who has one isn't removed.
@@ -67,11 +65,15 @@ pub fn Change.respects_owners_years(self) -> Bool {
 
 pub fn Change.respects_limit(self) -> Bool {
   @now.plan.stands.all((id, stand) => {
-    year = stand.planned else return true
-    if @was.plan.stands.get(id)?.planned == year { return true }
-    terms = @now.terms else return false
-    year >= @this_year and limit.first_breach(@now.plan, terms, id) is none
+    stand.planned is none or stand.planned == @was.plan.stands.get(id)?.planned or @fits(id, stand)
   })
+}
+
+fn Change.fits(self, id: Int, stand: Stand) -> Bool {
+  stand.planned is some(year)
+    and year >= @this_year
+    and @now.terms is some(terms)
+    and limit.first_breach(@now.plan, terms, id) is none
 }
 
 // ## The terms
