@@ -7,10 +7,10 @@
 
 ## Rules that must always hold
 Who may see and do what:
-- Only a forest's owners, its surveyor and the admins can see it. Nobody else can tell that it exists.
+- Only a forest's owners, its surveyor and the admins can see it.
 - Only a surveyor or an admin can start a forest.
 - Only a forest's surveyor records its stands, their neighbors and its owners. An admin can step in for any surveyor.
-- Only a stand's owner can choose, move or withdraw its felling year. Not even an admin can.
+- Only a stand's owner can choose, move or withdraw its felling year. Not even an admin can, though the surveyor can remove the stand.
 - A stand that changes hands loses its planned year, so nobody is held to another person's choice.
 - Every stand belongs to one of the forest's owners.
 - Nobody can agree to terms in someone else's name.
@@ -33,7 +33,8 @@ The limit:
 - Of two years that are equally near, the later is offered, since the trees go on growing.
 - A stand that's larger than the limit can't be planned. The surveyor has to record it as smaller stands.
 - An owner can always withdraw a year that hasn't passed.
-- Any owner, or the surveyor, can propose terms. An owner who proposes them has agreed to them. A forest has one proposal at a time, and any owner can turn it down.
+- Any owner, or the surveyor, can propose terms. An owner who proposes them has agreed to them. A forest has one proposal at a time, and any owner can turn it down. If the only owner who hadn't agreed is removed, one of the others still has to put it into force.
+- The surveyor can record a cut that was made this year or earlier, but never a later one.
 - An owner who is added later comes in under the terms that are in force.
 - An owner can't be removed while they have stands, and a forest can't be deleted while it has owners.
 - A surveyor can hand a forest over to another. One who is demoted loses their forests.
