@@ -31,12 +31,9 @@ test "the later of two choices that break the limit is refused, with the reason 
 
 test "of two owners who save at the same moment, exactly one succeeds" {
   play(() => {
+    here = two_neighbors()
+    saves = [here.aino.new_call(here.choosing(1, 2030)), here.eero.new_call(here.choosing(2, 2032))]
     simulate(only: [], () => {
-      here = two_neighbors()
-      saves = [
-        here.aino.new_call(here.choosing(1, 2030)),
-        here.eero.new_call(here.choosing(2, 2032)),
-      ]
       replies = tasks.map_index(2, i => saves[i].send())
       expect replies.count(reply => reply.status() == 200) == 1
       expect replies.count(reply => reply.contains("in one clearing of 5.0 ha")) == 1
