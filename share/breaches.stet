@@ -1,8 +1,40 @@
-// Which planned cuts are over a limit. No choice of year can cause that, but stricter terms or a
-// correction to the survey can.
+// Which planned cuts are over a limit, or come before their stand has grown back. No choice of year
+// can cause either, but stricter terms or a correction to the survey could.
 import ./clearings
 import ./limit { is_within_limit, keeps_limit }
-import ./plan { Plan, Terms }
+import ./plan { Plan, Stand, Terms }
+
+// The stands whose cuts would have to move before these terms could come into force.
+pub fn in_the_way(plan: Plan, terms: Terms) -> List<Int> {
+  claim every id: Int {
+    result.has(id) == (cuts_over(plan, terms).has(id) or cuts_too_soon(plan, terms).has(id))
+  }
+
+  over = cuts_over(plan, terms)
+  over + cuts_too_soon(plan, terms).filter(id => not over.has(id))
+}
+
+// The stands whose cuts are still to be made, and come before they've grown back from the last one.
+pub fn cuts_too_soon(plan: Plan, terms: Terms) -> List<Int> {
+  claim every id: Int {
+    result.has(id) == (plan.stands.get(id) is some(stand) and is_too_soon(stand, terms))
+  }
+
+  var early = List<Int>()
+  for id, stand in plan.stands {
+    (some(felled), some(year)) = (stand.felled, stand.cut_to_come()) else continue
+    if year < felled + terms.regrowth_years { early.push(id) }
+  }
+
+  early
+}
+
+pub spec fn is_too_soon(stand: Stand, terms: Terms) -> Bool {
+  stand.felled is some(felled)
+    and stand.planned is some(year)
+    and year != felled
+    and year - felled < terms.regrowth_years
+}
 
 // The stands whose cuts are still to be made, and would be part of a clearing over the limit.
 pub fn cuts_over(plan: Plan, terms: Terms) -> List<Int> {

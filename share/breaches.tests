@@ -1,4 +1,4 @@
-import ./plan { in_a_row, stand }
+import ./plan { Year, in_a_row, stand }
 
 const terms = Terms { largest_clearing: 4.0, regrowth_years: 5 }
 
@@ -13,4 +13,15 @@ test "a survey is only blamed for the cuts that weren't over the limit already" 
   var after = copy before
   after.stands[2].area = 5.0
   expect newly_over(before, after, terms) == [2]
+}
+
+test "a cut is too soon until the first year that its stand has grown back" {
+  row = in_a_row([2029, 2030].map(year => stand(1.0, planned: Year(year), felled: 2025)))
+  expect cuts_too_soon(row, terms) == [1]
+  expect cuts_too_soon(in_a_row([stand(1.0, planned: 2027, felled: 2027)]), terms).is_empty()
+}
+
+test "a cut that's both too soon and too large is in the way once" {
+  row = in_a_row([stand(4.5, planned: 2029, felled: 2025)])
+  expect in_the_way(row, terms) == [1]
 }

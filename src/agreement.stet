@@ -61,7 +61,7 @@ fn add_agreement(edit saved: Forest, take proposal: Proposal, owner_id: Str) {
     return
   }
 
-  in_the_way = breaches.cuts_over(saved.plan, proposal.terms)
+  in_the_way = breaches.in_the_way(saved.plan, proposal.terms)
   if not in_the_way.is_empty() {
     stands = wording.stands(saved.plan, in_the_way)
     fail calls.invalid(

@@ -120,3 +120,16 @@ test "a proposal shows which planned cuts stand in its way" with test_tabs {
     expect tab.is_visible("Propose new terms")
   })
 }
+
+test "a proposal shows a cut that would come before its stand has grown back" with test_tabs {
+  play(() => {
+    here = two_neighbors()
+    here.correct(1, it => it.felled = 2025)
+    here.aino.send(here.choosing(1, 2030))
+    here.eero.send(Server.agreement.propose(here.id, Terms { ..usual_terms, regrowth_years: 10 }))
+    tab = here.aino.open_tab("/forests/{here.id}/terms")
+    expect tab.has_text(css(".proposal"), "What's planned for stand 1 (Aino) would break")
+    tab.visit("/forests/{here.id}/plan?stand=1")
+    expect tab.has_text(css(".verdict"), "The nearest year that would is 2035.")
+  })
+}

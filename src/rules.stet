@@ -88,7 +88,7 @@ pub fn Change.has_agreed_terms(self) -> Bool {
   terms = @now.terms else return false
   @was.owner_ids.has(@user_id)
     and @was.owner_ids.all(id => @has_consent(id, terms))
-    and breaches.cuts_over(@now.plan, terms).is_empty()
+    and breaches.in_the_way(@now.plan, terms).is_empty()
 }
 
 // Whether this owner is making the change, or had already agreed to just these terms.

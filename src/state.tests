@@ -114,6 +114,17 @@ test "new terms have every owner's agreement, and the plan fits them" {
   was.plan.stands[1].area = 3.5
   now = Forest { ..was, terms: proposed }
   expect not rules.Change { was, now, user_id: "eero", rank: 0, this_year: 2027 }.has_agreed_terms()
+
+  // Stand 1 wouldn't have grown back by 2030.
+  was.plan.stands[1] = stand(1.0, planned: 2030, felled: 2026)
+  too_soon = Forest { ..was, terms: proposed }
+  expect not rules.Change {
+    was,
+    now: too_soon,
+    user_id: "eero",
+    rank: 0,
+    this_year: 2027,
+  }.has_agreed_terms()
 }
 
 test "only a stand's owner chooses its year" {

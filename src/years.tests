@@ -130,6 +130,23 @@ test "stricter terms wait until the planned cuts fit them" {
   })
 }
 
+test "slower regrowth waits until no stand is planned before it would have grown back" {
+  play(() => {
+    here = two_neighbors()
+    slower = Terms { ..usual_terms, regrowth_years: 10 }
+    here.correct(1, it => it.felled = 2025)
+    here.aino.send(here.choosing(1, 2030))
+    here.aino.send(Server.agreement.propose(here.id, slower))
+    agreeing = Server.agreement.agree(here.id, Seen.of(slower))
+    expect here.eero.send(agreeing) fails e and e.message.contains("planned for stand 1 would")
+    here.aino.send(here.choosing(1, 2034))
+    expect here.eero.send(agreeing) fails e and e.message.contains("planned for stand 1 would")
+    here.aino.send(here.choosing(1, 2035))
+    here.eero.send(agreeing)
+    expect here.forest().terms == slower
+  })
+}
+
 test "a choice is saved once and lasts, even if the server crashes or its disk fails" {
   play(() => {
     here = two_neighbors()

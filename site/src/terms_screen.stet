@@ -88,7 +88,7 @@ view ProposalForm(forest: ShownForest) {
 }
 
 view OpenProposal(forest: ShownForest, proposal: Proposal) {
-  live in_the_way = breaches.cuts_over(forest.plan, proposal.terms)
+  live in_the_way = breaches.in_the_way(forest.plan, proposal.terms)
 
   <div class="card stack proposal">
     <h2>"Proposed terms"</h2>
