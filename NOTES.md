@@ -3,6 +3,7 @@
 ## Open questions
 - **Does "the owners agree" mean all of them?** Here it does, so one owner who never answers holds up a change of terms.
 - **What if the survey itself breaks the limit,** as when a storm opens a stand, or two planned stands turn out to touch? A refusal would hide a real clearing from the people about to cut. So the surveyor is warned and may record it anyway, and the plan shows the clearing as over the limit until an owner moves a cut.
+- **What if a felling is recorded so late that the stand won't have grown back by its planned year?** It's treated the same way. The surveyor is warned, and the plan tells everyone until the owner moves that year. The app doesn't drop the year, since only its owner may.
 - **Was a cut made once its year has passed?** The app assumes so. If it wasn't, the surveyor corrects the stand's record.
 
 ## Rules that must always hold

@@ -66,6 +66,13 @@ pub fn newly_over(before: Plan, after: Plan, terms: Terms?) -> List<Int> {
   cuts_over(after, agreed).filter(id => not already.has(id))
 }
 
+// The cuts that a change to the survey would newly leave before their stands have grown back.
+pub fn newly_too_soon(before: Plan, after: Plan, terms: Terms?) -> List<Int> {
+  agreed = terms else return []
+  already = cuts_too_soon(before, agreed)
+  cuts_too_soon(after, agreed).filter(id => not already.has(id))
+}
+
 fn is_over(plan: Plan, terms: Terms, id: Int, edit by_year: Map<Int, Set<Int>>) -> Bool {
   proved require every year, ids in by_year { are_all_over(plan, terms, year, ids) }
   claim every year, ids in by_year { are_all_over(plan, terms, year, ids) }

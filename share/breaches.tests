@@ -25,3 +25,10 @@ test "a cut that's both too soon and too large is in the way once" {
   row = in_a_row([stand(4.5, planned: 2029, felled: 2025)])
   expect in_the_way(row, terms) == [1]
 }
+
+test "a survey is only blamed for the cuts that weren't too soon already" {
+  before = in_a_row([stand(1.0, planned: 2030, felled: 2026), stand(1.0, planned: 2030)])
+  var after = copy before
+  after.stands[2].felled = 2027
+  expect newly_too_soon(before, after, terms) == [2]
+}

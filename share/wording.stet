@@ -54,6 +54,24 @@ pub fn objection(plan: Plan, terms: Terms, owners: [Owner], id: Int, reason: Obj
   }
 }
 
+// What a survey would do to the planned cuts, or none if it does them no harm. `name` puts a list
+// of stands into words.
+pub fn survey_warning(over: [Int], too_soon: [Int], name: fn([Int]) -> Text) -> Text? {
+  claim (result is none) == (over.is_empty() and too_soon.is_empty())
+
+  if over.is_empty() and too_soon.is_empty() { return none }
+  var harms = List<Text>()
+  if not over.is_empty() {
+    harms.push("puts what's planned for {name(over)} over the limit")
+  }
+
+  if not too_soon.is_empty() {
+    harms.push("leaves {name(too_soon)} planned for a year before it has grown back")
+  }
+
+  "This {harms.join(", and ")}."
+}
+
 pub fn offer(nearest: Year?) -> Text {
   year = nearest else return "No year fits as things stand."
   "The nearest year that fits is {year}."

@@ -114,6 +114,33 @@ test "a storm puts a planned cut over the limit, and its owner is led to a year 
   })
 }
 
+test "a felling is recorded too near a planned cut, and everyone sees that until its owner moves it" {
+  play(() => {
+    here = kuusiharju()
+    here.aino.send(here.withdrawing(3))
+    here.aino.send(here.choosing(1, 2031))
+    survey = here.sanna.open_tab("/forests/{here.id}/stands/1")
+    survey.type("Last felled, if it's still growing back", "2027")
+    expect survey.has_text(css(".breach"), "stand 1 (Aino) planned for a year before it has grown")
+    survey.click("Save")
+    expect survey.has_text(css("form"), "Confirm that it's right") and here.stand(1).felled is none
+    survey.click("It's right, so record it anyway")
+    survey.click("Save")
+    expect here.stand(1).felled == 2027 and here.stand(1).planned == 2031
+
+    address = "/forests/{here.id}/plan"
+    (aino, eero) = (here.aino.open_tab(address), here.eero.open_tab(address))
+    expect eero.texts(css(".next-step span"))
+      == ["What's planned for stand 1 (Aino) comes before the trees have grown back."]
+    expect eero.texts(css(".next-step a")) == ["Show where"]
+    aino.click("Move your year")
+    expect aino.is_visible("The forest in 2031")
+    aino.click("Try 2035 instead")
+    aino.click("Save 2035")
+    expect aino.count(css(".next-step")) == 0
+  })
+}
+
 test "the table has every clearing to come, as it joins and parts" {
   play(() => {
     here = kuusiharju()

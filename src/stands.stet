@@ -94,8 +94,8 @@ fn survey_of(saved: Forest, stand_id: Int) -> Survey {
   survey.of(saved.plan, stand_id) else fail forest.no_such_stand()
 }
 
-// The survey has to be able to say what's really on the ground, even if that's over the limit. But
-// the surveyor is told first, in case it's a slip.
+// The survey has to be able to say what's really on the ground, even if a planned cut then breaks
+// the terms. But the surveyor is told first, in case it's a slip.
 fn record(edit saved: Forest, tx: Tx, stand_id: Int, details: Survey, accepts_breach: Bool) {
   claim identical(saved, Forest { ..old saved, plan: saved.plan })
 
@@ -112,11 +112,9 @@ fn record(edit saved: Forest, tx: Tx, stand_id: Int, details: Survey, accepts_br
 
 fn check_no_breach(saved: Forest, recorded: Plan) {
   over = breaches.newly_over(saved.plan, recorded, saved.terms)
-  if over.is_empty() { return }
-  stands = wording.stands(recorded, over)
-  fail calls.invalid(
-    "This puts what's planned for {stands} over the limit. Confirm that it's right, and save again."
-  )
+  too_soon = breaches.newly_too_soon(saved.plan, recorded, saved.terms)
+  warning = wording.survey_warning(over, too_soon, ids => wording.stands(recorded, ids)) else return
+  fail calls.invalid("{warning} Confirm that it's right, and save again.")
 }
 
 fn check_survey(saved: Forest, stand_id: Int, details: Survey, this_year: Int) {

@@ -147,6 +147,21 @@ test "slower regrowth waits until no stand is planned before it would have grown
   })
 }
 
+test "the surveyor is told of each way in which a correction would break a planned cut" {
+  play(() => {
+    here = two_neighbors()
+    here.aino.send(here.choosing(1, 2030))
+    expect here.correct(1, it => it.felled = 2026) fails e
+      and e.message
+        == "This leaves stand 1 planned for a year before it has grown back. Confirm that it's right, and save again."
+    expect here.correct(1, it => (it.felled, it.area) = (2026, 4.5)) fails e
+      and e.message.starts_with(
+        "This puts what's planned for stand 1 over the limit, and leaves stand 1 planned"
+      )
+    here.correct(1, it => it.felled = 2025)
+  })
+}
+
 test "a choice is saved once and lasts, even if the server crashes or its disk fails" {
   play(() => {
     here = two_neighbors()

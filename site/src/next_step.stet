@@ -46,20 +46,37 @@ fn first_records(forest: ShownForest) -> NextStep {
   }
 }
 
-// No choice can break the limit, but a correction to the survey can.
+// No choice can break the terms, but a correction to the survey can.
 fn breach(forest: ShownForest) -> NextStep? {
   terms = try forest.terms
-  over = forest.plan.in_order(breaches.cuts_over(forest.plan, terms))
-  own = over.first_where(id => forest.plan.stands[id].owner_id == forest.my_id)
-  id = if own is some(mine) { mine } else { try over.first() }
-  year = try limit.first_breach(forest.plan, terms, id)?.year
-  stands = wording.stands_by_owner(forest.plan, forest.owners, over)
+  over = breaches.cuts_over(forest.plan, terms)
+  too_soon = breaches.cuts_too_soon(forest.plan, terms)
+  to_move = forest.plan.in_order(over + too_soon)
+  own = to_move.first_where(id => forest.plan.stands[id].owner_id == forest.my_id)
+  id = if own is some(mine) { mine } else { try to_move.first() }
+  planned = try forest.plan.stands[id].planned
+  year = limit.first_breach(forest.plan, terms, id)?.year else planned
   NextStep {
-    text: "Since the survey changed, what's planned for {stands} is over the limit.",
+    text: what_is_wrong(forest, over, too_soon),
     button: if own is none { "Show where" } else { "Move your year" },
     address: "/forests/{forest.id}/plan?stand={id}&year={year}",
     is_urgent: true,
   }
+}
+
+fn what_is_wrong(forest: ShownForest, over: [Int], too_soon: [Int]) -> Text {
+  var sentences = List<Text>()
+  if not over.is_empty() {
+    stands = wording.stands_by_owner(forest.plan, forest.owners, over)
+    sentences.push("Since the survey changed, what's planned for {stands} is over the limit.")
+  }
+
+  if not too_soon.is_empty() {
+    stands = wording.stands_by_owner(forest.plan, forest.owners, too_soon)
+    sentences.push("What's planned for {stands} comes before the trees have grown back.")
+  }
+
+  sentences.join(" ")
 }
 
 pub view NextStepNotice(forest: ShownForest) {

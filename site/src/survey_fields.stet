@@ -32,7 +32,11 @@ pub view SurveyFields(
   }
 
   live preview = ShownForest { ..forest, plan: survey.applied(forest.plan, id, @typed) }
-  live over = breaches.newly_over(forest.plan, @preview.plan, forest.terms)
+  live warning = wording.survey_warning(
+    breaches.newly_over(forest.plan, @preview.plan, forest.terms),
+    breaches.newly_too_soon(forest.plan, @preview.plan, forest.terms),
+    ids => wording.stands_by_owner(@preview.plan, forest.owners, ids),
+  )
 
   <div class="card map-card">
     <p class="muted">
@@ -82,11 +86,9 @@ pub view SurveyFields(
       placeholder="Year"
       value={edit @draft.felled}
     />
-    if not @over.is_empty() {
+    if @warning is some(warning) {
       <div class="alert danger breach">
-        <p>
-          "This puts what's planned for {wording.stands_by_owner(@preview.plan, forest.owners, @over)} over the limit. The plan will show that until a year is moved."
-        </p>
+        <p>"{warning} The plan will show that until a year is moved."</p>
         <label>
           <input type="checkbox" name="accepts_breach"/> "It's right, so record it anyway"
         </label>
