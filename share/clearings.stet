@@ -33,6 +33,17 @@ pub spec fn is_clearing(plan: Plan, it: Clearing, year: Int, regrowth: RegrowthY
     and it.area.units == it.stand_ids.sum(id => plan.ares(id))
 }
 
+// No stand is in two of these, so none of them is there twice.
+spec fn are_separate(listed: [Clearing]) -> Bool {
+  every i in 0..listed.size {
+    every j in 0..listed.size { i == j or share_no_stand(listed[i], listed[j]) }
+  }
+}
+
+spec fn share_no_stand(one: Clearing, other: Clearing) -> Bool {
+  every id in one.stand_ids { not other.stand_ids.has(id) }
+}
+
 // The clearing that the stand `seed` is part of. It has to be open that year.
 pub fn around(plan: Plan, seed: Int, year: Int, regrowth: RegrowthYears) -> Clearing {
   require plan.is_open(seed, year, regrowth)
@@ -54,24 +65,56 @@ pub fn around(plan: Plan, seed: Int, year: Int, regrowth: RegrowthYears) -> Clea
   Clearing { year, area: plan.area_of(found), stand_ids: found }
 }
 
-// Every clearing in that year, largest first.
+// Every clearing in that year, once each, largest first.
 pub fn in_year(plan: Plan, year: Int, regrowth: RegrowthYears) -> List<Clearing> {
-  claim every clearing in result { is_clearing(plan, clearing, year, regrowth) }
+  claim every clearing in result {
+    clearing.year == year and is_clearing(plan, clearing, year, regrowth)
+  }
+
   claim every id, stand in plan.stands {
     if stand.is_open(year, regrowth) {
       any clearing in result { clearing.stand_ids.has(id) }
     }
   }
 
+  claim are_separate(result)
+  claim every i in 1..result.size { result[i - 1].area >= result[i].area }
+
   var clearings = List<Clearing>(), placed = Set<Int>()
   for id, stand in plan.stands {
+    invariant every done, it in plan.stands {
+      if not _rest.has(done) and it.is_open(year, regrowth) { placed.has(done) }
+    }
+
+    invariant every member in placed {
+      any earlier in clearings { earlier.stand_ids.has(member) }
+    }
+
+    invariant are_separate(clearings)
+    invariant every earlier in clearings { is_clearing(plan, earlier, year, regrowth) }
+    invariant every earlier in clearings {
+      every member in earlier.stand_ids { placed.has(member) }
+    }
+
     if placed.has(id) or not stand.is_open(year, regrowth) { continue }
     clearing = around(plan, id, year, regrowth)
-    for member in clearing.stand_ids { placed.add(member) }
+    prove every earlier in clearings {
+      share_no_stand(clearing, earlier) and share_no_stand(earlier, clearing)
+    } by {
+      same_or_separate(plan, earlier, clearing, id, year, regrowth)
+    }
+
+    add_all(edit placed, clearing.stand_ids)
     clearings.push(clearing)
   }
 
   clearings.sorted_by(clearing => -clearing.area.units)
+}
+
+fn add_all(edit placed: Set<Int>, ids: [Int]) {
+  claim every id: Int { placed.has(id) == ((old placed).has(id) or ids.has(id)) }
+
+  for id in ids { placed.add(id) }
 }
 
 // ## Proofs
@@ -90,6 +133,22 @@ pub proof fn is_largest(
 
   in_or_out_together(plan, whole, group, group.size, year, regrowth)
   part_is_no_larger(plan, group, whole)
+}
+
+// If one of a clearing's stands isn't in another clearing, then none of them is.
+proof fn same_or_separate(
+  plan: Plan,
+  one: Clearing,
+  other: Clearing,
+  id: Int,
+  year: Int,
+  regrowth: RegrowthYears,
+) {
+  require is_clearing(plan, one, year, regrowth) and is_clearing(plan, other, year, regrowth)
+  require other.stand_ids.has(id) and not one.stand_ids.has(id)
+  claim share_no_stand(one, other) and share_no_stand(other, one)
+
+  in_or_out_together(plan, one.stand_ids, other.stand_ids, other.stand_ids.size, year, regrowth)
 }
 
 proof fn in_or_out_together(

@@ -30,6 +30,13 @@ pub fn first_breach(plan: Plan, terms: Terms, id: Int) -> Clearing? {
       and clearings.is_clearing(plan, breach, breach.year, terms.regrowth_years)
   }
 
+  // It's in one of the years that this cut leaves the stand open, and none before it is over.
+  claim if result is some(breach) {
+    plan.stands.get(id)?.planned is some(cut)
+      and cut <= breach.year < cut + terms.regrowth_years
+      and every earlier in cut..breach.year { is_within_limit(plan, terms, id, earlier) }
+  }
+
   start = try plan.stands.get(id)?.planned
   for year in start..start + terms.regrowth_years {
     invariant every earlier in start..year { is_within_limit(plan, terms, id, earlier) }
@@ -44,6 +51,13 @@ pub fn first_breach(plan: Plan, terms: Terms, id: Int) -> Clearing? {
 
 // The plan as it would be if the stand had this year, or none.
 pub fn with_year(plan: Plan, id: Int, year: Year?) -> Plan {
+  claim identical(result.borders, plan.borders)
+  claim every other: Int {
+    other == id or result.stands.get(other) == plan.stands.get(other)
+  }
+
+  claim result.stands.get(id) == plan.stands.get(id).map(stand => Stand { ..stand, planned: year })
+
   var changed = copy plan
   if plan.stands.get(id) is some(stand) { changed.stands[id] = Stand { ..stand, planned: year } }
   changed
@@ -54,6 +68,17 @@ pub type Objection = has_passed | too_far_ahead | still_open(until: Int) | too_l
 // Why the stand can't be felled in `year`, or none if it can.
 pub fn objection(plan: Plan, terms: Terms, this_year: Year, id: Int, year: Year) -> Objection? {
   claim (result is none) == fits(plan, terms, this_year, id, year)
+
+  // The reason that's given is true.
+  claim match result {
+    none => true
+    some(:has_passed) => year < this_year
+    some(:too_far_ahead) => year - this_year >= 50
+    some(:still_open(until)) => plan.stands.get(id)?.felled is some(felled)
+      and until == felled + terms.regrowth_years - 1
+      and year <= until
+    some(:too_large(clearing)) => first_breach(with_year(plan, id, year), terms, id) == clearing
+  }
 
   if year < this_year { return :has_passed }
   if year >= this_year + years_ahead { return :too_far_ahead }
