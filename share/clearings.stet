@@ -1,5 +1,5 @@
 // Which open stands join into one clearing.
-import ./plan { Hectares, Plan, RegrowthYears }
+import ./plan { Hectares, Plan, RegrowthYears, Year }
 
 // Stands that are open and joined in one year, by id.
 pub data Clearing { year: Int, stand_ids: List<Int>, area: Hectares }
@@ -118,6 +118,29 @@ fn add_all(edit placed: Set<Int>, ids: [Int]) {
 }
 
 // ## Proofs
+
+// The turn of a year never hides a clearing that's still to be seen, or makes one up. The rules
+// judge each change against the plan as of this year, so they all rest on this.
+pub proof fn passing_years_change_no_clearing(
+  plan: Plan,
+  this_year: Year,
+  current: Plan,
+  group: [Int],
+  year: Int,
+  regrowth: RegrowthYears,
+) {
+  require identical(current, plan.as_of(this_year)) and year >= this_year
+  require every _, stand in plan.stands { (stand.felled else this_year) <= this_year }
+
+  claim are_joined(current, group, year, regrowth) == are_joined(plan, group, year, regrowth)
+  claim group.sum(id => current.ares(id)) == group.sum(id => plan.ares(id))
+
+  prove every id: Int {
+    current.is_open(id, year, regrowth) == plan.is_open(id, year, regrowth)
+  }
+
+  sum_same(group, id => current.ares(id), id => plan.ares(id))
+}
 
 // A joined group that shares a stand with a whole clearing is no larger than that clearing.
 pub proof fn is_largest(

@@ -108,6 +108,18 @@ pub fn Plan.area_of(self, ids: [Int]) -> Hectares { Hectares.units(ids.sum(id =>
 
 // A planned cut whose year has passed is taken to have been made.
 pub fn Stand.as_of(self, this_year: Year) -> Stand {
+  claim identical(result, Stand { ..self, felled: result.felled, planned: result.planned })
+
+  // A year that hasn't passed stays as it is, and so does the last felling.
+  claim if (@planned else this_year) >= this_year { identical(result, self) }
+
+  // One that has passed is no longer a plan, and the last felling is the later of the two.
+  claim if @planned is some(passed) and passed < this_year {
+    result.planned is none
+      and result.felled
+        == (if @felled is some(felled) and felled > passed { felled } else { passed })
+  }
+
   if @planned is some(year) and year < this_year {
     Stand { ..self, felled: max(year, @felled else year), planned: none }
   } else {
@@ -127,6 +139,9 @@ pub proof fn no_open_cut_is_forgotten(
 
 pub fn Plan.as_of(self, this_year: Year) -> Plan {
   claim identical(result.borders, @borders)
+  claim every id: Int {
+    result.stands.get(id) == @stands.get(id).map(it => it.as_of(this_year))
+  }
 
   var stands = Map<Int, Stand>()
   for id, stand in @stands { stands[id] = stand.as_of(this_year) }
@@ -135,5 +150,14 @@ pub fn Plan.as_of(self, this_year: Year) -> Plan {
 
 // Finland is two hours ahead of UTC in winter, which is when the year changes.
 pub fn year_in_finland(now: Moment) -> Year {
+  claim new_year_ms(result) <= now.ms()
+  claim now.ms() < new_year_ms(result + 1) or result == 9999  // The calendar ends there.
+
   Year.of(time.date(now + 2h).year) else panic("the clock is between 1900 and 9999")
+}
+
+// When the year begins in Finland, counted from the start of 1970 in UTC.
+spec fn new_year_ms(year: Int) -> Int {
+  leap_days = (year - 1) / 4 - (year - 1) / 100 + (year - 1) / 400 - 477  // 477 came before 1970.
+  ((365 * (year - 1970) + leap_days) * 24 - 2) * 3_600_000
 }

@@ -22,6 +22,8 @@ pub data Forest {
 }
 
 pub fn Forest.as_of(self, this_year: Year) -> Forest {
+  claim identical(result, Forest { ..self, plan: @plan.as_of(this_year) })
+
   Forest { ..self, plan: @plan.as_of(this_year) }
 }
 
