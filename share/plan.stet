@@ -80,6 +80,10 @@ pub proof fn touching_goes_both_ways(plan: Plan, a: Int, b: Int) {
 }
 
 pub fn Plan.neighbors(self, id: Int) -> List<Int> {
+  claim every other: Int {
+    result.has(other) == (@stands.has(other) and @touch(id, other))
+  }
+
   @stands.keys().filter(other => @touch(id, other))
 }
 
