@@ -76,6 +76,21 @@ fn Change.fits(self, id: Int, stand: Stand) -> Bool {
     and limit.first_breach(@now.plan, terms, id) is none
 }
 
+pub fn Change.respects_regrowth_and_reach(self) -> Bool {
+  @now.plan.stands.all((id, stand) => {
+    stand.planned is none
+      or stand.planned == @was.plan.stands.get(id)?.planned
+      or @is_in_season(stand)
+  })
+}
+
+// This doesn't use `years_ahead`, so that a slip there would be noticed.
+fn Change.is_in_season(self, stand: Stand) -> Bool {
+  (some(year), some(terms)) = (stand.planned, @now.terms) else return false
+  has_regrown = if stand.felled is some(felled) { year - felled >= terms.regrowth_years } else { true }
+  has_regrown and year - @this_year < 50
+}
+
 // ## The terms
 
 pub fn Change.agrees_only_for_self(self) -> Bool {

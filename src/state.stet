@@ -121,6 +121,11 @@ pub State is saved_state.Stored {
     kept_limit = tx.keeps_rule("a chosen year hasn't passed, and keeps within the limit", limit)
     proved require kept_limit
 
+    timing = all_edits(before, after, tx, it => it.respects_regrowth_and_reach())
+    kept_timing =
+      tx.keeps_rule("a chosen year is within 50 years, and after the stand has grown back", timing)
+    proved require kept_timing
+
     consent = all_edits(before, after, tx, it => it.agrees_only_for_self())
     kept_consent = tx.keeps_rule("nobody agrees in someone else's name", consent)
     proved require kept_consent

@@ -144,6 +144,12 @@ test "a chosen year hasn't passed, and keeps within the limit" {
   expect stopped_by("aino", it => it.plan.stands[1].planned = 2026) == rule
 }
 
+test "a chosen year is within 50 years, and after the stand has grown back" {
+  rule = "a chosen year is within 50 years, and after the stand has grown back"
+  expect stopped_by("aino", it => it.plan.stands[3].planned = each(2031, 2076)) is none
+  expect stopped_by("aino", it => it.plan.stands[3].planned = each(2030, 2077)) == rule
+}
+
 test "an owner can't take back a cut whose year has passed" {
   expect stopped_by("aino", it => it.plan.stands[3].felled = none)
     == "only a forest's surveyor changes its records"
