@@ -14,7 +14,8 @@ Who may see and do what:
 - Only a stand's owner can choose, move or withdraw its felling year. Not even an admin can, though the surveyor can remove the stand.
 - A stand that changes hands loses its planned year, so nobody is held to another person's choice.
 - Every stand belongs to one of the forest's owners.
-- Nobody can agree to terms in someone else's name.
+- Nobody can agree to terms in someone else's name, or take away someone else's agreement.
+- A proposal is never altered or replaced. It stands until it comes into force, an owner turns it down, or its maker withdraws it.
 - Each change to a forest is in its logbook, and nothing there is changed or removed while the forest exists.
 
 The limit:
@@ -34,7 +35,7 @@ The limit:
 - Of two years that are equally near, the later is offered, since the trees go on growing.
 - A stand that's larger than the limit can't be planned. The surveyor has to record it as smaller stands.
 - An owner can always withdraw a year that hasn't passed.
-- Any owner, or the surveyor, can propose terms. An owner who proposes them has agreed to them. A forest has one proposal at a time, and any owner can turn it down. If the only owner who hadn't agreed is removed, one of the others still has to put it into force.
+- Any owner, or the surveyor, can propose terms. An owner who proposes them has agreed to them. A forest has one proposal at a time. If the only owner who hadn't agreed is removed, one of the others still has to put it into force.
 - The surveyor can record a cut that was made this year or earlier, but never a later one.
 - An owner who is added later comes in under the terms that are in force.
 - An owner can't be removed while they have stands, and a forest can't be deleted while it has owners.

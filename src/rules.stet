@@ -93,6 +93,25 @@ fn Change.is_in_season(self, stand: Stand) -> Bool {
 
 // ## The terms
 
+// A proposal is made in its maker's own name, and is never altered or replaced. Any owner can end it,
+// but a surveyor only their own.
+pub fn Change.respects_proposal(self) -> Bool {
+  is_owner = @was.owner_ids.has(@user_id)
+  surveys = is_surveyor(@was, @user_id, @rank)
+  match (@was.proposal, @now.proposal) {
+    (none, none) => true
+    (none, some(made)) => made.proposer_id == @user_id
+      and (if is_owner { made.agreed_ids.has(@user_id) } else { surveys })
+    (some(open), some(kept)) => kept.terms == open.terms and kept.proposer_id == open.proposer_id
+    (some(open), none) => is_owner or (surveys and open.proposer_id == @user_id)
+  }
+}
+
+pub fn Change.keeps_others_agreement(self) -> Bool {
+  (some(open), some(kept)) = (@was.proposal, @now.proposal) else return true
+  open.agreed_ids.all(id => id == @user_id or kept.agreed_ids.has(id))
+}
+
 pub fn Change.agrees_only_for_self(self) -> Bool {
   proposal = @now.proposal else return true
   proposal.agreed_ids.all(id => @has_consent(id, proposal.terms))
@@ -108,7 +127,7 @@ pub fn Change.has_agreed_terms(self) -> Bool {
 
 // Whether this owner is making the change, or had already agreed to just these terms.
 fn Change.has_consent(self, owner_id: Str, terms: Terms) -> Bool {
-  owner_id == @user_id
+  (owner_id == @user_id and @was.owner_ids.has(owner_id))
     or (@was.proposal is some(proposal)
       and proposal.terms == terms
       and proposal.agreed_ids.has(owner_id))

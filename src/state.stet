@@ -135,6 +135,17 @@ pub State is saved_state.Stored {
       tx.keeps_rule("new terms have every owner's agreement, and the plan fits them", terms)
     proved require kept_terms
 
+    proposal = all_edits(before, after, tx, it => it.respects_proposal())
+    kept_proposal = tx.keeps_rule(
+      "a proposal stands as it was made, until an owner or its maker ends it",
+      proposal,
+    )
+    proved require kept_proposal
+
+    agreement = all_edits(before, after, tx, it => it.keeps_others_agreement())
+    kept_agreement = tx.keeps_rule("nobody takes away someone else's agreement", agreement)
+    proved require kept_agreement
+
     is_logged = forests.all_changes(before.forests, (id, _, _) => {
       not forests.has(id) or logbook.count_under(id) > before.logbook.count_under(id)
     })

@@ -61,8 +61,12 @@ const proposed = Terms { largest_clearing: 3.0, regrowth_years: 5 }
 
 // Returns the rule that stops this edit of the sample forest, or none if it's allowed.
 fn stopped_by(user_id: Str, make_edit: fn(edit Forest)) -> Text? {
-  var before = State {}, edited = sample_forest().as_of(2027)
-  before.forests.put("f", Private("f", sample_forest()))
+  stopped_in(sample_forest(), user_id, make_edit)
+}
+
+fn stopped_in(stored: Forest, user_id: Str, make_edit: fn(edit Forest)) -> Text? {
+  var before = State {}, edited = stored.as_of(2027)
+  before.forests.put("f", Private("f", stored))
   make_edit(edit edited)
   role: Role = match user_id {
     "admin" => :admin
@@ -100,6 +104,47 @@ test "nobody agrees in someone else's name" {
   expect stopped_by(each("aino", "sanna"), it => it.proposal = both) == rule
   altered = Proposal { ..both, terms: Terms { ..proposed, largest_clearing: 50.0 } }
   expect stopped_by("eero", it => it.proposal = altered) == rule
+  expect stopped_by("sanna", it => it.proposal = Proposal { ..both, agreed_ids: ["aino", "sanna"] })
+    == rule
+}
+
+const proposal_stands = "a proposal stands as it was made, until an owner or its maker ends it"
+
+fn proposal_by(proposer_id: Str, agreed_ids: List<Text> = []) -> Proposal {
+  Proposal { terms: proposed, proposer_id, agreed_ids }
+}
+
+test "an owner or the surveyor proposes terms, in their own name" {
+  settled = Forest { ..sample_forest(), proposal: none }
+  expect stopped_in(settled, "eero", it => it.proposal = proposal_by("eero", ["eero"])) is none
+  expect stopped_in(settled, "sanna", it => it.proposal = proposal_by("sanna")) is none
+  expect stopped_in(settled, "sanna", it => it.proposal = proposal_by("eero")) == proposal_stands
+  expect stopped_in(settled, "eero", it => it.proposal = proposal_by("eero")) == proposal_stands
+  expect stopped_in(settled, "risto", it => it.proposal = proposal_by("risto")) == proposal_stands
+}
+
+test "any owner can end a proposal, but a surveyor only their own" {
+  expect stopped_by(each("aino", "eero"), it => it.proposal = none) is none
+  expect stopped_by(each("sanna", "admin", "liisa"), it => it.proposal = none) == proposal_stands
+  sannas = Forest { ..sample_forest(), proposal: proposal_by("sanna") }
+  expect stopped_in(sannas, "sanna", it => it.proposal = none) is none
+  handed_over = Forest { ..sannas, surveyor_id: "risto" }
+  expect stopped_in(handed_over, each("sanna", "risto"), it => it.proposal = none)
+    == proposal_stands
+}
+
+test "nobody alters or replaces a proposal" {
+  other_terms = Proposal { ..proposal_by("aino"), terms: Terms { ..proposed, regrowth_years: 1 } }
+  expect stopped_by(each("aino", "eero", "sanna"), it => it.proposal = other_terms)
+    == proposal_stands
+  expect stopped_by("eero", it => it.proposal = proposal_by("eero", ["aino", "eero"]))
+    == proposal_stands
+}
+
+test "nobody takes away someone else's agreement" {
+  expect stopped_by("aino", it => it.proposal = proposal_by("aino")) is none
+  expect stopped_by(each("eero", "sanna", "admin"), it => it.proposal = proposal_by("aino"))
+    == "nobody takes away someone else's agreement"
 }
 
 test "new terms have every owner's agreement, and the plan fits them" {
