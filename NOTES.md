@@ -21,7 +21,7 @@ Who may see and do what:
 The limit:
 - A stand is open from its felling year until it has grown back. Felled in 2030 with 10 years to grow back, it's open from 2030 to 2039.
 - Touching stands are one clearing for as long as they're open, whoever owns them. So are stands that are joined through other open ones.
-- If one stand touches another, the other touches it.
+- If one stand touches another, the other touches it. A border is saved once, with the lower id first, and only between two stands that exist.
 - No felling year is saved that would put its stand in a clearing larger than the limit, in any year. A clearing of exactly the limit is allowed.
 - When two owners' choices together break the limit, the earlier save stands. The later is refused, and told the year, the stands, their owners and the nearest year that fits.
 - The year that's offered is the nearest one that fits.

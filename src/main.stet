@@ -22,6 +22,7 @@ claim never uses private_rows.read_as except [
   access.visible_forest,
   access.logbook,
   state.State.rules,
+  state.State.invariants,
 ]
 
 fn main() {

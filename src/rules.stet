@@ -2,7 +2,7 @@
 // They don't call access.stet, or a mistake there would be in the rule too.
 import /share/breaches
 import /share/limit
-import /share/plan { Stand, Terms, Year }
+import /share/plan { Plan, Stand, Terms, Year }
 import ./forest { Forest }
 import ./roles { Role }
 
@@ -33,6 +33,7 @@ pub fn has_same_records(was: Forest, now: Forest) -> Bool {
   now.name == was.name
     and now.surveyor_id == was.surveyor_id
     and now.owner_ids == was.owner_ids
+    and now.last_stand_id == was.last_stand_id
     and now.plan.borders == was.plan.borders
     and was.plan.stands.all((id, _) => now.plan.stands.has(id))
     and now.plan.stands.all((id, stand) => {
@@ -47,6 +48,29 @@ pub fn Change.keeps_stands_owned(self) -> Bool {
     @now.owner_ids.has(stand.owner_id)
       or (@was.plan.stands.get(id)?.owner_id == stand.owner_id
         and not @was.owner_ids.has(stand.owner_id))
+  })
+}
+
+// `Plan.touch` would overlook a border whose higher id came first, and so hide a clearing.
+pub fn Change.keeps_borders_sound(self) -> Bool {
+  has_sound_borders(@now.plan) or not has_sound_borders(@was.plan)
+}
+
+pub fn has_sound_borders(saved: Plan) -> Bool {
+  saved.borders.all(((a, b)) => a < b and saved.stands.has(a) and saved.stands.has(b))
+}
+
+// Otherwise a surveyor could plan a cut by calling it one that was made.
+pub fn Change.records_no_future_cut(self) -> Bool {
+  @now.plan.stands.all((id, stand) => {
+    (stand.felled else @this_year) <= @this_year or stand.felled == @was.plan.stands.get(id)?.felled
+  })
+}
+
+// An id that came back could be taken for the old stand by a screen that's still open.
+pub fn Change.reuses_no_stand_id(self) -> Bool {
+  @now.last_stand_id >= @was.last_stand_id and @now.plan.stands.all((id, _) => {
+    @was.plan.stands.has(id) or @was.last_stand_id < id <= @now.last_stand_id
   })
 }
 
@@ -87,14 +111,19 @@ pub fn Change.respects_regrowth_and_reach(self) -> Bool {
 // This doesn't use `years_ahead`, so that a slip there would be noticed.
 fn Change.is_in_season(self, stand: Stand) -> Bool {
   (some(year), some(terms)) = (stand.planned, @now.terms) else return false
-  has_regrown = if stand.felled is some(felled) { year - felled >= terms.regrowth_years } else { true }
+  has_regrown = if stand.felled is some(felled) {
+    year - felled >= terms.regrowth_years
+  } else {
+    true
+  }
+
   has_regrown and year - @this_year < 50
 }
 
 // ## The terms
 
-// A proposal is made in its maker's own name, and is never altered or replaced. Any owner can end it,
-// but a surveyor only their own.
+// A proposal is made in its maker's own name, and is never altered or replaced. Any owner can end
+// it, but a surveyor only their own.
 pub fn Change.respects_proposal(self) -> Bool {
   is_owner = @was.owner_ids.has(@user_id)
   surveys = is_surveyor(@was, @user_id, @rank)

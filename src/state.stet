@@ -146,6 +146,18 @@ pub State is saved_state.Stored {
     kept_agreement = tx.keeps_rule("nobody takes away someone else's agreement", agreement)
     proved require kept_agreement
 
+    borders = all_edits(before, after, tx, it => it.keeps_borders_sound())
+    kept_borders = tx.keeps_rule("a border joins two stands, and has the lower id first", borders)
+    proved require kept_borders
+
+    fellings = all_edits(before, after, tx, it => it.records_no_future_cut())
+    kept_fellings = tx.keeps_rule("no cut is recorded as made in a later year", fellings)
+    proved require kept_fellings
+
+    ids = all_edits(before, after, tx, it => it.reuses_no_stand_id())
+    kept_ids = tx.keeps_rule("a stand's id is never used again", ids)
+    proved require kept_ids
+
     is_logged = forests.all_changes(before.forests, (id, _, _) => {
       not forests.has(id) or logbook.count_under(id) > before.logbook.count_under(id)
     })
@@ -153,6 +165,16 @@ pub State is saved_state.Stored {
     tx.guard_rule("each change to a forest is in its logbook", is_logged)
     is_fixed = logbook.all_old_rows(before.logbook, entry => not forests.has(entry.owner))
     tx.guard_rule("the logbook is never changed", is_fixed)
+  }
+
+  // A start runs this too, so it covers rows that come from a backup or another release.
+  fn invariants(before: State, after: State, edit checks: saved_state.Checks) {
+    are_sound = after.forests.all_changes(before.forests, (_, _, now) => {
+      saved = opened(now) else return true
+      rules.has_sound_borders(saved.plan)
+    })
+
+    checks.guard_rule("every saved border joins two stands, and has the lower id first", are_sound)
   }
 }
 

@@ -54,6 +54,7 @@ fn sample_forest() -> Forest {
     plan: row,
     terms: Terms { largest_clearing: 4.0, regrowth_years: 5 },
     proposal: Proposal { terms: proposed, proposer_id: "aino", agreed_ids: ["aino"] },
+    last_stand_id: 3,
   }
 }
 
@@ -88,6 +89,42 @@ test "only a forest's surveyor changes its records" {
   expect stopped_by(other, it => it.plan.stands[4] = stand(1.0)) == rule
   expect stopped_by(other, it => it.plan.stands.swap_remove(2)) == rule
   expect stopped_by(other, it => it.plan.borders.clear()) == rule
+  expect stopped_by(other, it => it.last_stand_id = 9) == rule
+}
+
+test "a border joins two stands, and has the lower id first" {
+  rule = "a border joins two stands, and has the lower id first"
+  expect stopped_by("sanna", it => it.plan.borders.add((1, 3))) is none
+  wrong = each((3, 1), (2, 2), (0, 1), (3, 4))
+  expect stopped_by("sanna", it => it.plan.borders.add(wrong)) == rule
+  expect stopped_by("sanna", it => it.plan.stands.swap_remove(3)) == rule
+}
+
+test "a forest whose borders were already wrong is refused" {
+  var stored = sample_forest()
+  stored.plan.borders.add((3, 1))
+  expect stopped_in(stored, "sanna", it => it.name = "Renamed")
+    == "every saved border joins two stands, and has the lower id first"
+}
+
+test "no cut is recorded as made in a later year" {
+  expect stopped_by("sanna", it => it.plan.stands[3].felled = 2027) is none
+  expect stopped_by("sanna", it => it.plan.stands[3].felled = 2028)
+    == "no cut is recorded as made in a later year"
+}
+
+test "a stand's id is never used again" {
+  rule = "a stand's id is never used again"
+  was = Forest { ..sample_forest(), last_stand_id: 4 }
+  expect stopped_in(was, "sanna", it => add_stand(edit it, 5, last_id: 5)) is none
+  expect stopped_in(was, "sanna", it => add_stand(edit it, 4, last_id: 5)) == rule
+  expect stopped_in(was, "sanna", it => add_stand(edit it, 5, last_id: 4)) == rule
+  expect stopped_in(was, "sanna", it => it.last_stand_id = 3) == rule
+}
+
+fn add_stand(edit edited: Forest, id: Int, last_id: Int) {
+  edited.plan.stands[id] = stand(1.0)
+  edited.last_stand_id = last_id
 }
 
 test "every stand belongs to one of the forest's owners" {
