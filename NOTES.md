@@ -25,6 +25,7 @@ The limit:
 - No felling year is saved that would put its stand in a clearing larger than the limit, in any year. A clearing of exactly the limit is allowed.
 - When two owners' choices together break the limit, the earlier save stands. The later is refused, and told the year, the stands, their owners and the nearest year that fits.
 - The year that's offered is the nearest one that fits.
+- No change puts a planned cut over the limit, or before its stand has grown back, except a survey that the surveyor has confirmed.
 - The terms change only when every owner has agreed to the same proposal, and no planned cut would break it, by being over the limit or by coming before its stand has grown back.
 - Nobody can choose a year until there are terms.
 - Nobody can choose a year that has passed, or take back a cut whose year has passed.

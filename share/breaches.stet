@@ -62,8 +62,10 @@ pub fn cuts_over(plan: Plan, terms: Terms) -> List<Int> {
 // The cuts that a change to the survey would newly put over the limit.
 pub fn newly_over(before: Plan, after: Plan, terms: Terms?) -> List<Int> {
   agreed = terms else return []
+  over = cuts_over(after, agreed)
+  if over.is_empty() { return [] }  // This is the usual case, and saves a second search.
   already = cuts_over(before, agreed)
-  cuts_over(after, agreed).filter(id => not already.has(id))
+  over.filter(id => not already.has(id))
 }
 
 // The cuts that a change to the survey would newly leave before their stands have grown back.

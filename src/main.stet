@@ -15,6 +15,7 @@ import server/saved_state
 import ./access
 import ./people
 import ./routes
+import ./stands
 import ./state { database }
 
 // Only access.stet and the rules can look inside a forest or its logbook.
@@ -24,6 +25,9 @@ claim never uses private_rows.read_as except [
   state.State.rules,
   state.State.invariants,
 ]
+
+// These two each claim to call it only when the surveyor has ticked the box.
+claim never uses state.State.confirm_survey except [stands.add, stands.correct]
 
 fn main() {
   system.private_file_modes()  // so that this machine's other users can't read what it saves

@@ -20,7 +20,15 @@ fn is_surveyor(saved: Forest, user_id: Str, rank: Int) -> Bool {
 }
 
 // One person's change to a forest. In `was`, any cut whose year has passed already counts as made.
-pub data Change { was: Forest, now: Forest, user_id: Text, rank: Int, this_year: Year }
+// `is_confirmed` means that the surveyor has said to save a survey even if it breaks a planned cut.
+pub data Change {
+  was: Forest,
+  now: Forest,
+  user_id: Text,
+  rank: Int,
+  this_year: Year,
+  is_confirmed: Bool = false,
+}
 
 // ## The surveyor's records
 
@@ -71,6 +79,23 @@ pub fn Change.records_no_future_cut(self) -> Bool {
 pub fn Change.reuses_no_stand_id(self) -> Bool {
   @now.last_stand_id >= @was.last_stand_id and @now.plan.stands.all((id, _) => {
     @was.plan.stands.has(id) or @was.last_stand_id < id <= @now.last_stand_id
+  })
+}
+
+// A survey that adds nothing can't break a planned cut, so the slow search is skipped for it.
+pub fn Change.breaks_no_cut_unasked(self) -> Bool {
+  @is_confirmed
+    or adds_nothing(@was.plan, @now.plan)
+    or (breaches.newly_over(@was.plan, @now.plan, @now.terms).is_empty()
+      and breaches.newly_too_soon(@was.plan, @now.plan, @now.terms).is_empty())
+}
+
+// There's no new stand or border, and no stand has another area or last felling.
+fn adds_nothing(was: Plan, now: Plan) -> Bool {
+  now.borders.all(border => was.borders.has(border)) and now.stands.all((id, stand) => {
+    was.stands.get(id) is some(earlier)
+      and earlier.area == stand.area
+      and earlier.felled == stand.felled
   })
 }
 

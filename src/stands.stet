@@ -20,6 +20,8 @@ export mutation add(
   details: Survey,
   accepts_breach: Bool = false,
 ) -> Int {
+  claim before State.confirm_survey(_, confirmed) { accepts_breach and confirmed == id }
+
   var saved = access.forest_to_change(db, tx, id, :survey)
   if saved.plan.stands.size >= max_stands {
     fail calls.invalid("A forest can have up to {max_stands} stands.")
@@ -28,6 +30,7 @@ export mutation add(
   saved.last_stand_id += 1
   stand_id = saved.last_stand_id
   record(edit saved, tx, stand_id, details, accepts_breach)
+  if accepts_breach { db.confirm_survey(id) }
   (area, owner) = (wording.hectares(details.area), account.name_of(db, details.owner_id))
   db.save_forest(edit tx, id, saved, "recorded stand {details.number}, of {area}, as {owner}'s")
   stand_id
@@ -42,11 +45,14 @@ export mutation correct(
   change: Edit<Survey>,
   accepts_breach: Bool = false,
 ) -> Survey {
+  claim before State.confirm_survey(_, confirmed) { accepts_breach and confirmed == id }
+
   var saved = access.forest_to_change(db, tx, id, :survey)
   was = survey_of(saved, stand_id)
   typed = change.over(was)
   if typed == was { return typed }
   record(edit saved, tx, stand_id, typed, accepts_breach)
+  if accepts_breach { db.confirm_survey(id) }
   db.save_forest(edit tx, id, saved, correction(db, saved.plan, was, typed))
   survey_of(saved, stand_id)
 }

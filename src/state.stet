@@ -26,6 +26,10 @@ pub type State {
 
   // By the forest's id and then the entry's. Each row's owner is its forest.
   pub logbook: store.Table<(Text, Text), Private<Entry>> = store.Table(),
+
+  // By the forest's id. The rules can't see a request, so they tell that the surveyor has confirmed
+  // a survey by this count going up in the same change.
+  confirmations: store.Table<Text, Int, store.Unsaved> = store.Table(),
 }
 
 pub State is store.Tables
@@ -51,6 +55,11 @@ pub fn State.write_in_logbook(
 ) {
   entry = Entry { at: tx.now, author_id: tx.user_id, text, is_note }
   @logbook.insert((id, tx.new_id()), Private(id, entry))
+}
+
+// Lets this change break a planned cut in that forest. main.stet lists who may call it.
+pub fn State.confirm_survey(edit self, id: Str) {
+  @confirmations.put(id, (@confirmations.get(id) else 0) + 1)
 }
 
 pub data ForestIndexes { person: store.Index<Text> }
@@ -82,7 +91,7 @@ pub State is saved_state.Stored {
   // This runs after every change, whichever mutation, job or sign-up made it. If a rule is broken,
   // nothing is saved. rules.stet spells out those about a forest.
   fn rules(before: State, after: State, edit tx: saved_state.Tx) {
-    State { names, forests, logbook } = after
+    State { names, forests, logbook, confirmations: _ } = after
 
     only_own_name = names.all_changes(before.names, (member_id, _, _) => member_id == tx.user_id)
     tx.guard_rule(
@@ -158,6 +167,10 @@ pub State is saved_state.Stored {
     kept_ids = tx.keeps_rule("a stand's id is never used again", ids)
     proved require kept_ids
 
+    asked = all_edits(before, after, tx, it => it.breaks_no_cut_unasked())
+    kept_asked = tx.keeps_rule("a survey only breaks a planned cut once it's confirmed", asked)
+    proved require kept_asked
+
     is_logged = forests.all_changes(before.forests, (id, _, _) => {
       not forests.has(id) or logbook.count_under(id) > before.logbook.count_under(id)
     })
@@ -185,7 +198,7 @@ fn all_edits(
   tx: saved_state.Tx,
   rule: fn(rules.Change) -> Bool,
 ) -> Bool {
-  after.forests.all_changes(before.forests, (_, old_row, new_row) => {
+  after.forests.all_changes(before.forests, (id, old_row, new_row) => {
     (some(saved), some(now)) = (opened(old_row), opened(new_row)) else return true
     this_year = year_in_finland(tx.now)
     rule(rules.Change {
@@ -194,6 +207,7 @@ fn all_edits(
       user_id: tx.user_id,
       rank: tx.role,
       this_year,
+      is_confirmed: after.confirmations.get(id) != before.confirmations.get(id),
     })
   })
 }

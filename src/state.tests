@@ -107,6 +107,35 @@ test "a forest whose borders were already wrong is refused" {
     == "every saved border joins two stands, and has the lower id first"
 }
 
+const only_if_confirmed = "a survey only breaks a planned cut once it's confirmed"
+
+test "a survey only breaks a planned cut once it's confirmed" {
+  expect stopped_by("sanna", it => it.plan.stands[1].area = 4.0) is none
+  expect stopped_by("sanna", it => it.plan.stands[1].area = 4.01) == only_if_confirmed
+  expect stopped_by("sanna", it => it.plan.stands[2].felled = 2026) == only_if_confirmed
+  expect stopped_by("sanna", it => it.plan.stands[1].felled = 2025) is none
+  expect stopped_by("sanna", it => it.plan.stands[1].felled = 2026) == only_if_confirmed
+
+  // Stand 3 is still open in 2030, when stand 1 is felled.
+  var larger = sample_forest()
+  larger.plan.stands[3].area = 1.5
+  expect stopped_in(larger, "sanna", it => it.plan.borders.add((1, 3))) == only_if_confirmed
+}
+
+test "a confirmation is for one change to one forest" {
+  var before = State {}, edited = sample_forest().as_of(2027)
+  before.forests.put("f", Private("f", sample_forest()))
+  before.confirm_survey("f")
+  edited.plan.stands[1].area = 4.01
+  confirmed = each("f", "another")
+  broken = broken_rule(before, "sanna", :surveyor, (db, tx) => {
+    db.confirm_survey(confirmed)
+    db.save_forest(edit tx, "f", edited, "edited it")
+  })
+
+  expect broken == (if confirmed == "f" { none } else { only_if_confirmed })
+}
+
 test "no cut is recorded as made in a later year" {
   expect stopped_by("sanna", it => it.plan.stands[3].felled = 2027) is none
   expect stopped_by("sanna", it => it.plan.stands[3].felled = 2028)
