@@ -1,7 +1,7 @@
 // Whether a felling year keeps within the limit, and the nearest one that does. The page previews a
 // choice with these functions, and the server decides with them.
 import ./clearings { Clearing, are_joined }
-import ./plan { Plan, Stand, Terms, Year, years_ahead }
+import ./plan { Plan, Stand, Terms, Year, leaves_open, years_ahead }
 
 // In that year, the stand isn't part of any joined group that's larger than the limit.
 pub spec fn is_within_limit(plan: Plan, terms: Terms, id: Int, year: Int) -> Bool {
@@ -167,4 +167,9 @@ pub proof fn no_choice_makes_a_large_clearing(
 
   after = with_year(plan, id, choice)
   sum_same(group, member => plan.ares(member), member => after.ares(member))
+  if group.has(id) and plan.stands.has(id) and leaves_open(choice, year, terms.regrowth_years) {
+    prove is_within_limit(after, terms, id, year)
+  } else {
+    prove every member in group { plan.is_open(member, year, terms.regrowth_years) }
+  }
 }

@@ -26,8 +26,8 @@ claim never uses private_rows.read_as except [
   state.State.invariants,
 ]
 
-// These two each claim to call it only when the surveyor has ticked the box.
-claim never uses state.State.confirm_survey except [stands.add, stands.correct]
+// Only these can confirm a survey, and each claims to do so just when the surveyor has.
+claim never uses state.State.save_survey except [stands.add, stands.correct]
 
 fn main() {
   system.private_file_modes()  // so that this machine's other users can't read what it saves

@@ -30,6 +30,62 @@ pub data Change {
   is_confirmed: Bool = false,
 }
 
+// The rules for a change to a forest. A broken one is logged by its `text`.
+pub table Rule | text: Literal {
+  records      | "only a forest's surveyor changes its records"
+  owned        | "every stand belongs to one of the forest's owners"
+  years        | "only a stand's owner chooses its year"
+  limit        | "a chosen year hasn't passed, and keeps within the limit"
+  timing       | "a chosen year is within 50 years, and after the stand has grown back"
+  consent      | "nobody agrees in someone else's name"
+  terms        | "new terms have every owner's agreement, and the plan fits them"
+  proposal     | "a proposal stands as it was made, until an owner or its maker ends it"
+  agreement    | "nobody takes away someone else's agreement"
+  borders      | "a border joins two stands, and has the lower id first"
+  fellings     | "no cut is recorded as made in a later year"
+  ids          | "a stand's id is never used again"
+  asked        | "a survey only breaks a planned cut once it's confirmed"
+}
+
+pub fn Change.keeps(self, rule: Rule) -> Bool {
+  claim if @is_allowed() { result }
+
+  match rule {
+    :records => @respects_records()
+    :owned => @keeps_stands_owned()
+    :years => @respects_owners_years()
+    :limit => @respects_limit()
+    :timing => @respects_regrowth_and_reach()
+    :consent => @agrees_only_for_self()
+    :terms => @has_agreed_terms()
+    :proposal => @respects_proposal()
+    :agreement => @keeps_others_agreement()
+    :borders => @keeps_borders_sound()
+    :fellings => @records_no_future_cut()
+    :ids => @reuses_no_stand_id()
+    :asked => @breaks_no_cut_unasked()
+  }
+}
+
+// What each mutation proves before it saves. The three that add up areas aren't known to return,
+// since a sum can overflow.
+pub spec fn Change.is_allowed(self) -> Bool {
+  opaque
+  @respects_records()
+    and @keeps_stands_owned()
+    and @keeps_borders_sound()
+    and @records_no_future_cut()
+    and @reuses_no_stand_id()
+    and @respects_owners_years()
+    and @respects_regrowth_and_reach()
+    and @respects_proposal()
+    and @keeps_others_agreement()
+    and @agrees_only_for_self()
+    and (if @breaks_no_cut_unasked() returns is_kept { is_kept })
+    and (if @respects_limit() returns is_kept { is_kept })
+    and (if @has_agreed_terms() returns is_kept { is_kept })
+}
+
 // ## The surveyor's records
 
 pub fn Change.respects_records(self) -> Bool {

@@ -9,7 +9,8 @@ import /share/wording
 import ./access
 import ./account
 import ./forest { Forest }
-import ./state { State }
+import ./rules
+import ./state { Author, State, follows_rules }
 
 // Returns the new stand's id.
 export mutation add(
@@ -20,7 +21,7 @@ export mutation add(
   details: Survey,
   accepts_breach: Bool = false,
 ) -> Int {
-  claim before State.confirm_survey(_, confirmed) { accepts_breach and confirmed == id }
+  claim before State.save_survey(_, _, _, _, _, is_confirmed) { is_confirmed == accepts_breach }
 
   var saved = access.forest_to_change(db, tx, id, :survey)
   if saved.plan.stands.size >= max_stands {
@@ -30,9 +31,9 @@ export mutation add(
   saved.last_stand_id += 1
   stand_id = saved.last_stand_id
   record(edit saved, tx, stand_id, details, accepts_breach)
-  if accepts_breach { db.confirm_survey(id) }
   (area, owner) = (wording.hectares(details.area), account.name_of(db, details.owner_id))
-  db.save_forest(edit tx, id, saved, "recorded stand {details.number}, of {area}, as {owner}'s")
+  deed = "recorded stand {details.number}, of {area}, as {owner}'s"
+  db.save_survey(edit tx, id, saved, deed, accepts_breach)
   stand_id
 }
 
@@ -45,15 +46,14 @@ export mutation correct(
   change: Edit<Survey>,
   accepts_breach: Bool = false,
 ) -> Survey {
-  claim before State.confirm_survey(_, confirmed) { accepts_breach and confirmed == id }
+  claim before State.save_survey(_, _, _, _, _, is_confirmed) { is_confirmed == accepts_breach }
 
   var saved = access.forest_to_change(db, tx, id, :survey)
   was = survey_of(saved, stand_id)
   typed = change.over(was)
   if typed == was { return typed }
   record(edit saved, tx, stand_id, typed, accepts_breach)
-  if accepts_breach { db.confirm_survey(id) }
-  db.save_forest(edit tx, id, saved, correction(db, saved.plan, was, typed))
+  db.save_survey(edit tx, id, saved, correction(db, saved.plan, was, typed), accepts_breach)
   survey_of(saved, stand_id)
 }
 
@@ -66,6 +66,11 @@ export mutation remove(
   stand_id: Int,
   seen: Seen<Stand>,
 ) {
+  claim if succeeds { follows_rules(old db, db, Author.of(tx)) }
+  claim if succeeds {
+    db.stored(id) is some(now) and not now.plan.stands.has(stand_id)
+  }
+
   var saved = access.forest_to_change(db, tx, id, :survey)
   seen.check_unchanged(saved.stand(stand_id))
   saved.plan = survey.removed(saved.plan, stand_id)
@@ -105,10 +110,13 @@ fn survey_of(saved: Forest, stand_id: Int) -> Survey {
 fn record(edit saved: Forest, tx: Tx, stand_id: Int, details: Survey, accepts_breach: Bool) {
   claim identical(saved, Forest { ..old saved, plan: saved.plan })
 
-  // No survey gives a stand a year.
+  // No survey gives a stand a year, and only a change of hands takes one away.
   claim every id, stand in saved.plan.stands {
-    stand.planned is none or (old saved).plan.stands.get(id)?.planned == stand.planned
+    earlier = (old saved).plan.stands.get(id)
+    stand.planned == (if earlier?.owner_id == stand.owner_id { earlier?.planned } else { none })
   }
+
+  claim if rules.has_sound_borders((old saved).plan) { rules.has_sound_borders(saved.plan) }
 
   check_survey(saved, stand_id, details, year_in_finland(tx.now))
   recorded = survey.applied(saved.plan, stand_id, details)

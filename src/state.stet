@@ -8,6 +8,7 @@ import /share/plan { year_in_finland }
 import ./forest { Forest }
 import ./roles { Role }
 import ./rules
+import ./rules { Rule }
 
 // A form shows the message that follows each `where`.
 pub type UserName = Text
@@ -34,7 +35,8 @@ pub type State {
 
 pub State is store.Tables
 
-// `deed` says what the user did, for the logbook.
+// `deed` says what the user did, for the logbook. Each caller proves the rules here, where little
+// else is in view, and `State.rules` then only has to use that.
 pub fn State.save_forest(
   edit self,
   edit tx: saved_state.Tx,
@@ -42,6 +44,31 @@ pub fn State.save_forest(
   take saved: Forest,
   deed: Str,
 ) {
+  proved require @may_save(Author.of(tx), id, saved, false)
+  claim follows_rules(old self, self, Author.of(tx))
+  claim identical(@stored(id), some(saved))
+
+  @put_forest(edit tx, id, saved, deed)
+}
+
+// Only a survey that `is_confirmed` may break a planned cut. main.stet lists who may call this.
+pub fn State.save_survey(
+  edit self,
+  edit tx: saved_state.Tx,
+  id: Str,
+  take saved: Forest,
+  deed: Str,
+  is_confirmed: Bool,
+) {
+  proved require @may_save(Author.of(tx), id, saved, is_confirmed)
+  claim follows_rules(old self, self, Author.of(tx))
+  claim identical(@stored(id), some(saved))
+
+  if is_confirmed { @confirmations.put(id, (@confirmations.get(id) else 0) + 1) }
+  @put_forest(edit tx, id, saved, deed)
+}
+
+fn State.put_forest(edit self, edit tx: saved_state.Tx, id: Str, take saved: Forest, deed: Str) {
   @forests.put(id, Private(id, saved))
   @write_in_logbook(edit tx, id, deed)
 }
@@ -55,11 +82,6 @@ pub fn State.write_in_logbook(
 ) {
   entry = Entry { at: tx.now, author_id: tx.user_id, text, is_note }
   @logbook.insert((id, tx.new_id()), Private(id, entry))
-}
-
-// Lets this change break a planned cut in that forest. main.stet lists who may call it.
-pub fn State.confirm_survey(edit self, id: Str) {
-  @confirmations.put(id, (@confirmations.get(id) else 0) + 1)
 }
 
 pub data ForestIndexes { person: store.Index<Text> }
@@ -114,62 +136,11 @@ pub State is saved_state.Stored {
       tx.keeps_rule("only its surveyor can delete a forest, once it has no owners", deletion)
     proved require kept_deletion
 
-    records = all_edits(before, after, tx, it => it.respects_records())
-    kept_records = tx.keeps_rule("only a forest's surveyor changes its records", records)
-    proved require kept_records
-
-    owned = all_edits(before, after, tx, it => it.keeps_stands_owned())
-    kept_owned = tx.keeps_rule("every stand belongs to one of the forest's owners", owned)
-    proved require kept_owned
-
-    years = all_edits(before, after, tx, it => it.respects_owners_years())
-    kept_years = tx.keeps_rule("only a stand's owner chooses its year", years)
-    proved require kept_years
-
-    limit = all_edits(before, after, tx, it => it.respects_limit())
-    kept_limit = tx.keeps_rule("a chosen year hasn't passed, and keeps within the limit", limit)
-    proved require kept_limit
-
-    timing = all_edits(before, after, tx, it => it.respects_regrowth_and_reach())
-    kept_timing =
-      tx.keeps_rule("a chosen year is within 50 years, and after the stand has grown back", timing)
-    proved require kept_timing
-
-    consent = all_edits(before, after, tx, it => it.agrees_only_for_self())
-    kept_consent = tx.keeps_rule("nobody agrees in someone else's name", consent)
-    proved require kept_consent
-
-    terms = all_edits(before, after, tx, it => it.has_agreed_terms())
-    kept_terms =
-      tx.keeps_rule("new terms have every owner's agreement, and the plan fits them", terms)
-    proved require kept_terms
-
-    proposal = all_edits(before, after, tx, it => it.respects_proposal())
-    kept_proposal = tx.keeps_rule(
-      "a proposal stands as it was made, until an owner or its maker ends it",
-      proposal,
-    )
-    proved require kept_proposal
-
-    agreement = all_edits(before, after, tx, it => it.keeps_others_agreement())
-    kept_agreement = tx.keeps_rule("nobody takes away someone else's agreement", agreement)
-    proved require kept_agreement
-
-    borders = all_edits(before, after, tx, it => it.keeps_borders_sound())
-    kept_borders = tx.keeps_rule("a border joins two stands, and has the lower id first", borders)
-    proved require kept_borders
-
-    fellings = all_edits(before, after, tx, it => it.records_no_future_cut())
-    kept_fellings = tx.keeps_rule("no cut is recorded as made in a later year", fellings)
-    proved require kept_fellings
-
-    ids = all_edits(before, after, tx, it => it.reuses_no_stand_id())
-    kept_ids = tx.keeps_rule("a stand's id is never used again", ids)
-    proved require kept_ids
-
-    asked = all_edits(before, after, tx, it => it.breaks_no_cut_unasked())
-    kept_asked = tx.keeps_rule("a survey only breaks a planned cut once it's confirmed", asked)
-    proved require kept_asked
+    author = Author.of(tx)
+    for rule in Rule.all {
+      kept = tx.keeps_rule(rule.text, all_edits_keep(before, after, author, rule))
+      proved require kept
+    }
 
     is_logged = forests.all_changes(before.forests, (id, _, _) => {
       not forests.has(id) or logbook.count_under(id) > before.logbook.count_under(id)
@@ -191,25 +162,48 @@ pub State is saved_state.Stored {
   }
 }
 
-// Whether `rule` is true of each forest that a change has edited.
-fn all_edits(
-  before: State,
-  after: State,
-  tx: saved_state.Tx,
-  rule: fn(rules.Change) -> Bool,
-) -> Bool {
+// Who makes a change, and when.
+pub data Author { user_id: Text, rank: Int, at: Moment }
+
+pub fn Author.of(tx: saved_state.Tx) -> Author {
+  Author { user_id: tx.user_id, rank: tx.role, at: tx.now }
+}
+
+// Whether each forest that a change has edited keeps this rule.
+fn all_edits_keep(before: State, after: State, author: Author, rule: Rule) -> Bool {
+  claim if follows_rules(before, after, author) { result }
+
   after.forests.all_changes(before.forests, (id, old_row, new_row) => {
-    (some(saved), some(now)) = (opened(old_row), opened(new_row)) else return true
-    this_year = year_in_finland(tx.now)
-    rule(rules.Change {
-      was: saved.as_of(this_year),
-      now,
-      user_id: tx.user_id,
-      rank: tx.role,
-      this_year,
-      is_confirmed: after.confirmations.get(id) != before.confirmations.get(id),
-    })
+    (some(stored), some(now)) = (opened(old_row), opened(new_row)) else return true
+    is_confirmed = after.confirmations.get(id) != before.confirmations.get(id)
+    change_to(stored, now, author, is_confirmed).keeps(rule)
   })
+}
+
+fn change_to(stored: Forest, now: Forest, author: Author, is_confirmed: Bool) -> rules.Change {
+  Author { user_id, rank, at } = author
+  this_year = year_in_finland(at)
+  rules.Change { was: stored.as_of(this_year), now, user_id, rank, this_year, is_confirmed }
+}
+
+pub spec fn State.stored(self, id: Str) -> Forest? { opened(@forests.row(id)) }
+
+// Each forest that was edited went through a change that's allowed.
+pub spec fn follows_rules(before: State, after: State, author: Author) -> Bool {
+  opaque
+  every id: Text {
+    if after.stored(id) is some(now) {
+      is_confirmed = after.confirmations.row(id) != before.confirmations.row(id)
+      identical(after.forests.row(id), before.forests.row(id))
+        or before.may_save(author, id, now, is_confirmed)
+    }
+  }
+}
+
+spec fn State.may_save(self, author: Author, id: Str, now: Forest, is_confirmed: Bool) -> Bool {
+  if @stored(id) is some(stored) and change_to(stored, now, author, is_confirmed) returns change {
+    change.is_allowed()
+  }
 }
 
 // The rules have to look inside every forest. main.stet claims that nothing else calls this.

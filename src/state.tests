@@ -125,11 +125,11 @@ test "a survey only breaks a planned cut once it's confirmed" {
 test "a confirmation is for one change to one forest" {
   var before = State {}, edited = sample_forest().as_of(2027)
   before.forests.put("f", Private("f", sample_forest()))
-  before.confirm_survey("f")
+  before.confirmations.put("f", 1)
   edited.plan.stands[1].area = 4.01
   confirmed = each("f", "another")
   broken = broken_rule(before, "sanna", :surveyor, (db, tx) => {
-    db.confirm_survey(confirmed)
+    db.confirmations.put(confirmed, 2)
     db.save_forest(edit tx, "f", edited, "edited it")
   })
 
