@@ -2,12 +2,27 @@
 // can cause either, but stricter terms or a correction to the survey could.
 import ./clearings
 import ./limit { is_within_limit, keeps_limit }
-import ./plan { Plan, Stand, Terms }
+import ./plan { Plan, Terms }
+
+// In both of these, a planned year that's also the last felling is a cut that has been made.
+pub spec fn is_cut_over(plan: Plan, terms: Terms, id: Int) -> Bool {
+  plan.stands.get(id) is some(stand)
+    and stand.planned != stand.felled
+    and not keeps_limit(plan, terms, id)
+}
+
+pub spec fn is_cut_too_soon(plan: Plan, terms: Terms, id: Int) -> Bool {
+  plan.stands.get(id) is some(stand)
+    and stand.felled is some(felled)
+    and stand.planned is some(year)
+    and year != felled
+    and year - felled < terms.regrowth_years
+}
 
 // The stands whose cuts would have to move before these terms could come into force.
 pub fn in_the_way(plan: Plan, terms: Terms) -> List<Int> {
   claim every id: Int {
-    result.has(id) == (cuts_over(plan, terms).has(id) or cuts_too_soon(plan, terms).has(id))
+    result.has(id) == (is_cut_over(plan, terms, id) or is_cut_too_soon(plan, terms, id))
   }
 
   over = cuts_over(plan, terms)
@@ -16,9 +31,7 @@ pub fn in_the_way(plan: Plan, terms: Terms) -> List<Int> {
 
 // The stands whose cuts are still to be made, and come before they've grown back from the last one.
 pub fn cuts_too_soon(plan: Plan, terms: Terms) -> List<Int> {
-  claim every id: Int {
-    result.has(id) == (plan.stands.get(id) is some(stand) and is_too_soon(stand, terms))
-  }
+  claim every id: Int { result.has(id) == is_cut_too_soon(plan, terms, id) }
 
   var early = List<Int>()
   for id, stand in plan.stands {
@@ -29,28 +42,16 @@ pub fn cuts_too_soon(plan: Plan, terms: Terms) -> List<Int> {
   early
 }
 
-pub spec fn is_too_soon(stand: Stand, terms: Terms) -> Bool {
-  stand.felled is some(felled)
-    and stand.planned is some(year)
-    and year != felled
-    and year - felled < terms.regrowth_years
-}
-
 // The stands whose cuts are still to be made, and would be part of a clearing over the limit.
 pub fn cuts_over(plan: Plan, terms: Terms) -> List<Int> {
-  claim every id, stand in plan.stands {
-    result.has(id) == (stand.planned != stand.felled and not keeps_limit(plan, terms, id))
-  }
+  claim every id: Int { result.has(id) == is_cut_over(plan, terms, id) }
 
   // Each year's clearings are found once, and not once for each of their stands.
   var over = List<Int>(), by_year = Map<Int, Set<Int>>()
   for id, stand in plan.stands {
     invariant every year, ids in by_year { are_all_over(plan, terms, year, ids) }
-    invariant every other, it in plan.stands {
-      over.has(other)
-        == (not _rest.has(other)
-          and it.planned != it.felled
-          and not keeps_limit(plan, terms, other))
+    invariant every other: Int {
+      over.has(other) == (not _rest.has(other) and is_cut_over(plan, terms, other))
     }
 
     if stand.planned != stand.felled and is_over(plan, terms, id, edit by_year) { over.push(id) }
@@ -61,6 +62,11 @@ pub fn cuts_over(plan: Plan, terms: Terms) -> List<Int> {
 
 // The cuts that a change to the survey would newly put over the limit.
 pub fn newly_over(before: Plan, after: Plan, terms: Terms?) -> List<Int> {
+  claim every id: Int {
+    result.has(id)
+      == (terms is some(it) and is_cut_over(after, it, id) and not is_cut_over(before, it, id))
+  }
+
   agreed = terms else return []
   over = cuts_over(after, agreed)
   if over.is_empty() { return [] }  // This is the usual case, and saves a second search.
@@ -70,9 +76,24 @@ pub fn newly_over(before: Plan, after: Plan, terms: Terms?) -> List<Int> {
 
 // The cuts that a change to the survey would newly leave before their stands have grown back.
 pub fn newly_too_soon(before: Plan, after: Plan, terms: Terms?) -> List<Int> {
+  claim every id: Int {
+    result.has(id)
+      == (terms is some(it)
+        and is_cut_too_soon(after, it, id)
+        and not is_cut_too_soon(before, it, id))
+  }
+
   agreed = terms else return []
   already = cuts_too_soon(before, agreed)
   cuts_too_soon(after, agreed).filter(id => not already.has(id))
+}
+
+// Each cut that's over the limit or too soon was so already.
+pub spec fn breaks_no_cut(before: Plan, after: Plan, terms: Terms) -> Bool {
+  every id: Int {
+    (if is_cut_over(after, terms, id) { is_cut_over(before, terms, id) })
+      and (if is_cut_too_soon(after, terms, id) { is_cut_too_soon(before, terms, id) })
+  }
 }
 
 fn is_over(plan: Plan, terms: Terms, id: Int, edit by_year: Map<Int, Set<Int>>) -> Bool {

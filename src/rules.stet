@@ -147,7 +147,7 @@ pub fn Change.breaks_no_cut_unasked(self) -> Bool {
 }
 
 // There's no new stand or border, and no stand has another area or last felling.
-fn adds_nothing(was: Plan, now: Plan) -> Bool {
+pub fn adds_nothing(was: Plan, now: Plan) -> Bool {
   now.borders.all(border => was.borders.has(border)) and now.stands.all((id, stand) => {
     was.stands.get(id) is some(earlier)
       and earlier.area == stand.area

@@ -21,6 +21,7 @@ export mutation add(
   details: Survey,
   accepts_breach: Bool = false,
 ) -> Int {
+  claim if succeeds { follows_rules(old db, db, Author.of(tx)) }
   claim before State.save_survey(_, _, _, _, _, is_confirmed) { is_confirmed == accepts_breach }
 
   var saved = access.forest_to_change(db, tx, id, :survey)
@@ -46,6 +47,7 @@ export mutation correct(
   change: Edit<Survey>,
   accepts_breach: Bool = false,
 ) -> Survey {
+  claim if succeeds { follows_rules(old db, db, Author.of(tx)) }
   claim before State.save_survey(_, _, _, _, _, is_confirmed) { is_confirmed == accepts_breach }
 
   var saved = access.forest_to_change(db, tx, id, :survey)

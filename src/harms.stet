@@ -1,0 +1,102 @@
+// What must never happen to the people in a forest. Each is proved of any change that keeps the
+// rules in rules.stet, so a rule that's too weak, or a gap between two of them, fails here.
+import /share/breaches { is_cut_over, is_cut_too_soon }
+import /share/clearings { are_joined }
+import /share/limit { is_within_limit, keeps_limit }
+import /share/plan { Plan, Terms, leaves_open }
+import ./rules { Change }
+
+// A plan that keeps to its terms goes on doing so, unless the surveyor confirms a survey.
+pub proof fn only_a_confirmed_survey_breaks_a_cut(change: Change, terms: Terms, id: Int) {
+  require change.respects_limit() and change.respects_regrowth_and_reach()
+  require change.has_agreed_terms() and change.breaks_no_cut_unasked()
+  require change.now.terms == terms and not change.is_confirmed
+
+  spec (was, now) = (change.was, change.now)
+  claim if is_cut_over(now.plan, terms, id) {
+    was.terms == terms and is_cut_over(was.plan, terms, id)
+  }
+
+  claim if is_cut_too_soon(now.plan, terms, id) {
+    was.terms == terms and is_cut_too_soon(was.plan, terms, id)
+  }
+
+  if rules.adds_nothing(was.plan, now.plan) and keeps_limit(was.plan, terms, id) {
+    still_keeps_limit(was.plan, now.plan, terms, id)
+  }
+}
+
+// An owner can't hide a clearing from a neighbor by taking back a cut whose year has passed.
+pub proof fn no_owner_undoes_a_past_cut(stored: Plan, change: Change, id: Int, cut: Int) {
+  require identical(change.was.plan, stored.as_of(change.this_year))
+  require change.respects_records() and change.rank == 0
+  require stored.stands.get(id)?.planned == cut and cut < change.this_year
+  claim change.now.plan.stands.get(id)?.felled is some(felled) and felled >= cut
+}
+
+// Only an owner's own act, or their agreement to just those terms, binds them to new ones.
+pub proof fn no_owner_is_bound_unasked(change: Change, owner_id: Text) {
+  require change.has_agreed_terms() and change.now.terms != change.was.terms
+  require change.was.owner_ids.has(owner_id) and owner_id != change.user_id
+  claim change.was.proposal is some(proposal)
+    and change.now.terms == proposal.terms
+    and proposal.agreed_ids.has(owner_id)
+}
+
+// ## Proofs
+
+// Each stand keeps its year, has none, or has a new one that's within the limit.
+spec fn has_checked_years(was: Plan, now: Plan, terms: Terms) -> Bool {
+  every id, stand in now.stands {
+    stand.planned is none
+      or stand.planned == was.stands.get(id)?.planned
+      or keeps_limit(now, terms, id)
+  }
+}
+
+proof fn still_keeps_limit(was: Plan, now: Plan, terms: Terms, id: Int) {
+  require rules.adds_nothing(was, now) and has_checked_years(was, now, terms)
+  require keeps_limit(was, terms, id)
+  claim keeps_limit(now, terms, id)
+
+  start = now.stands.get(id)?.planned else return
+  if was.stands.get(id)?.planned != start { return }
+  prove every year in start..start + terms.regrowth_years {
+    is_within_limit(now, terms, id, year)
+  } by {
+    still_within_limit(was, now, terms, id, year)
+  }
+}
+
+proof fn still_within_limit(was: Plan, now: Plan, terms: Terms, id: Int, year: Int) {
+  require rules.adds_nothing(was, now) and has_checked_years(was, now, terms)
+  require is_within_limit(was, terms, id, year)
+  claim is_within_limit(now, terms, id, year)
+
+  prove every group: List<Int> {
+    if group.has(id) and are_joined(now, group, year, terms.regrowth_years) {
+      group.sum(member => now.ares(member)) <= terms.largest_clearing.units
+    }
+  } by {
+    is_small_or_old(was, now, terms, group, year)
+    sum_same(group, member => now.ares(member), member => was.ares(member))
+  }
+}
+
+// A group is within the limit if a new year opens any of its stands, and otherwise it isn't new.
+proof fn is_small_or_old(was: Plan, now: Plan, terms: Terms, group: List<Int>, year: Int) {
+  require rules.adds_nothing(was, now) and has_checked_years(was, now, terms)
+  require are_joined(now, group, year, terms.regrowth_years)
+  claim group.sum(member => now.ares(member)) <= terms.largest_clearing.units
+    or are_joined(was, group, year, terms.regrowth_years)
+
+  if group.first_where(member => not was.is_open(member, year, terms.regrowth_years)) is some(new) {
+    prove leaves_open(now.stands.get(new)?.planned, year, terms.regrowth_years)
+    prove keeps_limit(now, terms, new)
+    prove is_within_limit(now, terms, new, year)
+  } else {
+    prove every a: Int, b: Int {
+      if now.touch(a, b) { was.touch(a, b) }
+    }
+  }
+}
