@@ -22,7 +22,10 @@ pub fn standing(saved: Forest, user_id: Str, rank: Int) -> Standing {
 // Returns none if there's no such forest, and also if the user is a stranger to it.
 pub fn visible_forest(db: State, user_id: Str, rank: Int, id: Str) -> Forest? {
   claim if result is some(shown) {
-    shown.owner_ids.has(user_id) or shown.surveyor_id == user_id or rank >= Role.admin.rank()
+    identical(db.stored(id), some(shown))
+      and (shown.owner_ids.has(user_id)
+        or (shown.surveyor_id == user_id and rank >= Role.surveyor.rank())
+        or rank >= Role.admin.rank())
   }
 
   stored = try db.forests.get(id)

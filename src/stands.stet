@@ -21,6 +21,14 @@ export mutation add(
   details: Survey,
   accepts_breach: Bool = false,
 ) -> Int {
+  claim if succeeds {
+    db.stored(id) is some(now)
+      and survey.is_recorded(now.plan, result, details)
+      and every other: Int {
+        now.plan.touch(result, other) == details.neighbors.has(other)
+      }
+  }
+
   claim if succeeds { follows_rules(old db, db, Author.of(tx)) }
   claim before State.save_survey(_, _, _, _, _, is_confirmed) { is_confirmed == accepts_breach }
 
@@ -111,6 +119,9 @@ fn survey_of(saved: Forest, stand_id: Int) -> Survey {
 // the terms. But the surveyor is told first, in case it's a slip.
 fn record(edit saved: Forest, tx: Tx, stand_id: Int, details: Survey, accepts_breach: Bool) {
   claim identical(saved, Forest { ..old saved, plan: saved.plan })
+  claim if succeeds {
+    identical(saved.plan, survey.applied((old saved).plan, stand_id, details))
+  }
 
   // No survey gives a stand a year, and only a change of hands takes one away.
   claim every id, stand in saved.plan.stands {
@@ -127,6 +138,10 @@ fn record(edit saved: Forest, tx: Tx, stand_id: Int, details: Survey, accepts_br
 }
 
 fn check_no_breach(saved: Forest, recorded: Plan) {
+  // The surveyor is asked when a cut would be broken, and only then.
+  claim succeeds
+    == (if saved.terms is some(terms) { breaches.breaks_no_cut(saved.plan, recorded, terms) })
+
   over = breaches.newly_over(saved.plan, recorded, saved.terms)
   too_soon = breaches.newly_too_soon(saved.plan, recorded, saved.terms)
   warning = wording.survey_warning(over, too_soon, ids => wording.stands(recorded, ids)) else return

@@ -8,7 +8,7 @@ import /share/wording
 import ./access
 import ./forest { Forest }
 import ./forests
-import ./state { State }
+import ./state { Author, State, follows_rules }
 
 const changed_meanwhile = "This stand has changed since you saw it. Look again, and then choose."
 
@@ -20,6 +20,14 @@ export mutation choose(
   seen: Seen<Stand>,
   year: Year,
 ) {
+  claim if succeeds { follows_rules(old db, db, Author.of(tx)) }
+  claim if succeeds { db.stored(id)?.plan.stands.get(stand_id)?.planned == year }
+  claim if own_forest(old db, old tx, id, stand_id, seen.value) returns some(was) {
+    succeeds
+      == (was.terms is some(terms)
+        and limit.fits(was.plan, terms, year_in_finland(old tx.now), stand_id, year))
+  }
+
   var saved = access.forest_to_change(db, tx, id, :choose_year(stand_id))
   stand = saved.stand(stand_id)
   seen.check_unchanged(stand, changed_meanwhile)
@@ -48,10 +56,31 @@ fn check_year(db: State, saved: Forest, this_year: Year, stand_id: Int, year: Ye
 }
 
 export mutation withdraw(edit db: State, edit tx: Tx, id: Text, stand_id: Int, seen: Seen<Stand>) {
+  claim if succeeds { follows_rules(old db, db, Author.of(tx)) }
+  claim if succeeds {
+    db.stored(id)?.plan.stands.get(stand_id) is some(it) and it.planned is none
+  }
+
+  claim if own_forest(old db, old tx, id, stand_id, seen.value) returns some(_) {
+    succeeds == (seen.value.planned is not none)
+  }
+
   var saved = access.forest_to_change(db, tx, id, :choose_year(stand_id))
   stand = saved.stand(stand_id)
   seen.check_unchanged(stand, changed_meanwhile)
   year = stand.planned else fail calls.invalid("This stand has no year to withdraw.")
   saved.set_year(stand_id, none)
   db.save_forest(edit tx, id, saved, "withdrew {year} as the year for stand {stand.number}")
+}
+
+// For the claims above: the forest as it is this year, if the caller is in it, owns that stand and
+// has seen it as it is.
+fn own_forest(db: State, tx: Tx, id: Str, stand_id: Int, seen: Stand) -> Forest? {
+  found = try access.visible_forest(db, tx.user_id, tx.role, id)
+  current = found.as_of(year_in_finland(tx.now))
+  if current.plan.stands.get(stand_id) == seen and seen.owner_id == tx.user_id {
+    current
+  } else {
+    none
+  }
 }
