@@ -16,7 +16,7 @@ Who may see and do what:
 - Every stand belongs to one of the forest's owners.
 - Nobody can agree to terms in someone else's name, or take away someone else's agreement.
 - A proposal is never altered or replaced. It stands until it comes into force, an owner turns it down, or its maker withdraws it.
-- Each change to a forest is in its logbook, and nothing there is changed or removed while the forest exists.
+- Each change to a forest is in its logbook, and nothing there is changed or removed while the forest exists. Only someone in the forest writes there, in their own name.
 
 The limit:
 - A stand is open from its felling year until it has grown back. Felled in 2030 with 10 years to grow back, it's open from 2030 to 2039.

@@ -15,6 +15,10 @@ pub fn may_delete(was: Forest, user_id: Str, rank: Int) -> Bool {
   is_surveyor(was, user_id, rank) and was.owner_ids.is_empty()
 }
 
+pub fn may_write(there: Forest, author_id: Str, user_id: Str, rank: Int) -> Bool {
+  author_id == user_id and (there.owner_ids.has(user_id) or is_surveyor(there, user_id, rank))
+}
+
 fn is_surveyor(saved: Forest, user_id: Str, rank: Int) -> Bool {
   rank >= Role.admin.rank() or (rank >= Role.surveyor.rank() and saved.surveyor_id == user_id)
 }

@@ -146,9 +146,24 @@ pub State is saved_state.Stored {
       not forests.has(id) or logbook.count_under(id) > before.logbook.count_under(id)
     })
 
-    tx.guard_rule("each change to a forest is in its logbook", is_logged)
-    is_fixed = logbook.all_old_rows(before.logbook, entry => not forests.has(entry.owner))
-    tx.guard_rule("the logbook is never changed", is_fixed)
+    kept_logged = tx.keeps_rule("each change to a forest is in its logbook", is_logged)
+    proved require kept_logged
+
+    is_fixed =
+      logbook.all_changes(before.logbook, (key, was, _) => was is none or not forests.has(key.0))
+    kept_fixed = tx.keeps_rule("the logbook is never changed", is_fixed)
+    proved require kept_fixed
+
+    // A forest's first entry is written as it's started, so `after` has to do for that one.
+    is_own = logbook.all_changes(before.logbook, (key, _, now) => {
+      entry = opened(now) else return true
+      there = opened(before.forests.get(key.0) else forests.get(key.0) else return false)
+      there is some(it) and rules.may_write(it, entry.author_id, author.user_id, author.rank)
+    })
+
+    kept_own =
+      tx.keeps_rule("only someone in a forest writes in its logbook, in their own name", is_own)
+    proved require kept_own
   }
 
   // A start runs this too, so it covers rows that come from a backup or another release.
@@ -207,7 +222,7 @@ spec fn State.may_save(self, author: Author, id: Str, now: Forest, is_confirmed:
 }
 
 // The rules have to look inside every forest. main.stet claims that nothing else calls this.
-fn opened(stored: Private<Forest>?) -> Forest? {
+fn opened<T: Copy + Owned>(stored: Private<T>?) -> T? {
   row = try stored
   row.read(private_rows.read_as(row.owner))
 }

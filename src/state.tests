@@ -278,6 +278,22 @@ test "the logbook has each change to a forest, and is never changed itself" {
     == "the logbook is never changed"
 }
 
+test "only someone in a forest writes in its logbook, in their own name" {
+  rule = "only someone in a forest writes in its logbook, in their own name"
+  var before = State {}
+  before.forests.put("f", Private("f", sample_forest()))
+  expect broken_rule(before, "eero", :owner, (db, _) => note_by(edit db, "f", "eero")) is none
+  expect broken_rule(before, "sanna", :surveyor, (db, _) => note_by(edit db, "f", "sanna")) is none
+  expect broken_rule(before, "eero", :owner, (db, _) => note_by(edit db, "f", "aino")) == rule
+  expect broken_rule(before, "risto", :surveyor, (db, _) => note_by(edit db, "f", "risto")) == rule
+  expect broken_rule(before, "eero", :owner, (db, _) => note_by(edit db, "gone", "eero")) == rule
+}
+
+fn note_by(edit db: State, id: Str, author_id: Str) {
+  entry = Entry { at: in_2027, author_id, text: "Hello", is_note: true }
+  db.logbook.insert((id, "1"), Private(id, entry))
+}
+
 test "only its surveyor can delete a forest, once it has no owners" {
   var before = State {}
   before.forests.put("full", Private("full", sample_forest()))
