@@ -1,0 +1,225 @@
+// Plays years of a small forest's life on the real server and on a plain model of NOTES.md. They
+// have to accept the same requests, offer the same years and end up with the same plan. The model
+// calls none of the app's code.
+import calls { Edit, Seen }
+import random
+import server/scenarios { TestClient, day, move_clock }
+import /share/plan { Hectares, Terms, Year }
+import /share/survey { Survey }
+import ./account { signed_in }
+import ./agreement
+import ./main { play }
+import ./stands
+import ./village { Village, village }
+
+// Owner 0 is Aino and 1 is Eero. A stand's place in the list is one less than its id.
+data Patch { owner: Int, ares: Int, felled: Int? = none, planned: Int? = none }
+
+data Model {
+  year: Int = 2027,
+  patches: List<Patch>,
+  touching: Set<(Int, Int)>,  // in both orders
+  largest: Int = 400,
+  regrowth: Int = 5,
+}
+
+fn Model.is_open(self, at: Int, year: Int) -> Bool {
+  [@patches[at].felled, @patches[at].planned].any(cut => {
+    cut is some(start) and start <= year and year <= start + @regrowth - 1
+  })
+}
+
+fn Model.clearing_ares(self, at: Int, year: Int) -> Int {
+  var joined = Set.of([at])
+  for _ in @patches {
+    for (a, b) in @touching {
+      if joined.has(a) and @is_open(b, year) { joined.add(b) }
+    }
+  }
+
+  var ares = 0
+  for member in joined { ares += @patches[member].ares }
+  ares
+}
+
+// Whether that stand's cut is over the limit, and whether it comes too soon.
+fn Model.faults(self, at: Int) -> [Bool; 2] {
+  Patch { felled, planned, .. } = @patches[at]
+  cut = planned else return [false, false]
+  if felled == cut { return [false, false] }
+  largest = List.filled_by(@regrowth, later => @clearing_ares(at, cut + later)).max() else 0
+  [largest > @largest, felled is some(last) and cut < last + @regrowth]
+}
+
+fn Model.all_faults(self) -> List<Bool> {
+  List.filled_by(@patches.size * 2, i => @faults(i / 2)[i % 2])
+}
+
+fn Model.fits(self, at: Int, year: Int) -> Bool {
+  var tried = copy self
+  tried.patches[at].planned = year
+  @year <= year <= @year + 49 and @patches[at].felled != year and not tried.faults(at).has(true)
+}
+
+fn Model.nearest(self, at: Int, wanted: Int) -> Int? {
+  List
+    .filled_by(120, i => if i % 2 == 0 { wanted - i / 2 } else { wanted + (i + 1) / 2 })
+    .first_where(year => @fits(at, year))
+}
+
+// ## The steps
+
+fn Village.owner(self, owner: Int) -> TestClient {
+  if owner == 0 { @aino } else { @eero }
+}
+
+fn Village.owner_id(self, owner: Int) -> Text {
+  if owner == 0 { @aino_id } else { @eero_id }
+}
+
+fn choose(here: Village, edit model: Model, owner: Int, at: Int, year: Int) {
+  choosing = here.choosing(at + 1, Year(year))
+  if model.patches[at].owner != owner {
+    expect here.owner(owner).send(choosing) fails e and e.kind is :forbidden
+  } else if model.fits(at, year) {
+    here.owner(owner).send(choosing)
+    model.patches[at].planned = year
+  } else {
+    offer = if model.nearest(at, year) is some(near) { "fits is {near}." } else { "things stand." }
+    expect here.owner(owner).send(choosing) fails e and e.message.ends_with(offer)
+  }
+}
+
+fn withdraw(here: Village, edit model: Model, owner: Int, at: Int) {
+  is_fair = model.patches[at].owner == owner and model.patches[at].planned is not none
+  expect (here.owner(owner).post_call(here.withdrawing(at + 1)).status() == 200) == is_fair
+  if is_fair { model.patches[at].planned = none }
+}
+
+// The surveyor saves `corrected`, and confirms it if they're asked and `insists`.
+fn correct(here: Village, edit model: Model, corrected: Model, at: Int, insists: Bool) {
+  (seen, patch) = (here.survey(at + 1), corrected.patches[at])
+  change = Edit.of(seen, Survey {
+    ..seen,
+    owner_id: here.owner_id(patch.owner),
+    area: Hectares.units(patch.ares),
+    felled: patch.felled.map(year => Year(year)),
+    neighbors: [1, 2, 3, 4, 5].filter(id => corrected.touching.has((at, id - 1))),
+  })
+
+  (before, after) = (model.all_faults(), corrected.all_faults())
+  is_asked = List.filled_by(after.size, i => after[i] and not before[i]).has(true)
+  if is_asked {
+    expect here.sanna.send(Server.stands.correct(here.id, at + 1, change)) fails e
+      and e.message.contains("Confirm that it's right")
+    if not insists { return }
+  }
+
+  _ = here.sanna.send(Server.stands.correct(here.id, at + 1, change, is_asked))
+  model = corrected
+}
+
+fn random_correction(model: Model, at: Int, edit rng: random.Rng) -> Model {
+  var corrected = copy model
+  edit patch = corrected.patches[at]
+  match rng.below(6) {
+    0 => patch.ares = 50 + 50 * rng.below(6)
+    1 => patch.felled = none
+    2 => (patch.owner, patch.planned) = (1 - patch.owner, none)
+    3 => {
+      other = (at + 1 + rng.below(4)) % 5
+      for pair in [(at, other), (other, at)] {
+        if model.touching.has(pair) {
+          corrected.touching.swap_remove(pair)
+        } else {
+          corrected.touching.add(pair)
+        }
+      }
+    }
+    else => patch.felled = model.year - rng.below(4)
+  }
+
+  corrected
+}
+
+fn change_terms(here: Village, edit model: Model, largest: Int, regrowth: Int) {
+  if (largest, regrowth) == (model.largest, model.regrowth) { return }
+  (terms, proposed) = (terms_of(largest, regrowth), Model { ..model, largest, regrowth })
+  here.aino.send(Server.agreement.propose(here.id, terms))
+  agreeing = Server.agreement.agree(here.id, Seen.of(terms))
+  if proposed.all_faults().has(true) {
+    expect here.eero.send(agreeing) fails e and e.message.contains("can't come into force")
+    here.eero.send(Server.agreement.turn_down(here.id, Seen.of(terms)))
+  } else {
+    here.eero.send(agreeing)
+    model = proposed
+  }
+}
+
+fn terms_of(largest: Int, regrowth: Int) -> Terms {
+  Terms { largest_clearing: Hectares.units(largest), regrowth_years: regrowth }
+}
+
+fn pass_a_year(edit here: Village, edit model: Model) {
+  move_clock(365 * day)
+  (here.sanna, here.aino, here.eero) = (signed_in("Sanna"), signed_in("Aino"), signed_in("Eero"))
+  for edit patch in model.patches {
+    if patch.planned == model.year { (patch.felled, patch.planned) = (model.year, none) }
+  }
+
+  model.year += 1
+}
+
+fn expect_same(here: Village, model: Model) {
+  shown = here.forest()
+  expect shown.this_year == model.year and shown.terms == terms_of(model.largest, model.regrowth)
+  for at, patch in model.patches {
+    stand = shown.plan.stands[at + 1]
+    expect stand.owner_id == here.owner_id(patch.owner) and stand.area.units == patch.ares
+    expect stand.felled.map(year => Int(year)) == patch.felled
+    expect stand.planned.map(year => Int(year)) == patch.planned
+  }
+
+  expect shown.plan.borders.size * 2 == model.touching.size
+  expect shown.plan.borders.all(((a, b)) => model.touching.has((a - 1, b - 1)))
+}
+
+// Five stands in a row, whose owners alternate.
+fn start_with(here: Village) -> Model {
+  var model = Model { patches: [], touching: Set() }
+  for at, ares in [200, 150, 100, 250, 150] {
+    model.patches.push(Patch { owner: at % 2, ares })
+    _ = here.add_stand(here.owner_id(at % 2), Hectares.units(ares), if at > 0 { [at] } else { [] })
+    if at > 0 {
+      for pair in [(at - 1, at), (at, at - 1)] { model.touching.add(pair) }
+    }
+  }
+
+  here.agree_on(terms_of(model.largest, model.regrowth))
+  model
+}
+
+test "the server agrees with a plain model, as the years go by" (seed: u32) with scenarios {
+  set_time_limit(2m)
+  play(() => {
+    var here = village(), rng = random.new(seed)
+    var model = start_with(here)
+    for _ in 0..120 {
+      at = rng.below(5)
+      owner = if rng.below(8) == 0 { rng.below(2) } else { model.patches[at].owner }
+      match rng.below(16) {
+        0..=6 => choose(here, edit model, owner, at, model.year - 1 + rng.below(10))
+        7 => choose(here, edit model, owner, at, model.year + 48 + rng.below(3))
+        8 => withdraw(here, edit model, owner, at)
+        9..=12 => {
+          corrected = random_correction(model, at, edit rng)
+          correct(here, edit model, corrected, at, rng.below(2) == 0)
+        }
+        13..=14 => change_terms(here, edit model, 300 + 100 * rng.below(3), 2 + rng.below(6))
+        else => pass_a_year(edit here, edit model)
+      }
+
+      expect_same(here, model)
+    }
+  })
+}
