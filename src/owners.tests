@@ -34,6 +34,18 @@ test "nobody is added twice, or renamed by being added" with scenarios {
   })
 }
 
+test "a forest can have 100 owners, and no more" with scenarios {
+  play(() => {
+    here = village()
+    for n in 3..=100 {
+      _ = here.sanna.send(Server.owners.add(here.id, "Owner", "{n}@example.com"))
+    }
+
+    expect here.sanna.send(Server.owners.add(here.id, "Owner", "101@example.com")) fails e
+      and e.message == "A forest can have up to 100 owners."
+  })
+}
+
 test "an owner who is removed can no longer see the forest" with scenarios, test_tabs {
   play(() => {
     here = village()

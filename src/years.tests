@@ -42,6 +42,25 @@ test "of two owners who save at the same moment, exactly one succeeds" {
   })
 }
 
+test "of a choice and slower regrowth that can't both stand, exactly one succeeds" {
+  play(() => {
+    here = two_neighbors()
+    slower = Terms { ..usual_terms, regrowth_years: 10 }
+    here.correct(1, it => it.felled = 2025)
+    here.aino.send(Server.agreement.propose(here.id, slower))
+    saves = [
+      here.aino.new_call(here.choosing(1, 2030)),
+      here.eero.new_call(Server.agreement.agree(here.id, Seen.of(slower))),
+    ]
+
+    simulate(only: [], () => {
+      replies = tasks.map_index(2, i => saves[i].send())
+      expect replies.count(reply => reply.status() == 200) == 1
+      expect (here.stand(1).planned == 2030) != (here.forest().terms == slower)
+    })
+  })
+}
+
 test "only a stand's owner can choose or withdraw its year" {
   play(() => {
     here = two_neighbors()
