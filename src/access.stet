@@ -37,6 +37,8 @@ pub fn visible_forest(db: State, user_id: Str, rank: Int, id: Str) -> Forest? {
 const no_such_forest = "There's no such forest, or you aren't in it."
 
 pub fn forest_to_show(db: State, user: User, id: Str) -> Forest {
+  claim before visible_forest(_, asker, rank, _) { asker == user.id and rank == user.role }
+
   visible_forest(db, user.id, user.role, id) else fail calls.not_found(no_such_forest)
 }
 
@@ -76,6 +78,8 @@ fn refusal(saved: Forest, user_id: Str, rank: Int, action: Action) -> Str? {
 
 // Returns the forest as it is this year, if the user may do `action` there.
 pub fn forest_to_change(db: State, tx: Tx, id: Str, action: Action) -> Forest {
+  claim before visible_forest(_, asker, rank, _) { asker == tx.user_id and rank == tx.role }
+
   found = visible_forest(db, tx.user_id, tx.role, id) else fail calls.not_found(no_such_forest)
   saved = found.as_of(year_in_finland(tx.now))
   if refusal(saved, tx.user_id, tx.role, action) is some(reason) { fail calls.forbidden(reason) }
@@ -84,6 +88,8 @@ pub fn forest_to_change(db: State, tx: Tx, id: Str, action: Action) -> Forest {
 
 // The forests that the user may see, by id.
 pub fn forests_of(db: State, user: User) -> Map<Text, Forest> {
+  claim before visible_forest(_, asker, rank, _) { asker == user.id and rank == user.role }
+
   ids = if user.role >= Role.admin.rank() {
     db.forests.all().keys()
   } else {

@@ -13,7 +13,7 @@ import server/http
 import server/private_rows
 import server/saved_state
 import ./access
-import ./harms
+import ./harms  // so that its claims are proved
 import ./people
 import ./routes
 import ./stands
@@ -25,6 +25,13 @@ claim never uses private_rows.read_as except [
   access.logbook,
   state.State.rules,
   state.State.invariants,
+]
+
+// `visible_forest` believes whatever user it's told of. These each claim to pass it their caller.
+claim never uses access.visible_forest except [
+  access.forest_to_show,
+  access.forest_to_change,
+  access.forests_of,
 ]
 
 // Only these can confirm a survey, and each claims to do so just when the surveyor has.
