@@ -27,12 +27,14 @@ The limit:
 - The year that's offered is the nearest one that fits.
 - No change puts a planned cut over the limit, or before its stand has grown back, except a survey that the surveyor has confirmed.
 - The terms change only when every owner has agreed to the same proposal, and no planned cut would break it, by being over the limit or by coming before its stand has grown back.
+- No felling year is saved that comes before its stand has grown back, or more than 49 years after this one.
 - Nobody can choose a year until there are terms.
 - Nobody can choose a year that has passed, or take back a cut whose year has passed.
 
 ## Other rules
 - The year changes at midnight in Finland.
 - A stand has one planned year at a time: this year, or one of the 49 after it. It can't be felled again until it has grown back.
+- The surveyor is only asked about cuts that a survey newly breaks, and one confirmation covers them all.
 - Of two years that are equally near, the later is offered, since the trees go on growing.
 - A stand that's larger than the limit can't be planned. The surveyor has to record it as smaller stands.
 - An owner can always withdraw a year that hasn't passed.

@@ -17,27 +17,48 @@ Open http://127.0.0.1:8081, sign in, and start a forest. Add its owners by email
 ## What's proved
 For every mutation, including any that's added later (src/state.stet and src/rules.stet):
 - Only a stand's owner sets or withdraws its year. The year also goes if the surveyor removes the stand or gives it to someone else.
-- A year that's saved hasn't passed, and never puts its stand in a clearing over the limit.
-- The terms change only if every owner has agreed to them and no cut still to come would break them. Nobody agrees in another's name.
-- Only a surveyor starts a forest. Only its own surveyor or an admin changes its stands, borders and owners, or deletes it. Each stand belongs to one of its owners.
+- A year that's saved is this year or one of the next 49. It comes after the stand has grown back, and never puts it in a clearing over the limit.
+- The terms change only if every owner has agreed to them, and no cut still to come would then be over the limit or come before its stand has grown back.
+- Nothing else puts a planned cut over the limit, or leaves it too soon, but a survey that was sent with the surveyor's confirmation (src/harms.stet). So a plan can still break its terms in that one way.
+- A proposal is made by an owner or a surveyor in their own name, and is never altered or replaced. Only an owner or its maker ends it. Nobody agrees in another's name, or takes another's agreement off a proposal that stands.
+- Only a surveyor starts a forest. Only its own surveyor or an admin changes its stands, borders and owners, or deletes it. An owner can't take back a cut whose year has passed.
+- Each stand belongs to one of the forest's owners, no stand's id is used again, and no cut is recorded as made in a later year. A border joins two of the forest's stands, with the lower id first.
+- Each change to a forest adds to its logbook. Only someone in the forest writes there, in their own name, and no entry is changed or removed while the forest exists.
+
+For today's mutations:
+- Once an owner is let into the forest and has seen their stand as it is, their year is accepted exactly when it fits, and their withdrawal whenever there's a year to withdraw. What's saved is what they asked for.
+- A new stand is saved with just the details and neighbors that were sent, and a removed one is gone.
+- The check that asks the surveyor to confirm does so only if a cut would newly be over the limit or too soon.
 
 For the functions that the server and the page share (share/):
-- A year's clearings are whole groups of touching, open stands, with the right areas, and no open stand is left out.
-- The check of a year passes exactly when that year fits. A choice that passes, or a withdrawal, makes no new clearing over the limit, anywhere or in any year.
+- A year's clearings are whole groups of touching, open stands, with the right areas, largest first. Each open stand is in exactly one.
+- The check of a year passes exactly when that year fits, and the reason that it gives otherwise is true. A clearing that it names is in the first of the cut's own years that's over the limit.
+- A choice that passes, or a withdrawal, makes no new clearing over the limit, anywhere or in any year.
 - The year that's offered is the nearest that fits, and one is offered whenever any fits.
+- A survey sets that stand's details and borders to just what it says. Neither that nor a removal touches another stand, or a border between two others.
+- The year changes at midnight, two hours ahead of UTC. A cut whose year has passed then becomes the stand's last felling, and nothing else in the plan changes.
 
-And the functions that let a query read a forest or its logbook only do so for its owners, its surveyor and the admins.
+And a query or a mutation can only look inside a forest or its logbook if the caller is one of its owners, its surveyor or an admin.
+
+### Where the proofs stop
+- The rules are about changes, from an empty forest onward. They say nothing of rows that an earlier release saved. One of those may have a cut that's too soon, which the plan then shows.
+- A confirmation covers the whole save, and not just the cuts that the warning named. A cut that's over the limit already can be made worse without one.
+- They trust the server's clock, Stet's store and its sign-in, and say nothing of a call that panics, which saves nothing.
+
+## What's checked at run time
+The rules for every mutation are also checked on each change. These two are only checked, and not proved:
+- Only staff set someone else's name.
+- A server doesn't start on saved rows whose borders aren't sound, as from a backup or another release.
 
 ## What's only tested
-- That the year an owner asks for is the one that's saved, and what each refusal says.
+- That an owner is let into their forest, and that a fair survey, proposal or agreement is accepted. That a correction saves what was typed. src/model.tests plays years of choices, corrections and new terms against a plain model.
+- The limits of 500 stands and 100 owners, and that no two stands have one number.
+- What each refusal and logbook entry says.
 - That races, lost replies, old screens and restarts come out right, and that no reply tells an outsider what's planned.
-- Which year it is in Finland, and that a forest's past cuts then count as made. The proofs above rest on both.
-- That the surveyor is asked before a correction puts a planned cut over the limit. They may then save it, so a plan can be over the limit, and shows that it is.
-- The logbook. That each change is in it, and that it's never edited, is also checked on every call.
-- Everything that the page draws, and accounts. test/largest_forest.mjs runs 500 stands through the built server.
+- Everything that the page draws, including the warning to the surveyor and the notice of a cut that has to move, and accounts. test/largest_forest.mjs runs 500 stands through the built server.
 
 ## Reading the code
-Start with share/plan.stet, share/clearings.stet and share/limit.stet, which have the idea. src/ is the server, where access.stet says who may do what. site/src/ is the page, where sketch.stet works out the map. After changing a saved type, run `stet accept`.
+Start with share/plan.stet, share/clearings.stet and share/limit.stet, which have the idea. src/ is the server, where access.stet says who may do what, and rules.stet how a forest may change. site/src/ is the page, where sketch.stet works out the map. After changing a saved type, run `stet accept`.
 
 The page uses Stet's look, data table, zoomable frame, multi-select, dialogs and toasts. It leaves out widgets/tabs, since a forest's sections are screens with addresses of their own. The surveyor's placing map isn't zoomable, since a click there moves the stand and a double click would zoom too.
 
