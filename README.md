@@ -21,7 +21,7 @@ For every mutation, including any that's added later (src/state.stet and src/rul
 - The terms change only if every owner has agreed to them, and no cut still to come would then be over the limit or come before its stand has grown back.
 - Nothing else puts a planned cut over the limit, or leaves it too soon, but a survey that was sent with the surveyor's confirmation (src/harms.stet). So a plan can still break its terms in that one way.
 - A proposal is made by an owner or a surveyor in their own name, and is never altered or replaced. Only an owner or its maker ends it. Nobody agrees in another's name, or takes another's agreement off a proposal that stands.
-- Only a surveyor starts a forest. Only its own surveyor or an admin changes its stands, borders and owners, or deletes it. An owner can't take back a cut whose year has passed.
+- Only a surveyor starts a forest. Only its own surveyor or an admin changes its stands, borders and owners, or deletes it. Nobody else can take back a cut whose year has passed.
 - Each stand belongs to one of the forest's owners, no stand's id is used again, and no cut is recorded as made in a later year. A border joins two of the forest's stands, with the lower id first.
 - Each change to a forest adds to its logbook. Only someone in the forest writes there, in their own name, and no entry is changed or removed while the forest exists.
 
