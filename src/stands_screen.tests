@@ -1,10 +1,11 @@
 // The survey, through the page.
 import test_tabs { css }
-import server/scenarios
+import server/scenarios { wait }
 import /share/survey { Survey }
 import ./kuusiharju { kuusiharju }
 import ./main { play }
 import ./village { village }
+import ./years { two_neighbors }
 
 with scenarios, test_tabs
 
@@ -76,6 +77,37 @@ test "the surveyor's mistakes are explained, and then they correct a stand and r
     tab.click("Remove")
     tab.click("Remove it")
     expect tab.count(css("tbody .row-link")) == 13
+  })
+}
+
+test "a confirmation doesn't cover a cut that's planned after the surveyor gave it" {
+  play(() => {
+    here = two_neighbors()
+    _ = here.add_stand(here.eero_id, 1.0, neighbors: [1])
+    here.aino.send(here.choosing(1, 2030))
+    tab = here.sanna.open_tab("/forests/{here.id}/stands/2")
+    tab.type("Last felled, if it's still growing back", "2027")
+    expect tab.has_text(css(".breach"), "planned for stand 1 (Aino) over the limit")
+    tab.click("It's right, so record it anyway")
+
+    // Eero's choice comes while the save is on its way, or long enough before it to be shown.
+    if each(true, false) {
+      tab.set_network(:late_request(2s))
+      tab.click("Save")
+      here.eero.send(here.choosing(3, 2030))
+    } else {
+      here.eero.send(here.choosing(3, 2030))
+      wait(20s)
+      tab.click("Save")
+    }
+
+    wait(20s)
+    tab.set_network(:ok)
+    expect here.stand(2).felled is none
+    expect tab.has_text(css(".breach"), "stand 1 (Aino) and stand 3 (Eero) over the limit")
+    tab.click("It's right, so record it anyway")
+    tab.click("Save")
+    expect here.stand(2).felled == 2027
   })
 }
 
