@@ -60,40 +60,56 @@ pub fn cuts_over(plan: Plan, terms: Terms) -> List<Int> {
   over
 }
 
-// The cuts that a change to the survey would newly put over the limit.
-pub fn newly_over(before: Plan, after: Plan, terms: Terms?) -> List<Int> {
+// The planned cuts that a change to the survey breaks, by their stands' ids.
+pub data BrokenCuts { over: List<Int> = [], too_soon: List<Int> = [] }
+
+pub fn BrokenCuts.is_empty(self) -> Bool { @over.is_empty() and @too_soon.is_empty() }
+
+// Whether confirming these confirms all of `others`, each for the same fault.
+pub fn BrokenCuts.covers(self, others: BrokenCuts) -> Bool {
+  others.over.all(id => @over.has(id)) and others.too_soon.all(id => @too_soon.has(id))
+}
+
+pub fn broken_by(before: Plan, after: Plan, terms: Terms?) -> BrokenCuts {
   claim every id: Int {
-    result.has(id)
-      == (terms is some(it) and is_cut_over(after, it, id) and not is_cut_over(before, it, id))
+    result.over.has(id) == (terms is some(it) and is_newly_over(before, after, it, id))
   }
 
-  agreed = terms else return []
-  over = cuts_over(after, agreed)
+  claim every id: Int {
+    result.too_soon.has(id) == (terms is some(it) and is_newly_too_soon(before, after, it, id))
+  }
+
+  agreed = terms else return BrokenCuts {}
+  BrokenCuts {
+    over: newly_over(before, after, agreed),
+    too_soon: newly_too_soon(before, after, agreed),
+  }
+}
+
+pub spec fn is_newly_over(before: Plan, after: Plan, terms: Terms, id: Int) -> Bool {
+  is_cut_over(after, terms, id) and not is_cut_over(before, terms, id)
+}
+
+fn newly_over(before: Plan, after: Plan, terms: Terms) -> List<Int> {
+  claim every id: Int { result.has(id) == is_newly_over(before, after, terms, id) }
+
+  over = cuts_over(after, terms)
   if over.is_empty() { return [] }  // This is the usual case, and saves a second search.
-  already = cuts_over(before, agreed)
+  already = cuts_over(before, terms)
   over.filter(id => not already.has(id))
 }
 
-// The cuts that a change to the survey would newly leave before their stands have grown back.
-pub fn newly_too_soon(before: Plan, after: Plan, terms: Terms?) -> List<Int> {
-  claim every id: Int {
-    result.has(id)
-      == (terms is some(it)
-        and is_cut_too_soon(after, it, id)
-        and not is_cut_too_soon(before, it, id))
-  }
-
-  agreed = terms else return []
-  already = cuts_too_soon(before, agreed)
-  cuts_too_soon(after, agreed).filter(id => not already.has(id))
+pub spec fn is_newly_too_soon(before: Plan, after: Plan, terms: Terms, id: Int) -> Bool {
+  is_cut_too_soon(after, terms, id) and not is_cut_too_soon(before, terms, id)
 }
 
-// Each cut that's over the limit or too soon was so already.
-pub spec fn breaks_no_cut(before: Plan, after: Plan, terms: Terms) -> Bool {
-  every id: Int {
-    (if is_cut_over(after, terms, id) { is_cut_over(before, terms, id) })
-      and (if is_cut_too_soon(after, terms, id) { is_cut_too_soon(before, terms, id) })
+fn newly_too_soon(before: Plan, after: Plan, terms: Terms) -> List<Int> {
+  claim every id: Int {
+    result.has(id) == is_newly_too_soon(before, after, terms, id)
   }
+
+  already = cuts_too_soon(before, terms)
+  cuts_too_soon(after, terms).filter(id => not already.has(id))
 }
 
 fn is_over(plan: Plan, terms: Terms, id: Int, edit by_year: Map<Int, Set<Int>>) -> Bool {

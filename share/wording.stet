@@ -1,4 +1,5 @@
 // How areas, years and stands are put into words, both on the page and in the server's refusals.
+import ./breaches { BrokenCuts }
 import ./limit { Objection }
 import ./plan { Hectares, Plan, Terms, Year, years_ahead }
 import ./shown_forest { Owner }
@@ -56,10 +57,11 @@ pub fn objection(plan: Plan, terms: Terms, owners: [Owner], id: Int, reason: Obj
 
 // What a survey would do to the planned cuts, or none if it does them no harm. `name` puts a list
 // of stands into words.
-pub fn survey_warning(over: [Int], too_soon: [Int], name: fn([Int]) -> Text) -> Text? {
-  claim (result is none) == (over.is_empty() and too_soon.is_empty())
+pub fn survey_warning(broken: BrokenCuts, name: fn([Int]) -> Text) -> Text? {
+  claim (result is none) == broken.is_empty()
 
-  if over.is_empty() and too_soon.is_empty() { return none }
+  if broken.is_empty() { return none }
+  BrokenCuts { over, too_soon } = broken
   var harms = List<Text>()
   if not over.is_empty() {
     harms.push("puts what's planned for {name(over)} over the limit")

@@ -6,18 +6,19 @@ import /share/limit { is_within_limit, keeps_limit }
 import /share/plan { Plan, Terms, leaves_open }
 import ./rules { Change }
 
-// A plan that keeps to its terms goes on doing so, unless the surveyor confirms a survey.
+// A plan that keeps to its terms goes on doing so, but for the very cuts that the surveyor
+// confirms.
 pub proof fn only_a_confirmed_survey_breaks_a_cut(change: Change, terms: Terms, id: Int) {
   require change.respects_limit() and change.respects_regrowth_and_reach()
   require change.has_agreed_terms() and change.breaks_no_cut_unasked()
-  require change.now.terms == terms and not change.is_confirmed
+  require change.now.terms == terms
 
   spec (was, now) = (change.was, change.now)
-  claim if is_cut_over(now.plan, terms, id) {
+  claim if is_cut_over(now.plan, terms, id) and not change.confirmed.over.has(id) {
     was.terms == terms and is_cut_over(was.plan, terms, id)
   }
 
-  claim if is_cut_too_soon(now.plan, terms, id) {
+  claim if is_cut_too_soon(now.plan, terms, id) and not change.confirmed.too_soon.has(id) {
     was.terms == terms and is_cut_too_soon(was.plan, terms, id)
   }
 

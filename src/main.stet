@@ -34,7 +34,7 @@ claim never uses access.visible_forest except [
   access.forests_of,
 ]
 
-// Only these can confirm a survey, and each claims to do so just when the surveyor has.
+// Only these can confirm a survey, and each claims to confirm no more than the surveyor has.
 claim never uses state.State.save_survey except [stands.add, stands.correct]
 
 fn main() {

@@ -4,6 +4,7 @@
 import calls { Edit, Seen }
 import random
 import server/scenarios { TestClient, day, move_clock }
+import /share/breaches { BrokenCuts }
 import /share/plan { Hectares, Terms, Year }
 import /share/survey { Survey }
 import ./account { signed_in }
@@ -69,6 +70,8 @@ fn Model.nearest(self, at: Int, wanted: Int) -> Int? {
 
 // ## The steps
 
+const all_ids: List<Int> = [1, 2, 3, 4, 5]
+
 fn Village.owner(self, owner: Int) -> TestClient {
   if owner == 0 { @aino } else { @eero }
 }
@@ -104,19 +107,28 @@ fn correct(here: Village, edit model: Model, corrected: Model, at: Int, insists:
     owner_id: here.owner_id(patch.owner),
     area: Hectares.units(patch.ares),
     felled: patch.felled.map(year => Year(year)),
-    neighbors: [1, 2, 3, 4, 5].filter(id => corrected.touching.has((at, id - 1))),
+    neighbors: all_ids.filter(id => corrected.touching.has((at, id - 1))),
   })
 
-  (before, after) = (model.all_faults(), corrected.all_faults())
-  is_asked = List.filled_by(after.size, i => after[i] and not before[i]).has(true)
-  if is_asked {
-    expect here.sanna.send(Server.stands.correct(here.id, at + 1, change)) fails e
-      and e.message.contains("Confirm that it's right")
-    if not insists { return }
+  broken = BrokenCuts {
+    over: all_ids.filter(id => corrected.faults(id - 1)[0] and not model.faults(id - 1)[0]),
+    too_soon: all_ids.filter(id => corrected.faults(id - 1)[1] and not model.faults(id - 1)[1]),
   }
 
-  _ = here.sanna.send(Server.stands.correct(here.id, at + 1, change, is_asked))
+  for too_few in all_but_one(broken) {
+    expect here.sanna.send(Server.stands.correct(here.id, at + 1, change, too_few)) fails e
+      and e.message.contains("Confirm that it's right")
+  }
+
+  if broken != BrokenCuts {} and not insists { return }
+  _ = here.sanna.send(Server.stands.correct(here.id, at + 1, change, broken))
   model = corrected
+}
+
+// Each way to leave one cut out of a confirmation.
+fn all_but_one(cuts: BrokenCuts) -> List<BrokenCuts> {
+  cuts.over.map(id => BrokenCuts { ..cuts, over: cuts.over.filter(it => it != id) })
+    + cuts.too_soon.map(id => BrokenCuts { ..cuts, too_soon: cuts.too_soon.filter(it => it != id) })
 }
 
 fn random_correction(model: Model, at: Int, edit rng: random.Rng) -> Model {

@@ -1,6 +1,6 @@
 // How a forest may change. `State.rules` holds every change to these, whichever mutation made it.
 // They don't call access.stet, or a mistake there would be in the rule too.
-import /share/breaches
+import /share/breaches { BrokenCuts }
 import /share/limit
 import /share/plan { Plan, Stand, Terms, Year }
 import ./forest { Forest }
@@ -24,14 +24,14 @@ fn is_surveyor(saved: Forest, user_id: Str, rank: Int) -> Bool {
 }
 
 // One person's change to a forest. In `was`, any cut whose year has passed already counts as made.
-// `is_confirmed` means that the surveyor has said to save a survey even if it breaks a planned cut.
+// `confirmed` has the planned cuts that the surveyor has said a survey may break.
 pub data Change {
   was: Forest,
   now: Forest,
   user_id: Text,
   rank: Int,
   this_year: Year,
-  is_confirmed: Bool = false,
+  confirmed: BrokenCuts = BrokenCuts {},
 }
 
 // The rules for a change to a forest. A broken one is logged by its `text`.
@@ -144,10 +144,8 @@ pub fn Change.reuses_no_stand_id(self) -> Bool {
 
 // A survey that adds nothing can't break a planned cut, so the slow search is skipped for it.
 pub fn Change.breaks_no_cut_unasked(self) -> Bool {
-  @is_confirmed
-    or adds_nothing(@was.plan, @now.plan)
-    or (breaches.newly_over(@was.plan, @now.plan, @now.terms).is_empty()
-      and breaches.newly_too_soon(@was.plan, @now.plan, @now.terms).is_empty())
+  adds_nothing(@was.plan, @now.plan)
+    or @confirmed.covers(breaches.broken_by(@was.plan, @now.plan, @now.terms))
 }
 
 // There's no new stand or border, and no stand has another area or last felling.

@@ -2,7 +2,7 @@
 import calls { Edit, Seen }
 import unicode
 import server/backend { Staff, Tx }
-import /share/breaches
+import /share/breaches { BrokenCuts }
 import /share/plan { Plan, Stand, max_stands, year_in_finland }
 import /share/survey { Survey }
 import /share/wording
@@ -19,7 +19,7 @@ export mutation add(
   edit tx: Tx,
   id: Text,
   details: Survey,
-  accepts_breach: Bool = false,
+  confirmed: BrokenCuts = BrokenCuts {},
 ) -> Int {
   claim if succeeds {
     db.stored(id) is some(now)
@@ -30,7 +30,7 @@ export mutation add(
   }
 
   claim if succeeds { follows_rules(old db, db, Author.of(tx)) }
-  claim before State.save_survey(_, _, _, _, _, is_confirmed) { is_confirmed == accepts_breach }
+  claim before State.save_survey(_, _, _, _, _, broken) { confirmed.covers(broken) }
 
   var saved = access.forest_to_change(db, tx, id, :survey)
   if saved.plan.stands.size >= max_stands {
@@ -39,10 +39,10 @@ export mutation add(
 
   saved.last_stand_id += 1
   stand_id = saved.last_stand_id
-  record(edit saved, tx, stand_id, details, accepts_breach)
+  broken = record(edit saved, tx, stand_id, details, confirmed)
   (area, owner) = (wording.hectares(details.area), account.name_of(db, details.owner_id))
   deed = "recorded stand {details.number}, of {area}, as {owner}'s"
-  db.save_survey(edit tx, id, saved, deed, accepts_breach)
+  db.save_survey(edit tx, id, saved, deed, broken)
   stand_id
 }
 
@@ -53,17 +53,17 @@ export mutation correct(
   id: Text,
   stand_id: Int,
   change: Edit<Survey>,
-  accepts_breach: Bool = false,
+  confirmed: BrokenCuts = BrokenCuts {},
 ) -> Survey {
   claim if succeeds { follows_rules(old db, db, Author.of(tx)) }
-  claim before State.save_survey(_, _, _, _, _, is_confirmed) { is_confirmed == accepts_breach }
+  claim before State.save_survey(_, _, _, _, _, broken) { confirmed.covers(broken) }
 
   var saved = access.forest_to_change(db, tx, id, :survey)
   was = survey_of(saved, stand_id)
   typed = change.over(was)
   if typed == was { return typed }
-  record(edit saved, tx, stand_id, typed, accepts_breach)
-  db.save_survey(edit tx, id, saved, correction(db, saved.plan, was, typed), accepts_breach)
+  broken = record(edit saved, tx, stand_id, typed, confirmed)
+  db.save_survey(edit tx, id, saved, correction(db, saved.plan, was, typed), broken)
   survey_of(saved, stand_id)
 }
 
@@ -116,8 +116,14 @@ fn survey_of(saved: Forest, stand_id: Int) -> Survey {
 }
 
 // The survey has to be able to say what's really on the ground, even if a planned cut then breaks
-// the terms. But the surveyor is told first, in case it's a slip.
-fn record(edit saved: Forest, tx: Tx, stand_id: Int, details: Survey, accepts_breach: Bool) {
+// the terms. But the surveyor is told first, in case it's a slip. Returns the cuts that it breaks.
+fn record(
+  edit saved: Forest,
+  tx: Tx,
+  stand_id: Int,
+  details: Survey,
+  confirmed: BrokenCuts,
+) -> BrokenCuts {
   claim identical(saved, Forest { ..old saved, plan: saved.plan })
   claim if succeeds {
     identical(saved.plan, survey.applied((old saved).plan, stand_id, details))
@@ -133,18 +139,18 @@ fn record(edit saved: Forest, tx: Tx, stand_id: Int, details: Survey, accepts_br
 
   check_survey(saved, stand_id, details, year_in_finland(tx.now))
   recorded = survey.applied(saved.plan, stand_id, details)
-  if not accepts_breach { check_no_breach(saved, recorded) }
+  broken = breaches.broken_by(saved.plan, recorded, saved.terms)
+  check_confirmed(recorded, broken, confirmed)
   saved.plan = recorded
+  broken
 }
 
-fn check_no_breach(saved: Forest, recorded: Plan) {
-  // The surveyor is asked when a cut would be broken, and only then.
-  claim succeeds
-    == (if saved.terms is some(terms) { breaches.breaks_no_cut(saved.plan, recorded, terms) })
+fn check_confirmed(recorded: Plan, broken: BrokenCuts, confirmed: BrokenCuts) {
+  // The surveyor is asked when a cut that they haven't confirmed would be broken, and only then.
+  claim succeeds == confirmed.covers(broken)
 
-  over = breaches.newly_over(saved.plan, recorded, saved.terms)
-  too_soon = breaches.newly_too_soon(saved.plan, recorded, saved.terms)
-  warning = wording.survey_warning(over, too_soon, ids => wording.stands(recorded, ids)) else return
+  if not confirmed.is_empty() { return }
+  warning = wording.survey_warning(broken, ids => wording.stands(recorded, ids)) else return
   fail calls.invalid("{warning} Confirm that it's right, and save again.")
 }
 

@@ -4,6 +4,7 @@ import server/members
 import server/private_rows { Private }
 import server/saved_state
 import server/store
+import /share/breaches { BrokenCuts }
 import /share/plan { year_in_finland }
 import ./forest { Forest }
 import ./roles { Role }
@@ -17,6 +18,9 @@ pub type UserName = Text
 // A note is in its author's own words. Any other text follows their name, as in "planned stand 4".
 pub data Entry { at: Moment, author_id: Text, text: Text, is_note: Bool }
 
+// The cuts that a forest's latest survey was confirmed to break, and how many surveys it has had.
+data Confirmation { count: Int, cuts: BrokenCuts }
+
 pub type State {
   // By user id. Show these to others, and not email addresses.
   pub names: store.Table<Text, UserName> = store.Table(),
@@ -28,9 +32,9 @@ pub type State {
   // By the forest's id and then the entry's. Each row's owner is its forest.
   pub logbook: store.Table<(Text, Text), Private<Entry>> = store.Table(),
 
-  // By the forest's id. The rules can't see a request, so they tell that the surveyor has confirmed
-  // a survey by this count going up in the same change.
-  confirmations: store.Table<Text, Int, store.Unsaved> = store.Table(),
+  // By the forest's id. The rules can't see a request, so they read what the surveyor has confirmed
+  // from here. It only counts in the change that wrote it.
+  confirmations: store.Table<Text, Confirmation, store.Unsaved> = store.Table(),
 }
 
 pub State is store.Tables
@@ -44,27 +48,28 @@ pub fn State.save_forest(
   take saved: Forest,
   deed: Str,
 ) {
-  proved require @may_save(Author.of(tx), id, saved, false)
+  proved require @may_save(Author.of(tx), id, saved, BrokenCuts {})
   claim follows_rules(old self, self, Author.of(tx))
   claim identical(@stored(id), some(saved))
 
   @put_forest(edit tx, id, saved, deed)
 }
 
-// Only a survey that `is_confirmed` may break a planned cut. main.stet lists who may call this.
+// A survey may break just the planned cuts in `confirmed`. main.stet lists who may call this.
 pub fn State.save_survey(
   edit self,
   edit tx: saved_state.Tx,
   id: Str,
   take saved: Forest,
   deed: Str,
-  is_confirmed: Bool,
+  confirmed: BrokenCuts,
 ) {
-  proved require @may_save(Author.of(tx), id, saved, is_confirmed)
+  proved require @may_save(Author.of(tx), id, saved, confirmed)
   claim follows_rules(old self, self, Author.of(tx))
   claim identical(@stored(id), some(saved))
 
-  if is_confirmed { @confirmations.put(id, (@confirmations.get(id) else 0) + 1) }
+  count = (@confirmations.get(id)?.count else 0) + 1
+  @confirmations.put(id, Confirmation { count, cuts: confirmed })
   @put_forest(edit tx, id, saved, deed)
 }
 
@@ -190,15 +195,19 @@ fn all_edits_keep(before: State, after: State, author: Author, rule: Rule) -> Bo
 
   after.forests.all_changes(before.forests, (id, old_row, new_row) => {
     (some(stored), some(now)) = (opened(old_row), opened(new_row)) else return true
-    is_confirmed = after.confirmations.get(id) != before.confirmations.get(id)
-    change_to(stored, now, author, is_confirmed).keeps(rule)
+    confirmed = newly_confirmed(before.confirmations.get(id), after.confirmations.get(id))
+    change_to(stored, now, author, confirmed).keeps(rule)
   })
 }
 
-fn change_to(stored: Forest, now: Forest, author: Author, is_confirmed: Bool) -> rules.Change {
+fn newly_confirmed(before: Confirmation?, after: Confirmation?) -> BrokenCuts {
+  if after is some(latest) and latest.count != before?.count { latest.cuts } else { BrokenCuts {} }
+}
+
+fn change_to(stored: Forest, now: Forest, author: Author, confirmed: BrokenCuts) -> rules.Change {
   Author { user_id, rank, at } = author
   this_year = year_in_finland(at)
-  rules.Change { was: stored.as_of(this_year), now, user_id, rank, this_year, is_confirmed }
+  rules.Change { was: stored.as_of(this_year), now, user_id, rank, this_year, confirmed }
 }
 
 pub spec fn State.stored(self, id: Str) -> Forest? { opened(@forests.row(id)) }
@@ -208,15 +217,15 @@ pub spec fn follows_rules(before: State, after: State, author: Author) -> Bool {
   opaque
   every id: Text {
     if after.stored(id) is some(now) {
-      is_confirmed = after.confirmations.row(id) != before.confirmations.row(id)
+      confirmed = newly_confirmed(before.confirmations.row(id), after.confirmations.row(id))
       identical(after.forests.row(id), before.forests.row(id))
-        or before.may_save(author, id, now, is_confirmed)
+        or before.may_save(author, id, now, confirmed)
     }
   }
 }
 
-spec fn State.may_save(self, author: Author, id: Str, now: Forest, is_confirmed: Bool) -> Bool {
-  if @stored(id) is some(stored) and change_to(stored, now, author, is_confirmed) returns change {
+spec fn State.may_save(self, author: Author, id: Str, now: Forest, confirmed: BrokenCuts) -> Bool {
+  if @stored(id) is some(stored) and change_to(stored, now, author, confirmed) returns change {
     change.is_allowed()
   }
 }

@@ -122,18 +122,25 @@ test "a survey only breaks a planned cut once it's confirmed" {
   expect stopped_in(larger, "sanna", it => it.plan.borders.add((1, 3))) == only_if_confirmed
 }
 
-test "a confirmation is for one change to one forest" {
+test "a confirmation is for one change to one forest, and for the cuts that it names" {
+  over = BrokenCuts { over: [1] }
+  expect stopped_despite("f", Confirmation { count: 2, cuts: over }) is none
+  expect stopped_despite("f", Confirmation { count: 1, cuts: over }) == only_if_confirmed
+  expect stopped_despite("another", Confirmation { count: 2, cuts: over }) == only_if_confirmed
+  cuts = each(BrokenCuts {}, BrokenCuts { over: [2] }, BrokenCuts { too_soon: [1] })
+  expect stopped_despite("f", Confirmation { count: 2, cuts }) == only_if_confirmed
+}
+
+// Puts stand 1 over the limit, in the change that gives the forest `id` this confirmation.
+fn stopped_despite(id: Str, given: Confirmation) -> Text? {
   var before = State {}, edited = sample_forest().as_of(2027)
   before.forests.put("f", Private("f", sample_forest()))
-  before.confirmations.put("f", 1)
+  before.confirmations.put("f", Confirmation { count: 1, cuts: BrokenCuts { over: [1] } })
   edited.plan.stands[1].area = 4.01
-  confirmed = each("f", "another")
-  broken = broken_rule(before, "sanna", :surveyor, (db, tx) => {
-    db.confirmations.put(confirmed, 2)
+  broken_rule(before, "sanna", :surveyor, (db, tx) => {
+    db.confirmations.put(id, given)
     db.save_forest(edit tx, "f", edited, "edited it")
   })
-
-  expect broken == (if confirmed == "f" { none } else { only_if_confirmed })
 }
 
 test "no cut is recorded as made in a later year" {

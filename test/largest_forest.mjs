@@ -70,13 +70,13 @@ async function run() {
   // So is a correction, and 0.01 ha more takes the whole forest over the limit.
   const was = survey(count - 1, me);
   was.neighbors.sort((a, b) => a - b);
-  const correct = (from, to, accepts_breach = false) => {
+  const correct = (from, to, confirmed = {}) => {
     const change = { was: { ...was, area: from }, now: { ...was, area: to } };
-    return call("stands/correct", { id, stand_id: count, change, accepts_breach });
+    return call("stands/correct", { id, stand_id: count, change, confirmed });
   };
   await assert.rejects(correct(2, 2.01), /over the limit/);
   await correct(2, 1.99);
-  await correct(1.99, 2.01, true);
+  await correct(1.99, 2.01, { over: [...stands.keys()] });
   console.log("The slowest of each call, in milliseconds:", slowest);
 }
 

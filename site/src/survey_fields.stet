@@ -1,7 +1,7 @@
 // The map and the fields that the forms for a new stand and for a correction share.
 import editing { Draft }
 import widgets/combobox { MultiSelect, Option }
-import ../../share/breaches
+import ../../share/breaches { BrokenCuts }
 import ../../share/plan { Plan, Spot, Trees }
 import ../../share/shown_forest { ShownForest }
 import ../../share/survey { Survey }
@@ -32,9 +32,9 @@ pub view SurveyFields(
   }
 
   live preview = ShownForest { ..forest, plan: survey.applied(forest.plan, id, @typed) }
+  live broken = breaches.broken_by(forest.plan, @preview.plan, forest.terms)
   live warning = wording.survey_warning(
-    breaches.newly_over(forest.plan, @preview.plan, forest.terms),
-    breaches.newly_too_soon(forest.plan, @preview.plan, forest.terms),
+    @broken,
     ids => wording.stands_by_owner(@preview.plan, forest.owners, ids),
   )
 
@@ -86,15 +86,27 @@ pub view SurveyFields(
       placeholder="Year"
       value={edit @draft.felled}
     />
-    if @warning is some(warning) {
-      <div class="alert danger breach">
-        <p>"{warning} The plan will show that until a year is moved."</p>
-        <label>
-          <input type="checkbox" name="accepts_breach"/> "It's right, so record it anyway"
-        </label>
-      </div>
-    }
+    if @warning is some(warning) { <Confirmation warning={warning} broken={@broken}/> }
     <div class="row">children()</div>
+  </div>
+}
+
+// Once it's ticked, the form sends the cuts that the warning names.
+view Confirmation(warning: Str, broken: BrokenCuts) {
+  var is_ticked = false
+
+  <div class="alert danger breach">
+    <p>"{warning} The plan will show that until a year is moved."</p>
+    <label>
+      <input type="checkbox" checked={edit @is_ticked} data-never-store=""/>
+      "It's right, so record it anyway"
+    </label>
+    if @is_ticked {
+      for id in broken.over { <input type="hidden" name="confirmed.over" value="{id}"/> }
+      for id in broken.too_soon {
+        <input type="hidden" name="confirmed.too_soon" value="{id}"/>
+      }
+    }
   </div>
 }
 
