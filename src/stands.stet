@@ -149,8 +149,9 @@ fn check_confirmed(recorded: Plan, broken: BrokenCuts, confirmed: BrokenCuts) {
   // The surveyor is asked when a cut that they haven't confirmed would be broken, and only then.
   claim succeeds == confirmed.covers(broken)
 
-  if not confirmed.is_empty() { return }
-  warning = wording.survey_warning(broken, ids => wording.stands(recorded, ids)) else return
+  if confirmed.covers(broken) { return }
+  warning = wording.survey_warning(broken, ids => wording.stands(recorded, ids))
+    else panic("a cut is broken, or any confirmation would cover it")
   fail calls.invalid("{warning} Confirm that it's right, and save again.")
 }
 

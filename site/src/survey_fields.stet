@@ -86,12 +86,14 @@ pub view SurveyFields(
       placeholder="Year"
       value={edit @draft.felled}
     />
-    if @warning is some(warning) { <Confirmation warning={warning} broken={@broken}/> }
+    if @warning is some(warning) {
+      <Confirmation key={warning} warning={warning} broken={@broken}/>
+    }
     <div class="row">children()</div>
   </div>
 }
 
-// Once it's ticked, the form sends the cuts that the warning names.
+// Once it's ticked, the form sends the cuts that the warning names. A new warning needs a new tick.
 view Confirmation(warning: Str, broken: BrokenCuts) {
   var is_ticked = false
 
