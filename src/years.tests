@@ -1,9 +1,13 @@
+import calls { Edit }
 import tasks
 import server/scenarios { anonymous, day, kill, move_clock, start }
+import /share/breaches { BrokenCuts }
 import /share/plan { Terms }
+import /share/survey { Survey }
 import ./account { joined, signed_in }
 import ./agreement
 import ./main { play }
+import ./stands
 import ./village { Village, usual_terms, village }
 
 with scenarios
@@ -178,6 +182,29 @@ test "the surveyor is told of each way in which a correction would break a plann
         "This puts what's planned for stand 1 over the limit, and leaves stand 1 planned"
       )
     here.correct(1, it => it.felled = 2025)
+  })
+}
+
+test "the surveyor is asked before a cut that's broken already is made worse" {
+  play(() => {
+    here = two_neighbors()
+    here.aino.send(here.choosing(1, 2030))
+    seen = here.survey(1)
+    change = Edit.of(seen, Survey { ..seen, area: 4.1, felled: 2026 })
+    _ = here.sanna.send(Server.stands.correct(here.id, 1, change, BrokenCuts {
+      over: [1],
+      too_soon: [1],
+    }))
+
+    further = "This puts what's planned for stand 1 further over the limit."
+    expect here.correct(1, it => it.area = 410.0) fails e and e.message.starts_with(further)
+    expect here.correct(2, it => it.felled = 2027) fails e and e.message.starts_with(further)
+    expect here.correct(1, it => it.felled = 2027) fails e
+      and e.message.starts_with("This leaves stand 1 planned for a year before it has grown back.")
+
+    // These leave it broken, but no worse.
+    here.correct(1, it => it.area = 4.05)
+    here.correct(2, it => it.felled = 2025)
   })
 }
 
