@@ -61,13 +61,15 @@ pub fn cuts_over(plan: Plan, terms: Terms) -> List<Int> {
 }
 
 // The planned cuts that a change to the survey breaks, by their stands' ids.
-pub data BrokenCuts { over: List<Int> = [], too_soon: List<Int> = [] }
+pub data BrokenCuts { over: List<Int> = [], further_over: List<Int> = [], too_soon: List<Int> = [] }
 
-pub fn BrokenCuts.is_empty(self) -> Bool { @over.is_empty() and @too_soon.is_empty() }
+pub fn BrokenCuts.is_empty(self) -> Bool { @over.is_empty() and @further_over.is_empty() and @too_soon.is_empty() }
 
 // Whether confirming these confirms all of `others`, each for the same fault.
 pub fn BrokenCuts.covers(self, others: BrokenCuts) -> Bool {
-  others.over.all(id => @over.has(id)) and others.too_soon.all(id => @too_soon.has(id))
+  others.over.all(id => @over.has(id))
+    and others.further_over.all(id => @further_over.has(id))
+    and others.too_soon.all(id => @too_soon.has(id))
 }
 
 pub fn broken_by(before: Plan, after: Plan, terms: Terms?) -> BrokenCuts {

@@ -3,14 +3,18 @@
 import ./clearings { Clearing, are_joined }
 import ./plan { Plan, Stand, Terms, Year, leaves_open, years_ahead }
 
-// In that year, the stand isn't part of any joined group that's larger than the limit.
-pub spec fn is_within_limit(plan: Plan, terms: Terms, id: Int, year: Int) -> Bool {
+// In that year, the stand isn't part of any joined group that's larger than `ares`.
+pub spec fn is_at_most(plan: Plan, terms: Terms, id: Int, year: Int, ares: Int) -> Bool {
   opaque
   every group: List<Int> {
     if group.has(id) and are_joined(plan, group, year, terms.regrowth_years) {
-      group.sum(member => plan.ares(member)) <= terms.largest_clearing.units
+      group.sum(member => plan.ares(member)) <= ares
     }
   }
+}
+
+pub spec fn is_within_limit(plan: Plan, terms: Terms, id: Int, year: Int) -> Bool {
+  is_at_most(plan, terms, id, year, terms.largest_clearing.units)
 }
 
 // That holds in every year that the stand's planned cut leaves it open.

@@ -61,10 +61,14 @@ pub fn survey_warning(broken: BrokenCuts, name: fn([Int]) -> Text) -> Text? {
   claim (result is none) == broken.is_empty()
 
   if broken.is_empty() { return none }
-  BrokenCuts { over, too_soon } = broken
+  BrokenCuts { over, further_over, too_soon } = broken
   var harms = List<Text>()
   if not over.is_empty() {
     harms.push("puts what's planned for {name(over)} over the limit")
+  }
+
+  if not further_over.is_empty() {
+    harms.push("puts what's planned for {name(further_over)} further over the limit")
   }
 
   if not too_soon.is_empty() {

@@ -2,7 +2,7 @@
 // rules in rules.stet, so a rule that's too weak, or a gap between two of them, fails here.
 import /share/breaches { is_cut_over, is_cut_too_soon }
 import /share/clearings { are_joined }
-import /share/limit { is_within_limit, keeps_limit }
+import /share/limit { is_at_most, is_within_limit, keeps_limit }
 import /share/plan { Plan, Terms, leaves_open }
 import ./rules { Change }
 
@@ -25,6 +25,34 @@ pub proof fn only_a_confirmed_survey_breaks_a_cut(change: Change, terms: Terms, 
   if rules.adds_nothing(was.plan, now.plan) and keeps_limit(was.plan, terms, id) {
     still_keeps_limit(was.plan, now.plan, terms, id)
   }
+}
+
+// Even where a cut is over the limit already, its clearing doesn't grow in any year unless the
+// surveyor confirms that.
+pub proof fn no_breach_grows_unasked(change: Change, terms: Terms, id: Int, year: Int, ares: Int) {
+  require change.respects_limit() and change.breaks_no_cut_unasked() and change.now.terms == terms
+  require not change.confirmed.over.has(id) and not change.confirmed.further_over.has(id)
+  require change.now.plan.stands.get(id) is some(stand)
+    and leaves_open(stand.cut_to_come(), year, terms.regrowth_years)
+
+  require ares >= terms.largest_clearing.units
+  require is_at_most(change.was.plan, terms, id, year, ares)
+  claim is_at_most(change.now.plan, terms, id, year, ares)
+
+  if rules.adds_nothing(change.was.plan, change.now.plan) {
+    still_at_most(change.was.plan, change.now.plan, terms, id, year, ares)
+  }
+}
+
+// Nor is a cut that's too soon left with even less time since its stand's last felling.
+pub proof fn no_early_cut_gets_earlier_unasked(change: Change, terms: Terms, id: Int) {
+  require change.respects_regrowth_and_reach() and change.breaks_no_cut_unasked()
+  require change.now.terms == terms and not change.confirmed.too_soon.has(id)
+  require is_cut_too_soon(change.now.plan, terms, id)
+  claim change.was.plan.stands.get(id) is some(was)
+    and change.now.plan.stands.get(id) is some(now)
+    and now.planned == was.planned
+    and (now.felled else 0) <= (was.felled else 0)
 }
 
 // An owner can't hide a clearing from a neighbor by taking back a cut whose year has passed.
@@ -65,18 +93,18 @@ proof fn still_keeps_limit(was: Plan, now: Plan, terms: Terms, id: Int) {
   prove every year in start..start + terms.regrowth_years {
     is_within_limit(now, terms, id, year)
   } by {
-    still_within_limit(was, now, terms, id, year)
+    still_at_most(was, now, terms, id, year, terms.largest_clearing.units)
   }
 }
 
-proof fn still_within_limit(was: Plan, now: Plan, terms: Terms, id: Int, year: Int) {
+proof fn still_at_most(was: Plan, now: Plan, terms: Terms, id: Int, year: Int, ares: Int) {
   require rules.adds_nothing(was, now) and has_checked_years(was, now, terms)
-  require is_within_limit(was, terms, id, year)
-  claim is_within_limit(now, terms, id, year)
+  require ares >= terms.largest_clearing.units and is_at_most(was, terms, id, year, ares)
+  claim is_at_most(now, terms, id, year, ares)
 
   prove every group: List<Int> {
     if group.has(id) and are_joined(now, group, year, terms.regrowth_years) {
-      group.sum(member => now.ares(member)) <= terms.largest_clearing.units
+      group.sum(member => now.ares(member)) <= ares
     }
   } by {
     is_small_or_old(was, now, terms, group, year)

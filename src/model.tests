@@ -48,12 +48,36 @@ fn Model.faults(self, at: Int) -> [Bool; 2] {
   Patch { felled, planned, .. } = @patches[at]
   cut = planned else return [false, false]
   if felled == cut { return [false, false] }
-  largest = List.filled_by(@regrowth, later => @clearing_ares(at, cut + later)).max() else 0
-  [largest > @largest, felled is some(last) and cut < last + @regrowth]
+  [@excess(at).any(ares => ares > 0), felled is some(last) and cut < last + @regrowth]
+}
+
+// How far over the limit that stand's clearing is, in each year that its cut leaves it open.
+fn Model.excess(self, at: Int) -> List<Int> {
+  cut = @patches[at].planned else return []
+  List.filled_by(@regrowth, later => max(0, @clearing_ares(at, cut + later) - @largest))
 }
 
 fn Model.all_faults(self) -> List<Bool> {
   List.filled_by(@patches.size * 2, i => @faults(i / 2)[i % 2])
+}
+
+// The cuts that the surveyor has to confirm, to go from `was` to this.
+fn Model.broken_since(self, was: Model) -> BrokenCuts {
+  var broken = BrokenCuts {}
+  for at, patch in @patches {
+    ([was_over, was_too_soon], [is_over, is_too_soon]) = (was.faults(at), @faults(at))
+    (before, after) = (was.excess(at), @excess(at))
+    if is_over and not was_over {
+      broken.over.push(at + 1)
+    } else if is_over and List.filled_by(@regrowth, i => after[i] > before[i]).has(true) {
+      broken.further_over.push(at + 1)
+    }
+
+    is_sooner = (patch.felled else 0) > (was.patches[at].felled else 0)
+    if is_too_soon and (is_sooner or not was_too_soon) { broken.too_soon.push(at + 1) }
+  }
+
+  broken
 }
 
 fn Model.fits(self, at: Int, year: Int) -> Bool {
@@ -69,8 +93,6 @@ fn Model.nearest(self, at: Int, wanted: Int) -> Int? {
 }
 
 // ## The steps
-
-const all_ids: List<Int> = [1, 2, 3, 4, 5]
 
 fn Village.owner(self, owner: Int) -> TestClient {
   if owner == 0 { @aino } else { @eero }
@@ -107,14 +129,10 @@ fn correct(here: Village, edit model: Model, corrected: Model, at: Int, insists:
     owner_id: here.owner_id(patch.owner),
     area: Hectares.units(patch.ares),
     felled: patch.felled.map(year => Year(year)),
-    neighbors: all_ids.filter(id => corrected.touching.has((at, id - 1))),
+    neighbors: [1, 2, 3, 4, 5].filter(id => corrected.touching.has((at, id - 1))),
   })
 
-  broken = BrokenCuts {
-    over: all_ids.filter(id => corrected.faults(id - 1)[0] and not model.faults(id - 1)[0]),
-    too_soon: all_ids.filter(id => corrected.faults(id - 1)[1] and not model.faults(id - 1)[1]),
-  }
-
+  broken = corrected.broken_since(model)
   for too_few in all_but_one(broken) {
     expect here.sanna.send(Server.stands.correct(here.id, at + 1, change, too_few)) fails e
       and e.message.contains("Confirm that it's right")
@@ -128,6 +146,10 @@ fn correct(here: Village, edit model: Model, corrected: Model, at: Int, insists:
 // Each way to leave one cut out of a confirmation.
 fn all_but_one(cuts: BrokenCuts) -> List<BrokenCuts> {
   cuts.over.map(id => BrokenCuts { ..cuts, over: cuts.over.filter(it => it != id) })
+    + cuts.further_over.map(id => BrokenCuts {
+      ..cuts,
+      further_over: cuts.further_over.filter(it => it != id),
+    })
     + cuts.too_soon.map(id => BrokenCuts { ..cuts, too_soon: cuts.too_soon.filter(it => it != id) })
 }
 
