@@ -25,7 +25,7 @@ The limit:
 - No felling year is saved that would put its stand in a clearing larger than the limit, in any year. A clearing of exactly the limit is allowed.
 - When two owners' choices together break the limit, the earlier save stands. The later is refused, and told the year, the stands, their owners and the nearest year that fits.
 - The year that's offered is the nearest one that fits.
-- No change puts a planned cut over the limit, or before its stand has grown back, except a survey in which the surveyor has confirmed just that, for that cut.
+- No change puts a planned cut over the limit, or before its stand has grown back, or makes either worse, except a survey in which the surveyor has confirmed just that, for that cut.
 - The terms change only when every owner has agreed to the same proposal, and no planned cut would break it, by being over the limit or by coming before its stand has grown back.
 - No felling year is saved that comes before its stand has grown back, or more than 49 years after this one.
 - Nobody can choose a year until there are terms.
@@ -34,7 +34,7 @@ The limit:
 ## Other rules
 - The year changes at midnight in Finland.
 - A stand has one planned year at a time: this year, or one of the 49 after it. It can't be felled again until it has grown back.
-- The surveyor is only asked about cuts that a survey newly breaks. One tick confirms all that the warning names, and they're asked again if it has come to name another.
+- The surveyor is only asked about cuts that a survey newly breaks or makes worse. A cut is worse if its clearing is larger in any year that it's over the limit, or if it's too soon and its stand's last felling moves later. One tick confirms all that the warning names, and they're asked again if it has come to name another.
 - Of two years that are equally near, the later is offered, since the trees go on growing.
 - A stand that's larger than the limit can't be planned. The surveyor has to record it as smaller stands.
 - An owner can always withdraw a year that hasn't passed.

@@ -19,7 +19,7 @@ For every mutation, including any that's added later (src/state.stet and src/rul
 - Only a stand's owner sets or withdraws its year. The year also goes if the surveyor removes the stand or gives it to someone else.
 - A year that's saved is this year or one of the next 49. It comes after the stand has grown back, and never puts it in a clearing over the limit.
 - The terms change only if every owner has agreed to them, and no cut still to come would then be over the limit or come before its stand has grown back.
-- Nothing else puts a planned cut over the limit, or leaves it too soon, but a survey whose confirmation names that cut and that fault (src/harms.stet). So a plan can still break its terms in that one way.
+- Nothing else puts a planned cut over the limit, or leaves it too soon, or makes either worse, but a survey whose confirmation names that cut and that fault (src/harms.stet). So a plan can still break its terms in that one way.
 - A proposal is made by an owner or a surveyor in their own name, and is never altered or replaced. Only an owner or its maker ends it. Nobody agrees in another's name, or takes another's agreement off a proposal that stands.
 - Only a surveyor starts a forest. Only its own surveyor or an admin changes its stands, borders and owners, or deletes it. Nobody else can take back a cut whose year has passed.
 - Each stand belongs to one of the forest's owners, no stand's id is used again, and no cut is recorded as made in a later year. A border joins two of the forest's stands, with the lower id first.
@@ -28,7 +28,7 @@ For every mutation, including any that's added later (src/state.stet and src/rul
 For today's mutations:
 - Once an owner is let into the forest and has seen their stand as it is, their year is accepted exactly when it fits, and their withdrawal whenever there's a year to withdraw. What's saved is what they asked for.
 - A new stand is saved with just the details and neighbors that were sent, and a removed one is gone.
-- The check that asks the surveyor to confirm does so only if a cut that they haven't confirmed would newly be over the limit or too soon.
+- The check that asks the surveyor to confirm does so only if a cut that they haven't confirmed would be over the limit or too soon, and either wasn't before or would be worse.
 
 For the functions that the server and the page share (share/):
 - A year's clearings are whole groups of touching, open stands, with the right areas, largest first. Each open stand is in exactly one.
@@ -42,7 +42,6 @@ And a query or a mutation can only look inside a forest or its logbook if the ca
 
 ### Where the proofs stop
 - The rules are about changes, from an empty forest onward. They say nothing of rows that an earlier release saved. One of those may have a cut that's too soon, which the plan then shows.
-- A cut that's over the limit already can be made worse without one.
 - They trust the server's clock, Stet's store and its sign-in, and say nothing of a call that panics, which saves nothing.
 
 ## What's checked at run time

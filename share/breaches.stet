@@ -1,7 +1,7 @@
 // Which planned cuts are over a limit, or come before their stand has grown back. No choice of year
 // can cause either, but stricter terms or a correction to the survey could.
 import ./clearings
-import ./limit { is_within_limit, keeps_limit }
+import ./limit { is_at_most, is_in_clearing_of, is_within_limit, keeps_limit }
 import ./plan { Plan, Terms }
 
 // In both of these, a planned year that's also the last felling is a cut that has been made.
@@ -17,6 +17,23 @@ pub spec fn is_cut_too_soon(plan: Plan, terms: Terms, id: Int) -> Bool {
     and stand.planned is some(year)
     and year != felled
     and year - felled < terms.regrowth_years
+}
+
+// In that year, the stand's clearing is within the limit, or else no larger than it was before.
+pub spec fn is_no_worse(before: Plan, after: Plan, terms: Terms, id: Int, year: Int) -> Bool {
+  opaque
+  every ares: Int {
+    if ares >= terms.largest_clearing.units and is_at_most(before, terms, id, year, ares) {
+      is_at_most(after, terms, id, year, ares)
+    }
+  }
+}
+
+pub spec fn is_cut_worse(before: Plan, after: Plan, terms: Terms, id: Int) -> Bool {
+  after.stands.get(id)?.cut_to_come() is some(start)
+    and any year in start..start + terms.regrowth_years {
+      not is_no_worse(before, after, terms, id, year)
+    }
 }
 
 // The stands whose cuts would have to move before these terms could come into force.
@@ -46,24 +63,21 @@ pub fn cuts_too_soon(plan: Plan, terms: Terms) -> List<Int> {
 pub fn cuts_over(plan: Plan, terms: Terms) -> List<Int> {
   claim every id: Int { result.has(id) == is_cut_over(plan, terms, id) }
 
-  // Each year's clearings are found once, and not once for each of their stands.
-  var over = List<Int>(), by_year = Map<Int, Set<Int>>()
-  for id, stand in plan.stands {
-    invariant every year, ids in by_year { are_all_over(plan, terms, year, ids) }
-    invariant every other: Int {
-      over.has(other) == (not _rest.has(other) and is_cut_over(plan, terms, other))
-    }
-
-    if stand.planned != stand.felled and is_over(plan, terms, id, edit by_year) { over.push(id) }
+  prove every id: Int, year: Int {
+    is_no_worse(Plan {}, plan, terms, id, year) == is_within_limit(plan, terms, id, year)
+  } by {
+    worse_than_nothing(plan, terms, id, year)
   }
 
-  over
+  cuts_worse(Plan {}, plan, terms)
 }
 
 // The planned cuts that a change to the survey breaks, by their stands' ids.
 pub data BrokenCuts { over: List<Int> = [], further_over: List<Int> = [], too_soon: List<Int> = [] }
 
-pub fn BrokenCuts.is_empty(self) -> Bool { @over.is_empty() and @further_over.is_empty() and @too_soon.is_empty() }
+pub fn BrokenCuts.is_empty(self) -> Bool {
+  @over.is_empty() and @further_over.is_empty() and @too_soon.is_empty()
+}
 
 // Whether confirming these confirms all of `others`, each for the same fault.
 pub fn BrokenCuts.covers(self, others: BrokenCuts) -> Bool {
@@ -74,79 +88,165 @@ pub fn BrokenCuts.covers(self, others: BrokenCuts) -> Bool {
 
 pub fn broken_by(before: Plan, after: Plan, terms: Terms?) -> BrokenCuts {
   claim every id: Int {
-    result.over.has(id) == (terms is some(it) and is_newly_over(before, after, it, id))
+    result.over.has(id)
+      == (terms is some(it) and is_cut_over(after, it, id) and not is_cut_over(before, it, id))
   }
 
   claim every id: Int {
-    result.too_soon.has(id) == (terms is some(it) and is_newly_too_soon(before, after, it, id))
+    result.further_over.has(id)
+      == (terms is some(it)
+        and is_cut_over(after, it, id)
+        and is_cut_over(before, it, id)
+        and is_cut_worse(before, after, it, id))
+  }
+
+  claim every id: Int {
+    result.too_soon.has(id)
+      == (terms is some(it)
+        and is_cut_too_soon(after, it, id)
+        and (not is_cut_too_soon(before, it, id) or was_felled_later(before, after, id)))
   }
 
   agreed = terms else return BrokenCuts {}
+  were_too_soon = cuts_too_soon(before, agreed)
+  too_soon = cuts_too_soon(after, agreed)
+    .filter(id => not were_too_soon.has(id) or was_felled_later(before, after, id))
+
+  // Usually no cut is over the limit, which saves two more searches.
+  over = cuts_over(after, agreed)
+  if over.is_empty() { return BrokenCuts { too_soon } }
+  (were_over, worse) = (cuts_over(before, agreed), cuts_worse(before, after, agreed))
   BrokenCuts {
-    over: newly_over(before, after, agreed),
-    too_soon: newly_too_soon(before, after, agreed),
+    over: over.filter(id => not were_over.has(id)),
+    further_over: over.filter(id => were_over.has(id) and worse.has(id)),
+    too_soon,
   }
 }
 
-pub spec fn is_newly_over(before: Plan, after: Plan, terms: Terms, id: Int) -> Bool {
-  is_cut_over(after, terms, id) and not is_cut_over(before, terms, id)
+fn was_felled_later(before: Plan, after: Plan, id: Int) -> Bool {
+  (after.stands.get(id)?.felled else 0) > (before.stands.get(id)?.felled else 0)
 }
 
-fn newly_over(before: Plan, after: Plan, terms: Terms) -> List<Int> {
-  claim every id: Int { result.has(id) == is_newly_over(before, after, terms, id) }
+// The cuts to come whose clearings are over the limit, and larger than before, in one of their
+// years.
+fn cuts_worse(before: Plan, after: Plan, terms: Terms) -> List<Int> {
+  claim every id: Int { result.has(id) == is_cut_worse(before, after, terms, id) }
 
-  over = cuts_over(after, terms)
-  if over.is_empty() { return [] }  // This is the usual case, and saves a second search.
-  already = cuts_over(before, terms)
-  over.filter(id => not already.has(id))
-}
+  // Each year's clearings are found once, and not once for each of their stands.
+  var worse = List<Int>(), by_year = Map<Int, Set<Int>>()
+  for id, _ in after.stands {
+    invariant every year, ids in by_year { are_all_worse(before, after, terms, year, ids) }
+    invariant every other: Int {
+      worse.has(other) == (not _rest.has(other) and is_cut_worse(before, after, terms, other))
+    }
 
-pub spec fn is_newly_too_soon(before: Plan, after: Plan, terms: Terms, id: Int) -> Bool {
-  is_cut_too_soon(after, terms, id) and not is_cut_too_soon(before, terms, id)
-}
-
-fn newly_too_soon(before: Plan, after: Plan, terms: Terms) -> List<Int> {
-  claim every id: Int {
-    result.has(id) == is_newly_too_soon(before, after, terms, id)
+    if is_worse(before, after, terms, id, edit by_year) { worse.push(id) }
   }
 
-  already = cuts_too_soon(before, terms)
-  cuts_too_soon(after, terms).filter(id => not already.has(id))
+  worse
 }
 
-fn is_over(plan: Plan, terms: Terms, id: Int, edit by_year: Map<Int, Set<Int>>) -> Bool {
-  proved require every year, ids in by_year { are_all_over(plan, terms, year, ids) }
-  claim every year, ids in by_year { are_all_over(plan, terms, year, ids) }
-  claim result == not keeps_limit(plan, terms, id)
+fn is_worse(
+  before: Plan,
+  after: Plan,
+  terms: Terms,
+  id: Int,
+  edit by_year: Map<Int, Set<Int>>,
+) -> Bool {
+  proved require every year, ids in by_year { are_all_worse(before, after, terms, year, ids) }
+  claim every year, ids in by_year { are_all_worse(before, after, terms, year, ids) }
+  claim result == is_cut_worse(before, after, terms, id)
 
-  start = plan.stands.get(id)?.planned else return false
+  start = after.stands.get(id)?.cut_to_come() else return false
   for year in start..start + terms.regrowth_years {
-    invariant every known, ids in by_year { are_all_over(plan, terms, known, ids) }
-    invariant every earlier in start..year { is_within_limit(plan, terms, id, earlier) }
+    invariant every known, ids in by_year { are_all_worse(before, after, terms, known, ids) }
+    invariant every earlier in start..year { is_no_worse(before, after, terms, id, earlier) }
 
-    if not by_year.has(year) { by_year[year] = stands_over(plan, terms, year) }
+    if not by_year.has(year) { by_year[year] = stands_worse(before, after, terms, year) }
     if by_year[year].has(id) { return true }
   }
 
   false
 }
 
-// The stands in all of that year's clearings that are over the limit.
-fn stands_over(plan: Plan, terms: Terms, year: Int) -> Set<Int> {
-  claim are_all_over(plan, terms, year, result)
+fn stands_worse(before: Plan, after: Plan, terms: Terms, year: Int) -> Set<Int> {
+  claim are_all_worse(before, after, terms, year, result)
 
-  found = clearings.in_year(plan, year, terms.regrowth_years)
-  prove every clearing in found { limit.speaks_for_its_stands(plan, terms, year, clearing) } by {
-    limit.whole_clearing_decides(plan, terms, year, clearing)
+  (was, now) = (clearing_ares(before, terms, year), clearing_ares(after, terms, year))
+  prove every id: Int {
+    is_no_worse(before, after, terms, id, year)
+      == ((now.get(id) else 0) <= max(terms.largest_clearing.units, was.get(id) else 0))
+  } by {
+    areas_decide(before, after, terms, id, year, was.get(id) else 0, now.get(id) else 0)
   }
 
-  Set.of(found.filter(it => it.area > terms.largest_clearing).flat_map(it => it.stand_ids))
+  Set.of(now.keys().filter(id => now[id] > max(terms.largest_clearing.units, was.get(id) else 0)))
 }
 
-spec fn are_all_over(plan: Plan, terms: Terms, year: Int, ids: Set<Int>) -> Bool {
+spec fn are_all_worse(before: Plan, after: Plan, terms: Terms, year: Int, ids: Set<Int>) -> Bool {
   every id: Int {
-    if plan.is_open(id, year, terms.regrowth_years) {
-      ids.has(id) == not is_within_limit(plan, terms, id, year)
-    }
+    ids.has(id) == not is_no_worse(before, after, terms, id, year)
   }
+}
+
+// The area of each open stand's clearing in that year, by the stand's id.
+fn clearing_ares(plan: Plan, terms: Terms, year: Int) -> Map<Int, Int> {
+  claim every id: Int {
+    is_in_clearing_of(plan, terms, id, year, result.get(id) else 0)
+  }
+
+  found = clearings.in_year(plan, year, terms.regrowth_years)
+  var ares = Map<Int, Int>()
+  for at, clearing in found {
+    invariant every id, area in ares { is_in_clearing_of(plan, terms, id, year, area) }
+    invariant every done in found[..at] {
+      every id in done.stand_ids { ares.has(id) }
+    }
+
+    proof limit.whole_clearing_decides(plan, terms, year, clearing)
+    set_all(edit ares, clearing.stand_ids, clearing.area.units)
+  }
+
+  prove every id: Int {
+    ares.has(id) or not plan.is_open(id, year, terms.regrowth_years)
+  }
+
+  prove every id: Int { ares.has(id) or is_in_clearing_of(plan, terms, id, year, 0) } by {
+    if not ares.has(id) { limit.is_in_no_clearing(plan, terms, id, year) }
+  }
+
+  ares
+}
+
+fn set_all(edit values: Map<Int, Int>, ids: [Int], value: Int) {
+  claim every id: Int {
+    values.get(id) == (if ids.has(id) { some(value) } else { (old values).get(id) })
+  }
+
+  for id in ids { values[id] = value }
+}
+
+// ## Proofs
+
+proof fn areas_decide(
+  before: Plan,
+  after: Plan,
+  terms: Terms,
+  id: Int,
+  year: Int,
+  was: Int,
+  now: Int,
+) {
+  require is_in_clearing_of(before, terms, id, year, was)
+  require is_in_clearing_of(after, terms, id, year, now)
+  claim is_no_worse(before, after, terms, id, year)
+    == (now <= max(terms.largest_clearing.units, was))
+
+  prove is_at_most(before, terms, id, year, max(terms.largest_clearing.units, was))
+}
+
+proof fn worse_than_nothing(plan: Plan, terms: Terms, id: Int, year: Int) {
+  claim is_no_worse(Plan {}, plan, terms, id, year) == is_within_limit(plan, terms, id, year)
+
+  prove is_at_most(Plan {}, terms, id, year, terms.largest_clearing.units)
 }

@@ -131,16 +131,25 @@ spec fn is_no_farther(offered: Int, other: Int, wanted: Int) -> Bool {
 
 // ## Proofs
 
-pub spec fn speaks_for_its_stands(plan: Plan, terms: Terms, year: Int, clearing: Clearing) -> Bool {
-  every id in clearing.stand_ids {
-    is_within_limit(plan, terms, id, year) == (clearing.area <= terms.largest_clearing)
+// In that year, the largest joined group that has the stand is of `area` ares, or 0 if it's in
+// none.
+pub spec fn is_in_clearing_of(plan: Plan, terms: Terms, id: Int, year: Int, area: Int) -> Bool {
+  every ares: Int {
+    if ares >= 0 { is_at_most(plan, terms, id, year, ares) == (area <= ares) }
   }
 }
 
-// A clearing's area settles whether each of its stands is within the limit.
+pub proof fn is_in_no_clearing(plan: Plan, terms: Terms, id: Int, year: Int) {
+  require not plan.is_open(id, year, terms.regrowth_years)
+  claim is_in_clearing_of(plan, terms, id, year, 0)
+}
+
+// A clearing's area settles whether each of its stands is within any limit.
 pub proof fn whole_clearing_decides(plan: Plan, terms: Terms, year: Int, clearing: Clearing) {
   require clearings.is_clearing(plan, clearing, year, terms.regrowth_years)
-  claim speaks_for_its_stands(plan, terms, year, clearing)
+  claim every id in clearing.stand_ids {
+    is_in_clearing_of(plan, terms, id, year, clearing.area.units)
+  }
 
   prove every id: Int, group: List<Int> {
     if clearing.stand_ids.has(id)

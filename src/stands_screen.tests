@@ -108,6 +108,15 @@ test "a confirmation doesn't cover a cut that's planned after the surveyor gave 
     tab.click("It's right, so record it anyway")
     tab.click("Save")
     expect here.stand(2).felled == 2027
+
+    // Nor does it cover the next correction.
+    tab.click("Stand 2")
+    tab.type("Area, in hectares", "2.5")
+    expect tab.has_text(css(".breach"), "and stand 3 (Eero) further over the limit")
+    expect not tab.is_checked("It's right, so record it anyway")
+    tab.click("It's right, so record it anyway")
+    tab.click("Save")
+    expect here.stand(2).area == 2.5
   })
 }
 

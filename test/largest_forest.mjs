@@ -77,6 +77,8 @@ async function run() {
   await assert.rejects(correct(2, 2.01), /over the limit/);
   await correct(2, 1.99);
   await correct(1.99, 2.01, { over: [...stands.keys()] });
+  await assert.rejects(correct(2.01, 2.02), /further over the limit/);
+  await correct(2.01, 2.02, { further_over: [...stands.keys()] });
   console.log("The slowest of each call, in milliseconds:", slowest);
 }
 

@@ -105,7 +105,9 @@ view Confirmation(warning: Str, broken: BrokenCuts) {
     </label>
     if @is_ticked {
       for id in broken.over { <input type="hidden" name="confirmed.over" value="{id}"/> }
-      for id in broken.further_over { <input type="hidden" name="confirmed.further_over" value="{id}"/> }
+      for id in broken.further_over {
+        <input type="hidden" name="confirmed.further_over" value="{id}"/>
+      }
       for id in broken.too_soon {
         <input type="hidden" name="confirmed.too_soon" value="{id}"/>
       }
