@@ -25,6 +25,17 @@ async function call(name, body) {
   return result;
 }
 
+// The best of three, so that a busy machine doesn't decide the answer.
+async function quickest(run) {
+  const times = [];
+  for (let tries = 0; tries < 3; tries++) {
+    const started = performance.now();
+    await run();
+    times.push(Math.round(performance.now() - started));
+  }
+  return Math.min(...times);
+}
+
 async function waitForServer() {
   for (let tries = 0; tries < 300; tries++) {
     if (await fetch(`${process.env.URL}/healthz`).then((reply) => reply.ok, () => false)) return;
@@ -66,6 +77,13 @@ async function run() {
   await assert.rejects(propose(997), /can't come into force/);
   await propose(1000);
   await choose(count, this_year);
+
+  // Every other save waits for a refusal, so finding the nearest year can't take much longer than
+  // checking one.
+  stands.get(count).planned = this_year;
+  const check = await quickest(() => choose(count, this_year));
+  const offer = await quickest(() => assert.rejects(choose(count, 9999), /nearest year that fits/));
+  assert(offer < 4 * check, `an offer took ${offer} ms, and a check ${check} ms`);
 
   // So is a correction, and 0.01 ha more takes the whole forest over the limit.
   const was = survey(count - 1, me);
