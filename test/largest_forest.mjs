@@ -1,6 +1,6 @@
 #!/usr/bin/env node
 // Runs the built server with the largest forest that it allows: 500 stands in a grid, every one of
-// them planned, with the longest regrowth. It checks the answers, and prints the slowest calls.
+// them planned, with the longest regrowth. It checks the answers, and how long they take.
 import assert from "node:assert/strict";
 import { spawn } from "node:child_process";
 import { randomUUID } from "node:crypto";
@@ -9,6 +9,7 @@ import { setTimeout as sleep } from "node:timers/promises";
 const [columns, rows] = [25, 20];
 const admin = { email: "admin@example.com", password: "a-long-password" };
 const slowest = {};
+const refusals = [];
 let cookie = "";
 
 async function call(name, body) {
@@ -36,6 +37,10 @@ async function quickest(run) {
   return Math.min(...times);
 }
 
+async function refused(run, reason) {
+  refusals.push({ reason, ms: await quickest(() => assert.rejects(run(), reason)) });
+}
+
 async function waitForServer() {
   for (let tries = 0; tries < 300; tries++) {
     if (await fetch(`${process.env.URL}/healthz`).then((reply) => reply.ok, () => false)) return;
@@ -59,7 +64,7 @@ async function run() {
   const me = (await call("forests/one", { id })).my_id;
   const count = columns * rows;
   for (let i = 0; i < count; i++) await call("stands/add", { id, details: survey(i, me) });
-  await assert.rejects(call("stands/add", { id, details: survey(count, me) }), /up to 500 stands/);
+  await refused(() => call("stands/add", { id, details: survey(count, me) }), /up to 500 stands/);
 
   // The whole forest is 1,000 ha, so the last stand is the one that takes it over the limit.
   const propose = (largest_clearing, regrowth_years = 40) =>
@@ -71,19 +76,16 @@ async function run() {
     call("years/choose", { id, stand_id, seen: stands.get(stand_id), year });
   for (let stand = 1; stand < count; stand++) await choose(stand, this_year + 1);
   await propose(998);
-  await assert.rejects(choose(count, this_year), new RegExp(`1000.0 ha.* is ${this_year + 41}`));
+  await refused(() => choose(count, this_year), new RegExp(`1000.0 ha.* is ${this_year + 41}`));
 
   // New terms are checked against every cut.
-  await assert.rejects(propose(997), /can't come into force/);
+  await refused(() => propose(997), /can't come into force/);
   await propose(1000);
   await choose(count, this_year);
-
-  // Every other save waits for a refusal, so finding the nearest year can't take much longer than
-  // checking one.
   stands.get(count).planned = this_year;
-  const check = await quickest(() => choose(count, this_year));
-  const offer = await quickest(() => assert.rejects(choose(count, 9999), /nearest year that fits/));
-  assert(offer < 4 * check, `an offer took ${offer} ms, and a check ${check} ms`);
+  const oneCheck = await quickest(() => choose(count, this_year));
+  await refused(() => choose(count, this_year - 1), new RegExp(`fits is ${this_year}`));
+  await refused(() => choose(count, 9999), new RegExp(`fits is ${this_year + 49}`));
 
   // So is a correction, and 0.01 ha more takes the whole forest over the limit.
   const was = survey(count - 1, me);
@@ -92,12 +94,18 @@ async function run() {
     const change = { was: { ...was, area: from }, now: { ...was, area: to } };
     return call("stands/correct", { id, stand_id: count, change, confirmed });
   };
-  await assert.rejects(correct(2, 2.01), /over the limit/);
+  await refused(() => correct(2, 2.01), /over the limit/);
   await correct(2, 1.99);
   await correct(1.99, 2.01, { over: [...stands.keys()] });
-  await assert.rejects(correct(2.01, 2.02), /further over the limit/);
+  await refused(() => correct(2.01, 2.02), /further over the limit/);
   await correct(2.01, 2.02, { further_over: [...stands.keys()] });
   console.log("The slowest of each call, in milliseconds:", slowest);
+
+  // Every save in every forest waits for a refusal, and one can be asked for again and again. So
+  // none may take much longer than it does to check and save one year.
+  for (const { reason, ms } of refusals) {
+    assert(ms < 10 * oneCheck, `${reason} took ${ms} ms, and one check ${oneCheck} ms`);
+  }
 }
 
 const settings = { ADMIN_EMAIL: admin.email, ADMIN_PASSWORD: admin.password };
