@@ -99,6 +99,83 @@ pub spec fn fits(plan: Plan, terms: Terms, this_year: Year, id: Int, year: Year)
     and keeps_limit(with_year(plan, id, year), terms, id)
 }
 
+pub fn years_that_fit(plan: Plan, terms: Terms, this_year: Year, id: Int) -> List<Year> {
+  claim every year: Year { result.has(year) == fits(plan, terms, this_year, id, year) }
+
+  // An open stand's clearing doesn't depend on when it was felled. So each year's is found once,
+  // and not once for each cut that would leave it open then.
+  var found = List<Year>(), is_within = Map<Int, Bool>()
+  for year in this_year..min(this_year + years_ahead, 10_000) {
+    invariant hold_for_any_cut(plan, terms, id, is_within)
+    invariant every other: Year {
+      found.has(other) == (other < year and fits(plan, terms, this_year, id, other))
+    }
+
+    if plan.stands.get(id)?.felled is some(felled) and year < felled + terms.regrowth_years {
+      continue
+    }
+
+    if would_keep_limit(plan, terms, id, year, edit is_within) { found.push(year) }
+  }
+
+  found
+}
+
+fn would_keep_limit(
+  plan: Plan,
+  terms: Terms,
+  id: Int,
+  cut: Year,
+  edit is_within: Map<Int, Bool>,
+) -> Bool {
+  proved require hold_for_any_cut(plan, terms, id, is_within)
+  claim hold_for_any_cut(plan, terms, id, is_within)
+  claim result == keeps_limit(with_year(plan, id, cut), terms, id)
+
+  if not plan.stands.has(id) { return true }
+  with_cut = with_year(plan, id, cut)
+  for year in cut..cut + terms.regrowth_years {
+    invariant hold_for_any_cut(plan, terms, id, is_within)
+    invariant every earlier in cut..year { is_within_limit(with_cut, terms, id, earlier) }
+
+    prove only_opens(plan, with_cut, terms, id, year)
+    if not is_within.has(year) {
+      clearing = clearings.around(with_cut, id, year, terms.regrowth_years)
+      proof whole_clearing_decides(with_cut, terms, year, clearing)
+      proof any_cut_will_do(plan, with_cut, terms, id, year)
+      is_within[year] = clearing.area <= terms.largest_clearing
+    }
+
+    if not is_within[year] { return false }
+  }
+
+  true
+}
+
+spec fn hold_for_any_cut(plan: Plan, terms: Terms, id: Int, is_within: Map<Int, Bool>) -> Bool {
+  every year, answer in is_within { holds_for_any_cut(plan, terms, id, year, answer) }
+}
+
+// Whichever cut leaves the stand open in that year, this is whether it's within the limit then.
+spec fn holds_for_any_cut(plan: Plan, terms: Terms, id: Int, year: Int, answer: Bool) -> Bool {
+  opaque
+  every with_cut: Plan {
+    if only_opens(plan, with_cut, terms, id, year) {
+      is_within_limit(with_cut, terms, id, year) == answer
+    }
+  }
+}
+
+// In that year, the two plans differ only in that this stand is open in `with_cut`.
+spec fn only_opens(plan: Plan, with_cut: Plan, terms: Terms, id: Int, year: Int) -> Bool {
+  opaque
+  identical(with_cut.borders, plan.borders) and every other: Int {
+    with_cut.ares(other) == plan.ares(other)
+      and with_cut.is_open(other, year, terms.regrowth_years)
+        == (other == id or plan.is_open(other, year, terms.regrowth_years))
+  }
+}
+
 // The year that fits and is nearest to `wanted`. Of two that are equally near, it's the later.
 pub fn nearest_year(plan: Plan, terms: Terms, this_year: Year, id: Int, wanted: Year) -> Year? {
   claim if result is some(offered) { fits(plan, terms, this_year, id, offered) }
@@ -108,20 +185,7 @@ pub fn nearest_year(plan: Plan, terms: Terms, this_year: Year, id: Int, wanted: 
     }
   }
 
-  var nearest: Year? = none
-  for year in this_year..min(this_year + years_ahead, 10_000) {
-    invariant if nearest is some(best) { best < year and fits(plan, terms, this_year, id, best) }
-    invariant every other: Year {
-      if other < year and fits(plan, terms, this_year, id, other) {
-        nearest is some(best) and is_no_farther(best, other, wanted)
-      }
-    }
-
-    if nearest is some(found) and (year - wanted).abs() > (found - wanted).abs() { break }
-    if objection(plan, terms, this_year, id, year) is none { nearest = year }
-  }
-
-  nearest
+  years_that_fit(plan, terms, this_year, id).min_by(year => ((year - wanted).abs(), -year))
 }
 
 spec fn is_no_farther(offered: Int, other: Int, wanted: Int) -> Bool {
@@ -159,6 +223,40 @@ pub proof fn whole_clearing_decides(plan: Plan, terms: Terms, year: Int, clearin
     }
   } by {
     clearings.is_largest(plan, clearing.stand_ids, group, year, terms.regrowth_years)
+  }
+}
+
+proof fn any_cut_will_do(plan: Plan, with_cut: Plan, terms: Terms, id: Int, year: Int) {
+  require only_opens(plan, with_cut, terms, id, year)
+  claim holds_for_any_cut(plan, terms, id, year, is_within_limit(with_cut, terms, id, year))
+
+  prove every other: Plan {
+    if only_opens(plan, other, terms, id, year) {
+      is_within_limit(other, terms, id, year) == is_within_limit(with_cut, terms, id, year)
+    }
+  } by {
+    same_ground(other, with_cut, terms, id, year)
+    same_ground(with_cut, other, terms, id, year)
+  }
+}
+
+proof fn same_ground(one: Plan, other: Plan, terms: Terms, id: Int, year: Int) {
+  require identical(one.borders, other.borders)
+  require every it: Int {
+    one.is_open(it, year, terms.regrowth_years) == other.is_open(it, year, terms.regrowth_years)
+      and one.ares(it) == other.ares(it)
+  }
+
+  claim if is_within_limit(one, terms, id, year) { is_within_limit(other, terms, id, year) }
+
+  if not is_within_limit(one, terms, id, year) { return }
+  prove every group: List<Int> {
+    if group.has(id) and are_joined(other, group, year, terms.regrowth_years) {
+      group.sum(member => other.ares(member)) <= terms.largest_clearing.units
+    }
+  } by {
+    prove are_joined(one, group, year, terms.regrowth_years)
+    sum_same(group, member => one.ares(member), member => other.ares(member))
   }
 }
 

@@ -82,15 +82,14 @@ fn objection_to(forest: ShownForest, terms: Terms, id: Int, year: Year) -> Objec
 
 // Every year that can be chosen, a decade to a row.
 view YearGrid(forest: ShownForest, terms: Terms, id: Int, picked: Year?, on.pick: Year) {
-  live choices = List.filled_by(years_ahead, i => {
-    year = Year(forest.this_year + i)
-    (year, objection_to(forest, terms, id, year) is none)
-  })
+  live fitting = limit.years_that_fit(forest.plan, terms, forest.this_year, id)
+  live choices = List.filled_by(years_ahead, i => Year(forest.this_year + i))
 
   <fieldset class="years" data-never-store="">
     <legend>"Felling year" <small class="muted">" · crossed-out years don't fit"</small></legend>
     <div class="year-grid">
-      for (year, fits) in @choices key year {
+      for year in @choices key year {
+        fits = @fitting.has(year)
         <label class.blocked={not fits} style.grid-column={year % 10 + 1}>
           <input
             type="radio"
