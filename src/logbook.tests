@@ -1,8 +1,13 @@
+import calls { Seen }
 import test_tabs { css }
 import server/scenarios
+import /share/breaches { BrokenCuts }
+import /share/plan { Spot }
+import /share/survey { Survey }
 import ./account { joined }
 import ./main { play }
-import ./village { village }
+import ./stands
+import ./village { Village, village }
 import ./years { two_neighbors }
 
 test "the logbook says who did what, and leaves out what was refused" with scenarios, test_tabs {
@@ -30,6 +35,60 @@ test "the logbook says who did what, and leaves out what was refused" with scena
       "Sanna added Aino as an owner.",
       "Sanna started the forest.",
     ]
+  })
+}
+
+pub fn latest_entry(here: Village) -> Text {
+  copy here.sanna.send(Server.logbook.list(here.id, none)).entries[0].text
+}
+
+test "the logbook says when a survey takes away a planned year" with scenarios {
+  play(() => {
+    here = two_neighbors()
+    here.aino.send(here.choosing(1, 2030))
+    here.eero.send(here.choosing(2, 2040))
+    here.correct(1, it => it.owner_id = here.eero_id)
+    expect latest_entry(here) == "corrected stand 1: now Eero's, no longer planned for 2030"
+    here.sanna.send(Server.stands.remove(here.id, 2, Seen.of(here.stand(2))))
+    expect latest_entry(here) == "removed stand 2, which was planned for 2040"
+  })
+}
+
+test "the logbook says how a new stand came to break a planned cut" with scenarios {
+  play(() => {
+    here = two_neighbors()
+    here.aino.send(here.choosing(1, 2030))
+    spot = Spot { east: 0, north: 140 }
+    open = Survey {
+      number: "3",
+      owner_id: here.eero_id,
+      area: 1.5,
+      spot,
+      felled: 2027,
+      neighbors: [1],
+    }
+
+    _ = here.sanna.send(Server.stands.add(here.id, open, BrokenCuts { over: [1] }))
+    expect latest_entry(here)
+      == "recorded stand 3, of 1.5 ha, as Eero's: last felled in 2027, touches stand 1. This puts what's planned for stand 1 over the limit"
+  })
+}
+
+test "a cut that's recorded as made is never said to be planned, moved or withdrawn"
+    with scenarios, test_tabs {
+  play(() => {
+    here = two_neighbors()
+    here.aino.send(here.choosing(1, 2027))
+    here.correct(1, it => it.felled = 2027)
+    expect here.aino.send(here.withdrawing(1)) fails e and e.message.contains("no year to withdraw")
+
+    tab = here.aino.open_tab("/forests/{here.id}/plan")
+    expect tab.is_visible("Choose year for stand 1") and tab.count(css(".stand-year")) == 0
+    tab.click("Stands")
+    expect tab.texts(css("tbody tr:first-child td"))[5..7] == ["2027", "–"]
+
+    here.aino.send(here.choosing(1, 2070))
+    expect latest_entry(here) == "planned stand 1 for 2070"
   })
 }
 
