@@ -9,6 +9,7 @@ import /share/plan { Hectares, Terms, Year }
 import /share/survey { Survey }
 import ./account { signed_in }
 import ./agreement
+import ./logbook { latest_entry }
 import ./main { play }
 import ./stands
 import ./village { Village, village }
@@ -23,6 +24,8 @@ data Model {
   largest: Int = 400,
   regrowth: Int = 5,
 }
+
+fn Patch.has_cut_to_come(self) -> Bool { @planned is not none and @planned != @felled }
 
 fn Model.is_open(self, at: Int, year: Int) -> Bool {
   [@patches[at].felled, @patches[at].planned].any(cut => {
@@ -116,7 +119,7 @@ fn choose(here: Village, edit model: Model, owner: Int, at: Int, year: Int) {
 }
 
 fn withdraw(here: Village, edit model: Model, owner: Int, at: Int) {
-  is_fair = model.patches[at].owner == owner and model.patches[at].planned is not none
+  is_fair = model.patches[at].owner == owner and model.patches[at].has_cut_to_come()
   expect (here.owner(owner).post_call(here.withdrawing(at + 1)).status() == 200) == is_fair
   if is_fair { model.patches[at].planned = none }
 }
@@ -140,6 +143,12 @@ fn correct(here: Village, edit model: Model, corrected: Model, at: Int, insists:
 
   if broken != BrokenCuts {} and not insists { return }
   _ = here.sanna.send(Server.stands.correct(here.id, at + 1, change, broken))
+  if broken != BrokenCuts {} {
+    entry = latest_entry(here)
+    expect entry.contains("over the limit") == (broken.over.size + broken.further_over.size > 0)
+    expect entry.contains("grown back") == (broken.too_soon.size > 0)
+  }
+
   model = corrected
 }
 
@@ -218,6 +227,14 @@ fn expect_same(here: Village, model: Model) {
   expect shown.plan.borders.all(((a, b)) => model.touching.has((a - 1, b - 1)))
 }
 
+// The logbook names a planned year that has come or gone, but not if that cut had been made.
+fn expect_logged(here: Village, was: Patch, now: Patch) {
+  if was.planned == now.planned { return }
+  entry = latest_entry(here)
+  if was.planned is some(year) { expect entry.contains("{year}") == was.has_cut_to_come() }
+  if now.planned is some(year) { expect entry.contains("{year}") }
+}
+
 // Five stands in a row, whose owners alternate.
 fn start_with(here: Village) -> Model {
   var model = Model { patches: [], touching: Set() }
@@ -241,6 +258,7 @@ test "the server agrees with a plain model, as the years go by" (seed: u32) with
     for _ in 0..120 {
       at = rng.below(5)
       owner = if rng.below(8) == 0 { rng.below(2) } else { model.patches[at].owner }
+      (was, year) = (copy model.patches[at], model.year)
       match rng.below(16) {
         0..=6 => choose(here, edit model, owner, at, model.year - 1 + rng.below(10))
         7 => choose(here, edit model, owner, at, model.year + 48 + rng.below(3))
@@ -254,6 +272,7 @@ test "the server agrees with a plain model, as the years go by" (seed: u32) with
       }
 
       expect_same(here, model)
+      if model.year == year { expect_logged(here, was, model.patches[at]) }
     }
   })
 }

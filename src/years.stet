@@ -62,7 +62,7 @@ export mutation withdraw(edit db: State, edit tx: Tx, id: Text, stand_id: Int, s
   }
 
   claim if own_forest(old db, old tx, id, stand_id, seen.value) returns some(_) {
-    succeeds == (seen.value.planned is not none)
+    succeeds == (seen.value.cut_to_come() is not none)
   }
 
   var saved = access.forest_to_change(db, tx, id, :choose_year(stand_id))
