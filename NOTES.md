@@ -37,7 +37,8 @@ The limit:
 - The surveyor is only asked about cuts that a survey newly breaks or makes worse. A cut is worse if its clearing is larger in any year that it's over the limit, or if it's too soon and its stand's last felling moves later. One tick confirms all that the warning names, and they're asked again if it has come to name another.
 - Of two years that are equally near, the later is offered, since the trees go on growing.
 - A stand that's larger than the limit can't be planned. The surveyor has to record it as smaller stands.
-- An owner can always withdraw a year that hasn't passed.
+- An owner can withdraw any year that hasn't passed, unless the surveyor has recorded that cut as made.
+- The logbook says when a survey takes a planned year away, or breaks a planned cut.
 - Any owner, or the surveyor, can propose terms. An owner who proposes them has agreed to them. A forest has one proposal at a time. If the only owner who hadn't agreed is removed, one of the others still has to put it into force.
 - The surveyor can record a cut that was made this year or earlier, but never a later one.
 - An owner who is added later comes in under the terms that are in force.

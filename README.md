@@ -26,7 +26,7 @@ For every mutation, including any that's added later (src/state.stet and src/rul
 - Each change to a forest adds to its logbook. Only someone in the forest writes there, in their own name, and no entry is changed or removed while the forest exists.
 
 For today's mutations:
-- Once an owner is let into the forest and has seen their stand as it is, their year is accepted exactly when it fits, and their withdrawal whenever there's a year to withdraw. What's saved is what they asked for.
+- Once an owner is let into the forest and has seen their stand as it is, their year is accepted exactly when it fits, and their withdrawal whenever there's a cut still to come. What's saved is what they asked for.
 - A new stand is saved with just the details and neighbors that were sent, and a removed one is gone.
 - The check that asks the surveyor to confirm does so only if a cut that they haven't confirmed would be over the limit or too soon, and either wasn't before or would be worse.
 

@@ -55,8 +55,8 @@ pub fn objection(plan: Plan, terms: Terms, owners: [Owner], id: Int, reason: Obj
   }
 }
 
-// What a survey would do to the planned cuts, or none if it does them no harm. `name` puts a list
-// of stands into words.
+// What a survey would do to the planned cuts, with no full stop, or none if it does them no harm.
+// `name` puts a list of stands into words.
 pub fn survey_warning(broken: BrokenCuts, name: fn([Int]) -> Text) -> Text? {
   claim (result is none) == broken.is_empty()
 
@@ -75,7 +75,7 @@ pub fn survey_warning(broken: BrokenCuts, name: fn([Int]) -> Text) -> Text? {
     harms.push("leaves {name(too_soon)} planned for a year before it has grown back")
   }
 
-  "This {harms.join(", and ")}."
+  "This {harms.join(", and ")}"
 }
 
 pub fn offer(nearest: Year?) -> Text {

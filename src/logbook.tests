@@ -29,7 +29,7 @@ test "the logbook says who did what, and leaves out what was refused" with scena
       "Aino planned stand 1 for 2030.",
       "Eero agreed to clearings of up to 4.0 ha, and 5 years to grow back. These terms are now in force.",
       "Aino proposed clearings of up to 4.0 ha, and 5 years to grow back.",
-      "Sanna recorded stand 2, of 2.0 ha, as Eero's.",
+      "Sanna recorded stand 2, of 2.0 ha, as Eero's: touches stand 1.",
       "Sanna recorded stand 1, of 3.0 ha, as Aino's.",
       "Sanna added Eero as an owner.",
       "Sanna added Aino as an owner.",

@@ -3,7 +3,7 @@ import calls { Edit, Seen }
 import unicode
 import server/backend { Staff, Tx }
 import /share/breaches { BrokenCuts }
-import /share/plan { Plan, Stand, max_stands, year_in_finland }
+import /share/plan { Plan, Stand, Year, max_stands, year_in_finland }
 import /share/survey { Survey }
 import /share/wording
 import ./access
@@ -40,8 +40,7 @@ export mutation add(
   saved.last_stand_id += 1
   stand_id = saved.last_stand_id
   broken = record(edit saved, tx, stand_id, details, confirmed)
-  (area, owner) = (wording.hectares(details.area), account.name_of(db, details.owner_id))
-  deed = "recorded stand {details.number}, of {area}, as {owner}'s"
+  deed = with_harm(addition(db, saved.plan, details), saved.plan, broken)
   db.save_survey(edit tx, id, saved, deed, broken)
   stand_id
 }
@@ -62,8 +61,10 @@ export mutation correct(
   was = survey_of(saved, stand_id)
   typed = change.over(was)
   if typed == was { return typed }
+  planned = saved.stand(stand_id).cut_to_come()
   broken = record(edit saved, tx, stand_id, typed, confirmed)
-  db.save_survey(edit tx, id, saved, correction(db, saved.plan, was, typed), broken)
+  deed = with_harm(correction(db, saved.plan, was, typed, planned), saved.plan, broken)
+  db.save_survey(edit tx, id, saved, deed, broken)
   survey_of(saved, stand_id)
 }
 
@@ -84,14 +85,29 @@ export mutation remove(
   var saved = access.forest_to_change(db, tx, id, :survey)
   seen.check_unchanged(saved.stand(stand_id))
   saved.plan = survey.removed(saved.plan, stand_id)
-  db.save_forest(edit tx, id, saved, "removed stand {seen.value.number}")
+  db.save_forest(edit tx, id, saved, removal(seen.value))
 }
 
-// Spells out each change that can affect a clearing, since the owners rely on those.
-fn correction(db: State, current: Plan, was: Survey, now: Survey) -> Text {
+// These spell out for the logbook each change that can affect a clearing, since the owners rely on
+// those.
+fn addition(db: State, current: Plan, details: Survey) -> Text {
+  (area, owner) = (wording.hectares(details.area), account.name_of(db, details.owner_id))
+  deed = "recorded stand {details.number}, of {area}, as {owner}'s"
+  var facts = List<Text>()
+  if details.felled is some(year) { facts.push("last felled in {year}") }
+  touched = current.stands.keys().filter(id => details.neighbors.has(id))
+  if not touched.is_empty() { facts.push("touches {wording.stands(current, touched)}") }
+  if facts.is_empty() { deed } else { "{deed}: {facts.join(", ")}" }
+}
+
+fn correction(db: State, current: Plan, was: Survey, now: Survey, planned: Year?) -> Text {
   var changes = List<Text>()
   if now.number != was.number { changes.push("now number {now.number}") }
-  if now.owner_id != was.owner_id { changes.push("now {account.name_of(db, now.owner_id)}'s") }
+  if now.owner_id != was.owner_id {
+    changes.push("now {account.name_of(db, now.owner_id)}'s")
+    if planned is some(year) { changes.push("no longer planned for {year}") }
+  }
+
   if now.area != was.area {
     changes.push("{wording.hectares(was.area)} to {wording.hectares(now.area)}")
   }
@@ -109,6 +125,16 @@ fn correction(db: State, current: Plan, was: Survey, now: Survey) -> Text {
 
   if changes.is_empty() { changes.push("its trees or its place on the map") }
   "corrected stand {was.number}: {changes.join(", ")}"
+}
+
+fn removal(stand: Stand) -> Text {
+  year = stand.cut_to_come() else return "removed stand {stand.number}"
+  "removed stand {stand.number}, which was planned for {year}"
+}
+
+fn with_harm(deed: Str, current: Plan, broken: BrokenCuts) -> Text {
+  harm = wording.survey_warning(broken, ids => wording.stands(current, ids)) else return deed
+  "{deed}. {harm}"
 }
 
 fn survey_of(saved: Forest, stand_id: Int) -> Survey {
@@ -152,7 +178,7 @@ fn check_confirmed(recorded: Plan, broken: BrokenCuts, confirmed: BrokenCuts) {
   if confirmed.covers(broken) { return }
   warning = wording.survey_warning(broken, ids => wording.stands(recorded, ids))
     else panic("a cut is broken, or any confirmation would cover it")
-  fail calls.invalid("{warning} Confirm that it's right, and save again.")
+  fail calls.invalid("{warning}. Confirm that it's right, and save again.")
 }
 
 fn check_survey(saved: Forest, stand_id: Int, details: Survey, this_year: Int) {

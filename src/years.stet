@@ -37,7 +37,7 @@ export mutation choose(
 }
 
 fn deed(stand: Stand, year: Year) -> Text {
-  match stand.planned {
+  match stand.cut_to_come() {
     some(earlier) if earlier != year => "moved stand {stand.number} from {earlier} to {year}"
     else => "planned stand {stand.number} for {year}"
   }
@@ -68,7 +68,7 @@ export mutation withdraw(edit db: State, edit tx: Tx, id: Text, stand_id: Int, s
   var saved = access.forest_to_change(db, tx, id, :choose_year(stand_id))
   stand = saved.stand(stand_id)
   seen.check_unchanged(stand, changed_meanwhile)
-  year = stand.planned else fail calls.invalid("This stand has no year to withdraw.")
+  year = stand.cut_to_come() else fail calls.invalid("This stand has no year to withdraw.")
   saved.set_year(stand_id, none)
   db.save_forest(edit tx, id, saved, "withdrew {year} as the year for stand {stand.number}")
 }

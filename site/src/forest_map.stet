@@ -122,7 +122,7 @@ view Marker(forest: ShownForest, stand: Stand, patch: Patch, frame: Frame) {
       half = max(12, 5 + 4 * stand.number.char_count())
       <rect x={-half} y="-12" width={2 * half} height="24" rx="12"/>
       <text class="stand-number" y="4.5">{stand.number}</text>
-      if stand.planned is some(year) { <text class="stand-year" y="26">"{year}"</text> }
+      if stand.cut_to_come() is some(year) { <text class="stand-year" y="26">"{year}"</text> }
     </g>
   </g>
 }

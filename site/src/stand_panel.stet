@@ -70,7 +70,7 @@ pub view OwnStands(forest: ShownForest, on.pick: Int) {
               <strong>"Stand {stand.number}"</strong>
               <small>"{wording.hectares(stand.area)} · {schedule(stand)}"</small>
             </div>
-            verb = if stand.planned is none { "Choose year" } else { "Change year" }
+            verb = if stand.cut_to_come() is none { "Choose year" } else { "Change year" }
             <button
               class="small"
               aria-label="{verb} for stand {stand.number}"

@@ -82,7 +82,8 @@ fn year_text(year: Int?) -> Text { year.map(it => "{it}") else "–" }
 fn rows(forest: ShownForest) -> List<StandRow> {
   var found = List<StandRow>()
   for position, id in forest.plan.in_order(forest.plan.stands.keys()) {
-    Stand { number, owner_id, area, trees, felled, planned, .. } = forest.plan.stands[id]
+    stand = forest.plan.stands[id]
+    Stand { number, owner_id, area, trees, felled, .. } = stand
     neighbors = forest.plan.numbers(forest.plan.neighbors(id)).join(", ")
     owner = forest.owner_name(owner_id)
     found.push(StandRow {
@@ -95,7 +96,7 @@ fn rows(forest: ShownForest) -> List<StandRow> {
       trees: trees.label,
       neighbors,
       felled,
-      planned,
+      planned: stand.cut_to_come(),
     })
   }
 

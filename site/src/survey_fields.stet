@@ -73,7 +73,7 @@ pub view SurveyFields(
       </label>
     </div>
     if forest.plan.stands.get(id) is some(was)
-        and was.planned is some(year)
+        and was.cut_to_come() is some(year)
         and was.owner_id != @typed.owner_id {
       <p class="alert warning">
         "It's planned for {year}. That goes when it changes hands, and the new owner chooses afresh."
@@ -98,7 +98,7 @@ view Confirmation(warning: Str, broken: BrokenCuts) {
   var is_ticked = false
 
   <div class="alert danger breach">
-    <p>"{warning} The plan will show that until a year is moved."</p>
+    <p>"{warning}. The plan will show that until a year is moved."</p>
     <label>
       <input type="checkbox" checked={edit @is_ticked} data-never-store=""/>
       "It's right, so record it anyway"
