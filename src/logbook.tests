@@ -1,10 +1,10 @@
 import calls { Seen }
 import test_tabs { css }
-import server/scenarios
+import server/scenarios { day, move_clock }
 import /share/breaches { BrokenCuts }
 import /share/plan { Spot }
 import /share/survey { Survey }
-import ./account { joined }
+import ./account { joined, signed_in }
 import ./main { play }
 import ./stands
 import ./village { Village, village }
@@ -107,6 +107,24 @@ test "a note reaches the neighbors, and nobody else" with scenarios, test_tabs {
     stranger = joined("Mallory")
     expect stranger.send(Server.logbook.list(here.id, none)) fails e and e.kind is :not_found
     expect stranger.send(Server.logbook.add_note(here.id, "Hello")) fails e and e.kind is :not_found
+  })
+}
+
+test "one owner can't fill the server, or keep the others from saving" with scenarios {
+  set_time_limit(2m)
+  play(() => {
+    here = two_neighbors()
+    noting = Server.logbook.add_note(here.id, "Hello")
+
+    // Agreeing to the terms was Eero's first entry.
+    for _ in 2..=2_000 { here.eero.send(noting) }
+    for call in [noting, here.choosing(2, 2040)] {
+      expect here.eero.send(call) fails e and e.message.contains("2,000 changes")
+    }
+
+    here.aino.send(here.choosing(1, 2030))
+    move_clock(day)
+    signed_in("Eero").send(noting)
   })
 }
 
