@@ -301,6 +301,25 @@ fn note_by(edit db: State, id: Str, author_id: Str) {
   db.logbook.insert((id, "1"), Private(id, entry))
 }
 
+test "whichever change writes it, nobody adds more than 2,000 entries to a logbook in a day" {
+  var before = State {}
+  for id in ["f", "another"] { before.forests.put(id, Private(id, sample_forest())) }
+  (id, author_id, at) = each(
+    ("f", "eero", in_2027),
+    ("f", "aino", in_2027),
+    ("another", "eero", in_2027),
+    ("f", "eero", in_2027 - 24h),
+  )
+
+  entry = Entry { at, author_id, text: "Hello", is_note: false }
+  for n in 0..2_000 {
+    before.logbook.insert((id, "earlier {n}"), Private(id, entry))
+  }
+
+  broken = broken_rule(before, "eero", :owner, (db, _) => note_by(edit db, "f", "eero"))
+  expect (broken is not none) == ((id, author_id, at) == ("f", "eero", in_2027))
+}
+
 test "only its surveyor can delete a forest, once it has no owners" {
   var before = State {}
   before.forests.put("full", Private("full", sample_forest()))
