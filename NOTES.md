@@ -44,5 +44,6 @@ The limit:
 - An owner who is added later comes in under the terms that are in force.
 - An owner can't be removed while they have stands, and a forest can't be deleted while it has owners.
 - A surveyor can hand a forest over to another. One who is demoted loses their forests.
+- One person can make up to 2,000 changes and notes in a forest each day, by UTC, so that nobody can fill the server.
 - Areas are in hectares, to two decimals. A forest has up to 500 stands and 100 owners, and regrowth takes 1 to 40 years.
 - The map is a sketch. Only the recorded areas and neighbors decide what's a clearing.

@@ -45,7 +45,8 @@ And a query or a mutation can only look inside a forest or its logbook if the ca
 - They trust the server's clock, Stet's store and its sign-in, and say nothing of a call that panics, which saves nothing.
 
 ## What's checked at run time
-The rules for every mutation are also checked on each change. These two are only checked, and not proved:
+The rules for every mutation are also checked on each change. These are only checked, and not proved:
+- Nobody adds more than 2,000 entries to a forest's logbook in a day. Past that, a change is refused even where it's proved above to be accepted.
 - Only staff set someone else's name.
 - A server doesn't start on saved rows whose borders aren't sound, as from a backup or another release.
 

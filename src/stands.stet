@@ -61,7 +61,7 @@ export mutation correct(
   was = survey_of(saved, stand_id)
   typed = change.over(was)
   if typed == was { return typed }
-  planned = saved.stand(stand_id).cut_to_come()
+  planned = saved.plan.stands.get(stand_id)?.cut_to_come()
   broken = record(edit saved, tx, stand_id, typed, confirmed)
   deed = with_harm(correction(db, saved.plan, was, typed, planned), saved.plan, broken)
   db.save_survey(edit tx, id, saved, deed, broken)
@@ -162,6 +162,20 @@ fn record(
   }
 
   claim if rules.has_sound_borders((old saved).plan) { rules.has_sound_borders(saved.plan) }
+
+  // A correction is proved to keep the rules here, where little else is in view.
+  claim if succeeds
+      and (old saved).plan.stands.has(stand_id)
+      and access.standing(old saved, tx.user_id, tx.role).is_surveyor {
+    rules.Change {
+      was: old saved,
+      now: saved,
+      user_id: tx.user_id,
+      rank: tx.role,
+      this_year: year_in_finland(tx.now),
+      confirmed: result,
+    }.is_allowed()
+  }
 
   check_survey(saved, stand_id, details, year_in_finland(tx.now))
   recorded = survey.applied(saved.plan, stand_id, details)

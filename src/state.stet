@@ -1,5 +1,6 @@
 // What the server saves, and the rules that it follows. Rows are held in memory, and each change is
 // synced to a log on disk before the reply is sent.
+import time
 import server/members
 import server/private_rows { Private }
 import server/saved_state
@@ -30,7 +31,8 @@ pub type State {
   pub forests: store.Table<Text, Private<Forest>, store.InMemory, ForestIndexes> = store.Table(),
 
   // By the forest's id and then the entry's. Each row's owner is its forest.
-  pub logbook: store.Table<(Text, Text), Private<Entry>> = store.Table(),
+  pub logbook: store.Table<(Text, Text), Private<Entry>, store.InMemory, LogbookIndexes> =
+    store.Table(),
 
   // By the forest's id. The rules can't see a request, so they read what the surveyor has confirmed
   // from here. It only counts in the change that wrote it.
@@ -68,6 +70,14 @@ pub fn State.save_survey(
   claim follows_rules(old self, self, Author.of(tx))
   claim identical(@stored(id), some(saved))
 
+  // The rule about who writes in the logbook needs this.
+  claim every key: (Text, Text) {
+    identical(@logbook.row(key), (old @logbook).row(key))
+      or (key.0 == id
+        and opened(@logbook.row(key)) is some(entry)
+        and entry.author_id == tx.user_id)
+  }
+
   count = (@confirmations.get(id)?.count else 0) + 1
   @confirmations.put(id, Confirmation { count, cuts: confirmed })
   @put_forest(edit tx, id, saved, deed)
@@ -98,6 +108,20 @@ pub ForestIndexes is store.Indexes<Text, Private<Forest>> {
     if not saved.owner_ids.has(saved.surveyor_id) { @person.add(saved.surveyor_id) }
   }
 }
+
+// The key is the forest's id, the author's, and the day in UTC.
+pub data LogbookIndexes { day: store.Index<(Text, Text, time.Date)> }
+
+pub LogbookIndexes is store.Indexes<(Text, Text), Private<Entry>> {
+  fn add_keys(edit self, key: (Text, Text), stored: Private<Entry>) {
+    entry = stored.read_for_index(@day)
+    @day.add((key.0, entry.author_id, time.date(entry.at)))
+  }
+}
+
+// Entries are kept in memory for good. This leaves one person room to record the largest forest,
+// and to choose and move every year in it, on one day.
+const max_daily_entries = 2_000
 
 pub const database = saved_state.Database<State>.new()
 
@@ -169,6 +193,12 @@ pub State is saved_state.Stored {
     kept_own =
       tx.keeps_rule("only someone in a forest writes in its logbook, in their own name", is_own)
     proved require kept_own
+
+    tx.guard_rule(
+      "nobody fills the server with logbook entries",
+      is_within_daily_limit(before, after),
+      message: "You've made 2,000 changes and notes in this forest today. Try again tomorrow.",
+    )
   }
 
   // A start runs this too, so it covers rows that come from a backup or another release.
@@ -197,6 +227,14 @@ fn all_edits_keep(before: State, after: State, author: Author, rule: Rule) -> Bo
     (some(stored), some(now)) = (opened(old_row), opened(new_row)) else return true
     confirmed = newly_confirmed(before.confirmations.get(id), after.confirmations.get(id))
     change_to(stored, now, author, confirmed).keeps(rule)
+  })
+}
+
+fn is_within_daily_limit(before: State, after: State) -> Bool {
+  after.logbook.all_changes(before.logbook, (key, _, now) => {
+    entry = opened(now) else return true
+    after.logbook.count_by(it => it.day, (key.0, entry.author_id, time.date(entry.at)))
+      <= max_daily_entries
   })
 }
 
