@@ -1,9 +1,11 @@
 // The survey, through the page.
+import calls { Seen }
 import test_tabs { css }
 import server/scenarios { wait }
 import /share/survey { Survey }
 import ./kuusiharju { kuusiharju }
 import ./main { play }
+import ./stands
 import ./village { village }
 import ./years { two_neighbors }
 
@@ -117,6 +119,25 @@ test "a confirmation doesn't cover a cut that's planned after the surveyor gave 
     tab.click("It's right, so record it anyway")
     tab.click("Save")
     expect here.stand(2).area == 2.5
+  })
+}
+
+test "a neighbor that's removed while the form is open can be taken out of it" {
+  play(() => {
+    here = two_neighbors()
+    tab = here.sanna.open_tab("/forests/{here.id}/new-stand")
+    tab.type("Area, in hectares", "1.25")
+    tab.type("Owner", "Aino")
+    tab.type("Stands that it touches", "2")
+    tab.click(css("[role=option]", text: "stand 2"))
+    here.sanna.send(Server.stands.remove(here.id, 2, Seen.of(here.stand(2))))
+    wait(20s)
+
+    tab.click("Record stand")
+    expect tab.is_visible("One of those neighbors has been removed.")
+    tab.click("Remove a stand that's gone")
+    tab.click("Record stand")
+    expect here.stand(3).area == 1.25 and here.survey(3).neighbors.is_empty()
   })
 }
 
