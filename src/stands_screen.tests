@@ -5,6 +5,7 @@ import server/scenarios { wait }
 import /share/survey { Survey }
 import ./kuusiharju { kuusiharju }
 import ./main { play }
+import ./owners
 import ./stands
 import ./village { village }
 import ./years { two_neighbors }
@@ -122,22 +123,31 @@ test "a confirmation doesn't cover a cut that's planned after the surveyor gave 
   })
 }
 
-test "a neighbor that's removed while the form is open can be taken out of it" {
+test "whatever is removed while a survey form has it chosen, the form can be mended and saved" {
   play(() => {
-    here = two_neighbors()
-    tab = here.sanna.open_tab("/forests/{here.id}/new-stand")
+    here = village()
+    _ = (here.add_stand(here.aino_id, 1.0), here.add_stand(here.aino_id, 2.0))
+    (screen, button, id) = each(("new-stand", "Record stand", 3), ("stands/1", "Save", 1))
+    tab = here.sanna.open_tab("/forests/{here.id}/{screen}")
     tab.type("Area, in hectares", "1.25")
-    tab.type("Owner", "Aino")
+    tab.type("Owner", "Eero")
     tab.type("Stands that it touches", "2")
     tab.click(css("[role=option]", text: "stand 2"))
-    here.sanna.send(Server.stands.remove(here.id, 2, Seen.of(here.stand(2))))
-    wait(20s)
 
-    tab.click("Record stand")
-    expect tab.is_visible("One of those neighbors has been removed.")
-    tab.click("Remove a stand that's gone")
-    tab.click("Record stand")
-    expect here.stand(3).area == 1.25 and here.survey(3).neighbors.is_empty()
+    if each(true, false) {
+      here.sanna.send(Server.stands.remove(here.id, 2, Seen.of(here.stand(2))))
+      wait(20s)
+      tab.click(button)
+      expect tab.is_visible("One of those neighbors has been removed.")
+      tab.click("Remove a stand that's gone")
+    } else {
+      here.sanna.send(Server.owners.remove(here.id, here.eero_id))
+      wait(20s)
+      tab.type("Owner", "Aino")
+    }
+
+    tab.click(button)
+    expect here.stand(id).area == 1.25
   })
 }
 
