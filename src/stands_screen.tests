@@ -139,7 +139,7 @@ test "whatever is removed while a survey form has it chosen, the form can be men
       wait(20s)
       tab.click(button)
       expect tab.is_visible("One of those neighbors has been removed.")
-      tab.click("Remove a stand that's gone")
+      tab.click("Remove: a stand that's gone")
     } else {
       here.sanna.send(Server.owners.remove(here.id, here.eero_id))
       wait(20s)

@@ -31,6 +31,7 @@ pub view SurveyFields(
     neighbors: (@draft.neighbors.value() else []).filter(other => forest.plan.stands.has(other)),
   }
 
+  live gone = (@draft.neighbors.value() else []).filter(other => not forest.plan.stands.has(other))
   live preview = ShownForest { ..forest, plan: survey.applied(forest.plan, id, @typed) }
   live broken = breaches.broken_by(forest.plan, @preview.plan, forest.terms)
   live warning = wording.survey_warning(
@@ -79,7 +80,12 @@ pub view SurveyFields(
         "It's planned for {year}. That goes when it changes hands, and the new owner chooses afresh."
       </p>
     }
-    <NeighborsField plan={@preview.plan} id={id} on.change={@draft.neighbors.set(value)}/>
+    <NeighborsField
+      plan={@preview.plan}
+      id={id}
+      gone={@gone}
+      on.change={@draft.neighbors.set(value)}
+    />
     <Field
       label="Last felled, if it's still growing back"
       inputmode="numeric"
@@ -145,7 +151,8 @@ view PlacingMap(saved: Plan, preview: ShownForest, id: Int, on.place: Spot) {
 }
 
 // A missed neighbor would hide a clearing, so this points out any that the map suggests.
-view NeighborsField(plan: Plan, id: Int, on.change: List<Int>) {
+// `gone` are those that were chosen and have since been removed, which the form still holds.
+view NeighborsField(plan: Plan, id: Int, gone: List<Int>, on.change: List<Int>) {
   var search = ""
   live chosen = plan.neighbors(id)
   live missed = sketch.lying_against(plan, id).filter(other => not @chosen.has(other))
@@ -156,7 +163,10 @@ view NeighborsField(plan: Plan, id: Int, on.change: List<Int>) {
     <label for="neighbors">"Stands that it touches"</label>
     <MultiSelect
       id="neighbors"
-      chosen={options(plan, @chosen)}
+      chosen={
+        options(plan, @chosen)
+          + gone.map(other => Option { value: "{other}", label: "a stand that's gone" })
+      }
       options={@offered}
       on.search={@search = value}
       on.change={on.change(value.filter_map(option => option.value.to_int()).sorted())}
