@@ -3,6 +3,7 @@ import server/access_test { Customer }
 import server/scenarios { anonymous }
 import server/two_worlds
 import /share/plan { Terms }
+import /share/survey { Survey }
 import ./account { email_of, joined, signed_in }
 import ./agreement
 import ./forests
@@ -52,7 +53,13 @@ test "nobody outside a forest can tell what's planned there, not even another su
     )
 
     correcting = Server.stands.correct(here.id, 1, Edit.of(here.survey(1), here.survey(2)))
-    for outsider in [rival, stranger] { expect outsider.send(correcting) fails _ }
+
+    // Inside the forest, this would be refused if stand 1 were planned for 2030, and not otherwise.
+    open = Survey { ..here.survey(2), number: "3", felled: 2027, neighbors: [1] }
+    for (outsider, status) in [(rival, 404), (stranger, 403)] {
+      expect outsider.post_call(correcting).status() == status
+      expect outsider.post_call(Server.stands.add(here.id, open)).status() == status
+    }
   })
 }
 

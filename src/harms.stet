@@ -4,6 +4,7 @@ import /share/breaches { is_cut_over, is_cut_too_soon }
 import /share/clearings { are_joined }
 import /share/limit { is_at_most, is_within_limit, keeps_limit }
 import /share/plan { Plan, Terms, leaves_open }
+import ./roles { Role }
 import ./rules { Change }
 
 // A plan that keeps to its terms goes on doing so, but for the very cuts that the surveyor
@@ -55,10 +56,12 @@ pub proof fn no_early_cut_gets_earlier_unasked(change: Change, terms: Terms, id:
     and (now.felled else 0) <= (was.felled else 0)
 }
 
-// An owner can't hide a clearing from a neighbor by taking back a cut whose year has passed.
+// An owner can't hide a clearing from a neighbor by taking back a cut whose year has passed, even
+// if they're the surveyor of another forest.
 pub proof fn no_owner_undoes_a_past_cut(stored: Plan, change: Change, id: Int, cut: Int) {
   require identical(change.was.plan, stored.as_of(change.this_year))
-  require change.respects_records() and change.rank == 0
+  require change.respects_records() and change.rank < Role.admin.rank()
+  require change.rank < Role.surveyor.rank() or change.user_id != change.was.surveyor_id
   require stored.stands.get(id)?.planned == cut and cut < change.this_year
   claim change.now.plan.stands.get(id)?.felled is some(felled) and felled >= cut
 }
