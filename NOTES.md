@@ -1,8 +1,13 @@
 # Notes
 
 ## Open questions
+The first four each let someone be harmed with every rule kept, so they need an answer before a release.
+- **How does the app learn that this year's cut has been made?** Only the surveyor can record that. Until they do, or the year ends, the cut goes from the plan if its owner picks the next year for it, or if the stand changes hands. A neighbor is then free to cut beside a real clearing. The alternative is to let an owner mark a cut as made, and to ask before this year's is dropped.
+- **May two people in a forest have the same name?** They may, and anyone can change theirs, with no entry in the logbook. So Aino can call herself Eero, and all her notes and deeds, old and new, are then shown as Eero's. The alternative is to have only the surveyor name a forest's owners, or to show addresses beside names.
+- **May a surveyor own stands in a forest that they survey?** They may, and can add themselves. They can then correct away their own past cut, or take every stand, remove the other owners, set the terms alone and add the owners back. Only the logbook shows it. The alternative is to forbid that, and have such a forest handed over.
+- **May a surveyor change the accounts of owners in other forests?** Any surveyor can disable any owner, enable one whom an admin disabled, or rename one who is still invited. No logbook shows it. The alternative is to leave that to admins, or to the surveyor of that owner's forest.
 - **Does "the owners agree" mean all of them?** Here it does, so one owner who never answers holds up a change of terms.
-- **What if the survey itself breaks the limit,** as when a storm opens a stand, or two planned stands turn out to touch? A refusal would hide a real clearing from the people about to cut. So the surveyor is warned and may record it anyway, and the plan shows the clearing as over the limit until an owner moves a cut.
+- **What if the survey itself breaks the limit,** as when a storm opens a stand, or two planned stands turn out to touch? A refusal would hide a real clearing from the people about to cut. So the surveyor may record it, after a warning if a planned cut is part of it, and the plan shows the clearing as over the limit until an owner moves a cut.
 - **What if a felling is recorded so late that the stand won't have grown back by its planned year?** It's treated the same way. The surveyor is warned, and the plan tells everyone until the owner moves that year. The app doesn't drop the year, since only its owner may.
 - **Was a cut made once its year has passed?** The app assumes so. If it wasn't, the surveyor corrects the stand's record.
 
@@ -16,7 +21,7 @@ Who may see and do what:
 - Every stand belongs to one of the forest's owners.
 - Nobody can agree to terms in someone else's name, or take away someone else's agreement.
 - A proposal is never altered or replaced. It stands until it comes into force, an owner turns it down, or its maker withdraws it.
-- Each change to a forest is in its logbook, and nothing there is changed or removed while the forest exists. Only someone in the forest writes there, in their own name.
+- Each change to a forest is in its logbook, and nothing there is changed or removed while the forest exists. Only someone in the forest writes there, from their own account.
 
 The limit:
 - A stand is open from its felling year until it has grown back. Felled in 2030 with 10 years to grow back, it's open from 2030 to 2039.

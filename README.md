@@ -23,7 +23,7 @@ For every mutation, including any that's added later (src/state.stet and src/rul
 - A proposal is made by an owner or a surveyor in their own name, and is never altered or replaced. Only an owner or its maker ends it. Nobody agrees in another's name, or takes another's agreement off a proposal that stands.
 - Only a surveyor starts a forest. Only its own surveyor or an admin changes its stands, borders and owners, or deletes it. Nobody else can take back a cut whose year has passed.
 - Each stand belongs to one of the forest's owners, no stand's id is used again, and no cut is recorded as made in a later year. A border joins two of the forest's stands, with the lower id first.
-- Each change to a forest adds to its logbook. Only someone in the forest writes there, in their own name, and no entry is changed or removed while the forest exists.
+- Each change to a forest adds to its logbook. Only someone in the forest writes there, under their own account's id, and no entry is changed or removed while the forest exists.
 
 For today's mutations:
 - Once an owner is let into the forest and has seen their stand as it is, their year is accepted exactly when it fits, and their withdrawal whenever there's a cut still to come. What's saved is what they asked for.
@@ -34,7 +34,7 @@ For the functions that the server and the page share (share/):
 - A year's clearings are whole groups of touching, open stands, with the right areas, largest first. Each open stand is in exactly one.
 - The check of a year passes exactly when that year fits, and the reason that it gives otherwise is true. A clearing that it names is in the first of the cut's own years that's over the limit.
 - A choice that passes, or a withdrawal, makes no new clearing over the limit, anywhere or in any year.
-- The year that's offered is the nearest that fits, and one is offered whenever any fits.
+- The list of years that fit has just those. The year that's offered is the nearest of them, and one is offered whenever any fits.
 - A survey sets that stand's details and borders to just what it says. Neither that nor a removal touches another stand, or a border between two others.
 - The year changes at midnight, two hours ahead of UTC. A cut whose year has passed then becomes the stand's last felling, and nothing else in the plan changes.
 
@@ -42,6 +42,9 @@ And a query or a mutation can only look inside a forest or its logbook if the ca
 
 ### Where the proofs stop
 - The rules are about changes, from an empty forest onward. They say nothing of rows that an earlier release saved. One of those may have a cut that's too soon, which the plan then shows.
+- A confirmation names cuts and faults, and not sizes. That the page sends just those that the surveyor was shown is only tested.
+- They go by accounts, and not by the names that are shown, which people can change and share.
+- They count a cut as made only once it's recorded or its year has passed, and they believe the surveyor's records. NOTES.md has the open questions about those.
 - They trust the server's clock, Stet's store and its sign-in, and say nothing of a call that panics, which saves nothing.
 
 ## What's checked at run time
@@ -55,7 +58,7 @@ The rules for every mutation are also checked on each change. These are only che
 - The limits of 500 stands and 100 owners, and that no two stands have one number.
 - What each refusal and logbook entry says.
 - That races, lost replies, old screens and restarts come out right, and that no reply tells an outsider what's planned.
-- Everything that the page draws, including the warning to the surveyor and the notice of a cut that has to move, and accounts. test/largest_forest.mjs runs 500 stands through the built server.
+- Everything that the page draws, including the warning to the surveyor and the notice of a cut that has to move, and accounts. test/largest_forest.mjs runs 500 stands through the built server, and checks that no refusal is slow.
 
 ## Reading the code
 Start with share/plan.stet, share/clearings.stet and share/limit.stet, which have the idea. src/ is the server, where access.stet says who may do what, and rules.stet how a forest may change. site/src/ is the page, where sketch.stet works out the map. After changing a saved type, run `stet accept`.
