@@ -81,6 +81,12 @@ pub fn BrokenCuts.is_empty(self) -> Bool {
 
 // Whether confirming these confirms all of `others`, each for the same fault.
 pub fn BrokenCuts.covers(self, others: BrokenCuts) -> Bool {
+  claim result == every id: Int {
+    (if others.over.has(id) { @over.has(id) })
+      and (if others.further_over.has(id) { @further_over.has(id) })
+      and (if others.too_soon.has(id) { @too_soon.has(id) })
+  }
+
   others.over.all(id => @over.has(id))
     and others.further_over.all(id => @further_over.has(id))
     and others.too_soon.all(id => @too_soon.has(id))

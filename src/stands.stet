@@ -179,17 +179,17 @@ fn record(
 
   check_survey(saved, stand_id, details, year_in_finland(tx.now))
   recorded = survey.applied(saved.plan, stand_id, details)
-  broken = breaches.broken_by(saved.plan, recorded, saved.terms)
-  check_confirmed(recorded, broken, confirmed)
+  broken = check_confirmed(saved, recorded, confirmed)
   saved.plan = recorded
   broken
 }
 
-fn check_confirmed(recorded: Plan, broken: BrokenCuts, confirmed: BrokenCuts) {
+fn check_confirmed(saved: Forest, recorded: Plan, confirmed: BrokenCuts) -> BrokenCuts {
   // The surveyor is asked when a cut that they haven't confirmed would be broken, and only then.
-  claim succeeds == confirmed.covers(broken)
+  claim succeeds == confirmed.covers(breaches.broken_by(saved.plan, recorded, saved.terms))
 
-  if confirmed.covers(broken) { return }
+  broken = breaches.broken_by(saved.plan, recorded, saved.terms)
+  if confirmed.covers(broken) { return broken }
   warning = wording.survey_warning(broken, ids => wording.stands(recorded, ids))
     else panic("a cut is broken, or any confirmation would cover it")
   fail calls.invalid("{warning}. Confirm that it's right, and save again.")
