@@ -1,15 +1,10 @@
 # Notes
 
 ## Open questions
-The first four each let someone be harmed with every rule kept, so they need an answer before a release.
+These each let someone be harmed with every rule kept. TICKET.md answers them.
 - **How does the app learn that this year's cut has been made?** Only the surveyor can record that. Until they do, or the year ends, the cut goes from the plan if its owner picks the next year for it, or if the stand changes hands. A neighbor is then free to cut beside a real clearing. The alternative is to let an owner mark a cut as made, and to ask before this year's is dropped.
 - **May two people in a forest have the same name?** They may, and anyone can change theirs, with no entry in the logbook. So Aino can call herself Eero, and all her notes and deeds, old and new, are then shown as Eero's. The alternative is to have only the surveyor name a forest's owners, or to show addresses beside names.
-- **May a surveyor own stands in a forest that they survey?** They may, and can add themselves. They can then correct away their own past cut, or take every stand, remove the other owners, set the terms alone and add the owners back. Only the logbook shows it. The alternative is to forbid that, and have such a forest handed over.
 - **May a surveyor change the accounts of owners in other forests?** Any surveyor can disable any owner, enable one whom an admin disabled, or rename one who is still invited. No logbook shows it. The alternative is to leave that to admins, or to the surveyor of that owner's forest.
-- **Does "the owners agree" mean all of them?** Here it does, so one owner who never answers holds up a change of terms.
-- **What if the survey itself breaks the limit,** as when a storm opens a stand, or two planned stands turn out to touch? A refusal would hide a real clearing from the people about to cut. So the surveyor may record it, after a warning if a planned cut is part of it, and the plan shows the clearing as over the limit until an owner moves a cut.
-- **What if a felling is recorded so late that the stand won't have grown back by its planned year?** It's treated the same way. The surveyor is warned, and the plan tells everyone until the owner moves that year. The app doesn't drop the year, since only its owner may.
-- **Was a cut made once its year has passed?** The app assumes so. If it wasn't, the surveyor corrects the stand's record.
 
 ## Rules that must always hold
 Who may see and do what:
@@ -38,16 +33,20 @@ The limit:
 
 ## Other rules
 - The year changes at midnight in Finland.
+- A cut whose year has passed counts as made. If it wasn't, the surveyor corrects the stand's record.
 - A stand has one planned year at a time: this year, or one of the 49 after it. It can't be felled again until it has grown back.
+- A confirmed survey may leave a cut over the limit or too soon, as when a storm opens a stand or a felling is recorded late. The cut keeps its year, and the plan flags it until an owner moves a cut.
 - The surveyor is only asked about cuts that a survey newly breaks or makes worse. A cut is worse if its clearing is larger in any year that it's over the limit, or if it's too soon and its stand's last felling moves later. One tick confirms all that the warning names, and they're asked again if it has come to name another.
 - Of two years that are equally near, the later is offered, since the trees go on growing.
 - A stand that's larger than the limit can't be planned. The surveyor has to record it as smaller stands.
 - An owner can withdraw any year that hasn't passed, unless the surveyor has recorded that cut as made.
 - The logbook says when a survey takes a planned year away, or breaks a planned cut.
+- Terms need every owner's agreement, so one who never answers holds up a change.
 - Any owner, or the surveyor, can propose terms. An owner who proposes them has agreed to them. A forest has one proposal at a time. If the only owner who hadn't agreed is removed, one of the others still has to put it into force.
 - The surveyor can record a cut that was made this year or earlier, but never a later one.
 - An owner who is added later comes in under the terms that are in force.
 - An owner can't be removed while they have stands, and a forest can't be deleted while it has owners.
+- A surveyor may own stands in their own forest, and can add themselves as an owner. They're trusted with its records, and a second address would defeat a ban.
 - A surveyor can hand a forest over to another. One who is demoted loses their forests.
 - One person can make up to 2,000 changes and notes in a forest each day, by UTC, so that nobody can fill the server.
 - Areas are in hectares, to two decimals. A forest has up to 500 stands and 100 owners, and regrowth takes 1 to 40 years.

@@ -12,6 +12,7 @@ Open http://127.0.0.1:8081, sign in, and start a forest. Add its owners by email
 
 - Anyone can join, but sees nothing until a surveyor adds them to a forest.
 - Surveyors see everyone's name and address, and can invite and disable owners. They're trusted with their forests' records, including who owns what, so the logbook shows each change.
+- A surveyor may own stands in their own forest. Nothing then stops them from correcting away their own cut, or from taking every stand, removing the other owners and setting the terms alone. Only the logbook shows it.
 - Admins give out the roles, can step in for any surveyor, and can demote or disable each other.
 
 ## What's proved
