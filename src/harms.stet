@@ -3,7 +3,7 @@
 import /share/breaches { is_cut_over, is_cut_too_soon }
 import /share/clearings { are_joined }
 import /share/limit { is_at_most, is_within_limit, keeps_limit }
-import /share/plan { Plan, Terms, leaves_open }
+import /share/plan { Plan, RegrowthYears, Terms, leaves_open }
 import ./roles { Role }
 import ./rules { Change }
 
@@ -15,11 +15,11 @@ pub proof fn only_a_confirmed_survey_breaks_a_cut(change: Change, terms: Terms, 
   require change.now.terms == terms
 
   spec (was, now) = (change.was, change.now)
-  claim if is_cut_over(now.plan, terms, id) and not change.confirmed.over.has(id) {
+  claim if is_cut_over(now.plan, terms, id) and not change.confirmed.broken.over.has(id) {
     was.terms == terms and is_cut_over(was.plan, terms, id)
   }
 
-  claim if is_cut_too_soon(now.plan, terms, id) and not change.confirmed.too_soon.has(id) {
+  claim if is_cut_too_soon(now.plan, terms, id) and not change.confirmed.broken.too_soon.has(id) {
     was.terms == terms and is_cut_too_soon(was.plan, terms, id)
   }
 
@@ -32,7 +32,8 @@ pub proof fn only_a_confirmed_survey_breaks_a_cut(change: Change, terms: Terms, 
 // surveyor confirms that.
 pub proof fn no_breach_grows_unasked(change: Change, terms: Terms, id: Int, year: Int, ares: Int) {
   require change.respects_limit() and change.breaks_no_cut_unasked() and change.now.terms == terms
-  require not change.confirmed.over.has(id) and not change.confirmed.further_over.has(id)
+  require not change.confirmed.broken.over.has(id)
+    and not change.confirmed.broken.further_over.has(id)
   require change.now.plan.stands.get(id) is some(stand)
     and leaves_open(stand.cut_to_come(), year, terms.regrowth_years)
 
@@ -48,7 +49,7 @@ pub proof fn no_breach_grows_unasked(change: Change, terms: Terms, id: Int, year
 // Nor is a cut that's too soon left with even less time since its stand's last felling.
 pub proof fn no_early_cut_gets_earlier_unasked(change: Change, terms: Terms, id: Int) {
   require change.respects_regrowth_and_reach() and change.breaks_no_cut_unasked()
-  require change.now.terms == terms and not change.confirmed.too_soon.has(id)
+  require change.now.terms == terms and not change.confirmed.broken.too_soon.has(id)
   require is_cut_too_soon(change.now.plan, terms, id)
   claim change.was.plan.stands.get(id) is some(was)
     and change.now.plan.stands.get(id) is some(now)
@@ -64,6 +65,24 @@ pub proof fn no_owner_undoes_a_past_cut(stored: Plan, change: Change, id: Int, c
   require change.rank < Role.surveyor.rank() or change.user_id != change.was.surveyor_id
   require stored.stands.get(id)?.planned == cut and cut < change.this_year
   claim change.now.plan.stands.get(id)?.felled is some(felled) and felled >= cut
+}
+
+// Ground that this year's cut may have opened stays open in the plan until it has grown back,
+// whoever does what to the stand, unless they confirm that it hasn't been cut.
+pub proof fn no_fresh_clearing_is_hidden(
+  change: Change,
+  id: Int,
+  year: Int,
+  regrowth: RegrowthYears,
+) {
+  require change.keeps_this_years_cuts() and change.records_no_future_cut()
+  require change.was.plan.stands.get(id) is some(was)
+    and was.planned == change.this_year
+    and (was.felled else 0) <= change.this_year
+
+  require change.now.plan.stands.has(id) and change.confirmed.uncut_id != id
+  require change.this_year <= year < change.this_year + regrowth
+  claim change.now.plan.is_open(id, year, regrowth)
 }
 
 // Only an owner's own act, or their agreement to just those terms, binds them to new ones.

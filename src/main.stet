@@ -35,7 +35,7 @@ claim never uses access.visible_forest except [
 ]
 
 // Only these can confirm a survey, and each claims to confirm no more than the surveyor has.
-claim never uses state.State.save_survey except [stands.add, stands.correct]
+claim never uses state.State.save_confirmed except [stands.add, stands.correct]
 
 fn main() {
   system.private_file_modes()  // so that this machine's other users can't read what it saves

@@ -23,15 +23,20 @@ fn is_surveyor(saved: Forest, user_id: Str, rank: Int) -> Bool {
   rank >= Role.admin.rank() or (rank >= Role.surveyor.rank() and saved.surveyor_id == user_id)
 }
 
+// What someone has confirmed in making a change.
+pub data Confirmed {
+  broken: BrokenCuts = BrokenCuts {},  // the planned cuts that a survey may break
+  uncut_id: Int? = none,               // the stand whose cut for this year hasn't been made
+}
+
 // One person's change to a forest. In `was`, any cut whose year has passed already counts as made.
-// `confirmed` has the planned cuts that the surveyor has said a survey may break.
 pub data Change {
   was: Forest,
   now: Forest,
   user_id: Text,
   rank: Int,
   this_year: Year,
-  confirmed: BrokenCuts = BrokenCuts {},
+  confirmed: Confirmed = Confirmed {},
 }
 
 // The rules for a change to a forest. A broken one is logged by its `text`.
@@ -49,6 +54,7 @@ pub table Rule | text: Literal {
   fellings     | "no cut is recorded as made in a later year"
   ids          | "a stand's id is never used again"
   asked        | "a survey only breaks a planned cut once it's confirmed"
+  due          | "this year's cut is only dropped once it's recorded as made, or confirmed as not made"
 }
 
 pub fn Change.keeps(self, rule: Rule) -> Bool {
@@ -68,6 +74,7 @@ pub fn Change.keeps(self, rule: Rule) -> Bool {
     :fellings => @records_no_future_cut()
     :ids => @reuses_no_stand_id()
     :asked => @breaks_no_cut_unasked()
+    :due => @keeps_this_years_cuts()
   }
 }
 
@@ -82,6 +89,7 @@ pub spec fn Change.is_allowed(self) -> Bool {
     and @reuses_no_stand_id()
     and @respects_owners_years()
     and @respects_regrowth_and_reach()
+    and @keeps_this_years_cuts()
     and @respects_proposal()
     and @keeps_others_agreement()
     and @agrees_only_for_self()
@@ -145,7 +153,7 @@ pub fn Change.reuses_no_stand_id(self) -> Bool {
 // A survey that adds nothing can't break a planned cut, so the slow search is skipped for it.
 pub fn Change.breaks_no_cut_unasked(self) -> Bool {
   adds_nothing(@was.plan, @now.plan)
-    or @confirmed.covers(breaches.broken_by(@was.plan, @now.plan, @now.terms))
+    or @confirmed.broken.covers(breaches.broken_by(@was.plan, @now.plan, @now.terms))
 }
 
 // There's no new stand or border, and no stand has another area or last felling.
@@ -167,6 +175,16 @@ pub fn Change.respects_owners_years(self) -> Bool {
     } else {
       stand.planned is none
     }
+  })
+}
+
+// A cut that's planned for this year may be on the ground already. It can also go with its stand.
+pub fn Change.keeps_this_years_cuts(self) -> Bool {
+  @now.plan.stands.all((id, stand) => {
+    @was.plan.stands.get(id)?.planned != @this_year
+      or stand.planned == @this_year
+      or (stand.felled else 0) >= @this_year
+      or @confirmed.uncut_id == id
   })
 }
 

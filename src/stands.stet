@@ -10,6 +10,7 @@ import ./access
 import ./account
 import ./forest { Forest }
 import ./rules
+import ./rules { Confirmed }
 import ./state { Author, State, follows_rules }
 
 // Returns the new stand's id.
@@ -30,7 +31,9 @@ export mutation add(
   }
 
   claim if succeeds { follows_rules(old db, db, Author.of(tx)) }
-  claim before State.save_survey(_, _, _, _, _, broken) { confirmed.covers(broken) }
+  claim before State.save_confirmed(_, _, _, _, _, given) {
+    confirmed.covers(given.broken) and given.uncut_id is none
+  }
 
   var saved = access.forest_to_change(db, tx, id, :survey)
   if saved.plan.stands.size >= max_stands {
@@ -41,7 +44,7 @@ export mutation add(
   stand_id = saved.last_stand_id
   broken = record(edit saved, tx, stand_id, details, confirmed)
   deed = with_harm(addition(db, saved.plan, details), saved.plan, broken)
-  db.save_survey(edit tx, id, saved, deed, broken)
+  db.save_confirmed(edit tx, id, saved, deed, Confirmed { broken })
   stand_id
 }
 
@@ -55,7 +58,9 @@ export mutation correct(
   confirmed: BrokenCuts = BrokenCuts {},
 ) -> Survey {
   claim if succeeds { follows_rules(old db, db, Author.of(tx)) }
-  claim before State.save_survey(_, _, _, _, _, broken) { confirmed.covers(broken) }
+  claim before State.save_confirmed(_, _, _, _, _, given) {
+    confirmed.covers(given.broken) and given.uncut_id is none
+  }
 
   var saved = access.forest_to_change(db, tx, id, :survey)
   was = survey_of(saved, stand_id)
@@ -64,7 +69,7 @@ export mutation correct(
   planned = saved.plan.stands.get(stand_id)?.cut_to_come()
   broken = record(edit saved, tx, stand_id, typed, confirmed)
   deed = with_harm(correction(db, saved.plan, was, typed, planned), saved.plan, broken)
-  db.save_survey(edit tx, id, saved, deed, broken)
+  db.save_confirmed(edit tx, id, saved, deed, Confirmed { broken })
   survey_of(saved, stand_id)
 }
 
@@ -173,7 +178,7 @@ fn record(
       user_id: tx.user_id,
       rank: tx.role,
       this_year: year_in_finland(tx.now),
-      confirmed: result,
+      confirmed: Confirmed { broken: result },
     }.is_allowed()
   }
 

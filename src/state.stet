@@ -5,12 +5,11 @@ import server/members
 import server/private_rows { Private }
 import server/saved_state
 import server/store
-import /share/breaches { BrokenCuts }
 import /share/plan { year_in_finland }
 import ./forest { Forest }
 import ./roles { Role }
 import ./rules
-import ./rules { Rule }
+import ./rules { Confirmed, Rule }
 
 // A form shows the message that follows each `where`.
 pub type UserName = Text
@@ -19,8 +18,9 @@ pub type UserName = Text
 // A note is in its author's own words. Any other text follows their name, as in "planned stand 4".
 pub data Entry { at: Moment, author_id: Text, text: Text, is_note: Bool }
 
-// The cuts that a forest's latest survey was confirmed to break, and how many surveys it has had.
-data Confirmation { count: Int, cuts: BrokenCuts }
+// What was confirmed in the latest change to a forest that could confirm anything, and how many of
+// those it has had.
+data Confirmation { count: Int, confirmed: Confirmed }
 
 pub type State {
   // By user id. Show these to others, and not email addresses.
@@ -34,7 +34,7 @@ pub type State {
   pub logbook: store.Table<(Text, Text), Private<Entry>, store.InMemory, LogbookIndexes> =
     store.Table(),
 
-  // By the forest's id. The rules can't see a request, so they read what the surveyor has confirmed
+  // By the forest's id. The rules can't see a request, so they read what its sender has confirmed
   // from here. It only counts in the change that wrote it.
   confirmations: store.Table<Text, Confirmation, store.Unsaved> = store.Table(),
 }
@@ -50,21 +50,22 @@ pub fn State.save_forest(
   take saved: Forest,
   deed: Str,
 ) {
-  proved require @may_save(Author.of(tx), id, saved, BrokenCuts {})
+  proved require @may_save(Author.of(tx), id, saved, Confirmed {})
   claim follows_rules(old self, self, Author.of(tx))
   claim identical(@stored(id), some(saved))
 
   @put_forest(edit tx, id, saved, deed)
 }
 
-// A survey may break just the planned cuts in `confirmed`. main.stet lists who may call this.
-pub fn State.save_survey(
+// For a change that may break or drop just the cuts in `confirmed`. main.stet lists who may call
+// it.
+pub fn State.save_confirmed(
   edit self,
   edit tx: saved_state.Tx,
   id: Str,
   take saved: Forest,
   deed: Str,
-  confirmed: BrokenCuts,
+  confirmed: Confirmed,
 ) {
   proved require @may_save(Author.of(tx), id, saved, confirmed)
   claim follows_rules(old self, self, Author.of(tx))
@@ -79,7 +80,7 @@ pub fn State.save_survey(
   }
 
   count = (@confirmations.get(id)?.count else 0) + 1
-  @confirmations.put(id, Confirmation { count, cuts: confirmed })
+  @confirmations.put(id, Confirmation { count, confirmed })
   @put_forest(edit tx, id, saved, deed)
 }
 
@@ -238,11 +239,15 @@ fn is_within_daily_limit(before: State, after: State) -> Bool {
   })
 }
 
-fn newly_confirmed(before: Confirmation?, after: Confirmation?) -> BrokenCuts {
-  if after is some(latest) and latest.count != before?.count { latest.cuts } else { BrokenCuts {} }
+fn newly_confirmed(before: Confirmation?, after: Confirmation?) -> Confirmed {
+  if after is some(latest) and latest.count != before?.count {
+    latest.confirmed
+  } else {
+    Confirmed {}
+  }
 }
 
-fn change_to(stored: Forest, now: Forest, author: Author, confirmed: BrokenCuts) -> rules.Change {
+fn change_to(stored: Forest, now: Forest, author: Author, confirmed: Confirmed) -> rules.Change {
   Author { user_id, rank, at } = author
   this_year = year_in_finland(at)
   rules.Change { was: stored.as_of(this_year), now, user_id, rank, this_year, confirmed }
@@ -262,7 +267,7 @@ pub spec fn follows_rules(before: State, after: State, author: Author) -> Bool {
   }
 }
 
-spec fn State.may_save(self, author: Author, id: Str, now: Forest, confirmed: BrokenCuts) -> Bool {
+spec fn State.may_save(self, author: Author, id: Str, now: Forest, confirmed: Confirmed) -> Bool {
   if @stored(id) is some(stored) and change_to(stored, now, author, confirmed) returns change {
     change.is_allowed()
   }

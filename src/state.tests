@@ -1,8 +1,10 @@
 // These tests break each rule in `State.rules` on purpose. The mutations never do, so nothing else
 // would notice if a rule were weakened or removed.
 import time
-import /share/plan { Terms, in_a_row, stand }
+import /share/breaches { BrokenCuts }
+import /share/plan { Stand, Terms, Year, in_a_row, stand }
 import /share/shown_forest { Proposal }
+import /share/survey
 
 const in_2027 = time.parse("2027-06-01T12:00:00Z") else panic("that's a moment")
 
@@ -66,6 +68,15 @@ fn stopped_by(user_id: Str, make_edit: fn(edit Forest)) -> Text? {
 }
 
 fn stopped_in(stored: Forest, user_id: Str, make_edit: fn(edit Forest)) -> Text? {
+  stopped_confirming(stored, user_id, Confirmed {}, make_edit)
+}
+
+fn stopped_confirming(
+  stored: Forest,
+  user_id: Str,
+  confirmed: Confirmed,
+  make_edit: fn(edit Forest),
+) -> Text? {
   var before = State {}, edited = stored.as_of(2027)
   before.forests.put("f", Private("f", stored))
   make_edit(edit edited)
@@ -75,7 +86,12 @@ fn stopped_in(stored: Forest, user_id: Str, make_edit: fn(edit Forest)) -> Text?
     else => :owner
   }
 
-  broken_rule(before, user_id, role, (db, tx) => db.save_forest(edit tx, "f", edited, "edited it"))
+  broken_rule(
+    before,
+    user_id,
+    role,
+    (db, tx) => db.save_confirmed(edit tx, "f", edited, "edited it", confirmed),
+  )
 }
 
 test "only a forest's surveyor changes its records" {
@@ -123,19 +139,24 @@ test "a survey only breaks a planned cut once it's confirmed" {
 }
 
 test "a confirmation is for one change to one forest, and for the cuts that it names" {
-  over = BrokenCuts { over: [1] }
-  expect stopped_despite("f", Confirmation { count: 2, cuts: over }) is none
-  expect stopped_despite("f", Confirmation { count: 1, cuts: over }) == only_if_confirmed
-  expect stopped_despite("another", Confirmation { count: 2, cuts: over }) == only_if_confirmed
+  over = Confirmed { broken: BrokenCuts { over: [1] } }
+  expect stopped_despite("f", Confirmation { count: 2, confirmed: over }) is none
+  expect stopped_despite("f", Confirmation { count: 1, confirmed: over }) == only_if_confirmed
+  expect stopped_despite("another", Confirmation { count: 2, confirmed: over }) == only_if_confirmed
   cuts = each(BrokenCuts {}, BrokenCuts { over: [2] }, BrokenCuts { too_soon: [1] })
-  expect stopped_despite("f", Confirmation { count: 2, cuts }) == only_if_confirmed
+  expect stopped_despite("f", Confirmation { count: 2, confirmed: Confirmed { broken: cuts } })
+    == only_if_confirmed
 }
 
 // Puts stand 1 over the limit, in the change that gives the forest `id` this confirmation.
 fn stopped_despite(id: Str, given: Confirmation) -> Text? {
   var before = State {}, edited = sample_forest().as_of(2027)
   before.forests.put("f", Private("f", sample_forest()))
-  before.confirmations.put("f", Confirmation { count: 1, cuts: BrokenCuts { over: [1] } })
+  before.confirmations.put("f", Confirmation {
+    count: 1,
+    confirmed: Confirmed { broken: BrokenCuts { over: [1] } },
+  })
+
   edited.plan.stands[1].area = 4.01
   broken_rule(before, "sanna", :surveyor, (db, tx) => {
     db.confirmations.put(id, given)
@@ -266,6 +287,31 @@ test "a chosen year is within 50 years, and after the stand has grown back" {
   rule = "a chosen year is within 50 years, and after the stand has grown back"
   expect stopped_by("aino", it => it.plan.stands[3].planned = each(2031, 2076)) is none
   expect stopped_by("aino", it => it.plan.stands[3].planned = each(2030, 2077)) == rule
+}
+
+// The sample forest, with Aino's stand 1 planned for this year.
+fn due_forest() -> Forest {
+  var due = sample_forest()
+  due.plan.stands[1].planned = 2027
+  due
+}
+
+test "this year's cut is only dropped once it's recorded as made, or confirmed as not made" {
+  (user_id, owner_id, planned) =
+    each(("aino", "aino", some(Year(2028))), ("aino", "aino", none), ("sanna", "eero", none))
+
+  var stored = due_forest()
+  stored.plan.stands[1].felled = each(none, some(2000))
+  dropped = Stand { ..stored.plan.stands[1], owner_id, planned }
+  confirmed = Confirmed { uncut_id: each(none, some(1), some(3)) }
+  stopped = stopped_confirming(stored, user_id, confirmed, it => it.plan.stands[1] = dropped)
+  expect stopped == (if confirmed.uncut_id == 1 { none } else { some(Text(Rule.due.text)) })
+}
+
+test "this year's cut can go once it's recorded as made, or with its stand" {
+  sold = stand(3.0, felled: 2027, owner: "eero")
+  expect stopped_in(due_forest(), "sanna", it => it.plan.stands[1] = sold) is none
+  expect stopped_in(due_forest(), "sanna", it => it.plan = survey.removed(it.plan, 1)) is none
 }
 
 test "an owner can't take back a cut whose year has passed" {
