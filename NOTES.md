@@ -2,7 +2,6 @@
 
 ## Open questions
 These each let someone be harmed with every rule kept. TICKET.md answers them.
-- **How does the app learn that this year's cut has been made?** Only the surveyor can record that. Until they do, or the year ends, the cut goes from the plan if its owner picks the next year for it, or if the stand changes hands. A neighbor is then free to cut beside a real clearing. The alternative is to let an owner mark a cut as made, and to ask before this year's is dropped.
 - **May two people in a forest have the same name?** They may, and anyone can change theirs, with no entry in the logbook. So Aino can call herself Eero, and all her notes and deeds, old and new, are then shown as Eero's. The alternative is to have only the surveyor name a forest's owners, or to show addresses beside names.
 - **May a surveyor change the accounts of owners in other forests?** Any surveyor can disable any owner, enable one whom an admin disabled, or rename one who is still invited. No logbook shows it. The alternative is to leave that to admins, or to the surveyor of that owner's forest.
 
@@ -30,6 +29,7 @@ The limit:
 - No felling year is saved that comes before its stand has grown back, or more than 49 years after this one.
 - Nobody can choose a year until there are terms.
 - Nobody can choose a year that has passed, or take back a cut whose year has passed.
+- A cut planned for this year is only dropped once it's recorded as made, or confirmed as not made, or its stand is removed.
 
 ## Other rules
 - The year changes at midnight in Finland.
@@ -39,7 +39,10 @@ The limit:
 - The surveyor is only asked about cuts that a survey newly breaks or makes worse. A cut is worse if its clearing is larger in any year that it's over the limit, or if it's too soon and its stand's last felling moves later. One tick confirms all that the warning names, and they're asked again if it has come to name another.
 - Of two years that are equally near, the later is offered, since the trees go on growing.
 - A stand that's larger than the limit can't be planned. The surveyor has to record it as smaller stands.
-- An owner can withdraw any year that hasn't passed, unless the surveyor has recorded that cut as made.
+- An owner can withdraw any year that hasn't passed, unless that cut is recorded as made.
+- To move or withdraw a cut that's still to come this year, its owner has to confirm that it hasn't been made. Cuts in later years ask nothing. It's the year of the save that counts, and a confirmation is for one year's cut.
+- To give such a stand to another owner, the surveyor has to record it as felled this year, or confirm that the cut hasn't been made. They also have to confirm that if the same save takes away the record of this year's cut.
+- The logbook records each such confirmation. One that wasn't needed is ignored.
 - The logbook says when a survey takes a planned year away, or breaks a planned cut.
 - Terms need every owner's agreement, so one who never answers holds up a change.
 - Any owner, or the surveyor, can propose terms. An owner who proposes them has agreed to them. A forest has one proposal at a time. If the only owner who hadn't agreed is removed, one of the others still has to put it into force.

@@ -63,6 +63,16 @@ pub fn Stand.cut_to_come(self) -> Year? {
   if @planned == @felled { none } else { @planned }
 }
 
+// Whether it's planned for this year, and that cut isn't recorded as made. It may have been.
+pub fn Stand.is_due(self, this_year: Year) -> Bool {
+  @planned == this_year and (@felled else 0) < this_year
+}
+
+// Whether a change to a stand takes this year's cut from the plan, with no record that it was made.
+pub fn drops_cut(was: Stand, now: Stand, this_year: Year) -> Bool {
+  was.planned == this_year and now.planned != this_year and (now.felled else 0) < this_year
+}
+
 pub fn Plan.is_open(self, id: Int, year: Int, regrowth: RegrowthYears) -> Bool {
   @stands.get(id) is some(stand) and stand.is_open(year, regrowth)
 }

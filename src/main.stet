@@ -18,6 +18,7 @@ import ./people
 import ./routes
 import ./stands
 import ./state { database }
+import ./years
 
 // Only access.stet and the rules can look inside a forest or its logbook.
 claim never uses private_rows.read_as except [
@@ -34,8 +35,13 @@ claim never uses access.visible_forest except [
   access.forests_of,
 ]
 
-// Only these can confirm a survey, and each claims to confirm no more than the surveyor has.
-claim never uses state.State.save_confirmed except [stands.add, stands.correct]
+// Only these can confirm anything, and each claims to confirm no more than its caller has.
+claim never uses state.State.save_confirmed except [
+  stands.add,
+  stands.correct,
+  years.choose,
+  years.withdraw,
+]
 
 fn main() {
   system.private_file_modes()  // so that this machine's other users can't read what it saves

@@ -27,6 +27,10 @@ data Model {
 
 fn Patch.has_cut_to_come(self) -> Bool { @planned is not none and @planned != @felled }
 
+fn Model.is_due(self, at: Int) -> Bool {
+  @patches[at].planned == @year and @patches[at].has_cut_to_come()
+}
+
 fn Model.is_open(self, at: Int, year: Int) -> Bool {
   [@patches[at].felled, @patches[at].planned].any(cut => {
     cut is some(start) and start <= year and year <= start + @regrowth - 1
@@ -105,12 +109,17 @@ fn Village.owner_id(self, owner: Int) -> Text {
   if owner == 0 { @aino_id } else { @eero_id }
 }
 
-fn choose(here: Village, edit model: Model, owner: Int, at: Int, year: Int) {
-  choosing = here.choosing(at + 1, Year(year))
+// Each of these three is sent with `unmade`, which may or may not confirm this year's cut.
+fn choose(here: Village, edit model: Model, owner: Int, at: Int, year: Int, unmade: Year?) {
+  choosing = here.choosing(at + 1, Year(year), unmade)
+  drops_cut = model.is_due(at) and year != model.year
   if model.patches[at].owner != owner {
     expect here.owner(owner).send(choosing) fails e and e.kind is :forbidden
+  } else if model.fits(at, year) and drops_cut and unmade != Year(model.year) {
+    expect here.owner(owner).send(choosing) fails e and e.code == "cut_may_be_made"
   } else if model.fits(at, year) {
     here.owner(owner).send(choosing)
+    expect has_just_confirmed(here) == drops_cut
     model.patches[at].planned = year
   } else {
     offer = if model.nearest(at, year) is some(near) { "fits is {near}." } else { "things stand." }
@@ -118,14 +127,25 @@ fn choose(here: Village, edit model: Model, owner: Int, at: Int, year: Int) {
   }
 }
 
-fn withdraw(here: Village, edit model: Model, owner: Int, at: Int) {
-  is_fair = model.patches[at].owner == owner and model.patches[at].has_cut_to_come()
-  expect (here.owner(owner).post_call(here.withdrawing(at + 1)).status() == 200) == is_fair
-  if is_fair { model.patches[at].planned = none }
+fn withdraw(here: Village, edit model: Model, owner: Int, at: Int, unmade: Year?) {
+  is_fair = model.patches[at].owner == owner
+    and model.patches[at].has_cut_to_come()
+    and (unmade == Year(model.year) or not model.is_due(at))
+  expect (here.owner(owner).post_call(here.withdrawing(at + 1, unmade)).status() == 200) == is_fair
+  if not is_fair { return }
+  expect has_just_confirmed(here) == model.is_due(at)
+  model.patches[at].planned = none
 }
 
 // The surveyor saves `corrected`, and confirms it if they're asked and `insists`.
-fn correct(here: Village, edit model: Model, corrected: Model, at: Int, insists: Bool) {
+fn correct(
+  here: Village,
+  edit model: Model,
+  corrected: Model,
+  at: Int,
+  insists: Bool,
+  unmade: Year?,
+) {
   (seen, patch) = (here.survey(at + 1), corrected.patches[at])
   change = Edit.of(seen, Survey {
     ..seen,
@@ -142,7 +162,16 @@ fn correct(here: Village, edit model: Model, corrected: Model, at: Int, insists:
   }
 
   if broken != BrokenCuts {} and not insists { return }
-  _ = here.sanna.send(Server.stands.correct(here.id, at + 1, change, broken))
+  correcting = Server.stands.correct(here.id, at + 1, change, broken, unmade)
+  drops_cut =
+    model.patches[at].planned == model.year and patch.planned is none and patch.felled != model.year
+  if drops_cut and unmade != Year(model.year) {
+    expect here.sanna.send(correcting) fails e and e.code == "cut_may_be_made"
+    return
+  }
+
+  _ = here.sanna.send(correcting)
+  if corrected != model { expect has_just_confirmed(here) == drops_cut }
   if broken != BrokenCuts {} {
     entry = latest_entry(here)
     expect entry.contains("over the limit") == (broken.over.size + broken.further_over.size > 0)
@@ -151,6 +180,8 @@ fn correct(here: Village, edit model: Model, corrected: Model, at: Int, insists:
 
   model = corrected
 }
+
+fn has_just_confirmed(here: Village) -> Bool { latest_entry(here).contains("hadn't been made") }
 
 // Each way to leave one cut out of a confirmation.
 fn all_but_one(cuts: BrokenCuts) -> List<BrokenCuts> {
@@ -168,7 +199,10 @@ fn random_correction(model: Model, at: Int, edit rng: random.Rng) -> Model {
   match rng.below(6) {
     0 => patch.ares = 50 + 50 * rng.below(6)
     1 => patch.felled = none
-    2 => (patch.owner, patch.planned) = (1 - patch.owner, none)
+    2 => {
+      (patch.owner, patch.planned) = (1 - patch.owner, none)
+      patch.felled = [patch.felled, patch.felled, model.year, none][rng.below(4)]
+    }
     3 => {
       other = (at + 1 + rng.below(4)) % 5
       for pair in [(at, other), (other, at)] {
@@ -227,11 +261,15 @@ fn expect_same(here: Village, model: Model) {
   expect shown.plan.borders.all(((a, b)) => model.touching.has((a - 1, b - 1)))
 }
 
-// The logbook names a planned year that has come or gone, but not if that cut had been made.
+// The logbook names a planned year that has come or gone, but not if that cut had been made
+// and still is.
 fn expect_logged(here: Village, was: Patch, now: Patch) {
   if was.planned == now.planned { return }
   entry = latest_entry(here)
-  if was.planned is some(year) { expect entry.contains("{year}") == was.has_cut_to_come() }
+  if was.planned is some(year) {
+    expect entry.contains("{year}") == (was.has_cut_to_come() or now.felled != year)
+  }
+
   if now.planned is some(year) { expect entry.contains("{year}") }
 }
 
@@ -259,15 +297,17 @@ test "the server agrees with a plain model, as the years go by" (seed: u32) with
       at = rng.below(5)
       owner = if rng.below(8) == 0 { rng.below(2) } else { model.patches[at].owner }
       (was, year) = (copy model.patches[at], model.year)
-      match rng.below(16) {
-        0..=6 => choose(here, edit model, owner, at, model.year - 1 + rng.below(10))
-        7 => choose(here, edit model, owner, at, model.year + 48 + rng.below(3))
-        8 => withdraw(here, edit model, owner, at)
+      unmade: Year? = [none, Year(year - 1), Year(year), Year(year)][rng.below(4)]
+      match rng.below(19) {
+        0..=6 => choose(here, edit model, owner, at, model.year - 1 + rng.below(10), unmade)
+        7 => choose(here, edit model, owner, at, model.year + 48 + rng.below(3), unmade)
+        8 => withdraw(here, edit model, owner, at, unmade)
         9..=12 => {
           corrected = random_correction(model, at, edit rng)
-          correct(here, edit model, corrected, at, rng.below(2) == 0)
+          correct(here, edit model, corrected, at, rng.below(2) == 0, unmade)
         }
         13..=14 => change_terms(here, edit model, 300 + 100 * rng.below(3), 2 + rng.below(6))
+        15..=17 => choose(here, edit model, owner, at, model.year, unmade)
         else => pass_a_year(edit here, edit model)
       }
 

@@ -3,7 +3,7 @@ import calls { Edit, Seen }
 import unicode
 import server/backend { Staff, Tx }
 import /share/breaches { BrokenCuts }
-import /share/plan { Plan, Stand, Year, max_stands, year_in_finland }
+import /share/plan { Plan, Stand, Year, drops_cut, max_stands, year_in_finland }
 import /share/survey { Survey }
 import /share/wording
 import ./access
@@ -42,12 +42,13 @@ export mutation add(
 
   saved.last_stand_id += 1
   stand_id = saved.last_stand_id
-  broken = record(edit saved, tx, stand_id, details, confirmed)
-  deed = with_harm(addition(db, saved.plan, details), saved.plan, broken)
-  db.save_confirmed(edit tx, id, saved, deed, Confirmed { broken })
+  needed = record(edit saved, tx, stand_id, details, confirmed, none)
+  deed = with_harm(addition(db, saved.plan, details), saved.plan, needed.broken)
+  db.save_confirmed(edit tx, id, saved, deed, needed)
   stand_id
 }
 
+// `unmade_cut` is the year of a cut that the surveyor confirms hasn't been made.
 export mutation correct(
   _: Staff,
   edit db: State,
@@ -56,10 +57,13 @@ export mutation correct(
   stand_id: Int,
   change: Edit<Survey>,
   confirmed: BrokenCuts = BrokenCuts {},
+  unmade_cut: Year? = none,
 ) -> Survey {
   claim if succeeds { follows_rules(old db, db, Author.of(tx)) }
-  claim before State.save_confirmed(_, _, _, _, _, given) {
-    confirmed.covers(given.broken) and given.uncut_id is none
+  claim before State.save_confirmed(_, at, _, _, _, given) {
+    confirmed.covers(given.broken)
+      and (given.uncut_id is none
+        or (given.uncut_id == stand_id and unmade_cut == year_in_finland(at.now)))
   }
 
   var saved = access.forest_to_change(db, tx, id, :survey)
@@ -67,9 +71,9 @@ export mutation correct(
   typed = change.over(was)
   if typed == was { return typed }
   planned = saved.plan.stands.get(stand_id)?.cut_to_come()
-  broken = record(edit saved, tx, stand_id, typed, confirmed)
-  deed = with_harm(correction(db, saved.plan, was, typed, planned), saved.plan, broken)
-  db.save_confirmed(edit tx, id, saved, deed, Confirmed { broken })
+  needed = record(edit saved, tx, stand_id, typed, confirmed, unmade_cut)
+  deed = with_harm(correction(db, saved.plan, was, typed, planned), saved.plan, needed.broken)
+  db.save_confirmed(edit tx, id, saved, deed, needed)
   survey_of(saved, stand_id)
 }
 
@@ -110,7 +114,7 @@ fn correction(db: State, current: Plan, was: Survey, now: Survey, planned: Year?
   if now.number != was.number { changes.push("now number {now.number}") }
   if now.owner_id != was.owner_id {
     changes.push("now {account.name_of(db, now.owner_id)}'s")
-    if planned is some(year) { changes.push("no longer planned for {year}") }
+    if planned is some(year) and year != now.felled { changes.push("no longer planned for {year}") }
   }
 
   if now.area != was.area {
@@ -147,14 +151,16 @@ fn survey_of(saved: Forest, stand_id: Int) -> Survey {
 }
 
 // The survey has to be able to say what's really on the ground, even if a planned cut then breaks
-// the terms. But the surveyor is told first, in case it's a slip. Returns the cuts that it breaks.
+// the terms. But the surveyor is told first, in case it's a slip. Returns what they've had to
+// confirm.
 fn record(
   edit saved: Forest,
   tx: Tx,
   stand_id: Int,
   details: Survey,
   confirmed: BrokenCuts,
-) -> BrokenCuts {
+  unmade_cut: Year?,
+) -> Confirmed {
   claim identical(saved, Forest { ..old saved, plan: saved.plan })
   claim if succeeds {
     identical(saved.plan, survey.applied((old saved).plan, stand_id, details))
@@ -178,15 +184,33 @@ fn record(
       user_id: tx.user_id,
       rank: tx.role,
       this_year: year_in_finland(tx.now),
-      confirmed: Confirmed { broken: result },
+      confirmed: result,
     }.is_allowed()
   }
 
   check_survey(saved, stand_id, details, year_in_finland(tx.now))
   recorded = survey.applied(saved.plan, stand_id, details)
   broken = check_confirmed(saved, recorded, confirmed)
+  is_uncut = check_unmade(saved.plan, recorded, stand_id, year_in_finland(tx.now), unmade_cut)
   saved.plan = recorded
-  broken
+  Confirmed { broken, uncut_id: if is_uncut { stand_id } else { none } }
+}
+
+// Returns whether the surveyor has had to confirm that this year's cut hasn't been made.
+fn check_unmade(
+  current: Plan,
+  recorded: Plan,
+  stand_id: Int,
+  this_year: Year,
+  unmade_cut: Year?,
+) -> Bool {
+  (some(was), some(now)) =
+    (current.stands.get(stand_id), recorded.stands.get(stand_id)) else return false
+  if not drops_cut(was, now, this_year) { return false }
+  if unmade_cut == this_year { return true }
+  fail calls.invalid(
+    "Stand {was.number} is planned for this year. Record it as felled in {this_year}, or confirm that the cut hasn't been made."
+  ).with_code("cut_may_be_made")
 }
 
 fn check_confirmed(saved: Forest, recorded: Plan, confirmed: BrokenCuts) -> BrokenCuts {

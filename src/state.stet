@@ -81,7 +81,12 @@ pub fn State.save_confirmed(
 
   count = (@confirmations.get(id)?.count else 0) + 1
   @confirmations.put(id, Confirmation { count, confirmed })
-  @put_forest(edit tx, id, saved, deed)
+  @put_forest(edit tx, id, saved, with_confirmation(deed, confirmed, tx.now))
+}
+
+fn with_confirmation(deed: Str, confirmed: Confirmed, now: Moment) -> Text {
+  if confirmed.uncut_id is none { return deed }
+  "{deed}. They confirmed that the cut planned for {year_in_finland(now)} hadn't been made"
 }
 
 fn State.put_forest(edit self, edit tx: saved_state.Tx, id: Str, take saved: Forest, deed: Str) {

@@ -1,8 +1,12 @@
 // A cut that's planned for this year may have been made already.
-import server/scenarios
+import calls { Seen }
+import time
+import server/scenarios { move_clock }
 import /share/plan { Terms }
+import ./account { signed_in }
 import ./logbook
 import ./main { play }
+import ./stands
 import ./village { Village, village }
 
 with scenarios
@@ -32,6 +36,85 @@ test "this year's cut isn't moved, withdrawn or sold away without a word on whet
     expect here.correct(1, it => it.owner_id = here.eero_id) fails e and e.code == "cut_may_be_made"
     expect here.forest().plan == plan and logbook_of(here) == entries
     expect_eero_has_to_wait(here)
+  })
+}
+
+const confirmation = "They confirmed that the cut planned for 2027 hadn't been made"
+
+test "an owner moves or withdraws this year's cut by confirming that it hasn't been made" {
+  play(() => {
+    here = cut_this_year()
+    expect here.aino.send(here.withdrawing(1)) fails e
+      and e.message
+        == "Stand 1 is planned for this year, 2027. Mark that cut as made, or confirm that it hasn't been made."
+    here.aino.send(here.choosing(1, 2070, unmade_cut: 2027))
+    here.eero.send(here.choosing(2, 2028))
+    here.aino.send(here.choosing(1, 2060))
+    here.eero.send(here.choosing(2, 2027))
+    here.eero.send(here.withdrawing(2, unmade_cut: 2027))
+    expect logbook_of(here)[..5] == [
+      "Eero withdrew 2027 as the year for stand 2. {confirmation}",
+      "Eero moved stand 2 from 2028 to 2027",
+      "Aino moved stand 1 from 2070 to 2060",
+      "Eero planned stand 2 for 2028",
+      "Aino moved stand 1 from 2027 to 2070. {confirmation}",
+    ]
+  })
+}
+
+test "a stand that's sold and recorded as felled in one save stays open" {
+  play(() => {
+    here = cut_this_year()
+    expect here.correct(1, it => (it.owner_id, it.felled) = (here.eero_id, 2026)) fails e
+      and e.message
+        == "Stand 1 is planned for this year. Record it as felled in 2027, or confirm that the cut hasn't been made."
+    here.correct(1, it => (it.owner_id, it.felled) = (here.eero_id, 2027))
+    expect logbook_of(here)[0] == "Sanna corrected stand 1: now Eero's, last felled in 2027"
+    expect_eero_has_to_wait(here)
+  })
+}
+
+test "a stand that's sold has no year, once the surveyor confirms that its cut hasn't been made" {
+  play(() => {
+    here = cut_this_year()
+    here.correct(1, unmade_cut: 2027, it => it.owner_id = here.eero_id)
+    expect here.stand(1).planned is none and here.stand(1).felled is none
+    expect logbook_of(here)[0]
+      == "Sanna corrected stand 1: now Eero's, no longer planned for 2027. {confirmation}"
+    here.eero.send(here.choosing(2, 2028))
+  })
+}
+
+test "a stand that's planned for this year is removed with no question" {
+  play(() => {
+    here = cut_this_year()
+    here.sanna.send(Server.stands.remove(here.id, 1, Seen.of(here.stand(1))))
+    expect logbook_of(here)[0] == "Sanna removed stand 1, which was planned for 2027"
+  })
+}
+
+// Aino's cut has moved to 2028, which begins in Finland in a minute.
+fn new_years_eve() -> Village {
+  var here = cut_this_year()
+  here.aino.send(here.choosing(1, 2028, unmade_cut: 2027))
+  move_clock((time.parse("2027-12-31T21:59:00Z") else never) - Clock.now())
+  (here.sanna, here.aino, here.eero) = (signed_in("Sanna"), signed_in("Aino"), signed_in("Eero"))
+  expect here.forest().this_year == 2027
+  here
+}
+
+test "it's the year of the save that counts, and not the year in which the stand was opened" {
+  play(() => {
+    here = new_years_eve()
+    (silent, outdated) = (here.choosing(1, 2040), here.choosing(1, 2040, unmade_cut: 2027))
+    confirmed = here.choosing(1, 2040, unmade_cut: 2028)
+    move_clock(1m)
+    for call in [silent, outdated] {
+      expect here.aino.send(call) fails e and e.code == "cut_may_be_made"
+    }
+
+    here.aino.send(confirmed)
+    expect logbook_of(here)[0].ends_with("the cut planned for 2028 hadn't been made")
   })
 }
 

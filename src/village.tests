@@ -55,11 +55,11 @@ pub fn Village.add_stand(self, owner_id: Str, area: Area, neighbors: List<Int> =
   }))
 }
 
-pub fn Village.correct(self, id: Int, make_edit: fn(edit Survey)) {
+pub fn Village.correct(self, id: Int, unmade_cut: Year? = none, make_edit: fn(edit Survey)) {
   seen = @survey(id)
   var typed = copy seen
   make_edit(edit typed)
-  _ = @sanna.send(Server.stands.correct(@id, id, Edit.of(seen, typed)))
+  _ = @sanna.send(Server.stands.correct(@id, id, Edit.of(seen, typed), unmade_cut: unmade_cut))
 }
 
 pub const usual_terms = Terms { largest_clearing: 4.0, regrowth_years: 5 }
@@ -70,10 +70,10 @@ pub fn Village.agree_on(self, terms: Terms) {
 }
 
 // These two give the call that a page would make if it showed the stand as it is now.
-pub fn Village.choosing(self, id: Int, year: Year) -> ExportCall<()> {
-  Server.years.choose(@id, id, Seen.of(@stand(id)), year)
+pub fn Village.choosing(self, id: Int, year: Year, unmade_cut: Year? = none) -> ExportCall<()> {
+  Server.years.choose(@id, id, Seen.of(@stand(id)), year, unmade_cut)
 }
 
-pub fn Village.withdrawing(self, id: Int) -> ExportCall<()> {
-  Server.years.withdraw(@id, id, Seen.of(@stand(id)))
+pub fn Village.withdrawing(self, id: Int, unmade_cut: Year? = none) -> ExportCall<()> {
+  Server.years.withdraw(@id, id, Seen.of(@stand(id)), unmade_cut)
 }

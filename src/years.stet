@@ -3,15 +3,18 @@
 import calls { Seen }
 import server/backend { Tx }
 import /share/limit
-import /share/plan { Stand, Year, year_in_finland }
+import /share/plan { Stand, Year, drops_cut, year_in_finland }
 import /share/wording
 import ./access
 import ./forest { Forest }
 import ./forests
+import ./rules { Confirmed }
 import ./state { Author, State, follows_rules }
 
 const changed_meanwhile = "This stand has changed since you saw it. Look again, and then choose."
 
+// Here and in `withdraw`, `unmade_cut` is the year of a cut that the owner confirms hasn't been
+// made.
 export mutation choose(
   edit db: State,
   edit tx: Tx,
@@ -19,21 +22,29 @@ export mutation choose(
   stand_id: Int,
   seen: Seen<Stand>,
   year: Year,
+  unmade_cut: Year? = none,
 ) {
   claim if succeeds { follows_rules(old db, db, Author.of(tx)) }
   claim if succeeds { db.stored(id)?.plan.stands.get(stand_id)?.planned == year }
   claim if own_forest(old db, old tx, id, stand_id, seen.value) returns some(was) {
+    this_year = year_in_finland(old tx.now)
     succeeds
       == (was.terms is some(terms)
-        and limit.fits(was.plan, terms, year_in_finland(old tx.now), stand_id, year))
+        and limit.fits(was.plan, terms, this_year, stand_id, year)
+        and (year == this_year or unmade_cut == this_year or not seen.value.is_due(this_year)))
+  }
+
+  claim before State.save_confirmed(_, at, _, _, _, given) {
+    is_owners_word(given, stand_id, unmade_cut, at.now)
   }
 
   var saved = access.forest_to_change(db, tx, id, :choose_year(stand_id))
   stand = saved.stand(stand_id)
   seen.check_unchanged(stand, changed_meanwhile)
   check_year(db, saved, year_in_finland(tx.now), stand_id, year)
+  confirmed = check_unmade(stand_id, stand, year, year_in_finland(tx.now), unmade_cut)
   saved.set_year(stand_id, year)
-  db.save_forest(edit tx, id, saved, deed(stand, year))
+  db.save_confirmed(edit tx, id, saved, deed(stand, year), confirmed)
 }
 
 fn deed(stand: Stand, year: Year) -> Text {
@@ -55,22 +66,66 @@ fn check_year(db: State, saved: Forest, this_year: Year, stand_id: Int, year: Ye
   fail calls.invalid("{why} {wording.offer(nearest)}").with_code("year_refused")
 }
 
-export mutation withdraw(edit db: State, edit tx: Tx, id: Text, stand_id: Int, seen: Seen<Stand>) {
+export mutation withdraw(
+  edit db: State,
+  edit tx: Tx,
+  id: Text,
+  stand_id: Int,
+  seen: Seen<Stand>,
+  unmade_cut: Year? = none,
+) {
   claim if succeeds { follows_rules(old db, db, Author.of(tx)) }
   claim if succeeds {
     db.stored(id)?.plan.stands.get(stand_id) is some(it) and it.planned is none
   }
 
   claim if own_forest(old db, old tx, id, stand_id, seen.value) returns some(_) {
-    succeeds == (seen.value.cut_to_come() is not none)
+    this_year = year_in_finland(old tx.now)
+    succeeds
+      == (seen.value.cut_to_come() is not none
+        and (unmade_cut == this_year or not seen.value.is_due(this_year)))
+  }
+
+  claim before State.save_confirmed(_, at, _, _, _, given) {
+    is_owners_word(given, stand_id, unmade_cut, at.now)
   }
 
   var saved = access.forest_to_change(db, tx, id, :choose_year(stand_id))
   stand = saved.stand(stand_id)
   seen.check_unchanged(stand, changed_meanwhile)
   year = stand.cut_to_come() else fail calls.invalid("This stand has no year to withdraw.")
+  confirmed = check_unmade(stand_id, stand, none, year_in_finland(tx.now), unmade_cut)
   saved.set_year(stand_id, none)
-  db.save_forest(edit tx, id, saved, "withdrew {year} as the year for stand {stand.number}")
+  db.save_confirmed(
+    edit tx,
+    id,
+    saved,
+    "withdrew {year} as the year for stand {stand.number}",
+    confirmed,
+  )
+}
+
+// Returns what the owner has had to confirm, to give the stand the year `planned`.
+fn check_unmade(
+  stand_id: Int,
+  stand: Stand,
+  planned: Year?,
+  this_year: Year,
+  unmade_cut: Year?,
+) -> Confirmed {
+  if not drops_cut(stand, Stand { ..stand, planned }, this_year) { return Confirmed {} }
+  if unmade_cut == this_year { return Confirmed { uncut_id: stand_id } }
+  fail calls.invalid(
+    "Stand {stand.number} is planned for this year, {this_year}. Mark that cut as made, or confirm that it hasn't been made."
+  ).with_code("cut_may_be_made")
+}
+
+// An owner confirms no broken cut, and only calls their cut unmade if they've said so of this
+// year's.
+spec fn is_owners_word(given: Confirmed, stand_id: Int, unmade_cut: Year?, now: Moment) -> Bool {
+  given.broken.is_empty()
+    and (given.uncut_id is none
+      or (given.uncut_id == stand_id and unmade_cut == year_in_finland(now)))
 }
 
 // For the claims above: the forest as it is this year, if the caller is in it, owns that stand and
