@@ -9,7 +9,7 @@ These each let someone be harmed with every rule kept. TICKET.md answers them.
 Who may see and do what:
 - Only a forest's owners, its surveyor and the admins can see it.
 - Only a surveyor or an admin can start a forest.
-- Only a forest's surveyor records its stands, their neighbors and its owners. An admin can step in for any surveyor.
+- Only a forest's surveyor records its stands, their neighbors and its owners, but for an owner's mark that this year's cut is made. An admin can step in for any surveyor.
 - Only a stand's owner can choose, move or withdraw its felling year. Not even an admin can, though the surveyor can remove the stand.
 - A stand that changes hands loses its planned year, so nobody is held to another person's choice.
 - Every stand belongs to one of the forest's owners.
@@ -30,6 +30,7 @@ The limit:
 - Nobody can choose a year until there are terms.
 - Nobody can choose a year that has passed, or take back a cut whose year has passed.
 - A cut planned for this year is only dropped once it's recorded as made, or confirmed as not made, or its stand is removed.
+- An owner can only mark their own cut as made, and only if it's planned for this year. Doing so changes no clearing in this or any later year, and no owner can take back a cut that's been made.
 
 ## Other rules
 - The year changes at midnight in Finland.
@@ -40,6 +41,7 @@ The limit:
 - Of two years that are equally near, the later is offered, since the trees go on growing.
 - A stand that's larger than the limit can't be planned. The surveyor has to record it as smaller stands.
 - An owner can withdraw any year that hasn't passed, unless that cut is recorded as made.
+- A stand whose owner marks its cut as made is just as if the surveyor had recorded that felling, and the logbook says who marked it. Only a correction by the surveyor undoes it.
 - To move or withdraw a cut that's still to come this year, its owner has to confirm that it hasn't been made. Cuts in later years ask nothing. It's the year of the save that counts, and a confirmation is for one year's cut.
 - To give such a stand to another owner, the surveyor has to record it as felled this year, or confirm that the cut hasn't been made. They also have to confirm that if the same save takes away the record of this year's cut.
 - The logbook records each such confirmation. One that wasn't needed is ignored.

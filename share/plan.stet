@@ -58,7 +58,7 @@ pub fn Stand.is_open(self, year: Int, regrowth: RegrowthYears) -> Bool {
   [@felled, @planned].any(cut => leaves_open(cut, year, regrowth))
 }
 
-// The planned year, unless the surveyor has already recorded that cut as made.
+// The planned year, unless that cut is already recorded as made.
 pub fn Stand.cut_to_come(self) -> Year? {
   if @planned == @felled { none } else { @planned }
 }

@@ -60,7 +60,14 @@ pub fn logbook(
     .page(cursor, size, (key, stored) => { some((key.1, copy try stored.read(reader))) })
 }
 
-pub type Action = survey | propose | agree | turn_down | leave_note | choose_year(stand_id: Int)
+pub type Action =
+  | survey
+  | propose
+  | agree
+  | turn_down
+  | leave_note
+  | choose_year(stand_id: Int)
+  | mark_made(stand_id: Int)
 
 // Why someone in a forest may not do `action` there, or none if they may.
 fn refusal(saved: Forest, user_id: Str, rank: Int, action: Action) -> Str? {
@@ -72,6 +79,8 @@ fn refusal(saved: Forest, user_id: Str, rank: Int, action: Action) -> Str? {
       "Only an owner can turn down someone else's proposal."
     :choose_year(id) if saved.plan.stands.get(id) is some(stand) and stand.owner_id != user_id =>
       "Only a stand's owner can choose its year."
+    :mark_made(id) if saved.plan.stands.get(id) is some(stand) and stand.owner_id != user_id =>
+      "Only a stand's owner can mark its cut as made."
     else => none
   }
 }

@@ -1,8 +1,8 @@
-import calls { Edit }
+import calls { Edit, Seen }
 import server/access_test { Customer }
 import server/scenarios { anonymous }
 import server/two_worlds
-import /share/plan { Terms }
+import /share/plan { Stand, Terms }
 import /share/survey { Survey }
 import ./account { email_of, joined, signed_in }
 import ./agreement
@@ -13,6 +13,7 @@ import ./owners
 import ./people { invited }
 import ./stands
 import ./village { Village, new_owner, usual_terms }
+import ./years
 import ./years { two_neighbors }
 
 // This fails if someone can see or change another forest, or use what's only for surveyors. It
@@ -56,9 +57,19 @@ test "nobody outside a forest can tell what's planned there, not even another su
 
     // Inside the forest, this would be refused if stand 1 were planned for 2030, and not otherwise.
     open = Survey { ..here.survey(2), number: "3", felled: 2027, neighbors: [1] }
+
+    // These would tell someone inside whether the guess is right.
+    seen = Seen.of(Stand { ..here.stand(1), planned: 2030 })
+    guesses = [
+      Server.years.choose(here.id, 1, seen, 2050),
+      Server.years.withdraw(here.id, 1, seen),
+      Server.years.mark_made(here.id, 1, seen),
+    ]
+
     for (outsider, status) in [(rival, 404), (stranger, 403)] {
       expect outsider.post_call(correcting).status() == status
       expect outsider.post_call(Server.stands.add(here.id, open)).status() == status
+      for call in guesses { expect outsider.post_call(call).status() == 404 }
     }
   })
 }
@@ -69,7 +80,7 @@ test "an owner who has sold up and left can do nothing more" with scenarios {
     here.correct(2, it => it.owner_id = here.aino_id)
     here.sanna.send(Server.owners.remove(here.id, here.eero_id))
     proposing = Server.agreement.propose(here.id, Terms { ..usual_terms, regrowth_years: 1 })
-    for call in [proposing, here.choosing(2, 2030), here.withdrawing(2)] {
+    for call in [proposing, here.choosing(2, 2030), here.withdrawing(2), here.marking(2)] {
       expect here.eero.send(call) fails e and e.kind is :not_found
     }
   })
@@ -115,10 +126,14 @@ fn forest_with_plans(name: Str, surveyor: scenarios.TestClient) -> Village {
   listed = surveyor.send(Server.forests.one(id)).owners
   here = Village { id, sanna: surveyor, aino, eero, aino_id: listed[0].id, eero_id: listed[1].id }
   here.agree_on(usual_terms)
-  for _ in 0..2 { _ = here.add_stand(here.aino_id, 1.0) }
+  for _ in 0..3 { _ = here.add_stand(here.aino_id, 1.0) }
   here.aino.send(here.choosing(1, 2030))
   here.aino.send(here.choosing(2, 2030))
   here.aino.send(here.withdrawing(2))
+  here.aino.send(here.choosing(3, 2027))
+  here.aino.send(here.withdrawing(3, unmade_cut: 2027))
+  here.aino.send(here.choosing(3, 2027, unmade_cut: 2027))
+  here.aino.send(here.marking(3))
   here.aino.send(Server.agreement.propose(id, Terms { ..usual_terms, regrowth_years: 6 }))
   here.aino.send(Server.logbook.add_note(id, "A note from {name}"))
   here

@@ -40,3 +40,16 @@ pub fn Forest.set_year(edit self, id: Int, year: Year?) {
 
   @plan = limit.with_year(@plan, id, year)
 }
+
+pub fn Forest.set_felled(edit self, id: Int, year: Year) {
+  claim identical(self, Forest { ..old self, plan: @plan })
+  claim identical(@plan.borders, (old @plan).borders)
+  claim rules.has_same_records(old self, self)
+  claim every other: Int {
+    was = (old @plan).stands.get(other)
+    @plan.stands.get(other)
+      == (if other == id { was.map(it => Stand { ..it, felled: year }) } else { was })
+  }
+
+  if @plan.stands.get(id) is some(stand) { @plan.stands[id] = Stand { ..stand, felled: year } }
+}

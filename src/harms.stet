@@ -61,10 +61,44 @@ pub proof fn no_early_cut_gets_earlier_unasked(change: Change, terms: Terms, id:
 // if they're the surveyor of another forest.
 pub proof fn no_owner_undoes_a_past_cut(stored: Plan, change: Change, id: Int, cut: Int) {
   require identical(change.was.plan, stored.as_of(change.this_year))
-  require change.respects_records() and change.rank < Role.admin.rank()
-  require change.rank < Role.surveyor.rank() or change.user_id != change.was.surveyor_id
+  require change.respects_records() and is_only_an_owner(change)
   require stored.stands.get(id)?.planned == cut and cut < change.this_year
   claim change.now.plan.stands.get(id)?.felled is some(felled) and felled >= cut
+}
+
+// Nor can they take back one that's recorded as made, even by marking another over it.
+pub proof fn no_owner_undoes_a_recorded_cut(change: Change, id: Int, cut: Int) {
+  require change.respects_records() and is_only_an_owner(change)
+  require change.was.plan.stands.get(id)?.felled == cut
+  claim change.now.plan.stands.get(id)?.felled is some(felled) and felled >= cut
+}
+
+// Whatever an owner marks as made, each clearing from this year on is just as it was.
+pub proof fn marking_changes_no_clearing(
+  change: Change,
+  group: [Int],
+  year: Int,
+  regrowth: RegrowthYears,
+) {
+  require change.respects_records() and is_only_an_owner(change) and year >= change.this_year
+  require every id, stand in change.now.plan.stands {
+    stand.planned == change.was.plan.stands.get(id)?.planned
+  }
+
+  spec (was, now) = (change.was.plan, change.now.plan)
+  claim are_joined(now, group, year, regrowth) == are_joined(was, group, year, regrowth)
+  claim group.sum(id => now.ares(id)) == group.sum(id => was.ares(id))
+
+  prove every id: Int {
+    now.is_open(id, year, regrowth) == was.is_open(id, year, regrowth)
+  }
+
+  sum_same(group, id => now.ares(id), id => was.ares(id))
+}
+
+spec fn is_only_an_owner(change: Change) -> Bool {
+  change.rank < Role.admin.rank()
+    and (change.rank < Role.surveyor.rank() or change.user_id != change.was.surveyor_id)
 }
 
 // Ground that this year's cut may have opened stays open in the plan until it has grown back,

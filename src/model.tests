@@ -109,7 +109,8 @@ fn Village.owner_id(self, owner: Int) -> Text {
   if owner == 0 { @aino_id } else { @eero_id }
 }
 
-// Each of these three is sent with `unmade`, which may or may not confirm this year's cut.
+// A choice, a withdrawal and a correction are sent with `unmade`, which may confirm this year's
+// cut.
 fn choose(here: Village, edit model: Model, owner: Int, at: Int, year: Int, unmade: Year?) {
   choosing = here.choosing(at + 1, Year(year), unmade)
   drops_cut = model.is_due(at) and year != model.year
@@ -135,6 +136,12 @@ fn withdraw(here: Village, edit model: Model, owner: Int, at: Int, unmade: Year?
   if not is_fair { return }
   expect has_just_confirmed(here) == model.is_due(at)
   model.patches[at].planned = none
+}
+
+fn mark(here: Village, edit model: Model, owner: Int, at: Int) {
+  is_fair = model.patches[at].owner == owner and model.is_due(at)
+  expect (here.owner(owner).post_call(here.marking(at + 1)).status() == 200) == is_fair
+  if is_fair { model.patches[at].felled = model.year }
 }
 
 // The surveyor saves `corrected`, and confirms it if they're asked and `insists`.
@@ -298,7 +305,7 @@ test "the server agrees with a plain model, as the years go by" (seed: u32) with
       owner = if rng.below(8) == 0 { rng.below(2) } else { model.patches[at].owner }
       (was, year) = (copy model.patches[at], model.year)
       unmade: Year? = [none, Year(year - 1), Year(year), Year(year)][rng.below(4)]
-      match rng.below(19) {
+      match rng.below(21) {
         0..=6 => choose(here, edit model, owner, at, model.year - 1 + rng.below(10), unmade)
         7 => choose(here, edit model, owner, at, model.year + 48 + rng.below(3), unmade)
         8 => withdraw(here, edit model, owner, at, unmade)
@@ -308,6 +315,7 @@ test "the server agrees with a plain model, as the years go by" (seed: u32) with
         }
         13..=14 => change_terms(here, edit model, 300 + 100 * rng.below(3), 2 + rng.below(6))
         15..=17 => choose(here, edit model, owner, at, model.year, unmade)
+        18..=19 => mark(here, edit model, owner, at)
         else => pass_a_year(edit here, edit model)
       }
 

@@ -101,10 +101,22 @@ pub spec fn Change.is_allowed(self) -> Bool {
 // ## The surveyor's records
 
 pub fn Change.respects_records(self) -> Bool {
-  is_surveyor(@was, @user_id, @rank) or has_same_records(@was, @now)
+  is_surveyor(@was, @user_id, @rank) or (has_same_records(@was, @now) and @only_marks_own_cuts())
 }
 
-// The records are all of a forest but its terms and its planned years.
+// All that an owner may do to a last felling is to mark their own cut for this year as made.
+fn Change.only_marks_own_cuts(self) -> Bool {
+  @now.plan.stands.all((id, stand) => {
+    earlier = @was.plan.stands.get(id) else return true
+    stand.felled == earlier.felled
+      or (earlier.owner_id == @user_id
+        and earlier.planned == @this_year
+        and (earlier.felled else 0) < @this_year
+        and stand.felled == @this_year)
+  })
+}
+
+// This compares all of a forest but its terms, its planned years and its last fellings.
 pub fn has_same_records(was: Forest, now: Forest) -> Bool {
   now.name == was.name
     and now.surveyor_id == was.surveyor_id
@@ -114,7 +126,7 @@ pub fn has_same_records(was: Forest, now: Forest) -> Bool {
     and was.plan.stands.all((id, _) => now.plan.stands.has(id))
     and now.plan.stands.all((id, stand) => {
       was.plan.stands.get(id) is some(earlier)
-        and Stand { ..earlier, planned: stand.planned } == stand
+        and Stand { ..earlier, planned: stand.planned, felled: stand.felled } == stand
     })
 }
 
@@ -156,12 +168,14 @@ pub fn Change.breaks_no_cut_unasked(self) -> Bool {
     or @confirmed.broken.covers(breaches.broken_by(@was.plan, @now.plan, @now.terms))
 }
 
-// There's no new stand or border, and no stand has another area or last felling.
+// There's no new stand or border, and no stand has another area or last felling, unless that's just
+// its planned cut being recorded as made.
 pub fn adds_nothing(was: Plan, now: Plan) -> Bool {
   now.borders.all(border => was.borders.has(border)) and now.stands.all((id, stand) => {
     was.stands.get(id) is some(earlier)
       and earlier.area == stand.area
-      and earlier.felled == stand.felled
+      and (earlier.felled == stand.felled
+        or (stand.felled == earlier.planned and stand.planned == earlier.planned))
   })
 }
 

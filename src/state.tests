@@ -314,6 +314,21 @@ test "this year's cut can go once it's recorded as made, or with its stand" {
   expect stopped_in(due_forest(), "sanna", it => it.plan = survey.removed(it.plan, 1)) is none
 }
 
+test "an owner can only mark their own cut for this year as made, and can't take it back" {
+  rule = "only a forest's surveyor changes its records"
+  expect stopped_in(due_forest(), "aino", it => it.plan.stands[1].felled = 2027) is none
+  expect stopped_in(due_forest(), "aino", it => it.plan.stands[1].felled = 2026) == rule
+  for other in ["eero", "risto"] {
+    expect stopped_in(due_forest(), other, it => it.plan.stands[1].felled = 2027) == rule
+  }
+
+  expect stopped_by("aino", it => it.plan.stands[each(1, 3)].felled = 2027) == rule
+
+  var made = due_forest()
+  made.plan.stands[1].felled = 2027
+  expect stopped_in(made, "aino", it => it.plan.stands[1].felled = none) == rule
+}
+
 test "an owner can't take back a cut whose year has passed" {
   expect stopped_by("aino", it => it.plan.stands[3].felled = none)
     == "only a forest's surveyor changes its records"

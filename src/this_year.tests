@@ -1,8 +1,10 @@
 // A cut that's planned for this year may have been made already.
-import calls { Seen }
+import calls { Edit, Seen }
+import tasks
 import time
 import server/scenarios { move_clock }
 import /share/plan { Terms }
+import /share/survey { Survey }
 import ./account { signed_in }
 import ./logbook
 import ./main { play }
@@ -90,6 +92,74 @@ test "a stand that's planned for this year is removed with no question" {
     here = cut_this_year()
     here.sanna.send(Server.stands.remove(here.id, 1, Seen.of(here.stand(1))))
     expect logbook_of(here)[0] == "Sanna removed stand 1, which was planned for 2027"
+  })
+}
+
+test "a cut that its owner has marked as made stays in the plan, whatever she chooses next" {
+  play(() => {
+    here = cut_this_year()
+    here.aino.send(here.marking(1))
+    marked = here.stand(1)
+    expect marked.felled == 2027
+      and logbook_of(here)[0] == "Aino marked the cut of stand 1 in 2027 as made"
+    expect here.aino.send(here.withdrawing(1, unmade_cut: 2027)) fails e
+      and e.message.contains("no year to withdraw")
+    expect here.aino.send(here.choosing(1, 2036)) fails e and e.message.ends_with("fits is 2037.")
+    here.aino.send(here.choosing(1, 2070))
+    expect here.stand(1).felled == 2027 and logbook_of(here)[0] == "Aino planned stand 1 for 2070"
+    expect_eero_has_to_wait(here)
+  })
+}
+
+test "a mark is the same as the surveyor's record, and the surveyor can undo it" {
+  play(() => {
+    here = cut_this_year()
+    unmarked = here.forest().plan
+    here.aino.send(here.marking(1))
+    marked = here.forest().plan
+    here.correct(1, it => it.felled = none)
+    expect here.forest().plan == unmarked
+    here.correct(1, it => it.felled = 2027)
+    expect here.forest().plan == marked
+
+    // Undoing it and selling the stand in one save would drop the cut, so that's asked about.
+    expect here.correct(1, it => (it.owner_id, it.felled) = (here.eero_id, none)) fails e
+      and e.code == "cut_may_be_made"
+  })
+}
+
+test "only its owner can mark a cut as made, and only one that's still to come this year" {
+  play(() => {
+    here = cut_this_year()
+    for other in [copy here.eero, copy here.sanna, signed_in("admin")] {
+      expect other.send(here.marking(1)) fails e
+        and e.message == "Only a stand's owner can mark its cut as made."
+    }
+
+    refusal = "Only a cut that's still to come this year can be marked as made."
+    expect here.eero.send(here.marking(2)) fails e and e.message == refusal
+    here.eero.send(here.choosing(2, 2037))
+    expect here.eero.send(here.marking(2)) fails e and e.message == refusal
+    here.correct(1, it => it.felled = 2027)
+    expect here.aino.send(here.marking(1)) fails e and e.message == refusal
+  })
+}
+
+test "of a mark and a sale that calls the cut unmade, exactly one succeeds" {
+  play(() => {
+    here = cut_this_year()
+    sale = Edit.of(here.survey(1), Survey { ..here.survey(1), owner_id: here.eero_id })
+    saves = [
+      here.aino.new_call(here.marking(1)),
+      here.sanna.new_call(Server.stands.correct(here.id, 1, sale, unmade_cut: 2027)),
+    ]
+
+    simulate(only: [], () => {
+      replies = tasks.map_index(2, i => saves[i].send())
+      expect replies.count(reply => reply.status() == 200) == 1
+      expect (here.stand(1).felled == 2027) == (replies[0].status() == 200)
+      expect (here.stand(1).owner_id == here.eero_id) == (replies[1].status() == 200)
+    })
   })
 }
 

@@ -69,11 +69,15 @@ pub fn Village.agree_on(self, terms: Terms) {
   @eero.send(Server.agreement.agree(@id, Seen.of(terms)))
 }
 
-// These two give the call that a page would make if it showed the stand as it is now.
+// These give the call that a page would make if it showed the stand as it is now.
 pub fn Village.choosing(self, id: Int, year: Year, unmade_cut: Year? = none) -> ExportCall<()> {
   Server.years.choose(@id, id, Seen.of(@stand(id)), year, unmade_cut)
 }
 
 pub fn Village.withdrawing(self, id: Int, unmade_cut: Year? = none) -> ExportCall<()> {
   Server.years.withdraw(@id, id, Seen.of(@stand(id)), unmade_cut)
+}
+
+pub fn Village.marking(self, id: Int) -> ExportCall<()> {
+  Server.years.mark_made(@id, id, Seen.of(@stand(id)))
 }

@@ -1,9 +1,11 @@
-// An owner chooses their stand's felling year, or withdraws it. Changes are saved one at a time, so
-// of two choices that together break the limit, the later one is refused.
+// An owner chooses their stand's felling year, withdraws it, or marks this year's cut as made.
+// Changes are saved one at a time, so of two choices that together break the limit, the later one
+// is refused.
 import calls { Seen }
 import server/backend { Tx }
 import /share/limit
 import /share/plan { Stand, Year, drops_cut, year_in_finland }
+import /share/survey
 import /share/wording
 import ./access
 import ./forest { Forest }
@@ -102,6 +104,37 @@ export mutation withdraw(
     saved,
     "withdrew {year} as the year for stand {stand.number}",
     confirmed,
+  )
+}
+
+// This leaves the stand just as if the surveyor had recorded the felling.
+export mutation mark_made(edit db: State, edit tx: Tx, id: Text, stand_id: Int, seen: Seen<Stand>) {
+  claim if succeeds { follows_rules(old db, db, Author.of(tx)) }
+  claim if succeeds {
+    marked = Stand { ..seen.value, felled: year_in_finland(old tx.now) }
+    own_forest(old db, old tx, id, stand_id, seen.value) is some(was)
+      and db.stored(id) is some(now)
+      and now.plan.stands.get(stand_id) == marked
+      and survey.leaves_the_others(was.plan, now.plan, stand_id)
+  }
+
+  claim if own_forest(old db, old tx, id, stand_id, seen.value) returns some(_) {
+    succeeds == seen.value.is_due(year_in_finland(old tx.now))
+  }
+
+  var saved = access.forest_to_change(db, tx, id, :mark_made(stand_id))
+  (stand, this_year) = (saved.stand(stand_id), year_in_finland(tx.now))
+  seen.check_unchanged(stand, changed_meanwhile)
+  if not stand.is_due(this_year) {
+    fail calls.invalid("Only a cut that's still to come this year can be marked as made.")
+  }
+
+  saved.set_felled(stand_id, this_year)
+  db.save_forest(
+    edit tx,
+    id,
+    saved,
+    "marked the cut of stand {stand.number} in {this_year} as made",
   )
 }
 

@@ -99,6 +99,17 @@ async function run() {
   await correct(1.99, 2.01, { over: [...stands.keys()] });
   await refused(() => correct(2.01, 2.02), /further over the limit/);
   await correct(2.01, 2.02, { further_over: [...stands.keys()] });
+
+  // This year's cut is only let go once it's confirmed as not made, and then it's marked as made.
+  const seen = async () => new Map((await call("forests/one", { id })).plan.stands).get(count);
+  await correct(2.02, 2);
+  const own = async (name, more) => call(name, { id, stand_id: count, seen: await seen(), ...more });
+  await refused(() => own("years/choose", { year: this_year + 1 }), /hasn't been made/);
+  await refused(() => own("years/withdraw"), /hasn't been made/);
+  await own("years/withdraw", { unmade_cut: this_year });
+  await own("years/choose", { year: this_year });
+  await own("years/mark_made");
+  assert.equal((await seen()).felled, this_year);
   console.log("The slowest of each call, in milliseconds:", slowest);
 
   // Every save in every forest waits for a refusal, and one can be asked for again and again. So
