@@ -43,6 +43,7 @@ The limit:
 - An owner can withdraw any year that hasn't passed, unless that cut is recorded as made.
 - A stand whose owner marks its cut as made is just as if the surveyor had recorded that felling, and the logbook says who marked it. Only a correction by the surveyor undoes it.
 - To move or withdraw a cut that's still to come this year, its owner has to confirm that it hasn't been made. Cuts in later years ask nothing. It's the year of the save that counts, and a confirmation is for one year's cut.
+- The page then asks whether the cut has been made. If it has, that only marks it, and the year that was being tried is still to be saved.
 - To give such a stand to another owner, the surveyor has to record it as felled this year, or confirm that the cut hasn't been made. They also have to confirm that if the same save takes away the record of this year's cut.
 - The logbook records each such confirmation. One that wasn't needed is ignored.
 - The logbook says when a survey takes a planned year away, or breaks a planned cut.

@@ -164,7 +164,7 @@ test "of a mark and a sale that calls the cut unmade, exactly one succeeds" {
 }
 
 // Aino's cut has moved to 2028, which begins in Finland in a minute.
-fn new_years_eve() -> Village {
+pub fn new_years_eve() -> Village {
   var here = cut_this_year()
   here.aino.send(here.choosing(1, 2028, unmade_cut: 2027))
   move_clock((time.parse("2027-12-31T21:59:00Z") else never) - Clock.now())
@@ -188,6 +188,6 @@ test "it's the year of the save that counts, and not the year in which the stand
   })
 }
 
-fn logbook_of(here: Village) -> List<Text> {
+pub fn logbook_of(here: Village) -> List<Text> {
   here.eero.send(Server.logbook.list(here.id, none)).entries.map(it => "{it.author} {it.text}")
 }

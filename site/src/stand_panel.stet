@@ -4,6 +4,7 @@ import ../../share/plan { Stand, Year }
 import ../../share/shown_forest { ShownForest }
 import ../../share/wording
 import ./forest_frame { OwnerName }
+import ./made_cut { MarkButton }
 import ./year_picker { YearPicker }
 
 pub view StandPanel(
@@ -70,6 +71,7 @@ pub view OwnStands(forest: ShownForest, on.pick: Int) {
               <strong>"Stand {stand.number}"</strong>
               <small>"{wording.hectares(stand.area)} · {schedule(stand)}"</small>
             </div>
+            <MarkButton class="small" forest={forest} id={id} stand={stand}/>
             verb = if stand.cut_to_come() is none { "Choose year" } else { "Change year" }
             <button
               class="small"

@@ -7,6 +7,7 @@ import ../../share/plan { Stand, Terms, Year, years_ahead }
 import ../../share/shown_forest { ShownForest }
 import ../../share/wording
 import ../../src/years
+import ./made_cut { MarkButton, Question, QuestionDialog }
 
 // `trial` is the year that's being tried, which the map shows as if it were saved. `on.show` is
 // given the year that's most worth looking at for it.
@@ -25,6 +26,9 @@ pub view YearPicker(
   // The server's words, if a neighbor's save got there first.
   var refusal: Text? = none
 
+  // It's the server that says when to ask, since a new year may have begun while this was open.
+  var question: Question? = none
+
   fn try_year(year: Year) {
     @refusal = none
     @trial = if year == stand.cut_to_come() { none } else { year }
@@ -37,8 +41,9 @@ pub view YearPicker(
     )
   }
 
-  fn save(year: Year) {
-    await Server.years.choose(forest.id, id, @decision.seen, year) catch error {
+  fn save(year: Year, unmade_cut: Year? = none) {
+    await Server.years.choose(forest.id, id, @decision.seen, year, unmade_cut) catch error {
+      if error.code == "cut_may_be_made" { return ask(year) }
       if error.code != "year_refused" { fail error }
       @refusal = error.message
       return
@@ -46,6 +51,28 @@ pub view YearPicker(
 
     (@trial, @refusal) = (none, none)
     toasts.show("Stand {stand.number} is planned for {year}.", :success)
+  }
+
+  fn withdraw(unmade_cut: Year? = none) {
+    await Server.years.withdraw(forest.id, id, @decision.seen, unmade_cut) catch error {
+      if error.code != "cut_may_be_made" { fail error }
+      ask(none)
+    }
+  }
+
+  fn ask(planned: Year?) {
+    @question = stand.cut_to_come().map(cut => Question { cut, planned })
+  }
+
+  fn answer(asked: Question, is_made: Bool) {
+    @question = none
+    if is_made {
+      await made_cut.mark(forest.id, id, @decision.seen)
+    } else if asked.planned is some(year) {
+      await save(year, asked.cut)
+    } else {
+      await withdraw(asked.cut)
+    }
   }
 
   <YearGrid forest={forest} terms={terms} id={id} picked={@picked} on.pick={try_year(value)}/>
@@ -69,11 +96,18 @@ pub view YearPicker(
     if @trial is not none {
       <button class="ghost" on.click={(@trial, @refusal) = (none, none)}>"Cancel"</button>
     } else if stand.cut_to_come() is some(year) {
-      <button on.click={await Server.years.withdraw(forest.id, id, @decision.seen)}>
-        "Withdraw {year}"
-      </button>
+      <button on.click={await withdraw()}>"Withdraw {year}"</button>
     }
+    <MarkButton forest={forest} id={id} stand={stand}/>
   </div>
+  if @question is some(asked) {
+    <QuestionDialog
+      stand={stand}
+      question={asked}
+      on.answer={await answer(asked, value)}
+      on.close={@question = none}
+    />
+  }
 }
 
 fn objection_to(forest: ShownForest, terms: Terms, id: Int, year: Year) -> Objection? {
