@@ -90,7 +90,8 @@ main.forest > header hgroup { display: flex; flex-wrap: wrap; align-items: basel
 .neighbors { display: grid; gap: .4rem }
 .suggestion { display: flex; align-items: center; justify-content: space-between; gap: .75rem }
 .suggestion :is(button, .button) { flex: none }
-.breach { display: grid; gap: .5rem }
+.breach, .due-cut { display: grid; gap: .5rem }
+.due-cut button { justify-self: start }
 
 /* The table of clearings */
 .names { display: inline-flex; flex-wrap: wrap; gap: 0 1rem }

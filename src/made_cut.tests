@@ -1,6 +1,7 @@
 // Saying whether this year's cut has been made, through the page.
 import test_tabs { css }
 import server/scenarios { move_clock, wait }
+import /share/plan { Year }
 import ./main { play }
 import ./this_year { cut_this_year, logbook_of, new_years_eve }
 
@@ -105,5 +106,43 @@ test "an owner whose page was opened before midnight on New Year's Eve is asked 
     expect here.stand(1).planned == 2028
     tab.click("No, move it to 2040")
     expect here.stand(1).planned == 2040
+  })
+}
+
+test "the surveyor who gives such a stand to another owner has to say whether it has been felled" {
+  play(() => {
+    here = cut_this_year()
+    tab = here.sanna.open_tab("/forests/{here.id}/stands/1")
+    expect tab.count(css(".due-cut")) == 0
+    tab.type("Owner", "Eero")
+    tab.click("Save")
+    expect tab.has_text(css("form"), "Record it as felled in 2027, or confirm")
+    expect here.stand(1).owner_id == here.aino_id
+
+    (answer, felled) = each(
+      ("Yes, record it as felled in 2027", some(Year(2027))),
+      ("No, the cut hasn't been made", none),
+    )
+
+    tab.click(answer)
+    tab.click("Save")
+    expect here.stand(1).owner_id == here.eero_id and here.stand(1).planned is none
+    expect here.stand(1).felled == felled
+    expect logbook_of(here)[0].ends_with("hadn't been made") == (felled is none)
+  })
+}
+
+test "a surveyor whose form was opened before midnight on New Year's Eve can answer too" {
+  play(() => {
+    here = new_years_eve()
+    tab = here.sanna.open_tab("/forests/{here.id}/stands/1")
+    tab.type("Owner", "Eero")
+    expect tab.count(css(".due-cut")) == 0
+    move_clock(1m)
+    tab.click("Save")
+    expect here.stand(1).planned == 2028
+    tab.click("No, the cut hasn't been made")
+    tab.click("Save")
+    expect here.stand(1).owner_id == here.eero_id
   })
 }

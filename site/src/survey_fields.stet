@@ -2,7 +2,7 @@
 import editing { Draft }
 import widgets/combobox { MultiSelect, Option }
 import ../../share/breaches { BrokenCuts }
-import ../../share/plan { Plan, Spot, Trees }
+import ../../share/plan { Plan, Spot, Trees, Year, drops_cut }
 import ../../share/shown_forest { ShownForest }
 import ../../share/survey { Survey }
 import ../../share/wording
@@ -73,12 +73,18 @@ pub view SurveyFields(
         </select>
       </label>
     </div>
-    if forest.plan.stands.get(id) is some(was)
-        and was.cut_to_come() is some(year)
-        and was.owner_id != @typed.owner_id {
-      <p class="alert warning">
-        "It's planned for {year}. That goes when it changes hands, and the new owner chooses afresh."
-      </p>
+    if forest.plan.stands.get(id) is some(was) and was.owner_id != @typed.owner_id {
+      if drops_cut(was, @preview.plan.stands[id], forest.this_year) {
+        <DueCut
+          key={forest.this_year}
+          year={forest.this_year}
+          on.made={@draft.felled.set(forest.this_year)}
+        />
+      } else if was.cut_to_come() is some(year) and year != @typed.felled {
+        <p class="alert warning">
+          "It's planned for {year}. That goes when it changes hands, and the new owner chooses afresh."
+        </p>
+      }
     }
     <NeighborsField
       plan={@preview.plan}
@@ -96,6 +102,24 @@ pub view SurveyFields(
       <Confirmation key={warning} warning={warning} broken={@broken}/>
     }
     <div class="row">children()</div>
+  </div>
+}
+
+// For a stand that's changing hands in the year of its cut. The server refuses that until it's
+// answered.
+view DueCut(year: Year, on.made) {
+  var is_ticked = false
+
+  <div class="alert warning due-cut">
+    <p>"It's planned for this year, and that goes when it changes hands. Has it been felled?"</p>
+    <button type="button" class="small" on.click={on.made()}>
+      "Yes, record it as felled in {year}"
+    </button>
+    <label>
+      <input type="checkbox" checked={edit @is_ticked} data-never-store=""/>
+      "No, the cut hasn't been made"
+    </label>
+    if @is_ticked { <input type="hidden" name="unmade_cut" value="{year}"/> }
   </div>
 }
 
