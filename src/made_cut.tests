@@ -12,17 +12,18 @@ test "an owner marks her cut as made, from her list of stands or from the stand,
     here = cut_this_year()
     query = each("", "?stand=1")
     tab = here.aino.open_tab("/forests/{here.id}/plan{query}")
-    tab.click("Mark as made: stand 1")
+    tab.click("Mark 2027 as made for stand 1")
     expect tab.has_text(css("dialog"), "Has stand 1 been felled in 2027?")
     tab.click(css("dialog button", text: "Cancel"))
     expect here.stand(1).felled is none
 
-    tab.click("Mark as made: stand 1")
+    tab.click("Mark 2027 as made for stand 1")
     tab.click("Mark it as made")
     expect tab.is_visible("The cut of stand 1 is marked as made.")
     if query.is_empty() { tab.click("Choose year for stand 1") }
     expect tab.texts(css(".facts p"))[0] == "Aino · 3.0 ha · Pine · Felled in 2027"
-    expect not tab.is_visible("Withdraw 2027") and not tab.is_visible("Mark as made: stand 1")
+    expect not tab.is_visible("Withdraw 2027")
+      and not tab.is_visible("Mark 2027 as made for stand 1")
 
     tab.click("2070")
     tab.click("Save 2070")
@@ -36,9 +37,7 @@ test "nobody is offered a mark for someone else's cut, or for a later year's" {
     here.eero.send(here.choosing(2, 2037))
     for person in [copy here.eero, copy here.sanna] {
       for query in ["", "?stand=1", "?stand=2"] {
-        expect not person.open_tab("/forests/{here.id}/plan{query}")
-          .screen()
-          .contains("Mark as made")
+        expect not person.open_tab("/forests/{here.id}/plan{query}").screen().contains("as made")
       }
     }
   })

@@ -14,7 +14,7 @@ pub view MarkButton(forest: ShownForest, id: Int, stand: Stand, ...button) {
 
   if stand.is_due(forest.this_year) {
     <button
-      aria-label="Mark as made: stand {stand.number}"
+      aria-label="Mark {forest.this_year} as made for stand {stand.number}"
       on.click={
         question = "Has stand {stand.number} been felled in {forest.this_year}?"
         if await dialog.confirm(question, is_final, accept: "Mark it as made") {
@@ -23,7 +23,7 @@ pub view MarkButton(forest: ShownForest, id: Int, stand: Stand, ...button) {
       }
       ...
     >
-      "Mark as made"
+      "Mark {forest.this_year} as made"
     </button>
   }
 }

@@ -71,15 +71,17 @@ pub view OwnStands(forest: ShownForest, on.pick: Int) {
               <strong>"Stand {stand.number}"</strong>
               <small>"{wording.hectares(stand.area)} · {schedule(stand)}"</small>
             </div>
-            <MarkButton class="small" forest={forest} id={id} stand={stand}/>
             verb = if stand.cut_to_come() is none { "Choose year" } else { "Change year" }
-            <button
-              class="small"
-              aria-label="{verb} for stand {stand.number}"
-              on.click={on.pick(id)}
-            >
-              {verb}
-            </button>
+            <span class="row">
+              <button
+                class="small"
+                aria-label="{verb} for stand {stand.number}"
+                on.click={on.pick(id)}
+              >
+                {verb}
+              </button>
+              <MarkButton class="small" forest={forest} id={id} stand={stand}/>
+            </span>
           </li>
         }
       </ul>
