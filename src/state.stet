@@ -70,14 +70,7 @@ pub fn State.save_confirmed(
   proved require @may_save(Author.of(tx), id, saved, confirmed)
   claim follows_rules(old self, self, Author.of(tx))
   claim identical(@stored(id), some(saved))
-
-  // The rule about who writes in the logbook needs this.
-  claim every key: (Text, Text) {
-    identical(@logbook.row(key), (old @logbook).row(key))
-      or (key.0 == id
-        and opened(@logbook.row(key)) is some(entry)
-        and entry.author_id == tx.user_id)
-  }
+  claim is_logged_as(old self, self, id, tx.user_id)
 
   count = (@confirmations.get(id)?.count else 0) + 1
   @confirmations.put(id, Confirmation { count, confirmed })
@@ -269,6 +262,17 @@ pub spec fn follows_rules(before: State, after: State, author: Author) -> Bool {
       identical(after.forests.row(id), before.forests.row(id))
         or before.may_save(author, id, now, confirmed)
     }
+  }
+}
+
+// Any new entry is in that forest's logbook, and by that user. The rule about who writes there
+// needs this.
+pub spec fn is_logged_as(before: State, after: State, id: Str, user_id: Str) -> Bool {
+  every key: (Text, Text) {
+    identical(after.logbook.row(key), before.logbook.row(key))
+      or (key.0 == id
+        and opened(after.logbook.row(key)) is some(entry)
+        and entry.author_id == user_id)
   }
 }
 

@@ -11,7 +11,7 @@ import ./access
 import ./forest { Forest }
 import ./forests
 import ./rules { Confirmed }
-import ./state { Author, State, follows_rules }
+import ./state { Author, State, follows_rules, is_logged_as }
 
 const changed_meanwhile = "This stand has changed since you saw it. Look again, and then choose."
 
@@ -27,6 +27,7 @@ export mutation choose(
   unmade_cut: Year? = none,
 ) {
   claim if succeeds { follows_rules(old db, db, Author.of(tx)) }
+  claim if succeeds { is_logged_as(old db, db, id, tx.user_id) }
   claim if succeeds { db.stored(id)?.plan.stands.get(stand_id)?.planned == year }
   claim if own_forest(old db, old tx, id, stand_id, seen.value) returns some(was) {
     this_year = year_in_finland(old tx.now)
@@ -77,6 +78,7 @@ export mutation withdraw(
   unmade_cut: Year? = none,
 ) {
   claim if succeeds { follows_rules(old db, db, Author.of(tx)) }
+  claim if succeeds { is_logged_as(old db, db, id, tx.user_id) }
   claim if succeeds {
     db.stored(id)?.plan.stands.get(stand_id) is some(it) and it.planned is none
   }
