@@ -28,7 +28,8 @@ test "each route keeps forests apart" with scenarios {
 
 // These two play a scene twice, changing only a secret, and fail if any route then sends an
 // outsider something different.
-test "only surveyors and admins can tell what someone's email address is" with scenarios {
+test "only surveyors and admins can tell the address of someone who is in no forest"
+    with scenarios {
   set_time_limit(5m)
   two_worlds.run(play, worlds => {
     (admin, (bo, _)) = (signed_in("admin"), invited("bo"))
@@ -37,6 +38,21 @@ test "only surveyors and admins can tell what someone's email address is" with s
       outsiders: [bo, anonymous()],
       () => admin.post_call(Server.people.invite("Ann", "ann@example.com", :owner)),
       () => admin.post_call(Server.people.invite("Ann", "amy@example.com", :owner)),
+    )
+  })
+}
+
+test "an owner can't tell the address of someone who has only had a part in another forest"
+    with scenarios {
+  set_time_limit(5m)
+  two_worlds.run(play, worlds => {
+    (here, (outi, _)) = (two_neighbors(), invited("Outi", :surveyor))
+    liisa = new_owner(outi, outi.send(Server.forests.start("Koivuniemi")), "Liisa")
+    _ = worlds.secretly_either(
+      owner: here.aino,
+      outsiders: [copy liisa],
+      () => here.sanna.post_call(Server.owners.add(here.id, "Ann", "ann@example.com")),
+      () => here.sanna.post_call(Server.owners.add(here.id, "Ann", "amy@example.com")),
     )
   })
 }

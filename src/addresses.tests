@@ -2,10 +2,15 @@
 import calls { Edit }
 import test_tabs { css }
 import server/scenarios { TestClient }
-import ./account { UserName }
+import ./account { UserName, email_of, signed_in }
+import ./agreement
+import ./forests
 import ./logbook
 import ./main { play }
+import ./owners
+import ./people { invited }
 import ./this_year { cut_this_year }
+import ./village { new_owner, usual_terms, village }
 
 with scenarios, test_tabs
 
@@ -27,5 +32,35 @@ test "an owner who takes her neighbor's name can't pass for him" {
 
     tab.click("Owners")
     expect tab.texts(css(".owners .person")) == ["Eero aino@example.com", "Eero eero@example.com"]
+  })
+}
+
+// The admin has stepped in, Liisa has left, and Sanna has handed the forest over to Risto.
+test "whatever people call themselves, each is shown with their own address" (name: UserName) {
+  set_time_limit(2m)
+  play(() => {
+    (here, admin, (risto, risto_id)) = (village(), signed_in("admin"), invited("Risto", :surveyor))
+    liisa = new_owner(here.sanna, here.id, "Liisa")
+    liisa.send(Server.logbook.add_note(here.id, "Goodbye"))
+    admin.send(Server.owners.remove(here.id, here.forest().owners[2].id))
+    here.sanna.send(Server.forests.hand_over(here.id, risto_id))
+    here.eero.send(Server.agreement.propose(here.id, usual_terms))
+    for person in [copy here.aino, copy here.eero, copy here.sanna, copy risto, admin, liisa] {
+      rename(person, name)
+    }
+
+    for reader in [copy here.aino, risto] {
+      tab = reader.open_tab("/forests/{here.id}/logbook")
+      expect tab.texts(css(".logbook .email"))
+        == ["eero", "sanna", "admin", "liisa", "sanna", "sanna", "sanna", "sanna"].map(
+          it => email_of(it)
+        )
+      tab.click("Owners")
+      expect tab.texts(css(".owners .email")) == [email_of("aino"), email_of("eero")]
+      expect tab.texts(css(".surveyor .email")) == [email_of("risto")]
+      tab.visit("/forests/{here.id}/terms")
+      expect tab.texts(css(".proposal .email")) == [email_of("aino"), email_of("eero")]
+      expect tab.texts(css(".proposal .badge")) == ["Not yet", "Agreed"]
+    }
   })
 }
