@@ -2,12 +2,12 @@
 
 ## Open questions
 These each let someone be harmed with every rule kept. TICKET.md answers them.
-- **May two people in a forest have the same name?** They may, and anyone can change theirs, with no entry in the logbook. So Aino can call herself Eero, and all her notes and deeds, old and new, are then shown as Eero's. The alternative is to have only the surveyor name a forest's owners, or to show addresses beside names.
 - **May a surveyor change the accounts of owners in other forests?** Any surveyor can disable any owner, enable one whom an admin disabled, or rename one who is still invited. No logbook shows it. The alternative is to leave that to admins, or to the surveyor of that owner's forest.
 
 ## Rules that must always hold
 Who may see and do what:
 - Only a forest's owners, its surveyor and the admins can see it.
+- Owners learn no email address of anyone who has had no part in their forest.
 - Only a surveyor or an admin can start a forest.
 - Only a forest's surveyor records its stands, their neighbors and its owners, but for an owner's mark that this year's cut is made. An admin can step in for any surveyor.
 - Only a stand's owner can choose, move or withdraw its felling year. Not even an admin can, though the surveyor can remove the stand.
@@ -50,6 +50,7 @@ The limit:
 - Terms need every owner's agreement, so one who never answers holds up a change.
 - Any owner, or the surveyor, can propose terms. An owner who proposes them has agreed to them. A forest has one proposal at a time. If the only owner who hadn't agreed is removed, one of the others still has to put it into force.
 - The surveyor can record a cut that was made this year or earlier, but never a later one.
+- Names are free, and two people can share one. Everyone in a forest sees each person's email address beside their name in the list of owners with its surveyor, in the list of who has agreed to a proposal, and as the author of each logbook entry. That includes an author who has left, or an admin who stepped in.
 - An owner who is added later comes in under the terms that are in force.
 - An owner can't be removed while they have stands, and a forest can't be deleted while it has owners.
 - A surveyor may own stands in their own forest, and can add themselves as an owner. They're trusted with its records, and a second address would defeat a ban.

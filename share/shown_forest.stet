@@ -15,6 +15,7 @@ pub data ShownForest {
   surveyor_id: Text,
   surveyor: Text,
   owners: List<Owner>,
+  emails: Map<Text, Text> = Map(),  // of the owners and the surveyor, by id
   my_id: Text,
   standing: Standing,
   this_year: Year,

@@ -29,6 +29,10 @@ main.forest > header hgroup { display: flex; flex-wrap: wrap; align-items: basel
 .with-aside { max-width: none; display: grid; grid-template-columns: minmax(0, 1fr); gap: 1.5rem; align-items: start }
 @media (min-width: 60rem) { .with-aside { grid-template-columns: minmax(0, 1fr) 25rem } }
 
+/* An address is never cut short, since its end may be all that tells two people apart. */
+.person { white-space: normal; overflow-wrap: anywhere }
+.person .email { display: inline-block; max-width: 100%; color: var(--muted-foreground); font-size: .9em }
+
 .logbook > li { align-items: start }
 .logbook p { overflow-wrap: anywhere }
 .logbook blockquote {

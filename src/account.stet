@@ -10,6 +10,11 @@ pub type UserName = state.UserName
 
 pub fn name_of(db: State, user_id: Str) -> Text { db.names.get(user_id) else "" }
 
+// Names are free, so it's this that tells two people apart. Ask after reading the row that has the
+// id, so that a new account is there by then. It's blank if their invitation has been deleted
+// since.
+pub fn address_of(user_id: Str) -> Text { database.members().get(user_id)?.name else "" }
+
 export query my_name(user: User, db: State) -> Text { name_of(db, user.id) }
 
 // The first admin starts out as just "Admin", and anyone who's invited is named by someone else.

@@ -32,6 +32,15 @@ test "an owner who takes her neighbor's name can't pass for him" {
 
     tab.click("Owners")
     expect tab.texts(css(".owners .person")) == ["Eero aino@example.com", "Eero eero@example.com"]
+    expect tab.texts(css(".surveyor")) == ["Sanna sanna@example.com"]
+
+    (outi, _) = invited("Outi", :surveyor)
+    liisa = new_owner(outi, outi.send(Server.forests.start("Koivuniemi")), "Liisa")
+    expect liisa.send(Server.forests.mine()).flat_map(it => it.emails.values())
+      == ["liisa@example.com", "outi@example.com"]
+    expect liisa.send(Server.forests.one(here.id)) fails e and e.kind is :not_found
+    expect liisa.send(Server.logbook.list(here.id, none)) fails e and e.kind is :not_found
+    expect liisa.send(Server.people.list()) fails e and e.kind is :forbidden
   })
 }
 

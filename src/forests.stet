@@ -1,22 +1,35 @@
 // Showing a forest, and what its surveyor does to it as a whole.
 import calls { Edit }
-import server/backend { Now, Staff, Tx, User }
+import server/backend { Now, Request, Staff, Tx, User }
 import server/private_rows { Private }
 import /share/plan { year_in_finland }
 import /share/shown_forest { Owner, ShownForest }
 import ./access
 import ./account
 import ./forest { Forest }
-import ./state { State }
+import ./state { database, State }
 
 pub type ForestName = forest.ForestName
 
-export query mine(user: User, now: Now, db: State) -> List<ShownForest> {
-  access.forests_of(db, user).map((id, saved) => shown(db, user, now, id, saved))
+// A query that takes `db` can't read the accounts, so these two read the store themselves.
+export query mine(request: Request, user: User, now: Now) -> List<ShownForest> {
+  found = database.read(request, db => {
+    access.forests_of(db, user).map((id, saved) => shown(db, user, now, id, saved))
+  })
+
+  found.map(it => with_emails(it))
 }
 
-export query one(user: User, now: Now, db: State, id: Text) -> ShownForest {
-  shown(db, user, now, id, access.forest_to_show(db, user, id))
+export query one(request: Request, user: User, now: Now, id: Text) -> ShownForest {
+  with_emails(
+    database.read(request, db => shown(db, user, now, id, access.forest_to_show(db, user, id)))
+  )
+}
+
+fn with_emails(take found: ShownForest) -> ShownForest {
+  ids = found.owners.map(owner => owner.id) + [found.surveyor_id]
+  found.emails = Map.of(ids, id => (id, account.address_of(id)))
+  found
 }
 
 fn shown(db: State, user: User, now: Moment, id: Str, saved: Forest) -> ShownForest {

@@ -23,17 +23,17 @@ test "the logbook says who did what, and leaves out what was refused" with scena
     })
 
     expect here.eero.open_tab("/forests/{here.id}/logbook").texts(css(".logbook p")) == [
-      "Sanna corrected stand 2: now Aino's, 2.0 ha to 2.25 ha, last felled in 2020, no longer touches stand 1.",
-      "Aino withdrew 2031 as the year for stand 1.",
-      "Aino moved stand 1 from 2030 to 2031.",
-      "Aino planned stand 1 for 2030.",
-      "Eero agreed to clearings of up to 4.0 ha, and 5 years to grow back. These terms are now in force.",
-      "Aino proposed clearings of up to 4.0 ha, and 5 years to grow back.",
-      "Sanna recorded stand 2, of 2.0 ha, as Eero's: touches stand 1.",
-      "Sanna recorded stand 1, of 3.0 ha, as Aino's.",
-      "Sanna added Eero as an owner.",
-      "Sanna added Aino as an owner.",
-      "Sanna started the forest.",
+      "Sanna sanna@example.com corrected stand 2: now Aino's, 2.0 ha to 2.25 ha, last felled in 2020, no longer touches stand 1.",
+      "Aino aino@example.com withdrew 2031 as the year for stand 1.",
+      "Aino aino@example.com moved stand 1 from 2030 to 2031.",
+      "Aino aino@example.com planned stand 1 for 2030.",
+      "Eero eero@example.com agreed to clearings of up to 4.0 ha, and 5 years to grow back. These terms are now in force.",
+      "Aino aino@example.com proposed clearings of up to 4.0 ha, and 5 years to grow back.",
+      "Sanna sanna@example.com recorded stand 2, of 2.0 ha, as Eero's: touches stand 1.",
+      "Sanna sanna@example.com recorded stand 1, of 3.0 ha, as Aino's.",
+      "Sanna sanna@example.com added Eero as an owner.",
+      "Sanna sanna@example.com added Aino as an owner.",
+      "Sanna sanna@example.com started the forest.",
     ]
   })
 }

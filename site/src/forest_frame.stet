@@ -45,6 +45,12 @@ pub view OwnerName(forest: ShownForest, owner_id: Str) {
   <span class="owner-name owner-{forest.owner_color(owner_id)}">{forest.owner_name(owner_id)}</span>
 }
 
+// Someone's name, which is the children, and their address. A name can be anything, so it's kept
+// from changing the direction of what follows it.
+pub view Person(email: Str, children: view()) {
+  <span class="person"><bdi>children()</bdi>" "<span class="email">{email}</span></span>
+}
+
 // A Finnish keyboard has a decimal comma, so this turns that into a point as it's typed.
 pub view AreaField(label: Str, edit area: Draft<Area>) {
   <div>

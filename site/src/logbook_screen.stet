@@ -3,7 +3,7 @@ import avatar { Avatar }
 import widgets/relative_time { RelativeTime }
 import ../../src/forests
 import ../../src/logbook { ShownEntry }
-import ./forest_frame { ForestFrame }
+import ./forest_frame { ForestFrame, Person }
 import ./layout { Shell }
 
 view LogbookScreen(id: Text, before: Text? = none) at "/forests/{id}/logbook" in Shell {
@@ -34,7 +34,7 @@ view EntryRow(entry: ShownEntry) {
     <Avatar name={entry.author}/>
     <div>
       <p>
-        <strong>{entry.author}</strong>
+        <Person email={entry.email}><strong>{entry.author}</strong></Person>
         if entry.is_note { " left a note:" } else { " {entry.text}." }
       </p>
       if entry.is_note { <blockquote>{entry.text}</blockquote> }

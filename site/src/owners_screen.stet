@@ -1,4 +1,4 @@
-// Who owns land in a forest. Its surveyor adds and removes them here.
+// Who owns land in a forest, and who surveys it. The surveyor adds and removes the owners here.
 import widgets/dialog
 import widgets/toasts
 import ../../share/shown_forest { Owner, ShownForest }
@@ -6,7 +6,7 @@ import ../../share/wording
 import ../../src/forests
 import ../../src/owners
 import ../../src/people
-import ./forest_frame { ForestFrame, OwnerName }
+import ./forest_frame { ForestFrame, OwnerName, Person }
 import ./layout { Field, Shell }
 
 view OwnersScreen(id: Text) at "/forests/{id}/owners" in Shell {
@@ -22,6 +22,12 @@ view OwnersScreen(id: Text) at "/forests/{id}/owners" in Shell {
         <ul class="list owners" tabindex="-1">
           for owner in @forest.owners { <OwnerRow forest={@forest} owner={owner}/> }
         </ul>
+        <h2>"Surveyor"</h2>
+        <p class="surveyor">
+          <Person email={@forest.emails[@forest.surveyor_id]}>
+            <strong>{@forest.surveyor}</strong>
+          </Person>
+        </p>
       </section>
       if @forest.standing.is_surveyor {
         <aside class="stack"><NewOwnerForm forest_id={id}/></aside>
@@ -35,7 +41,9 @@ view OwnerRow(forest: ShownForest, owner: Owner) {
 
   <li>
     <div>
-      <strong><OwnerName forest={forest} owner_id={owner.id}/></strong>
+      <Person email={forest.emails[owner.id]}>
+        <strong><OwnerName forest={forest} owner_id={owner.id}/></strong>
+      </Person>
       <small>
         if @theirs.is_empty() {
           "No stands yet"
@@ -68,7 +76,6 @@ view Account(id: Text) {
   live everyone = Server.people.list()
 
   if @everyone is some(listed) and listed.first_where(it => it.id == id) is some(person) {
-    <span class="muted wide-only">{person.email}</span>
     if person.is_disabled {
       <span class="badge danger">"Disabled"</span>
     } else if person.is_invited {

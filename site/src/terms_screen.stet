@@ -7,7 +7,7 @@ import ../../share/shown_forest { Proposal, ShownForest }
 import ../../share/wording
 import ../../src/agreement
 import ../../src/forests
-import ./forest_frame { AreaField, ForestFrame, OwnerName }
+import ./forest_frame { AreaField, ForestFrame, OwnerName, Person }
 import ./layout { Field, Shell }
 
 view TermsScreen(id: Text) at "/forests/{id}/terms" in Shell {
@@ -101,7 +101,11 @@ view OpenProposal(forest: ShownForest, proposal: Proposal) {
     <ul class="list">
       for owner in forest.owners {
         <li>
-          <div><OwnerName forest={forest} owner_id={owner.id}/></div>
+          <div>
+            <Person email={forest.emails[owner.id]}>
+              <OwnerName forest={forest} owner_id={owner.id}/>
+            </Person>
+          </div>
           if proposal.agreed_ids.has(owner.id) {
             <span class="badge success">"Agreed"</span>
           } else {
