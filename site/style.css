@@ -86,6 +86,8 @@ main.forest > header hgroup { display: flex; flex-wrap: wrap; align-items: basel
 .stand-panel { --gap: .75rem }
 .stand-panel h2 { outline: none }
 .facts p { margin: 0 0 .25rem }
+.own-stands > li { flex-wrap: wrap }
+.own-stands > li > div { min-width: 9rem }
 .list small { white-space: normal }
 
 /* Recording a stand */
