@@ -1,10 +1,13 @@
 import test_tabs { open_tab }
 import server/scenarios { TestClient, anonymous, checkpoint }
 import ./account { email_of, mailed_code, signed_in }
+import ./forests
 import ./main { play }
+import ./owners
 import ./people
 import ./reset
 import ./roles { Role }
+import ./village { village }
 
 // Returns someone whom the admin has invited, and their account's id.
 pub fn invited(name: Str, role: Role = :owner) -> (TestClient, Text) {
@@ -56,5 +59,60 @@ test "an admin can disable another, even the first, but not themselves" with sce
     ann.send(Server.people.set_disabled(id_of(ann, "admin"), true))
     expect first.send(Server.people.list()) fails e and e.kind is :signed_out
     expect ann.send(Server.people.set_disabled(ann_id, true)) fails e and e.kind is :forbidden
+  })
+}
+
+test "only an admin disables or enables an owner" with scenarios {
+  play(() => {
+    (here, admin, (outi, _)) = (village(), signed_in("admin"), invited("Outi", :surveyor))
+    (disabling, enabling) = (
+      Server.people.set_disabled(here.eero_id, true),
+      Server.people.set_disabled(here.eero_id, false),
+    )
+    surveyors = [outi, copy here.sanna]
+    for surveyor in surveyors {
+      expect surveyor.send(disabling) fails e and e.kind is :forbidden
+    }
+
+    expect here.eero.send(Server.account.my_name()) == "Eero"
+
+    admin.send(disabling)
+    for surveyor in surveyors {
+      expect surveyor.send(enabling) fails e and e.kind is :forbidden
+    }
+
+    expect anonymous().send(Server.account.sign_in(email_of("Eero"), "a-password")) fails _
+    admin.send(enabling)
+    expect signed_in("Eero").send(Server.account.my_name()) == "Eero"
+  })
+}
+
+test "a surveyor can't get round an admin by deleting a disabled invitation and sending another"
+    with scenarios {
+  play(() => {
+    (admin, (outi, _)) = (signed_in("admin"), invited("Outi", :surveyor))
+    inviting = Server.people.invite("Pekka", email_of("Pekka"), :owner)
+    outi.send(inviting)
+    pekka_id = id_of(admin, "Pekka")
+    admin.send(Server.people.set_disabled(pekka_id, true))
+    expect outi.send(Server.people.withdraw(pekka_id)) fails e and e.kind is :forbidden
+    expect outi.send(inviting) fails e and e.code == "taken"
+    admin.send(Server.people.withdraw(pekka_id))
+  })
+}
+
+test "inviting someone again sends a new link, but only their own surveyor renames them"
+    with scenarios {
+  play(() => {
+    (here, (outi, _), first) = (village(), invited("Outi", :surveyor), checkpoint())
+    _ = here.sanna.send(Server.owners.add(here.id, "Pekka", email_of("Pekka")))
+    (old_code, second) = (mailed_code("Pekka", first), checkpoint())
+    outi.send(Server.people.invite("Nobody", email_of("Pekka"), :owner))
+    expect mailed_code("Pekka", second) != old_code and here.forest().owners[2].name == "Pekka"
+
+    third = checkpoint()
+    here.sanna.send(Server.people.invite("Pekka Laine", email_of("Pekka"), :owner))
+    anonymous().send(Server.reset.set_password(mailed_code("Pekka", third), "a-password"))
+    expect signed_in("Pekka").send(Server.account.my_name()) == "Pekka Laine"
   })
 }
