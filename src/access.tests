@@ -105,7 +105,6 @@ test "an owner who has sold up and left can do nothing more" with scenarios {
 // List what a lower role may use after `except`, so that a route that's added later is refused too.
 const only_for_admins = """
   /_calls/people/* except /_calls/people/list /_calls/people/invite /_calls/people/withdraw
-  /_calls/people/set_disabled
   """
 
 const only_for_surveyors: List<Text> = [

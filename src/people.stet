@@ -71,6 +71,11 @@ Invitation is backend.Change {
 
 // Removes someone who hasn't accepted, which ends their link and frees their address.
 export mutation withdraw(staff: Staff, edit db: State, edit tx: Tx, id: Text) {
+  // With its address free, a disabled account could be made afresh.
+  claim before members.withdraw_invitation(_, gone, _, _) {
+    staff.role >= Role.admin.rank() or (old tx).members.get(gone)?.disabled != true
+  }
+
   if db.forests.count_by(it => it.person, id) > 0 {
     fail calls.invalid("They're in a forest, so its surveyor has to remove them from that first.")
   }
@@ -92,6 +97,9 @@ export mutation set_disabled(
   id: Text,
   is_disabled: Bool,
 ) {
+  claim before members.disable { staff.role >= Role.admin.rank() }
+  claim before members.enable { staff.role >= Role.admin.rank() }
+
   if is_disabled {
     members.disable(edit tx, id, members.as_staff(staff), database)
   } else {

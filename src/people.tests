@@ -1,7 +1,6 @@
 import test_tabs { open_tab }
 import server/scenarios { TestClient, anonymous, checkpoint }
 import ./account { email_of, mailed_code, signed_in }
-import ./forests
 import ./main { play }
 import ./owners
 import ./people

@@ -19,6 +19,11 @@ pub fn may_write(there: Forest, author_id: Str, user_id: Str, rank: Int) -> Bool
   author_id == user_id and (there.owner_ids.has(user_id) or is_surveyor(there, user_id, rank))
 }
 
+// `theirs` are the forests that the person who is being named is in.
+pub fn may_name_another(theirs: [Forest], user_id: Str, rank: Int) -> Bool {
+  rank >= Role.surveyor.rank() and theirs.all(it => is_surveyor(it, user_id, rank))
+}
+
 fn is_surveyor(saved: Forest, user_id: Str, rank: Int) -> Bool {
   rank >= Role.admin.rank() or (rank >= Role.surveyor.rank() and saved.surveyor_id == user_id)
 }

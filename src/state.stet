@@ -143,10 +143,15 @@ pub State is saved_state.Stored {
   fn rules(before: State, after: State, edit tx: saved_state.Tx) {
     State { names, forests, logbook, confirmations: _ } = after
 
-    only_own_name = names.all_changes(before.names, (member_id, _, _) => member_id == tx.user_id)
+    may_name = names.all_changes(before.names, (member_id, _, _) => {
+      if member_id == tx.user_id { return true }
+      theirs = before.forests.all_with_key(it => it.person, member_id).values()
+      rules.may_name_another(theirs.filter_map(row => opened(row)), tx.user_id, tx.role)
+    })
+
     tx.guard_rule(
-      "only staff can set someone else's name",
-      only_own_name or tx.role >= Role.surveyor.rank(),
+      "only an admin, or the surveyor of all their forests, names someone else",
+      may_name,
     )
 
     start = forests.all_changes(before.forests, (_, was, now) => {

@@ -27,6 +27,17 @@ test "only staff can set someone else's name" {
   expect broken_rule(State {}, "sanna", :surveyor, (db, _) => db.names.put("aino", "Aino")) is none
 }
 
+test "only an admin, or the surveyor of every forest that someone is in, can rename them" {
+  var before = State {}
+  before.forests.put("f", Private("f", sample_forest()))
+  ristos = Forest { name: "Koivuniemi", surveyor_id: "risto", owner_ids: ["eero"] }
+  before.forests.put("another", Private("another", ristos))
+  (user_id, role) = each(("sanna", Role.surveyor), ("risto", Role.surveyor), ("admin", Role.admin))
+  renamed = each("aino", "eero")
+  broken = broken_rule(before, user_id, role, (db, _) => db.names.put(renamed, "Nobody"))
+  expect (broken is none) == (user_id == "admin" or (user_id == "sanna" and renamed == "aino"))
+}
+
 test "only a surveyor can start a forest, and only in their own name" {
   new = Forest { name: "Kuusiharju", surveyor_id: "sanna" }
   expect broken_rule(
