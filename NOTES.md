@@ -1,13 +1,13 @@
 # Notes
 
 ## Open questions
-These each let someone be harmed with every rule kept. TICKET.md answers them.
-- **May a surveyor change the accounts of owners in other forests?** Any surveyor can disable any owner, enable one whom an admin disabled, or rename one who is still invited. No logbook shows it. The alternative is to leave that to admins, or to the surveyor of that owner's forest.
+There are none.
 
 ## Rules that must always hold
 Who may see and do what:
 - Only a forest's owners, its surveyor and the admins can see it.
 - Owners learn no email address of anyone who has had no part in their forest.
+- Nobody but an admin disables or enables an account.
 - Only a surveyor or an admin can start a forest.
 - Only a forest's surveyor records its stands, their neighbors and its owners, but for an owner's mark that this year's cut is made. An admin can step in for any surveyor.
 - Only a stand's owner can choose, move or withdraw its felling year. Not even an admin can, though the surveyor can remove the stand.
@@ -54,6 +54,9 @@ The limit:
 - An owner who is added later comes in under the terms that are in force.
 - An owner can't be removed while they have stands, and a forest can't be deleted while it has owners.
 - A surveyor may own stands in their own forest, and can add themselves as an owner. They're trusted with its records, and a second address would defeat a ban.
+- Inviting someone again sends a new link. It changes their name only if the sender is an admin, or surveys every forest that they're in, so any surveyor can rename an invited owner who is in none.
+- An invitation can only be deleted while that person is in no forest. If the account is disabled, only an admin can delete it, since its address could then be invited afresh.
+- The list of people offers only what its reader can do, and says who is disabled.
 - A surveyor can hand a forest over to another. One who is demoted loses their forests.
 - One person can make up to 2,000 changes and notes in a forest each day, by UTC, so that nobody can fill the server.
 - Areas are in hectares, to two decimals. A forest has up to 500 stands and 100 owners, and regrowth takes 1 to 40 years.

@@ -113,6 +113,16 @@ pub fn forests_of(db: State, user: User) -> Map<Text, Forest> {
   found
 }
 
+// An admin does, and so does anyone if that person is in no forest.
+pub fn surveys_all_forests_of(db: State, tx: Tx, person_id: Str) -> Bool {
+  claim before visible_forest(_, asker, rank, _) { asker == tx.user_id and rank == tx.role }
+
+  db.forests.all_with_key(it => it.person, person_id).keys().all(id => {
+    visible_forest(db, tx.user_id, tx.role, id) is some(saved)
+      and standing(saved, tx.user_id, tx.role).is_surveyor
+  })
+}
+
 // Whether a forest can be handed over to this person.
 pub fn can_survey(tx: Tx, user_id: Str) -> Bool {
   tx.members.get(user_id) is some(member)

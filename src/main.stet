@@ -34,6 +34,7 @@ claim never uses access.visible_forest except [
   access.forest_to_show,
   access.forest_to_change,
   access.forests_of,
+  access.surveys_all_forests_of,
 ]
 
 // Only these can confirm anything, and each claims to confirm no more than its caller has.

@@ -1,6 +1,6 @@
-// What staff and admins do to other people's accounts. Each can change those of a lower rank, and
-// admins can also demote or disable each other. Nobody can change their own, so an admin is always
-// left.
+// What surveyors and admins do to other people's accounts. A surveyor can only invite an owner, or
+// take that back. Admins give roles and disable accounts, including each other's. Nobody can change
+// their own, so an admin is always left.
 //
 // Nothing here sets a password or an address, since whoever can do that can sign in as anyone, and
 // read what's private to them. People choose their own passwords, by a link that's mailed to them.
@@ -8,6 +8,7 @@ import calls
 import server/backend { After, Staff, Tx }
 import server/members
 import server/password_reset
+import ./access
 import ./account
 import ./account { UserName }
 import ./account_mail
@@ -34,21 +35,27 @@ pub data Person {
   role: Role,
   is_invited: Bool,
   is_disabled: Bool,
-  may_change: Bool,
+  may_change: Bool,  // their role, or whether they're disabled
+  may_withdraw: Bool,
 }
 
 export query list(staff: Staff) -> List<Person> {
+  (db, is_admin) = (database.state(), staff.role >= Role.admin.rank())
   database.members().list().items.map(member => Person {
     id: member.id,
-    name: account.name_of(database.state(), member.id),
+    name: account.name_of(db, member.id),
     email: member.name,
     role: roles.with_rank(member.role),
     is_invited: member.invited,
     is_disabled: member.disabled,
-    may_change: member.role < staff.role
-      or (member.role == staff.role and staff.role >= Role.admin.rank() and member.id != staff.id),
+    may_change: is_admin and member.id != staff.id,
+    may_withdraw: member.invited
+      and not is_in_a_forest(db, member.id)
+      and (is_admin or (member.role < staff.role and not member.disabled)),
   })
 }
+
+fn is_in_a_forest(db: State, id: Str) -> Bool { db.forests.count_by(it => it.person, id) > 0 }
 
 // Adds a member, and mails them a link. Until they've used it, inviting them again sends a new one.
 // Checking the mail settings needs a port, which a transaction can't use. So this returns `After`,
@@ -65,7 +72,7 @@ Invitation is backend.Change {
     if @role is not :owner { roles.check_at_least(staff.role, :admin) }
     member = password_reset.invite(edit tx, @email, members.as_staff(staff), database)
     members.set_role(edit tx, member.id, @role.rank(), members.as_staff(staff), database)
-    db.names.put(member.id, @name)
+    if access.surveys_all_forests_of(db, tx, member.id) { db.names.put(member.id, @name) }
   }
 }
 
@@ -76,7 +83,8 @@ export mutation withdraw(staff: Staff, edit db: State, edit tx: Tx, id: Text) {
     staff.role >= Role.admin.rank() or (old tx).members.get(gone)?.disabled != true
   }
 
-  if db.forests.count_by(it => it.person, id) > 0 {
+  if tx.members.get(id)?.disabled == true { roles.check_at_least(staff.role, :admin) }
+  if is_in_a_forest(db, id) {
     fail calls.invalid("They're in a forest, so its surveyor has to remove them from that first.")
   }
 
@@ -100,6 +108,7 @@ export mutation set_disabled(
   claim before members.disable { staff.role >= Role.admin.rank() }
   claim before members.enable { staff.role >= Role.admin.rank() }
 
+  roles.check_at_least(staff.role, :admin)
   if is_disabled {
     members.disable(edit tx, id, members.as_staff(staff), database)
   } else {

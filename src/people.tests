@@ -1,6 +1,7 @@
-import test_tabs { open_tab }
+import test_tabs { css, open_tab }
 import server/scenarios { TestClient, anonymous, checkpoint }
 import ./account { email_of, mailed_code, signed_in }
+import ./forests
 import ./main { play }
 import ./owners
 import ./people
@@ -113,5 +114,44 @@ test "inviting someone again sends a new link, but only their own surveyor renam
     here.sanna.send(Server.people.invite("Pekka Laine", email_of("Pekka"), :owner))
     anonymous().send(Server.reset.set_password(mailed_code("Pekka", third), "a-password"))
     expect signed_in("Pekka").send(Server.account.my_name()) == "Pekka Laine"
+  })
+}
+
+test "someone who is in two surveyors' forests is only renamed by an admin" with scenarios {
+  play(() => {
+    (here, (outi, _)) = (village(), invited("Outi", :surveyor))
+    outis = outi.send(Server.forests.start("Koivuniemi"))
+    _ = here.sanna.send(Server.owners.add(here.id, "Pekka", email_of("Pekka")))
+    _ = outi.send(Server.owners.add(outis, "Nobody", email_of("Pekka")))
+
+    // Owning land in Sanna's forest doesn't make Outi its surveyor.
+    _ = here.sanna.send(Server.owners.add(here.id, "Outi", email_of("Outi")))
+    inviting = Server.people.invite("Pekka Laine", email_of("Pekka"), :owner)
+    for surveyor in [outi, copy here.sanna] { surveyor.send(inviting) }
+    expect here.forest().owners[2].name == "Pekka"
+    signed_in("admin").send(inviting)
+    expect here.forest().owners[2].name == "Pekka Laine"
+  })
+}
+
+test "a surveyor is only offered what they can do" with scenarios, test_tabs {
+  play(() => {
+    (here, admin) = (village(), signed_in("admin"))
+    _ = here.sanna.send(Server.owners.add(here.id, "Pekka", email_of("Pekka")))
+    for name in ["Ann", "Bo"] {
+      admin.send(Server.people.invite(name, email_of(name), :owner))
+    }
+
+    admin.send(Server.people.invite("Cy", email_of("Cy"), :surveyor))
+    admin.send(Server.people.set_disabled(id_of(admin, "Bo"), true))
+
+    tab = here.sanna.open_tab("/people")
+    expect tab.texts(css(".list button")) == ["Delete"]
+    expect tab.has_text(css(".list"), "owner, invited, disabled")
+    tab.click("Delete ann@example.com")
+    expect tab.count(css(".list button")) == 0
+
+    office = admin.open_tab("/people")
+    expect office.is_visible("Enable bo@example.com") and office.is_visible("Delete bo@example.com")
   })
 }

@@ -13,7 +13,7 @@ view PeopleScreen() at "/people" in Shell {
     <h1>"People"</h1>
     <div class="with-aside">
       <ul class="list">
-        for person in @everyone { <PersonRow person={person} is_admin={@is_admin}/> }
+        for person in @everyone { <PersonRow person={person}/> }
       </ul>
       <InvitationForm is_admin={@is_admin}/>
     </div>
@@ -44,22 +44,27 @@ view InvitationForm(is_admin: Bool) {
     </label>
     if is_admin {
       <p class="muted">"An admin can demote or disable any other admin, including you."</p>
+    } else {
+      <p class="muted">
+        "Inviting someone again sends a new link. It only changes their name if you survey every forest that they're in."
+      </p>
     }
     <footer><button class="primary">"Invite"</button></footer>
   </form>
 }
 
-view PersonRow(person: Person, is_admin: Bool) {
+view PersonRow(person: Person) {
   <li tabindex="-1">
     <div>
       "{person.name} ({person.email})"
       <small>
         {person.role.name}
         if person.is_invited { ", invited" }
+        if person.is_disabled { ", disabled" }
       </small>
     </div>
     if person.may_change {
-      for role in Role.all.filter(it => is_admin and it != person.role) key role {
+      for role in Role.all.filter(it => it != person.role) key role {
         <button
           class="small"
           aria-label="Make {person.email} {role.name}"
@@ -76,15 +81,15 @@ view PersonRow(person: Person, is_admin: Bool) {
       >
         {verb}
       </button>
-      if person.is_invited {
-        <button
-          class="small"
-          aria-label="Delete {person.email}"
-          on.click={await Server.people.withdraw(person.id)}
-        >
-          "Delete"
-        </button>
-      }
+    }
+    if person.may_withdraw {
+      <button
+        class="small"
+        aria-label="Delete {person.email}"
+        on.click={await Server.people.withdraw(person.id)}
+      >
+        "Delete"
+      </button>
     }
   </li>
 }
