@@ -1,7 +1,7 @@
 # Notes
 
 ## Open questions
-There are none.
+- **Should addresses be shown anywhere else?** They're in the three places that were asked for. So two owners who share a name still look alike in the surveyor's choice of a stand's owner, on the map, in a refusal, and inside a logbook entry, as in "now Eero's".
 
 ## Rules that must always hold
 Who may see and do what:

@@ -2,7 +2,7 @@
 
 A felling plan for adjoining forest parcels, which shows when several owners' modest cuts would join into one large clearing.
 
-A surveyor records the stands, with their areas, owners and neighbors, and places them on a sketch map. The owners agree on the largest clearing and the years that a stand takes to grow back. Each then tries years for their own stands, and sees the clearings in every year to come. A year that would break the limit is refused, with the reason and the nearest year that fits. A logbook says who did what. NOTES.md has the rules, and the questions that the brief left open.
+A surveyor records the stands, with their areas, owners and neighbors, and places them on a sketch map. The owners agree on the largest clearing and the years that a stand takes to grow back. Each then tries years for their own stands, and sees the clearings in every year to come. A year that would break the limit is refused, with the reason and the nearest year that fits. An owner marks this year's cut as made, and is asked before it's dropped from the plan. A logbook says who did what, with each author's email address. NOTES.md has the rules.
 
 ## Starting it
 
@@ -11,23 +11,28 @@ A surveyor records the stands, with their areas, owners and neighbors, and place
 Open http://127.0.0.1:8081, sign in, and start a forest. Add its owners by email, and `stet run` prints their invitations. It needs Node 22.15 or later, and `stet test` needs Chromium too. The server also starts with no settings, but then nobody can start a forest.
 
 - Anyone can join, but sees nothing until a surveyor adds them to a forest.
-- Surveyors see everyone's name and address, and can invite and disable owners. They're trusted with their forests' records, including who owns what, so the logbook shows each change.
+- The people in a forest see each other's email addresses, since two of them can share a name.
+- Surveyors see everyone's name and address, and can invite owners. They're trusted with their forests' records, including who owns what, so the logbook shows each change.
 - A surveyor may own stands in their own forest. Nothing then stops them from correcting away their own cut, or from taking every stand, removing the other owners and setting the terms alone. Only the logbook shows it.
-- Admins give out the roles, can step in for any surveyor, and can demote or disable each other.
+- Admins give out the roles, disable and enable accounts, and can step in for any surveyor. They can demote or disable each other.
 
 ## What's proved
 For every mutation, including any that's added later (src/state.stet and src/rules.stet):
 - Only a stand's owner sets or withdraws its year. The year also goes if the surveyor removes the stand or gives it to someone else.
+- A cut that's planned for this year is only dropped once it's recorded as made, or confirmed as not made, or its stand is removed.
+- An owner can only mark their own cut as made, and only if it's planned for this year. That changes no clearing in this or any later year.
 - A year that's saved is this year or one of the next 49. It comes after the stand has grown back, and never puts it in a clearing over the limit.
 - The terms change only if every owner has agreed to them, and no cut still to come would then be over the limit or come before its stand has grown back.
 - Nothing else puts a planned cut over the limit, or leaves it too soon, or makes either worse, but a survey whose confirmation names that cut and that fault (src/harms.stet). So a plan can still break its terms in that one way.
 - A proposal is made by an owner or a surveyor in their own name, and is never altered or replaced. Only an owner or its maker ends it. Nobody agrees in another's name, or takes another's agreement off a proposal that stands.
-- Only a surveyor starts a forest. Only its own surveyor or an admin changes its stands, borders and owners, or deletes it. Nobody else can take back a cut whose year has passed.
+- Only a surveyor starts a forest. Only its own surveyor or an admin changes its stands, borders and owners, apart from that mark, or deletes it. Nobody else can take back a cut that's recorded as made, or whose year has passed.
 - Each stand belongs to one of the forest's owners, no stand's id is used again, and no cut is recorded as made in a later year. A border joins two of the forest's stands, with the lower id first.
 - Each change to a forest adds to its logbook. Only someone in the forest writes there, under their own account's id, and no entry is changed or removed while the forest exists.
+- Nobody but an admin disables or enables an account, or deletes one that's disabled (src/main.stet and src/people.stet).
 
 For today's mutations:
-- Once an owner is let into the forest and has seen their stand as it is, their year is accepted exactly when it fits, and their withdrawal whenever there's a cut still to come. What's saved is what they asked for.
+- Once an owner is let into the forest and has seen their stand as it is, their year is accepted exactly when it fits, and their withdrawal whenever there's a cut still to come. If either would drop this year's cut, it also takes their confirmation. Their mark is accepted exactly when the cut is still to come this year. What's saved is what they asked for.
+- A cut only counts as confirmed not made if the request said so, of this year's cut of that stand.
 - A new stand is saved with just the details and neighbors that were sent, and a removed one is gone.
 - The check that asks the surveyor to confirm does so only if a cut that they haven't confirmed would be over the limit or too soon, and either wasn't before or would be worse.
 
@@ -44,22 +49,23 @@ And a query or a mutation can only look inside a forest or its logbook if the ca
 ### Where the proofs stop
 - The rules are about changes, from an empty forest onward. They say nothing of rows that an earlier release saved. One of those may have a cut that's too soon, which the plan then shows.
 - A confirmation names cuts and faults, and not sizes. That the page sends just those that the surveyor was shown is only tested.
-- They go by accounts, and not by the names that are shown, which people can change and share.
-- They count a cut as made only once it's recorded or its year has passed, and they believe the surveyor's records. NOTES.md has the open questions about those.
+- They go by accounts, and not by the names that are shown, which people can change and share. That the right address is shown beside a name is only tested.
+- They believe the surveyor's records, an owner's mark, and anyone's word that a cut hasn't been made. A surveyor who is also an owner counts as the surveyor.
 - They trust the server's clock, Stet's store and its sign-in, and say nothing of a call that panics, which saves nothing.
 
 ## What's checked at run time
 The rules for every mutation are also checked on each change. These are only checked, and not proved:
 - Nobody adds more than 2,000 entries to a forest's logbook in a day. Past that, a change is refused even where it's proved above to be accepted.
-- Only staff set someone else's name.
+- Someone else's name is only set by an admin, or by a surveyor of every forest that they're in.
 - A server doesn't start on saved rows whose borders aren't sound, as from a backup or another release.
 
 ## What's only tested
-- That an owner is let into their forest, and that a fair survey, proposal or agreement is accepted. That a correction saves what was typed. src/model.tests plays years of choices, corrections and new terms against a plain model.
+- That an owner is let into their forest, and that a fair survey, proposal or agreement is accepted. That a correction saves what was typed. src/model.tests plays years of choices, marks, corrections and new terms against a plain model.
 - The limits of 500 stands and 100 owners, and that no two stands have one number.
-- What each refusal and logbook entry says.
+- What each refusal and logbook entry says, including that a cut was confirmed as not made.
+- That owners learn no address of anyone who has had no part in their forest.
 - That races, lost replies, old screens and restarts come out right, and that no reply tells an outsider what's planned.
-- Everything that the page draws, including the warning to the surveyor and the notice of a cut that has to move, and accounts. test/largest_forest.mjs runs 500 stands through the built server, and checks that no refusal is slow.
+- Everything that the page draws, including the questions about this year's cut, the warning to the surveyor and the notice of a cut that has to move, and the rest of what's done to accounts. test/largest_forest.mjs runs 500 stands through the built server, and checks that no refusal is slow.
 
 ## Reading the code
 Start with share/plan.stet, share/clearings.stet and share/limit.stet, which have the idea. src/ is the server, where access.stet says who may do what, and rules.stet how a forest may change. site/src/ is the page, where sketch.stet works out the map. After changing a saved type, run `stet accept`.
