@@ -1,7 +1,7 @@
 # Notes
 
 ## Open questions
-- **Should addresses be shown anywhere else?** They're in the three places that were asked for. So two owners who share a name still look alike in the surveyor's choice of a stand's owner, on the map, in a refusal, and inside a logbook entry, as in "now Eero's".
+- **Should a confirmation that this year's cut hasn't been made run out?** In a joint move it's given on proposing or agreeing, and the last agreement may come months later. It stands until then, so an owner who fells the stand meanwhile has to mark the cut or decline the move.
 
 ## Rules that must always hold
 Who may see and do what:
@@ -10,7 +10,7 @@ Who may see and do what:
 - Nobody but an admin disables or enables an account.
 - Only a surveyor or an admin can start a forest.
 - Only a forest's surveyor records its stands, their neighbors and its owners, but for an owner's mark that this year's cut is made. An admin can step in for any surveyor.
-- Only a stand's owner can choose, move or withdraw its felling year. Not even an admin can, though the surveyor can remove the stand.
+- Only a stand's owner can choose, move or withdraw its felling year, and their agreement to a joint move counts as their choice. Not even an admin can, though the surveyor can remove the stand.
 - A stand that changes hands loses its planned year, so nobody is held to another person's choice.
 - Every stand belongs to one of the forest's owners.
 - Nobody can agree to terms in someone else's name, or take away someone else's agreement.
@@ -32,6 +32,13 @@ The limit:
 - A cut planned for this year is only dropped once it's recorded as made, or confirmed as not made, or its stand is removed.
 - An owner can only mark their own cut as made, and only if it's planned for this year. Doing so changes no clearing in this or any later year, and no owner can take back a cut that's been made.
 
+Joint moves:
+- A joint move saves all of its years or none, and only once the owner of each of its stands has agreed to just that move.
+- A saved move puts no cut over the limit or before its stand has grown back, and makes none worse.
+- An open move changes no clearing, and no answer to anyone's own choice of a year. It holds up no survey or new terms either.
+- A move is never altered. Only the owners of its stands answer it, each for themselves. Not even an admin can.
+- A move lapses for good when one of its stands is removed, changes hands, gets another planned year or last felling, or loses its year. It also lapses at a New Year after which one of its old or new years has passed, or one of its old years is this year.
+
 ## Other rules
 - The year changes at midnight in Finland.
 - A cut whose year has passed counts as made. If it wasn't, the surveyor corrects the stand's record.
@@ -46,11 +53,21 @@ The limit:
 - The page then asks whether the cut has been made. If it has, that only marks it, and the year that was being tried is still to be saved.
 - To give such a stand to another owner, the surveyor has to record it as felled this year, or confirm that the cut hasn't been made. They also have to confirm that if the same save takes away the record of this year's cut.
 - The logbook records each such confirmation. One that wasn't needed is ignored.
+- A tried year that would be over the limit gets up to three ways to make room, or word that no single move would. Each moves one other cut that's still to come, whoever owns it, to the year nearest its present one at which both cuts fit. The shortest comes first, and then the lowest stand number. A stand's saved year gets none, since a joint move has to change it.
+- An owner proposes a joint move of 2 to 10 stands, at least one their own, and has then agreed to it. Each gets a year that it doesn't have now. With all of them in place, each has to fit as a single choice does. A proposal is refused if one of its stands has another owner, year or last felling than the proposer saw.
+- The other owners are asked by a notice in the forest and on their home screen. Any of them can decline, even after agreeing, and the proposer can withdraw it. Either ends it.
+- The last agreement checks the move again, and saves it. If it no longer fits, that agreement is refused and isn't kept, and the move stays open, shown as not fitting. An earlier agreement is accepted even then.
+- A move whose stands are all the proposer's is saved straight away.
+- An owner can have five of their own proposals open in a forest, and a stand can be in any number. One that's saved straight away is never open, so it doesn't count.
+- A stand's old year in a move is its cut that's still to come. One whose cut is recorded as made has none, so New Year doesn't make a move lapse for that cut.
+- An owner whose cut for this year is in a move has to confirm that it hasn't been made, in proposing or agreeing. The page asks about each such stand in turn. Marking one as made makes the move lapse.
+- Everyone in a forest sees each open move, with its years and who has agreed, and can preview it on the map and the bars.
+- Joint moves are numbered within their forest. The logbook has each proposal, answer and saved move, with its stands, years and confirmations. A save that makes one lapse says so in its own entry. A lapse at New Year has no entry.
 - The logbook says when a survey takes a planned year away, or breaks a planned cut.
 - Terms need every owner's agreement, so one who never answers holds up a change.
 - Any owner, or the surveyor, can propose terms. An owner who proposes them has agreed to them. A forest has one proposal at a time. If the only owner who hadn't agreed is removed, one of the others still has to put it into force.
 - The surveyor can record a cut that was made this year or earlier, but never a later one.
-- Names are free, and two people can share one. Everyone in a forest sees each person's email address beside their name in the list of owners with its surveyor, in the list of who has agreed to a proposal, and as the author of each logbook entry. That includes an author who has left, or an admin who stepped in.
+- Names are free, and two people can share one. Everyone in a forest sees each person's email address beside their name in the list of owners with its surveyor, in the lists of who has agreed to a proposal or a joint move, in the surveyor's choice of a stand's owner, and as the author of each logbook entry. That includes an author who has left, or an admin who stepped in. The map, refusals and the text of an entry have names alone.
 - An owner who is added later comes in under the terms that are in force.
 - An owner can't be removed while they have stands, and a forest can't be deleted while it has owners.
 - A surveyor may own stands in their own forest, and can add themselves as an owner. They're trusted with its records, and a second address would defeat a ban.
@@ -60,4 +77,6 @@ The limit:
 - A surveyor can hand a forest over to another. One who is demoted loses their forests.
 - One person can make up to 2,000 changes and notes in a forest each day, by UTC, so that nobody can fill the server.
 - Areas are in hectares, to two decimals. A forest has up to 500 stands and 100 owners, and regrowth takes 1 to 40 years.
+- On a phone, choosing a stand brings its years into view.
+- A clearing's area tag never covers a stand's number or year. Where the map has no room for it, it lies under them.
 - The map is a sketch. Only the recorded areas and neighbors decide what's a clearing.
