@@ -1,0 +1,62 @@
+// A joint move gives several stands new years at once. The page previews one with these functions,
+// and the server decides with them.
+import ./limit { Objection }
+import ./plan { Plan, Stand, Terms, Year }
+
+pub const max_moved_stands = 10
+
+// One stand's part in a move. All but `to` is how the stand was when the move was proposed.
+pub data Shift { owner_id: Text, felled: Year?, from: Year?, to: Year }
+
+pub fn Shift.of(stand: Stand, to: Year) -> Shift {
+  Shift { owner_id: stand.owner_id, felled: stand.felled, from: stand.cut_to_come(), to }
+}
+
+// By the stands' ids.
+pub type Shifts = Map<Int, Shift>
+
+// Whether each of the stands is still as the move found it.
+pub fn are_current(plan: Plan, shifts: Shifts) -> Bool {
+  shifts.all((id, shift) => plan.stands.get(id) is some(it) and Shift.of(it, shift.to) == shift)
+}
+
+// The plan as it would be if the move were saved.
+pub fn with_years(plan: Plan, shifts: Shifts) -> Plan {
+  claim identical(result.borders, plan.borders)
+  claim every id: Int {
+    result.stands.get(id) == plan.stands.get(id).map(stand => shifted(stand, shifts.get(id)?.to))
+  }
+
+  var stands = Map<Int, Stand>()
+  for id, stand in plan.stands { stands[id] = shifted(stand, shifts.get(id)?.to) }
+  Plan { stands, borders: plan.borders }
+}
+
+fn shifted(stand: Stand, to: Year?) -> Stand {
+  if to is none { stand } else { Stand { ..stand, planned: to } }
+}
+
+// With all of the move's years in place, each fits as a single choice has to.
+pub spec fn fits(plan: Plan, terms: Terms, this_year: Year, shifts: Shifts) -> Bool {
+  every id, shift in shifts {
+    limit.fits(with_years(plan, shifts), terms, this_year, id, shift.to)
+  }
+}
+
+// The first stand whose new year doesn't fit, and why, or none if they all do.
+pub fn objection(plan: Plan, terms: Terms, this_year: Year, shifts: Shifts) -> (Int, Objection)? {
+  claim (result is none) == fits(plan, terms, this_year, shifts)
+  claim if result is some((id, reason)) {
+    shifts.get(id) is some(shift)
+      and limit.objection(with_years(plan, shifts), terms, this_year, id, shift.to) == reason
+  }
+
+  moved = with_years(plan, shifts)
+  for id, shift in shifts {
+    if limit.objection(moved, terms, this_year, id, shift.to) is some(reason) {
+      return (id, reason)
+    }
+  }
+
+  none
+}
