@@ -114,7 +114,7 @@ pub proof fn no_fresh_clearing_is_hidden(
     and was.planned == change.this_year
     and (was.felled else 0) <= change.this_year
 
-  require change.now.plan.stands.has(id) and change.confirmed.uncut_id != id
+  require change.now.plan.stands.has(id) and not change.confirmed.uncut_ids.has(id)
   require change.this_year <= year < change.this_year + regrowth
   claim change.now.plan.is_open(id, year, regrowth)
 }

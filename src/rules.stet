@@ -31,7 +31,7 @@ fn is_surveyor(saved: Forest, user_id: Str, rank: Int) -> Bool {
 // What someone has confirmed in making a change.
 pub data Confirmed {
   broken: BrokenCuts = BrokenCuts {},  // the planned cuts that a survey may break
-  uncut_id: Int? = none,               // the stand whose cut for this year hasn't been made
+  uncut_ids: List<Int> = [],  // the stands whose cuts for this year haven't been made
 }
 
 // One person's change to a forest. In `was`, any cut whose year has passed already counts as made.
@@ -203,7 +203,7 @@ pub fn Change.keeps_this_years_cuts(self) -> Bool {
     @was.plan.stands.get(id)?.planned != @this_year
       or stand.planned == @this_year
       or (stand.felled else 0) >= @this_year
-      or @confirmed.uncut_id == id
+      or @confirmed.uncut_ids.has(id)
   })
 }
 

@@ -32,7 +32,7 @@ export mutation add(
 
   claim if succeeds { follows_rules(old db, db, Author.of(tx)) }
   claim before State.save_confirmed(_, _, _, _, _, given) {
-    confirmed.covers(given.broken) and given.uncut_id is none
+    confirmed.covers(given.broken) and given.uncut_ids.is_empty()
   }
 
   var saved = access.forest_to_change(db, tx, id, :survey)
@@ -62,8 +62,7 @@ export mutation correct(
   claim if succeeds { follows_rules(old db, db, Author.of(tx)) }
   claim before State.save_confirmed(_, at, _, _, _, given) {
     confirmed.covers(given.broken)
-      and (given.uncut_id is none
-        or (given.uncut_id == stand_id and unmade_cut == year_in_finland(at.now)))
+      and given.uncut_ids.all(it => it == stand_id and unmade_cut == year_in_finland(at.now))
   }
 
   var saved = access.forest_to_change(db, tx, id, :survey)
@@ -193,7 +192,7 @@ fn record(
   broken = check_confirmed(saved, recorded, confirmed)
   is_uncut = check_unmade(saved.plan, recorded, stand_id, year_in_finland(tx.now), unmade_cut)
   saved.plan = recorded
-  Confirmed { broken, uncut_id: if is_uncut { stand_id } else { none } }
+  Confirmed { broken, uncut_ids: if is_uncut { [stand_id] } else { [] } }
 }
 
 // Returns whether the surveyor has had to confirm that this year's cut hasn't been made.

@@ -78,8 +78,9 @@ pub fn State.save_confirmed(
 }
 
 fn with_confirmation(deed: Str, confirmed: Confirmed, now: Moment) -> Text {
-  if confirmed.uncut_id is none { return deed }
-  "{deed}. They confirmed that the cut planned for {year_in_finland(now)} hadn't been made"
+  if confirmed.uncut_ids.is_empty() { return deed }
+  cuts = if confirmed.uncut_ids.size == 1 { "cut" } else { "cuts" }
+  "{deed}. They confirmed that the {cuts} planned for {year_in_finland(now)} hadn't been made"
 }
 
 fn State.put_forest(edit self, edit tx: saved_state.Tx, id: Str, take saved: Forest, deed: Str) {

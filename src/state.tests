@@ -314,9 +314,9 @@ test "this year's cut is only dropped once it's recorded as made, or confirmed a
   var stored = due_forest()
   stored.plan.stands[1].felled = each(none, some(2000))
   dropped = Stand { ..stored.plan.stands[1], owner_id, planned }
-  confirmed = Confirmed { uncut_id: each(none, some(1), some(3)) }
+  confirmed = Confirmed { uncut_ids: each(List<Int>(), [1], [3], [3, 1]) }
   stopped = stopped_confirming(stored, user_id, confirmed, it => it.plan.stands[1] = dropped)
-  expect stopped == (if confirmed.uncut_id == 1 { none } else { some(Text(Rule.due.text)) })
+  expect stopped == (if confirmed.uncut_ids.has(1) { none } else { some(Text(Rule.due.text)) })
 }
 
 test "this year's cut can go once it's recorded as made, or with its stand" {

@@ -149,7 +149,7 @@ fn check_unmade(
   unmade_cut: Year?,
 ) -> Confirmed {
   if not drops_cut(stand, Stand { ..stand, planned }, this_year) { return Confirmed {} }
-  if unmade_cut == this_year { return Confirmed { uncut_id: stand_id } }
+  if unmade_cut == this_year { return Confirmed { uncut_ids: [stand_id] } }
   fail calls.invalid(
     "Stand {stand.number} is planned for this year, {this_year}. Mark that cut as made, or confirm that it hasn't been made."
   ).with_code("cut_may_be_made")
@@ -159,8 +159,7 @@ fn check_unmade(
 // year's.
 spec fn is_owners_word(given: Confirmed, stand_id: Int, unmade_cut: Year?, now: Moment) -> Bool {
   given.broken.is_empty()
-    and (given.uncut_id is none
-      or (given.uncut_id == stand_id and unmade_cut == year_in_finland(now)))
+    and given.uncut_ids.all(it => it == stand_id and unmade_cut == year_in_finland(now))
 }
 
 // For the claims above: the forest as it is this year, if the caller is in it, owns that stand and
