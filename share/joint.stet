@@ -15,6 +15,41 @@ pub fn Shift.of(stand: Stand, to: Year) -> Shift {
 // By the stands' ids.
 pub type Shifts = Map<Int, Shift>
 
+// `agreed_ids` are the owners who have agreed, beginning with the proposer.
+pub data JointMove {
+  proposer_id: Text,
+  proposed_in: Year,
+  shifts: Shifts,
+  agreed_ids: List<Text> = [],
+}
+
+pub fn JointMove.involves(self, owner_id: Str) -> Bool {
+  @shifts.any((_, shift) => shift.owner_id == owner_id)
+}
+
+// Whether everyone has agreed, once this owner has.
+pub fn JointMove.is_settled_by(self, owner_id: Str) -> Bool {
+  @shifts.all((_, shift) => shift.owner_id == owner_id or @agreed_ids.has(shift.owner_id))
+}
+
+// Whether a New Year has made it lapse. A cut whose year has begun since may have been made, and
+// its owner hasn't been asked about that.
+pub fn JointMove.has_expired(self, this_year: Year) -> Bool {
+  this_year != @proposed_in and @shifts.any((_, shift) => {
+    shift.to < this_year or (shift.from is some(from) and from <= this_year)
+  })
+}
+
+// That owner's stands whose cuts would be moved away from this year.
+pub fn due_cuts(shifts: Shifts, owner_id: Str, this_year: Year) -> List<Int> {
+  claim every id: Int {
+    result.has(id)
+      == (shifts.get(id) is some(shift) and shift.owner_id == owner_id and shift.from == this_year)
+  }
+
+  shifts.keys().filter(id => shifts[id].owner_id == owner_id and shifts[id].from == this_year)
+}
+
 // Whether each of the stands is still as the move found it.
 pub fn are_current(plan: Plan, shifts: Shifts) -> Bool {
   shifts.all((id, shift) => plan.stands.get(id) is some(it) and Shift.of(it, shift.to) == shift)

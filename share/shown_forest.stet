@@ -1,4 +1,5 @@
 // A forest as the people in it see it.
+import ./joint { JointMove }
 import ./plan { Hectares, Plan, Terms, Year }
 
 pub data Owner { key id: Text, name: Text }
@@ -22,6 +23,7 @@ pub data ShownForest {
   plan: Plan,
   terms: Terms?,
   proposal: Proposal?,
+  moves: Map<Int, JointMove> = Map(),  // those that are open, by id
 }
 
 pub fn ShownForest.owner_name(self, id: Str) -> Text {

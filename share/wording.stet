@@ -1,5 +1,6 @@
 // How areas, years and stands are put into words, both on the page and in the server's refusals.
 import ./breaches { BrokenCuts }
+import ./joint { Shifts }
 import ./limit { Objection }
 import ./plan { Hectares, Plan, Terms, Year, years_ahead }
 import ./shown_forest { Owner }
@@ -53,6 +54,26 @@ pub fn objection(plan: Plan, terms: Terms, owners: [Owner], id: Int, reason: Obj
       "In {clearing.year}, stand {stand.number} would join {others} in one clearing of {hectares(clearing.area)}. The limit is {largest}."
     }
   }
+}
+
+// Why a joint move can't give the stand `id` that year.
+pub fn misfit(
+  plan: Plan,
+  terms: Terms,
+  owners: [Owner],
+  id: Int,
+  year: Year,
+  reason: Objection,
+) -> Text {
+  "{year} doesn't fit {stands(plan, [id])}. {objection(plan, terms, owners, id, reason)}"
+}
+
+// As in "stand 1 from 2036 to 2038 and stand 2 to 2028".
+pub fn shifts(plan: Plan, moved: Shifts) -> Text {
+  listed(plan.in_order(moved.keys()).map(id => {
+    from = if moved[id].from is some(year) { " from {year}" } else { "" }
+    "{stands(plan, [id])}{from} to {moved[id].to}"
+  }))
 }
 
 // What a survey would do to the planned cuts, with no full stop, or none if it does them no harm.

@@ -68,6 +68,8 @@ pub type Action =
   | leave_note
   | choose_year(stand_id: Int)
   | mark_made(stand_id: Int)
+  | propose_move(stand_ids: List<Int>)
+  | answer_move(move_id: Int)
 
 // Why someone in a forest may not do `action` there, or none if they may.
 fn refusal(saved: Forest, user_id: Str, rank: Int, action: Action) -> Str? {
@@ -81,6 +83,10 @@ fn refusal(saved: Forest, user_id: Str, rank: Int, action: Action) -> Str? {
       "Only a stand's owner can choose its year."
     :mark_made(id) if saved.plan.stands.get(id) is some(stand) and stand.owner_id != user_id =>
       "Only a stand's owner can mark its cut as made."
+    :propose_move(ids) if not ids.any(id => saved.plan.stands.get(id)?.owner_id == user_id) =>
+      "A joint move has to include a stand of your own."
+    :answer_move(id) if saved.moves.get(id) is some(move) and not move.involves(user_id) =>
+      "Only the owners of its stands can answer a joint move."
     else => none
   }
 }

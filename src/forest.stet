@@ -1,5 +1,6 @@
 // A forest is a group of adjoining parcels that are planned together.
 import calls
+import /share/joint { JointMove }
 import /share/limit
 import /share/plan { Plan, Stand, Terms, Year }
 import /share/shown_forest { Proposal }
@@ -19,12 +20,20 @@ pub data Forest {
   terms: Terms? = none,
   proposal: Proposal? = none,
   last_stand_id: Int = 0,  // An id is never used twice, so an old screen can't mean a new stand.
+  moves: Map<Int, JointMove> = Map(),  // those that are open, by id
+  last_move_id: Int = 0,
 }
 
 pub fn Forest.as_of(self, this_year: Year) -> Forest {
-  claim identical(result, Forest { ..self, plan: @plan.as_of(this_year) })
+  claim identical(result, Forest { ..self, plan: @plan.as_of(this_year), moves: result.moves })
 
-  Forest { ..self, plan: @plan.as_of(this_year) }
+  moves = @moves.filter((_, move) => not move.has_expired(this_year))
+  Forest { ..self, plan: @plan.as_of(this_year), moves }.without_lapsed_moves()
+}
+
+// A move lapses when one of its stands is no longer as it was.
+pub fn Forest.without_lapsed_moves(self) -> Forest {
+  Forest { ..self, moves: @moves.filter((_, move) => joint.are_current(@plan, move.shifts)) }
 }
 
 pub fn no_such_stand() -> calls.CallError { calls.not_found("That stand has been removed.") }

@@ -34,6 +34,7 @@ fn with_emails(take found: ShownForest) -> ShownForest {
 
 fn shown(db: State, user: User, now: Moment, id: Str, saved: Forest) -> ShownForest {
   this_year = year_in_finland(now)
+  Forest { plan, moves, .. } = saved.as_of(this_year)
   ShownForest {
     id,
     name: saved.name,
@@ -43,9 +44,10 @@ fn shown(db: State, user: User, now: Moment, id: Str, saved: Forest) -> ShownFor
     my_id: user.id,
     standing: access.standing(saved, user.id, user.role),
     this_year,
-    plan: saved.plan.as_of(this_year),
+    plan,
     terms: saved.terms,
     proposal: saved.proposal,
+    moves,
   }
 }
 

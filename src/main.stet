@@ -15,6 +15,7 @@ import server/private_rows
 import server/saved_state
 import ./access
 import ./harms  // so that its claims are proved
+import ./moves
 import ./people
 import ./routes
 import ./stands
@@ -39,6 +40,7 @@ claim never uses access.visible_forest except [
 
 // Only these can confirm anything, and each claims to confirm no more than its caller has.
 claim never uses state.State.save_confirmed except [
+  moves.propose,
   stands.add,
   stands.correct,
   years.choose,

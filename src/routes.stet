@@ -6,6 +6,7 @@ import ./account_mail
 import ./agreement
 import ./forests
 import ./logbook
+import ./moves
 import ./owners
 import ./people
 import ./reset
@@ -26,6 +27,7 @@ pub fn add(edit router: backend.Router) {
   agreement.add_routes(edit router)
   forests.add_routes(edit router)
   logbook.add_routes(edit router)
+  moves.add_routes(edit router)
   owners.add_routes(edit router)
   people.add_routes(edit router)
   reset.add_routes(edit router)

@@ -6,6 +6,7 @@ import server/private_rows { Private }
 import server/saved_state
 import server/store
 import /share/plan { year_in_finland }
+import /share/wording
 import ./forest { Forest }
 import ./roles { Role }
 import ./rules
@@ -47,12 +48,12 @@ pub fn State.save_forest(
   edit self,
   edit tx: saved_state.Tx,
   id: Str,
-  take saved: Forest,
+  saved: Forest,
   deed: Str,
 ) {
   proved require @may_save(Author.of(tx), id, saved, Confirmed {})
   claim follows_rules(old self, self, Author.of(tx))
-  claim identical(@stored(id), some(saved))
+  claim identical(@stored(id), some(saved.without_lapsed_moves()))
 
   @put_forest(edit tx, id, saved, deed)
 }
@@ -63,13 +64,13 @@ pub fn State.save_confirmed(
   edit self,
   edit tx: saved_state.Tx,
   id: Str,
-  take saved: Forest,
+  saved: Forest,
   deed: Str,
   confirmed: Confirmed,
 ) {
   proved require @may_save(Author.of(tx), id, saved, confirmed)
   claim follows_rules(old self, self, Author.of(tx))
-  claim identical(@stored(id), some(saved))
+  claim identical(@stored(id), some(saved.without_lapsed_moves()))
   claim is_logged_as(old self, self, id, tx.user_id)
 
   count = (@confirmations.get(id)?.count else 0) + 1
@@ -83,9 +84,19 @@ fn with_confirmation(deed: Str, confirmed: Confirmed, now: Moment) -> Text {
   "{deed}. They confirmed that the {cuts} planned for {year_in_finland(now)} hadn't been made"
 }
 
-fn State.put_forest(edit self, edit tx: saved_state.Tx, id: Str, take saved: Forest, deed: Str) {
-  @forests.put(id, Private(id, saved))
-  @write_in_logbook(edit tx, id, deed)
+// Whatever the change was, it ends each joint move whose stands are no longer as they were.
+fn State.put_forest(edit self, edit tx: saved_state.Tx, id: Str, saved: Forest, deed: Str) {
+  kept = saved.without_lapsed_moves()
+  text = @with_lapses(deed, saved, kept)
+  @forests.put(id, Private(id, kept))
+  @write_in_logbook(edit tx, id, text)
+}
+
+fn State.with_lapses(self, deed: Str, saved: Forest, kept: Forest) -> Text {
+  lapsed = saved.moves.keys().filter(id => not kept.moves.has(id)).sorted()
+  if lapsed.is_empty() { return deed }
+  named = lapsed.map(id => "{@names.get(saved.moves[id].proposer_id) else ""}'s joint move {id}")
+  "{deed}. This made {wording.listed(named)} lapse"
 }
 
 pub fn State.write_in_logbook(

@@ -1,12 +1,14 @@
 // The people that most scenes start with.
 import calls { Edit, ExportCall, Seen }
 import server/scenarios { TestClient }
+import /share/joint { shifts_of }
 import /share/plan { Area, Spot, Stand, Terms, Year }
 import /share/survey { Survey }
 import /share/shown_forest { ShownForest }
 import ./account { email_of, joined }
 import ./agreement
 import ./forests
+import ./moves
 import ./owners
 import ./people { invited }
 import ./stands
@@ -80,4 +82,13 @@ pub fn Village.withdrawing(self, id: Int, unmade_cut: Year? = none) -> ExportCal
 
 pub fn Village.marking(self, id: Int) -> ExportCall<()> {
   Server.years.mark_made(@id, id, Seen.of(@stand(id)))
+}
+
+// `years` has each stand's id and its new year.
+pub fn Village.proposing(self, years: [(Int, Int)], unmade_cut: Year? = none) -> ExportCall<Int> {
+  Server.moves.propose(@id, shifts_of(@forest().plan, years), unmade_cut)
+}
+
+pub fn Village.declining(self, move_id: Int) -> ExportCall<()> {
+  Server.moves.turn_down(@id, move_id)
 }

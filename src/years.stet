@@ -150,7 +150,11 @@ fn check_unmade(
 ) -> Confirmed {
   if not drops_cut(stand, Stand { ..stand, planned }, this_year) { return Confirmed {} }
   if unmade_cut == this_year { return Confirmed { uncut_ids: [stand_id] } }
-  fail calls.invalid(
+  fail may_be_made(stand, this_year)
+}
+
+pub fn may_be_made(stand: Stand, this_year: Year) -> calls.CallError {
+  calls.invalid(
     "Stand {stand.number} is planned for this year, {this_year}. Mark that cut as made, or confirm that it hasn't been made."
   ).with_code("cut_may_be_made")
 }
