@@ -1,6 +1,7 @@
 // How a forest may change. `State.rules` holds every change to these, whichever mutation made it.
 // They don't call access.stet, or a mistake there would be in the rule too.
 import /share/breaches { BrokenCuts }
+import /share/joint { JointMove }
 import /share/limit
 import /share/plan { Plan, Stand, Terms, Year }
 import ./forest { Forest }
@@ -60,10 +61,13 @@ pub table Rule | text: Literal {
   ids          | "a stand's id is never used again"
   asked        | "a survey only breaks a planned cut once it's confirmed"
   due          | "this year's cut is only dropped once it's recorded as made, or confirmed as not made"
+  moves | "a joint move stands as it was proposed, until one of its owners ends it or it lapses"
+  answers | "an owner only agrees to a joint move for themselves, and confirms their cuts for this year"
+  lapses | "a joint move lapses when one of its stands changes"
 }
 
 pub fn Change.keeps(self, rule: Rule) -> Bool {
-  claim if @is_allowed() { result }
+  claim if @is_allowed() and has_no_lapsed_move(@now) { result }
 
   match rule {
     :records => @respects_records()
@@ -80,10 +84,13 @@ pub fn Change.keeps(self, rule: Rule) -> Bool {
     :ids => @reuses_no_stand_id()
     :asked => @breaks_no_cut_unasked()
     :due => @keeps_this_years_cuts()
+    :moves => @respects_moves()
+    :answers => @answers_only_for_self()
+    :lapses => has_no_lapsed_move(@now)
   }
 }
 
-// What each mutation proves before it saves. The three that add up areas aren't known to return,
+// What each mutation proves before it saves, which then drops the moves that have lapsed. The three that add up areas aren't known to return,
 // since a sum can overflow.
 pub spec fn Change.is_allowed(self) -> Bool {
   opaque
@@ -98,6 +105,8 @@ pub spec fn Change.is_allowed(self) -> Bool {
     and @respects_proposal()
     and @keeps_others_agreement()
     and @agrees_only_for_self()
+    and @respects_moves()
+    and @answers_only_for_self()
     and (if @breaks_no_cut_unasked() returns is_kept { is_kept })
     and (if @respects_limit() returns is_kept { is_kept })
     and (if @has_agreed_terms() returns is_kept { is_kept })
@@ -121,7 +130,7 @@ fn Change.only_marks_own_cuts(self) -> Bool {
   })
 }
 
-// This compares all of a forest but its terms, its planned years and its last fellings.
+// This compares all of a forest but its terms, its joint moves, its planned years and its last fellings.
 pub fn has_same_records(was: Forest, now: Forest) -> Bool {
   now.name == was.name
     and now.surveyor_id == was.surveyor_id
@@ -238,6 +247,61 @@ fn Change.is_in_season(self, stand: Stand) -> Bool {
   }
 
   has_regrown and year - @this_year < 50
+}
+
+// ## Joint moves
+
+// A move is proposed in its maker's own name, and is never altered. Its id is never used again, or
+// an old screen could agree to another move by it.
+pub fn Change.respects_moves(self) -> Bool {
+  @now.last_move_id >= @was.last_move_id
+    and @now.moves.all((id, move) => {
+      if @was.moves.get(id) is some(open) {
+        move.proposer_id == open.proposer_id
+          and move.proposed_in == open.proposed_in
+          and move.shifts == open.shifts
+      } else {
+        @was.last_move_id < id <= @now.last_move_id
+          and move.proposer_id == @user_id
+          and move.proposed_in == @this_year
+          and move.agreed_ids.has(@user_id)
+      }
+    })
+    and @was.moves.all((id, move) => {
+      @now.moves.has(id) or has_stand_in(move, @user_id) or not still_stands(move, @now.plan)
+    })
+}
+
+pub fn Change.answers_only_for_self(self) -> Bool {
+  @now.moves.all((id, move) => {
+    earlier = @was.moves.get(id)?.agreed_ids else []
+    earlier.all(it => move.agreed_ids.has(it))
+      and move.agreed_ids.all(it => earlier.has(it) or (it == @user_id and @may_agree_to(move)))
+  })
+}
+
+fn Change.may_agree_to(self, move: JointMove) -> Bool {
+  has_stand_in(move, @user_id) and move.shifts.all((id, shift) => {
+    shift.owner_id != @user_id or shift.from != @this_year or @confirmed.uncut_ids.has(id)
+  })
+}
+
+pub fn has_no_lapsed_move(saved: Forest) -> Bool {
+  saved.moves.all((_, move) => still_stands(move, saved.plan))
+}
+
+fn has_stand_in(move: JointMove, user_id: Str) -> Bool {
+  move.shifts.any((_, shift) => shift.owner_id == user_id)
+}
+
+// This doesn't use `joint.are_current`, so that a slip there would be noticed.
+pub fn still_stands(move: JointMove, saved: Plan) -> Bool {
+  move.shifts.all((id, shift) => {
+    saved.stands.get(id) is some(stand)
+      and stand.owner_id == shift.owner_id
+      and stand.felled == shift.felled
+      and stand.cut_to_come() == shift.from
+  })
 }
 
 // ## The terms

@@ -44,13 +44,7 @@ pub State is store.Tables
 
 // `deed` says what the user did, for the logbook. Each caller proves the rules here, where little
 // else is in view, and `State.rules` then only has to use that.
-pub fn State.save_forest(
-  edit self,
-  edit tx: saved_state.Tx,
-  id: Str,
-  saved: Forest,
-  deed: Str,
-) {
+pub fn State.save_forest(edit self, edit tx: saved_state.Tx, id: Str, saved: Forest, deed: Str) {
   proved require @may_save(Author.of(tx), id, saved, Confirmed {})
   claim follows_rules(old self, self, Author.of(tx))
   claim identical(@stored(id), some(saved.without_lapsed_moves()))
@@ -277,7 +271,7 @@ pub spec fn follows_rules(before: State, after: State, author: Author) -> Bool {
     if after.stored(id) is some(now) {
       confirmed = newly_confirmed(before.confirmations.row(id), after.confirmations.row(id))
       identical(after.forests.row(id), before.forests.row(id))
-        or before.may_save(author, id, now, confirmed)
+        or (before.may_save(author, id, now, confirmed) and rules.has_no_lapsed_move(now))
     }
   }
 }

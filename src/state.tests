@@ -2,6 +2,7 @@
 // would notice if a rule were weakened or removed.
 import time
 import /share/breaches { BrokenCuts }
+import /share/joint { JointMove, shifts_of }
 import /share/plan { Stand, Terms, Year, in_a_row, stand }
 import /share/shown_forest { Proposal }
 import /share/survey
@@ -338,6 +339,70 @@ test "an owner can only mark their own cut for this year as made, and can't take
   var made = due_forest()
   made.plan.stands[1].felled = 2027
   expect stopped_in(made, "aino", it => it.plan.stands[1].felled = none) == rule
+}
+
+// Eero proposes 2028 for his stand 2, and 2038 for Aino's stand 1.
+fn eeros_move(saved: Forest) -> JointMove {
+  shifts = shifts_of(saved.plan, [(1, 2038), (2, 2028)])
+  JointMove { proposer_id: "eero", proposed_in: 2027, shifts, agreed_ids: ["eero"] }
+}
+
+fn add_move(edit saved: Forest, id: Int, move: JointMove) {
+  saved.moves[id] = move
+  saved.last_move_id = max(id, saved.last_move_id)
+}
+
+fn with_eeros_move(take saved: Forest) -> Forest {
+  add_move(edit saved, 1, eeros_move(saved))
+  saved
+}
+
+test "a joint move is proposed this year, in its maker's own name, and under a new id" {
+  (was, move) = (Forest { ..sample_forest(), last_move_id: 1 }, eeros_move(sample_forest()))
+  expect stopped_in(was, "eero", it => add_move(edit it, 2, move)) is none
+  expect stopped_in(was, "eero", it => add_move(edit it, 1, move)) == Rule.moves.text
+  expect stopped_in(was, "eero", it => it.moves[2] = move) == Rule.moves.text
+  expect stopped_in(was, "eero", it => it.last_move_id = 0) == Rule.moves.text
+  wrong = each(
+    JointMove { ..move, proposer_id: "aino" },
+    JointMove { ..move, proposed_in: 2028 },
+    JointMove { ..move, agreed_ids: [] },
+  )
+
+  expect stopped_in(was, "eero", it => add_move(edit it, 2, wrong)) == Rule.moves.text
+}
+
+test "nobody alters a joint move, and only its owners end it" {
+  (was, user_id) = (with_eeros_move(sample_forest()), each("aino", "eero", "sanna", "admin"))
+  expect stopped_in(was, user_id, it => it.moves[1].shifts[1].to = 2039) == Rule.moves.text
+  expect stopped_in(was, user_id, it => it.moves[1].shifts.swap_remove(1)) == Rule.moves.text
+  expect stopped_in(was, user_id, it => it.moves[1].proposer_id = "aino") == Rule.moves.text
+  expect stopped_in(was, user_id, it => it.moves[1].proposed_in = 2028) == Rule.moves.text
+  expect (stopped_in(was, user_id, it => it.moves.clear()) is none) == was.owner_ids.has(user_id)
+}
+
+test "an owner only agrees to a joint move for themselves, and confirms their cuts for this year" {
+  (was, rule) = (with_eeros_move(sample_forest()), Rule.answers.text)
+  expect stopped_in(was, "aino", it => it.moves[1].agreed_ids.push("aino")) is none
+  other = each("eero", "sanna", "admin")
+  expect stopped_in(was, other, it => it.moves[1].agreed_ids.push("aino")) == rule
+  expect stopped_in(was, "sanna", it => it.moves[1].agreed_ids.push("sanna")) == rule
+  expect stopped_in(was, "aino", it => it.moves[1].agreed_ids = ["aino"]) == rule
+
+  due = with_eeros_move(due_forest())
+  confirmed = Confirmed { uncut_ids: [each(1, 3)] }
+  stopped = stopped_confirming(due, "aino", confirmed, it => it.moves[1].agreed_ids.push("aino"))
+  expect stopped == (if confirmed.uncut_ids == [1] { none } else { some(Text(rule)) })
+}
+
+test "a joint move lapses when one of its stands changes, even if a save would keep it" {
+  var before = State {}, edited = with_eeros_move(sample_forest()).as_of(2027)
+  before.forests.put("f", Private("f", edited))
+  edited.plan.stands[1].planned = 2035
+  expect broken_rule(before, "aino", :owner, (db, tx) => db.save_forest(edit tx, "f", edited, ""))
+    is none
+  expect broken_rule(before, "aino", :owner, (db, _) => db.forests.put("f", Private("f", edited)))
+    == Rule.lapses.text
 }
 
 test "an owner can't take back a cut whose year has passed" {
