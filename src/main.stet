@@ -40,6 +40,7 @@ claim never uses access.visible_forest except [
 
 // Only these can confirm anything, and each claims to confirm no more than its caller has.
 claim never uses state.State.save_confirmed except [
+  moves.agree,
   moves.propose,
   stands.add,
   stands.correct,

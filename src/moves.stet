@@ -6,6 +6,7 @@ import /share/joint { JointMove, Shifts, max_moved_stands }
 import /share/plan { Year, year_in_finland }
 import /share/wording
 import ./access
+import ./account
 import ./forest { Forest }
 import ./forests
 import ./rules { Confirmed }
@@ -32,8 +33,24 @@ export mutation propose(
   saved.last_move_id += 1
   move_id = saved.last_move_id
   add_agreement(edit saved, move_id, move, tx.user_id)
-  db.save_confirmed(edit tx, id, saved, agreement("proposed", saved, move_id, move), confirmed)
+  db.save_confirmed(edit tx, id, saved, agreement("proposed", db, saved, move_id, move), confirmed)
   move_id
+}
+
+export mutation agree(
+  edit db: State,
+  edit tx: Tx,
+  id: Text,
+  move_id: Int,
+  unmade_cut: Year? = none,
+) {
+  var saved = access.forest_to_change(db, tx, id, :answer_move(move_id))
+  (move, this_year) = (open_move(saved, move_id), year_in_finland(tx.now))
+  if move.agreed_ids.has(tx.user_id) { fail calls.invalid("You've already agreed to this move.") }
+  if move.is_settled_by(tx.user_id) { check_fit(db, saved, this_year, move.shifts) }
+  confirmed = check_unmade(saved, move, tx.user_id, this_year, unmade_cut)
+  add_agreement(edit saved, move_id, move, tx.user_id)
+  db.save_confirmed(edit tx, id, saved, agreement("agreed to", db, saved, move_id, move), confirmed)
 }
 
 // One of its owners declines the move, or its proposer withdraws it.
@@ -78,7 +95,7 @@ fn check_fit(db: State, saved: Forest, this_year: Year, shifts: Shifts) {
   terms = saved.terms else fail calls.invalid("The owners have to agree on the limit first.")
   (id, reason) = joint.objection(saved.plan, terms, this_year, shifts) else return
   why = wording.misfit(saved.plan, terms, forests.owners_of(db, saved), id, shifts[id].to, reason)
-  fail calls.invalid(why).with_code("move_refused")
+  fail calls.invalid(why)
 }
 
 // Returns what this owner has had to confirm, to agree to the move.
@@ -112,7 +129,18 @@ fn deed(verb: Str, saved: Forest, move_id: Int, move: JointMove) -> Text {
   "{verb} joint move {move_id}: {wording.shifts(saved.plan, move.shifts)}"
 }
 
-fn agreement(verb: Str, saved: Forest, move_id: Int, move: JointMove) -> Text {
-  outcome = if saved.moves.has(move_id) { "" } else { ". These years are now saved" }
-  "{deed(verb, saved, move_id, move)}{outcome}"
+// `move` is as it was before this agreement. A move that's saved has the confirmations that came
+// with the earlier ones too.
+fn agreement(verb: Str, db: State, saved: Forest, move_id: Int, move: JointMove) -> Text {
+  var text = deed(verb, saved, move_id, move)
+  if saved.moves.has(move_id) { return text }
+  text.add(". These years are now saved")
+  for owner_id in move.agreed_ids {
+    uncut_ids = joint.due_cuts(move.shifts, owner_id, move.proposed_in)
+    if uncut_ids.is_empty() { continue }
+    (name, stands) = (account.name_of(db, owner_id), wording.stands(saved.plan, uncut_ids))
+    text.add(". {name} had confirmed that {stands} hadn't been felled in {move.proposed_in}")
+  }
+
+  text
 }

@@ -1,6 +1,7 @@
 import calls { Seen }
+import tasks
 import time
-import server/scenarios { TestClient, move_clock }
+import server/scenarios { TestClient, kill, move_clock, start }
 import /share/plan { Terms }
 import ./account { joined, signed_in }
 import ./agreement
@@ -158,6 +159,7 @@ test "a move lapses when one of its stands changes, and the logbook says so" {
 
     expect open_ids(here) == [2]
     expect logbook_of(here)[0].ends_with(". This made Eero's joint move 1 lapse")
+    expect here.aino.send(here.agreeing(1)) fails e and e.message.contains("has lapsed")
   })
 }
 
@@ -169,6 +171,8 @@ test "a move stays open through changes that leave its stands' owners and years 
     here.correct(1, it => (it.number, it.area) = ("1a", 3.5))
     here.aino.send(here.choosing(1, 2036))
     expect open_ids(here) == [1] and not logbook_of(here).any(it => it.contains("lapse"))
+    here.aino.send(here.agreeing(1))
+    expect planned_years(here) == [2038, 2028, 0]
   })
 }
 
@@ -193,6 +197,9 @@ test "a move lapses at New Year if a new year of its has passed, or an old one h
     // No later save is blamed for it.
     here.correct(3, it => it.trees = :birch)
     expect open_ids(here) == still_open and not logbook_of(here)[0].contains("lapse")
+    expect here.aino.send(here.agreeing(2)) fails e and e.kind is :not_found
+    expect (here.aino.post_call(here.agreeing(1)).status() == 200) == still_open.has(1)
+    expect (planned_years(here) == [2038, 2028, 0]) == still_open.has(1)
   })
 }
 
@@ -224,5 +231,162 @@ test "a proposer confirms that her own cuts for this year haven't been made" {
     here.aino.send(here.marking(1))
     expect logbook_of(here)[0]
       == "Aino marked the cut of stand 1 in 2027 as made. This made Aino's joint move 1 and Eero's joint move 2 lapse"
+  })
+}
+
+// ## Agreeing
+
+test "the last agreement saves all of the years, and nobody else can give it" {
+  play(() => {
+    (here, liisa) = three_neighbors()
+    _ = here.eero.send(here.proposing(the_move))
+    for other in [liisa, copy here.sanna, signed_in("admin")] {
+      expect other.send(here.agreeing(1)) fails e
+        and e.message == "Only the owners of its stands can answer a joint move."
+    }
+
+    expect here.eero.send(here.agreeing(1)) fails e and e.message.contains("already agreed")
+    here.aino.send(here.agreeing(1))
+    expect planned_years(here) == [2038, 2028, 0] and open_ids(here).is_empty()
+    expect logbook_of(here)[0]
+      == "Aino agreed to joint move 1: {its_years}. These years are now saved"
+  })
+}
+
+pub const all_three: List<(Int, Int)> = [(2, 2028), (1, 2038), (3, 2038)]
+
+test "no year changes until every owner has agreed, and one who has can still decline" {
+  play(() => {
+    (here, liisa) = three_neighbors()
+    liisa.send(here.choosing(3, 2030))
+    _ = here.eero.send(here.proposing(all_three))
+    here.aino.send(here.agreeing(1))
+    expect planned_years(here) == [2036, 0, 2030] and not logbook_of(here)[0].contains("saved")
+    if each(false, true) {
+      here.aino.send(here.declining(1))
+      expect liisa.send(here.agreeing(1)) fails e and e.kind is :not_found
+      expect planned_years(here) == [2036, 0, 2030]
+    } else {
+      liisa.send(here.agreeing(1))
+      expect planned_years(here) == [2038, 2028, 2038]
+    }
+  })
+}
+
+test "an open move holds up no choice, and isn't saved while that's in its way" {
+  play(() => {
+    (here, liisa) = three_neighbors()
+    _ = here.eero.send(here.proposing(the_move))
+    liisa.send(here.choosing(3, 2030))
+    before = here.forest()
+    expect here.aino.send(here.agreeing(1)) fails e
+      and e.message.contains("In 2030, stand 2 would join stand 3 (Liisa) in one clearing")
+    expect here.forest() == before and open_ids(here) == [1]
+    liisa.send(here.withdrawing(3))
+    here.aino.send(here.agreeing(1))
+    expect planned_years(here) == [2038, 2028, 0]
+  })
+}
+
+test "an open move holds up no new terms, and is judged by them at the last agreement" {
+  play(() => {
+    (here, liisa) = three_neighbors()
+    _ = here.eero.send(here.proposing(the_move))
+    _ = here.eero.send(here.proposing(all_three))
+    slower = Terms { ..ten_years, regrowth_years: 12 }
+    here.agree_on(slower)
+    liisa.send(Server.agreement.agree(here.id, Seen.of(slower)))
+    expect here.forest().terms == slower
+    expect here.aino.send(here.agreeing(1)) fails e
+      and e.message.contains("In 2038, stand 2 would join stand 1 (Aino) in one clearing of 5.0 ha")
+    here.aino.send(here.agreeing(2))
+    expect liisa.send(here.agreeing(2)) fails e and e.message.contains("8.0 ha")
+  })
+}
+
+test "a move that has lapsed doesn't come back with its stand's old year" {
+  play(() => {
+    (here, _) = three_neighbors()
+    _ = here.eero.send(here.proposing(the_move))
+    for year in [Year(2035), 2036] { here.aino.send(here.choosing(1, year)) }
+    expect here.aino.send(here.agreeing(1)) fails e and e.kind is :not_found
+    expect logbook_of(here)[..2] == [
+      "Aino moved stand 1 from 2035 to 2036",
+      "Aino moved stand 1 from 2036 to 2035. This made Eero's joint move 1 lapse",
+    ]
+  })
+}
+
+test "an owner's agreement to move this year's cut takes her word that it hasn't been made" {
+  play(() => {
+    (here, liisa) = three_neighbors()
+    here.aino.send(here.choosing(1, 2027))
+    is_last = each(true, false)
+    _ = here.eero.send(here.proposing(if is_last { the_move } else { all_three }))
+    for unmade_cut in [none, some(Year(2028))] {
+      expect here.aino.send(here.agreeing(1, unmade_cut)) fails e and e.code == "cut_may_be_made"
+    }
+
+    here.aino.send(here.agreeing(1, unmade_cut: 2027))
+    expect logbook_of(here)[0]
+      .ends_with("They confirmed that the cut planned for 2027 hadn't been made")
+    if not is_last {
+      liisa.send(here.agreeing(1))
+      expect logbook_of(here)[0].ends_with(
+        "These years are now saved. Aino had confirmed that stand 1 hadn't been felled in 2027"
+      )
+    }
+
+    expect planned_years(here)[..2] == [2038, 2028]
+  })
+}
+
+type Rival = choice | withdrawal | other_move
+
+test "of the last agreement and a save that rules it out, exactly one succeeds" {
+  play(() => {
+    (here, liisa) = three_neighbors()
+    _ = here.eero.send(here.proposing(the_move))
+    _ = here.eero.send(here.proposing([(2, 2050), (3, 2030)]))
+    (rival, outcome) = match each(Rival.all) {
+      :choice => (liisa.new_call(here.choosing(3, 2030)), [2036, 0, 2030])
+      :withdrawal => (here.eero.new_call(here.declining(1)), [2036, 0, 0])
+      :other_move => (liisa.new_call(here.agreeing(2)), [2036, 2050, 2030])
+    }
+
+    saves = [here.aino.new_call(here.agreeing(1)), rival]
+    simulate(only: [], () => {
+      replies = tasks.map_index(2, i => saves[i].send())
+      expect replies.count(reply => reply.status() == 200) == 1
+      expect planned_years(here)
+        == (if replies[0].status() == 200 { [2038, 2028, 0] } else { outcome })
+    })
+  })
+}
+
+test "two owners who agree at the same moment both count" {
+  play(() => {
+    (here, liisa) = three_neighbors()
+    _ = here.eero.send(here.proposing(all_three))
+    saves = [here.aino.new_call(here.agreeing(1)), liisa.new_call(here.agreeing(1))]
+    simulate(only: [], () => {
+      expect tasks.map_index(2, i => saves[i].send()).all(reply => reply.status() == 200)
+      expect planned_years(here) == [2038, 2028, 2038]
+    })
+  })
+}
+
+test "a move outlasts a restart, and is saved whole even if the server crashes or its disk fails" {
+  play(() => {
+    (here, _) = three_neighbors()
+    _ = here.eero.send(here.proposing(the_move))
+    kill()
+    start([])
+    aino = here.aino.with_header("idempotency-key", "first")
+    _ = simulate(() => aino.post_call(here.agreeing(1)))
+    expect planned_years(here)
+      == (if open_ids(here) == [1] { [2036, 0, 0] } else { [2038, 2028, 0] })
+    aino.send(here.agreeing(1))
+    expect planned_years(here) == [2038, 2028, 0]
   })
 }

@@ -195,24 +195,27 @@ pub fn adds_nothing(was: Plan, now: Plan) -> Bool {
 
 // ## Felling years
 
-// A stand's year is set or withdrawn by its owner. It also goes when the stand changes hands.
+// A stand's year is set or withdrawn by its owner, or set by a joint move that they've agreed to. It
+// also goes when the stand changes hands.
 pub fn Change.respects_owners_years(self) -> Bool {
   @now.plan.stands.all((id, stand) => {
     if @was.plan.stands.get(id) is some(earlier) and earlier.owner_id == stand.owner_id {
-      stand.planned == earlier.planned or stand.owner_id == @user_id
+      stand.planned == earlier.planned or stand.owner_id == @user_id or @is_moved_jointly(id)
     } else {
       stand.planned is none
     }
   })
 }
 
-// A cut that's planned for this year may be on the ground already. It can also go with its stand.
+// A cut that's planned for this year may be on the ground already. It can also go with its stand,
+// or by a joint move, since agreeing to that took the same confirmation.
 pub fn Change.keeps_this_years_cuts(self) -> Bool {
   @now.plan.stands.all((id, stand) => {
     @was.plan.stands.get(id)?.planned != @this_year
       or stand.planned == @this_year
       or (stand.felled else 0) >= @this_year
       or @confirmed.uncut_ids.has(id)
+      or @is_moved_jointly(id)
   })
 }
 
@@ -277,6 +280,18 @@ pub fn Change.answers_only_for_self(self) -> Bool {
     earlier = @was.moves.get(id)?.agreed_ids else []
     earlier.all(it => move.agreed_ids.has(it))
       and move.agreed_ids.all(it => earlier.has(it) or (it == @user_id and @may_agree_to(move)))
+  })
+}
+
+fn Change.is_moved_jointly(self, id: Int) -> Bool {
+  @was.moves.any((_, move) => move.shifts.has(id) and @saves(move))
+}
+
+// Whether this is the last agreement to a move that still stands, and puts all of its years in place.
+pub fn Change.saves(self, move: JointMove) -> Bool {
+  @may_agree_to(move) and still_stands(move, @was.plan) and move.shifts.all((id, shift) => {
+    (shift.owner_id == @user_id or move.agreed_ids.has(shift.owner_id))
+      and @now.plan.stands.get(id)?.planned == shift.to
   })
 }
 

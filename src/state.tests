@@ -395,6 +395,39 @@ test "an owner only agrees to a joint move for themselves, and confirms their cu
   expect stopped == (if confirmed.uncut_ids == [1] { none } else { some(Text(rule)) })
 }
 
+fn save_move(edit saved: Forest, move: JointMove) {
+  saved.plan = joint.with_years(saved.plan, move.shifts)
+}
+
+test "another owner's year is only saved by the last agreement to a move, with all of its years" {
+  var was = with_eeros_move(sample_forest())
+  expect stopped_in(was, "aino", it => save_move(edit it, was.moves[1])) is none
+  for other in ["eero", "sanna", "admin"] {
+    expect stopped_in(was, other, it => save_move(edit it, was.moves[1])) == Rule.years.text
+  }
+
+  // Aino takes Eero's agreement for half of the move, or for other years.
+  (first, second) = each((2030, 2028), (2039, 2028), (2038, 2029))
+  expect stopped_in(was, "aino", it => {
+    it.plan.stands[1].planned = Year(first)
+    it.plan.stands[2].planned = Year(second)
+  }) == Rule.years.text
+
+  // The move has lapsed, or no longer fits.
+  var lapsed = copy was
+  lapsed.plan.stands[2].planned = 2060
+  expect stopped_in(lapsed, "aino", it => save_move(edit it, was.moves[1])) == Rule.years.text
+  was.plan.stands[3].area = 2.5
+  expect stopped_in(was, "aino", it => save_move(edit it, was.moves[1])) == Rule.limit.text
+}
+
+test "the last owner to agree has to confirm her cut for this year too" {
+  due = with_eeros_move(due_forest())
+  confirmed = Confirmed { uncut_ids: [each(1, 3)] }
+  stopped = stopped_confirming(due, "aino", confirmed, it => save_move(edit it, due.moves[1]))
+  expect (stopped is none) == (confirmed.uncut_ids == [1])
+}
+
 test "a joint move lapses when one of its stands changes, even if a save would keep it" {
   var before = State {}, edited = with_eeros_move(sample_forest()).as_of(2027)
   before.forests.put("f", Private("f", edited))

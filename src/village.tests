@@ -89,6 +89,10 @@ pub fn Village.proposing(self, years: [(Int, Int)], unmade_cut: Year? = none) ->
   Server.moves.propose(@id, shifts_of(@forest().plan, years), unmade_cut)
 }
 
+pub fn Village.agreeing(self, move_id: Int, unmade_cut: Year? = none) -> ExportCall<()> {
+  Server.moves.agree(@id, move_id, unmade_cut)
+}
+
 pub fn Village.declining(self, move_id: Int) -> ExportCall<()> {
   Server.moves.turn_down(@id, move_id)
 }
