@@ -27,6 +27,10 @@ pub fn JointMove.involves(self, owner_id: Str) -> Bool {
   @shifts.any((_, shift) => shift.owner_id == owner_id)
 }
 
+pub fn JointMove.awaits(self, owner_id: Str) -> Bool {
+  @involves(owner_id) and not @agreed_ids.has(owner_id)
+}
+
 // Whether everyone has agreed, once this owner has.
 pub fn JointMove.is_settled_by(self, owner_id: Str) -> Bool {
   @shifts.all((_, shift) => shift.owner_id == owner_id or @agreed_ids.has(shift.owner_id))

@@ -45,6 +45,11 @@ pub fn ShownForest.awaits_my_answer(self) -> Bool {
   @standing.is_owner and @proposal is some(proposal) and not proposal.agreed_ids.has(@my_id)
 }
 
+// Their ids, oldest first.
+pub fn ShownForest.moves_awaiting_me(self) -> List<Int> {
+  @moves.filter((_, move) => move.awaits(@my_id)).keys().sorted()
+}
+
 pub fn ShownForest.is_over_limit(self, area: Hectares) -> Bool {
   @terms is some(terms) and area > terms.largest_clearing
 }

@@ -90,6 +90,13 @@ main.forest > header hgroup { display: flex; flex-wrap: wrap; align-items: basel
 .own-stands > li > div { min-width: 9rem }
 .list small { white-space: normal }
 
+/* Joint moves */
+.moves { display: grid; grid-template-columns: repeat(auto-fill, minmax(min(22rem, 100%), 1fr)); gap: 1.25rem; align-items: start }
+.move { --gap: .75rem; margin: 0 }
+.move .list > li { flex-wrap: wrap; align-items: start }
+.move .list > li > div { min-width: 11rem }
+.move .shift { margin: .15rem 0 0 1.15em; font-variant-numeric: tabular-nums }
+
 /* Recording a stand */
 .placing { cursor: crosshair }
 .pair { display: grid; grid-template-columns: repeat(2, minmax(0, 1fr)); gap: 1rem; align-items: start }

@@ -6,6 +6,7 @@ import ./account_screen
 import ./clearings_screen
 import ./home_screen
 import ./logbook_screen
+import ./moves_screen
 import ./owners_screen
 import ./people_screen
 import ./plan_screen

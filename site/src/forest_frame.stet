@@ -6,6 +6,7 @@ import ../../share/wording
 
 pub table Section | label: Str {
   plan            | "Plan"
+  moves           | "Joint moves"
   clearings       | "Clearings"
   stands          | "Stands"
   terms           | "Terms"
@@ -30,8 +31,11 @@ pub view ForestFrame(forest: ShownForest, section: Section, children: view()) {
       for other in Section.all if other != :settings or forest.standing.is_surveyor {
         <a href="/forests/{forest.id}/{other.name}" aria-current={if other == section { "page" }}>
           {other.label}
-          if other is :terms and forest.awaits_my_answer() {
+          if (other is :terms and forest.awaits_my_answer())
+              or (other is :moves and not forest.moves_awaiting_me().is_empty()) {
             <span class="badge warning">"Your turn"</span>
+          } else if other is :moves and not forest.moves.is_empty() {
+            <span class="badge">"{forest.moves.size} open"</span>
           }
         </a>
       }

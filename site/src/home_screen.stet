@@ -44,7 +44,7 @@ view ForestCard(forest: ShownForest) {
     if next_cut(forest) is some((year, number)) {
       <p>"Your next cut is stand {number}, in {year}."</p>
     }
-    if next_step.of(forest) is some(step) {
+    for step in next_step.all(forest) key step.button {
       <p class="status" class.danger={step.is_urgent} class.warning={not step.is_urgent}>
         {step.text}
       </p>

@@ -2,6 +2,7 @@
 import calls
 import widgets/dialog
 import widgets/toasts
+import ../../share/joint { Shifts }
 import ../../share/plan { Stand, Year }
 import ../../share/shown_forest { ShownForest }
 import ../../src/years
@@ -53,4 +54,35 @@ pub view QuestionDialog(stand: Stand, question: Question, on.answer: Bool, on.cl
       <button on.click={on.answer(true)}>"Yes, mark it as made"</button>
     </footer>
   </dialog.AlertDialog>
+}
+
+// Asks about each of the user's cuts that a joint move would take from this year. `on.confirm` is
+// given that year if none has been made. One that has is marked, and that ends the questions.
+pub view MoveQuestions(forest: ShownForest, shifts: Shifts, on.confirm: Year, on.close) {
+  // This year is the earliest that a cut can have, and may have begun while the page was open.
+  live cut = shifts.filter_map((_, it) => if it.owner_id == forest.my_id { it.from } else { none }).min()
+    else forest.this_year
+  live ids = forest.plan.in_order(joint.due_cuts(shifts, forest.my_id, @cut))
+  var answered = 0
+
+  fn answer(id: Int, stand: Stand, is_made: Bool) {
+    if is_made {
+      on.close()
+      await mark(forest.id, id, calls.Seen.of(stand))
+    } else if @answered + 1 < @ids.size {
+      @answered += 1
+    } else {
+      await on.confirm(@cut)
+    }
+  }
+
+  if @ids.get(@answered) is some(id) and forest.plan.stands.get(id) is some(stand) {
+    <QuestionDialog
+      key={id}
+      stand={stand}
+      question={Question { cut: @cut, planned: shifts[id].to }}
+      on.answer={await answer(id, stand, value)}
+      on.close={on.close()}
+    />
+  }
 }

@@ -1,14 +1,39 @@
 // What a forest is waiting for, if anything. That's a step of setting it up, the user's answer to a
-// proposal, or a year that has to move.
+// proposal or a joint move, or a year that has to move.
 import ../../share/breaches
 import ../../share/limit
 import ../../share/shown_forest { ShownForest }
 import ../../share/wording
+import ./move_card
 
 // `button` leads to `address`, where that can be dealt with.
 pub data NextStep { text: Text, button: Text, address: Href, is_urgent: Bool = false }
 
-pub fn of(forest: ShownForest) -> NextStep? {
+// Nothing else hides that neighbors are waiting for an answer to a joint move.
+pub fn all(forest: ShownForest) -> List<NextStep> {
+  [of(forest), answer_to_moves(forest)].filter_map(step => step)
+}
+
+fn answer_to_moves(forest: ShownForest) -> NextStep? {
+  ids = forest.moves_awaiting_me()
+  id = try ids.first()
+  if ids.size > 1 {
+    return NextStep {
+      text: "{ids.size} joint moves need your answer.",
+      button: "See the moves",
+      address: "/forests/{forest.id}/moves",
+    }
+  }
+
+  move = forest.moves[id]
+  NextStep {
+    text: "{forest.owner_name(move.proposer_id)} has proposed a joint move, which needs your answer.",
+    button: "See the move",
+    address: move_card.preview_address(forest, id, move),
+  }
+}
+
+fn of(forest: ShownForest) -> NextStep? {
   if forest.plan.stands.is_empty() and forest.standing.is_surveyor { return first_records(forest) }
   if breach(forest) is some(step) { return step }
 
@@ -80,7 +105,7 @@ fn what_is_wrong(forest: ShownForest, over: [Int], too_soon: [Int]) -> Text {
 }
 
 pub view NextStepNotice(forest: ShownForest) {
-  if of(forest) is some(step) {
+  for step in all(forest) key step.button {
     <div
       class="alert suggestion next-step"
       class.danger={step.is_urgent}

@@ -2,6 +2,7 @@
 import icons { Icon }
 import extra/zoomable { Zoomable }
 import ../../share/clearings { Clearing }
+import ../../share/joint
 import ../../share/limit
 import ../../share/plan { Year }
 import ../../share/shown_forest { ShownForest }
@@ -10,17 +11,19 @@ import ../../src/forests
 import ./forest_frame { ForestFrame, OwnerName }
 import ./forest_map { AreaTags, Ground, Markers, Target }
 import ./layout { Shell }
+import ./move_card { MoveCard }
 import ./next_step { NextStepNotice }
 import ./outlook
 import ./sketch { Sketch }
 import ./stand_panel { OwnStands, StandPanel }
 import ./timeline { Timeline }
 
-// The year and the picked stand are kept in the address, so a link shows a neighbor the same thing.
+// The year, the picked stand and the joint move that's being previewed are kept in the address, so a link shows a neighbor the same thing.
 view PlanScreen(
   id: Text,
   edit year: Int? = none,
   edit stand: Int? = none,
+  edit move: Int? = none,
 ) at "/forests/{id}/plan" in Shell {
   live forest = await Server.forests.one(id)
 
@@ -29,16 +32,21 @@ view PlanScreen(
     if @forest.plan.stands.is_empty() {
       <p class="empty">"The map appears here once the surveyor has recorded some stands."</p>
     } else {
-      <Planner forest={@forest} year={edit @year} picked={edit @stand}/>
+      <Planner forest={@forest} year={edit @year} picked={edit @stand} move_id={edit @move}/>
     }
   </ForestFrame>
 }
 
-view Planner(forest: ShownForest, edit year: Int?, edit picked: Int?) {
+view Planner(forest: ShownForest, edit year: Int?, edit picked: Int?, edit move_id: Int?) {
   // The year that the picked stand's owner is trying. All but the stand's own panel show the forest
   // as if it were saved.
   var trial: Year? = none
-  live preview = with_trial(forest, @picked, @trial)
+  live move = if @picked is none and @move_id is some(id) { forest.moves.get(id) } else { none }
+  live preview = if @move is some(open) {
+    ShownForest { ..forest, plan: joint.with_years(forest.plan, open.shifts) }
+  } else {
+    with_trial(forest, @picked, @trial)
+  }
 
   live drawing = Sketch.of(forest.plan)
   live years = outlook.years(@preview)
@@ -60,7 +68,7 @@ view Planner(forest: ShownForest, edit year: Int?, edit picked: Int?) {
           year={@shown_year}
           first={forest.this_year}
           last={@last_year}
-          is_trial={@trial is not none}
+          is_trial={@trial is not none or @move is not none}
           on.show={@year = value}
         />
         <Timeline
@@ -85,6 +93,12 @@ view Planner(forest: ShownForest, edit year: Int?, edit picked: Int?) {
           on.show={@year = value}
           on.close={@picked = none}
         />
+      } else if @move_id is some(id) and @move is some(open) {
+        <MoveCard key={id} forest={forest} id={id} move={open}>
+          <button class="icon ghost small end" aria-label="Close" on.click={@move_id = none}>
+            <Icon name={icons.x}/>
+          </button>
+        </MoveCard>
       } else {
         <OwnStands forest={forest} on.pick={@picked = value}/>
       }
