@@ -45,6 +45,10 @@ pub fn ShownForest.awaits_my_answer(self) -> Bool {
   @standing.is_owner and @proposal is some(proposal) and not proposal.agreed_ids.has(@my_id)
 }
 
+pub fn ShownForest.can_propose_move(self) -> Bool {
+  @terms is not none and @plan.stands.any((_, stand) => stand.owner_id == @my_id)
+}
+
 // Their ids, oldest first.
 pub fn ShownForest.moves_awaiting_me(self) -> List<Int> {
   @moves.filter((_, move) => move.awaits(@my_id)).keys().sorted()

@@ -96,11 +96,15 @@ main.forest > header hgroup { display: flex; flex-wrap: wrap; align-items: basel
 .move .list > li { flex-wrap: wrap; align-items: start }
 .move .list > li > div { min-width: 11rem }
 .move .shift { margin: .15rem 0 0 1.15em; font-variant-numeric: tabular-nums }
+.move-form h2 { outline: none }
+.move-form .list > li { align-items: center }
+.move-form select { width: auto }
+.move-verdict p { margin: 0 }
 
 /* Recording a stand */
 .placing { cursor: crosshair }
 .pair { display: grid; grid-template-columns: repeat(2, minmax(0, 1fr)); gap: 1rem; align-items: start }
-.neighbors { display: grid; gap: .4rem }
+.neighbors, .stands-field { display: grid; gap: .4rem }
 .suggestion { display: flex; align-items: center; justify-content: space-between; gap: .75rem }
 .suggestion :is(button, .button) { flex: none }
 .breach, .due-cut { display: grid; gap: .5rem }

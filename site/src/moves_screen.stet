@@ -8,9 +8,14 @@ view MovesScreen(id: Text) at "/forests/{id}/moves" in Shell {
   live forest = await Server.forests.one(id)
 
   <ForestFrame forest={@forest} section={:moves}>
-    <p class="muted">
-      "A joint move gives several stands new years at once, when each of their owners has agreed. Until then it reserves nothing."
-    </p>
+    <div class="row">
+      <p class="muted">
+        "A joint move gives several stands new years at once, when each of their owners has agreed. Until then it reserves nothing."
+      </p>
+      if @forest.can_propose_move() {
+        <a class="button end" href="/forests/{id}/plan?propose=true">"Propose a joint move"</a>
+      }
+    </div>
     if @forest.moves.is_empty() { <p class="empty">"No joint move is open."</p> }
     <div class="moves">
       for move_id in @forest.moves.keys().sorted() {

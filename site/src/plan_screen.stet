@@ -12,6 +12,7 @@ import ./forest_frame { ForestFrame, OwnerName }
 import ./forest_map { AreaTags, Ground, Markers, Target }
 import ./layout { Shell }
 import ./move_card { MoveCard }
+import ./move_form { MoveForm, Wishes }
 import ./next_step { NextStepNotice }
 import ./outlook
 import ./sketch { Sketch }
@@ -24,6 +25,7 @@ view PlanScreen(
   edit year: Int? = none,
   edit stand: Int? = none,
   edit move: Int? = none,
+  edit propose: Bool = false,
 ) at "/forests/{id}/plan" in Shell {
   live forest = await Server.forests.one(id)
 
@@ -32,18 +34,22 @@ view PlanScreen(
     if @forest.plan.stands.is_empty() {
       <p class="empty">"The map appears here once the surveyor has recorded some stands."</p>
     } else {
-      <Planner forest={@forest} year={edit @year} picked={edit @stand} move_id={edit @move}/>
+      <Planner forest={@forest} year={edit @year} picked={edit @stand} move_id={edit @move} is_proposing={edit @propose}/>
     }
   </ForestFrame>
 }
 
-view Planner(forest: ShownForest, edit year: Int?, edit picked: Int?, edit move_id: Int?) {
+view Planner(forest: ShownForest, edit year: Int?, edit picked: Int?, edit move_id: Int?, edit is_proposing: Bool) {
   // The year that the picked stand's owner is trying. All but the stand's own panel show the forest
   // as if it were saved.
   var trial: Year? = none
   live move = if @picked is none and @move_id is some(id) { forest.moves.get(id) } else { none }
-  live preview = if @move is some(open) {
-    ShownForest { ..forest, plan: joint.with_years(forest.plan, open.shifts) }
+
+  // The joint move that the user is putting together. That, or an open one, is shown in the same way.
+  var wishes: Wishes = Map()
+  live shifts = if @is_proposing { some(move_form.shifts_for(forest.plan, @wishes)) } else { @move?.shifts }
+  live preview = if @shifts is some(moved) {
+    ShownForest { ..forest, plan: joint.with_years(forest.plan, moved) }
   } else {
     with_trial(forest, @picked, @trial)
   }
@@ -54,11 +60,25 @@ view Planner(forest: ShownForest, edit year: Int?, edit picked: Int?, edit move_
   live shown_year = (@year else forest.this_year).clamp(forest.this_year, @last_year)
   live clearings = @years.get(@shown_year - forest.this_year)?.clearings else []
 
+  live marked = if @is_proposing {
+    @wishes.keys()
+  } else {
+    @move?.shifts.keys() else [@picked].filter_map(id => id)
+  }
+
   // A trial belongs to one stand, however another comes to be picked.
   task drop_trial {
     restart on @picked
 
     @trial = none
+  }
+
+  fn pick(id: Int) {
+    if not @is_proposing {
+      @picked = id
+    } else if not @wishes.has(id) {
+      @wishes[id] = none
+    }
   }
 
   <div class="with-aside">
@@ -68,7 +88,7 @@ view Planner(forest: ShownForest, edit year: Int?, edit picked: Int?, edit move_
           year={@shown_year}
           first={forest.this_year}
           last={@last_year}
-          is_trial={@trial is not none or @move is not none}
+          is_trial={if @shifts is some(moved) { not moved.is_empty() } else { @trial is not none }}
           on.show={@year = value}
         />
         <Timeline
@@ -79,11 +99,18 @@ view Planner(forest: ShownForest, edit year: Int?, edit picked: Int?, edit move_
           on.show={@year = value}
         />
       }
-      <PlanMap forest={@preview} drawing={@drawing} clearings={@clearings} picked={edit @picked}/>
+      <PlanMap forest={@preview} drawing={@drawing} clearings={@clearings} marked={@marked} on.pick={pick(value)}/>
       <Legend forest={forest} has_links={not @drawing.links.is_empty()}/>
     </section>
     <aside class="stack">
-      if @picked is some(id) and forest.plan.stands.get(id) is some(stand) {
+      if @is_proposing {
+        <MoveForm
+          forest={forest}
+          wishes={edit @wishes}
+          on.show={@year = value}
+          on.close={(@is_proposing, @wishes) = (false, Map())}
+        />
+      } else if @picked is some(id) and forest.plan.stands.get(id) is some(stand) {
         <StandPanel
           key={id}
           forest={forest}
@@ -100,7 +127,7 @@ view Planner(forest: ShownForest, edit year: Int?, edit picked: Int?, edit move_
           </button>
         </MoveCard>
       } else {
-        <OwnStands forest={forest} on.pick={@picked = value}/>
+        <OwnStands forest={forest} on.pick={@picked = value} on.propose={@is_proposing = true}/>
       }
       if forest.terms is not none {
         <YearsClearings forest={@preview} year={@shown_year} clearings={@clearings}/>
@@ -139,7 +166,7 @@ view YearStepper(year: Int, first: Int, last: Int, is_trial: Bool, on.show: Int)
   </div>
 }
 
-view PlanMap(forest: ShownForest, drawing: Sketch, clearings: List<Clearing>, edit picked: Int?) {
+view PlanMap(forest: ShownForest, drawing: Sketch, clearings: List<Clearing>, marked: List<Int>, on.pick: Int) {
   live frame = drawing.frame(20.0)
 
   <div class="map fitted">
@@ -152,8 +179,8 @@ view PlanMap(forest: ShownForest, drawing: Sketch, clearings: List<Clearing>, ed
             forest={forest}
             stand={stand}
             patch={patch}
-            is_picked={id == @picked}
-            on.pick={@picked = id}
+            is_picked={marked.has(id)}
+            on.pick={on.pick(id)}
           />
         }
         <Markers forest={forest} drawing={drawing} frame={@frame}/>

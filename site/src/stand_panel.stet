@@ -57,7 +57,7 @@ pub view StandPanel(
   </div>
 }
 
-pub view OwnStands(forest: ShownForest, on.pick: Int) {
+pub view OwnStands(forest: ShownForest, on.pick: Int, on.propose) {
   live own = forest.stands_of(forest.my_id)
 
   if not @own.is_empty() {
@@ -85,6 +85,9 @@ pub view OwnStands(forest: ShownForest, on.pick: Int) {
           </li>
         }
       </ul>
+      if forest.can_propose_move() {
+        <div><button on.click={on.propose()}>"Propose a joint move"</button></div>
+      }
     </div>
   }
 }

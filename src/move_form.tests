@@ -1,0 +1,103 @@
+// Proposing a joint move through the page.
+import test_tabs { BrowserTab, css }
+import server/scenarios { move_clock, wait }
+import /share/plan { Year }
+import ./main { play }
+import ./moves { go_to_new_years_eve, planned_years, three_neighbors }
+import ./this_year { logbook_of }
+
+with scenarios, test_tabs
+
+fn verdict(tab: BrowserTab) -> Text { tab.texts(css(".move-verdict")).join("") }
+
+// `stand` is as the map names it, as in "1, Aino's".
+fn add(tab: BrowserTab, stand: Str, year: Int) {
+  tab.click("Stand {stand}")
+  tab.type("New year for stand {stand.cut(',').0}", "{year}")
+}
+
+test "an owner puts a move together, is told what it lacks or breaks, and proposes it" {
+  play(() => {
+    (here, _) = three_neighbors()
+    tab = here.eero.open_tab("/forests/{here.id}/{each("plan", "moves")}")
+    tab.click("Propose a joint move")
+    add(tab, "1, Aino's", 2037)
+    expect verdict(tab) == "Choose 2 to 10 stands, here or on the map."
+    tab.click("Stand 3, Liisa's")
+    expect verdict(tab) == "At least one of the stands has to be your own."
+    tab.click(css(".chip:nth-child(2) .chip-remove"))
+    tab.type("Stands to move", "eero")
+    tab.click(css("[role=option]", text: "stand 2 (Eero)"))
+    expect verdict(tab) == "Choose a new year for stand 2."
+
+    tab.type("New year for stand 2", "2028")
+    expect verdict(tab)
+      == "2037 doesn't fit stand 1. In 2037, stand 1 would join stand 2 (Eero) in one clearing of 5.0 ha. The limit is 4.0 ha."
+    expect tab.is_visible("2037: largest clearing 5.0 ha, over the limit")
+    expect tab.is_disabled("Propose this move")
+
+    tab.type("New year for stand 1", "2038")
+    expect verdict(tab)
+      == "These years fit together. They'll be saved once that's agreed for stand 1 (Aino)."
+    expect tab.texts(css(".stand-year")) == ["2038", "2028"] and tab.is_visible("Not saved")
+    tab.click("Propose this move")
+    expect tab.texts(css(".shift")) == ["Stand 1: 2036 → 2038", "Stand 2: no year → 2028"]
+    expect planned_years(here) == [2036, 0, 0]
+  })
+}
+
+test "a move that's canceled leaves no trace, and only an owner is offered one" {
+  play(() => {
+    (here, _) = three_neighbors()
+    tab = here.eero.open_tab("/forests/{here.id}/plan?propose=true")
+    add(tab, "1, Aino's", 2050)
+    tab.click("Cancel")
+    expect tab.texts(css(".stand-year")) == ["2036"]
+    tab.click("Propose a joint move")
+    expect tab.count(css(".move-form li")) == 0
+    expect not here.sanna.open_tab("/forests/{here.id}/moves").is_visible("Propose a joint move")
+  })
+}
+
+test "a move of an owner's own stands is saved straight away" {
+  play(() => {
+    (here, _) = three_neighbors()
+    here.correct(1, it => it.owner_id = here.eero_id)
+    for (id, year) in [(1, 2036), (2, 2046)] { here.eero.send(here.choosing(id, Year(year))) }
+    tab = here.eero.open_tab("/forests/{here.id}/plan?propose=true")
+    add(tab, "1, Eero's", 2046)
+    add(tab, "2, Eero's", 2036)
+    tab.click("Save these years")
+    expect planned_years(here) == [2046, 2036, 0] and tab.is_visible("The new years are saved.")
+    expect tab.count(css(".move-form")) == 0 and not tab.is_visible("Not saved")
+  })
+}
+
+test "a proposer is asked about her cut, even if its year began while the page was open" {
+  play(() => {
+    var here = three_neighbors().0
+    here.aino.send(here.choosing(1, 2028))
+    go_to_new_years_eve(edit here)
+    tab = here.aino.open_tab("/forests/{here.id}/plan?propose=true")
+    add(tab, "1, Aino's", 2038)
+    add(tab, "2, Eero's", 2028)
+    move_clock(1m)
+    tab.click("Propose this move")
+    expect tab.has_text(css("dialog"), "Has stand 1 been felled in 2028?")
+    tab.click("No, move it to 2038")
+    expect logbook_of(here)[0].ends_with("the cut planned for 2028 hadn't been made")
+  })
+}
+
+test "a move is proposed once, whatever the network does" {
+  play(() => {
+    (here, _) = three_neighbors()
+    tab = here.eero.open_tab("/forests/{here.id}/plan?propose=true")
+    add(tab, "1, Aino's", 2038)
+    add(tab, "2, Eero's", 2028)
+    tab.set_network(each(:lost_request(1), :lost_reply(1), :repeat(5s)))
+    tab.click("Propose this move")
+    wait(45s)
+    expect here.forest().moves.keys() == [1] and tab.is_visible("Withdraw joint move 1")
+  })
+}
