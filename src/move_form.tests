@@ -1,9 +1,9 @@
 // Proposing a joint move through the page.
 import test_tabs { BrowserTab, css }
-import server/scenarios { move_clock, wait }
+import server/scenarios { becomes_true, move_clock, wait }
 import /share/plan { Year }
 import ./main { play }
-import ./moves { go_to_new_years_eve, planned_years, three_neighbors }
+import ./moves { go_to_new_years_eve, planned_years, the_move, three_neighbors }
 import ./this_year { logbook_of }
 
 with scenarios, test_tabs
@@ -99,5 +99,56 @@ test "a move is proposed once, whatever the network does" {
     tab.click("Propose this move")
     wait(45s)
     expect here.forest().moves.keys() == [1] and tab.is_visible("Withdraw joint move 1")
+  })
+}
+
+// ## Ways to make room
+
+fn ways(tab: BrowserTab) -> List<Text> { tab.texts(css(".ways button")) }
+
+const no_way = "No single move of another cut would make room for 2028."
+
+test "an owner whose year doesn't fit is shown whose move would help, and starts from that" {
+  play(() => {
+    (here, _) = three_neighbors()
+    tab = here.eero.open_tab("/forests/{here.id}/plan?stand=2")
+    tab.click("2046")
+    expect tab.count(css(".ways")) == 0
+    tab.click("2028, which doesn't fit")
+    expect tab.is_visible("Try 2046 instead")
+    expect ways(tab) == ["Move stand 1 (Aino) from 2036 to 2038"]
+    tab.click("Move stand 1 (Aino) from 2036 to 2038")
+    expect ["2", "1"].map(it => tab.value("New year for stand {it}")) == ["2028", "2038"]
+    tab.click("Propose this move")
+    here.aino.send(here.agreeing(1))
+    expect planned_years(here) == [2038, 2028, 0]
+  })
+}
+
+test "two cuts that are each in the way leave no single move, until either would do" {
+  play(() => {
+    (here, liisa) = three_neighbors()
+    liisa.send(here.choosing(3, 2030))
+    tab = here.eero.open_tab("/forests/{here.id}/plan?stand=2")
+    tab.click("2028, which doesn't fit")
+    expect tab.is_visible(no_way) and ways(tab).is_empty()
+
+    for id in [1, 3] { here.correct(id, it => it.area = 1.5) }
+    expect becomes_true(15s, () => ways(tab).size == 2)
+    expect ways(tab)
+      == ["Move stand 1 (Aino) from 2036 to 2038", "Move stand 3 (Liisa) from 2030 to 2038"]
+  })
+}
+
+test "a cut that's been marked as made can't make room" {
+  play(() => {
+    (here, _) = three_neighbors()
+    here.aino.send(here.choosing(1, 2027))
+    _ = here.eero.send(here.proposing(the_move))
+    here.aino.send(here.marking(1))
+    expect here.forest().moves.is_empty()
+    tab = here.eero.open_tab("/forests/{here.id}/plan?stand=2")
+    tab.click("2028, which doesn't fit")
+    expect tab.is_visible("Try 2037 instead") and tab.is_visible(no_way)
   })
 }

@@ -118,6 +118,7 @@ view Planner(forest: ShownForest, edit year: Int?, edit picked: Int?, edit move_
           stand={stand}
           trial={edit @trial}
           on.show={@year = value}
+          on.propose={(@wishes, @is_proposing, @trial) = (value, true, none)}
           on.close={@picked = none}
         />
       } else if @move_id is some(id) and @move is some(open) {

@@ -5,6 +5,7 @@ import ../../share/shown_forest { ShownForest }
 import ../../share/wording
 import ./forest_frame { OwnerName }
 import ./made_cut { MarkButton }
+import ./move_form { Wishes }
 import ./year_picker { YearPicker }
 
 pub view StandPanel(
@@ -13,6 +14,7 @@ pub view StandPanel(
   stand: Stand,
   edit trial: Year?,
   on.show: Int,
+  on.propose: Wishes,
   on.close,
 ) {
   live neighbors = forest.plan.neighbors(id)
@@ -47,6 +49,7 @@ pub view StandPanel(
         stand={stand}
         trial={edit @trial}
         on.show={on.show(value)}
+        on.propose={on.propose(value)}
       />
     } else {
       <p class="muted">"You can choose its year once the owners have agreed on the terms."</p>

@@ -13,3 +13,6 @@
 @media (max-width: 26rem) { .year-grid label { font-size: .68rem } }
 .verdict { display: grid; gap: .5rem }
 .verdict p { margin: 0 }
+.ways { display: grid; gap: .4rem }
+.ways p { margin: 0 }
+.ways button { justify-content: start; height: auto; text-align: start; white-space: normal; overflow-wrap: anywhere }

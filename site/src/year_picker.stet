@@ -8,9 +8,11 @@ import ../../share/shown_forest { ShownForest }
 import ../../share/wording
 import ../../src/years
 import ./made_cut { MarkButton, Question, QuestionDialog }
+import ./move_form { Wishes }
+import ./room
 
 // `trial` is the year that's being tried, which the map shows as if it were saved. `on.show` is
-// given the year that's most worth looking at for it.
+// given the year that's most worth looking at for it, and `on.propose` a joint move to start from.
 pub view YearPicker(
   forest: ShownForest,
   terms: Terms,
@@ -18,6 +20,7 @@ pub view YearPicker(
   stand: Stand,
   edit trial: Year?,
   on.show: Int,
+  on.propose: Wishes,
 ) {
   live decision = calls.deciding_on(stand)
   live picked = @trial else stand.cut_to_come()
@@ -100,6 +103,9 @@ pub view YearPicker(
     }
     <MarkButton forest={forest} id={id} stand={stand}/>
   </div>
+  if @trial is some(year) and @objection is some(:too_large(_)) {
+    <WaysToMakeRoom forest={forest} terms={terms} id={id} year={year} on.propose={on.propose(value)}/>
+  }
   if @question is some(asked) {
     <QuestionDialog
       stand={stand}
@@ -156,6 +162,24 @@ view Verdict(forest: ShownForest, terms: Terms, id: Int, year: Year, objection: 
       </p>
     }
   }
+}
+
+view WaysToMakeRoom(forest: ShownForest, terms: Terms, id: Int, year: Year, on.propose: Wishes) {
+  live found = room.ways(forest.plan, terms, forest.this_year, id, year)
+
+  <div class="ways">
+    if @found.is_empty() {
+      <p class="muted">"No single move of another cut would make room for {year}."</p>
+    } else {
+      <p class="muted">"Or make room for {year} with a joint move:"</p>
+      for way in @found {
+        stand = wording.stands_by_owner(forest.plan, forest.owners, [way.stand_id])
+        <button on.click={on.propose(Map.of_pairs([(id, some(year)), (way.stand_id, some(way.to))]))}>
+          "Move {stand} from {way.from} to {way.to}"
+        </button>
+      }
+    }
+  </div>
 }
 
 fn under_proposal(nearest: Year?) -> Text {
