@@ -94,7 +94,7 @@ main.forest > header hgroup { display: flex; flex-wrap: wrap; align-items: basel
 .moves { display: grid; grid-template-columns: repeat(auto-fill, minmax(min(22rem, 100%), 1fr)); gap: 1.25rem; align-items: start }
 .move { --gap: .75rem; margin: 0 }
 .move .list > li { flex-wrap: wrap; align-items: start }
-.move .list > li > div { min-width: 11rem }
+.move .list > li > div { flex: 1 1 0; min-width: 9rem }
 .move .shift { margin: .15rem 0 0 1.15em; font-variant-numeric: tabular-nums }
 .move-form h2 { outline: none }
 .move-form .list > li { align-items: center }

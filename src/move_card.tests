@@ -67,6 +67,7 @@ test "an owner follows her notice and agrees, whatever else the forest is waitin
     tab = here.aino.open_tab("/forests/{here.id}/plan")
     expect tab.texts(css(".next-step a")) == ["Read them", "See the move"]
     tab.click("See the move")
+    tab.click("Preview joint move 1")
     tab.click("Agree to joint move 1")
     expect planned_years(here) == [2038, 2028, 0]
     expect tab.count(css(".move")) == 0 and not tab.is_visible("Not saved")

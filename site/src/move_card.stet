@@ -12,7 +12,7 @@ import ./made_cut { MoveQuestions }
 pub view MoveCard(forest: ShownForest, id: Int, move: JointMove, children: view()) {
   live why_not = misfit(forest, move.shifts)
 
-  <article class="card stack move" aria-label="Joint move {id}">
+  <article id="move-{id}" class="card stack move" aria-label="Joint move {id}">
     <div class="row">
       <h2>"Joint move {id}"</h2>
       if @why_not is not none { <span class="badge danger">"Doesn't fit"</span> }
@@ -35,12 +35,6 @@ pub fn misfit(forest: ShownForest, shifts: Shifts) -> Text? {
   terms = try forest.terms
   (id, reason) = try joint.objection(forest.plan, terms, forest.this_year, shifts)
   wording.misfit(forest.plan, terms, forest.owners, id, shifts[id].to, reason)
-}
-
-// The plan with the move's years in place, at the first of them.
-pub fn preview_address(forest: ShownForest, id: Int, move: JointMove) -> Href {
-  year = move.shifts.map((_, shift) => shift.to).min() else forest.this_year
-  "/forests/{forest.id}/plan?move={id}&year={year}"
 }
 
 view OwnersPart(forest: ShownForest, move: JointMove, owner_id: Str) {

@@ -1,4 +1,6 @@
 // The joint moves that are waiting for their owners.
+import ../../share/joint { JointMove }
+import ../../share/shown_forest { ShownForest }
 import ../../src/forests
 import ./forest_frame { ForestFrame }
 import ./layout { Shell }
@@ -24,7 +26,7 @@ view MovesScreen(id: Text) at "/forests/{id}/moves" in Shell {
           <a
             class="button small end"
             aria-label="Preview joint move {move_id}"
-            href={move_card.preview_address(@forest, move_id, move)}
+            href={preview_address(@forest, move_id, move)}
           >
             "Preview"
           </a>
@@ -32,4 +34,10 @@ view MovesScreen(id: Text) at "/forests/{id}/moves" in Shell {
       }
     </div>
   </ForestFrame>
+}
+
+// The plan with the move's years in place, at the first of them.
+fn preview_address(forest: ShownForest, id: Int, move: JointMove) -> Href {
+  year = move.shifts.map((_, shift) => shift.to).min() else forest.this_year
+  "/forests/{forest.id}/plan?move={id}&year={year}"
 }

@@ -4,7 +4,6 @@ import ../../share/breaches
 import ../../share/limit
 import ../../share/shown_forest { ShownForest }
 import ../../share/wording
-import ./move_card
 
 // `button` leads to `address`, where that can be dealt with.
 pub data NextStep { text: Text, button: Text, address: Href, is_urgent: Bool = false }
@@ -17,19 +16,16 @@ pub fn all(forest: ShownForest) -> List<NextStep> {
 fn answer_to_moves(forest: ShownForest) -> NextStep? {
   ids = forest.moves_awaiting_me()
   id = try ids.first()
+  address: Href = "/forests/{forest.id}/moves#move-{id}"
   if ids.size > 1 {
-    return NextStep {
-      text: "{ids.size} joint moves need your answer.",
-      button: "See the moves",
-      address: "/forests/{forest.id}/moves",
-    }
+    return NextStep { text: "{ids.size} joint moves need your answer.", button: "See the moves", address }
   }
 
-  move = forest.moves[id]
+  proposer = forest.owner_name(forest.moves[id].proposer_id)
   NextStep {
-    text: "{forest.owner_name(move.proposer_id)} has proposed a joint move, which needs your answer.",
+    text: "{proposer} has proposed a joint move, which needs your answer.",
     button: "See the move",
-    address: move_card.preview_address(forest, id, move),
+    address,
   }
 }
 
