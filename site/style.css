@@ -84,6 +84,7 @@ main.forest > header hgroup { display: flex; flex-wrap: wrap; align-items: basel
 .swatch.dashed::before { height: 0; border-width: 2px 0 0; border-style: dashed; border-color: currentColor; border-radius: 0; background: none; vertical-align: .25em; width: 1.4em }
 .swatch.over::before { border-color: var(--map-over-rim); background: var(--map-over) }
 .stand-panel { --gap: .75rem }
+.stand-panel, .move { scroll-margin-top: 4rem } /* clear of the bar at the top */
 .stand-panel h2 { outline: none }
 .facts p { margin: 0 0 .25rem }
 .own-stands > li { flex-wrap: wrap }

@@ -135,3 +135,34 @@ test "this year's cut isn't offered for moving once the surveyor has recorded it
     expect not tab.is_visible("Withdraw 2027")
   })
 }
+
+test "on a phone, choosing a stand brings all of its years into view" {
+  play(() => {
+    here = kuusiharju()
+    tab = here.eero.open_tab("/forests/{here.id}/plan")
+    height = each(560, 640, 900)
+    tab.resize(360, height)
+
+    // The second choice is of the stand that's open already.
+    for target in ["Choose year for stand 6", "Stand 6, Eero's", "Stand 8, Eero's"] {
+      tab.click(target)
+      wait(1s)
+      (bar, title) =
+        (tab.bounding_box(css(".shell > header")), tab.bounding_box(css(".stand-panel h2")))
+      years = tab.bounding_box(css(".year-grid"))
+      expect title.y >= bar.y + bar.height and years.y + years.height <= F64(height)
+    }
+  })
+}
+
+test "on a wide screen, choosing a stand leaves the map where it is" {
+  play(() => {
+    here = kuusiharju()
+    tab = here.eero.open_tab("/forests/{here.id}/plan")
+    tab.resize(1280, 700)
+    top = tab.bounding_box(css(".map")).y
+    tab.click("Choose year for stand 6")
+    wait(1s)
+    expect tab.bounding_box(css(".map")).y == top
+  })
+}

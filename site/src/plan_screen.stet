@@ -74,10 +74,12 @@ view Planner(forest: ShownForest, edit year: Int?, edit picked: Int?, edit move_
   }
 
   fn pick(id: Int) {
-    if not @is_proposing {
+    if @is_proposing {
+      if not @wishes.has(id) { @wishes[id] = none }
+    } else if @picked == id {
+      stand_panel.bring_into_view()
+    } else {
       @picked = id
-    } else if not @wishes.has(id) {
-      @wishes[id] = none
     }
   }
 

@@ -19,7 +19,9 @@ pub view StandPanel(
 ) {
   live neighbors = forest.plan.neighbors(id)
 
-  <div class="card stack stand-panel">
+  task appear { bring_into_view() }
+
+  <div id="stand-panel" class="card stack stand-panel">
     <div class="row">
       <h2 tabindex="-1" autofocus>"Stand {stand.number}"</h2>
       <button class="icon ghost small end" aria-label="Close" on.click={on.close()}>
@@ -58,6 +60,11 @@ pub view StandPanel(
       <div><a class="button" href="/forests/{forest.id}/stands/{id}">"Correct the record"</a></div>
     }
   </div>
+}
+
+// On a narrow screen the panel is below the map. This width is that of `.with-aside` in style.css.
+pub fn bring_into_view() {
+  if not Window.matches_media("(min-width: 60rem)") { Window.scroll_to("stand-panel") }
 }
 
 pub view OwnStands(forest: ShownForest, on.pick: Int, on.propose) {
