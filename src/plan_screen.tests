@@ -38,6 +38,21 @@ test "the map and the list show each year's joined clearings" {
   })
 }
 
+test "no area tag covers a stand's number or year, on a phone or a wide screen" {
+  set_time_limit(2m)
+  play(() => {
+    here = kuusiharju()
+    tab = here.eero.open_tab("/forests/{here.id}/plan?stand=6")
+    tab.resize(each(360, 1280), 800)
+    for year in [2030, 2033, 2036] {
+      tab.click("{year}, which doesn't fit")
+      (tags, markers) = (tab.bounding_boxes(css(".area-tag")), tab.bounding_boxes(css(".marker")))
+      expect markers.size == 14 and not tags.is_empty()
+      expect not tags.any(tag => markers.any(marker => tag.overlaps(marker)))
+    }
+  })
+}
+
 fn is_painted_open(tab: BrowserTab, stand: Str) -> Bool {
   points = tab.attribute("Stand {stand}", "points") else return false
   tab.count(css(".open[points='{points}']")) == 1

@@ -29,5 +29,6 @@ text { text-anchor: middle; font-weight: 650; user-select: none }
 .area-tag.over rect { fill: #b3261e }
 .area-tag text { fill: white; font-size: 12px }
 
-@media (max-width: 40rem) { .marker, .area-tag { transform: scale(1.55) } }
+/* labels.stet leaves room for this. */
+@media (max-width: 40rem) { .marker, .area-tag:not(.cramped) { transform: scale(1.55) } }
 .textures { position: absolute; width: 0; height: 0 }

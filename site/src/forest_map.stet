@@ -4,7 +4,8 @@ import ../../share/clearings { Clearing }
 import ../../share/plan { Stand, Trees }
 import ../../share/shown_forest { ShownForest }
 import ../../share/wording
-import ./geometry { Frame, Point }
+import ./geometry { Frame }
+import ./labels { text_scale }
 import ./sketch { Patch, Sketch }
 
 // A whole map that's only to look at.
@@ -20,8 +21,8 @@ pub view StillMap(forest: ShownForest, clearings: List<Clearing>, is_labeled: Bo
     >
       <Ground forest={forest} drawing={@drawing} clearings={clearings}/>
       if is_labeled {
-        <Markers forest={forest} drawing={@drawing} frame={@frame}/>
         <AreaTags forest={forest} drawing={@drawing} clearings={clearings} frame={@frame}/>
+        <Markers forest={forest} drawing={@drawing} frame={@frame}/>
       }
     </svg>
   </div>
@@ -119,7 +120,7 @@ pub view Markers(forest: ShownForest, drawing: Sketch, frame: Frame) {
 view Marker(forest: ShownForest, stand: Stand, patch: Patch, frame: Frame) {
   <g transform="translate({patch.middle.x} {patch.middle.y}) scale({text_scale(frame)})">
     <g class="marker owner-{forest.owner_color(stand.owner_id)}">
-      half = max(12, 5 + 4 * stand.number.char_count())
+      half = labels.half_marker_width(stand)
       <rect x={-half} y="-12" width={2 * half} height="24" rx="12"/>
       <text class="stand-number" y="4.5">{stand.number}</text>
       if stand.cut_to_come() is some(year) { <text class="stand-year" y="26">"{year}"</text> }
@@ -127,15 +128,15 @@ view Marker(forest: ShownForest, stand: Stand, patch: Patch, frame: Frame) {
   </g>
 }
 
-// The area of each clearing that has several stands, on the border where the first two join.
+// The area of each clearing that has several stands. Draw these before the markers, so that a tag
+// that found no room lies under those.
 pub view AreaTags(forest: ShownForest, drawing: Sketch, clearings: List<Clearing>, frame: Frame) {
-  for clearing in clearings key clearing.stand_ids[0] {
-    [first, second, ..] = clearing.stand_ids.filter_map(id => drawing.patches.get(id)) else continue
-    Point { x, y } = first.middle.toward(second.middle, 0.5)
-    <g transform="translate({x} {y}) scale({text_scale(frame)})">
-      <g class="area-tag" class.over={forest.is_over_limit(clearing.area)}>
-        <rect x="-27" y="-10" width="54" height="20" rx="4"/>
-        <text y="4.5">{wording.hectares(clearing.area)}</text>
+  for tag in labels.tags(forest.plan, drawing, clearings, frame) {
+    <g transform="translate({tag.at.x} {tag.at.y}) scale({text_scale(frame)})">
+      <g class="area-tag" class.over={forest.is_over_limit(tag.area)} class.cramped={tag.is_cramped}>
+        half = labels.half_tag_width(tag.area)
+        <rect x={-half} y="-10" width={2 * half} height="20" rx="4"/>
+        <text y="4.5">{wording.hectares(tag.area)}</text>
       </g>
     </g>
   }
@@ -144,6 +145,3 @@ pub view AreaTags(forest: ShownForest, drawing: Sketch, clearings: List<Clearing
 fn points(patch: Patch) -> Text {
   patch.corners.map(corner => "{corner.x.to_fixed(1)},{corner.y.to_fixed(1)}").join(" ")
 }
-
-// Text keeps its size on the screen as the forest grows, until it would crowd the stands.
-fn text_scale(frame: Frame) -> F64 { min(frame.width / 720.0, 1.7) }

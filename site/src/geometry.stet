@@ -11,6 +11,8 @@ pub fn Point.toward(self, other: Point, share: F64) -> Point {
   Point { x: @x + (other.x - @x) * share, y: @y + (other.y - @y) * share }
 }
 
+pub fn Point.scaled(self, by: F64) -> Point { Point { x: @x * by, y: @y * by } }
+
 // A straight line through `at`. `facing` is one meter long, and points to the line's far side.
 pub data Line { at: Point, facing: Point }
 
@@ -71,6 +73,10 @@ pub fn Frame.around(points: [Point], margin: F64) -> Frame {
   width = max(750.0, max(right - left + 2.0 * margin, (bottom - top + 2.0 * margin) * 1.5))
   height = width / 1.5
   Frame { left: (left + right - width) / 2.0, top: (top + bottom - height) / 2.0, width, height }
+}
+
+pub fn Frame.scaled(self, by: F64) -> Frame {
+  Frame { left: @left * by, top: @top * by, width: @width * by, height: @height * by }
 }
 
 pub fn Frame.has(self, point: Point) -> Bool {

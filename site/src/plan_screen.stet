@@ -186,8 +186,8 @@ view PlanMap(forest: ShownForest, drawing: Sketch, clearings: List<Clearing>, ma
             on.pick={on.pick(id)}
           />
         }
-        <Markers forest={forest} drawing={drawing} frame={@frame}/>
         <AreaTags forest={forest} drawing={drawing} clearings={clearings} frame={@frame}/>
+        <Markers forest={forest} drawing={drawing} frame={@frame}/>
       </svg>
     </Zoomable>
   </div>
