@@ -34,6 +34,18 @@ test "an owner who takes her neighbor's name can't pass for him" {
     expect tab.texts(css(".owners .person")) == ["Eero aino@example.com", "Eero eero@example.com"]
     expect tab.texts(css(".surveyor")) == ["Sanna sanna@example.com"]
 
+    survey = here.sanna.open_tab("/forests/{here.id}/stands/1")
+    expect survey.texts(css("option")).filter(it => it.starts_with("Eero"))
+      == ["Eero (aino@example.com)", "Eero (eero@example.com)"]
+    expect survey.texts(css(".chosen-owner")) == ["aino@example.com"]
+    survey.type("Owner", "Eero (eero@example.com)")
+    expect survey.texts(css(".chosen-owner")) == ["eero@example.com"]
+
+    _ = here.aino.send(here.proposing([(1, 2040), (2, 2028)], unmade_cut: 2027))
+    tab.visit("/forests/{here.id}/moves")
+    expect tab.texts(css(".move .person")) == ["Eero aino@example.com", "Eero eero@example.com"]
+    expect tab.texts(css(".move .badge")) == ["Proposed and agreed", "Not yet"]
+
     (outi, _) = invited("Outi", :surveyor)
     liisa = new_owner(outi, outi.send(Server.forests.start("Koivuniemi")), "Liisa")
     expect liisa.send(Server.forests.mine()).flat_map(it => it.emails.values())

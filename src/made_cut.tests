@@ -113,7 +113,7 @@ test "the surveyor who gives such a stand to another owner has to say whether it
     here = cut_this_year()
     tab = here.sanna.open_tab("/forests/{here.id}/stands/1")
     expect tab.count(css(".due-cut")) == 0
-    tab.type("Owner", "Eero")
+    tab.type("Owner", "Eero (eero@example.com)")
     tab.click("Save")
     expect tab.has_text(css("form"), "Record it as felled in 2027, or confirm")
     expect here.stand(1).owner_id == here.aino_id
@@ -135,7 +135,7 @@ test "a surveyor whose form was opened before midnight on New Year's Eve can ans
   play(() => {
     here = new_years_eve()
     tab = here.sanna.open_tab("/forests/{here.id}/stands/1")
-    tab.type("Owner", "Eero")
+    tab.type("Owner", "Eero (eero@example.com)")
     expect tab.count(css(".due-cut")) == 0
     move_clock(1m)
     tab.click("Save")

@@ -33,12 +33,12 @@ test "the surveyor records two stands, and is reminded that they touch" {
     expect tab.is_visible("No stands have been recorded yet.")
     tab.click("Record a stand")
     tab.type("Area, in hectares", "2,25")
-    tab.type("Owner", "Aino")
+    tab.type("Owner", "Aino (aino@example.com)")
     tab.click("Record stand")
     expect tab.value("Number") == "2" and tab.value("Area, in hectares") == ""
 
     tab.type("Area, in hectares", "1.5")
-    tab.type("Owner", "Eero")
+    tab.type("Owner", "Eero (eero@example.com)")
     tab.type("Trees", "Birch")
     tab.type("Last felled, if it's still growing back", "2024")
     tab.point_at(css("svg.placing"), -100.0, -80.0)
@@ -69,7 +69,7 @@ test "the surveyor's mistakes are explained, and then they correct a stand and r
     expect tab.is_visible("Another stand has that number.")
 
     tab.type("Number", "3a")
-    tab.type("Owner", "Eero")
+    tab.type("Owner", "Eero (eero@example.com)")
     expect tab.has_text(css("form"), "It's planned for 2029. That goes when it changes hands")
     tab.type("Stands that it touches", "8")
     tab.click(css("[role=option]", text: "stand 8"))
@@ -130,7 +130,7 @@ test "whatever is removed while a survey form has it chosen, the form can be men
     (screen, button, id) = each(("new-stand", "Record stand", 3), ("stands/1", "Save", 1))
     tab = here.sanna.open_tab("/forests/{here.id}/{screen}")
     tab.type("Area, in hectares", "1.25")
-    tab.type("Owner", "Eero")
+    tab.type("Owner", "Eero (eero@example.com)")
     tab.type("Stands that it touches", "2")
     tab.click(css("[role=option]", text: "stand 2"))
 
@@ -143,7 +143,7 @@ test "whatever is removed while a survey form has it chosen, the form can be men
     } else {
       here.sanna.send(Server.owners.remove(here.id, here.eero_id))
       wait(20s)
-      tab.type("Owner", "Aino")
+      tab.type("Owner", "Aino (aino@example.com)")
     }
 
     tab.click(button)

@@ -57,22 +57,29 @@ pub view SurveyFields(
     <div class="pair">
       <Field label="Number" value={edit @draft.number} required autocomplete="off"/>
       <AreaField label="Area, in hectares" area={edit @draft.area}/>
-      <div>
-        <label>
-          "Owner"
-          <select value={edit @draft.owner_id} required>
-            <option value="">"Choose…"</option>
-            for owner in forest.owners { <option value={owner.id}>{owner.name}</option> }
-          </select>
-        </label>
-      </div>
+    </div>
+    <div>
       <label>
-        "Trees"
-        <select value={edit @draft.trees}>
-          for trees in Trees.all { <option value={trees.name}>{trees.label}</option> }
+        "Owner"
+        <select value={edit @draft.owner_id} required>
+          <option value="">"Choose…"</option>
+          for owner in forest.owners {
+            <option value={owner.id}>"{owner.name} ({forest.emails[owner.id]})"</option>
+          }
         </select>
       </label>
+
+      // The field cuts a long name short, and the address with it.
+      if forest.emails.get(@typed.owner_id) is some(email) {
+        <small class="person chosen-owner muted">{email}</small>
+      }
     </div>
+    <label>
+      "Trees"
+      <select value={edit @draft.trees}>
+        for trees in Trees.all { <option value={trees.name}>{trees.label}</option> }
+      </select>
+    </label>
     if forest.plan.stands.get(id) is some(was) and was.owner_id != @typed.owner_id {
       if drops_cut(was, @preview.plan.stands[id], forest.this_year) {
         <DueCut
