@@ -2,6 +2,7 @@ import calls { Edit, Seen }
 import server/access_test { Customer }
 import server/scenarios { anonymous }
 import server/two_worlds
+import /share/joint { Shift }
 import /share/plan { Stand, Terms }
 import /share/survey { Survey }
 import ./account { email_of, joined, signed_in }
@@ -9,6 +10,7 @@ import ./agreement
 import ./forests
 import ./logbook
 import ./main { play }
+import ./moves
 import ./owners
 import ./people { invited }
 import ./stands
@@ -82,7 +84,16 @@ test "nobody outside a forest can tell what's planned there, not even another su
       Server.years.mark_made(here.id, 1, seen),
     ]
 
+    shifts = Map.of_pairs([(1, Shift.of(seen.value, 2050)), (2, Shift.of(here.stand(2), 2060))])
+    proposing = Server.moves.propose(here.id, shifts)
+    _ = here.eero.send(here.proposing([(1, 2050), (2, 2060)]))
+
     for (outsider, status) in [(rival, 404), (stranger, 403)] {
+      expect outsider.post_call(proposing).status() == 404
+      for call in [here.agreeing(1), here.declining(1)] {
+        expect outsider.post_call(call).status() == 404
+      }
+
       expect outsider.post_call(correcting).status() == status
       expect outsider.post_call(Server.stands.add(here.id, open)).status() == status
       for call in guesses { expect outsider.post_call(call).status() == 404 }
@@ -93,8 +104,15 @@ test "nobody outside a forest can tell what's planned there, not even another su
 test "an owner who has sold up and left can do nothing more" with scenarios {
   play(() => {
     here = two_neighbors()
+    moving = here.proposing([(1, 2030), (2, 2040)])
+    _ = here.aino.send(moving)
     here.correct(2, it => it.owner_id = here.aino_id)
     here.sanna.send(Server.owners.remove(here.id, here.eero_id))
+    expect here.eero.send(moving) fails e and e.kind is :not_found
+    for call in [here.agreeing(1), here.declining(1)] {
+      expect here.eero.send(call) fails e and e.message.contains("no such forest")
+    }
+
     proposing = Server.agreement.propose(here.id, Terms { ..usual_terms, regrowth_years: 1 })
     for call in [proposing, here.choosing(2, 2030), here.withdrawing(2), here.marking(2)] {
       expect here.eero.send(call) fails e and e.kind is :not_found
@@ -149,6 +167,12 @@ fn forest_with_plans(name: Str, surveyor: scenarios.TestClient) -> Village {
   here.aino.send(here.withdrawing(3, unmade_cut: 2027))
   here.aino.send(here.choosing(3, 2027, unmade_cut: 2027))
   here.aino.send(here.marking(3))
+  moved = [here.add_stand(here.aino_id, 1.0), here.add_stand(here.eero_id, 1.0)]
+  saved = here.aino.send(here.proposing(moved.map(it => (it, 2040))))
+  here.eero.send(here.agreeing(saved))
+  declined = here.aino.send(here.proposing(moved.map(it => (it, 2041))))
+  here.eero.send(here.declining(declined))
+  _ = here.eero.send(here.proposing(moved.map(it => (it, 2042))))
   here.aino.send(Server.agreement.propose(id, Terms { ..usual_terms, regrowth_years: 6 }))
   here.aino.send(Server.logbook.add_note(id, "A note from {name}"))
   here

@@ -23,7 +23,12 @@ data Model {
   touching: Set<(Int, Int)>,  // in both orders
   largest: Int = 400,
   regrowth: Int = 5,
+  moves: Map<Int, Move> = Map(),  // those that are open, by id
+  last_move_id: Int = 0,
 }
+
+// `years` has each stand's place and its new year. With two owners, the other's answer settles it.
+data Move { proposer: Int, years: List<(Int, Int)> }
 
 fn Patch.has_cut_to_come(self) -> Bool { @planned is not none and @planned != @felled }
 
@@ -99,6 +104,34 @@ fn Model.nearest(self, at: Int, wanted: Int) -> Int? {
     .first_where(year => @fits(at, year))
 }
 
+fn Model.moved(self, years: [(Int, Int)]) -> Model {
+  var moved = copy self
+  for (at, year) in years { moved.patches[at].planned = year }
+  moved
+}
+
+fn Model.all_fit(self, years: [(Int, Int)]) -> Bool {
+  years.all(((at, year)) => @moved(years).fits(at, year))
+}
+
+fn Model.owns_any(self, owner: Int, years: [(Int, Int)]) -> Bool {
+  years.any(((at, _)) => @patches[at].owner == owner)
+}
+
+fn Model.has_to_confirm(self, owner: Int, years: [(Int, Int)]) -> Bool {
+  years.any(((at, _)) => @patches[at].owner == owner and @is_due(at))
+}
+
+// Ends each move whose stands a save has changed since `was`, and returns their ids.
+fn Model.lapse(edit self, was: [Patch]) -> List<Int> {
+  lapsed = @moves.keys().filter(id => @moves[id].years.any(((at, _)) => {
+    Patch { ..@patches[at], ares: 0 } != Patch { ..was[at], ares: 0 }
+  }))
+
+  for id in lapsed { @moves.swap_remove(id) }
+  lapsed
+}
+
 // ## The steps
 
 fn Village.owner(self, owner: Int) -> TestClient {
@@ -142,6 +175,57 @@ fn mark(here: Village, edit model: Model, owner: Int, at: Int) {
   is_fair = model.patches[at].owner == owner and model.is_due(at)
   expect (here.owner(owner).post_call(here.marking(at + 1)).status() == 200) == is_fair
   if is_fair { model.patches[at].felled = model.year }
+}
+
+fn propose_move(here: Village, edit model: Model, owner: Int, years: [(Int, Int)], unmade: Year?) {
+  is_alone = not model.owns_any(1 - owner, years)
+  is_fair = years.size >= 2
+    and model.owns_any(owner, years)
+    and years.all(((at, year)) => model.patches[at].planned != year)
+    and model.all_fit(years)
+    and (is_alone or model.moves.count((_, it) => it.proposer == owner) < 5)
+    and (unmade == Year(model.year) or not model.has_to_confirm(owner, years))
+  proposing = here.proposing(years.map(((at, year)) => (at + 1, year)), unmade)
+  expect (here.owner(owner).post_call(proposing).status() == 200) == is_fair
+  if not is_fair { return }
+  expect latest_entry(here).contains("They confirmed") == model.has_to_confirm(owner, years)
+  model.last_move_id += 1
+  if is_alone {
+    model = model.moved(years)
+  } else {
+    model.moves[model.last_move_id] = Move { proposer: owner, years }
+  }
+}
+
+fn agree(here: Village, edit model: Model, owner: Int, id: Int, unmade: Year?) {
+  is_accepted = here.owner(owner).post_call(here.agreeing(id, unmade)).status() == 200
+  expect is_accepted
+    == (model.moves.get(id) is some(open)
+      and open.proposer != owner
+      and model.all_fit(open.years)
+      and (unmade == Year(model.year) or not model.has_to_confirm(owner, open.years)))
+  if not is_accepted { return }
+  Move { proposer, years } = model.moves.swap_remove(id) else never
+  expect latest_entry(here).contains("They confirmed") == model.has_to_confirm(owner, years)
+  expect latest_entry(here).contains("had confirmed") == model.has_to_confirm(proposer, years)
+  model = model.moved(years)
+}
+
+fn turn_down(here: Village, edit model: Model, owner: Int, id: Int) {
+  expect (here.owner(owner).post_call(here.declining(id)).status() == 200) == model.moves.has(id)
+  model.moves.swap_remove(id)
+}
+
+// Usually the stand at `at` and one or two others.
+fn random_years(model: Model, at: Int, edit rng: random.Rng) -> List<(Int, Int)> {
+  (count, stride) = ([1, 2, 2, 2, 2, 3, 3][rng.below(7)], 1 + rng.below(4))
+  List.filled_by(count, i => ((at + i * stride) % 5, model.year + rng.below(16)))
+}
+
+// Usually that of an open move.
+fn random_move_id(model: Model, edit rng: random.Rng) -> Int {
+  ids = model.moves.keys() + [model.last_move_id]
+  ids[rng.below(ids.size)]
 }
 
 // The surveyor saves `corrected`, and confirms it if they're asked and `insists`.
@@ -247,6 +331,11 @@ fn terms_of(largest: Int, regrowth: Int) -> Terms {
 fn pass_a_year(edit here: Village, edit model: Model) {
   move_clock(365 * day)
   (here.sanna, here.aino, here.eero) = (signed_in("Sanna"), signed_in("Aino"), signed_in("Eero"))
+  (next, patches) = (model.year + 1, copy model.patches)
+  model.moves.retain((_, move) => move.years.all(((at, year)) => {
+    year >= next and not (patches[at].has_cut_to_come() and (patches[at].planned else 0) <= next)
+  }))
+
   for edit patch in model.patches {
     if patch.planned == model.year { (patch.felled, patch.planned) = (model.year, none) }
   }
@@ -264,6 +353,7 @@ fn expect_same(here: Village, model: Model) {
     expect stand.planned.map(year => Int(year)) == patch.planned
   }
 
+  expect shown.moves.keys().sorted() == model.moves.keys().sorted()
   expect shown.plan.borders.size * 2 == model.touching.size
   expect shown.plan.borders.all(((a, b)) => model.touching.has((a - 1, b - 1)))
 }
@@ -296,16 +386,16 @@ fn start_with(here: Village) -> Model {
 }
 
 test "the server agrees with a plain model, as the years go by" (seed: u32) with scenarios {
-  set_time_limit(2m)
+  set_time_limit(4m)
   play(() => {
     var here = village(), rng = random.new(seed)
     var model = start_with(here)
-    for _ in 0..120 {
+    for _ in 0..180 {
       at = rng.below(5)
       owner = if rng.below(8) == 0 { rng.below(2) } else { model.patches[at].owner }
-      (was, year) = (copy model.patches[at], model.year)
+      (was, year, step) = (copy model.patches, model.year, rng.below(31))
       unmade: Year? = [none, Year(year - 1), Year(year), Year(year)][rng.below(4)]
-      match rng.below(21) {
+      match step {
         0..=6 => choose(here, edit model, owner, at, model.year - 1 + rng.below(10), unmade)
         7 => choose(here, edit model, owner, at, model.year + 48 + rng.below(3), unmade)
         8 => withdraw(here, edit model, owner, at, unmade)
@@ -316,11 +406,30 @@ test "the server agrees with a plain model, as the years go by" (seed: u32) with
         13..=14 => change_terms(here, edit model, 300 + 100 * rng.below(3), 2 + rng.below(6))
         15..=17 => choose(here, edit model, owner, at, model.year, unmade)
         18..=19 => mark(here, edit model, owner, at)
-        else => pass_a_year(edit here, edit model)
+        20 => pass_a_year(edit here, edit model)
+        21..=26 => {
+          years = random_years(model, at, edit rng)
+          propose_move(here, edit model, owner, years, unmade)
+        }
+        27..=29 => {
+          id = random_move_id(model, edit rng)
+          agree(here, edit model, owner, id, unmade)
+        }
+        else => {
+          id = random_move_id(model, edit rng)
+          turn_down(here, edit model, owner, id)
+        }
+      }
+
+      if model.year == year {
+        for id in model.lapse(was) {
+          expect latest_entry(here).contains("'s joint move {id} ")
+            or latest_entry(here).contains("'s joint move {id},")
+        }
       }
 
       expect_same(here, model)
-      if model.year == year { expect_logged(here, was, model.patches[at]) }
+      if step < 20 { expect_logged(here, was[at], model.patches[at]) }
     }
   })
 }
