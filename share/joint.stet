@@ -1,6 +1,7 @@
 // A joint move gives several stands new years at once. The page previews one with these functions,
 // and the server decides with them.
-import ./limit { Objection }
+import ./clearings { Clearing }
+import ./limit { Objection, is_within_limit, keeps_limit }
 import ./plan { Plan, Stand, Terms, Year }
 
 pub const max_moved_stands = 10
@@ -68,7 +69,7 @@ pub fn with_years(plan: Plan, shifts: Shifts) -> Plan {
 
   var stands = Map<Int, Stand>()
   for id, stand in plan.stands { stands[id] = shifted(stand, shifts.get(id)?.to) }
-  Plan { stands, borders: plan.borders }
+  Plan { stands, borders: copy plan.borders }
 }
 
 fn shifted(stand: Stand, to: Year?) -> Stand {
@@ -78,24 +79,68 @@ fn shifted(stand: Stand, to: Year?) -> Stand {
 // With all of the move's years in place, each fits as a single choice has to.
 pub spec fn fits(plan: Plan, terms: Terms, this_year: Year, shifts: Shifts) -> Bool {
   every id, shift in shifts {
-    limit.fits(with_years(plan, shifts), terms, this_year, id, shift.to)
+    limit.is_timely(plan, terms, this_year, id, shift.to)
+      and keeps_limit(with_years(plan, shifts), terms, id)
   }
 }
 
 // The first stand whose new year doesn't fit, and why, or none if they all do.
 pub fn objection(plan: Plan, terms: Terms, this_year: Year, shifts: Shifts) -> (Int, Objection)? {
   claim (result is none) == fits(plan, terms, this_year, shifts)
-  claim if result is some((id, reason)) {
-    shifts.get(id) is some(shift)
-      and limit.objection(with_years(plan, shifts), terms, this_year, id, shift.to) == reason
-  }
+  claim if result is some((id, _)) { shifts.has(id) }
 
-  moved = with_years(plan, shifts)
   for id, shift in shifts {
-    if limit.objection(moved, terms, this_year, id, shift.to) is some(reason) {
+    if limit.objection_to_timing(plan, terms, this_year, id, shift.to) is some(reason) {
       return (id, reason)
     }
   }
 
+  (moved, ids) = (with_years(plan, shifts), shifts.keys())
+  var within = Set<(Int, Int)>()
+  for at, id in ids {
+    invariant are_within(moved, terms, within)
+    invariant every done in ids[..at] { keeps_limit(moved, terms, done) }
+
+    if first_breach(moved, terms, id, ids, edit within) is some(clearing) {
+      return (id, :too_large(clearing))
+    }
+  }
+
   none
+}
+
+// As in limit.stet, but a clearing that several of `ids` share is only found once. `within` has
+// each stand and year that's known to be within the limit.
+fn first_breach(
+  plan: Plan,
+  terms: Terms,
+  id: Int,
+  ids: [Int],
+  edit within: Set<(Int, Int)>,
+) -> Clearing? {
+  proved require are_within(plan, terms, within)
+  claim are_within(plan, terms, within)
+  claim (result is none) == keeps_limit(plan, terms, id)
+
+  start = try plan.stands.get(id)?.planned
+  for year in start..start + terms.regrowth_years {
+    invariant are_within(plan, terms, within)
+    invariant every earlier in start..year { is_within_limit(plan, terms, id, earlier) }
+
+    if within.has((id, year)) { continue }
+    clearing = clearings.around(plan, id, year, terms.regrowth_years)
+    proof limit.whole_clearing_decides(plan, terms, year, clearing)
+    if clearing.area > terms.largest_clearing { return clearing }
+    for other in ids {
+      invariant are_within(plan, terms, within)
+
+      if clearing.stand_ids.has(other) { within.add((other, year)) }
+    }
+  }
+
+  none
+}
+
+spec fn are_within(plan: Plan, terms: Terms, within: Set<(Int, Int)>) -> Bool {
+  every (id, year) in within { is_within_limit(plan, terms, id, year) }
 }

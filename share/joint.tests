@@ -1,4 +1,4 @@
-import ./plan { in_a_row, stand }
+import ./plan { DrawnStand, Small, drawn_plan, in_a_row, stand }
 
 const terms = Terms { largest_clearing: 4.0, regrowth_years: 10 }
 
@@ -45,4 +45,21 @@ test "a move goes by its stands' owners, years and last fellings, and by nothing
   )
 
   expect not are_current(in_a_row([changed]), shifts)
+}
+
+test "a move is refused just when one of its years would be, with the others in place" (
+  drawn: List<DrawnStand>,
+  wishes: List<(Small, Small)>,
+) {
+  forest = drawn_plan(drawn)
+  years = wishes
+    .filter(((id, _)) => forest.stands.has(id))
+    .map(((id, wait)) => (Int(id), 2033 + 2 * wait))
+  (shifts, brief) = (shifts_of(forest, years), Terms { ..terms, regrowth_years: 4 })
+  moved = with_years(forest, shifts)
+  if objection(forest, brief, 2030, shifts) is some((id, reason)) {
+    expect limit.objection(moved, brief, 2030, id, shifts[id].to) == reason
+  } else {
+    expect shifts.all((id, shift) => limit.objection(moved, brief, 2030, id, shift.to) is none)
+  }
 }

@@ -84,19 +84,32 @@ pub fn objection(plan: Plan, terms: Terms, this_year: Year, id: Int, year: Year)
     some(:too_large(clearing)) => first_breach(with_year(plan, id, year), terms, id) == clearing
   }
 
-  if year < this_year { return :has_passed }
-  if year >= this_year + years_ahead { return :too_far_ahead }
-  if plan.stands.get(id)?.felled is some(felled) and year < felled + terms.regrowth_years {
-    return :still_open(felled + terms.regrowth_years - 1)
-  }
-
+  if objection_to_timing(plan, terms, this_year, id, year) is some(reason) { return reason }
   :too_large(try first_breach(with_year(plan, id, year), terms, id))
 }
 
+// The reasons that don't depend on any other stand.
+pub fn objection_to_timing(
+  plan: Plan,
+  terms: Terms,
+  this_year: Year,
+  id: Int,
+  year: Year,
+) -> Objection? {
+  if year < this_year { return :has_passed }
+  if year >= this_year + years_ahead { return :too_far_ahead }
+  felled = try plan.stands.get(id)?.felled
+  if year >= felled + terms.regrowth_years { return none }
+  :still_open(felled + terms.regrowth_years - 1)
+}
+
 pub spec fn fits(plan: Plan, terms: Terms, this_year: Year, id: Int, year: Year) -> Bool {
+  is_timely(plan, terms, this_year, id, year) and keeps_limit(with_year(plan, id, year), terms, id)
+}
+
+pub spec fn is_timely(plan: Plan, terms: Terms, this_year: Year, id: Int, year: Year) -> Bool {
   0 <= year - this_year < years_ahead
     and (if plan.stands.get(id)?.felled is some(felled) { year - felled >= terms.regrowth_years })
-    and keeps_limit(with_year(plan, id, year), terms, id)
 }
 
 pub fn years_that_fit(plan: Plan, terms: Terms, this_year: Year, id: Int) -> List<Year> {

@@ -9,7 +9,7 @@ import ./roles { Role }
 
 // A forest starts out empty, and in its surveyor's own name.
 pub fn may_start(new: Forest, user_id: Str, rank: Int) -> Bool {
-  rank >= Role.surveyor.rank() and new == Forest { name: new.name, surveyor_id: user_id }
+  rank >= Role.surveyor.rank() and new == Forest { name: new.name, surveyor_id: user_id, moves: Map(), last_move_id: 0 }
 }
 
 pub fn may_delete(was: Forest, user_id: Str, rank: Int) -> Bool {

@@ -110,7 +110,26 @@ async function run() {
   await own("years/choose", { year: this_year });
   await own("years/mark_made");
   assert.equal((await seen()).felled, this_year);
+
+  // A joint move has up to ten stands, each of which is checked against the whole forest.
+  const move = async (ids, yearOf, more) => {
+    const now = new Map((await call("forests/one", { id })).plan.stands);
+    const shifts = ids.map((it) => {
+      return [it, { owner_id: me, felled: null, from: now.get(it).planned, to: yearOf(it) }];
+    });
+    return call("moves/propose", { id, shifts, ...more });
+  };
+  const ten = [1, 2, 3, 4, 5, 6, 7, 8, 9, 10];
+  await refused(() => move([...ten, 11], () => this_year + 2), /2 to 10 stands/);
+  await refused(() => move(ten, (it) => this_year + (it < 10 ? 2 : 50)), /doesn't fit stand 10/);
+  await move(ten, () => this_year);
+  await refused(() => move(ten, () => this_year + 2), /hasn't been made/);
+  await move(ten, () => this_year + 2, { unmade_cut: this_year });
+  const moved = new Map((await call("forests/one", { id })).plan.stands);
+  assert(ten.every((it) => moved.get(it).planned === this_year + 2));
   console.log("The slowest of each call, in milliseconds:", slowest);
+
+  console.log(`One check took ${oneCheck} ms, and the refusals:`, refusals.map((it) => it.ms));
 
   // Every save in every forest waits for a refusal, and one can be asked for again and again. So
   // none may take much longer than it does to check and save one year.
