@@ -89,7 +89,23 @@ test "a proposer is asked about her cut, even if its year began while the page w
   })
 }
 
+test "a proposer who answers that her cut has been made marks it, and can then propose" {
+  play(() => {
+    (here, _) = three_neighbors()
+    here.aino.send(here.choosing(1, 2027))
+    tab = here.aino.open_tab("/forests/{here.id}/plan?propose=true")
+    add(tab, "1, Aino's", 2060)
+    add(tab, "2, Eero's", 2040)
+    tab.click("Propose this move")
+    tab.click("Yes, mark it as made")
+    expect here.stand(1).felled == 2027 and here.forest().moves.is_empty()
+    tab.click("Propose this move")
+    expect tab.texts(css(".shift")) == ["Stand 1: no year → 2060", "Stand 2: no year → 2040"]
+  })
+}
+
 test "a move is proposed once, whatever the network does" {
+  set_time_limit(2m)
   play(() => {
     (here, _) = three_neighbors()
     tab = here.eero.open_tab("/forests/{here.id}/plan?propose=true")

@@ -65,24 +65,27 @@ pub view MoveQuestions(forest: ShownForest, shifts: Shifts, on.confirm: Year, on
   live ids = forest.plan.in_order(joint.due_cuts(shifts, forest.my_id, @cut))
   var answered = 0
 
-  fn answer(id: Int, stand: Stand, is_made: Bool) {
-    if is_made {
-      on.close()
-      await mark(forest.id, id, calls.Seen.of(stand))
-    } else if @answered + 1 < @ids.size {
-      @answered += 1
-    } else {
-      await on.confirm(@cut)
-    }
-  }
-
   if @ids.get(@answered) is some(id) and forest.plan.stands.get(id) is some(stand) {
-    <QuestionDialog
+    <MoveQuestion
       key={id}
+      forest={forest}
+      id={id}
       stand={stand}
       question={Question { cut: @cut, planned: shifts[id].to }}
-      on.answer={await answer(id, stand, value)}
+      on.confirm={if @answered + 1 < @ids.size { @answered += 1 } else { await on.confirm(@cut) }}
       on.close={on.close()}
     />
   }
+}
+
+view MoveQuestion(forest: ShownForest, id: Int, stand: Stand, question: Question, on.confirm, on.close) {
+  live decision = calls.deciding_on(stand)
+
+  fn answer(is_made: Bool) {
+    if not is_made { return await on.confirm() }
+    await mark(forest.id, id, @decision.seen)
+    await on.close()
+  }
+
+  <QuestionDialog stand={stand} question={question} on.answer={await answer(value)} on.close={on.close()}/>
 }
