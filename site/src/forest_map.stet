@@ -133,7 +133,11 @@ view Marker(forest: ShownForest, stand: Stand, patch: Patch, frame: Frame) {
 pub view AreaTags(forest: ShownForest, drawing: Sketch, clearings: List<Clearing>, frame: Frame) {
   for tag in labels.tags(forest.plan, drawing, clearings, frame) {
     <g transform="translate({tag.at.x} {tag.at.y}) scale({text_scale(frame)})">
-      <g class="area-tag" class.over={forest.is_over_limit(tag.area)} class.cramped={tag.is_cramped}>
+      <g
+        class="area-tag"
+        class.over={forest.is_over_limit(tag.area)}
+        class.cramped={tag.is_cramped}
+      >
         half = labels.half_tag_width(tag.area)
         <rect x={-half} y="-10" width={2 * half} height="20" rx="4"/>
         <text y="4.5">{wording.hectares(tag.area)}</text>

@@ -60,7 +60,9 @@ pub view QuestionDialog(stand: Stand, question: Question, on.answer: Bool, on.cl
 // given that year if none has been made. One that has is marked, and that ends the questions.
 pub view MoveQuestions(forest: ShownForest, shifts: Shifts, on.confirm: Year, on.close) {
   // This year is the earliest that a cut can have, and may have begun while the page was open.
-  live cut = shifts.filter_map((_, it) => if it.owner_id == forest.my_id { it.from } else { none }).min()
+  live cut = shifts
+      .filter_map((_, it) => if it.owner_id == forest.my_id { it.from } else { none })
+      .min()
     else forest.this_year
   live ids = forest.plan.in_order(joint.due_cuts(shifts, forest.my_id, @cut))
   var answered = 0
@@ -78,7 +80,14 @@ pub view MoveQuestions(forest: ShownForest, shifts: Shifts, on.confirm: Year, on
   }
 }
 
-view MoveQuestion(forest: ShownForest, id: Int, stand: Stand, question: Question, on.confirm, on.close) {
+view MoveQuestion(
+  forest: ShownForest,
+  id: Int,
+  stand: Stand,
+  question: Question,
+  on.confirm,
+  on.close,
+) {
   live decision = calls.deciding_on(stand)
 
   fn answer(is_made: Bool) {
@@ -87,5 +96,10 @@ view MoveQuestion(forest: ShownForest, id: Int, stand: Stand, question: Question
     await on.close()
   }
 
-  <QuestionDialog stand={stand} question={question} on.answer={await answer(value)} on.close={on.close()}/>
+  <QuestionDialog
+    stand={stand}
+    question={question}
+    on.answer={await answer(value)}
+    on.close={on.close()}
+  />
 }

@@ -85,7 +85,11 @@ pub view MoveForm(forest: ShownForest, edit wishes: Wishes, on.show: Int, on.clo
         disabled={@missing is not none or @why_not is not none}
         on.click={await propose(@shifts)}
       >
-        if @missing is none and @others.is_empty() { "Save these years" } else { "Propose this move" }
+        if @missing is none and @others.is_empty() {
+          "Save these years"
+        } else {
+          "Propose this move"
+        }
       </button>
       <button class="ghost" on.click={on.close()}>"Cancel"</button>
     </div>
@@ -147,7 +151,11 @@ view WishRow(forest: ShownForest, stand: Stand, year: Year?, on.change: Year?) {
         if stand.cut_to_come() is some(from) { " · now {from}" } else { " · no year yet" }
       </small>
     </div>
-    <select aria-label="New year for stand {stand.number}" value={year} on.change={on.change(value)}>
+    <select
+      aria-label="New year for stand {stand.number}"
+      value={year}
+      on.change={on.change(value)}
+    >
       <option value="">"Choose…"</option>
       for choice in @choices key choice {
         <option value="{choice}" disabled={choice == stand.cut_to_come()}>"{choice}"</option>

@@ -18,7 +18,11 @@ fn answer_to_moves(forest: ShownForest) -> NextStep? {
   id = try ids.first()
   address: Href = "/forests/{forest.id}/moves#move-{id}"
   if ids.size > 1 {
-    return NextStep { text: "{ids.size} joint moves need your answer.", button: "See the moves", address }
+    return NextStep {
+      text: "{ids.size} joint moves need your answer.",
+      button: "See the moves",
+      address,
+    }
   }
 
   proposer = forest.owner_name(forest.moves[id].proposer_id)

@@ -19,7 +19,8 @@ import ./sketch { Sketch }
 import ./stand_panel { OwnStands, StandPanel }
 import ./timeline { Timeline }
 
-// The year, the picked stand and the joint move that's being previewed are kept in the address, so a link shows a neighbor the same thing.
+// The year, the picked stand and the joint move that's being previewed are kept in the address, so
+// a link shows a neighbor the same thing.
 view PlanScreen(
   id: Text,
   edit year: Int? = none,
@@ -34,20 +35,38 @@ view PlanScreen(
     if @forest.plan.stands.is_empty() {
       <p class="empty">"The map appears here once the surveyor has recorded some stands."</p>
     } else {
-      <Planner forest={@forest} year={edit @year} picked={edit @stand} move_id={edit @move} is_proposing={edit @propose}/>
+      <Planner
+        forest={@forest}
+        year={edit @year}
+        picked={edit @stand}
+        move_id={edit @move}
+        is_proposing={edit @propose}
+      />
     }
   </ForestFrame>
 }
 
-view Planner(forest: ShownForest, edit year: Int?, edit picked: Int?, edit move_id: Int?, edit is_proposing: Bool) {
+view Planner(
+  forest: ShownForest,
+  edit year: Int?,
+  edit picked: Int?,
+  edit move_id: Int?,
+  edit is_proposing: Bool,
+) {
   // The year that the picked stand's owner is trying. All but the stand's own panel show the forest
   // as if it were saved.
   var trial: Year? = none
   live move = if @picked is none and @move_id is some(id) { forest.moves.get(id) } else { none }
 
-  // The joint move that the user is putting together. That, or an open one, is shown in the same way.
+  // The joint move that the user is putting together. That, or an open one, is shown in the same
+  // way.
   var wishes: Wishes = Map()
-  live shifts = if @is_proposing { some(move_form.shifts_for(forest.plan, @wishes)) } else { @move?.shifts }
+  live shifts = if @is_proposing {
+    some(move_form.shifts_for(forest.plan, @wishes))
+  } else {
+    @move?.shifts
+  }
+
   live preview = if @shifts is some(moved) {
     ShownForest { ..forest, plan: joint.with_years(forest.plan, moved) }
   } else {
@@ -101,7 +120,13 @@ view Planner(forest: ShownForest, edit year: Int?, edit picked: Int?, edit move_
           on.show={@year = value}
         />
       }
-      <PlanMap forest={@preview} drawing={@drawing} clearings={@clearings} marked={@marked} on.pick={pick(value)}/>
+      <PlanMap
+        forest={@preview}
+        drawing={@drawing}
+        clearings={@clearings}
+        marked={@marked}
+        on.pick={pick(value)}
+      />
       <Legend forest={forest} has_links={not @drawing.links.is_empty()}/>
     </section>
     <aside class="stack">
@@ -169,7 +194,13 @@ view YearStepper(year: Int, first: Int, last: Int, is_trial: Bool, on.show: Int)
   </div>
 }
 
-view PlanMap(forest: ShownForest, drawing: Sketch, clearings: List<Clearing>, marked: List<Int>, on.pick: Int) {
+view PlanMap(
+  forest: ShownForest,
+  drawing: Sketch,
+  clearings: List<Clearing>,
+  marked: List<Int>,
+  on.pick: Int,
+) {
   live frame = drawing.frame(20.0)
 
   <div class="map fitted">

@@ -104,7 +104,13 @@ pub view YearPicker(
     <MarkButton forest={forest} id={id} stand={stand}/>
   </div>
   if @trial is some(year) and @objection is some(:too_large(_)) {
-    <WaysToMakeRoom forest={forest} terms={terms} id={id} year={year} on.propose={on.propose(value)}/>
+    <WaysToMakeRoom
+      forest={forest}
+      terms={terms}
+      id={id}
+      year={year}
+      on.propose={on.propose(value)}
+    />
   }
   if @question is some(asked) {
     <QuestionDialog
@@ -174,7 +180,9 @@ view WaysToMakeRoom(forest: ShownForest, terms: Terms, id: Int, year: Year, on.p
       <p class="muted">"Or make room for {year} with a joint move:"</p>
       for way in @found {
         stand = wording.stands_by_owner(forest.plan, forest.owners, [way.stand_id])
-        <button on.click={on.propose(Map.of_pairs([(id, some(year)), (way.stand_id, some(way.to))]))}>
+        <button
+          on.click={on.propose(Map.of_pairs([(id, some(year)), (way.stand_id, some(way.to))]))}
+        >
           "Move {stand} from {way.from} to {way.to}"
         </button>
       }
