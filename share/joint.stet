@@ -78,10 +78,10 @@ fn shifted(stand: Stand, to: Year?) -> Stand {
 
 // With all of the move's years in place, each fits as a single choice has to.
 pub spec fn fits(plan: Plan, terms: Terms, this_year: Year, shifts: Shifts) -> Bool {
-  every id, shift in shifts {
-    limit.is_timely(plan, terms, this_year, id, shift.to)
-      and keeps_limit(with_years(plan, shifts), terms, id)
-  }
+  (every id, shift in shifts { limit.is_timely(plan, terms, this_year, id, shift.to) })
+    and if with_years(plan, shifts) returns moved {
+      every id, _ in shifts { keeps_limit(moved, terms, id) }
+    }
 }
 
 // The first stand whose new year doesn't fit, and why, or none if they all do.

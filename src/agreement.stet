@@ -8,9 +8,12 @@ import /share/shown_forest { Proposal }
 import /share/wording
 import ./access
 import ./forest { Forest }
-import ./state { State }
+import ./state { Author, State, follows_rules, is_logged_as }
 
 export mutation propose(edit db: State, edit tx: Tx, id: Text, terms: Terms) {
+  claim if succeeds { follows_rules(old db, db, Author.of(tx)) }
+  claim if succeeds { is_logged_as(old db, db, id, tx.user_id) }
+
   var saved = access.forest_to_change(db, tx, id, :propose)
   if saved.proposal is not none {
     fail calls.invalid("There's already a proposal. That has to be settled first.")
@@ -29,6 +32,9 @@ export mutation propose(edit db: State, edit tx: Tx, id: Text, terms: Terms) {
 
 // `seen` is what the owner was reading, so they can't agree to a proposal that has replaced it.
 export mutation agree(edit db: State, edit tx: Tx, id: Text, seen: Seen<Terms>) {
+  claim if succeeds { follows_rules(old db, db, Author.of(tx)) }
+  claim if succeeds { is_logged_as(old db, db, id, tx.user_id) }
+
   var saved = access.forest_to_change(db, tx, id, :agree)
   add_agreement(edit saved, open_proposal(saved, seen), tx.user_id)
   db.save_forest(edit tx, id, saved, deed("agreed to", seen.value, saved))

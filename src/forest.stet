@@ -26,6 +26,7 @@ pub data Forest {
 
 pub fn Forest.as_of(self, this_year: Year) -> Forest {
   claim identical(result, Forest { ..self, plan: @plan.as_of(this_year), moves: result.moves })
+  claim result.has_lasting_moves(self, this_year)
 
   moves = @moves.filter((_, move) => not move.has_expired(this_year))
   Forest { ..self, plan: @plan.as_of(this_year), moves }.without_lapsed_moves()
@@ -33,7 +34,39 @@ pub fn Forest.as_of(self, this_year: Year) -> Forest {
 
 // A move lapses when one of its stands is no longer as it was.
 pub fn Forest.without_lapsed_moves(self) -> Forest {
+  claim identical(result, Forest { ..self, moves: result.moves })
+  claim result.has_moves_that_stand(self)
+
   Forest { ..self, moves: @moves.filter((_, move) => joint.are_current(@plan, move.shifts)) }
+}
+
+// These are the moves of `earlier` whose stands are as they found them.
+pub spec fn Forest.has_moves_that_stand(self, earlier: Forest) -> Bool {
+  opaque
+  every id: Int {
+    if earlier.moves.get(id) is some(move) and rules.still_stands(move, @plan) {
+      identical(@moves.get(id), some(move))
+    } else {
+      not @moves.has(id)
+    }
+  }
+}
+
+// Of those, a move outlasts a New Year just if no new year of its has passed, and no old one has
+// begun.
+pub spec fn Forest.has_lasting_moves(self, earlier: Forest, this_year: Year) -> Bool {
+  opaque
+  every id: Int {
+    if earlier.moves.get(id) is some(move)
+        and rules.still_stands(move, @plan)
+        and (move.proposed_in == this_year or every _, shift in move.shifts {
+          shift.to >= this_year and (if shift.from is some(from) { from > this_year })
+        }) {
+      identical(@moves.get(id), some(move))
+    } else {
+      not @moves.has(id)
+    }
+  }
 }
 
 pub fn no_such_stand() -> calls.CallError { calls.not_found("That stand has been removed.") }

@@ -3,7 +3,7 @@
 import /share/breaches { is_cut_over, is_cut_too_soon }
 import /share/clearings { are_joined }
 import /share/limit { is_at_most, is_within_limit, keeps_limit }
-import /share/plan { Plan, RegrowthYears, Terms, leaves_open }
+import /share/plan { Plan, RegrowthYears, Stand, Terms, leaves_open }
 import ./roles { Role }
 import ./rules { Change }
 
@@ -102,7 +102,8 @@ spec fn is_only_an_owner(change: Change) -> Bool {
 }
 
 // Ground that this year's cut may have opened stays open in the plan until it has grown back,
-// whoever does what to the stand, unless they confirm that it hasn't been cut.
+// whoever does what to the stand, unless they confirm that it hasn't been cut, or save a joint move
+// that its owner has agreed to. The next claim says what that agreement took.
 pub proof fn no_fresh_clearing_is_hidden(
   change: Change,
   id: Int,
@@ -115,8 +116,47 @@ pub proof fn no_fresh_clearing_is_hidden(
     and (was.felled else 0) <= change.this_year
 
   require change.now.plan.stands.has(id) and not change.confirmed.uncut_ids.has(id)
+  require every _, move in change.was.moves {
+    not (move.shifts.get(id) is some(shift)
+      and move.agreed_ids.has(shift.owner_id)
+      and change.saves(move))
+  }
+
   require change.this_year <= year < change.this_year + regrowth
   claim change.now.plan.is_open(id, year, regrowth)
+}
+
+// Nobody comes to have agreed to a move but by their own act, in which they confirm each of their
+// cuts for this year. A cut's year can't begin after that, since the move would lapse.
+pub proof fn no_agreement_is_made_up(change: Change, move_id: Int, owner_id: Text, id: Int) {
+  require change.answers_only_for_self()
+  require change.now.moves.get(move_id) is some(move) and move.agreed_ids.has(owner_id)
+  require not (change.was.moves.get(move_id) is some(open) and open.agreed_ids.has(owner_id))
+  claim owner_id == change.user_id
+  claim if change.now.moves.get(move_id)?.shifts.get(id) is some(shift) {
+    shift.owner_id != owner_id
+      or shift.from != change.this_year
+      or change.confirmed.uncut_ids.has(id)
+  }
+}
+
+// A stand only gets a year from someone else if its owner has agreed to a move that gives it just
+// that year. Each other stand of that move then gets its year too, and its owner has agreed as
+// well.
+pub proof fn no_owner_is_moved_unasked(change: Change, id: Int, was: Stand, now: Stand) {
+  require change.respects_owners_years()
+  require change.was.plan.stands.get(id) == was and change.now.plan.stands.get(id) == now
+  require now.planned != was.planned and now.planned is not none and was.owner_id != change.user_id
+  claim any _, move in change.was.moves {
+    move.shifts.get(id)?.to == now.planned
+      and move.agreed_ids.has(was.owner_id)
+      and every other, shift in move.shifts {
+        change.was.plan.stands.get(other) is some(stand)
+          and stand.cut_to_come() == shift.from
+          and (stand.owner_id == change.user_id or move.agreed_ids.has(stand.owner_id))
+          and change.now.plan.stands.get(other)?.planned == shift.to
+      }
+  }
 }
 
 // Only an owner's own act, or their agreement to just those terms, binds them to new ones.

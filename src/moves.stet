@@ -9,8 +9,9 @@ import ./access
 import ./account
 import ./forest { Forest }
 import ./forests
-import ./rules { Confirmed }
-import ./state { State }
+import ./rules
+import ./rules { Change, Confirmed }
+import ./state { Author, State, follows_rules, is_logged_as, is_one_logged_edit }
 import ./years
 
 const max_open_proposals = 5
@@ -24,15 +25,36 @@ export mutation propose(
   shifts: Shifts,
   unmade_cut: Year? = none,
 ) -> Int {
+  claim if succeeds { follows_rules(old db, db, Author.of(tx)) }
+  claim if succeeds { is_logged_as(old db, db, id, tx.user_id) }
+
+  // The plan only changes if all of the stands are the proposer's.
+  claim if succeeds {
+    as_found(old db, old tx, id) is some(was)
+      and db.stored(id) is some(now)
+      and if shifts.all((_, shift) => shift.owner_id == tx.user_id) {
+        identical(now.plan, joint.with_years(was.plan, shifts))
+      } else {
+        identical(now.plan, was.plan) and now.moves.get(result)?.shifts == shifts
+      }
+  }
+
+  claim before State.save_confirmed(_, at, _, _, _, given) {
+    is_owners_word(given, unmade_cut, at.now)
+  }
+
   var saved = access.forest_to_change(db, tx, id, :propose_move(shifts.keys()))
   this_year = year_in_finland(tx.now)
   move = JointMove { proposer_id: tx.user_id, proposed_in: this_year, shifts }
   check_proposal(saved, move)
   check_fit(db, saved, this_year, shifts)
   confirmed = check_unmade(saved, move, tx.user_id, this_year, unmade_cut)
+  spec was = saved
   saved.last_move_id += 1
   move_id = saved.last_move_id
+  if saved.moves.has(move_id) { panic("no move has an id beyond the last") }
   add_agreement(edit saved, move_id, move, tx.user_id)
+  proof agreeing_is_allowed(change_by(tx, was, saved, confirmed), move_id, move)
   db.save_confirmed(edit tx, id, saved, agreement("proposed", db, saved, move_id, move), confirmed)
   move_id
 }
@@ -44,21 +66,61 @@ export mutation agree(
   move_id: Int,
   unmade_cut: Year? = none,
 ) {
+  claim if succeeds { follows_rules(old db, db, Author.of(tx)) }
+  claim if succeeds { is_logged_as(old db, db, id, tx.user_id) }
+
+  // The last agreement saves all of the years, and any other saves none.
+  claim if succeeds {
+    as_found(old db, old tx, id) is some(was)
+      and was.moves.get(move_id) is some(move)
+      and db.stored(id) is some(now)
+      and if move.is_settled_by(tx.user_id) {
+        identical(now.plan, joint.with_years(was.plan, move.shifts)) and not now.moves.has(move_id)
+      } else {
+        identical(now.plan, was.plan)
+      }
+  }
+
+  claim if as_found(old db, old tx, id) returns some(was) and was.moves.get(move_id) is some(move) {
+    (user_id, this_year) = (old tx.user_id, year_in_finland(old tx.now))
+    succeeds
+      == (move.awaits(user_id)
+        and (unmade_cut == this_year or joint.due_cuts(move.shifts, user_id, this_year).is_empty())
+        and (not move.is_settled_by(user_id) or fits(was, this_year, move.shifts)))
+  }
+
+  claim before State.save_confirmed(_, at, _, _, _, given) {
+    is_owners_word(given, unmade_cut, at.now)
+  }
+
   var saved = access.forest_to_change(db, tx, id, :answer_move(move_id))
   (move, this_year) = (open_move(saved, move_id), year_in_finland(tx.now))
   if move.agreed_ids.has(tx.user_id) { fail calls.invalid("You've already agreed to this move.") }
   if move.is_settled_by(tx.user_id) { check_fit(db, saved, this_year, move.shifts) }
   confirmed = check_unmade(saved, move, tx.user_id, this_year, unmade_cut)
+  spec was = saved
   add_agreement(edit saved, move_id, move, tx.user_id)
+  proof agreeing_is_allowed(change_by(tx, was, saved, confirmed), move_id, move)
   db.save_confirmed(edit tx, id, saved, agreement("agreed to", db, saved, move_id, move), confirmed)
 }
 
 // One of its owners declines the move, or its proposer withdraws it.
 export mutation turn_down(edit db: State, edit tx: Tx, id: Text, move_id: Int) {
+  claim if succeeds { follows_rules(old db, db, Author.of(tx)) }
+  claim if succeeds { is_one_logged_edit(old db, db, id, Author.of(tx)) }
+  claim if succeeds {
+    as_found(old db, old tx, id) is some(was)
+      and db.stored(id) is some(now)
+      and identical(now.plan, was.plan)
+      and not now.moves.has(move_id)
+  }
+
   var saved = access.forest_to_change(db, tx, id, :answer_move(move_id))
   move = open_move(saved, move_id)
   verb = if move.proposer_id == tx.user_id { "withdrew" } else { "declined" }
+  spec was = saved
   saved.moves.swap_remove(move_id)
+  proof ending_is_allowed(change_by(tx, was, saved, Confirmed {}), move_id)
   db.save_forest(edit tx, id, saved, deed(verb, saved, move_id, move))
 }
 
@@ -92,6 +154,8 @@ fn check_proposal(saved: Forest, move: JointMove) {
 }
 
 fn check_fit(db: State, saved: Forest, this_year: Year, shifts: Shifts) {
+  claim succeeds == fits(saved, this_year, shifts)
+
   terms = saved.terms else fail calls.invalid("The owners have to agree on the limit first.")
   (id, reason) = joint.objection(saved.plan, terms, this_year, shifts) else return
   why = wording.misfit(saved.plan, terms, forests.owners_of(db, saved), id, shifts[id].to, reason)
@@ -106,6 +170,10 @@ fn check_unmade(
   this_year: Year,
   unmade_cut: Year?,
 ) -> Confirmed {
+  claim if succeeds {
+    identical(result.uncut_ids, joint.due_cuts(move.shifts, owner_id, this_year))
+  }
+
   uncut_ids = joint.due_cuts(move.shifts, owner_id, this_year)
   if uncut_ids.first() is some(id) and unmade_cut != this_year {
     fail years.may_be_made(saved.stand(id), this_year)
@@ -116,6 +184,8 @@ fn check_unmade(
 
 // The last agreement saves all of the years, and ends the move.
 fn add_agreement(edit saved: Forest, move_id: Int, take move: JointMove, owner_id: Str) {
+  claim has_agreement(old saved, saved, move_id, old move, owner_id)
+
   if move.is_settled_by(owner_id) {
     saved.plan = joint.with_years(saved.plan, move.shifts)
     saved.moves.swap_remove(move_id)
@@ -143,4 +213,109 @@ fn agreement(verb: Str, db: State, saved: Forest, move_id: Int, move: JointMove)
   }
 
   text
+}
+
+// ## For the claims above
+
+spec fn fits(saved: Forest, this_year: Year, shifts: Shifts) -> Bool {
+  saved.terms is some(terms) and joint.fits(saved.plan, terms, this_year, shifts)
+}
+
+// An owner confirms no broken cut, and only calls cuts unmade if they've said so of this year's.
+spec fn is_owners_word(given: Confirmed, unmade_cut: Year?, now: Moment) -> Bool {
+  given.broken.is_empty() and (given.uncut_ids.is_empty() or unmade_cut == year_in_finland(now))
+}
+
+// The forest as it is this year, if the caller is in it.
+fn as_found(db: State, tx: Tx, id: Str) -> Forest? {
+  (try access.visible_forest(db, tx.user_id, tx.role, id)).as_of(year_in_finland(tx.now))
+}
+
+// ## Proofs
+
+fn change_by(tx: Tx, was: Forest, now: Forest, confirmed: Confirmed) -> Change {
+  Change {
+    was,
+    now,
+    user_id: tx.user_id,
+    rank: tx.role,
+    this_year: year_in_finland(tx.now),
+    confirmed,
+  }
+}
+
+// `now` is `was` with that owner's agreement to the move.
+spec fn has_agreement(
+  was: Forest,
+  now: Forest,
+  move_id: Int,
+  move: JointMove,
+  owner_id: Str,
+) -> Bool {
+  identical(now, Forest { ..was, plan: now.plan, moves: now.moves })
+    and has_same_other_moves(was, now, move_id)
+    and if move.is_settled_by(owner_id) {
+      identical(now.plan, joint.with_years(was.plan, move.shifts)) and not now.moves.has(move_id)
+    } else {
+      identical(now.plan, was.plan)
+        and now.moves.get(move_id) is some(open)
+        and identical(open, JointMove { ..move, agreed_ids: open.agreed_ids })
+        and open.agreed_ids == move.agreed_ids + [owner_id]
+    }
+}
+
+spec fn has_same_other_moves(was: Forest, now: Forest, move_id: Int) -> Bool {
+  every id: Int {
+    id == move_id or identical(now.moves.get(id), was.moves.get(id))
+  }
+}
+
+proof fn agreeing_is_allowed(change: Change, move_id: Int, move: JointMove) {
+  spec (was, now, user_id) = (change.was, change.now, change.user_id)
+
+  require has_agreement(
+    Forest { ..was, last_move_id: now.last_move_id },
+    now,
+    move_id,
+    move,
+    user_id,
+  )
+  require now.last_move_id >= was.last_move_id
+  require if was.moves.get(move_id) is some(open) {
+    identical(open, move)
+  } else {
+    was.last_move_id < move_id <= now.last_move_id
+      and move.proposer_id == user_id
+      and move.proposed_in == change.this_year
+      and move.agreed_ids.is_empty()
+  }
+
+  require rules.still_stands(move, was.plan) and change.may_agree_to(move)
+  require if move.is_settled_by(user_id) { fits(was, change.this_year, move.shifts) }
+
+  claim change.is_allowed()
+
+  prove change.is_fair_to_moves()
+  prove rules.has_same_records(was, now) and rules.adds_nothing(was.plan, now.plan)
+  if move.is_settled_by(user_id) {
+    prove change.saves(move)
+    prove change.respects_owners_years()
+    prove change.keeps_this_years_cuts()
+    prove change.respects_regrowth_and_reach()
+    prove if rules.new_years_fit(was.plan, now.plan, now.terms, change.this_year) returns is_kept {
+      is_kept
+    }
+  }
+}
+
+proof fn ending_is_allowed(change: Change, move_id: Int) {
+  spec (was, now) = (change.was, change.now)
+
+  require identical(now, Forest { ..was, moves: now.moves })
+  require has_same_other_moves(was, now, move_id) and not now.moves.has(move_id)
+  require was.moves.get(move_id) is some(move) and move.involves(change.user_id)
+
+  claim change.is_allowed()
+
+  prove change.is_fair_to_moves()
 }

@@ -8,7 +8,7 @@ import ./account
 import ./account { UserName }
 import ./account_mail
 import ./forest { max_owners }
-import ./state { database, State }
+import ./state { Author, State, database, follows_rules, is_one_logged_edit }
 
 // Adds whoever has that address, and invites them if nobody has. Checking the mail settings needs a
 // port, which a transaction can't use, so NewOwner's `save` is the transaction.
@@ -21,26 +21,35 @@ data NewOwner { forest_id: Text, name: UserName, email: Text, can_mail: Bool }
 NewOwner is backend.Change {
   // Returns whether they were sent an invitation.
   fn save(self, staff: Staff, edit db: State, edit tx: Tx) -> Bool {
-    var saved = access.forest_to_change(db, tx, @forest_id, :survey)
+    // This comes first, so that only the forest's surveyor gets as far as an invitation.
+    _ = access.forest_to_change(db, tx, @forest_id, :survey)
     known = tx.members.by_name(@email)
     member = known else @invite(staff, edit db, edit tx)
     if member.disabled {
       fail calls.invalid("That account has been disabled.", field: "email")
     }
 
-    name = account.name_of(db, member.id)
-    if saved.owner_ids.has(member.id) {
-      fail calls.invalid("{name} is already an owner here.", field: "email")
-    }
-
-    if saved.owner_ids.size >= max_owners {
-      fail calls.invalid("A forest can have up to {max_owners} owners.")
-    }
-
-    saved.owner_ids.push(member.id)
-    db.save_forest(edit tx, @forest_id, saved, "added {name} as an owner")
+    add_owner(edit db, edit tx, @forest_id, member.id)
     known is none
   }
+}
+
+fn add_owner(edit db: State, edit tx: Tx, id: Str, owner_id: Str) {
+  claim if succeeds { follows_rules(old db, db, Author.of(tx)) }
+  claim if succeeds { is_one_logged_edit(old db, db, id, Author.of(tx)) }
+
+  var saved = access.forest_to_change(db, tx, id, :survey)
+  name = account.name_of(db, owner_id)
+  if saved.owner_ids.has(owner_id) {
+    fail calls.invalid("{name} is already an owner here.", field: "email")
+  }
+
+  if saved.owner_ids.size >= max_owners {
+    fail calls.invalid("A forest can have up to {max_owners} owners.")
+  }
+
+  saved.owner_ids.push(owner_id)
+  db.save_forest(edit tx, id, saved, "added {name} as an owner")
 }
 
 fn NewOwner.invite(self, staff: Staff, edit db: State, edit tx: Tx) -> members.Member {

@@ -9,7 +9,8 @@ import ./roles { Role }
 
 // A forest starts out empty, and in its surveyor's own name.
 pub fn may_start(new: Forest, user_id: Str, rank: Int) -> Bool {
-  rank >= Role.surveyor.rank() and new == Forest { name: new.name, surveyor_id: user_id, moves: Map(), last_move_id: 0 }
+  rank >= Role.surveyor.rank()
+    and new == Forest { name: new.name, surveyor_id: user_id, moves: Map(), last_move_id: 0 }
 }
 
 pub fn may_delete(was: Forest, user_id: Str, rank: Int) -> Bool {
@@ -32,7 +33,7 @@ fn is_surveyor(saved: Forest, user_id: Str, rank: Int) -> Bool {
 // What someone has confirmed in making a change.
 pub data Confirmed {
   broken: BrokenCuts = BrokenCuts {},  // the planned cuts that a survey may break
-  uncut_ids: List<Int> = [],  // the stands whose cuts for this year haven't been made
+  uncut_ids: List<Int> = [],           // the stands whose cuts for this year haven't been made
 }
 
 // One person's change to a forest. In `was`, any cut whose year has passed already counts as made.
@@ -61,9 +62,9 @@ pub table Rule | text: Literal {
   ids          | "a stand's id is never used again"
   asked        | "a survey only breaks a planned cut once it's confirmed"
   due          | "this year's cut is only dropped once it's recorded as made, or confirmed as not made"
-  moves | "a joint move stands as it was proposed, until one of its owners ends it or it lapses"
-  answers | "an owner only agrees to a joint move for themselves, and confirms their cuts for this year"
-  lapses | "a joint move lapses when one of its stands changes"
+  moves        | "a joint move stands as it was proposed, until one of its owners ends it or it lapses"
+  answers      | "an owner only agrees to a joint move for themselves, and confirms their cuts for this year"
+  lapses       | "a joint move lapses when one of its stands changes"
 }
 
 pub fn Change.keeps(self, rule: Rule) -> Bool {
@@ -90,8 +91,8 @@ pub fn Change.keeps(self, rule: Rule) -> Bool {
   }
 }
 
-// What each mutation proves before it saves, which then drops the moves that have lapsed. The three that add up areas aren't known to return,
-// since a sum can overflow.
+// What each mutation proves before it saves, which then drops the moves that have lapsed. The three
+// that add up areas aren't known to return, since a sum can overflow.
 pub spec fn Change.is_allowed(self) -> Bool {
   opaque
   @respects_records()
@@ -105,11 +106,24 @@ pub spec fn Change.is_allowed(self) -> Bool {
     and @respects_proposal()
     and @keeps_others_agreement()
     and @agrees_only_for_self()
-    and @respects_moves()
-    and @answers_only_for_self()
-    and (if @breaks_no_cut_unasked() returns is_kept { is_kept })
-    and (if @respects_limit() returns is_kept { is_kept })
-    and (if @has_agreed_terms() returns is_kept { is_kept })
+    and (@leaves_moves_alone() or @is_fair_to_moves())
+    and (if breaks_only(@confirmed.broken, @was.plan, @now.plan, @now.terms) returns is_kept {
+      is_kept
+    })
+    and (if new_years_fit(@was.plan, @now.plan, @now.terms, @this_year) returns is_kept { is_kept })
+    and (@now.terms == @was.terms
+      or (@now.terms is some(terms)
+        and @has_everyones_consent(terms)
+        and (if breaches.in_the_way(@now.plan, terms) returns ids { ids.is_empty() })))
+}
+
+spec fn Change.leaves_moves_alone(self) -> Bool {
+  identical(@now.moves, @was.moves) and @now.last_move_id == @was.last_move_id
+}
+
+pub spec fn Change.is_fair_to_moves(self) -> Bool {
+  opaque
+  @respects_moves() and @answers_only_for_self()
 }
 
 // ## The surveyor's records
@@ -130,7 +144,8 @@ fn Change.only_marks_own_cuts(self) -> Bool {
   })
 }
 
-// This compares all of a forest but its terms, its joint moves, its planned years and its last fellings.
+// This compares all of a forest but its terms, its joint moves, its planned years and its last
+// fellings.
 pub fn has_same_records(was: Forest, now: Forest) -> Bool {
   now.name == was.name
     and now.surveyor_id == was.surveyor_id
@@ -176,10 +191,13 @@ pub fn Change.reuses_no_stand_id(self) -> Bool {
   })
 }
 
-// A survey that adds nothing can't break a planned cut, so the slow search is skipped for it.
 pub fn Change.breaks_no_cut_unasked(self) -> Bool {
-  adds_nothing(@was.plan, @now.plan)
-    or @confirmed.broken.covers(breaches.broken_by(@was.plan, @now.plan, @now.terms))
+  breaks_only(@confirmed.broken, @was.plan, @now.plan, @now.terms)
+}
+
+// A survey that adds nothing can't break a planned cut, so the slow search is skipped for it.
+fn breaks_only(confirmed: BrokenCuts, was: Plan, now: Plan, terms: Terms?) -> Bool {
+  adds_nothing(was, now) or confirmed.covers(breaches.broken_by(was, now, terms))
 }
 
 // There's no new stand or border, and no stand has another area or last felling, unless that's just
@@ -195,8 +213,8 @@ pub fn adds_nothing(was: Plan, now: Plan) -> Bool {
 
 // ## Felling years
 
-// A stand's year is set or withdrawn by its owner, or set by a joint move that they've agreed to. It
-// also goes when the stand changes hands.
+// A stand's year is set or withdrawn by its owner, or set by a joint move that they've agreed to.
+// It also goes when the stand changes hands.
 pub fn Change.respects_owners_years(self) -> Bool {
   @now.plan.stands.all((id, stand) => {
     if @was.plan.stands.get(id) is some(earlier) and earlier.owner_id == stand.owner_id {
@@ -215,21 +233,20 @@ pub fn Change.keeps_this_years_cuts(self) -> Bool {
       or stand.planned == @this_year
       or (stand.felled else 0) >= @this_year
       or @confirmed.uncut_ids.has(id)
-      or @is_moved_jointly(id)
+      or (@was.plan.stands.get(id)?.cut_to_come() == @this_year and @is_moved_jointly(id))
   })
 }
 
 pub fn Change.respects_limit(self) -> Bool {
-  @now.plan.stands.all((id, stand) => {
-    stand.planned is none or stand.planned == @was.plan.stands.get(id)?.planned or @fits(id, stand)
-  })
+  new_years_fit(@was.plan, @now.plan, @now.terms, @this_year)
 }
 
-fn Change.fits(self, id: Int, stand: Stand) -> Bool {
-  stand.planned is some(year)
-    and year >= @this_year
-    and @now.terms is some(terms)
-    and limit.first_breach(@now.plan, terms, id) is none
+pub fn new_years_fit(was: Plan, now: Plan, terms: Terms?, this_year: Year) -> Bool {
+  now.stands.all((id, stand) => {
+    year = stand.planned else return true
+    stand.planned == was.stands.get(id)?.planned
+      or (year >= this_year and terms is some(it) and limit.first_breach(now, it, id) is none)
+  })
 }
 
 pub fn Change.respects_regrowth_and_reach(self) -> Bool {
@@ -287,7 +304,8 @@ fn Change.is_moved_jointly(self, id: Int) -> Bool {
   @was.moves.any((_, move) => move.shifts.has(id) and @saves(move))
 }
 
-// Whether this is the last agreement to a move that still stands, and puts all of its years in place.
+// Whether this is the last agreement to a move that still stands, and puts all of its years in
+// place.
 pub fn Change.saves(self, move: JointMove) -> Bool {
   @may_agree_to(move) and still_stands(move, @was.plan) and move.shifts.all((id, shift) => {
     (shift.owner_id == @user_id or move.agreed_ids.has(shift.owner_id))
@@ -295,7 +313,7 @@ pub fn Change.saves(self, move: JointMove) -> Bool {
   })
 }
 
-fn Change.may_agree_to(self, move: JointMove) -> Bool {
+pub fn Change.may_agree_to(self, move: JointMove) -> Bool {
   has_stand_in(move, @user_id) and move.shifts.all((id, shift) => {
     shift.owner_id != @user_id or shift.from != @this_year or @confirmed.uncut_ids.has(id)
   })
@@ -348,9 +366,11 @@ pub fn Change.agrees_only_for_self(self) -> Bool {
 pub fn Change.has_agreed_terms(self) -> Bool {
   if @now.terms == @was.terms { return true }
   terms = @now.terms else return false
-  @was.owner_ids.has(@user_id)
-    and @was.owner_ids.all(id => @has_consent(id, terms))
-    and breaches.in_the_way(@now.plan, terms).is_empty()
+  @has_everyones_consent(terms) and breaches.in_the_way(@now.plan, terms).is_empty()
+}
+
+fn Change.has_everyones_consent(self, terms: Terms) -> Bool {
+  @was.owner_ids.has(@user_id) and @was.owner_ids.all(id => @has_consent(id, terms))
 }
 
 // Whether this owner is making the change, or had already agreed to just these terms.
@@ -359,4 +379,17 @@ fn Change.has_consent(self, owner_id: Str, terms: Terms) -> Bool {
     or (@was.proposal is some(proposal)
       and proposal.terms == terms
       and proposal.agreed_ids.has(owner_id))
+}
+
+// ## Proofs
+
+// A change that's allowed still is, once the moves that it has made lapse are dropped.
+pub proof fn lapsing_is_allowed(change: Change, kept: Forest) {
+  require change.is_allowed()
+  require identical(kept, Forest { ..change.now, moves: kept.moves })
+  require kept.has_moves_that_stand(change.now)
+  claim Change { ..change, now: kept }.is_allowed()
+
+  prove change.respects_moves() and change.answers_only_for_self()
+  prove Change { ..change, now: kept }.is_fair_to_moves()
 }

@@ -11,7 +11,7 @@ import ./account
 import ./forest { Forest }
 import ./rules
 import ./rules { Confirmed }
-import ./state { Author, State, follows_rules }
+import ./state { Author, State, follows_rules, is_logged_as }
 
 // Returns the new stand's id.
 export mutation add(
@@ -31,6 +31,7 @@ export mutation add(
   }
 
   claim if succeeds { follows_rules(old db, db, Author.of(tx)) }
+  claim if succeeds { is_logged_as(old db, db, id, tx.user_id) }
   claim before State.save_confirmed(_, _, _, _, _, given) {
     confirmed.covers(given.broken) and given.uncut_ids.is_empty()
   }
@@ -60,6 +61,7 @@ export mutation correct(
   unmade_cut: Year? = none,
 ) -> Survey {
   claim if succeeds { follows_rules(old db, db, Author.of(tx)) }
+  claim if succeeds { is_logged_as(old db, db, id, tx.user_id) }
   claim before State.save_confirmed(_, at, _, _, _, given) {
     confirmed.covers(given.broken)
       and given.uncut_ids.all(it => it == stand_id and unmade_cut == year_in_finland(at.now))
@@ -86,13 +88,16 @@ export mutation remove(
   seen: Seen<Stand>,
 ) {
   claim if succeeds { follows_rules(old db, db, Author.of(tx)) }
+  claim if succeeds { is_logged_as(old db, db, id, tx.user_id) }
   claim if succeeds {
     db.stored(id) is some(now) and not now.plan.stands.has(stand_id)
   }
 
   var saved = access.forest_to_change(db, tx, id, :survey)
   seen.check_unchanged(saved.stand(stand_id))
+  spec was = saved.plan
   saved.plan = survey.removed(saved.plan, stand_id)
+  prove rules.adds_nothing(was, saved.plan)
   db.save_forest(edit tx, id, saved, removal(seen.value))
 }
 

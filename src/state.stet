@@ -47,9 +47,12 @@ pub State is store.Tables
 pub fn State.save_forest(edit self, edit tx: saved_state.Tx, id: Str, saved: Forest, deed: Str) {
   proved require @may_save(Author.of(tx), id, saved, Confirmed {})
   claim follows_rules(old self, self, Author.of(tx))
-  claim identical(@stored(id), some(saved.without_lapsed_moves()))
+  claim @has_saved(id, saved)
+  claim is_logged_as(old self, self, id, tx.user_id)
 
-  @put_forest(edit tx, id, saved, deed)
+  (kept, text) = @after_lapses(saved, deed)
+  proof may_save_without_lapsed(self, Author.of(tx), id, saved, kept, Confirmed {})
+  @put_forest(edit tx, id, kept, text)
 }
 
 // For a change that may break or drop just the cuts in `confirmed`. main.stet lists who may call
@@ -64,12 +67,14 @@ pub fn State.save_confirmed(
 ) {
   proved require @may_save(Author.of(tx), id, saved, confirmed)
   claim follows_rules(old self, self, Author.of(tx))
-  claim identical(@stored(id), some(saved.without_lapsed_moves()))
+  claim @has_saved(id, saved)
   claim is_logged_as(old self, self, id, tx.user_id)
 
+  (kept, text) = @after_lapses(saved, with_confirmation(deed, confirmed, tx.now))
+  proof may_save_without_lapsed(self, Author.of(tx), id, saved, kept, confirmed)
   count = (@confirmations.get(id)?.count else 0) + 1
   @confirmations.put(id, Confirmation { count, confirmed })
-  @put_forest(edit tx, id, saved, with_confirmation(deed, confirmed, tx.now))
+  @put_forest(edit tx, id, kept, text)
 }
 
 fn with_confirmation(deed: Str, confirmed: Confirmed, now: Moment) -> Text {
@@ -78,19 +83,22 @@ fn with_confirmation(deed: Str, confirmed: Confirmed, now: Moment) -> Text {
   "{deed}. They confirmed that the {cuts} planned for {year_in_finland(now)} hadn't been made"
 }
 
-// Whatever the change was, it ends each joint move whose stands are no longer as they were.
-fn State.put_forest(edit self, edit tx: saved_state.Tx, id: Str, saved: Forest, deed: Str) {
+// Whatever the change was, it ends each joint move whose stands are no longer as they were. This
+// gives the forest without those, and the logbook's text.
+fn State.after_lapses(self, saved: Forest, deed: Str) -> (Forest, Text) {
+  claim identical(result.0, Forest { ..saved, moves: result.0.moves })
+  claim result.0.has_moves_that_stand(saved)
+
   kept = saved.without_lapsed_moves()
-  text = @with_lapses(deed, saved, kept)
-  @forests.put(id, Private(id, kept))
-  @write_in_logbook(edit tx, id, text)
+  lapsed = saved.moves.keys().filter(id => not kept.moves.has(id)).sorted()
+  if lapsed.is_empty() { return (kept, deed) }
+  named = lapsed.map(id => "{@names.get(saved.moves[id].proposer_id) else ""}'s joint move {id}")
+  (kept, "{deed}. This made {wording.listed(named)} lapse")
 }
 
-fn State.with_lapses(self, deed: Str, saved: Forest, kept: Forest) -> Text {
-  lapsed = saved.moves.keys().filter(id => not kept.moves.has(id)).sorted()
-  if lapsed.is_empty() { return deed }
-  named = lapsed.map(id => "{@names.get(saved.moves[id].proposer_id) else ""}'s joint move {id}")
-  "{deed}. This made {wording.listed(named)} lapse"
+fn State.put_forest(edit self, edit tx: saved_state.Tx, id: Str, take saved: Forest, deed: Str) {
+  @forests.put(id, Private(id, saved))
+  @write_in_logbook(edit tx, id, deed)
 }
 
 pub fn State.write_in_logbook(
@@ -264,6 +272,13 @@ fn change_to(stored: Forest, now: Forest, author: Author, confirmed: Confirmed) 
 
 pub spec fn State.stored(self, id: Str) -> Forest? { opened(@forests.row(id)) }
 
+// It's stored just as it is, but for the moves that have lapsed.
+pub spec fn State.has_saved(self, id: Str, saved: Forest) -> Bool {
+  @stored(id) is some(kept)
+    and identical(kept, Forest { ..saved, moves: kept.moves })
+    and kept.has_moves_that_stand(saved)
+}
+
 // Each forest that was edited went through a change that's allowed.
 pub spec fn follows_rules(before: State, after: State, author: Author) -> Bool {
   opaque
@@ -287,9 +302,43 @@ pub spec fn is_logged_as(before: State, after: State, id: Str, user_id: Str) -> 
   }
 }
 
+// Someone who is in that forest has edited it and no other, and has added to its logbook. With
+// `follows_rules`, that's all that `State.rules` needs to know of a mutation.
+pub spec fn is_one_logged_edit(before: State, after: State, id: Str, author: Author) -> Bool {
+  before.stored(id) is some(there)
+    and rules.may_write(there, author.user_id, author.user_id, author.rank)
+    and after.forests.has(id)
+    and after.logbook.count_under(id) > before.logbook.count_under(id)
+    and is_logged_as(before, after, id, author.user_id)
+    and (every other: Text {
+      other == id or identical(after.forests.row(other), before.forests.row(other))
+    })
+    and every key: (Text, Text) {
+      before.logbook.row(key) is none or identical(after.logbook.row(key), before.logbook.row(key))
+    }
+}
+
 spec fn State.may_save(self, author: Author, id: Str, now: Forest, confirmed: Confirmed) -> Bool {
   if @stored(id) is some(stored) and change_to(stored, now, author, confirmed) returns change {
     change.is_allowed()
+  }
+}
+
+proof fn may_save_without_lapsed(
+  db: State,
+  author: Author,
+  id: Str,
+  saved: Forest,
+  kept: Forest,
+  confirmed: Confirmed,
+) {
+  require db.may_save(author, id, saved, confirmed)
+  require identical(kept, Forest { ..saved, moves: kept.moves })
+    and kept.has_moves_that_stand(saved)
+  claim db.may_save(author, id, kept, confirmed) and rules.has_no_lapsed_move(kept)
+
+  if db.stored(id) is some(stored) and change_to(stored, saved, author, confirmed) returns change {
+    rules.lapsing_is_allowed(change, kept)
   }
 }
 

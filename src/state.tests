@@ -428,6 +428,17 @@ test "the last owner to agree has to confirm her cut for this year too" {
   expect (stopped is none) == (confirmed.uncut_ids == [1])
 }
 
+test "a move of a stand whose cut was made doesn't let its record go too, unasked" {
+  var made = Forest { ..due_forest(), surveyor_id: "aino" }
+  made.plan.stands[1].felled = 2027
+  was = with_eeros_move(made)
+  var now = copy was
+  save_move(edit now, was.moves[1])
+  now.plan.stands[1].felled = none
+  change = rules.Change { was, now, user_id: "aino", rank: Role.surveyor.rank(), this_year: 2027 }
+  expect change.respects_owners_years() and not change.keeps_this_years_cuts()
+}
+
 test "a joint move lapses when one of its stands changes, even if a save would keep it" {
   var before = State {}, edited = with_eeros_move(sample_forest()).as_of(2027)
   before.forests.put("f", Private("f", edited))

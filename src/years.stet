@@ -112,6 +112,7 @@ export mutation withdraw(
 // This leaves the stand just as if the surveyor had recorded the felling.
 export mutation mark_made(edit db: State, edit tx: Tx, id: Text, stand_id: Int, seen: Seen<Stand>) {
   claim if succeeds { follows_rules(old db, db, Author.of(tx)) }
+  claim if succeeds { is_logged_as(old db, db, id, tx.user_id) }
   claim if succeeds {
     marked = Stand { ..seen.value, felled: year_in_finland(old tx.now) }
     own_forest(old db, old tx, id, stand_id, seen.value) is some(was)
