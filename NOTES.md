@@ -1,7 +1,7 @@
 # Notes
 
 ## Open questions
-- **Should a confirmation that this year's cut hasn't been made run out?** In a joint move it's given on proposing or agreeing, and the last agreement may come months later. It stands until then, so an owner who fells the stand meanwhile has to mark the cut or decline the move.
+- **Should a part that's split off to another owner keep the stand's planned year?** The ticket for splits says that both parts keep it. But a stand that changes hands loses its year, so that nobody is held to another person's choice, and that rule must always hold. So such a part has no year, and the form and the logbook say so.
 
 ## Rules that must always hold
 Who may see and do what:
@@ -11,7 +11,7 @@ Who may see and do what:
 - Only a surveyor or an admin can start a forest.
 - Only a forest's surveyor records its stands, their neighbors and its owners, but for an owner's mark that this year's cut is made. An admin can step in for any surveyor.
 - Only a stand's owner can choose, move or withdraw its felling year, and their agreement to a joint move counts as their choice. Not even an admin can, though the surveyor can remove the stand.
-- A stand that changes hands loses its planned year, so nobody is held to another person's choice.
+- A stand that changes hands loses its planned year, so nobody is held to another person's choice. So does a part that's split off to another owner.
 - Every stand belongs to one of the forest's owners.
 - Nobody can agree to terms in someone else's name, or take away someone else's agreement.
 - A proposal is never altered or replaced. It stands until it comes into force, an owner turns it down, or its maker withdraws it.
@@ -29,7 +29,7 @@ The limit:
 - No felling year is saved that comes before its stand has grown back, or more than 49 years after this one.
 - Nobody can choose a year until there are terms.
 - Nobody can choose a year that has passed, or take back a cut whose year has passed.
-- A cut planned for this year is only dropped once it's recorded as made, or confirmed as not made, or its stand is removed.
+- A cut planned for this year is only dropped once it's recorded as made, or confirmed as not made, or its stand is removed. That goes for each part of a stand that's split.
 - An owner can only mark their own cut as made, and only if it's planned for this year. Doing so changes no clearing in this or any later year, and no owner can take back a cut that's been made.
 
 Joint moves:
@@ -37,7 +37,11 @@ Joint moves:
 - A saved move puts no cut over the limit or before its stand has grown back, and makes none worse.
 - An open move changes no clearing, and no answer to anyone's own choice of a year. It holds up no survey or new terms either.
 - A move is never altered. Only the owners of its stands answer it, each for themselves. Not even an admin can.
-- A move lapses for good when one of its stands is removed, changes hands, gets another planned year or last felling, or loses its year. It also lapses at a New Year after which one of its old or new years has passed, or one of its old years is this year.
+- A move lapses for good when one of its stands is removed or split, changes hands, gets another planned year or last felling, or loses its year. It also lapses at a New Year after which one of its old or new years has passed, or one of its old years is this year.
+
+Splits:
+- The two parts add up to exactly the old area, and each old neighbor still touches at least one of them.
+- A split is saved whole or not at all, and makes no clearing larger in any year.
 
 ## Other rules
 - The year changes at midnight in Finland.
@@ -46,12 +50,17 @@ Joint moves:
 - A confirmed survey may leave a cut over the limit or too soon, as when a storm opens a stand or a felling is recorded late. The cut keeps its year, and the plan flags it until an owner moves a cut.
 - The surveyor is only asked about cuts that a survey newly breaks or makes worse. A cut is worse if its clearing is larger in any year that it's over the limit, or if it's too soon and its stand's last felling moves later. One tick confirms all that the warning names, and they're asked again if it has come to name another.
 - Of two years that are equally near, the later is offered, since the trees go on growing.
-- A stand that's larger than the limit can't be planned. The surveyor has to record it as smaller stands.
+- A stand that's larger than the limit can't be planned. Its owner is told to ask the surveyor to split it.
+- Whoever may correct a stand may split it, starting from its form. They give the new part's number, area and place. It has the same owner, unless they pick another of the forest's. The other part keeps the old number, place and owner, and the rest of the area.
+- Both parts keep the stand's trees and last felling, and its planned year unless the part changes hands. That's the same cut on the same ground, and not a new choice. So one that was over the limit or too soon keeps its year in both parts, the plan flags each that still is, and nobody is asked to confirm it again.
+- The two parts touch each other. Each of the stand's neighbors touches the part that the surveyor says, or both, which is what the form starts with. A split adds no other neighbor.
+- A split is refused, with the reason, if either part would be under 0.01 ha, the number is taken, a neighbor would touch neither part, or the forest has 500 stands. It's also refused if the stand's record, year or neighbors have changed since the surveyor saw them.
+- One logbook entry gives both parts' numbers, areas, owners and neighbors.
 - An owner can withdraw any year that hasn't passed, unless that cut is recorded as made.
 - A stand whose owner marks its cut as made is just as if the surveyor had recorded that felling, and the logbook says who marked it. Only a correction by the surveyor undoes it.
 - To move or withdraw a cut that's still to come this year, its owner has to confirm that it hasn't been made. Cuts in later years ask nothing. It's the year of the save that counts, and a confirmation is for one year's cut.
 - The page then asks whether the cut has been made. If it has, that only marks it, and the year that was being tried is still to be saved.
-- To give such a stand to another owner, the surveyor has to record it as felled this year, or confirm that the cut hasn't been made. They also have to confirm that if the same save takes away the record of this year's cut.
+- To give such a stand to another owner, or a part of it, the surveyor has to record it as felled this year, or confirm that the cut hasn't been made. They also have to confirm that if the same save takes away the record of this year's cut. From the form for a split, recording it as felled is a correction of the whole stand, which is saved straight away.
 - The logbook records each such confirmation. One that wasn't needed is ignored.
 - A tried year that would be over the limit gets up to three ways to make room, or word that no single move would. Each moves one other cut that's still to come, whoever owns it, to the year nearest its present one at which both cuts fit. The shortest comes first, and then the lowest stand number. A stand's saved year gets none, since a joint move has to change it.
 - An owner proposes a joint move of 2 to 10 stands, at least one their own, and has then agreed to it. Each gets a year that it doesn't have now. With all of them in place, each has to fit as a single choice does. A proposal is refused if one of its stands has another owner, year or last felling than the proposer saw.
@@ -60,7 +69,7 @@ Joint moves:
 - A move whose stands are all the proposer's is saved straight away.
 - An owner can have five of their own proposals open in a forest, and a stand can be in any number. One that's saved straight away is never open, so it doesn't count.
 - A stand's old year in a move is its cut that's still to come. One whose cut is recorded as made has none, so New Year doesn't make a move lapse for that cut.
-- An owner whose cut for this year is in a move has to confirm that it hasn't been made, in proposing or agreeing. The page asks about each such stand in turn. Marking one as made makes the move lapse.
+- An owner whose cut for this year is in a move has to confirm that it hasn't been made, in proposing or agreeing. The page asks about each such stand in turn. Marking one as made makes the move lapse. The confirmation doesn't run out, and stands until that move ends.
 - Everyone in a forest sees each open move, with its years and who has agreed, and can preview it on the map and the bars.
 - Joint moves are numbered within their forest. The logbook has each proposal, answer and saved move, with its stands, years and confirmations. A save that makes one lapse says so in its own entry. A lapse at New Year has no entry.
 - The logbook says when a survey takes a planned year away, or breaks a planned cut.
