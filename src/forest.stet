@@ -32,19 +32,23 @@ pub fn Forest.as_of(self, this_year: Year) -> Forest {
   Forest { ..self, plan: @plan.as_of(this_year), moves }.without_lapsed_moves()
 }
 
-// A move lapses when one of its stands is no longer as it was.
-pub fn Forest.without_lapsed_moves(self) -> Forest {
+// A move lapses when one of its stands is no longer as it was, or has just been split.
+pub fn Forest.without_lapsed_moves(self, split_id: Int? = none) -> Forest {
   claim identical(result, Forest { ..self, moves: result.moves })
-  claim result.has_moves_that_stand(self)
+  claim result.has_moves_that_stand(self, split_id)
 
-  Forest { ..self, moves: @moves.filter((_, move) => joint.are_current(@plan, move.shifts)) }
+  moves = @moves.filter((_, move) => {
+    joint.are_current(@plan, move.shifts) and not (split_id is some(id) and move.shifts.has(id))
+  })
+
+  Forest { ..self, moves }
 }
 
 // These are the moves of `earlier` whose stands are as they found them.
-pub spec fn Forest.has_moves_that_stand(self, earlier: Forest) -> Bool {
+pub spec fn Forest.has_moves_that_stand(self, earlier: Forest, split_id: Int?) -> Bool {
   opaque
   every id: Int {
-    if earlier.moves.get(id) is some(move) and rules.still_stands(move, @plan) {
+    if earlier.moves.get(id) is some(move) and rules.outlasts(move, @plan, split_id) {
       identical(@moves.get(id), some(move))
     } else {
       not @moves.has(id)

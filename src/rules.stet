@@ -34,6 +34,7 @@ fn is_surveyor(saved: Forest, user_id: Str, rank: Int) -> Bool {
 pub data Confirmed {
   broken: BrokenCuts = BrokenCuts {},  // the planned cuts that a survey may break
   uncut_ids: List<Int> = [],           // the stands whose cuts for this year haven't been made
+  split_id: Int? = none,  // the stand that the surveyor splits in two
 }
 
 // One person's change to a forest. In `was`, any cut whose year has passed already counts as made.
@@ -65,10 +66,11 @@ pub table Rule | text: Literal {
   moves        | "a joint move stands as it was proposed, until one of its owners ends it or it lapses"
   answers      | "an owner only agrees to a joint move for themselves, and confirms their cuts for this year"
   lapses       | "a joint move lapses when one of its stands changes"
+  splits       | "a split shares out a stand's area and neighbors, and changes nothing else in the plan"
 }
 
 pub fn Change.keeps(self, rule: Rule) -> Bool {
-  claim if @is_allowed() and has_no_lapsed_move(@now) { result }
+  claim if @is_allowed() and has_no_lapsed_move(@now, @confirmed.split_id) { result }
 
   match rule {
     :records => @respects_records()
@@ -87,7 +89,8 @@ pub fn Change.keeps(self, rule: Rule) -> Bool {
     :due => @keeps_this_years_cuts()
     :moves => @respects_moves()
     :answers => @answers_only_for_self()
-    :lapses => has_no_lapsed_move(@now)
+    :lapses => has_no_lapsed_move(@now, @confirmed.split_id)
+    :splits => @splits_fairly()
   }
 }
 
@@ -107,10 +110,11 @@ pub spec fn Change.is_allowed(self) -> Bool {
     and @keeps_others_agreement()
     and @agrees_only_for_self()
     and (@leaves_moves_alone() or @is_fair_to_moves())
-    and (if breaks_only(@confirmed.broken, @was.plan, @now.plan, @now.terms) returns is_kept {
+    and @splits_fairly()
+    and (@is_split() or if breaks_only(@confirmed.broken, @was.plan, @now.plan, @now.terms) returns is_kept {
       is_kept
     })
-    and (if new_years_fit(@was.plan, @now.plan, @now.terms, @this_year) returns is_kept { is_kept })
+    and (@is_split() or if new_years_fit(@was.plan, @now.plan, @now.terms, @this_year) returns is_kept { is_kept })
     and (@now.terms == @was.terms
       or (@now.terms is some(terms)
         and @has_everyones_consent(terms)
@@ -180,7 +184,7 @@ pub fn has_sound_borders(saved: Plan) -> Bool {
 // Otherwise a surveyor could plan a cut by calling it one that was made.
 pub fn Change.records_no_future_cut(self) -> Bool {
   @now.plan.stands.all((id, stand) => {
-    (stand.felled else @this_year) <= @this_year or stand.felled == @was.plan.stands.get(id)?.felled
+    (stand.felled else @this_year) <= @this_year or stand.felled == @earlier(id)?.felled
   })
 }
 
@@ -191,8 +195,9 @@ pub fn Change.reuses_no_stand_id(self) -> Bool {
   })
 }
 
+// A split breaks none, as harms.stet proves.
 pub fn Change.breaks_no_cut_unasked(self) -> Bool {
-  breaks_only(@confirmed.broken, @was.plan, @now.plan, @now.terms)
+  @is_split() or breaks_only(@confirmed.broken, @was.plan, @now.plan, @now.terms)
 }
 
 // A survey that adds nothing can't break a planned cut, so the slow search is skipped for it.
@@ -211,13 +216,58 @@ pub fn adds_nothing(was: Plan, now: Plan) -> Bool {
   })
 }
 
+// ## Splits
+
+pub fn Change.is_split(self) -> Bool { @confirmed.split_id is not none }
+
+pub fn Change.splits_fairly(self) -> Bool {
+  id = @confirmed.split_id else return true
+  is_divided(@was.plan, @now.plan, id, @now.last_stand_id)
+}
+
+// The stand that this one was before the change, or was a part of.
+pub fn Change.origin(self, id: Int) -> Int {
+  if @was.plan.stands.has(id) { id } else { @confirmed.split_id else id }
+}
+
+fn Change.earlier(self, id: Int) -> Stand? { @was.plan.stands.get(@origin(id)) }
+
+// `now` is `was` with the new stand `part_id` split off the stand `id`. This doesn't use
+// splitting.stet, so that a slip there would be noticed.
+pub fn is_divided(was: Plan, now: Plan, id: Int, part_id: Int) -> Bool {
+  (some(whole), some(rest), some(part)) =
+    (was.stands.get(id), now.stands.get(id), now.stands.get(part_id)) else return false
+  not was.stands.has(part_id)
+    and rest.area.units + part.area.units == whole.area.units
+    and rest == Stand { ..whole, area: rest.area }
+    and part.trees == whole.trees
+    and part.felled == whole.felled
+    and part.planned == (if part.owner_id == whole.owner_id { whole.planned } else { none })
+    and now.touch(id, part_id)
+    and now.stands.all((other, _) => other == part_id or was.stands.has(other))
+    and was.stands.all((other, stand) => {
+      other == id
+        or (now.stands.get(other) == stand
+          and was.touch(id, other) == (now.touch(id, other) or now.touch(part_id, other)))
+    })
+    and has_other_borders(was, now, id, part_id)
+    and has_other_borders(now, was, id, part_id)
+}
+
+// `one` has each border of `other`, but for those of the two parts.
+fn has_other_borders(one: Plan, other: Plan, id: Int, part_id: Int) -> Bool {
+  other.borders.all(((a, b)) => {
+    a == id or b == id or a == part_id or b == part_id or one.borders.has((a, b))
+  })
+}
+
 // ## Felling years
 
 // A stand's year is set or withdrawn by its owner, or set by a joint move that they've agreed to.
-// It also goes when the stand changes hands.
+// It also goes when the stand changes hands. A part that's split off starts with its stand's year.
 pub fn Change.respects_owners_years(self) -> Bool {
   @now.plan.stands.all((id, stand) => {
-    if @was.plan.stands.get(id) is some(earlier) and earlier.owner_id == stand.owner_id {
+    if @earlier(id) is some(earlier) and earlier.owner_id == stand.owner_id {
       stand.planned == earlier.planned or stand.owner_id == @user_id or @is_moved_jointly(id)
     } else {
       stand.planned is none
@@ -229,7 +279,7 @@ pub fn Change.respects_owners_years(self) -> Bool {
 // or by a joint move, since agreeing to that took the same confirmation.
 pub fn Change.keeps_this_years_cuts(self) -> Bool {
   @now.plan.stands.all((id, stand) => {
-    @was.plan.stands.get(id)?.planned != @this_year
+    @earlier(id)?.planned != @this_year
       or stand.planned == @this_year
       or (stand.felled else 0) >= @this_year
       or @confirmed.uncut_ids.has(id)
@@ -237,8 +287,9 @@ pub fn Change.keeps_this_years_cuts(self) -> Bool {
   })
 }
 
+// A split chooses no year, so a cut that was over the limit can stay so in both parts.
 pub fn Change.respects_limit(self) -> Bool {
-  new_years_fit(@was.plan, @now.plan, @now.terms, @this_year)
+  @is_split() or new_years_fit(@was.plan, @now.plan, @now.terms, @this_year)
 }
 
 pub fn new_years_fit(was: Plan, now: Plan, terms: Terms?, this_year: Year) -> Bool {
@@ -252,7 +303,7 @@ pub fn new_years_fit(was: Plan, now: Plan, terms: Terms?, this_year: Year) -> Bo
 pub fn Change.respects_regrowth_and_reach(self) -> Bool {
   @now.plan.stands.all((id, stand) => {
     stand.planned is none
-      or stand.planned == @was.plan.stands.get(id)?.planned
+      or stand.planned == @earlier(id)?.planned
       or @is_in_season(stand)
   })
 }
@@ -288,7 +339,7 @@ pub fn Change.respects_moves(self) -> Bool {
       }
     })
     and @was.moves.all((id, move) => {
-      @now.moves.has(id) or has_stand_in(move, @user_id) or not still_stands(move, @now.plan)
+      @now.moves.has(id) or has_stand_in(move, @user_id) or not outlasts(move, @now.plan, @confirmed.split_id)
     })
 }
 
@@ -319,8 +370,13 @@ pub fn Change.may_agree_to(self, move: JointMove) -> Bool {
   })
 }
 
-pub fn has_no_lapsed_move(saved: Forest) -> Bool {
-  saved.moves.all((_, move) => still_stands(move, saved.plan))
+pub fn has_no_lapsed_move(saved: Forest, split_id: Int?) -> Bool {
+  saved.moves.all((_, move) => outlasts(move, saved.plan, split_id))
+}
+
+// Whether a move stays open after a change that leaves the plan `saved`, and may split a stand.
+pub fn outlasts(move: JointMove, saved: Plan, split_id: Int?) -> Bool {
+  still_stands(move, saved) and not (split_id is some(id) and move.shifts.has(id))
 }
 
 fn has_stand_in(move: JointMove, user_id: Str) -> Bool {
@@ -387,7 +443,7 @@ fn Change.has_consent(self, owner_id: Str, terms: Terms) -> Bool {
 pub proof fn lapsing_is_allowed(change: Change, kept: Forest) {
   require change.is_allowed()
   require identical(kept, Forest { ..change.now, moves: kept.moves })
-  require kept.has_moves_that_stand(change.now)
+  require kept.has_moves_that_stand(change.now, change.confirmed.split_id)
   claim Change { ..change, now: kept }.is_allowed()
 
   prove change.respects_moves() and change.answers_only_for_self()

@@ -47,16 +47,16 @@ pub State is store.Tables
 pub fn State.save_forest(edit self, edit tx: saved_state.Tx, id: Str, saved: Forest, deed: Str) {
   proved require @may_save(Author.of(tx), id, saved, Confirmed {})
   claim follows_rules(old self, self, Author.of(tx))
-  claim @has_saved(id, saved)
+  claim @has_saved(id, saved, none)
   claim is_logged_as(old self, self, id, tx.user_id)
 
-  (kept, text) = @after_lapses(saved, deed)
+  (kept, text) = @after_lapses(saved, none, deed)
   proof may_save_without_lapsed(self, Author.of(tx), id, saved, kept, Confirmed {})
   @put_forest(edit tx, id, kept, text)
 }
 
-// For a change that may break or drop just the cuts in `confirmed`. main.stet lists who may call
-// it.
+// For a change that may break or drop just the cuts in `confirmed`, or split the stand that it
+// names. main.stet lists who may call it.
 pub fn State.save_confirmed(
   edit self,
   edit tx: saved_state.Tx,
@@ -67,10 +67,11 @@ pub fn State.save_confirmed(
 ) {
   proved require @may_save(Author.of(tx), id, saved, confirmed)
   claim follows_rules(old self, self, Author.of(tx))
-  claim @has_saved(id, saved)
+  claim @has_saved(id, saved, confirmed.split_id)
   claim is_logged_as(old self, self, id, tx.user_id)
 
-  (kept, text) = @after_lapses(saved, with_confirmation(deed, confirmed, tx.now))
+  (kept, text) =
+    @after_lapses(saved, confirmed.split_id, with_confirmation(deed, confirmed, tx.now))
   proof may_save_without_lapsed(self, Author.of(tx), id, saved, kept, confirmed)
   count = (@confirmations.get(id)?.count else 0) + 1
   @confirmations.put(id, Confirmation { count, confirmed })
@@ -85,11 +86,11 @@ fn with_confirmation(deed: Str, confirmed: Confirmed, now: Moment) -> Text {
 
 // Whatever the change was, it ends each joint move whose stands are no longer as they were. This
 // gives the forest without those, and the logbook's text.
-fn State.after_lapses(self, saved: Forest, deed: Str) -> (Forest, Text) {
+fn State.after_lapses(self, saved: Forest, split_id: Int?, deed: Str) -> (Forest, Text) {
   claim identical(result.0, Forest { ..saved, moves: result.0.moves })
-  claim result.0.has_moves_that_stand(saved)
+  claim result.0.has_moves_that_stand(saved, split_id)
 
-  kept = saved.without_lapsed_moves()
+  kept = saved.without_lapsed_moves(split_id)
   lapsed = saved.moves.keys().filter(id => not kept.moves.has(id)).sorted()
   if lapsed.is_empty() { return (kept, deed) }
   named = lapsed.map(id => "{@names.get(saved.moves[id].proposer_id) else ""}'s joint move {id}")
@@ -273,10 +274,10 @@ fn change_to(stored: Forest, now: Forest, author: Author, confirmed: Confirmed) 
 pub spec fn State.stored(self, id: Str) -> Forest? { opened(@forests.row(id)) }
 
 // It's stored just as it is, but for the moves that have lapsed.
-pub spec fn State.has_saved(self, id: Str, saved: Forest) -> Bool {
+pub spec fn State.has_saved(self, id: Str, saved: Forest, split_id: Int?) -> Bool {
   @stored(id) is some(kept)
     and identical(kept, Forest { ..saved, moves: kept.moves })
-    and kept.has_moves_that_stand(saved)
+    and kept.has_moves_that_stand(saved, split_id)
 }
 
 // Each forest that was edited went through a change that's allowed.
@@ -286,7 +287,8 @@ pub spec fn follows_rules(before: State, after: State, author: Author) -> Bool {
     if after.stored(id) is some(now) {
       confirmed = newly_confirmed(before.confirmations.row(id), after.confirmations.row(id))
       identical(after.forests.row(id), before.forests.row(id))
-        or (before.may_save(author, id, now, confirmed) and rules.has_no_lapsed_move(now))
+        or (before.may_save(author, id, now, confirmed)
+          and rules.has_no_lapsed_move(now, confirmed.split_id))
     }
   }
 }
@@ -334,8 +336,9 @@ proof fn may_save_without_lapsed(
 ) {
   require db.may_save(author, id, saved, confirmed)
   require identical(kept, Forest { ..saved, moves: kept.moves })
-    and kept.has_moves_that_stand(saved)
-  claim db.may_save(author, id, kept, confirmed) and rules.has_no_lapsed_move(kept)
+    and kept.has_moves_that_stand(saved, confirmed.split_id)
+  claim db.may_save(author, id, kept, confirmed)
+    and rules.has_no_lapsed_move(kept, confirmed.split_id)
 
   if db.stored(id) is some(stored) and change_to(stored, saved, author, confirmed) returns change {
     rules.lapsing_is_allowed(change, kept)

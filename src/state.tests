@@ -3,8 +3,9 @@
 import time
 import /share/breaches { BrokenCuts }
 import /share/joint { JointMove, shifts_of }
-import /share/plan { Stand, Terms, Year, in_a_row, stand }
+import /share/plan { Plan, Stand, Terms, Year, in_a_row, stand }
 import /share/shown_forest { Proposal }
+import /share/splitting { NewPart, Side }
 import /share/survey
 
 const in_2027 = time.parse("2027-06-01T12:00:00Z") else panic("that's a moment")
@@ -447,6 +448,77 @@ test "a joint move lapses when one of its stands changes, even if a save would k
     is none
   expect broken_rule(before, "aino", :owner, (db, _) => db.forests.put("f", Private("f", edited)))
     == Rule.lapses.text
+}
+
+const split_of_1 = Confirmed { split_id: 1 }
+
+// Splits 1 ha off Aino's stand 1, as stand 4. Only that part then touches stand 2.
+fn split(edit saved: Forest, owner_id: Str = "aino") {
+  part = NewPart { number: "1b", area: 1.0, spot: saved.plan.stands[1].spot, owner_id }
+  saved.plan = splitting.applied(saved.plan, 1, 4, part, Map.of_pairs([(2, Side.part)])) else never
+  saved.last_stand_id = 4
+}
+
+// Returns the rule that stops that split, if Sanna makes this edit along with it.
+fn stopped_with_split(make_edit: fn(edit Plan)) -> Text? {
+  stopped_confirming(sample_forest(), "sanna", split_of_1, it => {
+    split(edit it)
+    make_edit(edit it.plan)
+  })
+}
+
+test "a new stand only has a year as a part that the surveyor splits off for the same owner" {
+  was = sample_forest()
+  expect stopped_confirming(was, each("sanna", "admin"), split_of_1, it => split(edit it)) is none
+  expect stopped_confirming(was, "aino", split_of_1, it => split(edit it)) == Rule.records.text
+  expect stopped_in(was, "sanna", it => split(edit it)) == Rule.years.text
+  expect stopped_with_split(it => it.stands[4].owner_id = "eero") == Rule.years.text
+  expect stopped_with_split(it => it.stands[4].planned = each(none, some(Year(2031))))
+    == Rule.years.text
+}
+
+test "a split shares out a stand's area and neighbors, and changes nothing else in the plan" {
+  rule = Rule.splits.text
+  expect stopped_with_split(it => it.borders.add((1, 2))) is none
+  expect stopped_with_split(it => it.stands[4].area = each(0.99, 1.01)) == rule
+  expect stopped_with_split(it => it.stands[4].trees = :birch) == rule
+  for id in [1, 3, 4] {
+    expect stopped_with_split(it => it.stands[id].felled = 2020) == rule
+  }
+
+  for border in [(1, 4), (2, 4), (2, 3)] {
+    expect stopped_with_split(it => it.borders.swap_remove(border)) == rule
+  }
+
+  for border in [(1, 3), (3, 4)] {
+    expect stopped_with_split(it => it.borders.add(border)) == rule
+  }
+
+  expect stopped_confirming(
+    sample_forest(),
+    "sanna",
+    split_of_1,
+    it => it.plan.stands[1].area = 9.0,
+  ) == rule
+}
+
+test "a part only loses this year's cut once that's confirmed as not made" {
+  confirmed = Confirmed { ..split_of_1, uncut_ids: each(List<Int>(), [1], [4]) }
+  stopped = stopped_confirming(due_forest(), "sanna", confirmed, it => split(edit it, "eero"))
+  expect stopped == (if confirmed.uncut_ids == [4] { none } else { some(Text(Rule.due.text)) })
+}
+
+test "a joint move lapses when one of its stands is split, even if a save would keep it" {
+  var before = State {}, edited = with_eeros_move(sample_forest()).as_of(2027)
+  before.forests.put("f", Private("f", edited))
+  split(edit edited)
+  is_kept = each(false, true)
+  broken = broken_rule(before, "sanna", :surveyor, (db, tx) => {
+    db.save_confirmed(edit tx, "f", edited, "split it", split_of_1)
+    if is_kept { db.forests.put("f", Private("f", edited)) }
+  })
+
+  expect broken == (if is_kept { some(Text(Rule.lapses.text)) } else { none })
 }
 
 test "an owner can't take back a cut whose year has passed" {
