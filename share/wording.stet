@@ -48,7 +48,7 @@ pub fn objection(plan: Plan, terms: Terms, owners: [Owner], id: Int, reason: Obj
     :has_passed => "That year has passed."
     :too_far_ahead => "The plan only looks {years_ahead} years ahead."
     :still_open(until) => "Stand {stand.number} is still growing back until the end of {until}."
-    :too_large(_) if stand.area > terms.largest_clearing => "Stand {stand.number} is {hectares(stand.area)} by itself, and the limit is {largest}. Ask the surveyor to record it as smaller stands."
+    :too_large(_) if stand.area > terms.largest_clearing => "Stand {stand.number} is {hectares(stand.area)} by itself, and the limit is {largest}. Ask the surveyor to split it."
     :too_large(clearing) => {
       others = stands_by_owner(plan, owners, clearing.stand_ids.filter(other => other != id))
       "In {clearing.year}, stand {stand.number} would join {others} in one clearing of {hectares(clearing.area)}. The limit is {largest}."

@@ -44,6 +44,7 @@ claim never uses state.State.save_confirmed except [
   moves.propose,
   stands.add,
   stands.correct,
+  stands.split,
   years.choose,
   years.withdraw,
 ]

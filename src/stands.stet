@@ -1,9 +1,10 @@
-// The surveyor records a forest's stands, corrects them and removes them.
+// The surveyor records a forest's stands, corrects them, splits them and removes them.
 import calls { Edit, Seen }
 import unicode
 import server/backend { Staff, Tx }
 import /share/breaches { BrokenCuts }
 import /share/plan { Plan, Stand, Year, drops_cut, max_stands, year_in_finland }
+import /share/splitting { NewPart, Sides, Whole }
 import /share/survey { Survey }
 import /share/wording
 import ./access
@@ -37,10 +38,7 @@ export mutation add(
   }
 
   var saved = access.forest_to_change(db, tx, id, :survey)
-  if saved.plan.stands.size >= max_stands {
-    fail calls.invalid("A forest can have up to {max_stands} stands.")
-  }
-
+  check_room(saved)
   saved.last_stand_id += 1
   stand_id = saved.last_stand_id
   needed = record(edit saved, tx, stand_id, details, confirmed, none)
@@ -76,6 +74,28 @@ export mutation correct(
   deed = with_harm(correction(db, saved.plan, was, typed, planned), saved.plan, needed.broken)
   db.save_confirmed(edit tx, id, saved, deed, needed)
   survey_of(saved, stand_id)
+}
+
+// Returns the new part's id. `unmade_cut` is as for a correction.
+export mutation split(
+  _: Staff,
+  edit db: State,
+  edit tx: Tx,
+  id: Text,
+  stand_id: Int,
+  seen: Seen<Whole>,
+  sides: Sides,
+  part: NewPart,
+  unmade_cut: Year? = none,
+) -> Int {
+  var saved = access.forest_to_change(db, tx, id, :survey)
+  whole = Whole.of(saved.plan, stand_id) else fail forest.no_such_stand()
+  seen.check_unchanged(whole, "This stand has changed since you saw it. Look again, and then split it.")
+  check_room(saved)
+  needed = divide(edit saved, tx, stand_id, part, sides, unmade_cut)
+  part_id = saved.last_stand_id
+  db.save_confirmed(edit tx, id, saved, division(db, saved.plan, whole.stand, stand_id, part_id), needed)
+  part_id
 }
 
 // `seen` has the stand's planned year, so one that was chosen meanwhile isn't removed unseen.
@@ -140,6 +160,21 @@ fn correction(db: State, current: Plan, was: Survey, now: Survey, planned: Year?
   "corrected stand {was.number}: {changes.join(", ")}"
 }
 
+fn division(db: State, current: Plan, whole: Stand, stand_id: Int, part_id: Int) -> Text {
+  parts = [stand_id, part_id].map(id => {
+    Stand { number, owner_id, area, .. } = current.stands[id]
+    (owner, touched) = (account.name_of(db, owner_id), wording.stands(current, current.neighbors(id)))
+    "Stand {number}, of {wording.hectares(area)}, is {owner}'s and touches {touched}"
+  })
+
+  deed = "split stand {whole.number} in two. {parts.join(". ")}"
+  if whole.cut_to_come() is some(year) and current.stands[part_id].planned is none {
+    "{deed}. That part is no longer planned for {year}"
+  } else {
+    deed
+  }
+}
+
 fn removal(stand: Stand) -> Text {
   year = stand.cut_to_come() else return "removed stand {stand.number}"
   "removed stand {stand.number}, which was planned for {year}"
@@ -195,21 +230,48 @@ fn record(
   check_survey(saved, stand_id, details, year_in_finland(tx.now))
   recorded = survey.applied(saved.plan, stand_id, details)
   broken = check_confirmed(saved, recorded, confirmed)
-  is_uncut = check_unmade(saved.plan, recorded, stand_id, year_in_finland(tx.now), unmade_cut)
+  is_uncut = check_unmade(saved.plan.stands.get(stand_id), recorded.stands.get(stand_id), year_in_finland(tx.now), unmade_cut)
   saved.plan = recorded
   Confirmed { broken, uncut_ids: if is_uncut { [stand_id] } else { [] } }
 }
 
-// Returns whether the surveyor has had to confirm that this year's cut hasn't been made.
-fn check_unmade(
-  current: Plan,
-  recorded: Plan,
+// Gives the new part the next id. Returns what the rules have to be told of the split.
+fn divide(
+  edit saved: Forest,
+  tx: Tx,
   stand_id: Int,
-  this_year: Year,
+  part: NewPart,
+  sides: Sides,
   unmade_cut: Year?,
-) -> Bool {
-  (some(was), some(now)) =
-    (current.stands.get(stand_id), recorded.stands.get(stand_id)) else return false
+) -> Confirmed {
+  (whole, part_id) = (saved.stand(stand_id), saved.last_stand_id + 1)
+  if saved.plan.stands.has(part_id) { panic("no stand has an id beyond the last") }
+  check_number_and_owner(saved, part_id, part.number, part.owner_id else whole.owner_id)
+  check_sides(saved.plan, stand_id, sides)
+  divided = splitting.applied(saved.plan, stand_id, part_id, part, sides) else fail calls.invalid(
+    "Stand {whole.number} is {wording.hectares(whole.area)}, and has to keep at least 0.01 ha.",
+    field: "area",
+  )
+
+  is_uncut = check_unmade(whole, divided.stands.get(part_id), year_in_finland(tx.now), unmade_cut)
+  (saved.plan, saved.last_stand_id) = (divided, part_id)
+  Confirmed { split_id: stand_id, uncut_ids: if is_uncut { [part_id] } else { [] } }
+}
+
+fn check_sides(current: Plan, stand_id: Int, sides: Sides) {
+  neighbors = current.neighbors(stand_id)
+  if neighbors.first_where(id => not sides.has(id)) is some(left_out) {
+    fail calls.invalid("Stand {current.stands[left_out].number} has to touch one of the parts, or both.")
+  }
+
+  if not sides.all((id, _) => neighbors.has(id)) {
+    fail calls.invalid("A split can't add a neighbor.")
+  }
+}
+
+// Returns whether the surveyor has had to confirm that this year's cut hasn't been made.
+fn check_unmade(current: Stand?, recorded: Stand?, this_year: Year, unmade_cut: Year?) -> Bool {
+  (some(was), some(now)) = (current, recorded) else return false
   if not drops_cut(was, now, this_year) { return false }
   if unmade_cut == this_year { return true }
   fail calls.invalid(
@@ -228,18 +290,27 @@ fn check_confirmed(saved: Forest, recorded: Plan, confirmed: BrokenCuts) -> Brok
   fail calls.invalid("{warning}. Confirm that it's right, and save again.")
 }
 
-fn check_survey(saved: Forest, stand_id: Int, details: Survey, this_year: Int) {
-  number = unicode.name_key(details.number)
+fn check_room(saved: Forest) {
+  if saved.plan.stands.size >= max_stands {
+    fail calls.invalid("A forest can have up to {max_stands} stands.")
+  }
+}
+
+fn check_number_and_owner(saved: Forest, stand_id: Int, number: Str, owner_id: Str) {
+  key = unicode.name_key(number)
   if saved.plan.stands.any(
-    (id, other) => id != stand_id and unicode.name_key(other.number) == number
+    (id, other) => id != stand_id and unicode.name_key(other.number) == key
   ) {
     fail calls.invalid("Another stand has that number.", field: "number")
   }
 
-  if not saved.owner_ids.has(details.owner_id) {
+  if not saved.owner_ids.has(owner_id) {
     fail calls.invalid("Choose one of this forest's owners.", field: "owner_id")
   }
+}
 
+fn check_survey(saved: Forest, stand_id: Int, details: Survey, this_year: Int) {
+  check_number_and_owner(saved, stand_id, details.number, details.owner_id)
   if details.felled is some(year) and year > this_year {
     fail calls.invalid("That year hasn't come yet. Only the owner can plan a cut.", field: "felled")
   }

@@ -3,6 +3,7 @@ import calls { Edit, ExportCall, Seen }
 import server/scenarios { TestClient }
 import /share/joint { shifts_of }
 import /share/plan { Area, Spot, Stand, Terms, Year }
+import /share/splitting { NewPart, Sides, Whole }
 import /share/survey { Survey }
 import /share/shown_forest { ShownForest }
 import ./account { email_of, joined }
@@ -82,6 +83,11 @@ pub fn Village.withdrawing(self, id: Int, unmade_cut: Year? = none) -> ExportCal
 
 pub fn Village.marking(self, id: Int) -> ExportCall<()> {
   Server.years.mark_made(@id, id, Seen.of(@stand(id)))
+}
+
+pub fn Village.splitting(self, id: Int, part: NewPart, sides: Sides, unmade_cut: Year? = none) -> ExportCall<Int> {
+  seen = Seen.of(Whole.of(@forest().plan, id) else never)
+  Server.stands.split(@id, id, seen, sides, part, unmade_cut)
 }
 
 // `years` has each stand's id and its new year.
