@@ -110,6 +110,8 @@ main.forest > header hgroup { display: flex; flex-wrap: wrap; align-items: basel
 .suggestion :is(button, .button) { flex: none }
 .breach, .due-cut { display: grid; gap: .5rem }
 .due-cut button { justify-self: start }
+.sides label { display: flex; align-items: center; justify-content: space-between; gap: .5rem }
+.sides select { flex: none; width: 10.5rem }
 
 /* The table of clearings */
 .names { display: inline-flex; flex-wrap: wrap; gap: 0 1rem }

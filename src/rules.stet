@@ -34,7 +34,7 @@ fn is_surveyor(saved: Forest, user_id: Str, rank: Int) -> Bool {
 pub data Confirmed {
   broken: BrokenCuts = BrokenCuts {},  // the planned cuts that a survey may break
   uncut_ids: List<Int> = [],           // the stands whose cuts for this year haven't been made
-  split_id: Int? = none,  // the stand that the surveyor splits in two
+  split_id: Int? = none,               // the stand that the surveyor splits in two
 }
 
 // One person's change to a forest. In `was`, any cut whose year has passed already counts as made.
@@ -111,10 +111,12 @@ pub spec fn Change.is_allowed(self) -> Bool {
     and @agrees_only_for_self()
     and (@leaves_moves_alone() or @is_fair_to_moves())
     and @splits_fairly()
-    and (@is_split() or if breaks_only(@confirmed.broken, @was.plan, @now.plan, @now.terms) returns is_kept {
-      is_kept
-    })
-    and (@is_split() or if new_years_fit(@was.plan, @now.plan, @now.terms, @this_year) returns is_kept { is_kept })
+    and (@is_split()
+      or if breaks_only(@confirmed.broken, @was.plan, @now.plan, @now.terms) returns is_kept {
+        is_kept
+      })
+    and (@is_split()
+      or if new_years_fit(@was.plan, @now.plan, @now.terms, @this_year) returns is_kept { is_kept })
     and (@now.terms == @was.terms
       or (@now.terms is some(terms)
         and @has_everyones_consent(terms)
@@ -302,9 +304,7 @@ pub fn new_years_fit(was: Plan, now: Plan, terms: Terms?, this_year: Year) -> Bo
 
 pub fn Change.respects_regrowth_and_reach(self) -> Bool {
   @now.plan.stands.all((id, stand) => {
-    stand.planned is none
-      or stand.planned == @earlier(id)?.planned
-      or @is_in_season(stand)
+    stand.planned is none or stand.planned == @earlier(id)?.planned or @is_in_season(stand)
   })
 }
 
@@ -339,7 +339,9 @@ pub fn Change.respects_moves(self) -> Bool {
       }
     })
     and @was.moves.all((id, move) => {
-      @now.moves.has(id) or has_stand_in(move, @user_id) or not outlasts(move, @now.plan, @confirmed.split_id)
+      @now.moves.has(id)
+        or has_stand_in(move, @user_id)
+        or not outlasts(move, @now.plan, @confirmed.split_id)
     })
 }
 

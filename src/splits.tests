@@ -8,7 +8,6 @@ import /share/splitting { NewPart, Side, Sides }
 import /share/survey { Survey }
 import ./account { signed_in }
 import ./agreement
-import ./forests
 import ./logbook { latest_entry }
 import ./main { play }
 import ./people { invited }

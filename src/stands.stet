@@ -90,11 +90,20 @@ export mutation split(
 ) -> Int {
   var saved = access.forest_to_change(db, tx, id, :survey)
   whole = Whole.of(saved.plan, stand_id) else fail forest.no_such_stand()
-  seen.check_unchanged(whole, "This stand has changed since you saw it. Look again, and then split it.")
+  seen.check_unchanged(
+    whole,
+    "This stand has changed since you saw it. Look again, and then split it.",
+  )
   check_room(saved)
   needed = divide(edit saved, tx, stand_id, part, sides, unmade_cut)
   part_id = saved.last_stand_id
-  db.save_confirmed(edit tx, id, saved, division(db, saved.plan, whole.stand, stand_id, part_id), needed)
+  db.save_confirmed(
+    edit tx,
+    id,
+    saved,
+    division(db, saved.plan, whole.stand, stand_id, part_id),
+    needed,
+  )
   part_id
 }
 
@@ -163,7 +172,8 @@ fn correction(db: State, current: Plan, was: Survey, now: Survey, planned: Year?
 fn division(db: State, current: Plan, whole: Stand, stand_id: Int, part_id: Int) -> Text {
   parts = [stand_id, part_id].map(id => {
     Stand { number, owner_id, area, .. } = current.stands[id]
-    (owner, touched) = (account.name_of(db, owner_id), wording.stands(current, current.neighbors(id)))
+    (owner, touched) =
+      (account.name_of(db, owner_id), wording.stands(current, current.neighbors(id)))
     "Stand {number}, of {wording.hectares(area)}, is {owner}'s and touches {touched}"
   })
 
@@ -230,7 +240,12 @@ fn record(
   check_survey(saved, stand_id, details, year_in_finland(tx.now))
   recorded = survey.applied(saved.plan, stand_id, details)
   broken = check_confirmed(saved, recorded, confirmed)
-  is_uncut = check_unmade(saved.plan.stands.get(stand_id), recorded.stands.get(stand_id), year_in_finland(tx.now), unmade_cut)
+  is_uncut = check_unmade(
+    saved.plan.stands.get(stand_id),
+    recorded.stands.get(stand_id),
+    year_in_finland(tx.now),
+    unmade_cut,
+  )
   saved.plan = recorded
   Confirmed { broken, uncut_ids: if is_uncut { [stand_id] } else { [] } }
 }
@@ -261,7 +276,9 @@ fn divide(
 fn check_sides(current: Plan, stand_id: Int, sides: Sides) {
   neighbors = current.neighbors(stand_id)
   if neighbors.first_where(id => not sides.has(id)) is some(left_out) {
-    fail calls.invalid("Stand {current.stands[left_out].number} has to touch one of the parts, or both.")
+    fail calls.invalid(
+      "Stand {current.stands[left_out].number} has to touch one of the parts, or both."
+    )
   }
 
   if not sides.all((id, _) => neighbors.has(id)) {

@@ -85,7 +85,13 @@ pub fn Village.marking(self, id: Int) -> ExportCall<()> {
   Server.years.mark_made(@id, id, Seen.of(@stand(id)))
 }
 
-pub fn Village.splitting(self, id: Int, part: NewPart, sides: Sides, unmade_cut: Year? = none) -> ExportCall<Int> {
+pub fn Village.splitting(
+  self,
+  id: Int,
+  part: NewPart,
+  sides: Sides,
+  unmade_cut: Year? = none,
+) -> ExportCall<Int> {
   seen = Seen.of(Whole.of(@forest().plan, id) else never)
   Server.stands.split(@id, id, seen, sides, part, unmade_cut)
 }

@@ -12,6 +12,7 @@ import ./people_screen
 import ./plan_screen
 import ./reset_screens
 import ./settings_screen
+import ./split_screen
 import ./stand_editor
 import ./stands_screen
 import ./terms_screen

@@ -61,6 +61,12 @@ pub fn free_spot(plan: Plan) -> Spot {
   spot_at(Point { x: last.center.x + last.radius + 70.0, y: last.center.y })
 }
 
+// A spot in the southern half of a stand, where a part that's split off it starts out.
+pub fn spot_within(id: Int, stand: Stand) -> Spot {
+  Disk { center, radius, .. } = Disk(id, stand)
+  spot_at(Point { x: center.x, y: center.y + 0.8 * radius })
+}
+
 data Disk { id: Int, center: Point, radius: F64 }
 
 fn Disk.new(id: Int, stand: Stand) -> Disk {

@@ -108,7 +108,8 @@ view CorrectionForm(forest: ShownForest, id: Int, stand: Stand, saved: Survey) {
     <SurveyFields forest={forest} id={id} title="Stand {stand.number}" draft={edit @draft}>
       <button class="primary">"Save"</button>
       <button type="button" on.click={leave()}>"Cancel"</button>
-      <button type="button" class="ghost danger end" on.click={await remove()}>"Remove"</button>
+      <a class="button ghost end" href="/forests/{forest.id}/stands/{id}/split">"Split"</a>
+      <button type="button" class="ghost danger" on.click={await remove()}>"Remove"</button>
     </SurveyFields>
   </form>
 }

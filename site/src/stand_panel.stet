@@ -29,10 +29,7 @@ pub view StandPanel(
       </button>
     </div>
     <div class="facts">
-      <p>
-        <OwnerName forest={forest} owner_id={stand.owner_id}/>
-        " · {wording.hectares(stand.area)} · {stand.trees.label} · {schedule(stand)}"
-      </p>
+      <StandFacts forest={forest} stand={stand}/>
       <p class="muted">
         if @neighbors.is_empty() {
           "It touches no other stand."
@@ -60,6 +57,13 @@ pub view StandPanel(
       <div><a class="button" href="/forests/{forest.id}/stands/{id}">"Correct the record"</a></div>
     }
   </div>
+}
+
+pub view StandFacts(forest: ShownForest, stand: Stand) {
+  <p>
+    <OwnerName forest={forest} owner_id={stand.owner_id}/>
+    " · {wording.hectares(stand.area)} · {stand.trees.label} · {schedule(stand)}"
+  </p>
 }
 
 // On a narrow screen the panel is below the map. This width is that of `.with-aside` in style.css.

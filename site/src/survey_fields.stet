@@ -1,4 +1,4 @@
-// The map and the fields that the forms for a new stand and for a correction share.
+// The map and the fields that the forms for a new stand, a correction and a split share.
 import editing { Draft }
 import widgets/combobox { MultiSelect, Option }
 import ../../share/breaches { BrokenCuts }
@@ -39,41 +39,22 @@ pub view SurveyFields(
     ids => wording.stands_by_owner(@preview.plan, forest.owners, ids),
   )
 
-  <div class="card map-card">
-    <p class="muted">
-      "Click where the stand's middle is. The sketch only has to be roughly right."
-    </p>
-    <PlacingMap saved={forest.plan} preview={@preview} id={id} on.place={@draft.spot.set(value)}/>
-    <details>
-      <summary>"Type its place instead"</summary>
-      <div class="pair">
-        <Field label="Meters east" value={edit @draft.spot.east}/>
-        <Field label="Meters north" value={edit @draft.spot.north}/>
-      </div>
-    </details>
-  </div>
+  <PlacingCard saved={forest.plan} preview={@preview} id={id} spot={edit @draft.spot}>
+    "Click where the stand's middle is. The sketch only has to be roughly right."
+  </PlacingCard>
   <div class="card stack">
     <h2>{title}</h2>
     <div class="pair">
       <Field label="Number" value={edit @draft.number} required autocomplete="off"/>
       <AreaField label="Area, in hectares" area={edit @draft.area}/>
     </div>
-    <div>
-      <label>
-        "Owner"
-        <select value={edit @draft.owner_id} required>
-          <option value="">"Choose…"</option>
-          for owner in forest.owners {
-            <option value={owner.id}>"{owner.name} ({forest.emails[owner.id]})"</option>
-          }
-        </select>
-      </label>
-
-      // The field cuts a long name short, and the address with it.
-      if forest.emails.get(@typed.owner_id) is some(email) {
-        <small class="person chosen-owner muted">{email}</small>
-      }
-    </div>
+    <OwnerField
+      forest={forest}
+      chosen_id={@typed.owner_id}
+      blank="Choose…"
+      value={edit @draft.owner_id}
+      required
+    />
     <label>
       "Trees"
       <select value={edit @draft.trees}>
@@ -86,7 +67,9 @@ pub view SurveyFields(
           key={forest.this_year}
           year={forest.this_year}
           on.made={@draft.felled.set(forest.this_year)}
-        />
+        >
+          "It's planned for this year, and that goes when it changes hands. Has it been felled?"
+        </DueCut>
       } else if was.cut_to_come() is some(year) and year != @typed.felled {
         <p class="alert warning">
           "It's planned for {year}. That goes when it changes hands, and the new owner chooses afresh."
@@ -112,13 +95,33 @@ pub view SurveyFields(
   </div>
 }
 
+// `blank` is the label of the option that picks nobody.
+pub view OwnerField(forest: ShownForest, chosen_id: Str, blank: Str, ...select) {
+  <div>
+    <label>
+      "Owner"
+      <select ...>
+        <option value="">{blank}</option>
+        for owner in forest.owners {
+          <option value={owner.id}>"{owner.name} ({forest.emails[owner.id]})"</option>
+        }
+      </select>
+    </label>
+
+    // The field cuts a long name short, and the address with it.
+    if forest.emails.get(chosen_id) is some(email) {
+      <small class="person chosen-owner muted">{email}</small>
+    }
+  </div>
+}
+
 // For a stand that's changing hands in the year of its cut. The server refuses that until it's
-// answered.
-view DueCut(year: Year, on.made) {
+// answered. The children ask the question.
+pub view DueCut(year: Year, on.made, children: view()) {
   var is_ticked = false
 
   <div class="alert warning due-cut">
-    <p>"It's planned for this year, and that goes when it changes hands. Has it been felled?"</p>
+    <p>children()</p>
     <button type="button" class="small" on.click={on.made()}>
       "Yes, record it as felled in {year}"
     </button>
@@ -149,6 +152,27 @@ view Confirmation(warning: Str, broken: BrokenCuts) {
         <input type="hidden" name="confirmed.too_soon" value="{id}"/>
       }
     }
+  </div>
+}
+
+// The children say what to click.
+pub view PlacingCard(
+  saved: Plan,
+  preview: ShownForest,
+  id: Int,
+  edit spot: Draft<Spot>,
+  children: view(),
+) {
+  <div class="card map-card">
+    <p class="muted">children()</p>
+    <PlacingMap saved={saved} preview={preview} id={id} on.place={@spot.set(value)}/>
+    <details>
+      <summary>"Type its place instead"</summary>
+      <div class="pair">
+        <Field label="Meters east" value={edit @spot.east}/>
+        <Field label="Meters north" value={edit @spot.north}/>
+      </div>
+    </details>
   </div>
 }
 
