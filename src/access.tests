@@ -4,6 +4,7 @@ import server/scenarios { anonymous }
 import server/two_worlds
 import /share/joint { Shift }
 import /share/plan { Stand, Terms }
+import /share/splitting { NewPart, Side, Whole }
 import /share/survey { Survey }
 import ./account { email_of, joined, signed_in }
 import ./agreement
@@ -84,6 +85,10 @@ test "nobody outside a forest can tell what's planned there, not even another su
       Server.years.mark_made(here.id, 1, seen),
     ]
 
+    whole = Seen.of(Whole { stand: seen.value, neighbors: [2] })
+    part = NewPart { number: "1b", area: 1.0, spot: seen.value.spot }
+    splitting = Server.stands.split(here.id, 1, whole, Map.of([2], id => (id, Side.both)), part)
+
     shifts = Map.of_pairs([(1, Shift.of(seen.value, 2050)), (2, Shift.of(here.stand(2), 2060))])
     proposing = Server.moves.propose(here.id, shifts)
     _ = here.eero.send(here.proposing([(1, 2050), (2, 2060)]))
@@ -95,6 +100,7 @@ test "nobody outside a forest can tell what's planned there, not even another su
       }
 
       expect outsider.post_call(correcting).status() == status
+      expect outsider.post_call(splitting).status() == status
       expect outsider.post_call(Server.stands.add(here.id, open)).status() == status
       for call in guesses { expect outsider.post_call(call).status() == 404 }
     }
@@ -112,6 +118,10 @@ test "an owner who has sold up and left can do nothing more" with scenarios {
     for call in [here.agreeing(1), here.declining(1)] {
       expect here.eero.send(call) fails e and e.message.contains("no such forest")
     }
+
+    part = NewPart { number: "2b", area: 1.0, spot: here.stand(2).spot }
+    splitting = here.splitting(2, part, Map.of([1], id => (id, Side.both)))
+    expect here.eero.send(splitting) fails e and e.kind is :forbidden
 
     proposing = Server.agreement.propose(here.id, Terms { ..usual_terms, regrowth_years: 1 })
     for call in [proposing, here.choosing(2, 2030), here.withdrawing(2), here.marking(2)] {
@@ -173,6 +183,8 @@ fn forest_with_plans(name: Str, surveyor: scenarios.TestClient) -> Village {
   declined = here.aino.send(here.proposing(moved.map(it => (it, 2041))))
   here.eero.send(here.declining(declined))
   _ = here.eero.send(here.proposing(moved.map(it => (it, 2042))))
+  part = NewPart { number: "2b", area: 0.5, spot: here.stand(2).spot }
+  _ = surveyor.send(here.splitting(2, part, Map()))
   here.aino.send(Server.agreement.propose(id, Terms { ..usual_terms, regrowth_years: 6 }))
   here.aino.send(Server.logbook.add_note(id, "A note from {name}"))
   here

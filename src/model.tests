@@ -6,6 +6,7 @@ import random
 import server/scenarios { TestClient, day, move_clock }
 import /share/breaches { BrokenCuts }
 import /share/plan { Hectares, Terms, Year }
+import /share/splitting { NewPart, Side }
 import /share/survey { Survey }
 import ./account { signed_in }
 import ./agreement
@@ -31,6 +32,8 @@ data Model {
 data Move { proposer: Int, years: List<(Int, Int)> }
 
 fn Patch.has_cut_to_come(self) -> Bool { @planned is not none and @planned != @felled }
+
+fn Model.places(self) -> List<Int> { List.filled_by(@patches.size, at => at) }
 
 fn Model.is_due(self, at: Int) -> Bool {
   @patches[at].planned == @year and @patches[at].has_cut_to_come()
@@ -218,8 +221,10 @@ fn turn_down(here: Village, edit model: Model, owner: Int, id: Int) {
 
 // Usually the stand at `at` and one or two others.
 fn random_years(model: Model, at: Int, edit rng: random.Rng) -> List<(Int, Int)> {
-  (count, stride) = ([1, 2, 2, 2, 2, 3, 3][rng.below(7)], 1 + rng.below(4))
-  List.filled_by(count, i => ((at + i * stride) % 5, model.year + rng.below(16)))
+  var others = model.places().filter(other => other != at)
+  rng.shuffle(edit others)
+  count = [1, 2, 2, 2, 2, 3, 3][rng.below(7)]
+  ([at] + others)[..count].map(it => (it, model.year + rng.below(16)))
 }
 
 // Usually that of an open move.
@@ -243,7 +248,7 @@ fn correct(
     owner_id: here.owner_id(patch.owner),
     area: Hectares.units(patch.ares),
     felled: patch.felled.map(year => Year(year)),
-    neighbors: [1, 2, 3, 4, 5].filter(id => corrected.touching.has((at, id - 1))),
+    neighbors: model.places().filter(it => corrected.touching.has((at, it))).map(it => it + 1),
   })
 
   broken = corrected.broken_since(model)
@@ -295,7 +300,7 @@ fn random_correction(model: Model, at: Int, edit rng: random.Rng) -> Model {
       patch.felled = [patch.felled, patch.felled, model.year, none][rng.below(4)]
     }
     3 => {
-      other = (at + 1 + rng.below(4)) % 5
+      other = (at + 1 + rng.below(model.patches.size - 1)) % model.patches.size
       for pair in [(at, other), (other, at)] {
         if model.touching.has(pair) {
           corrected.touching.swap_remove(pair)
@@ -308,6 +313,53 @@ fn random_correction(model: Model, at: Int, edit rng: random.Rng) -> Model {
   }
 
   corrected
+}
+
+// The surveyor splits `part` off the stand at `at`. `sides` is by the neighbors' places.
+fn split(
+  here: Village,
+  edit model: Model,
+  at: Int,
+  part: Patch,
+  sides: Map<Int, Side>,
+  unmade: Year?,
+) {
+  (whole, new) = (copy model.patches[at], model.patches.size)
+  (area, spot) = (Hectares.units(part.ares), here.stand(at + 1).spot)
+  sent = NewPart { number: "{new + 1}", area, spot, owner_id: here.owner_id(part.owner) }
+  splitting =
+    here.splitting(at + 1, sent, Map.of_pairs(sides.map((it, side) => (it + 1, side))), unmade)
+  drops_cut = model.is_due(at) and part.owner != whole.owner
+  is_fair = part.ares < whole.ares
+    and model.places().all(other => sides.has(other) == model.touching.has((at, other)))
+    and (unmade == Year(model.year) or not drops_cut)
+  expect here.sanna.post_call(splitting).status() == (if is_fair { 200 } else { 400 })
+  if not is_fair { return }
+  expect has_just_confirmed(here) == drops_cut
+
+  model.patches[at].ares -= part.ares
+  planned = if part.owner == whole.owner { whole.planned } else { none }
+  model.patches.push(Patch { ..part, felled: whole.felled, planned })
+  for pair in [(at, new), (new, at)] { model.touching.add(pair) }
+  for other, side in sides {
+    if side != :rest {
+      for pair in [(other, new), (new, other)] { model.touching.add(pair) }
+    }
+
+    if side == :part {
+      for pair in [(other, at), (at, other)] { model.touching.swap_remove(pair) }
+    }
+  }
+
+  lapsed = model.moves.keys().filter(id => model.moves[id].years.any(((it, _)) => it == at))
+  for id in lapsed { model.moves.swap_remove(id) }
+  expect_lapses_logged(here, lapsed)
+}
+
+// Now and then it leaves a neighbor out, or has one too many.
+fn random_sides(model: Model, at: Int, edit rng: random.Rng) -> Map<Int, Side> {
+  places = model.places().filter(other => model.touching.has((at, other)) != (rng.below(40) == 0))
+  Map.of(places, other => (other, Side.all[rng.below(3)]))
 }
 
 fn change_terms(here: Village, edit model: Model, largest: Int, regrowth: Int) {
@@ -353,6 +405,7 @@ fn expect_same(here: Village, model: Model) {
     expect stand.planned.map(year => Int(year)) == patch.planned
   }
 
+  expect shown.plan.stands.size == model.patches.size
   expect shown.moves.keys().sorted() == model.moves.keys().sorted()
   expect shown.plan.borders.size * 2 == model.touching.size
   expect shown.plan.borders.all(((a, b)) => model.touching.has((a - 1, b - 1)))
@@ -368,6 +421,13 @@ fn expect_logged(here: Village, was: Patch, now: Patch) {
   }
 
   if now.planned is some(year) { expect entry.contains("{year}") }
+}
+
+fn expect_lapses_logged(here: Village, ids: [Int]) {
+  for id in ids {
+    expect latest_entry(here).contains("'s joint move {id} ")
+      or latest_entry(here).contains("'s joint move {id},")
+  }
 }
 
 // Five stands in a row, whose owners alternate.
@@ -390,10 +450,10 @@ test "the server agrees with a plain model, as the years go by" (seed: u32) with
   play(() => {
     var here = village(), rng = random.new(seed)
     var model = start_with(here)
-    for _ in 0..180 {
-      at = rng.below(5)
+    for _ in 0..186 {
+      at = rng.below(model.patches.size)
       owner = if rng.below(8) == 0 { rng.below(2) } else { model.patches[at].owner }
-      (was, year, step) = (copy model.patches, model.year, rng.below(31))
+      (was, year, step) = (copy model.patches, model.year, rng.below(32))
       unmade: Year? = [none, Year(year - 1), Year(year), Year(year)][rng.below(4)]
       match step {
         0..=6 => choose(here, edit model, owner, at, model.year - 1 + rng.below(10), unmade)
@@ -415,19 +475,18 @@ test "the server agrees with a plain model, as the years go by" (seed: u32) with
           id = random_move_id(model, edit rng)
           agree(here, edit model, owner, id, unmade)
         }
+        30 => {
+          part = Patch { owner: rng.below(2), ares: 50 + 50 * rng.below(2) }
+          sides = random_sides(model, at, edit rng)
+          split(here, edit model, at, part, sides, unmade)
+        }
         else => {
           id = random_move_id(model, edit rng)
           turn_down(here, edit model, owner, id)
         }
       }
 
-      if model.year == year {
-        for id in model.lapse(was) {
-          expect latest_entry(here).contains("'s joint move {id} ")
-            or latest_entry(here).contains("'s joint move {id},")
-        }
-      }
-
+      if model.year == year { expect_lapses_logged(here, model.lapse(was)) }
       expect_same(here, model)
       if step < 20 { expect_logged(here, was[at], model.patches[at]) }
     }

@@ -1,6 +1,7 @@
 // The surveyor splits a stand in two.
 import calls { Edit, ExportCall, Seen }
-import server/scenarios { TestClient }
+import tasks
+import server/scenarios { TestClient, kill, start }
 import /share/breaches { BrokenCuts }
 import /share/clearings
 import /share/plan { Hectares, Spot, Stand, Terms, Year }
@@ -10,6 +11,7 @@ import ./account { signed_in }
 import ./agreement
 import ./logbook { latest_entry }
 import ./main { play }
+import ./moves { planned_years }
 import ./people { invited }
 import ./stands
 import ./this_year { logbook_of }
@@ -235,5 +237,44 @@ test "a split makes each joint move of that stand lapse, and no other" {
     _ = here.eero.send(here.proposing([(2, 2030), (4, 2030), (1, 2040)]))
     here.correct(2, it => it.trees = :mixed)
     expect here.forest().moves.keys() == [2, 3]
+  })
+}
+
+type Rival = other_split | choice | last_agreement
+
+test "of a split and another change to that stand at the same moment, exactly one succeeds" {
+  play(() => {
+    ((here, _), admin) = (planned_stand(2030), signed_in("admin"))
+    _ = here.eero.send(here.proposing([(2, 2040), (1, 2050)]))
+    (rival, outcome) = match each(Rival.all) {
+      :other_split => (admin.new_call(selling_to_liisa(here)), Text("0 2030 0 0"))
+      :choice => (here.eero.new_call(here.choosing(2, 2035)), Text("0 2035 0"))
+      :last_agreement => (here.aino.new_call(here.agreeing(1)), Text("2050 2040 0"))
+    }
+
+    saves = [here.sanna.new_call(the_split(here)), rival]
+    simulate(only: [], () => {
+      replies = tasks.map_index(2, i => saves[i].send())
+      expect replies.count(reply => reply.status() == 200) == 1
+      expect planned_years(here).map(year => "{year}").join(" ")
+        == (if replies[0].status() == 200 { "0 2030 0 2030" } else { outcome })
+    })
+  })
+}
+
+test "a split is saved whole or not at all, even if the server crashes or its disk fails" {
+  play(() => {
+    (here, _) = planned_stand(2030)
+    _ = here.eero.send(here.proposing([(2, 2040), (1, 2050)]))
+    (was, entries, splitting) = (here.forest(), logbook_of(here), the_split(here))
+    sanna = here.sanna.with_header("idempotency-key", "first")
+    _ = simulate(() => sanna.post_call(splitting))
+    (found, logged) = (here.forest(), logbook_of(here))
+
+    expect sanna.send(splitting) == 4
+    kill()
+    start([])
+    expect planned_years(here) == [0, 2030, 0, 2030] and logbook_of(here)[1..] == entries
+    expect (found, logged) == (was, entries) or (found, logged) == (here.forest(), logbook_of(here))
   })
 }

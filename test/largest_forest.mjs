@@ -127,6 +127,27 @@ async function run() {
   await move(ten, () => this_year + 2, { unmade_cut: this_year });
   const moved = new Map((await call("forests/one", { id })).plan.stands);
   assert(ten.every((it) => moved.get(it).planned === this_year + 2));
+
+  // In a forest of 499 stands, one more can be split off, even from a stand that touches them all.
+  const current = async () => (await call("forests/one", { id })).plan;
+  await call("stands/remove", { id, stand_id: count, seen: await seen() });
+  const others = [...stands.keys()].filter((it) => it !== 1 && it !== count).sort((a, b) => a - b);
+  const first = { ...survey(0, me), neighbors: [2, columns + 1] };
+  const change = { was: first, now: { ...first, neighbors: others } };
+  await call("stands/correct", { id, stand_id: 1, change });
+  const split = async (number, neighbors) => {
+    const whole = { stand: new Map((await current()).stands).get(1), neighbors };
+    const [sides, part] = [neighbors.map((it) => [it, "both"]), { number, area: 0.5, spot: first.spot }];
+    return call("stands/split", { id, stand_id: 1, seen: whole, sides, part });
+  };
+  await refused(() => split("499", others), /Another stand has that number/);
+  const borders = (await current()).borders.length;
+  const part = await split("1b", others);
+  await refused(() => split("1c", [...others, part]), /up to 500 stands/);
+  const after = await current();
+  const { area, planned } = new Map(after.stands).get(part);
+  assert.deepEqual([Number(area), planned], [0.5, this_year + 2]);
+  assert.deepEqual([after.stands.length, after.borders.length], [count, borders + count - 1]);
   console.log("The slowest of each call, in milliseconds:", slowest);
 
   console.log(`One check took ${oneCheck} ms, and the refusals:`, refusals.map((it) => it.ms));
