@@ -101,6 +101,11 @@ pub fn forest_to_change(db: State, tx: Tx, id: Str, action: Action) -> Forest {
   saved
 }
 
+// For a mutation's claims: the forest as it is this year, if the caller is in it.
+pub fn as_found(db: State, tx: Tx, id: Str) -> Forest? {
+  (try visible_forest(db, tx.user_id, tx.role, id)).as_of(year_in_finland(tx.now))
+}
+
 // The forests that the user may see, by id.
 pub fn forests_of(db: State, user: User) -> Map<Text, Forest> {
   claim before visible_forest(_, asker, rank, _) { asker == user.id and rank == user.role }

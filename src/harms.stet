@@ -8,22 +8,24 @@ import ./roles { Role }
 import ./rules { Change }
 
 // A plan that keeps to its terms goes on doing so, but for the very cuts that the surveyor
-// confirms.
+// confirms. Here and below, a part that's split off is compared with the stand that it came from.
 pub proof fn only_a_confirmed_survey_breaks_a_cut(change: Change, terms: Terms, id: Int) {
   require change.respects_limit() and change.respects_regrowth_and_reach()
   require change.has_agreed_terms() and change.breaks_no_cut_unasked()
-  require change.now.terms == terms
+  require change.splits_fairly() and change.now.terms == terms
 
   spec (was, now) = (change.was, change.now)
   claim if is_cut_over(now.plan, terms, id) and not change.confirmed.broken.over.has(id) {
-    was.terms == terms and is_cut_over(was.plan, terms, id)
+    was.terms == terms and is_cut_over(was.plan, terms, change.origin(id))
   }
 
   claim if is_cut_too_soon(now.plan, terms, id) and not change.confirmed.broken.too_soon.has(id) {
-    was.terms == terms and is_cut_too_soon(was.plan, terms, id)
+    was.terms == terms and is_cut_too_soon(was.plan, terms, change.origin(id))
   }
 
-  if rules.adds_nothing(was.plan, now.plan) and keeps_limit(was.plan, terms, id) {
+  if change.is_split() {
+    split_keeps_limit(change, terms, id)
+  } else if rules.adds_nothing(was.plan, now.plan) and keeps_limit(was.plan, terms, id) {
     still_keeps_limit(was.plan, now.plan, terms, id)
   }
 }
@@ -32,16 +34,19 @@ pub proof fn only_a_confirmed_survey_breaks_a_cut(change: Change, terms: Terms, 
 // surveyor confirms that.
 pub proof fn no_breach_grows_unasked(change: Change, terms: Terms, id: Int, year: Int, ares: Int) {
   require change.respects_limit() and change.breaks_no_cut_unasked() and change.now.terms == terms
+  require change.splits_fairly()
   require not change.confirmed.broken.over.has(id)
     and not change.confirmed.broken.further_over.has(id)
   require change.now.plan.stands.get(id) is some(stand)
     and leaves_open(stand.cut_to_come(), year, terms.regrowth_years)
 
   require ares >= terms.largest_clearing.units
-  require is_at_most(change.was.plan, terms, id, year, ares)
+  require is_at_most(change.was.plan, terms, change.origin(id), year, ares)
   claim is_at_most(change.now.plan, terms, id, year, ares)
 
-  if rules.adds_nothing(change.was.plan, change.now.plan) {
+  if change.is_split() {
+    no_split_enlarges_a_clearing(change, terms, id, year, ares)
+  } else if rules.adds_nothing(change.was.plan, change.now.plan) {
     still_at_most(change.was.plan, change.now.plan, terms, id, year, ares)
   }
 }
@@ -50,11 +55,61 @@ pub proof fn no_breach_grows_unasked(change: Change, terms: Terms, id: Int, year
 pub proof fn no_early_cut_gets_earlier_unasked(change: Change, terms: Terms, id: Int) {
   require change.respects_regrowth_and_reach() and change.breaks_no_cut_unasked()
   require change.now.terms == terms and not change.confirmed.broken.too_soon.has(id)
-  require is_cut_too_soon(change.now.plan, terms, id)
-  claim change.was.plan.stands.get(id) is some(was)
+  require change.splits_fairly() and is_cut_too_soon(change.now.plan, terms, id)
+  claim change.was.plan.stands.get(change.origin(id)) is some(was)
     and change.now.plan.stands.get(id) is some(now)
     and now.planned == was.planned
     and (now.felled else 0) <= (was.felled else 0)
+}
+
+// In any year, and under any terms, no stand's clearing is larger after a split than before it.
+pub proof fn no_split_enlarges_a_clearing(
+  change: Change,
+  terms: Terms,
+  id: Int,
+  year: Int,
+  ares: Int,
+) {
+  require change.is_split() and change.splits_fairly()
+  require is_at_most(change.was.plan, terms, change.origin(id), year, ares)
+  claim is_at_most(change.now.plan, terms, id, year, ares)
+
+  (was, now, part_id) = (change.was.plan, change.now.plan, change.now.last_stand_id)
+  whole_id = change.confirmed.split_id else return
+  prove every group: List<Int> {
+    if group.has(id) and are_joined(now, group, year, terms.regrowth_years) {
+      group.sum(member => now.ares(member)) <= ares
+    }
+  } by {
+    was_joined_before(was, now, whole_id, part_id, group, year, terms.regrowth_years)
+  }
+}
+
+// Nor does a split hide a clearing by losing track of a cut that's been made, or of a year that
+// the part's owner has chosen.
+pub proof fn no_split_hides_open_ground(
+  change: Change,
+  id: Int,
+  year: Int,
+  regrowth: RegrowthYears,
+) {
+  require change.is_split() and change.splits_fairly()
+  require change.now.plan.stands.get(id) is some(now)
+    and change.was.plan.stands.get(change.origin(id)) is some(was)
+    and (leaves_open(was.felled, year, regrowth)
+      or (leaves_open(was.planned, year, regrowth) and was.owner_id == now.owner_id))
+  claim change.now.plan.is_open(id, year, regrowth)
+}
+
+// A new stand only comes with a year that its owner already had for that ground.
+pub proof fn no_buyer_is_held_to_a_year(change: Change, id: Int, new: Stand) {
+  require change.respects_owners_years() and change.splits_fairly()
+  require not change.was.plan.stands.has(id) and change.now.plan.stands.get(id) == new
+  claim new.planned is none
+    or (change.confirmed.split_id is some(whole_id)
+      and change.was.plan.stands.get(whole_id) is some(whole)
+      and whole.owner_id == new.owner_id
+      and whole.planned == new.planned)
 }
 
 // An owner can't hide a clearing from a neighbor by taking back a cut whose year has passed, even
@@ -111,7 +166,7 @@ pub proof fn no_fresh_clearing_is_hidden(
   regrowth: RegrowthYears,
 ) {
   require change.keeps_this_years_cuts() and change.records_no_future_cut()
-  require change.was.plan.stands.get(id) is some(was)
+  require change.was.plan.stands.get(change.origin(id)) is some(was)
     and was.planned == change.this_year
     and (was.felled else 0) <= change.this_year
 
@@ -224,4 +279,89 @@ proof fn is_small_or_old(was: Plan, now: Plan, terms: Terms, group: List<Int>, y
       if now.touch(a, b) { was.touch(a, b) }
     }
   }
+}
+
+proof fn split_keeps_limit(change: Change, terms: Terms, id: Int) {
+  require change.is_split() and change.splits_fairly()
+  claim if keeps_limit(change.was.plan, terms, change.origin(id)) {
+    keeps_limit(change.now.plan, terms, id)
+  }
+
+  if not keeps_limit(change.was.plan, terms, change.origin(id)) { return }
+  start = change.now.plan.stands.get(id)?.planned else return
+  prove every year in start..start + terms.regrowth_years {
+    is_within_limit(change.now.plan, terms, id, year)
+  } by {
+    no_split_enlarges_a_clearing(change, terms, id, year, terms.largest_clearing.units)
+  }
+}
+
+// The same ground as `group`, with the whole stand in place of the first of its parts.
+spec fn unsplit(group: [Int], id: Int, part_id: Int) -> [Int] {
+  claim result.size <= group.size
+
+  last = group.last() else return []
+  (earlier, origin) =
+    (unsplit(group[..group.size - 1], id, part_id), if last == part_id { id } else { last })
+  if earlier.has(origin) { earlier } else { earlier + [origin] }
+}
+
+// A group that's joined after a split was joined before it, and lacks only the part that isn't in
+// it.
+proof fn was_joined_before(
+  was: Plan,
+  now: Plan,
+  id: Int,
+  part_id: Int,
+  group: [Int],
+  year: Int,
+  regrowth: RegrowthYears,
+) {
+  require rules.is_divided(was, now, id, part_id) and are_joined(now, group, year, regrowth)
+
+  spec before = unsplit(group, id, part_id)
+  claim are_joined(was, before, year, regrowth)
+  claim every it: Int {
+    before.has(it) == (it != part_id and (group.has(it) or (it == id and group.has(part_id))))
+  }
+
+  claim before.sum(it => was.ares(it))
+    == group.sum(it => now.ares(it))
+      + (if group.has(id) and not group.has(part_id) { now.ares(part_id) } else { 0 })
+      + (if group.has(part_id) and not group.has(id) { now.ares(id) } else { 0 })
+
+  (front, last) = (group[..group.size - 1], group[group.size - 1])
+  origin = if last == part_id { id } else { last }
+  prove was.is_open(origin, year, regrowth)
+  if front.is_empty() { return }
+  prove are_joined(now, front, year, regrowth)
+  was_joined_before(was, now, id, part_id, front, year, regrowth)
+  earlier = unsplit(front, id, part_id)
+  prove not front.has(last) and every it: Int { group.has(it) == (front.has(it) or it == last) }
+  prove group.sum(it => now.ares(it)) == front.sum(it => now.ares(it)) + now.ares(last)
+  if earlier.has(origin) { return }
+  prove any it in front { now.touch(it, last) }
+  prove every it in front {
+    if now.touch(it, last) {
+      was.touch(if it == part_id { id } else { it }, origin)
+    }
+  } by {
+    touched_before(was, now, id, part_id, it, last)
+  }
+
+  stays_joined(was, earlier, origin, year, regrowth)
+  prove before.sum(it => was.ares(it)) == earlier.sum(it => was.ares(it)) + was.ares(origin)
+}
+
+proof fn touched_before(was: Plan, now: Plan, id: Int, part_id: Int, a: Int, b: Int) {
+  require rules.is_divided(was, now, id, part_id) and now.stands.has(a) and now.stands.has(b)
+
+  spec (from, to) = (if a == part_id { id } else { a }, if b == part_id { id } else { b })
+  claim if now.touch(a, b) and from != to { was.touch(from, to) }
+}
+
+proof fn stays_joined(plan: Plan, group: [Int], id: Int, year: Int, regrowth: RegrowthYears) {
+  require are_joined(plan, group, year, regrowth) and plan.is_open(id, year, regrowth)
+  require not group.has(id) and any it in group { plan.touch(it, id) }
+  claim are_joined(plan, group + [id], year, regrowth)
 }

@@ -30,7 +30,7 @@ export mutation propose(
 
   // The plan only changes if all of the stands are the proposer's.
   claim if succeeds {
-    as_found(old db, old tx, id) is some(was)
+    access.as_found(old db, old tx, id) is some(was)
       and db.stored(id) is some(now)
       and if shifts.all((_, shift) => shift.owner_id == tx.user_id) {
         identical(now.plan, joint.with_years(was.plan, shifts))
@@ -71,7 +71,7 @@ export mutation agree(
 
   // The last agreement saves all of the years, and any other saves none.
   claim if succeeds {
-    as_found(old db, old tx, id) is some(was)
+    access.as_found(old db, old tx, id) is some(was)
       and was.moves.get(move_id) is some(move)
       and db.stored(id) is some(now)
       and if move.is_settled_by(tx.user_id) {
@@ -81,7 +81,8 @@ export mutation agree(
       }
   }
 
-  claim if as_found(old db, old tx, id) returns some(was) and was.moves.get(move_id) is some(move) {
+  claim if access.as_found(old db, old tx, id) returns some(was)
+      and was.moves.get(move_id) is some(move) {
     (user_id, this_year) = (old tx.user_id, year_in_finland(old tx.now))
     succeeds
       == (move.awaits(user_id)
@@ -109,7 +110,7 @@ export mutation turn_down(edit db: State, edit tx: Tx, id: Text, move_id: Int) {
   claim if succeeds { follows_rules(old db, db, Author.of(tx)) }
   claim if succeeds { is_one_logged_edit(old db, db, id, Author.of(tx)) }
   claim if succeeds {
-    as_found(old db, old tx, id) is some(was)
+    access.as_found(old db, old tx, id) is some(was)
       and db.stored(id) is some(now)
       and identical(now.plan, was.plan)
       and not now.moves.has(move_id)
@@ -223,12 +224,9 @@ spec fn fits(saved: Forest, this_year: Year, shifts: Shifts) -> Bool {
 
 // An owner confirms no broken cut, and only calls cuts unmade if they've said so of this year's.
 spec fn is_owners_word(given: Confirmed, unmade_cut: Year?, now: Moment) -> Bool {
-  given.broken.is_empty() and (given.uncut_ids.is_empty() or unmade_cut == year_in_finland(now))
-}
-
-// The forest as it is this year, if the caller is in it.
-fn as_found(db: State, tx: Tx, id: Str) -> Forest? {
-  (try access.visible_forest(db, tx.user_id, tx.role, id)).as_of(year_in_finland(tx.now))
+  given.broken.is_empty()
+    and given.split_id is none
+    and (given.uncut_ids.is_empty() or unmade_cut == year_in_finland(now))
 }
 
 // ## Proofs
@@ -280,7 +278,7 @@ proof fn agreeing_is_allowed(change: Change, move_id: Int, move: JointMove) {
     move,
     user_id,
   )
-  require now.last_move_id >= was.last_move_id
+  require now.last_move_id >= was.last_move_id and not change.is_split()
   require if was.moves.get(move_id) is some(open) {
     identical(open, move)
   } else {
@@ -311,7 +309,7 @@ proof fn agreeing_is_allowed(change: Change, move_id: Int, move: JointMove) {
 proof fn ending_is_allowed(change: Change, move_id: Int) {
   spec (was, now) = (change.was, change.now)
 
-  require identical(now, Forest { ..was, moves: now.moves })
+  require identical(now, Forest { ..was, moves: now.moves }) and not change.is_split()
   require has_same_other_moves(was, now, move_id) and not now.moves.has(move_id)
   require was.moves.get(move_id) is some(move) and move.involves(change.user_id)
 

@@ -12,7 +12,7 @@ import ./account
 import ./forest { Forest }
 import ./rules
 import ./rules { Confirmed }
-import ./state { Author, State, follows_rules, is_logged_as }
+import ./state { Author, State, follows_rules, is_logged_as, is_one_logged_edit }
 
 // Returns the new stand's id.
 export mutation add(
@@ -34,7 +34,7 @@ export mutation add(
   claim if succeeds { follows_rules(old db, db, Author.of(tx)) }
   claim if succeeds { is_logged_as(old db, db, id, tx.user_id) }
   claim before State.save_confirmed(_, _, _, _, _, given) {
-    confirmed.covers(given.broken) and given.uncut_ids.is_empty()
+    confirmed.covers(given.broken) and given.uncut_ids.is_empty() and given.split_id is none
   }
 
   var saved = access.forest_to_change(db, tx, id, :survey)
@@ -62,6 +62,7 @@ export mutation correct(
   claim if succeeds { is_logged_as(old db, db, id, tx.user_id) }
   claim before State.save_confirmed(_, at, _, _, _, given) {
     confirmed.covers(given.broken)
+      and given.split_id is none
       and given.uncut_ids.all(it => it == stand_id and unmade_cut == year_in_finland(at.now))
   }
 
@@ -88,6 +89,23 @@ export mutation split(
   part: NewPart,
   unmade_cut: Year? = none,
 ) -> Int {
+  claim if succeeds { follows_rules(old db, db, Author.of(tx)) }
+  claim if succeeds { is_one_logged_edit(old db, db, id, Author.of(tx)) }
+
+  // The stand was as they saw it, and what's saved is what they asked for.
+  claim if succeeds {
+    access.as_found(old db, old tx, id) is some(was)
+      and Whole.of(was.plan, stand_id) == seen.value
+      and db.stored(id) is some(now)
+      and splitting.is_recorded(was.plan, now.plan, stand_id, result, part, sides)
+  }
+
+  claim before State.save_confirmed(_, at, _, _, _, given) {
+    given.split_id == stand_id
+      and given.broken.is_empty()
+      and (given.uncut_ids.is_empty() or unmade_cut == year_in_finland(at.now))
+  }
+
   var saved = access.forest_to_change(db, tx, id, :survey)
   whole = Whole.of(saved.plan, stand_id) else fail forest.no_such_stand()
   seen.check_unchanged(
@@ -259,6 +277,27 @@ fn divide(
   sides: Sides,
   unmade_cut: Year?,
 ) -> Confirmed {
+  claim identical(saved, Forest {
+    ..old saved,
+    plan: saved.plan,
+    last_stand_id: saved.last_stand_id,
+  })
+
+  claim if succeeds {
+    splitting.is_recorded((old saved).plan, saved.plan, stand_id, saved.last_stand_id, part, sides)
+  }
+
+  claim if succeeds and access.standing(old saved, tx.user_id, tx.role).is_surveyor {
+    rules.Change {
+      was: old saved,
+      now: saved,
+      user_id: tx.user_id,
+      rank: tx.role,
+      this_year: year_in_finland(tx.now),
+      confirmed: result,
+    }.is_allowed()
+  }
+
   (whole, part_id) = (saved.stand(stand_id), saved.last_stand_id + 1)
   if saved.plan.stands.has(part_id) { panic("no stand has an id beyond the last") }
   check_number_and_owner(saved, part_id, part.number, part.owner_id else whole.owner_id)
@@ -268,12 +307,15 @@ fn divide(
     field: "area",
   )
 
+  proof recorded_split_is_fair(saved.plan, divided, stand_id, part_id, part, sides)
   is_uncut = check_unmade(whole, divided.stands.get(part_id), year_in_finland(tx.now), unmade_cut)
   (saved.plan, saved.last_stand_id) = (divided, part_id)
   Confirmed { split_id: stand_id, uncut_ids: if is_uncut { [part_id] } else { [] } }
 }
 
 fn check_sides(current: Plan, stand_id: Int, sides: Sides) {
+  claim succeeds == has_each_neighbor(current, stand_id, sides)
+
   neighbors = current.neighbors(stand_id)
   if neighbors.first_where(id => not sides.has(id)) is some(left_out) {
     fail calls.invalid(
@@ -281,7 +323,7 @@ fn check_sides(current: Plan, stand_id: Int, sides: Sides) {
     )
   }
 
-  if not sides.all((id, _) => neighbors.has(id)) {
+  if sides.has(stand_id) or not sides.all((id, _) => neighbors.has(id)) {
     fail calls.invalid("A split can't add a neighbor.")
   }
 }
@@ -335,5 +377,33 @@ fn check_survey(saved: Forest, stand_id: Int, details: Survey, this_year: Int) {
   if details.neighbors.has(stand_id) { fail calls.invalid("A stand can't be its own neighbor.") }
   if not details.neighbors.all(id => saved.plan.stands.has(id)) {
     fail calls.invalid("One of those neighbors has been removed.")
+  }
+}
+
+// ## Proofs
+
+spec fn has_each_neighbor(current: Plan, id: Int, sides: Sides) -> Bool {
+  not sides.has(id) and every other: Int {
+    sides.has(other) == (current.stands.has(other) and current.touch(id, other))
+  }
+}
+
+proof fn recorded_split_is_fair(
+  was: Plan,
+  now: Plan,
+  id: Int,
+  part_id: Int,
+  part: NewPart,
+  sides: Sides,
+) {
+  require splitting.is_recorded(was, now, id, part_id, part, sides)
+  require has_each_neighbor(was, id, sides) and not was.stands.has(part_id)
+  claim rules.is_divided(was, now, id, part_id)
+  claim if rules.has_sound_borders(was) { rules.has_sound_borders(now) }
+
+  prove every (a, b) in now.borders {
+    if a == id or b == id or a == part_id or b == part_id {
+      now.touch(a, b) and now.touch(b, a) and a < b and now.stands.has(a) and now.stands.has(b)
+    }
   }
 }

@@ -164,6 +164,7 @@ pub fn may_be_made(stand: Stand, this_year: Year) -> calls.CallError {
 // year's.
 spec fn is_owners_word(given: Confirmed, stand_id: Int, unmade_cut: Year?, now: Moment) -> Bool {
   given.broken.is_empty()
+    and given.split_id is none
     and given.uncut_ids.all(it => it == stand_id and unmade_cut == year_in_finland(now))
 }
 
