@@ -2,7 +2,7 @@
 
 A felling plan for adjoining forest parcels, which shows when several owners' modest cuts would join into one large clearing.
 
-A surveyor records the stands, with their areas, owners and neighbors, and places them on a sketch map. The owners agree on the largest clearing and the years that a stand takes to grow back. Each then tries years for their own stands, and sees the clearings in every year to come. A year that would break the limit is refused, with the reason and the nearest year that fits. The page also says whose move would make room, and neighbors can then move their years together, in a joint move that's saved when all of them have agreed. An owner marks this year's cut as made, and is asked before it's dropped from the plan. A logbook says who did what, with each author's email address. NOTES.md has the rules.
+A surveyor records the stands, with their areas, owners and neighbors, and places them on a sketch map. They can split a stand in two, if it's too large to plan or a part is sold. The owners agree on the largest clearing and the years that a stand takes to grow back. Each then tries years for their own stands, and sees the clearings in every year to come. A year that would break the limit is refused, with the reason and the nearest year that fits. The page also says whose move would make room, and neighbors can then move their years together, in a joint move that's saved when all of them have agreed. An owner marks this year's cut as made, and is asked before it's dropped from the plan. A logbook says who did what, with each author's email address. NOTES.md has the rules.
 
 ## Starting it
 
@@ -18,15 +18,16 @@ Open http://127.0.0.1:8081, sign in, and start a forest. Add its owners by email
 
 ## What's proved
 For every mutation, including any that's added later (src/state.stet and src/rules.stet):
-- Only a stand's owner sets or withdraws its year, by themselves or by agreeing to a joint move. The year also goes if the surveyor removes the stand or gives it to someone else.
-- A cut that's planned for this year is only dropped once it's recorded as made, or confirmed as not made, or its stand is removed. For a joint move, its owner confirms that in proposing or agreeing.
+- Only a stand's owner sets or withdraws its year, by themselves or by agreeing to a joint move. The year also goes if the surveyor removes the stand or gives it to someone else. A new stand only has a year if it's split off one that had that year and that owner.
+- A cut that's planned for this year is only dropped once it's recorded as made, or confirmed as not made, or its stand is removed. That goes for each part of a split. For a joint move, its owner confirms that in proposing or agreeing.
 - An owner can only mark their own cut as made, and only if it's planned for this year. That changes no clearing in this or any later year.
-- A year that's saved is this year or one of the next 49. It comes after the stand has grown back, and never puts it in a clearing over the limit.
+- A year that's saved is this year or one of the next 49. It comes after the stand has grown back, and never puts it in a clearing over the limit. A split chooses no year: its parts keep the stand's, even if that already broke the terms.
 - The terms change only if every owner has agreed to them, and no cut still to come would then be over the limit or come before its stand has grown back.
 - Nothing else puts a planned cut over the limit, or leaves it too soon, or makes either worse, but a survey whose confirmation names that cut and that fault (src/harms.stet). So a plan can still break its terms in that one way.
+- The two parts of a split add up to exactly the old area, and touch each other. Each old neighbor touches at least one of them, and no other stand does. Both keep the trees and the last felling, and the planned year unless the new part changes hands. Nothing else in the plan changes, and no clearing gets larger in any year.
 - A stand only gets a year from someone else by the last agreement to a joint move. Each of that move's stands then gets its year, and each of their owners has agreed to just that move. What's said above of a saved year holds for these too.
 - A joint move is proposed in its maker's own name, and is never altered. Only the owners of its stands agree to it, each for themselves, and only they end it before it lapses.
-- No move stays open once one of its stands is gone, or has another owner, year or last felling. A New Year ends it just if a new year of its has passed or an old one has begun. Its number is never used again.
+- No move stays open once one of its stands is gone or split, or has another owner, year or last felling. A New Year ends it just if a new year of its has passed or an old one has begun. Its number is never used again.
 - A proposal of terms is made by an owner or a surveyor in their own name, and is never altered or replaced. Only an owner or its maker ends it. Nobody agrees in another's name, or takes another's agreement off a proposal that stands.
 - Only a surveyor starts a forest. Only its own surveyor or an admin changes its stands, borders and owners, apart from that mark, or deletes it. Nobody else can take back a cut that's recorded as made, or whose year has passed.
 - Each stand belongs to one of the forest's owners, no stand's id is used again, and no cut is recorded as made in a later year. A border joins two of the forest's stands, with the lower id first.
@@ -39,6 +40,7 @@ For today's mutations:
 - An open move plays no part in whether an owner's own choice is accepted. Proposing, declining, withdrawing and any agreement but the last leave the plan as it was. The last agreement, or a proposal of the proposer's stands alone, saves just that move's years.
 - An agreement to an open move is accepted exactly when it's from one of its owners who hasn't agreed yet, has the confirmation that it needs, and, if it's the last, the move fits.
 - A new stand is saved with just the details and neighbors that were sent, and a removed one is gone.
+- A split is only saved if the stand's record, year and neighbors are as the surveyor saw them. It's saved with just the new part and the neighbors that were sent.
 - The check that asks the surveyor to confirm does so only if a cut that they haven't confirmed would be over the limit or too soon, and either wasn't before or would be worse.
 
 For the functions that the server and the page share (share/):
@@ -48,6 +50,7 @@ For the functions that the server and the page share (share/):
 - A choice that passes, or a withdrawal, makes no new clearing over the limit, anywhere or in any year.
 - The list of years that fit has just those. The year that's offered is the nearest of them, and one is offered whenever any fits.
 - A survey sets that stand's details and borders to just what it says. Neither that nor a removal touches another stand, or a border between two others.
+- A split can be worked out exactly when the stand exists and would keep at least 0.01 ha.
 - The year changes at midnight, two hours ahead of UTC. A cut whose year has passed then becomes the stand's last felling, and nothing else in the plan changes.
 
 And a query or a mutation can only look inside a forest or its logbook if the caller is one of its owners, its surveyor or an admin.
@@ -55,6 +58,7 @@ And a query or a mutation can only look inside a forest or its logbook if the ca
 ### Where the proofs stop
 - The rules are about changes, from an empty forest onward. They say nothing of rows that an earlier release saved. One of those may have a cut that's too soon, which the plan then shows.
 - A confirmation names cuts and faults, and not sizes. That the page sends just those that the surveyor was shown is only tested.
+- The rules only take a change for a split if its mutation says so, as `stands.split` is proved to. Any other is judged as a survey.
 - They go by accounts, and not by the names that are shown, which people can change and share. That the right address is shown beside a name is only tested.
 - They believe the surveyor's records, an owner's mark, and anyone's word that a cut hasn't been made. In a joint move, that word stands until the move is saved. A surveyor who is also an owner counts as the surveyor.
 - They trust the server's clock, Stet's store and its sign-in, and say nothing of a call that panics, which saves nothing.
@@ -66,18 +70,18 @@ The rules for every mutation are also checked on each change. These are only che
 - A server doesn't start on saved rows whose borders aren't sound, as from a backup or another release.
 
 ## What's only tested
-- That an owner is let into their forest, and that a fair survey, proposal of terms or of a joint move, agreement to terms or declining of a move is accepted. That a correction saves what was typed. src/model.tests plays years of choices, marks, corrections, joint moves and new terms against a plain model.
+- That an owner is let into their forest, and that a fair survey, split, proposal of terms or of a joint move, agreement to terms or declining of a move is accepted. That a correction saves what was typed. src/model.tests plays years of choices, marks, corrections, splits, joint moves and new terms against a plain model.
 - The limits of 500 stands and 100 owners, and that no two stands have one number. That a joint move fits when it's proposed, has 2 to 10 stands and changes each one's year, and that an owner has five open at most.
 - The ways to make room, which site/src/room.tests compares with a slow search of every cut and year.
 - What each refusal and logbook entry says, including that a cut was confirmed as not made, or that a move has lapsed.
 - That owners learn no address of anyone who has had no part in their forest.
-- That races, lost replies, old screens and restarts come out right, and that no reply tells an outsider what's planned.
+- That races, lost replies, old screens and restarts come out right, that a crash saves a split whole or not at all, and that no reply tells an outsider what's planned.
 - Everything that the page draws, including the questions about this year's cut, the warning to the surveyor, the notices, the previews and where the map's labels go, and the rest of what's done to accounts. test/largest_forest.mjs runs 500 stands through the built server, and checks that no refusal is slow.
 
 ## Reading the code
-Start with share/plan.stet, share/clearings.stet and share/limit.stet, which have the idea, and then share/joint.stet. src/ is the server, where access.stet says who may do what, and rules.stet how a forest may change. site/src/ is the page, where sketch.stet works out the map, and room.stet the ways to make room. After changing a saved type, run `stet accept`.
+Start with share/plan.stet, share/clearings.stet and share/limit.stet, which have the idea, and then share/joint.stet and share/splitting.stet. src/ is the server, where access.stet says who may do what, and rules.stet how a forest may change. site/src/ is the page, where sketch.stet works out the map, and room.stet the ways to make room. After changing a saved type, run `stet accept`.
 
-The page uses Stet's look, data table, zoomable frame, multi-select, dialogs and toasts. It leaves out widgets/tabs, since a forest's sections are screens with addresses of their own. A joint move's stands are a short list under each owner's answer, and not a table. The surveyor's placing map isn't zoomable, since a click there moves the stand and a double click would zoom too.
+The page uses Stet's look, data table, zoomable frame, multi-select, dialogs and toasts. It leaves out widgets/tabs, since a forest's sections are screens with addresses of their own. A joint move's stands are a short list under each owner's answer, and not a table. Nor are a split's neighbors, which are fields of its form. The surveyor's placing map isn't zoomable, since a click there moves the stand and a double click would zoom too.
 
 ## Putting it online
 Stet's pages are experimental, and `stet doc KNOWN.pages` lists their known bugs.
