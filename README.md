@@ -25,7 +25,7 @@ For every mutation, including any that's added later (src/state.stet and src/rul
 - The terms change only if every owner has agreed to them, and no cut still to come would then be over the limit or come before its stand has grown back.
 - Nothing else puts a planned cut over the limit, or leaves it too soon, or makes either worse, but a survey whose confirmation names that cut and that fault (src/harms.stet). So a plan can still break its terms in that one way.
 - The two parts of a split add up to exactly the old area, and touch each other. Each old neighbor touches at least one of them, and no other stand does. Both keep the trees and the last felling, and the planned year unless the new part changes hands. Nothing else in the plan changes, and no clearing gets larger in any year.
-- A stand only gets a year from someone else by the last agreement to a joint move. Each of that move's stands then gets its year, and each of their owners has agreed to just that move. What's said above of a saved year holds for these too.
+- Apart from a split's new part, a stand only gets a year from someone else by the last agreement to a joint move. Each of that move's stands then gets its year, and each of their owners has agreed to just that move. What's said above of a saved year holds for these too.
 - A joint move is proposed in its maker's own name, and is never altered. Only the owners of its stands agree to it, each for themselves, and only they end it before it lapses.
 - No move stays open once one of its stands is gone or split, or has another owner, year or last felling. A New Year ends it just if a new year of its has passed or an old one has begun. Its number is never used again.
 - A proposal of terms is made by an owner or a surveyor in their own name, and is never altered or replaced. Only an owner or its maker ends it. Nobody agrees in another's name, or takes another's agreement off a proposal that stands.

@@ -100,10 +100,12 @@ export mutation split(
       and splitting.is_recorded(was.plan, now.plan, stand_id, result, part, sides)
   }
 
-  claim before State.save_confirmed(_, at, _, _, _, given) {
+  claim before State.save_confirmed(_, at, _, divided, _, given) {
     given.split_id == stand_id
       and given.broken.is_empty()
-      and (given.uncut_ids.is_empty() or unmade_cut == year_in_finland(at.now))
+      and given.uncut_ids.all(
+        it => it == divided.last_stand_id and unmade_cut == year_in_finland(at.now)
+      )
   }
 
   var saved = access.forest_to_change(db, tx, id, :survey)
