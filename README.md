@@ -17,54 +17,80 @@ Open http://127.0.0.1:8081, sign in, and start a forest. Add its owners by email
 - Admins give out the roles, disable and enable accounts, and can step in for any surveyor. They can demote or disable each other.
 
 ## What's proved
-For every mutation, including any that's added later (src/state.stet and src/rules.stet):
-- Only a stand's owner sets or withdraws its year, by themselves or by agreeing to a joint move. The year also goes if the surveyor removes the stand or gives it to someone else. A new stand only has a year if it's split off one that had that year and that owner.
-- A cut that's planned for this year is only dropped once it's recorded as made, or confirmed as not made, or its stand is removed. That goes for each part of a split. For a joint move, its owner confirms that in proposing or agreeing.
-- An owner can only mark their own cut as made, and only if it's planned for this year. That changes no clearing in this or any later year.
-- A year that's saved is this year or one of the next 49. It comes after the stand has grown back, and never puts it in a clearing over the limit. A split chooses no year: its parts keep the stand's, even if that already broke the terms.
-- The terms change only if every owner has agreed to them, and no cut still to come would then be over the limit or come before its stand has grown back.
-- Nothing else puts a planned cut over the limit, or leaves it too soon, or makes either worse, but a survey whose confirmation names that cut and that fault (src/harms.stet). So a plan can still break its terms in that one way.
-- The two parts of a split add up to exactly the old area, and touch each other. Each old neighbor touches at least one of them, and no other stand does. Both keep the trees and the last felling, and the planned year unless the new part changes hands. Nothing else in the plan changes, and no clearing gets larger in any year.
-- Apart from a split's new part, a stand only gets a year from someone else by the last agreement to a joint move. Each of that move's stands then gets its year, and each of their owners has agreed to just that move. What's said above of a saved year holds for these too.
-- A joint move is proposed in its maker's own name, and is never altered. Only the owners of its stands agree to it, each for themselves, and only they end it before it lapses.
-- No move stays open once one of its stands is gone or split, or has another owner, year or last felling. A New Year ends it just if a new year of its has passed or an old one has begun. Its number is never used again.
-- A proposal of terms is made by an owner or a surveyor in their own name, and is never altered or replaced. Only an owner or its maker ends it. Nobody agrees in another's name, or takes another's agreement off a proposal that stands.
-- Only a surveyor starts a forest. Only its own surveyor or an admin changes its stands, borders and owners, apart from that mark, or deletes it. Nobody else can take back a cut that's recorded as made, or whose year has passed.
-- Each stand belongs to one of the forest's owners, no stand's id is used again, and no cut is recorded as made in a later year. A border joins two of the forest's stands, with the lower id first.
-- Each change to a forest adds to its logbook. Only someone in the forest writes there, under their own account's id, and no entry is changed or removed while the forest exists.
-- Nobody but an admin disables or enables an account, or deletes one that's disabled (src/main.stet and src/people.stet).
+Here a *survey* is the surveyor's recording or correcting of a stand. A planned cut is *too soon* if it comes before its stand has grown back. A year *fits* if it's this year or one of the next 49, isn't too soon, and never puts its stand in a clearing over the limit. An admin can do whatever a surveyor can.
 
-For today's mutations:
-- Once an owner is let into the forest and has seen their stand as it is, their year is accepted exactly when it fits, and their withdrawal whenever there's a cut still to come. If either would drop this year's cut, it also takes their confirmation. Their mark is accepted exactly when the cut is still to come this year. What's saved is what they asked for.
-- A cut only counts as confirmed not made if the request said so, of this year's cut of that stand. For a joint move, one answer covers all of the sender's own cuts in it for this year.
-- An open move plays no part in whether an owner's own choice is accepted. Proposing, declining, withdrawing and any agreement but the last leave the plan as it was. The last agreement, or a proposal of the proposer's stands alone, saves just that move's years.
-- An agreement to an open move is accepted exactly when it's from one of its owners who hasn't agreed yet, has the confirmation that it needs, and, if it's the last, the move fits.
+### For every change, including any kind that's added later
+These are in src/state.stet, src/rules.stet and src/harms.stet.
+
+Years and the limit:
+- Only a stand's owner sets or withdraws its year, alone or by agreeing to a joint move. The year also goes if the surveyor removes the stand or gives it to someone else.
+- Every year that's chosen fits, whether it's chosen alone or in a joint move.
+- Only a survey can put a planned cut over the limit, leave it too soon, or make either worse. The surveyor has to confirm that, for each cut and each fault.
+- This year's cut only leaves the plan once it's recorded as made, or confirmed as not made, or its stand is removed. That goes for each part of a split. In a joint move, its owner confirms that in proposing or agreeing.
+- An owner can only mark their own cut as made, and only if it's planned for this year. That changes no clearing in this or any later year.
+- Only the surveyor can take back a cut that's recorded as made, or whose year has passed.
+
+Terms:
+- The terms only change if every owner has agreed to them, and no cut still to come would then be over the limit or too soon.
+- An owner or the surveyor proposes terms, in their own name. A proposal is never altered or replaced, and only an owner or its maker ends it.
+- Nobody agrees in another's name, or takes another's agreement away while the proposal stands.
+
+Joint moves:
+- A move is proposed in its maker's own name, and is never altered. Its number is never used again.
+- Only the owners of its stands agree to it, each for themselves, and only they can decline or withdraw it.
+- A move only changes someone else's year once all of its owners have agreed to just that move. All of its years are then saved together.
+- A move lapses when one of its stands is removed or split, or gets another owner, year or last felling. At New Year it lapses exactly when one of its new years has passed, or one of its old years has begun.
+
+Splits:
+- The two parts add up to exactly the old area, and touch each other. Each old neighbor touches at least one of them, and no other stand does.
+- Both parts keep the trees and the last felling. They keep the planned year too, even if it no longer fits, but a part that changes hands loses it. No other new stand starts with a year.
+- Nothing else in the plan changes, and no clearing gets larger in any year.
+
+Records and access:
+- Only a forest's owners, its surveyor and the admins can read the forest or its logbook (src/access.stet and src/main.stet).
+- Only a surveyor starts a forest. Only its own surveyor deletes it, or changes its stands, borders and owners, apart from what's said above of owners' years and marks.
+- Each stand belongs to one of the forest's owners, and each border joins two of its stands. No stand's id is used again, and no cut is recorded as made in a year that's still to come.
+- Each change to a forest adds to its logbook. Only someone in the forest writes there, from their own account, and no entry is changed or removed while the forest exists.
+- Only an admin disables or enables an account, or deletes one that's disabled (src/main.stet and src/people.stet).
+
+### For the requests that there are today
+- When an owner who has been let into the forest has seen their stand as it is:
+  - Their year is accepted exactly when it fits, and the stand then has that year.
+  - Their withdrawal is accepted exactly when there's a cut still to come, and the stand then has no year.
+  - If either would drop this year's cut, it also takes their word that the cut hasn't been made.
+  - Their mark is accepted exactly when the cut is still to come this year.
+- A cut only counts as confirmed not made if the request said so, of this year's cut of that stand. In a joint move, one answer covers all of the sender's own cuts for this year.
+- An open joint move plays no part in whether an owner's own choice is accepted.
+- The last agreement to a move saves just that move's years, and so does proposing a move of one's own stands alone. Any other proposal or answer leaves the plan as it was.
+- An owner's first agreement to an open move of their stands is accepted exactly when it has any confirmation that it needs and, if it's the last, the move fits.
 - A new stand is saved with just the details and neighbors that were sent, and a removed one is gone.
 - A split is only saved if the stand's record, year and neighbors are as the surveyor saw them. It's saved with just the new part and the neighbors that were sent.
-- The check that asks the surveyor to confirm does so only if a cut that they haven't confirmed would be over the limit or too soon, and either wasn't before or would be worse.
+- The surveyor is only asked to confirm a broken cut if the survey breaks it or makes it worse.
 
-For the functions that the server and the page share (share/):
+### For the calculations that the server and the page share
+These are in share/.
 - A year's clearings are whole groups of touching, open stands, with the right areas, largest first. Each open stand is in exactly one.
-- The check of a year passes exactly when that year fits, and the reason that it gives otherwise is true. A clearing that it names is in the first of the cut's own years that's over the limit.
+- The check of a year passes exactly when that year fits, and the reason that it gives otherwise is true. If it names a clearing, that's in the first of the cut's years that's over the limit.
 - The check of a joint move passes exactly when each of its years fits, with all of them in place.
 - A choice that passes, or a withdrawal, makes no new clearing over the limit, anywhere or in any year.
 - The list of years that fit has just those. The year that's offered is the nearest of them, and one is offered whenever any fits.
-- A survey sets that stand's details and borders to just what it says. Neither that nor a removal touches another stand, or a border between two others.
+- A survey sets that stand's details and borders to just what it says. Neither a survey nor a removal changes another stand, or a border between two others.
 - A split can be worked out exactly when the stand exists and would keep at least 0.01 ha.
 - The year changes at midnight, two hours ahead of UTC. A cut whose year has passed then becomes the stand's last felling, and nothing else in the plan changes.
 
-And a query or a mutation can only look inside a forest or its logbook if the caller is one of its owners, its surveyor or an admin.
-
 ### Where the proofs stop
-- The rules are about changes, from an empty forest onward. They say nothing of rows that an earlier release saved. One of those may have a cut that's too soon, which the plan then shows.
-- A confirmation names cuts and faults, and not sizes. That the page sends just those that the surveyor was shown is only tested.
-- The rules only take a change for a split if its mutation says so, as `stands.split` is proved to. Any other is judged as a survey.
-- They go by accounts, and not by the names that are shown, which people can change and share. That the right address is shown beside a name is only tested.
-- They believe the surveyor's records, an owner's mark, and anyone's word that a cut hasn't been made. In a joint move, that word stands until the move is saved. A surveyor who is also an owner counts as the surveyor.
-- They trust the server's clock, Stet's store and its sign-in, and say nothing of a call that panics, which saves nothing.
+- **The limit is held for cuts that are still to come.** Fellings that are recorded as made can add up to a larger clearing, and nobody is asked to confirm that.
+- **They believe what people say:** the surveyor's records, an owner's mark, and anyone's word that a cut hasn't been made. So the surveyor can erase a recorded felling unasked, even this year's, and even if they own the stand. In a joint move, an owner's word stands until the move ends.
+- **They go by what a request says was seen or confirmed.** That the page sends just what the person was shown is only tested. A confirmation names cuts and faults, and not how far over the limit they are.
+- **They take each account's role as given.** That only an admin makes someone a surveyor or an admin isn't proved.
+- **They go by accounts, and not by names,** which people can change and share. That the right address is shown beside a name is only tested.
+- **They guard what's inside a forest,** and not the list of which forests a person is in.
+- **The rules for splits cover a change that calls itself one,** as `stands.split` is proved to. Any other change is judged as a survey.
+- **They're about changes, from an empty forest onward.** Data from an earlier release may have a cut that's too soon, which the plan then shows.
+- **They trust the server's clock, Stet's store and its sign-in,** and say nothing of a call that panics, which saves nothing.
 
 ## What's checked at run time
-The rules for every mutation are also checked on each change. These are only checked, and not proved:
+The rules for every change to a forest are also checked as it's saved. These are only checked, and not proved:
 - Nobody adds more than 2,000 entries to a forest's logbook in a day. Past that, a change is refused even where it's proved above to be accepted.
 - Someone else's name is only set by an admin, or by a surveyor of every forest that they're in.
 - A server doesn't start on saved rows whose borders aren't sound, as from a backup or another release.
