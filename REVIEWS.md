@@ -28,3 +28,44 @@ I saw each of these. No rule forbids them, but each could hurt someone.
 - **499 stands, all but one planned:** the slowest screen opened in 1.2 s, and trying a year took up to 0.6 s.
 
 I didn't try a real mail relay, or an upgrade from an earlier release.
+
+## 2027-01-09, a second review, of 3aa450e
+I looked where the review above didn't, and found two bugs, both on the page. The code hasn't changed, so that review's bug and questions still stand.
+
+### Bug 1: neighbors that are typed and not picked are dropped, and the stand is saved without them
+The terms are 4 ha and 10 years. Aino's stand 1 is 3 ha, and Eero has stand 2.
+
+- **Input:** on the form for a new stand, the surveyor enters stand 4, of 2.5 ha, as Liisa's. She types `1, 2` in "Stands that it touches", as the table of stands writes neighbors, and presses Enter.
+- **Right answer:** the stand is saved as touching 1 and 2, or else isn't saved, and she's told to pick them. Only the recorded neighbors decide what's a clearing, so one that's lost hides a clearing.
+- **What it did:** the list under the field said "No matches", but Enter saved the stand with no neighbors, and the page said "Stand 4 is recorded." Aino's 2030 for stand 1 and Liisa's 2030 for stand 4 were then both accepted, which is 5.5 ha. The `1, 2` stayed in the field for the next stand. Typing just `1`, which does match, and clicking "Record stand" also saved a stand with no neighbors. I saw both in Chromium, on the built server.
+
+The form does point out the stands that the new one lies against on the sketch, but that doesn't stop the save either.
+
+### Bug 2: "I agree" goes to a proposal that has just replaced the one that was read
+Aino, Eero and Liisa own a forest, and Aino has proposed 5 ha and 10 years. Eero has that open on the Terms screen, with his pointer on "I agree".
+
+- **Input:** Aino withdraws it and proposes 50 ha and 10 years, and Liisa agrees. Half a second later Eero clicks, without having moved his pointer.
+- **Right answer:** his click is stopped once, and he's told that the proposal has changed. The terms need every owner's agreement to the same proposal (NOTES.md), and he was agreeing to 5 ha. A stand's form does stop in that way, when someone else's change has just been drawn in it.
+- **What it did:** "5.0 ha" became "50.0 ha" above the same button, with no notice, and his click put 50 ha into force. Going back takes every owner's agreement, including Aino's. His click was also accepted when there were three seconds between the withdrawal and the new proposal. I saw both in Chromium, on the built server.
+
+The new figures were on his screen, so this takes bad timing, or an owner who has looked away since reading them.
+
+### For the owner to decide
+I saw each of these. No rule forbids them, but each could mislead someone.
+
+1. **Should the year that's suggested for proposed terms also fit those in force?** The terms are 4 ha and 10 years, and 3 ha and 5 years are proposed. Eero's stand 2 (2 ha, 2030) touches stand 1 (2 ha, 2030) and stand 3 (3 ha, 2040). He's told that 2035 is the nearest year that would fit the proposal. When he tries it, it's over the limit, and he's offered 2030 again. He isn't told of 2050, which fits both.
+2. **Should a demoted surveyor get their forests back if they're promoted again?** NOTES.md says that they lose them. They're shut out at once, but the owners are still given their name as the surveyor, and the logbook has no entry. Made a surveyor again, they had the forest back.
+3. **Should the surveyor be told when an invitation can't be delivered?** The relay refused one address for good, and couldn't take `äijä@example.com`. Both owners were added and listed as invited, and only the server's log said that their mail wasn't sent. An owner who never signs in holds up the terms.
+
+### A slip in README.md
+It says that an earlier release won't start on data that this one has saved. All four that I tried did start on it, after a split. One from before joint moves refused data in which a move had been proposed. `stet doc STORE-MIGRATIONS.going` says that a release only refuses if it would lose something, so this does no harm.
+
+### What I tried
+- **Upgrades** from ed427f1, 6a3e9ed, da45d82 and f55f9af, each after a clean stop and after a kill. The plan, the logbook, a proposal, sessions, an unused invitation and an open joint move all came through, and a call that was sent again got its first answer.
+- **Mail,** through a small SMTP relay on loopback, with no TLS or login: bad addresses among good ones, a relay that hangs or is down, and a kill with mail waiting. No save waited for the relay, and all 61 invitations that were held up arrived.
+- **Open tabs** of people who are demoted, disabled, removed or replaced as surveyor, and Back after signing out. None showed anything more of the forest.
+- **Real mouse, touch and keyboard input:** double clicks where Decline, Turn down or Withdraw takes the button's place, double taps on Agree, a Finnish browser, and a decimal comma typed in the middle of a number. In scenes, I also tried Back to a half-filled survey or a ticked warning, and the tables' searches.
+- **The server's settings:** a second server on the same data, DATA_THERE with no data, another site's request, an unknown host, and an owner's address as ADMIN_EMAIL. Each was refused.
+- **499 stands with 20 owners and 100 open joint moves:** each screen that I timed opened within 0.6 s, and a key press in a stand's form took 0.4 s.
+
+`stet release` passed. I couldn't try its `--verify`, `stet deploy docker` or out/backup, since this toolchain leaves out what they need.
