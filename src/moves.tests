@@ -14,16 +14,22 @@ with scenarios
 
 const ten_years = Terms { largest_clearing: 4.0, regrowth_years: 10 }
 
-// Eero's stand 2, of 2 ha, lies between Aino's stand 1 and Liisa's stand 3, of 3 ha each. Stand 1
-// is planned for 2036. The limit is 4 ha, for 10 years. The client is Liisa's.
-pub fn three_neighbors() -> (Village, TestClient) {
+// Aino's stand 1, of 3 ha, touches Eero's stand 2, of 2 ha, and neither has a year. The limit is
+// 4 ha, for 10 years. The client is Liisa's, who is an owner too.
+pub fn two_stands() -> (Village, TestClient) {
   here = village()
   liisa = new_owner(here.sanna, here.id, "Liisa")
   _ = here.add_stand(here.aino_id, 3.0)
   _ = here.add_stand(here.eero_id, 2.0, neighbors: [1])
-  _ = here.add_stand(here.forest().owners[2].id, 3.0, neighbors: [2])
   here.agree_on(ten_years)
   liisa.send(Server.agreement.agree(here.id, Seen.of(ten_years)))
+  (here, liisa)
+}
+
+// Stand 2 also touches Liisa's stand 3, of 3 ha, and stand 1 is planned for 2036.
+pub fn three_neighbors() -> (Village, TestClient) {
+  (here, liisa) = two_stands()
+  _ = here.add_stand(here.forest().owners[2].id, 3.0, neighbors: [2])
   here.aino.send(here.choosing(1, 2036))
   (here, liisa)
 }
