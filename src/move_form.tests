@@ -46,6 +46,21 @@ test "an owner puts a move together, is told what it lacks or breaks, and propos
   })
 }
 
+test "a move isn't proposed while a stand is typed and not picked" {
+  play(() => {
+    (here, _) = three_neighbors()
+    tab = here.eero.open_tab("/forests/{here.id}/plan?propose=true")
+    add(tab, "1, Aino's", 2038)
+    add(tab, "2, Eero's", 2028)
+    tab.type("Stands to move", "3")
+    expect tab.is_disabled("Propose this move")
+    expect verdict(tab) == "Pick each stand from the list, or clear what's typed."
+    tab.type("Stands to move", "")
+    tab.click("Propose this move")
+    expect here.forest().moves.keys() == [1]
+  })
+}
+
 test "a move that's canceled leaves no trace, and only an owner is offered one" {
   play(() => {
     (here, _) = three_neighbors()

@@ -1,4 +1,5 @@
 // The neighbors that the surveyor types in a stand's form.
+import random
 import test_tabs { BrowserTab, css }
 import server/scenarios
 import ./main { play }
@@ -7,7 +8,7 @@ import ./moves { two_stands }
 with scenarios, test_tabs
 
 const field = "Stands that it touches"
-const not_picked = "Pick each stand from the list, or clear what's typed here."
+const not_picked = "Pick each stand from the list, or clear what's typed."
 
 fn fill_in_stand_3(tab: BrowserTab) {
   tab.type("Area, in hectares", "2.5")
@@ -61,5 +62,59 @@ test "a correction isn't saved until a neighbor that was typed has been picked o
     tab.type(field, "")
     tab.click("Save")
     expect here.survey(3).neighbors == [1]
+  })
+}
+
+type Step = type_text | pick_one | drop_last | leave_field | escape | enter | click_save
+
+const texts: List<Text> = ["1", "2", "1, 2", "stand 2", "9", " ", ""]
+
+// The model is just what she has picked, and what she has left in the field.
+test "whatever is done in the field, a stand is saved just when all of it is picked" (seed: u32) {
+  set_time_limit(2m)
+  play(() => {
+    (here, _) = two_stands()
+    var rng = random.new(seed), picked = List<Int>(), typed = ""
+    is_new = rng.below(2) == 0
+    if not is_new { _ = here.add_stand(here.aino_id, 1.0) }
+    tab = here.sanna.open_tab("/forests/{here.id}/{if is_new { "new-stand" } else { "stands/3" }}")
+    fill_in_stand_3(tab)
+    for _ in 0..20 {
+      step = if picked.is_empty() and typed == "" {
+        Step.all[rng.below(2)]
+      } else {
+        Step.all[rng.below(7)]
+      }
+
+      match step {
+        :type_text => {
+          typed = texts[rng.below(texts.size)]
+          tab.type(field, typed)
+        }
+        :pick_one => {
+          number = 1 + rng.below(2)
+          if picked.has(number) { continue }
+          pick(tab, number)
+          (picked, typed) = ((picked + [number]).sorted(), "")
+        }
+        :drop_last => if picked.pop() is some(number) { tab.click("Remove: stand {number}") }
+        :leave_field => tab.focus("Number")
+        :escape => tab.press_in(field, "escape")
+        :enter => tab.press_in(field, "enter")
+        :click_save => tab.click(css("form .primary"))
+      }
+
+      is_sent = step is :enter | :click_save
+      is_saved = here.forest().plan.stands.get(3)?.area == 2.5
+      expect is_saved == (is_sent and typed.is_blank())
+      if is_saved {
+        expect here.survey(3).neighbors == picked
+        if is_new { expect tab.value(field) == "" }
+        return
+      }
+
+      expect tab.value(field) == typed
+      if is_sent { expect complaints(tab) == [not_picked] }
+    }
   })
 }
