@@ -21,6 +21,7 @@ The limit:
 - A stand is open from its felling year until it has grown back. Felled in 2030 with 10 years to grow back, it's open from 2030 to 2039.
 - Touching stands are one clearing for as long as they're open, whoever owns them. So are stands that are joined through other open ones.
 - If one stand touches another, the other touches it. A border is saved once, with the lower id first, and only between two stands that exist.
+- A neighbor that's typed in a stand's form is never silently left out.
 - No felling year is saved that would put its stand in a clearing larger than the limit, in any year. A clearing of exactly the limit is allowed.
 - When two owners' choices together break the limit, the earlier save stands. The later is refused, and told the year, the stands, their owners and the nearest year that fits.
 - The year that's offered is the nearest one that fits.
@@ -48,6 +49,7 @@ Splits:
 - A cut whose year has passed counts as made. If it wasn't, the surveyor corrects the stand's record.
 - A stand has one planned year at a time: this year, or one of the 49 after it. It can't be felled again until it has grown back.
 - A confirmed survey may leave a cut over the limit or too soon, as when a storm opens a stand or a felling is recorded late. The cut keeps its year, and the plan flags it until an owner moves a cut.
+- A stand's form saves nothing while "Stands that it touches" holds text that hasn't been picked, and says so beside that field. "Stands to move" holds up a joint move in the same way. Spaces alone don't count.
 - The surveyor is only asked about cuts that a survey newly breaks or makes worse. A cut is worse if its clearing is larger in any year that it's over the limit, or if it's too soon and its stand's last felling moves later. One tick confirms all that the warning names, and they're asked again if it has come to name another.
 - Of two years that are equally near, the later is offered, since the trees go on growing.
 - A stand that's larger than the limit can't be planned. Its owner is told to ask the surveyor to split it.

@@ -46,6 +46,19 @@ test "a new stand isn't recorded until the neighbors that were typed have been p
   })
 }
 
+test "Enter picks a stand that matches, and spaces hold nothing up" {
+  play(() => {
+    (here, _) = two_stands()
+    tab = here.sanna.open_tab("/forests/{here.id}/new-stand")
+    fill_in_stand_3(tab)
+    tab.type(field, "2")
+    tab.press_in(field, "enter")
+    tab.type(field, " ")
+    tab.click("Record stand")
+    expect here.survey(3).neighbors == [2] and tab.value(field) == ""
+  })
+}
+
 test "a correction isn't saved until a neighbor that was typed has been picked or cleared" {
   play(() => {
     (here, _) = two_stands()
@@ -69,7 +82,8 @@ type Step = type_text | pick_one | drop_last | leave_field | escape | enter | cl
 
 const texts: List<Text> = ["1", "2", "1, 2", "stand 2", "9", " ", ""]
 
-// The model is just what she has picked, and what she has left in the field.
+// The model is just what she has picked, and what she has left in the field. Enter comes after an
+// Escape, since in an open list it picks the first match.
 test "whatever is done in the field, a stand is saved just when all of it is picked" (seed: u32) {
   set_time_limit(2m)
   play(() => {
@@ -100,7 +114,7 @@ test "whatever is done in the field, a stand is saved just when all of it is pic
         :drop_last => if picked.pop() is some(number) { tab.click("Remove: stand {number}") }
         :leave_field => tab.focus("Number")
         :escape => tab.press_in(field, "escape")
-        :enter => tab.press_in(field, "enter")
+        :enter => for key in ["escape", "enter"] { tab.press_in(field, key) }
         :click_save => tab.click(css("form .primary"))
       }
 

@@ -21,9 +21,10 @@ pub fn shifts_for(plan: Plan, wishes: Wishes) -> Shifts {
 
 // `on.show` is given the year that's most worth looking at.
 pub view MoveForm(forest: ShownForest, edit wishes: Wishes, on.show: Int, on.close) {
+  var search = ""
   live ids = @wishes.keys().filter(id => forest.plan.stands.has(id))
   live shifts = shifts_for(forest.plan, @wishes)
-  live missing = what_is_missing(forest, @ids, @shifts)
+  live missing = what_is_missing(forest, @ids, @shifts, @search)
   live why_not = if @missing is none { move_card.misfit(forest, @shifts) } else { none }
   live others = @shifts.keys().filter(id => @shifts[id].owner_id != forest.my_id)
 
@@ -57,6 +58,7 @@ pub view MoveForm(forest: ShownForest, edit wishes: Wishes, on.show: Int, on.clo
     <StandsField
       forest={forest}
       chosen={@ids}
+      search={edit @search}
       on.change={@wishes = Map.of(value, id => (id, @wishes.get(id) else none))}
     />
     <ul class="list">
@@ -104,7 +106,8 @@ pub view MoveForm(forest: ShownForest, edit wishes: Wishes, on.show: Int, on.clo
   }
 }
 
-fn what_is_missing(forest: ShownForest, ids: [Int], shifts: Shifts) -> Text? {
+fn what_is_missing(forest: ShownForest, ids: [Int], shifts: Shifts, search: Str) -> Text? {
+  if not search.is_blank() { return wording.not_picked }
   if not (2 <= ids.size <= max_moved_stands) {
     return "Choose 2 to {max_moved_stands} stands, here or on the map."
   }
@@ -118,8 +121,7 @@ fn what_is_missing(forest: ShownForest, ids: [Int], shifts: Shifts) -> Text? {
   "Choose a new year for {wording.stands(forest.plan, undecided)}."
 }
 
-view StandsField(forest: ShownForest, chosen: List<Int>, on.change: List<Int>) {
-  var search = ""
+view StandsField(forest: ShownForest, chosen: List<Int>, edit search: Text, on.change: List<Int>) {
   live all = forest.plan.in_order(forest.plan.stands.keys()).map(id => option(forest, id))
   live offered = @all.filter(it => it.label.lower_ascii().contains(@search.trim().lower_ascii()))
 

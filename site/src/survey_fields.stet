@@ -80,7 +80,7 @@ pub view SurveyFields(
       plan={@preview.plan}
       id={id}
       gone={@gone}
-      on.change={@draft.neighbors.set(value)}
+      part={edit @draft.neighbors}
     />
     <Field
       label="Last felled, if it's still growing back"
@@ -205,10 +205,12 @@ view PlacingMap(saved: Plan, preview: ShownForest, id: Int, on.place: Spot) {
   </div>
 }
 
-// A missed neighbor would hide a clearing, so this points out any that the map suggests.
-// `gone` are those that were chosen and have since been removed, which the form still holds.
-view NeighborsField(plan: Plan, id: Int, gone: List<Int>, on.change: List<Int>) {
+// A missed neighbor would hide a clearing, so this points out any that the map suggests, and stops
+// the form while one is typed and not picked. `gone` are those that were chosen and have since been
+// removed, which the form still holds.
+view NeighborsField(plan: Plan, id: Int, gone: List<Int>, edit part: Draft<List<Int>>) {
   var search = ""
+  var resets = 0  // A form's reset would leave spaces in the field, so that starts it over.
   live chosen = plan.neighbors(id)
   live missed = sketch.lying_against(plan, id).filter(other => not @chosen.has(other))
   live offered = options(plan, plan.stands.keys().filter(other => other != id))
@@ -217,19 +219,23 @@ view NeighborsField(plan: Plan, id: Int, gone: List<Int>, on.change: List<Int>) 
   <div class="neighbors">
     <label for="neighbors">"Stands that it touches"</label>
     <MultiSelect
+      key={@resets}
       id="neighbors"
       chosen={
         options(plan, @chosen)
           + gone.map(other => Option { value: "{other}", label: "a stand that's gone" })
       }
       options={@offered}
+      form-part={edit @part}
+      form-problem={if not @search.is_blank() { wording.not_picked }}
+      on.reset={if @search != "" { (@search, @resets) = ("", @resets + 1) }}
       on.search={@search = value}
-      on.change={on.change(value.filter_map(option => option.value.to_int()).sorted())}
+      on.change={@part.set(value.filter_map(option => option.value.to_int()).sorted())}
     />
     if not @missed.is_empty() {
       <div class="alert warning suggestion">
         <span>"On the map, it lies against {wording.stands(plan, @missed)}."</span>
-        <button type="button" class="small" on.click={on.change((@chosen + @missed).sorted())}>
+        <button type="button" class="small" on.click={@part.set((@chosen + @missed).sorted())}>
           "They touch"
         </button>
       </div>
