@@ -1,12 +1,14 @@
 // A proposal or a joint move is swapped for another while an owner has it open.
 import calls { Seen }
+import random
 import test_tabs { BrowserTab, css }
 import server/scenarios { TestClient, wait }
-import /share/plan { Area, Terms }
+import /share/plan { Area, Terms, Year }
 import ./agreement
 import ./main { play }
 import ./moves { planned_years, two_stands }
 import ./village { Village }
+import ./forests
 
 with scenarios, test_tabs
 
@@ -101,5 +103,94 @@ test "declining one joint move doesn't stop an owner's agreement to another" {
     tab.click("Decline joint move 1")
     tab.click("Agree to joint move 2")
     expect planned_years(here) == [2030, 2070]
+  })
+}
+
+// ## Any order of events
+
+// In these two, `is_owed` says that someone else has ended what awaited Eero on his screen, and
+// that he hasn't been told. His agreement has to be stopped just then.
+test "whatever becomes of proposals, an owner is stopped just when he's owed a word" (seed: u32) {
+  set_time_limit(2m)
+  play(() => {
+    (here, liisa) = two_stands()
+    tab = open_screen(here, "terms")
+    var rng = random.new(seed), is_owed = false
+    for _ in 0..40 {
+      was = here.forest()
+      open = was.proposal else {
+        largest = [Area(5.0), 6.0, 50.0].filter(it => up_to(it) != was.terms)[rng.below(2)]
+        propose(here, largest)
+        wait(5s)
+        continue
+      }
+
+      is_awaited = not open.agreed_ids.has(here.eero_id)
+      match rng.below(8) {
+        0..=1 => {
+          ender = [copy here.aino, copy liisa][rng.below(2)]
+          ender.send(Server.agreement.turn_down(here.id, Seen.of(open.terms)))
+          is_owed = is_owed or is_awaited
+        }
+        2 => agree(here, liisa, open.terms.largest_clearing)
+        3 => tab.click("Turn down")
+        4 => {
+          tab.reload()
+          is_owed = false
+        }
+        else => if is_awaited {
+          tab.click("I agree")
+          expect (here.forest() == was) == is_owed
+          expect notices(tab).contains(proposal_changed) == is_owed
+          is_owed = false
+        }
+      }
+
+      wait([5s, 5s, 11m][rng.below(3)])
+    }
+  })
+}
+
+type MoveStep = proposed | withdrawn | lapsed | liisa_agrees | liisa_declines | declined | agreed
+
+// Each owner has two more stands, which touch nothing, so every move fits.
+test "whatever becomes of joint moves, an owner is stopped just when he's owed a word" (seed: u32) {
+  set_time_limit(2m)
+  play(() => {
+    (here, liisa) = two_stands()
+    stands =
+      here.forest().owners.map(it => [here.add_stand(it.id, 1.0), here.add_stand(it.id, 1.0)])
+    tab = open_screen(here, "moves")
+    var rng = random.new(seed), is_owed = false
+    for year in 2030..2070 {
+      was = here.eero.send(Server.forests.one(here.id))
+      (awaited, picked) = (was.moves_awaiting_me(), stands.map(it => it[rng.below(2)]))
+      id = was.moves.keys().get(rng.below(max(1, was.moves.size))) else 0
+      steps = MoveStep.all[1..] + [MoveStep.agreed, :agreed, :agreed]
+      step = if was.moves.size <= rng.below(4) { :proposed } else { steps[rng.below(steps.size)] }
+      match step {
+        :proposed => {
+          moved = picked.filter(it => it != [0, picked[1], picked[2], picked[2]][year % 4])
+          _ = here.aino.send(here.proposing(moved.map(it => (it, year))))
+        }
+        :withdrawn => here.aino.send(here.declining(id))
+        :lapsed => here.aino.send(here.choosing(picked[0], Year(year)))
+        :liisa_agrees => _ = liisa.post_call(here.agreeing(id))
+        :liisa_declines => _ = liisa.post_call(here.declining(id))
+        :declined => if was.moves[id].involves(here.eero_id) {
+          tab.click("Decline joint move {id}")
+        }
+        :agreed => if awaited.has(id) {
+          tab.click("Agree to joint move {id}")
+          expect (here.forest().moves == was.moves) == is_owed
+          expect notices(tab).contains("since it was shown here") == is_owed
+          is_owed = false
+        }
+      }
+
+      left = here.forest().moves
+      if step is not :declined | :agreed and awaited.any(it => not left.has(it)) { is_owed = true }
+      wait([5s, 5s, 11m][rng.below(3)])
+    }
   })
 }
