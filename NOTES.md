@@ -15,6 +15,7 @@ Who may see and do what:
 - Every stand belongs to one of the forest's owners.
 - Nobody can agree to terms in someone else's name, or take away someone else's agreement.
 - A proposal is never altered or replaced. It stands until it comes into force, an owner turns it down, or its maker withdraws it.
+- No agreement is saved for a proposal or a joint move that was replaced under the person's eyes, until they've been told.
 - Each change to a forest is in its logbook, and nothing there is changed or removed while the forest exists. Only someone in the forest writes there, from their own account.
 
 The limit:
@@ -77,6 +78,8 @@ Splits:
 - The logbook says when a survey takes a planned year away, or breaks a planned cut.
 - Terms need every owner's agreement, so one who never answers holds up a change.
 - Any owner, or the surveyor, can propose terms. An owner who proposes them has agreed to them. A forest has one proposal at a time. If the only owner who hadn't agreed is removed, one of the others still has to put it into force.
+- If someone else ends a proposal or a joint move that awaits an owner's answer on their open screen, their next agreement on that screen is stopped once, with the reason, however much later it comes. A double click is one press. If the server has already refused their agreement for that reason, that was the stop.
+- What an owner ends on that screen themselves stops nothing, and nor does a move that their own agreement or mark makes lapse. Their answer in another tab counts as someone else's, as does a lapse at New Year. A proposal that's made again by the same person, with the same terms, before the screen has shown it gone, counts as the same one.
 - The surveyor can record a cut that was made this year or earlier, but never a later one.
 - Names are free, and two people can share one. Everyone in a forest sees each person's email address beside their name in the list of owners with its surveyor, in the lists of who has agreed to a proposal or a joint move, in the surveyor's choice of a stand's owner, and as the author of each logbook entry. That includes an author who has left, or an admin who stepped in. The map, refusals and the text of an entry have names alone.
 - An owner who is added later comes in under the terms that are in force.

@@ -54,6 +54,11 @@ pub fn ShownForest.moves_awaiting_me(self) -> List<Int> {
   @moves.filter((_, move) => move.awaits(@my_id)).keys().sorted()
 }
 
+// The ids of the open moves that have any of these stands.
+pub fn ShownForest.moves_of(self, stand_ids: [Int]) -> List<Int> {
+  @moves.filter((_, move) => stand_ids.any(id => move.shifts.has(id))).keys()
+}
+
 pub fn ShownForest.is_over_limit(self, area: Hectares) -> Bool {
   @terms is some(terms) and area > terms.largest_clearing
 }

@@ -106,6 +106,112 @@ test "declining one joint move doesn't stop an owner's agreement to another" {
   })
 }
 
+// Eero has a proposal of 50 ha or a move to 2070 before him, in place of the one that he read. That
+// came in one step, which his screen has shown only if `is_shown`. Gives his button's label too.
+fn swapped(screen: Str, is_shown: Bool = true) -> (Village, BrowserTab, Text) {
+  (here, liisa) = two_stands()
+  propose(here, 5.0)
+  _ = propose_move(here, 2040)
+  tab = open_screen(here, screen)
+  withdraw(here, 5.0)
+  propose(here, 50.0)
+  agree(here, liisa, 50.0)
+  here.aino.send(here.declining(1))
+  _ = propose_move(here, 2070)
+  if is_shown { wait(5s) }
+  (here, tab, if screen == "terms" { "I agree" } else { "Agree to joint move 2" })
+}
+
+fn has_agreed(here: Village) -> Bool {
+  here.forest().terms == up_to(50.0) or planned_years(here) == [2030, 2070]
+}
+
+type Press = double_click | double_tap | held_enter
+
+test "a double click or a held key is one press, and the button keeps the focus" {
+  play(() => {
+    (here, tab, button) = swapped(each("terms", "moves"))
+    match each(Press.all) {
+      :double_click => tab.double_click(button)
+      :double_tap => for _ in 0..2 { tab.tap(button) }
+      :held_enter => {
+        tab.focus(button)
+        tab.key_down("enter")
+        tab.key_repeat("enter")
+        tab.key_up("enter")
+      }
+    }
+
+    expect not has_agreed(here) and notices(tab) != ""
+    wait(1s)
+    expect tab.is_focused(button)
+    tab.press("enter")
+    expect has_agreed(here)
+  })
+}
+
+test "if the server is first to tell of a swap, that's the one stop" {
+  play(() => {
+    screen = each("terms", "moves")
+    (here, tab, button) = swapped(screen, is_shown: false)
+    tab.click(if screen == "terms" { "I agree" } else { "Agree to joint move 1" })
+    expect not has_agreed(here)
+    expect notices(tab).contains(if screen == "terms" { proposal_changed } else { "has lapsed" })
+    tab.click(button)
+    expect has_agreed(here)
+  })
+}
+
+test "each swap stops one press, even if the owner had agreed to what it replaced" {
+  play(() => {
+    (here, _) = two_stands()
+    propose(here, 5.0)
+    tab = open_screen(here, "terms")
+    tab.click("I agree")
+    swaps: List<(Area, Area)> = [(5.0, 6.0), (6.0, 50.0)]
+    for i, (was, now) in swaps {
+      withdraw(here, was)
+      if i > 0 { wait(10s) }
+      propose(here, now)
+      wait(5s)
+      tab.click("I agree")
+      expect here.forest().proposal?.agreed_ids == [here.aino_id]
+        and notices(tab).contains("changed")
+    }
+
+    tab.click("I agree")
+    expect here.forest().proposal?.agreed_ids == [here.aino_id, here.eero_id]
+  })
+}
+
+test "a swap that comes with the answer to an owner's own save still stops him" {
+  play(() => {
+    (here, _) = two_stands()
+    for year in [2040, 2050] { _ = propose_move(here, year) }
+    tab = open_screen(here, "moves")
+    here.aino.send(here.declining(2))
+    _ = propose_move(here, 2070)
+    expect tab.is_visible("Agree to joint move 2")
+    tab.click("Decline joint move 1")
+    tab.click("Agree to joint move 3")
+    expect not has_agreed(here) and notices(tab).starts_with("Joint move 2 has ended")
+  })
+}
+
+test "moves that lapse by an owner's own mark don't stop his agreement to another" {
+  play(() => {
+    (here, _) = two_stands()
+    here.eero.send(here.choosing(2, 2027))
+    for year in [2040, 2050] { _ = propose_move(here, year) }
+    _ = here.aino.send(here.proposing([(1, 2040), (here.add_stand(here.eero_id, 1.0), 2040)]))
+    tab = open_screen(here, "moves")
+    tab.click("Agree to joint move 1")
+    tab.click("Yes, mark it as made")
+    tab.click("Agree to joint move 3")
+    expect planned_years(here) == [2040, 2027, 2040]
+  })
+}
+
 // ## Any order of events
 
 // In these two, `is_owed` says that someone else has ended what awaited Eero on his screen, and
@@ -146,7 +252,7 @@ test "whatever becomes of proposals, an owner is stopped just when he's owed a w
         }
       }
 
-      wait([5s, 5s, 11m][rng.below(3)])
+      wait(if rng.below(20) == 0 { 11m } else { 5s })
     }
   })
 }
@@ -183,14 +289,14 @@ test "whatever becomes of joint moves, an owner is stopped just when he's owed a
         :agreed => if awaited.has(id) {
           tab.click("Agree to joint move {id}")
           expect (here.forest().moves == was.moves) == is_owed
-          expect notices(tab).contains("since it was shown here") == is_owed
+          expect notices(tab).contains("shown here. This is joint move {id},") == is_owed
           is_owed = false
         }
       }
 
       left = here.forest().moves
       if step is not :declined | :agreed and awaited.any(it => not left.has(it)) { is_owed = true }
-      wait([5s, 5s, 11m][rng.below(3)])
+      wait(if rng.below(20) == 0 { 11m } else { 5s })
     }
   })
 }

@@ -58,7 +58,8 @@ pub view QuestionDialog(stand: Stand, question: Question, on.answer: Bool, on.cl
 
 // Asks about each of the user's cuts that a joint move would take from this year. `on.confirm` is
 // given that year if none has been made. One that has is marked, and that ends the questions.
-pub view MoveQuestions(forest: ShownForest, shifts: Shifts, on.confirm: Year, on.close) {
+// `on.lapse` is then given the ids of the moves that the mark has ended.
+pub view MoveQuestions(forest: ShownForest, shifts: Shifts, on.confirm: Year, on.lapse: List<Int>, on.close) {
   // This year is the earliest that a cut can have, and may have begun while the page was open.
   live cut = shifts
       .filter_map((_, it) => if it.owner_id == forest.my_id { it.from } else { none })
@@ -75,6 +76,7 @@ pub view MoveQuestions(forest: ShownForest, shifts: Shifts, on.confirm: Year, on
       stand={stand}
       question={Question { cut: @cut, planned: shifts[id].to }}
       on.confirm={if @answered + 1 < @ids.size { @answered += 1 } else { await on.confirm(@cut) }}
+      on.lapse={await on.lapse(value)}
       on.close={on.close()}
     />
   }
@@ -86,13 +88,16 @@ view MoveQuestion(
   stand: Stand,
   question: Question,
   on.confirm,
+  on.lapse: List<Int>,
   on.close,
 ) {
   live decision = calls.deciding_on(stand)
 
   fn answer(is_made: Bool) {
     if not is_made { return await on.confirm() }
+    lapsing = forest.moves_of([id])
     await mark(forest.id, id, @decision.seen)
+    await on.lapse(lapsing)
     await on.close()
   }
 

@@ -5,11 +5,12 @@ import ../../share/plan { Year }
 import ../../share/shown_forest { ShownForest }
 import ../../share/wording
 import ../../src/moves
+import ./endings
 import ./forest_frame { OwnerName, Person }
 import ./made_cut { MoveQuestions }
 
-// The children go beside its title.
-pub view MoveCard(forest: ShownForest, id: Int, move: JointMove, children: view()) {
+// `watch` is the screen's, and goes by the moves' ids. The children go beside its title.
+pub view MoveCard(forest: ShownForest, id: Int, move: JointMove, watch: endings.watch<Int>, children: view()) {
   live why_not = misfit(forest, move.shifts)
 
   <article id="move-{id}" class="card stack move" aria-label="Joint move {id}">
@@ -26,7 +27,7 @@ pub view MoveCard(forest: ShownForest, id: Int, move: JointMove, children: view(
     if @why_not is some(why) {
       <p class="alert danger">"As things stand, this can't be saved. {why}"</p>
     }
-    if move.involves(forest.my_id) { <Answers forest={forest} id={id} move={move}/> }
+    if move.involves(forest.my_id) { <Answers forest={forest} id={id} move={move} watch={watch}/> }
   </article>
 }
 
@@ -63,30 +64,42 @@ view OwnersPart(forest: ShownForest, move: JointMove, owner_id: Str) {
   </li>
 }
 
-view Answers(forest: ShownForest, id: Int, move: JointMove) {
+view Answers(forest: ShownForest, id: Int, move: JointMove, watch: endings.watch<Int>) {
   live verb = if move.proposer_id == forest.my_id { "Withdraw" } else { "Decline" }
   var is_asking = false
 
   fn agree(unmade_cut: Year? = none) {
     @is_asking = false
+    watch.stop_if_any("agree-{id}", ended => why_stopped(ended, id))
+
+    // The last agreement also makes the other moves of these stands lapse.
+    is_last = move.is_settled_by(forest.my_id)
+    answered = if is_last { forest.moves_of(move.shifts.keys()) } else { [id] }
     await Server.moves.agree(forest.id, id, unmade_cut) catch error {
+      if error.kind is :not_found { await watch.forget([id]) }
       if error.code != "cut_may_be_made" { fail error }
       @is_asking = true
       return
     }
 
+    await watch.forget(answered)
     toasts.show("You've agreed to joint move {id}.", :success)
+  }
+
+  fn turn_down() {
+    await Server.moves.turn_down(forest.id, id)
+    await watch.forget([id])
   }
 
   <div class="row">
     if move.awaits(forest.my_id) {
-      <button class="primary" aria-label="Agree to joint move {id}" on.click={await agree()}>
+      <button key={watch.stops} id="agree-{id}" class="primary" aria-label="Agree to joint move {id}" on.click={await agree()}>
         "Agree"
       </button>
     }
     <button
       aria-label="{@verb} joint move {id}"
-      on.click={await Server.moves.turn_down(forest.id, id)}
+      on.click={await turn_down()}
     >
       {@verb}
     </button>
@@ -96,7 +109,19 @@ view Answers(forest: ShownForest, id: Int, move: JointMove) {
       forest={forest}
       shifts={move.shifts}
       on.confirm={await agree(value)}
+      on.lapse={await watch.forget(value)}
       on.close={@is_asking = false}
     />
   }
+}
+
+fn why_stopped(ended: [Int], id: Int) -> Text {
+  numbers = wording.listed(ended.sorted().map(it => "{it}"))
+  gone = if ended.size == 1 {
+    "Joint move {numbers} has ended since it was shown here"
+  } else {
+    "Joint moves {numbers} have ended since they were shown here"
+  }
+
+  "{gone}. This is joint move {id}, so read it before you agree."
 }

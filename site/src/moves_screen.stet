@@ -2,12 +2,14 @@
 import ../../share/joint { JointMove }
 import ../../share/shown_forest { ShownForest }
 import ../../src/forests
+import ./endings
 import ./forest_frame { ForestFrame }
 import ./layout { Shell }
 import ./move_card { MoveCard }
 
 view MovesScreen(id: Text) at "/forests/{id}/moves" in Shell {
   live forest = await Server.forests.one(id)
+  live watch = endings.watch(@forest.moves.keys(), @forest.moves_awaiting_me())
 
   <ForestFrame forest={@forest} section={:moves}>
     <div class="row">
@@ -22,7 +24,7 @@ view MovesScreen(id: Text) at "/forests/{id}/moves" in Shell {
     <div class="moves">
       for move_id in @forest.moves.keys().sorted() {
         move = @forest.moves.get(move_id) else continue
-        <MoveCard forest={@forest} id={move_id} move={move}>
+        <MoveCard forest={@forest} id={move_id} move={move} watch={@watch}>
           <a
             class="button small end"
             aria-label="Preview joint move {move_id}"

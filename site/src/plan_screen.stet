@@ -8,6 +8,7 @@ import ../../share/plan { Year }
 import ../../share/shown_forest { ShownForest }
 import ../../share/wording
 import ../../src/forests
+import ./endings
 import ./forest_frame { ForestFrame, OwnerName }
 import ./forest_map { AreaTags, Ground, Markers, Target }
 import ./layout { Shell }
@@ -57,6 +58,7 @@ view Planner(
   // as if it were saved.
   var trial: Year? = none
   live move = if @picked is none and @move_id is some(id) { forest.moves.get(id) } else { none }
+  live watch = endings.watch(forest.moves.keys(), forest.moves_awaiting_me().filter(id => id == @move_id))
 
   // The joint move that the user is putting together. That, or an open one, is shown in the same
   // way.
@@ -149,7 +151,7 @@ view Planner(
           on.close={@picked = none}
         />
       } else if @move_id is some(id) and @move is some(open) {
-        <MoveCard key={id} forest={forest} id={id} move={open}>
+        <MoveCard key={id} forest={forest} id={id} move={open} watch={@watch}>
           <button class="icon ghost small end" aria-label="Close" on.click={@move_id = none}>
             <Icon name={icons.x}/>
           </button>

@@ -7,11 +7,21 @@ import ../../share/shown_forest { Proposal, ShownForest }
 import ../../share/wording
 import ../../src/agreement
 import ../../src/forests
+import ./endings
 import ./forest_frame { AreaField, ForestFrame, OwnerName, Person }
 import ./layout { Field, Shell }
 
+// What tells one proposal from another, whoever has agreed to it.
+data Offer { terms: Terms, proposer_id: Text }
+
+fn Offer.of(proposal: Proposal) -> Offer {
+  Offer { terms: proposal.terms, proposer_id: proposal.proposer_id }
+}
+
 view TermsScreen(id: Text) at "/forests/{id}/terms" in Shell {
   live forest = await Server.forests.one(id)
+  live open = [@forest.proposal].filter_map(it => Offer.of(try it))
+  live watch = endings.watch(@open, if can_agree(@forest) { @open } else { [] })
 
   <ForestFrame forest={@forest} section={:terms}>
     <div class="with-aside">
@@ -28,7 +38,7 @@ view TermsScreen(id: Text) at "/forests/{id}/terms" in Shell {
       </section>
       <aside class.first-on-phone={@forest.proposal is not none}>
         if @forest.proposal is some(proposal) {
-          <OpenProposal forest={@forest} proposal={proposal}/>
+          <OpenProposal forest={@forest} proposal={proposal} watch={@watch}/>
         } else {
           <ProposalForm forest={@forest}/>
         }
@@ -87,7 +97,7 @@ view ProposalForm(forest: ShownForest) {
   </form>
 }
 
-view OpenProposal(forest: ShownForest, proposal: Proposal) {
+view OpenProposal(forest: ShownForest, proposal: Proposal, watch: endings.watch<Offer>) {
   live in_the_way = breaches.in_the_way(forest.plan, proposal.terms)
 
   <div class="card stack proposal">
@@ -114,27 +124,56 @@ view OpenProposal(forest: ShownForest, proposal: Proposal) {
         </li>
       }
     </ul>
-    <Answers forest={forest} proposal={proposal}/>
+    <Answers forest={forest} proposal={proposal} watch={watch}/>
   </div>
 }
 
-view Answers(forest: ShownForest, proposal: Proposal) {
+view Answers(forest: ShownForest, proposal: Proposal, watch: endings.watch<Offer>) {
   live decision = calls.deciding_on(proposal.terms)
   live is_mine = proposal.proposer_id == forest.my_id
 
-  // That happens if the surveyor removes the only owner who hadn't agreed.
-  live is_unanimous = forest.owners.all(owner => proposal.agreed_ids.has(owner.id))
+  fn turn_down() {
+    offer = Offer.of(proposal)
+    await Server.agreement.turn_down(forest.id, @decision.seen)
+    await watch.forget([offer])
+  }
 
   <div class="row">
-    if forest.awaits_my_answer() or (forest.standing.is_owner and @is_unanimous) {
-      <button class="primary" on.click={await Server.agreement.agree(forest.id, @decision.seen)}>
-        if @is_unanimous { "Put into force" } else { "I agree" }
-      </button>
-    }
+    <Agreement key={watch.stops} forest={forest} proposal={proposal} watch={watch}/>
     if forest.standing.is_owner or @is_mine {
-      <button on.click={await Server.agreement.turn_down(forest.id, @decision.seen)}>
+      <button on.click={await turn_down()}>
         if @is_mine { "Withdraw proposal" } else { "Turn down" }
       </button>
     }
   </div>
+}
+
+// It has its own decision, which starts over when the watch stops a press, so no swap stops two.
+view Agreement(forest: ShownForest, proposal: Proposal, watch: endings.watch<Offer>) {
+  live decision = calls.deciding_on(proposal.terms)
+
+  fn agree() {
+    watch.stop_if_any("agree", _ => "The proposal has changed. Read the new one first.")
+    offer = Offer.of(proposal)
+    await Server.agreement.agree(forest.id, @decision.seen) catch error {
+      if error.code == "changed_elsewhere" or error.kind is :not_found { await watch.forget([offer]) }
+      fail error
+    }
+
+    await watch.forget([offer])
+  }
+
+  if can_agree(forest) {
+    <button id="agree" class="primary" on.click={await agree()}>
+      if forest.awaits_my_answer() { "I agree" } else { "Put into force" }
+    </button>
+  }
+}
+
+// Everyone has agreed already if the surveyor removes the only owner who hadn't. One of them then
+// still has to put it into force.
+fn can_agree(forest: ShownForest) -> Bool {
+  proposal = forest.proposal else return false
+  is_unanimous = forest.owners.all(owner => proposal.agreed_ids.has(owner.id))
+  forest.awaits_my_answer() or (forest.standing.is_owner and is_unanimous)
 }
