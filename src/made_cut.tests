@@ -3,7 +3,7 @@ import test_tabs { css }
 import server/scenarios { move_clock, wait }
 import /share/plan { Year }
 import ./main { play }
-import ./this_year { cut_this_year, logbook_of, new_years_eve }
+import ./this_year { cut_this_year, logbook_of, made_and_planned_again, new_years_eve }
 
 with scenarios, test_tabs
 
@@ -128,6 +128,32 @@ test "the surveyor who gives such a stand to another owner has to say whether it
     expect here.stand(1).owner_id == here.eero_id and here.stand(1).planned is none
     expect here.stand(1).felled == felled
     expect logbook_of(here)[0].ends_with("hadn't been made") == (felled is none)
+  })
+}
+
+test "a surveyor who sells a stand and takes away this year's felling is asked about it" {
+  play(() => {
+    (here, liisa_id) = made_and_planned_again()
+    tab = here.sanna.open_tab("/forests/{here.id}/stands/1")
+    tab.type("Owner", "Liisa (liisa@example.com)")
+    expect tab.count(css(".due-cut")) == 0
+    (typed, felled) = each(("", none), ("2020", some(Year(2020))))
+    tab.type("Last felled, if it's still growing back", typed)
+    tab.click("Save")
+    expect here.stand(1).owner_id == here.aino_id
+    expect tab.has_text(css("form"), "Keep that, or confirm that the cut hasn't been made.")
+    expect tab.has_text(css("form"), "It's planned for 2070. That goes when it changes hands")
+    expect tab.texts(css(".due-cut p"))
+      == ["It's recorded as felled this year, and this would take that away. Has it been felled?"]
+
+    is_made = each(false, true)
+    tab.click(
+      if is_made { "Yes, record it as felled in 2027" } else { "No, the cut hasn't been made" }
+    )
+    tab.click("Save")
+    expect here.stand(1).owner_id == liisa_id and here.stand(1).planned is none
+    expect here.stand(1).felled == (if is_made { some(Year(2027)) } else { felled })
+    expect logbook_of(here)[0].ends_with("hadn't been made") != is_made
   })
 }
 
