@@ -181,6 +181,28 @@ pub proof fn no_fresh_clearing_is_hidden(
   claim change.now.plan.is_open(id, year, regrowth)
 }
 
+// Ground that may have been opened this year, by the plan or by the record, is still open after a
+// sale, unless the surveyor has said that it wasn't cut. No joint move makes an exception.
+pub proof fn no_sale_hides_a_fresh_clearing(
+  change: Change,
+  id: Int,
+  year: Int,
+  regrowth: RegrowthYears,
+) {
+  require change.keeps_this_years_cuts() and change.sells_no_fresh_felling_away()
+  require change.records_no_future_cut() and change.respects_owners_years()
+  require change.respects_records()
+  require change.was.plan.stands.get(change.origin(id)) is some(was)
+    and (was.planned == change.this_year or was.felled == change.this_year)
+    and (was.felled else 0) <= change.this_year
+    and change.now.plan.stands.get(id) is some(now)
+    and now.owner_id != was.owner_id
+
+  require change.this_year <= year < change.this_year + regrowth
+  claim change.now.plan.is_open(id, year, regrowth)
+    or (change.confirmed.uncut_ids.has(id) and not is_only_an_owner(change))
+}
+
 // Nobody comes to have agreed to a move but by their own act, in which they confirm each of their
 // cuts for this year. A cut's year can't begin after that, since the move would lapse.
 pub proof fn no_agreement_is_made_up(change: Change, move_id: Int, owner_id: Text, id: Int) {

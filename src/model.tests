@@ -259,8 +259,10 @@ fn correct(
 
   if broken != BrokenCuts {} and not insists { return }
   correcting = Server.stands.correct(here.id, at + 1, change, broken, unmade)
-  drops_cut =
-    model.patches[at].planned == model.year and patch.planned is none and patch.felled != model.year
+  was = model.patches[at]
+  drops_cut = patch.owner != was.owner
+    and (was.planned == model.year or was.felled == model.year)
+    and patch.felled != model.year
   if drops_cut and unmade != Year(model.year) {
     expect here.sanna.send(correcting) fails e and e.code == "cut_may_be_made"
     return
@@ -297,7 +299,7 @@ fn random_correction(model: Model, at: Int, edit rng: random.Rng) -> Model {
     1 => patch.felled = none
     2 => {
       (patch.owner, patch.planned) = (1 - patch.owner, none)
-      patch.felled = [patch.felled, patch.felled, model.year, none][rng.below(4)]
+      patch.felled = [patch.felled, patch.felled, model.year, model.year - 7, none][rng.below(5)]
     }
     3 => {
       other = (at + 1 + rng.below(model.patches.size - 1)) % model.patches.size

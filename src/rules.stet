@@ -63,6 +63,7 @@ pub table Rule | text: Literal {
   ids          | "a stand's id is never used again"
   asked        | "a survey only breaks a planned cut once it's confirmed"
   due          | "this year's cut is only dropped once it's recorded as made, or confirmed as not made"
+  sales        | "a sale only takes away this year's felling once it's confirmed as not made"
   moves        | "a joint move stands as it was proposed, until one of its owners ends it or it lapses"
   answers      | "an owner only agrees to a joint move for themselves, and confirms their cuts for this year"
   lapses       | "a joint move lapses when one of its stands changes"
@@ -87,6 +88,7 @@ pub fn Change.keeps(self, rule: Rule) -> Bool {
     :ids => @reuses_no_stand_id()
     :asked => @breaks_no_cut_unasked()
     :due => @keeps_this_years_cuts()
+    :sales => @sells_no_fresh_felling_away()
     :moves => @respects_moves()
     :answers => @answers_only_for_self()
     :lapses => has_no_lapsed_move(@now, @confirmed.split_id)
@@ -106,6 +108,7 @@ pub spec fn Change.is_allowed(self) -> Bool {
     and @respects_owners_years()
     and @respects_regrowth_and_reach()
     and @keeps_this_years_cuts()
+    and @sells_no_fresh_felling_away()
     and @respects_proposal()
     and @keeps_others_agreement()
     and @agrees_only_for_self()
@@ -286,6 +289,17 @@ pub fn Change.keeps_this_years_cuts(self) -> Bool {
       or (stand.felled else 0) >= @this_year
       or @confirmed.uncut_ids.has(id)
       or (@was.plan.stands.get(id)?.cut_to_come() == @this_year and @is_moved_jointly(id))
+  })
+}
+
+// Whatever is planned, a stand that changes hands keeps a felling that's recorded for this year.
+pub fn Change.sells_no_fresh_felling_away(self) -> Bool {
+  @now.plan.stands.all((id, stand) => {
+    earlier = @earlier(id) else return true
+    earlier.owner_id == stand.owner_id
+      or earlier.felled != @this_year
+      or (stand.felled else 0) >= @this_year
+      or @confirmed.uncut_ids.has(id)
   })
 }
 

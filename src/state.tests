@@ -327,6 +327,20 @@ test "this year's cut can go once it's recorded as made, or with its stand" {
   expect stopped_in(due_forest(), "sanna", it => it.plan = survey.removed(it.plan, 1)) is none
 }
 
+test "a sale only takes away this year's felling once it's confirmed as not made" {
+  var stored = sample_forest()
+  stored.plan.stands[1] =
+    stand(3.0, planned: each(none, some(Year(2070))), felled: each(Year(2027), 2026))
+  was = stored.plan.stands[1]
+  (owner_id, planned) = each(("aino", was.planned), ("eero", none))
+  now = Stand { ..was, owner_id, planned, felled: each(none, some(Year(2020)), was.felled) }
+  confirmed = Confirmed { uncut_ids: each(List<Int>(), [1], [3]) }
+  is_unasked =
+    owner_id == "eero" and was.felled == 2027 and now.felled != 2027 and confirmed.uncut_ids != [1]
+  expect stopped_confirming(stored, "sanna", confirmed, it => it.plan.stands[1] = now)
+    == (if is_unasked { some(Text(Rule.sales.text)) } else { none })
+}
+
 test "an owner can only mark their own cut for this year as made, and can't take it back" {
   rule = "only a forest's surveyor changes its records"
   expect stopped_in(due_forest(), "aino", it => it.plan.stands[1].felled = 2027) is none
