@@ -32,6 +32,7 @@ The limit:
 - Nobody can choose a year until there are terms.
 - Nobody can choose a year that has passed, or take back a cut whose year has passed.
 - A cut planned for this year is only dropped once it's recorded as made, or confirmed as not made, or its stand is removed. That goes for each part of a stand that's split.
+- No sale takes away this year's cut, planned or recorded, without the surveyor's word that it hasn't been made.
 - An owner can only mark their own cut as made, and only if it's planned for this year. Doing so changes no clearing in this or any later year, and no owner can take back a cut that's been made.
 
 Joint moves:
@@ -63,7 +64,8 @@ Splits:
 - A stand whose owner marks its cut as made is just as if the surveyor had recorded that felling, and the logbook says who marked it. Only a correction by the surveyor undoes it.
 - To move or withdraw a cut that's still to come this year, its owner has to confirm that it hasn't been made. Cuts in later years ask nothing. It's the year of the save that counts, and a confirmation is for one year's cut.
 - The page then asks whether the cut has been made. If it has, that only marks it, and the year that was being tried is still to be saved.
-- To give such a stand to another owner, or a part of it, the surveyor has to record it as felled this year, or confirm that the cut hasn't been made. They also have to confirm that if the same save takes away the record of this year's cut. From the form for a split, recording it as felled is a correction of the whole stand, which is saved straight away.
+- To give such a stand to another owner, or a part of it, the surveyor has to record it as felled this year, or confirm that the cut hasn't been made. From the form for a split, recording it as felled is a correction of the whole stand, which is saved straight away.
+- The surveyor also has to confirm that whenever a sale clears or backdates a felling that's recorded for this year, whatever is planned.
 - The logbook records each such confirmation. One that wasn't needed is ignored.
 - A tried year that would be over the limit gets up to three ways to make room, or word that no single move would. Each moves one other cut that's still to come, whoever owns it, to the year nearest its present one at which both cuts fit. The shortest comes first, and then the lowest stand number. A stand's saved year gets none, since a joint move has to change it.
 - An owner proposes a joint move of 2 to 10 stands, at least one their own, and has then agreed to it. Each gets a year that it doesn't have now. With all of them in place, each has to fit as a single choice does. A proposal is refused if one of its stands has another owner, year or last felling than the proposer saw.

@@ -69,8 +69,11 @@ pub fn Stand.is_due(self, this_year: Year) -> Bool {
 }
 
 // Whether a change to a stand takes this year's cut from the plan, with no record that it was made.
+// A sale does so by taking that record away too, whatever is planned.
 pub fn drops_cut(was: Stand, now: Stand, this_year: Year) -> Bool {
-  was.planned == this_year and now.planned != this_year and (now.felled else 0) < this_year
+  is_unplanned = was.planned == this_year and now.planned != this_year
+  is_sold_felled = was.felled == this_year and now.owner_id != was.owner_id
+  (is_unplanned or is_sold_felled) and (now.felled else 0) < this_year
 }
 
 pub fn Plan.is_open(self, id: Int, year: Int, regrowth: RegrowthYears) -> Bool {

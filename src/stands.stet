@@ -260,14 +260,11 @@ fn record(
   check_survey(saved, stand_id, details, year_in_finland(tx.now))
   recorded = survey.applied(saved.plan, stand_id, details)
   broken = check_confirmed(saved, recorded, confirmed)
-  is_uncut = check_unmade(
-    saved.plan.stands.get(stand_id),
-    recorded.stands.get(stand_id),
-    year_in_finland(tx.now),
-    unmade_cut,
-  )
+  (was, this_year) = (saved.plan.stands.get(stand_id), year_in_finland(tx.now))
+  is_uncut = check_unmade(was, recorded.stands.get(stand_id), this_year, unmade_cut)
+  is_only_recorded = is_uncut and was?.planned != this_year
   saved.plan = recorded
-  Confirmed { broken, uncut_ids: if is_uncut { [stand_id] } else { [] } }
+  Confirmed { broken, uncut_ids: if is_uncut { [stand_id] } else { [] }, is_only_recorded }
 }
 
 // Gives the new part the next id. Returns what the rules have to be told of the split.
@@ -335,9 +332,13 @@ fn check_unmade(current: Stand?, recorded: Stand?, this_year: Year, unmade_cut: 
   (some(was), some(now)) = (current, recorded) else return false
   if not drops_cut(was, now, this_year) { return false }
   if unmade_cut == this_year { return true }
-  fail calls.invalid(
-    "Stand {was.number} is planned for this year. Record it as felled in {this_year}, or confirm that the cut hasn't been made."
-  ).with_code("cut_may_be_made")
+  why = if was.planned == this_year {
+    "Stand {was.number} is planned for this year. Record it as felled in {this_year}"
+  } else {
+    "Stand {was.number} is recorded as felled in {this_year}. Keep that"
+  }
+
+  fail calls.invalid("{why}, or confirm that the cut hasn't been made.").with_code("cut_may_be_made")
 }
 
 fn check_confirmed(saved: Forest, recorded: Plan, confirmed: BrokenCuts) -> BrokenCuts {

@@ -81,7 +81,8 @@ pub fn State.save_confirmed(
 fn with_confirmation(deed: Str, confirmed: Confirmed, now: Moment) -> Text {
   if confirmed.uncut_ids.is_empty() { return deed }
   cuts = if confirmed.uncut_ids.size == 1 { "cut" } else { "cuts" }
-  "{deed}. They confirmed that the {cuts} planned for {year_in_finland(now)} hadn't been made"
+  known_as = if confirmed.is_only_recorded { "recorded" } else { "planned" }
+  "{deed}. They confirmed that the {cuts} {known_as} for {year_in_finland(now)} hadn't been made"
 }
 
 // Whatever the change was, it ends each joint move whose stands are no longer as they were. This

@@ -64,13 +64,18 @@ pub view SurveyFields(
     if forest.plan.stands.get(id) is some(was) and was.owner_id != @typed.owner_id {
       if drops_cut(was, @preview.plan.stands[id], forest.this_year) {
         <DueCut
-          key={forest.this_year}
+          key={(forest.this_year, was.felled)}
           year={forest.this_year}
           on.made={@draft.felled.set(forest.this_year)}
         >
-          "It's planned for this year, and that goes when it changes hands. Has it been felled?"
+          if was.felled == forest.this_year {
+            "It's recorded as felled this year, and this would take that away. Has it been felled?"
+          } else {
+            "It's planned for this year, and that goes when it changes hands. Has it been felled?"
+          }
         </DueCut>
-      } else if was.cut_to_come() is some(year) and year != @typed.felled {
+      }
+      if was.cut_to_come() is some(year) and year != forest.this_year and year != @typed.felled {
         <p class="alert warning">
           "It's planned for {year}. That goes when it changes hands, and the new owner chooses afresh."
         </p>
