@@ -1,10 +1,12 @@
 // A stand is split, or otherwise changed, while an owner is putting a joint move together.
+import calls { Seen }
 import test_tabs { BrowserTab, css }
 import server/scenarios { wait }
 import /share/plan { Area, Spot }
 import /share/splitting { NewPart, Side }
 import ./main { play }
 import ./moves { planned_years, two_stands }
+import ./stands
 import ./village { Village }
 
 with scenarios, test_tabs
@@ -31,8 +33,8 @@ fn filled_in(here: Village) -> BrowserTab {
   tab
 }
 
-fn split(here: Village, id: Int, area: Area) {
-  part = NewPart { number: "{id}b", area, spot: Spot { east: 0, north: 200 } }
+fn split(here: Village, id: Int, area: Area, owner_id: Text? = none) {
+  part = NewPart { number: "{id}b", area, spot: Spot { east: 0, north: 200 }, owner_id }
   sides = Map.of(here.survey(id).neighbors, other => (other, Side.both))
   _ = here.sanna.send(here.splitting(id, part, sides))
 }
@@ -69,5 +71,67 @@ test "a split of a stand that isn't in the move doesn't stop it" {
     wait(5s)
     tab.click("Save these years")
     expect planned_years(here) == [0, 2045, 2040, 0]
+  })
+}
+
+// What the surveyor does to stand 3, and whether that changes the ground that the move is about.
+table Change   | is_other_ground: Bool {
+  split        | true
+  sliver_split | true
+  part_sold    | true
+  resized      | true
+  replaced     | true
+  other_trees  | false
+  new_neighbor | false
+}
+
+fn make(here: Village, change: Change) {
+  match change {
+    :split => split(here, 3, 3.0)
+    :sliver_split => split(here, 3, 0.01)
+    :part_sold => split(here, 3, 1.0, owner_id: here.aino_id)
+    :resized => here.correct(3, it => it.area = 3.5)
+    :replaced => {
+      details = here.survey(3)
+      here.sanna.send(Server.stands.remove(here.id, 3, Seen.of(here.stand(3))))
+      _ = here.sanna.send(Server.stands.add(here.id, details))
+    }
+    :other_trees => here.correct(3, it => it.trees = :birch)
+    :new_neighbor => _ = here.add_stand(here.aino_id, 1.0, neighbors: [3])
+  }
+}
+
+type Timing = before_more_edits | shown | not_yet_shown | during_question
+
+// Eero's stand 2 is planned for this year, so he's asked about that on the way.
+test "whatever is done to a stand and when, a move is stopped once if it's for other ground" {
+  set_time_limit(2m)
+  play(() => {
+    here = with_stand_3()
+    here.eero.send(here.choosing(2, 2027))
+    (tab, change, when) = (filled_in(here), each(Change.all), each(Timing.all))
+    if when is :before_more_edits {
+      make(here, change)
+      wait(5s)
+    }
+
+    add(tab, "1", 2060)
+    if when is :shown | :not_yet_shown { make(here, change) }
+    if when is :shown { wait(5s) }
+    tab.click("Propose this move")
+    if when is :during_question {
+      make(here, change)
+      wait(5s)
+    }
+
+    if tab.is_visible("No, move it to 2045") { tab.click("No, move it to 2045") }
+    expect here.forest().moves.is_empty() == change.is_other_ground
+    if change.is_other_ground {
+      expect tab.has_text(css("#notices"), has_changed)
+      tab.click("Propose this move")
+      tab.click("No, move it to 2045")
+    }
+
+    expect here.forest().moves[1].shifts.size == (if change is :replaced { 2 } else { 3 })
   })
 }
