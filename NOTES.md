@@ -38,6 +38,7 @@ The limit:
 Joint moves:
 - A joint move saves all of its years or none, and only once the owner of each of its stands has agreed to just that move.
 - A saved move puts no cut over the limit or before its stand has grown back, and makes none worse.
+- No joint move is saved or proposed for a stand that was replaced or split under its proposer's eyes, until they've been told.
 - An open move changes no clearing, and no answer to anyone's own choice of a year. It holds up no survey or new terms either.
 - A move is never altered. Only the owners of its stands answer it, each for themselves. Not even an admin can.
 - A move lapses for good when one of its stands is removed or split, changes hands, gets another planned year or last felling, or loses its year. It also lapses at a New Year after which one of its old or new years has passed, or one of its old years is this year.
@@ -69,6 +70,7 @@ Splits:
 - The logbook records each such confirmation. One that wasn't needed is ignored.
 - A tried year that would be over the limit gets up to three ways to make room, or word that no single move would. Each moves one other cut that's still to come, whoever owns it, to the year nearest its present one at which both cuts fit. The shortest comes first, and then the lowest stand number. A stand's saved year gets none, since a joint move has to change it.
 - An owner proposes a joint move of 2 to 10 stands, at least one their own, and has then agreed to it. Each gets a year that it doesn't have now. With all of them in place, each has to fit as a single choice does. A proposal is refused if one of its stands has another owner, year or last felling than the proposer saw.
+- It's also refused if one of its stands has been removed or has another area, as after a split, since the proposer added it to their form. They're told the old area and the new, and their next press goes by the stands as they now are.
 - The other owners are asked by a notice in the forest and on their home screen. Any of them can decline, even after agreeing, and the proposer can withdraw it. Either ends it.
 - The last agreement checks the move again, and saves it. If it no longer fits, that agreement is refused and isn't kept, and the move stays open, shown as not fitting. An earlier agreement is accepted even then.
 - A move whose stands are all the proposer's is saved straight away.

@@ -2,7 +2,7 @@
 // and the server decides with them.
 import ./clearings { Clearing }
 import ./limit { Objection, is_within_limit, keeps_limit }
-import ./plan { Plan, Stand, Terms, Year }
+import ./plan { Area, Plan, Stand, Terms, Year }
 
 pub const max_moved_stands = 10
 
@@ -15,6 +15,10 @@ pub fn Shift.of(stand: Stand, to: Year) -> Shift {
 
 // By the stands' ids.
 pub type Shifts = Map<Int, Shift>
+
+// The stands' areas as a proposer saw them, by id. A split changes nothing else of its stand. They
+// aren't in a Shift, since an open move outlasts a corrected area.
+pub type Areas = Map<Int, Area>
 
 // `agreed_ids` are the owners who have agreed, beginning with the proposer.
 pub data JointMove {

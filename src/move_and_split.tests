@@ -1,7 +1,9 @@
 // A stand is split, or otherwise changed, while an owner is putting a joint move together.
 import calls { Seen }
+import tasks
 import test_tabs { BrowserTab, css }
 import server/scenarios { wait }
+import /share/joint { shifts_of }
 import /share/plan { Area, Spot }
 import /share/splitting { NewPart, Side }
 import ./main { play }
@@ -45,8 +47,11 @@ test "a move of a stand that has been split is refused, until its owner has look
     tab = filled_in(here)
     split(here, 3, 3.0)
     wait(each(5s, 15m))
-    tab.click("Save these years")
+    tab.double_click("Save these years")
     expect planned_years(here) == [0, 0, 2030, 2030] and tab.has_text(css("#notices"), has_changed)
+    expect tab.has_text(css("#notices"), "Stand 3 was 4.0 ha, and is now 1.0 ha. Look again.")
+    expect tab.texts(css(".move-form li small"))
+      == ["Eero · 1.0 ha · now 2030", "Eero · 2.0 ha · no year yet"]
     add(tab, "3b", 2040)
     tab.click("Save these years")
     expect planned_years(here) == [0, 2045, 2040, 2040]
@@ -60,6 +65,34 @@ test "the server refuses a proposal from before a split of one of its stands" {
     split(here, 3, 3.0)
     expect here.eero.send(late) fails e and e.message.starts_with(has_changed)
     expect planned_years(here) == [0, 0, 2030, 2030] and here.forest().moves.is_empty()
+  })
+}
+
+test "a proposal has to give the area of each of its stands" {
+  play(() => {
+    here = with_stand_3()
+    shifts = shifts_of(here.forest().plan, [(3, 2040), (2, 2045)])
+    areas = Map.of([2], id => (id, here.stand(id).area))
+    expect here.eero.send(Server.moves.propose(here.id, shifts, areas)) fails e
+      and e.code == "stand_changed"
+  })
+}
+
+test "of a split and a move of its stand that are sent together, no part is left behind" {
+  play(() => {
+    here = with_stand_3()
+    part = NewPart { number: "3b", area: 3.0, spot: here.stand(3).spot }
+    saves = [
+      here.eero.new_call(here.proposing([(3, 2040), (2, 2045)])),
+      here.sanna.new_call(here.splitting(3, part, Map())),
+    ]
+
+    simulate(only: [], () => {
+      replies = tasks.map_index(2, i => saves[i].send())
+      expect replies.count(reply => reply.status() == 200) == 1
+      expect planned_years(here)
+        == (if replies[0].status() == 200 { [0, 2045, 2040].list() } else { [0, 0, 2030, 2030] })
+    })
   })
 }
 

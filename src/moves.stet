@@ -2,7 +2,7 @@
 // and again when the last of its stands' owners agrees to it.
 import calls
 import server/backend { Tx }
-import /share/joint { JointMove, Shifts, max_moved_stands }
+import /share/joint { Areas, JointMove, Shifts, max_moved_stands }
 import /share/plan { Year, year_in_finland }
 import /share/wording
 import ./access
@@ -16,17 +16,25 @@ import ./years
 
 const max_open_proposals = 5
 
-// Each shift has its stand as the proposer saw it. `unmade_cut` is the year of their own cuts that
-// they confirm haven't been made. Returns the move's id.
+// `shifts` and `areas` have each stand as the proposer saw it. `unmade_cut` is the year of their
+// own cuts that they confirm haven't been made. Returns the move's id.
 export mutation propose(
   edit db: State,
   edit tx: Tx,
   id: Text,
   shifts: Shifts,
+  areas: Areas,
   unmade_cut: Year? = none,
 ) -> Int {
   claim if succeeds { follows_rules(old db, db, Author.of(tx)) }
   claim if succeeds { is_logged_as(old db, db, id, tx.user_id) }
+
+  // No stand has lost or gained ground since the proposer saw it.
+  claim if succeeds {
+    access.as_found(old db, old tx, id) is some(was) and every stand_id, _ in shifts {
+      was.plan.stands.get(stand_id) is some(stand) and areas.get(stand_id) == stand.area
+    }
+  }
 
   // The plan only changes if all of the stands are the proposer's.
   claim if succeeds {
@@ -46,7 +54,7 @@ export mutation propose(
   var saved = access.forest_to_change(db, tx, id, :propose_move(shifts.keys()))
   this_year = year_in_finland(tx.now)
   move = JointMove { proposer_id: tx.user_id, proposed_in: this_year, shifts }
-  check_proposal(saved, move)
+  check_proposal(saved, move, areas)
   check_fit(db, saved, this_year, shifts)
   confirmed = check_unmade(saved, move, tx.user_id, this_year, unmade_cut)
   spec was = saved
@@ -131,13 +139,15 @@ fn open_move(saved: Forest, move_id: Int) -> JointMove {
     else fail calls.not_found("That joint move has lapsed, or has already been settled.")
 }
 
-fn check_proposal(saved: Forest, move: JointMove) {
+fn check_proposal(saved: Forest, move: JointMove, areas: Areas) {
   if not (2 <= move.shifts.size <= max_moved_stands) {
     fail calls.invalid("A joint move has 2 to {max_moved_stands} stands.")
   }
 
-  if not joint.are_current(saved.plan, move.shifts) {
-    fail calls.invalid("One of those stands has changed since you saw it. Look again.")
+  if not joint.are_current(saved.plan, move.shifts)
+      or not move.shifts.all((id, _) => areas.has(id))
+      or not areas.all((id, area) => saved.plan.stands.get(id)?.area == area) {
+    fail stand_changed(saved, move.shifts, areas)
   }
 
   for id, shift in move.shifts {
@@ -152,6 +162,17 @@ fn check_proposal(saved: Forest, move: JointMove) {
       "You already have {max_open_proposals} joint moves open in this forest. Withdraw one first."
     )
   }
+}
+
+fn stand_changed(saved: Forest, shifts: Shifts, areas: Areas) -> calls.CallError {
+  resized = shifts.keys().filter_map(id => {
+    (was, stand) = (try areas.get(id), try saved.plan.stands.get(id))
+    if stand.area == was { return none }
+    "Stand {stand.number} was {wording.hectares(was)}, and is now {wording.hectares(stand.area)}. "
+  })
+
+  calls.invalid("One of those stands has changed since you saw it. {resized.join("")}Look again.")
+    .with_code("stand_changed")
 }
 
 fn check_fit(db: State, saved: Forest, this_year: Year, shifts: Shifts) {

@@ -98,7 +98,9 @@ pub fn Village.splitting(
 
 // `years` has each stand's id and its new year.
 pub fn Village.proposing(self, years: [(Int, Int)], unmade_cut: Year? = none) -> ExportCall<Int> {
-  Server.moves.propose(@id, shifts_of(@forest().plan, years), unmade_cut)
+  current = @forest().plan
+  areas = Map.of(years, ((id, _)) => (id, current.stands[id].area))
+  Server.moves.propose(@id, shifts_of(current, years), areas, unmade_cut)
 }
 
 pub fn Village.agreeing(self, move_id: Int, unmade_cut: Year? = none) -> ExportCall<()> {

@@ -117,11 +117,14 @@ async function run() {
     const shifts = ids.map((it) => {
       return [it, { owner_id: me, felled: null, from: now.get(it).planned, to: yearOf(it) }];
     });
-    return call("moves/propose", { id, shifts, ...more });
+    const areas = ids.map((it) => [it, now.get(it).area]);
+    return call("moves/propose", { id, shifts, areas, ...more });
   };
   const ten = [1, 2, 3, 4, 5, 6, 7, 8, 9, 10];
   await refused(() => move([...ten, 11], () => this_year + 2), /2 to 10 stands/);
   await refused(() => move(ten, (it) => this_year + (it < 10 ? 2 : 50)), /doesn't fit stand 10/);
+  const areas = ten.map((it) => [it, 3]);
+  await refused(() => move(ten, () => this_year, { areas }), /Stand 10 was 3.0 ha, and is now 2.0/);
   await move(ten, () => this_year);
   await refused(() => move(ten, () => this_year + 2), /hasn't been made/);
   await move(ten, () => this_year + 2, { unmade_cut: this_year });

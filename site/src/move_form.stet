@@ -2,7 +2,7 @@
 import router
 import widgets/combobox { MultiSelect, Option }
 import widgets/toasts
-import ../../share/joint { Shift, Shifts, max_moved_stands }
+import ../../share/joint { Areas, Shift, Shifts, max_moved_stands }
 import ../../share/plan { Plan, Stand, Year, years_ahead }
 import ../../share/shown_forest { ShownForest }
 import ../../share/wording
@@ -31,6 +31,20 @@ pub view MoveForm(forest: ShownForest, edit wishes: Wishes, on.show: Int, on.clo
   // The move that the user is being asked about, as it was when they pressed the button.
   var asked: Shifts? = none
 
+  // The form follows the plan, but the server is sent each stand's area from when it came into the
+  // move. One that has been split or removed since is then refused, until the user has been told.
+  var areas: Areas = Map()
+  var times_told = 0
+
+  task note_areas {
+    restart on @ids, @times_told
+
+    @areas.retain((id, _) => @ids.has(id) or not forest.plan.stands.has(id))
+    for id in @ids {
+      if not @areas.has(id) { @areas[id] = forest.plan.stands[id].area }
+    }
+  }
+
   fn set_year(id: Int, year: Year?) {
     @wishes[id] = year
     if year is some(shown) { on.show(shown) }
@@ -38,7 +52,8 @@ pub view MoveForm(forest: ShownForest, edit wishes: Wishes, on.show: Int, on.clo
 
   fn propose(sent: Shifts, unmade_cut: Year? = none) {
     @asked = none
-    id = await Server.moves.propose(forest.id, sent, unmade_cut) catch error {
+    id = await Server.moves.propose(forest.id, sent, @areas, unmade_cut) catch error {
+      if error.code == "stand_changed" { (@areas, @times_told) = (Map(), @times_told + 1) }
       if error.code != "cut_may_be_made" { fail error }
       @asked = sent
       return
@@ -150,6 +165,7 @@ view WishRow(forest: ShownForest, stand: Stand, year: Year?, on.change: Year?) {
       <strong>"Stand {stand.number}"</strong>
       <small>
         <OwnerName forest={forest} owner_id={stand.owner_id}/>
+        " · {wording.hectares(stand.area)}"
         if stand.cut_to_come() is some(from) { " · now {from}" } else { " · no year yet" }
       </small>
     </div>
