@@ -56,6 +56,28 @@ test "an owner who takes her neighbor's name can't pass for him" {
   })
 }
 
+test "a forest is handed over to the right one of two surveyors with the same name" {
+  play(() => {
+    (here, (olli, _), (outi, _)) =
+      (village(), invited("Olli", :surveyor), invited("Outi", :surveyor))
+    rename(outi, "Olli")
+    tab = here.sanna.open_tab("/forests/{here.id}/settings")
+    expect tab.texts(css("option")).filter(it => it.starts_with("Olli"))
+      == ["Olli (olli@example.com)", "Olli (outi@example.com)"]
+    tab.type(css("select"), "Olli (olli@example.com)")
+    expect tab.texts(css(".chosen-person")) == ["olli@example.com"]
+    tab.click("Hand over")
+    expect olli.send(Server.forests.mine()).size == 1
+      and outi.send(Server.forests.mine()).is_empty()
+
+    ainos = here.aino.open_tab("/forests/{here.id}/logbook")
+    expect ainos.texts(css(".logbook p"))[0]
+      == "Sanna sanna@example.com handed the forest over to Olli (olli@example.com)."
+    for screen in ["owners", "settings"] { ainos.visit("/forests/{here.id}/{screen}") }
+    expect not ainos.received_text().contains("outi@")
+  })
+}
+
 // The admin has stepped in, Liisa has left, and Sanna has handed the forest over to Risto.
 test "whatever people call themselves, each is shown with their own address" (name: UserName) {
   set_time_limit(2m)
