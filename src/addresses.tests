@@ -9,7 +9,7 @@ import ./logbook
 import ./main { play }
 import ./owners
 import ./people { invited }
-import ./this_year { cut_this_year }
+import ./this_year { cut_this_year, logbook_of }
 import ./village { new_owner, usual_terms, village }
 
 with scenarios, test_tabs
@@ -105,5 +105,43 @@ test "whatever people call themselves, each is shown with their own address" (na
       expect tab.texts(css(".proposal .email")) == [email_of("aino"), email_of("eero")]
       expect tab.texts(css(".proposal .badge")) == ["Not yet", "Agreed"]
     }
+  })
+}
+
+test "whatever people call themselves, no screen offers two choices that read the same" (
+  name: UserName,
+) {
+  set_time_limit(2m)
+  play(() => {
+    (here, (risto, risto_id)) = (cut_this_year(), invited("Risto", :surveyor))
+    for person in [copy here.aino, copy here.eero, risto, signed_in("admin")] {
+      rename(person, name)
+    }
+
+    tab = here.sanna.open_tab("/")
+    for screen in [
+      "plan", "stands", "new-stand", "stands/1", "stands/1/split", "owners", "settings",
+    ] {
+      tab.visit("/forests/{here.id}/{screen}")
+      choices = tab.texts(css("option"))
+      expect Set.of(choices).size == choices.size
+    }
+
+    here.sanna.send(Server.forests.hand_over(here.id, risto_id))
+    expect logbook_of(here)[0].ends_with(" ({email_of("risto")})")
+  })
+}
+
+test "a chosen surveyor's address can be read in full on a phone" {
+  play(() => {
+    (here, name) = (village(), "olli.with.an.address.that.is.much.too.long.for.one.line")
+    _ = invited(name, :surveyor)
+    tab = here.sanna.open_tab("/forests/{here.id}/settings")
+    tab.resize(320, 640)
+    tab.type(css("select"), "{name} ({email_of(name)})")
+    expect tab.texts(css(".chosen-person")) == [email_of(name)]
+    shown = tab.bounding_box(css(".chosen-person"))
+    expect shown.x >= 0.0 and shown.x + shown.width <= 320.0
+    expect not tab.overflows_horizontally(css("main"))
   })
 }
