@@ -85,7 +85,7 @@ Splits:
 - If someone else ends a proposal or a joint move that awaits an owner's answer on their open screen, their next agreement on that screen is stopped once, with the reason, however much later it comes. A double click is one press. If the server has already refused their agreement for that reason, that was the stop.
 - What an owner ends on that screen themselves stops nothing, and nor does a move that their own agreement or mark makes lapse. Their answer in another tab counts as someone else's, as does a lapse at New Year. A proposal that's made again by the same person, with the same terms, before the screen has shown it gone, counts as the same one.
 - The surveyor can record a cut that was made this year or earlier, but never a later one.
-- Names are free, and two people can share one. Everyone in a forest sees each person's email address beside their name in the list of owners with its surveyor, in the lists of who has agreed to a proposal or a joint move, in the surveyor's choice of a stand's owner, and as the author of each logbook entry. That includes an author who has left, or an admin who stepped in. The map, refusals and the text of an entry have names alone.
+- Names are free, and two people can share one. Everyone in a forest sees each person's email address beside their name in the list of owners with its surveyor, in the lists of who has agreed to a proposal or a joint move, in the surveyor's choice of a stand's owner, and as the author of each logbook entry. That includes an author who has left, or an admin who stepped in. The surveyor also sees addresses in the list for handing over, and that entry gives the new surveyor's. The map, refusals and the text of other entries have names alone.
 - An owner who is added later comes in under the terms that are in force.
 - An owner can't be removed while they have stands, and a forest can't be deleted while it has owners.
 - A surveyor may own stands in their own forest, and can add themselves as an owner. They're trusted with its records, and a second address would defeat a ban.

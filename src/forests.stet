@@ -87,7 +87,9 @@ export mutation hand_over(_: Staff, edit db: State, edit tx: Tx, id: Text, surve
   }
 
   saved.surveyor_id = surveyor_id
-  db.save_forest(edit tx, id, saved, "handed the forest over to {account.name_of(db, surveyor_id)}")
+  email = tx.members.get(surveyor_id)?.name else panic("a surveyor has an account")
+  deed = "handed the forest over to {account.name_of(db, surveyor_id)} ({email})"
+  db.save_forest(edit tx, id, saved, deed)
 }
 
 export mutation delete(_: Staff, edit db: State, edit tx: Tx, id: Text) {

@@ -40,7 +40,7 @@ test "the surveyor renames a forest and hands it over" with scenarios, test_tabs
     tab = here.sanna.open_tab("/forests/{here.id}/settings")
     tab.type("Name of the forest", "Koivuniemi")
     tab.click("Rename")
-    tab.type(css("select"), "Risto")
+    tab.type(css("select"), "Risto (risto@example.com)")
     tab.click("Hand over")
     expect tab.address() == "/" and tab.count(css("article")) == 0
     expect risto.send(Server.forests.mine()).map(it => it.name) == ["Koivuniemi"]

@@ -41,6 +41,7 @@ view NameForm(forest: ShownForest) {
 }
 
 view HandOverForm(forest: ShownForest) {
+  var chosen_id = ""
   live everyone = Server.people.list()
   live others = (@everyone else []).filter(person => {
     person.role != :owner and not person.is_disabled and person.id != forest.surveyor_id
@@ -58,13 +59,18 @@ view HandOverForm(forest: ShownForest) {
     <div>
       <label>
         "New surveyor"
-        <select name="surveyor_id" required>
+        <select name="surveyor_id" value={edit @chosen_id} required>
           <option value="">"Choose…"</option>
-          for person in @others { <option value={person.id}>{person.name}</option> }
+          for person in @others { <option value={person.id}>"{person.name} ({person.email})"</option> }
         </select>
-        <small>"They take the place of {forest.surveyor}."</small>
       </label>
+
+      // The field cuts a long name short, and the address with it.
+      if @others.first_where(it => it.id == @chosen_id) is some(chosen) {
+        <small class="person chosen-person muted">{chosen.email}</small>
+      }
     </div>
+    <small class="muted">"They take the place of {forest.surveyor}."</small>
     <button>"Hand over"</button>
   </form>
 }
