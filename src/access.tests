@@ -90,7 +90,8 @@ test "nobody outside a forest can tell what's planned there, not even another su
     splitting = Server.stands.split(here.id, 1, whole, Map.of([2], id => (id, Side.both)), part)
 
     shifts = Map.of_pairs([(1, Shift.of(seen.value, 2050)), (2, Shift.of(here.stand(2), 2060))])
-    proposing = Server.moves.propose(here.id, shifts, Map.of([1, 2], id => (id, here.stand(id).area)))
+    proposing =
+      Server.moves.propose(here.id, shifts, Map.of([1, 2], id => (id, here.stand(id).area)))
     _ = here.eero.send(here.proposing([(1, 2050), (2, 2060)]))
 
     for (outsider, status) in [(rival, 404), (stranger, 403)] {

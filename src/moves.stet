@@ -11,10 +11,11 @@ import ./forest { Forest }
 import ./forests
 import ./rules
 import ./rules { Change, Confirmed }
-import ./state { Author, State, follows_rules, is_logged_as, is_one_logged_edit }
+import ./state { Author, State, change_by, follows_rules, is_logged_as, is_one_logged_edit }
 import ./years
 
 const max_open_proposals = 5
+const changed_meanwhile = "One of those stands has changed since you saw it."
 
 // `shifts` and `areas` have each stand as the proposer saw it. `unmade_cut` is the year of their
 // own cuts that they confirm haven't been made. Returns the move's id.
@@ -31,9 +32,7 @@ export mutation propose(
 
   // No stand has lost or gained ground since the proposer saw it.
   claim if succeeds {
-    access.as_found(old db, old tx, id) is some(was) and every stand_id, _ in shifts {
-      was.plan.stands.get(stand_id) is some(stand) and areas.get(stand_id) == stand.area
-    }
+    access.as_found(old db, old tx, id) is some(was) and has_areas(was, shifts, areas)
   }
 
   // The plan only changes if all of the stands are the proposer's.
@@ -54,7 +53,8 @@ export mutation propose(
   var saved = access.forest_to_change(db, tx, id, :propose_move(shifts.keys()))
   this_year = year_in_finland(tx.now)
   move = JointMove { proposer_id: tx.user_id, proposed_in: this_year, shifts }
-  check_proposal(saved, move, areas)
+  check_areas(saved, shifts, areas)
+  check_proposal(saved, move)
   check_fit(db, saved, this_year, shifts)
   confirmed = check_unmade(saved, move, tx.user_id, this_year, unmade_cut)
   spec was = saved
@@ -139,15 +139,13 @@ fn open_move(saved: Forest, move_id: Int) -> JointMove {
     else fail calls.not_found("That joint move has lapsed, or has already been settled.")
 }
 
-fn check_proposal(saved: Forest, move: JointMove, areas: Areas) {
+fn check_proposal(saved: Forest, move: JointMove) {
   if not (2 <= move.shifts.size <= max_moved_stands) {
     fail calls.invalid("A joint move has 2 to {max_moved_stands} stands.")
   }
 
-  if not joint.are_current(saved.plan, move.shifts)
-      or not move.shifts.all((id, _) => areas.has(id))
-      or not areas.all((id, area) => saved.plan.stands.get(id)?.area == area) {
-    fail stand_changed(saved, move.shifts, areas)
+  if not joint.are_current(saved.plan, move.shifts) {
+    fail calls.invalid("{changed_meanwhile} Look again.")
   }
 
   for id, shift in move.shifts {
@@ -164,15 +162,21 @@ fn check_proposal(saved: Forest, move: JointMove, areas: Areas) {
   }
 }
 
-fn stand_changed(saved: Forest, shifts: Shifts, areas: Areas) -> calls.CallError {
+// `areas` may have a stand that the proposer's form has lost, since it was removed.
+fn check_areas(saved: Forest, shifts: Shifts, areas: Areas) {
+  claim if succeeds { has_areas(saved, shifts, areas) }
+
+  is_unchanged = shifts.all((id, _) => areas.has(id))
+    and areas.all((id, area) => saved.plan.stands.get(id)?.area == area)
+  if is_unchanged { return }
   resized = shifts.keys().filter_map(id => {
     (was, stand) = (try areas.get(id), try saved.plan.stands.get(id))
     if stand.area == was { return none }
     "Stand {stand.number} was {wording.hectares(was)}, and is now {wording.hectares(stand.area)}. "
   })
 
-  calls.invalid("One of those stands has changed since you saw it. {resized.join("")}Look again.")
-    .with_code("stand_changed")
+  message = "{changed_meanwhile} {resized.join("")}Look again."
+  fail calls.invalid(message).with_code("stand_changed")
 }
 
 fn check_fit(db: State, saved: Forest, this_year: Year, shifts: Shifts) {
@@ -243,6 +247,13 @@ spec fn fits(saved: Forest, this_year: Year, shifts: Shifts) -> Bool {
   saved.terms is some(terms) and joint.fits(saved.plan, terms, this_year, shifts)
 }
 
+spec fn has_areas(saved: Forest, shifts: Shifts, areas: Areas) -> Bool {
+  opaque
+  every id, _ in shifts {
+    saved.plan.stands.get(id) is some(stand) and areas.get(id) == stand.area
+  }
+}
+
 // An owner confirms no broken cut, and only calls cuts unmade if they've said so of this year's.
 spec fn is_owners_word(given: Confirmed, unmade_cut: Year?, now: Moment) -> Bool {
   given.broken.is_empty()
@@ -251,17 +262,6 @@ spec fn is_owners_word(given: Confirmed, unmade_cut: Year?, now: Moment) -> Bool
 }
 
 // ## Proofs
-
-fn change_by(tx: Tx, was: Forest, now: Forest, confirmed: Confirmed) -> Change {
-  Change {
-    was,
-    now,
-    user_id: tx.user_id,
-    rank: tx.role,
-    this_year: year_in_finland(tx.now),
-    confirmed,
-  }
-}
 
 // `now` is `was` with that owner's agreement to the move.
 spec fn has_agreement(

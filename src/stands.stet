@@ -32,7 +32,7 @@ export mutation add(
   }
 
   claim if succeeds { follows_rules(old db, db, Author.of(tx)) }
-  claim if succeeds { is_logged_as(old db, db, id, tx.user_id) }
+  claim if succeeds { is_one_logged_edit(old db, db, id, Author.of(tx)) }
   claim before State.save_confirmed(_, _, _, _, _, given) {
     confirmed.covers(given.broken) and given.uncut_ids.is_empty() and given.split_id is none
   }
@@ -338,7 +338,8 @@ fn check_unmade(current: Stand?, recorded: Stand?, this_year: Year, unmade_cut: 
     "Stand {was.number} is recorded as felled in {this_year}. Keep that"
   }
 
-  fail calls.invalid("{why}, or confirm that the cut hasn't been made.").with_code("cut_may_be_made")
+  fail calls.invalid("{why}, or confirm that the cut hasn't been made.")
+    .with_code("cut_may_be_made")
 }
 
 fn check_confirmed(saved: Forest, recorded: Plan, confirmed: BrokenCuts) -> BrokenCuts {

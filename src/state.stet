@@ -68,6 +68,7 @@ pub fn State.save_confirmed(
   proved require @may_save(Author.of(tx), id, saved, confirmed)
   claim follows_rules(old self, self, Author.of(tx))
   claim @has_saved(id, saved, confirmed.split_id)
+  claim @logbook.count_under(id) > (old @logbook).count_under(id)
   claim is_logged_as(old self, self, id, tx.user_id)
 
   (kept, text) =
@@ -270,6 +271,23 @@ fn change_to(stored: Forest, now: Forest, author: Author, confirmed: Confirmed) 
   Author { user_id, rank, at } = author
   this_year = year_in_finland(at)
   rules.Change { was: stored.as_of(this_year), now, user_id, rank, this_year, confirmed }
+}
+
+// For a mutation's proofs.
+pub fn change_by(
+  tx: saved_state.Tx,
+  was: Forest,
+  now: Forest,
+  confirmed: Confirmed,
+) -> rules.Change {
+  rules.Change {
+    was,
+    now,
+    user_id: tx.user_id,
+    rank: tx.role,
+    this_year: year_in_finland(tx.now),
+    confirmed,
+  }
 }
 
 pub spec fn State.stored(self, id: Str) -> Forest? { opened(@forests.row(id)) }

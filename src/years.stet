@@ -10,8 +10,8 @@ import /share/wording
 import ./access
 import ./forest { Forest }
 import ./forests
-import ./rules { Confirmed }
-import ./state { Author, State, follows_rules, is_logged_as }
+import ./rules { Change, Confirmed }
+import ./state { Author, State, change_by, follows_rules, is_logged_as }
 
 const changed_meanwhile = "This stand has changed since you saw it. Look again, and then choose."
 
@@ -46,7 +46,9 @@ export mutation choose(
   seen.check_unchanged(stand, changed_meanwhile)
   check_year(db, saved, year_in_finland(tx.now), stand_id, year)
   confirmed = check_unmade(stand_id, stand, year, year_in_finland(tx.now), unmade_cut)
+  spec was = saved
   saved.set_year(stand_id, year)
+  proof choosing_is_allowed(change_by(tx, was, saved, confirmed), stand_id, year)
   db.save_confirmed(edit tx, id, saved, deed(stand, year), confirmed)
 }
 
@@ -178,4 +180,21 @@ fn own_forest(db: State, tx: Tx, id: Str, stand_id: Int, seen: Stand) -> Forest?
   } else {
     none
   }
+}
+
+// ## Proofs
+
+proof fn choosing_is_allowed(change: Change, id: Int, year: Year) {
+  spec (was, now, this_year) = (change.was, change.now, change.this_year)
+
+  require identical(now, Forest { ..was, plan: limit.with_year(was.plan, id, year) })
+  require rules.has_same_records(was, now) and not change.is_split()
+  require was.terms is some(terms) and limit.fits(was.plan, terms, this_year, id, year)
+  require was.plan.stands.get(id) is some(stand)
+    and stand.owner_id == change.user_id
+    and (year == this_year or not stand.is_due(this_year) or change.confirmed.uncut_ids.has(id))
+
+  claim change.is_allowed()
+
+  prove rules.adds_nothing(was.plan, now.plan)
 }

@@ -59,7 +59,13 @@ pub view QuestionDialog(stand: Stand, question: Question, on.answer: Bool, on.cl
 // Asks about each of the user's cuts that a joint move would take from this year. `on.confirm` is
 // given that year if none has been made. One that has is marked, and that ends the questions.
 // `on.lapse` is then given the ids of the moves that the mark has ended.
-pub view MoveQuestions(forest: ShownForest, shifts: Shifts, on.confirm: Year, on.lapse: List<Int>, on.close) {
+pub view MoveQuestions(
+  forest: ShownForest,
+  shifts: Shifts,
+  on.confirm: Year,
+  on.lapse: List<Int>,
+  on.close,
+) {
   // This year is the earliest that a cut can have, and may have begun while the page was open.
   live cut = shifts
       .filter_map((_, it) => if it.owner_id == forest.my_id { it.from } else { none })

@@ -10,7 +10,13 @@ import ./forest_frame { OwnerName, Person }
 import ./made_cut { MoveQuestions }
 
 // `watch` is the screen's, and goes by the moves' ids. The children go beside its title.
-pub view MoveCard(forest: ShownForest, id: Int, move: JointMove, watch: endings.watch<Int>, children: view()) {
+pub view MoveCard(
+  forest: ShownForest,
+  id: Int,
+  move: JointMove,
+  watch: endings.watch<Int>,
+  children: view(),
+) {
   live why_not = misfit(forest, move.shifts)
 
   <article id="move-{id}" class="card stack move" aria-label="Joint move {id}">
@@ -27,7 +33,9 @@ pub view MoveCard(forest: ShownForest, id: Int, move: JointMove, watch: endings.
     if @why_not is some(why) {
       <p class="alert danger">"As things stand, this can't be saved. {why}"</p>
     }
-    if move.involves(forest.my_id) { <Answers forest={forest} id={id} move={move} watch={watch}/> }
+    if move.involves(forest.my_id) {
+      <Answers forest={forest} id={id} move={move} watch={watch}/>
+    }
   </article>
 }
 
@@ -93,16 +101,17 @@ view Answers(forest: ShownForest, id: Int, move: JointMove, watch: endings.watch
 
   <div class="row">
     if move.awaits(forest.my_id) {
-      <button key={watch.stops} id="agree-{id}" class="primary" aria-label="Agree to joint move {id}" on.click={await agree()}>
+      <button
+        key={watch.stops}
+        id="agree-{id}"
+        class="primary"
+        aria-label="Agree to joint move {id}"
+        on.click={await agree()}
+      >
         "Agree"
       </button>
     }
-    <button
-      aria-label="{@verb} joint move {id}"
-      on.click={await turn_down()}
-    >
-      {@verb}
-    </button>
+    <button aria-label="{@verb} joint move {id}" on.click={await turn_down()}>{@verb}</button>
   </div>
   if @is_asking {
     <MoveQuestions

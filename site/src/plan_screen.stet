@@ -58,7 +58,8 @@ view Planner(
   // as if it were saved.
   var trial: Year? = none
   live move = if @picked is none and @move_id is some(id) { forest.moves.get(id) } else { none }
-  live watch = endings.watch(forest.moves.keys(), forest.moves_awaiting_me().filter(id => id == @move_id))
+  live watch =
+    endings.watch(forest.moves.keys(), forest.moves_awaiting_me().filter(id => id == @move_id))
 
   // The joint move that the user is putting together. That, or an open one, is shown in the same
   // way.

@@ -61,7 +61,9 @@ view HandOverForm(forest: ShownForest) {
         "New surveyor"
         <select name="surveyor_id" value={edit @chosen_id} required>
           <option value="">"Choose…"</option>
-          for person in @others { <option value={person.id}>"{person.name} ({person.email})"</option> }
+          for person in @others {
+            <option value={person.id}>"{person.name} ({person.email})"</option>
+          }
         </select>
       </label>
 

@@ -81,12 +81,7 @@ pub view SurveyFields(
         </p>
       }
     }
-    <NeighborsField
-      plan={@preview.plan}
-      id={id}
-      gone={@gone}
-      part={edit @draft.neighbors}
-    />
+    <NeighborsField plan={@preview.plan} id={id} gone={@gone} part={edit @draft.neighbors}/>
     <Field
       label="Last felled, if it's still growing back"
       inputmode="numeric"

@@ -156,7 +156,10 @@ view Agreement(forest: ShownForest, proposal: Proposal, watch: endings.watch<Off
     watch.stop_if_any("agree", _ => "The proposal has changed. Read the new one first.")
     offer = Offer.of(proposal)
     await Server.agreement.agree(forest.id, @decision.seen) catch error {
-      if error.code == "changed_elsewhere" or error.kind is :not_found { await watch.forget([offer]) }
+      if error.code == "changed_elsewhere" or error.kind is :not_found {
+        await watch.forget([offer])
+      }
+
       fail error
     }
 
