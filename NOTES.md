@@ -1,7 +1,7 @@
 # Notes
 
 ## Open questions
-- **Should a part that's split off to another owner keep the stand's planned year?** The ticket for splits says that both parts keep it. But a stand that changes hands loses its year, so that nobody is held to another person's choice, and that rule must always hold. So such a part has no year, and the form and the logbook say so.
+None.
 
 ## Rules that must always hold
 Who may see and do what:
@@ -92,7 +92,7 @@ Splits:
 - Inviting someone again sends a new link. It changes their name only if the sender is an admin, or surveys every forest that they're in, so any surveyor can rename an invited owner who is in none.
 - An invitation can only be deleted while that person is in no forest. If the account is disabled, only an admin can delete it, since its address could then be invited afresh.
 - The list of people offers only what its reader can do, and says who is disabled.
-- A surveyor can hand a forest over to another. One who is demoted loses their forests.
+- A surveyor can hand a forest over to another.
 - One person can make up to 2,000 changes and notes in a forest each day, by UTC, so that nobody can fill the server.
 - Areas are in hectares, to two decimals. A forest has up to 500 stands and 100 owners, and regrowth takes 1 to 40 years.
 - On a phone, choosing a stand brings its years into view.
