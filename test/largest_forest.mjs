@@ -151,6 +151,9 @@ async function run() {
   const { area, planned } = new Map(after.stands).get(part);
   assert.deepEqual([Number(area), planned], [0.5, this_year + 2]);
   assert.deepEqual([after.stands.length, after.borders.length], [count, borders + count - 1]);
+  await call("forests/hand_over", { id, surveyor_id: me });
+  const { entries } = await call("logbook/list", { id, before: null });
+  assert.equal(entries[0].text, `handed the forest over to Admin (${admin.email})`);
   console.log("The slowest of each call, in milliseconds:", slowest);
 
   console.log(`One check took ${oneCheck} ms, and the refusals:`, refusals.map((it) => it.ms));
