@@ -13,11 +13,12 @@ Open http://127.0.0.1:8081, sign in, and start a forest. Add its owners by email
 - Anyone can join, but sees nothing until a surveyor adds them to a forest.
 - The people in a forest see each other's email addresses, since two of them can share a name.
 - Surveyors see everyone's name and address, and can invite owners. They're trusted with their forests' records, including who owns what, so the logbook shows each change.
-- A surveyor may own stands in their own forest. Nothing then stops them from correcting away their own cut, or from taking every stand, removing the other owners and setting the terms alone. Only the logbook shows it.
+- A surveyor can hand a forest over to another. They may own stands in their own forest, and can add themselves as an owner, since a second address would defeat a ban. Nothing then stops them from correcting away their own cut, or from taking every stand, removing the other owners and setting the terms alone. Only the logbook shows it.
 - Admins give out the roles, disable and enable accounts, and can step in for any surveyor. They can demote or disable each other.
 
 ## Limits
 These are known, and are meant to stay.
+- A forest has up to 500 stands and 100 owners. Areas are in hectares, to two decimals, and regrowth takes 1 to 40 years.
 - A part that's split off to another owner has no year. A cut that was already over the limit or too soon keeps its year in both parts.
 - A correction without a sale can erase a felling unasked, even this year's. Recorded fellings alone can go over the limit, and nobody is asked to confirm that.
 - The surveyor's tick confirms which cuts a survey breaks, and not the size of their clearings.
