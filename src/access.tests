@@ -15,7 +15,7 @@ import ./moves
 import ./owners
 import ./people { invited }
 import ./stands
-import ./village { Village, new_owner, usual_terms }
+import ./village { Village, new_owner, usual_terms, village_of }
 import ./years
 import ./years { two_neighbors }
 
@@ -50,10 +50,10 @@ test "an owner can't tell the address of someone who has only had a part in anot
   set_time_limit(5m)
   two_worlds.run(play, worlds => {
     (here, (outi, _)) = (two_neighbors(), invited("Outi", :surveyor))
-    liisa = new_owner(outi, outi.send(Server.forests.start("Koivuniemi")), "Liisa")
+    pekka = new_owner(outi, outi.send(Server.forests.start("Koivuniemi")), "Pekka")
     _ = worlds.secretly_either(
       owner: here.aino,
-      outsiders: [copy liisa],
+      outsiders: [copy pekka],
       () => here.sanna.post_call(Server.owners.add(here.id, "Ann", "ann@example.com")),
       () => here.sanna.post_call(Server.owners.add(here.id, "Ann", "amy@example.com")),
     )
@@ -165,10 +165,7 @@ fn set_up_forest(name: Str) -> Customer {
 }
 
 fn forest_with_plans(name: Str, surveyor: scenarios.TestClient) -> Village {
-  id = surveyor.send(Server.forests.start("{name} forest"))
-  (aino, eero) = (new_owner(surveyor, id, name), new_owner(surveyor, id, "second-{name}"))
-  listed = surveyor.send(Server.forests.one(id)).owners
-  here = Village { id, sanna: surveyor, aino, eero, aino_id: listed[0].id, eero_id: listed[1].id }
+  here = village_of(surveyor, "{name} forest", [name, "second-{name}", "third-{name}"])
   here.agree_on(usual_terms)
   for _ in 0..3 { _ = here.add_stand(here.aino_id, 1.0) }
   here.aino.send(here.choosing(1, 2030))
@@ -186,7 +183,7 @@ fn forest_with_plans(name: Str, surveyor: scenarios.TestClient) -> Village {
   _ = here.eero.send(here.proposing(moved.map(it => (it, 2042))))
   part = NewPart { number: "2b", area: 0.5, spot: here.stand(2).spot }
   _ = surveyor.send(here.splitting(2, part, Map()))
-  here.aino.send(Server.agreement.propose(id, Terms { ..usual_terms, regrowth_years: 6 }))
-  here.aino.send(Server.logbook.add_note(id, "A note from {name}"))
+  here.aino.send(Server.agreement.propose(here.id, Terms { ..usual_terms, regrowth_years: 6 }))
+  here.aino.send(Server.logbook.add_note(here.id, "A note from {name}"))
   here
 }

@@ -31,7 +31,8 @@ test "an owner who takes her neighbor's name can't pass for him" {
       == ["Eero aino@example.com left a note:", "Eero aino@example.com planned stand 1 for 2027."]
 
     tab.click("Owners")
-    expect tab.texts(css(".owners .person")) == ["Eero aino@example.com", "Eero eero@example.com"]
+    expect tab.texts(css(".owners .person"))
+      == ["Eero aino@example.com", "Eero eero@example.com", "Liisa liisa@example.com"]
     expect tab.texts(css(".surveyor")) == ["Sanna sanna@example.com"]
 
     survey = here.sanna.open_tab("/forests/{here.id}/stands/1")
@@ -47,12 +48,12 @@ test "an owner who takes her neighbor's name can't pass for him" {
     expect tab.texts(css(".move .badge")) == ["Proposed and agreed", "Not yet"]
 
     (outi, _) = invited("Outi", :surveyor)
-    liisa = new_owner(outi, outi.send(Server.forests.start("Koivuniemi")), "Liisa")
-    expect liisa.send(Server.forests.mine()).flat_map(it => it.emails.values())
-      == ["liisa@example.com", "outi@example.com"]
-    expect liisa.send(Server.forests.one(here.id)) fails e and e.kind is :not_found
-    expect liisa.send(Server.logbook.list(here.id, none)) fails e and e.kind is :not_found
-    expect liisa.send(Server.people.list()) fails e and e.kind is :forbidden
+    pekka = new_owner(outi, outi.send(Server.forests.start("Koivuniemi")), "Pekka")
+    expect pekka.send(Server.forests.mine()).flat_map(it => it.emails.values())
+      == ["pekka@example.com", "outi@example.com"]
+    expect pekka.send(Server.forests.one(here.id)) fails e and e.kind is :not_found
+    expect pekka.send(Server.logbook.list(here.id, none)) fails e and e.kind is :not_found
+    expect pekka.send(Server.people.list()) fails e and e.kind is :forbidden
   })
 }
 
@@ -83,12 +84,18 @@ test "whatever people call themselves, each is shown with their own address" (na
   set_time_limit(2m)
   play(() => {
     (here, admin, (risto, risto_id)) = (village(), signed_in("admin"), invited("Risto", :surveyor))
-    liisa = new_owner(here.sanna, here.id, "Liisa")
-    liisa.send(Server.logbook.add_note(here.id, "Goodbye"))
-    admin.send(Server.owners.remove(here.id, here.forest().owners[2].id))
+    here.liisa.send(Server.logbook.add_note(here.id, "Goodbye"))
+    admin.send(Server.owners.remove(here.id, here.liisa_id))
     here.sanna.send(Server.forests.hand_over(here.id, risto_id))
     here.eero.send(Server.agreement.propose(here.id, usual_terms))
-    for person in [copy here.aino, copy here.eero, copy here.sanna, copy risto, admin, liisa] {
+    for person in [
+      copy here.aino,
+      copy here.eero,
+      copy here.sanna,
+      copy risto,
+      admin,
+      copy here.liisa,
+    ] {
       rename(person, name)
     }
 

@@ -3,7 +3,7 @@ import server/scenarios { becomes_true }
 import ./account { joined }
 import ./main { play }
 import ./owners
-import ./village { new_owner, usual_terms, village }
+import ./village { usual_terms, village }
 import ./years { two_neighbors }
 
 with scenarios
@@ -13,14 +13,13 @@ const looser = Terms { largest_clearing: 9.0, regrowth_years: 5 }
 test "terms come into force when the last owner agrees, and not before" {
   play(() => {
     here = village()
-    liisa = new_owner(here.sanna, here.id, "Liisa")
     agreeing = Server.agreement.agree(here.id, Seen.of(usual_terms))
     here.aino.send(Server.agreement.propose(here.id, usual_terms))
 
     // Agreeing twice doesn't count for two.
     for _ in 0..2 { here.eero.send(agreeing) }
     expect here.forest().terms is none
-    liisa.send(agreeing)
+    here.liisa.send(agreeing)
     expect here.forest().terms == usual_terms and here.forest().proposal is none
   })
 }
@@ -63,7 +62,7 @@ test "nobody agrees to a proposal that they haven't seen" {
       and e.message.contains("already a proposal")
     here.aino.send(Server.agreement.turn_down(here.id, Seen.of(usual_terms)))
     expect here.eero.send(late) fails e and e.message == "That proposal has already been settled."
-    here.aino.send(Server.agreement.propose(here.id, looser))
+    here.put_to_eero(looser)
     expect here.eero.send(late) fails e and e.code == "changed_elsewhere"
     expect here.forest().terms is none
   })
@@ -72,7 +71,7 @@ test "nobody agrees to a proposal that they haven't seen" {
 test "removing the one owner who hasn't agreed doesn't itself change the terms" {
   play(() => {
     here = village()
-    here.aino.send(Server.agreement.propose(here.id, looser))
+    here.put_to_eero(looser)
     here.sanna.send(Server.owners.remove(here.id, here.eero_id))
     expect here.forest().terms is none
     here.aino.send(Server.agreement.agree(here.id, Seen.of(looser)))
@@ -82,7 +81,7 @@ test "removing the one owner who hasn't agreed doesn't itself change the terms" 
 
 // ## Through the page
 
-test "one owner proposes terms, and the other is asked and agrees" with test_tabs {
+test "one owner proposes terms, and the last is asked and agrees" with test_tabs {
   play(() => {
     here = village()
     address = "/forests/{here.id}/terms"
@@ -93,10 +92,12 @@ test "one owner proposes terms, and the other is asked and agrees" with test_tab
     expect aino.is_visible("Enter from 1 to 40 years.")
     aino.type("Years to grow back", "12")
     aino.click("Propose")
-    expect aino.texts(css(".proposal .badge")) == ["Agreed", "Not yet"]
+    expect aino.texts(css(".proposal .badge")) == ["Agreed", "Not yet", "Not yet"]
     expect not aino.is_visible("I agree") and not aino.is_visible("Your turn")
     expect not here.sanna.open_tab(address).is_visible("Turn down")
 
+    terms = Terms { largest_clearing: 3.5, regrowth_years: 12 }
+    here.liisa.send(Server.agreement.agree(here.id, Seen.of(terms)))
     expect becomes_true(15s, () => eero.is_visible("Your turn"))
     eero.click("I agree")
     expect eero.texts(css(".in-force dd")) == ["3.5 ha", "12 years"]

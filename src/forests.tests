@@ -63,7 +63,9 @@ test "a forest can only be deleted once it has no owners" with scenarios, test_t
     tab = here.sanna.open_tab("/forests/{here.id}/settings")
     expect tab.is_disabled("Delete this forest")
     expect here.sanna.send(Server.forests.delete(here.id)) fails e and e.kind is :invalid
-    for id in [here.aino_id, here.eero_id] { here.sanna.send(Server.owners.remove(here.id, id)) }
+    for id in [here.aino_id, here.eero_id, here.liisa_id] {
+      here.sanna.send(Server.owners.remove(here.id, id))
+    }
 
     tab.reload()
     tab.click("Delete this forest")

@@ -1,10 +1,8 @@
 // A forest of a realistic size, for the tests of what the page shows, and for screenshots.
-import calls { Seen }
 import /share/plan { Area, Spot, Terms, Trees, Year }
 import /share/survey { Survey }
-import ./agreement
 import ./stands
-import ./village { Village, new_owner, village }
+import ./village { Village, village }
 
 // Each row has a stand's area, its trees, its spot, and the earlier stands that it touches. Stands
 // 1 to 5 are Aino's, 6 to 10 are Eero's, and 11 to 14 are Liisa's.
@@ -29,7 +27,6 @@ const rows: List<(Area, Trees, (Int, Int), List<Int>)> = [
 // 2032, 12 in 2028, 13 in 2033, 10 in 2040 and 1 in 2042.
 pub fn kuusiharju() -> Village {
   here = village()
-  liisa = new_owner(here.sanna, here.id, "Liisa")
   owners = here.forest().owners
   for i, (area, trees, (east, north), neighbors) in rows {
     (number, owner_id, spot) = ("{i + 1}", owners[i / 5].id, Spot { east, north })
@@ -44,11 +41,9 @@ pub fn kuusiharju() -> Village {
   }
 
   here.correct(4, it => it.felled = 2023)
-  terms = Terms { largest_clearing: 4.0, regrowth_years: 8 }
-  here.agree_on(terms)
-  liisa.send(Server.agreement.agree(here.id, Seen.of(terms)))
+  here.agree_on(Terms { largest_clearing: 4.0, regrowth_years: 8 })
   for (id, year) in [(3, 2029), (1, 2042)] { here.aino.send(here.choosing(id, Year(year))) }
   for (id, year) in [(7, 2032), (10, 2040)] { here.eero.send(here.choosing(id, Year(year))) }
-  for (id, year) in [(12, 2028), (13, 2033)] { liisa.send(here.choosing(id, Year(year))) }
+  for (id, year) in [(12, 2028), (13, 2033)] { here.liisa.send(here.choosing(id, Year(year))) }
   here
 }

@@ -28,9 +28,11 @@ test "the logbook says who did what, and leaves out what was refused" with scena
       "Aino aino@example.com moved stand 1 from 2030 to 2031.",
       "Aino aino@example.com planned stand 1 for 2030.",
       "Eero eero@example.com agreed to clearings of up to 4.0 ha, and 5 years to grow back. These terms are now in force.",
+      "Liisa liisa@example.com agreed to clearings of up to 4.0 ha, and 5 years to grow back.",
       "Aino aino@example.com proposed clearings of up to 4.0 ha, and 5 years to grow back.",
       "Sanna sanna@example.com recorded stand 2, of 2.0 ha, as Eero's: touches stand 1.",
       "Sanna sanna@example.com recorded stand 1, of 3.0 ha, as Aino's.",
+      "Sanna sanna@example.com added Liisa as an owner.",
       "Sanna sanna@example.com added Eero as an owner.",
       "Sanna sanna@example.com added Aino as an owner.",
       "Sanna sanna@example.com started the forest.",
@@ -135,6 +137,6 @@ test "the older entries start where the newer ones end" with scenarios, test_tab
     tab = here.aino.open_tab("/forests/{here.id}/logbook")
     expect tab.texts(css("blockquote")).last() == "2"
     tab.click("Older entries")
-    expect tab.texts(css("blockquote")) == ["1"] and tab.count(css(".logbook li")) == 4
+    expect tab.texts(css("blockquote")) == ["1"] and tab.count(css(".logbook li")) == 5
   })
 }

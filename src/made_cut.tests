@@ -133,7 +133,7 @@ test "the surveyor who gives such a stand to another owner has to say whether it
 
 test "a surveyor who sells a stand and takes away this year's felling is asked about it" {
   play(() => {
-    (here, liisa_id) = made_and_planned_again()
+    here = made_and_planned_again()
     tab = here.sanna.open_tab("/forests/{here.id}/stands/1")
     tab.type("Owner", "Liisa (liisa@example.com)")
     expect tab.count(css(".due-cut")) == 0
@@ -151,7 +151,7 @@ test "a surveyor who sells a stand and takes away this year's felling is asked a
       if is_made { "Yes, record it as felled in 2027" } else { "No, the cut hasn't been made" }
     )
     tab.click("Save")
-    expect here.stand(1).owner_id == liisa_id and here.stand(1).planned is none
+    expect here.stand(1).owner_id == here.liisa_id and here.stand(1).planned is none
     expect here.stand(1).felled == (if is_made { some(Year(2027)) } else { felled })
     expect logbook_of(here)[0].ends_with("hadn't been made") != is_made
   })

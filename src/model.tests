@@ -12,6 +12,7 @@ import ./account { signed_in }
 import ./agreement
 import ./logbook { latest_entry }
 import ./main { play }
+import ./owners
 import ./stands
 import ./village { Village, village }
 
@@ -432,7 +433,7 @@ fn expect_lapses_logged(here: Village, ids: [Int]) {
   }
 }
 
-// Five stands in a row, whose owners alternate.
+// Five stands in a row, whose owners alternate. The model has two owners, so Liisa leaves.
 fn start_with(here: Village) -> Model {
   var model = Model { patches: [], touching: Set() }
   for at, ares in [200, 150, 100, 250, 150] {
@@ -444,6 +445,7 @@ fn start_with(here: Village) -> Model {
   }
 
   here.agree_on(terms_of(model.largest, model.regrowth))
+  here.sanna.send(Server.owners.remove(here.id, here.liisa_id))
   model
 }
 

@@ -17,7 +17,7 @@ const has_changed = "One of those stands has changed since you saw it."
 
 // Eero also has stand 3, of 4 ha, which touches nothing and is planned for 2030.
 fn with_stand_3() -> Village {
-  (here, _) = two_stands()
+  here = two_stands()
   here.eero.send(here.choosing(here.add_stand(here.eero_id, 4.0), 2030))
   here
 }

@@ -13,13 +13,13 @@ const notice = "Eero has proposed a joint move, which needs your answer."
 
 test "everyone sees a move's stands, years and owners, but only those owners can answer" {
   play(() => {
-    (here, liisa) = three_neighbors()
-    expect liisa.open_tab("/forests/{here.id}/moves").is_visible("No joint move is open.")
+    here = three_neighbors()
+    expect here.liisa.open_tab("/forests/{here.id}/moves").is_visible("No joint move is open.")
     _ = here.eero.send(here.proposing(the_move))
     offered: List<(TestClient, List<Text>)> = [
       (copy here.aino, ["Agree", "Decline"]),
       (copy here.eero, ["Withdraw"]),
-      (liisa, []),
+      (copy here.liisa, []),
       (copy here.sanna, []),
     ]
 
@@ -41,9 +41,9 @@ test "everyone sees a move's stands, years and owners, but only those owners can
 
 test "a move is previewed on the map and the bars, and the plan is as before once that's closed" {
   play(() => {
-    (here, liisa) = three_neighbors()
+    here = three_neighbors()
     _ = here.eero.send(here.proposing(the_move))
-    tab = liisa.open_tab("/forests/{here.id}/moves")
+    tab = here.liisa.open_tab("/forests/{here.id}/moves")
     tab.click("Preview joint move 1")
     expect tab.is_visible("The forest in 2028") and tab.is_visible("Not saved")
     expect tab.texts(css(".stand-year")) == ["2038", "2028"]
@@ -57,7 +57,7 @@ test "a move is previewed on the map and the bars, and the plan is as before onc
 
 test "an owner follows her notice and agrees, whatever else the forest is waiting for" {
   play(() => {
-    (here, _) = three_neighbors()
+    here = three_neighbors()
     _ = here.eero.send(here.proposing(the_move))
     here.eero.send(Server.agreement.propose(here.id, Terms {
       largest_clearing: 9.0,
@@ -77,7 +77,7 @@ test "an owner follows her notice and agrees, whatever else the forest is waitin
 
 test "an owner who is asked twice declines one move, and the other after agreeing to it" {
   play(() => {
-    (here, _) = three_neighbors()
+    here = three_neighbors()
     for years in [the_move, all_three] { _ = here.eero.send(here.proposing(years)) }
     tab = here.aino.open_tab("/forests/{here.id}/plan")
     expect tab.is_visible("2 joint moves need your answer.")
@@ -92,16 +92,16 @@ test "an owner who is asked twice declines one move, and the other after agreein
 
 test "a move is shown as not fitting for as long as it doesn't" {
   play(() => {
-    (here, liisa) = three_neighbors()
+    here = three_neighbors()
     _ = here.eero.send(here.proposing(the_move))
-    liisa.send(here.choosing(3, 2030))
+    here.liisa.send(here.choosing(3, 2030))
     why = "2028 doesn't fit stand 2. In 2030, stand 2 would join stand 3 (Liisa) in one clearing of 5.0 ha. The limit is 4.0 ha."
     tab = here.aino.open_tab("/forests/{here.id}/moves")
     expect tab.is_visible("Doesn't fit")
     expect tab.texts(css(".move .alert")) == ["As things stand, this can't be saved. {why}"]
     tab.click("Agree to joint move 1")
     expect tab.is_visible(why) and planned_years(here) == [2036, 0, 2030]
-    liisa.send(here.withdrawing(3))
+    here.liisa.send(here.withdrawing(3))
     expect becomes_true(15s, () => not tab.is_visible("Doesn't fit"))
     tab.click("Agree to joint move 1")
     expect planned_years(here) == [2038, 2028, 0]
@@ -110,7 +110,7 @@ test "a move is shown as not fitting for as long as it doesn't" {
 
 test "an owner who agrees is asked about each of her cuts for this year" {
   play(() => {
-    (here, _) = three_neighbors()
+    here = three_neighbors()
     _ = here.add_stand(here.aino_id, 1.0)
     for id in [1, 4] { here.aino.send(here.choosing(id, 2027)) }
     _ = here.eero.send(here.proposing(the_move + [(4, 2050)]))

@@ -18,7 +18,7 @@ fn add(tab: BrowserTab, stand: Str, year: Int) {
 
 test "an owner puts a move together, is told what it lacks or breaks, and proposes it" {
   play(() => {
-    (here, _) = three_neighbors()
+    here = three_neighbors()
     tab = here.eero.open_tab("/forests/{here.id}/{each("plan", "moves")}")
     tab.click("Propose a joint move")
     add(tab, "1, Aino's", 2037)
@@ -48,7 +48,7 @@ test "an owner puts a move together, is told what it lacks or breaks, and propos
 
 test "a move isn't proposed while a stand is typed and not picked" {
   play(() => {
-    (here, _) = three_neighbors()
+    here = three_neighbors()
     tab = here.eero.open_tab("/forests/{here.id}/plan?propose=true")
     add(tab, "1, Aino's", 2038)
     add(tab, "2, Eero's", 2028)
@@ -63,7 +63,7 @@ test "a move isn't proposed while a stand is typed and not picked" {
 
 test "a move that's canceled leaves no trace, and only an owner is offered one" {
   play(() => {
-    (here, _) = three_neighbors()
+    here = three_neighbors()
     tab = here.eero.open_tab("/forests/{here.id}/plan?propose=true")
     add(tab, "1, Aino's", 2050)
     tab.click("Cancel")
@@ -76,7 +76,7 @@ test "a move that's canceled leaves no trace, and only an owner is offered one" 
 
 test "a move of an owner's own stands is saved straight away" {
   play(() => {
-    (here, _) = three_neighbors()
+    here = three_neighbors()
     here.correct(1, it => it.owner_id = here.eero_id)
     for (id, year) in [(1, 2036), (2, 2046)] { here.eero.send(here.choosing(id, Year(year))) }
     tab = here.eero.open_tab("/forests/{here.id}/plan?propose=true")
@@ -90,7 +90,7 @@ test "a move of an owner's own stands is saved straight away" {
 
 test "a proposer is asked about her cut, even if its year began while the page was open" {
   play(() => {
-    var here = three_neighbors().0
+    var here = three_neighbors()
     here.aino.send(here.choosing(1, 2028))
     go_to_new_years_eve(edit here)
     tab = here.aino.open_tab("/forests/{here.id}/plan?propose=true")
@@ -106,7 +106,7 @@ test "a proposer is asked about her cut, even if its year began while the page w
 
 test "a proposer who answers that her cut has been made marks it, and can then propose" {
   play(() => {
-    (here, _) = three_neighbors()
+    here = three_neighbors()
     here.aino.send(here.choosing(1, 2027))
     tab = here.aino.open_tab("/forests/{here.id}/plan?propose=true")
     add(tab, "1, Aino's", 2060)
@@ -122,7 +122,7 @@ test "a proposer who answers that her cut has been made marks it, and can then p
 test "a move is proposed once, whatever the network does" {
   set_time_limit(2m)
   play(() => {
-    (here, _) = three_neighbors()
+    here = three_neighbors()
     tab = here.eero.open_tab("/forests/{here.id}/plan?propose=true")
     add(tab, "1, Aino's", 2038)
     add(tab, "2, Eero's", 2028)
@@ -141,7 +141,7 @@ const no_way = "No single move of another cut would make room for 2028."
 
 test "an owner whose year doesn't fit is shown whose move would help, and starts from that" {
   play(() => {
-    (here, _) = three_neighbors()
+    here = three_neighbors()
     tab = here.eero.open_tab("/forests/{here.id}/plan?stand=2")
     tab.click("2046")
     expect tab.count(css(".ways")) == 0
@@ -158,8 +158,8 @@ test "an owner whose year doesn't fit is shown whose move would help, and starts
 
 test "two cuts that are each in the way leave no single move, until either would do" {
   play(() => {
-    (here, liisa) = three_neighbors()
-    liisa.send(here.choosing(3, 2030))
+    here = three_neighbors()
+    here.liisa.send(here.choosing(3, 2030))
     tab = here.eero.open_tab("/forests/{here.id}/plan?stand=2")
     tab.click("2028, which doesn't fit")
     expect tab.is_visible(no_way) and ways(tab).is_empty()
@@ -173,7 +173,7 @@ test "two cuts that are each in the way leave no single move, until either would
 
 test "a cut that's been marked as made can't make room" {
   play(() => {
-    (here, _) = three_neighbors()
+    here = three_neighbors()
     here.aino.send(here.choosing(1, 2027))
     _ = here.eero.send(here.proposing(the_move))
     here.aino.send(here.marking(1))

@@ -1,37 +1,34 @@
 import calls { Seen }
 import tasks
 import time
-import server/scenarios { TestClient, kill, move_clock, start }
+import server/scenarios { kill, move_clock, start }
 import /share/plan { Terms }
 import ./account { joined, signed_in }
-import ./agreement
 import ./main { play }
 import ./stands
 import ./this_year { logbook_of }
-import ./village { Village, new_owner, village }
+import ./village { Village, village }
 
 with scenarios
 
 const ten_years = Terms { largest_clearing: 4.0, regrowth_years: 10 }
 
 // Aino's stand 1, of 3 ha, touches Eero's stand 2, of 2 ha, and neither has a year. The limit is
-// 4 ha, for 10 years. The client is Liisa's, who is an owner too.
-pub fn two_stands() -> (Village, TestClient) {
+// 4 ha, for 10 years.
+pub fn two_stands() -> Village {
   here = village()
-  liisa = new_owner(here.sanna, here.id, "Liisa")
   _ = here.add_stand(here.aino_id, 3.0)
   _ = here.add_stand(here.eero_id, 2.0, neighbors: [1])
   here.agree_on(ten_years)
-  liisa.send(Server.agreement.agree(here.id, Seen.of(ten_years)))
-  (here, liisa)
+  here
 }
 
 // Stand 2 also touches Liisa's stand 3, of 3 ha, and stand 1 is planned for 2036.
-pub fn three_neighbors() -> (Village, TestClient) {
-  (here, liisa) = two_stands()
-  _ = here.add_stand(here.forest().owners[2].id, 3.0, neighbors: [2])
+pub fn three_neighbors() -> Village {
+  here = two_stands()
+  _ = here.add_stand(here.liisa_id, 3.0, neighbors: [2])
   here.aino.send(here.choosing(1, 2036))
-  (here, liisa)
+  here
 }
 
 pub const the_move: List<(Int, Int)> = [(2, 2028), (1, 2038)]
@@ -46,25 +43,25 @@ fn open_ids(here: Village) -> List<Int> { here.forest().moves.keys().sorted() }
 
 test "a move that fits is proposed to everyone, and changes nothing in the plan" {
   play(() => {
-    (here, liisa) = three_neighbors()
+    here = three_neighbors()
     plan = here.forest().plan
     expect here.eero.send(here.proposing([(2, 2028), (1, 2037)])) fails e
       and e.message
         == "2028 doesn't fit stand 2. In 2037, stand 2 would join stand 1 (Aino) in one clearing of 5.0 ha. The limit is 4.0 ha."
-    for other in [copy liisa, copy here.sanna, signed_in("admin")] {
+    for other in [copy here.liisa, copy here.sanna, signed_in("admin")] {
       expect other.send(here.proposing(the_move)) fails e and e.kind is :forbidden
     }
 
     expect here.eero.send(here.proposing(the_move)) == 1
     expect here.forest().plan == plan
-    expect liisa.send(Server.forests.one(here.id)).moves[1].agreed_ids == [here.eero_id]
+    expect here.liisa.send(Server.forests.one(here.id)).moves[1].agreed_ids == [here.eero_id]
     expect logbook_of(here)[0] == "Eero proposed joint move 1: {its_years}"
   })
 }
 
 test "a move has 2 to 10 stands, each as its proposer saw it, and each with another year" {
   play(() => {
-    (here, _) = three_neighbors()
+    here = three_neighbors()
     for _ in 0..8 { _ = here.add_stand(here.aino_id, 1.0) }
     all = List.filled_by(11, i => (i + 1, 2040 + 10 * (i % 2)))
     for years in [all[1..2], all[..11]] {
@@ -96,7 +93,7 @@ test "no move can be proposed until there are terms" {
 
 test "an owner swaps the years of two of his own stands at once" {
   play(() => {
-    (here, _) = three_neighbors()
+    here = three_neighbors()
     here.eero.send(here.choosing(2, 2046))
     here.correct(1, it => it.owner_id = here.eero_id)
     here.eero.send(here.choosing(1, 2036))
@@ -113,9 +110,9 @@ test "an owner swaps the years of two of his own stands at once" {
 
 test "only the owners of its stands can decline or withdraw a move" {
   play(() => {
-    (here, liisa) = three_neighbors()
+    here = three_neighbors()
     for _ in 0..2 { _ = here.eero.send(here.proposing(the_move)) }
-    for other in [copy liisa, copy here.sanna, signed_in("admin")] {
+    for other in [copy here.liisa, copy here.sanna, signed_in("admin")] {
       expect other.send(here.declining(1)) fails e and e.kind is :forbidden
     }
 
@@ -131,7 +128,7 @@ test "only the owners of its stands can decline or withdraw a move" {
 
 test "an owner can have five proposals open, whatever others have, and still move his own stands" {
   play(() => {
-    (here, _) = three_neighbors()
+    here = three_neighbors()
     for _ in 0..2 { _ = here.add_stand(here.eero_id, 1.0) }
     _ = here.aino.send(here.proposing(the_move))
     for _ in 0..5 { _ = here.eero.send(here.proposing(the_move)) }
@@ -148,7 +145,7 @@ type Upset = moved | withdrawn | given_a_year | sold | removed | felled | moved_
 
 test "a move lapses when one of its stands changes, and the logbook says so" {
   play(() => {
-    (here, _) = three_neighbors()
+    here = three_neighbors()
     _ = here.add_stand(here.aino_id, 1.0)
     _ = here.eero.send(here.proposing(the_move))
     _ = here.aino.send(here.proposing([(4, 2050), (3, 2050)]))
@@ -156,7 +153,7 @@ test "a move lapses when one of its stands changes, and the logbook says so" {
       :moved => here.aino.send(here.choosing(1, 2035))
       :withdrawn => here.aino.send(here.withdrawing(1))
       :given_a_year => here.eero.send(here.choosing(2, 2060))
-      :sold => here.correct(1, it => it.owner_id = here.forest().owners[2].id)
+      :sold => here.correct(1, it => it.owner_id = here.liisa_id)
       :removed => here.sanna.send(Server.stands.remove(here.id, 1, Seen.of(here.stand(1))))
       :felled => here.correct(2, it => it.felled = 2000)
       :moved_jointly =>
@@ -171,7 +168,7 @@ test "a move lapses when one of its stands changes, and the logbook says so" {
 
 test "a move stays open through changes that leave its stands' owners and years alone" {
   play(() => {
-    (here, _) = three_neighbors()
+    here = three_neighbors()
     _ = here.eero.send(here.proposing(the_move))
     here.correct(1, it => it.trees = :birch)
     here.correct(1, it => (it.number, it.area) = ("1a", 3.5))
@@ -190,7 +187,7 @@ pub fn go_to_new_years_eve(edit here: Village) {
 
 test "a move lapses at New Year if a new year of its has passed, or an old one has begun" {
   play(() => {
-    var here = three_neighbors().0
+    var here = three_neighbors()
     (old_year, still_open) = each((2036, List<Int>() + [1]), (2029, [1]), (2028, []), (2027, []))
     here.aino.send(here.choosing(1, Year(old_year)))
     _ = here.eero.send(here.proposing(the_move))
@@ -211,7 +208,7 @@ test "a move lapses at New Year if a new year of its has passed, or an old one h
 
 test "a cut that's recorded as made isn't an old year, so its passing leaves a move open" {
   play(() => {
-    var here = three_neighbors().0
+    var here = three_neighbors()
     here.aino.send(here.choosing(1, 2027))
     here.aino.send(here.marking(1))
     _ = here.eero.send(here.proposing([(2, 2040), (1, 2070)]))
@@ -223,7 +220,7 @@ test "a cut that's recorded as made isn't an old year, so its passing leaves a m
 
 test "a proposer confirms that her own cuts for this year haven't been made" {
   play(() => {
-    (here, _) = three_neighbors()
+    here = three_neighbors()
     here.aino.send(here.choosing(1, 2027))
     expect here.aino.send(here.proposing(the_move, each(none, some(Year(2026))))) fails e
       and e.code == "cut_may_be_made"
@@ -244,9 +241,9 @@ test "a proposer confirms that her own cuts for this year haven't been made" {
 
 test "the last agreement saves all of the years, and nobody else can give it" {
   play(() => {
-    (here, liisa) = three_neighbors()
+    here = three_neighbors()
     _ = here.eero.send(here.proposing(the_move))
-    for other in [liisa, copy here.sanna, signed_in("admin")] {
+    for other in [copy here.liisa, copy here.sanna, signed_in("admin")] {
       expect other.send(here.agreeing(1)) fails e
         and e.message == "Only the owners of its stands can answer a joint move."
     }
@@ -263,17 +260,17 @@ pub const all_three: List<(Int, Int)> = [(2, 2028), (1, 2038), (3, 2038)]
 
 test "no year changes until every owner has agreed, and one who has can still decline" {
   play(() => {
-    (here, liisa) = three_neighbors()
-    liisa.send(here.choosing(3, 2030))
+    here = three_neighbors()
+    here.liisa.send(here.choosing(3, 2030))
     _ = here.eero.send(here.proposing(all_three))
     here.aino.send(here.agreeing(1))
     expect planned_years(here) == [2036, 0, 2030] and not logbook_of(here)[0].contains("saved")
     if each(false, true) {
       here.aino.send(here.declining(1))
-      expect liisa.send(here.agreeing(1)) fails e and e.kind is :not_found
+      expect here.liisa.send(here.agreeing(1)) fails e and e.kind is :not_found
       expect planned_years(here) == [2036, 0, 2030]
     } else {
-      liisa.send(here.agreeing(1))
+      here.liisa.send(here.agreeing(1))
       expect planned_years(here) == [2038, 2028, 2038]
     }
   })
@@ -281,14 +278,14 @@ test "no year changes until every owner has agreed, and one who has can still de
 
 test "an open move holds up no choice, and isn't saved while that's in its way" {
   play(() => {
-    (here, liisa) = three_neighbors()
+    here = three_neighbors()
     _ = here.eero.send(here.proposing(the_move))
-    liisa.send(here.choosing(3, 2030))
+    here.liisa.send(here.choosing(3, 2030))
     before = here.forest()
     expect here.aino.send(here.agreeing(1)) fails e
       and e.message.contains("In 2030, stand 2 would join stand 3 (Liisa) in one clearing")
     expect here.forest() == before and open_ids(here) == [1]
-    liisa.send(here.withdrawing(3))
+    here.liisa.send(here.withdrawing(3))
     here.aino.send(here.agreeing(1))
     expect planned_years(here) == [2038, 2028, 0]
   })
@@ -296,23 +293,22 @@ test "an open move holds up no choice, and isn't saved while that's in its way" 
 
 test "an open move holds up no new terms, and is judged by them at the last agreement" {
   play(() => {
-    (here, liisa) = three_neighbors()
+    here = three_neighbors()
     _ = here.eero.send(here.proposing(the_move))
     _ = here.eero.send(here.proposing(all_three))
     slower = Terms { ..ten_years, regrowth_years: 12 }
     here.agree_on(slower)
-    liisa.send(Server.agreement.agree(here.id, Seen.of(slower)))
     expect here.forest().terms == slower
     expect here.aino.send(here.agreeing(1)) fails e
       and e.message.contains("In 2038, stand 2 would join stand 1 (Aino) in one clearing of 5.0 ha")
     here.aino.send(here.agreeing(2))
-    expect liisa.send(here.agreeing(2)) fails e and e.message.contains("8.0 ha")
+    expect here.liisa.send(here.agreeing(2)) fails e and e.message.contains("8.0 ha")
   })
 }
 
 test "a move that has lapsed doesn't come back with its stand's old year" {
   play(() => {
-    (here, _) = three_neighbors()
+    here = three_neighbors()
     _ = here.eero.send(here.proposing(the_move))
     for year in [Year(2035), 2036] { here.aino.send(here.choosing(1, year)) }
     expect here.aino.send(here.agreeing(1)) fails e and e.kind is :not_found
@@ -325,7 +321,7 @@ test "a move that has lapsed doesn't come back with its stand's old year" {
 
 test "an owner's agreement to move this year's cut takes her word that it hasn't been made" {
   play(() => {
-    (here, liisa) = three_neighbors()
+    here = three_neighbors()
     here.aino.send(here.choosing(1, 2027))
     is_last = each(true, false)
     _ = here.eero.send(here.proposing(if is_last { the_move } else { all_three }))
@@ -337,7 +333,7 @@ test "an owner's agreement to move this year's cut takes her word that it hasn't
     expect logbook_of(here)[0]
       .ends_with("They confirmed that the cut planned for 2027 hadn't been made")
     if not is_last {
-      liisa.send(here.agreeing(1))
+      here.liisa.send(here.agreeing(1))
       expect logbook_of(here)[0].ends_with(
         "These years are now saved. Aino had confirmed that stand 1 hadn't been felled in 2027"
       )
@@ -351,13 +347,13 @@ type Rival = choice | withdrawal | other_move
 
 test "of the last agreement and a save that rules it out, exactly one succeeds" {
   play(() => {
-    (here, liisa) = three_neighbors()
+    here = three_neighbors()
     _ = here.eero.send(here.proposing(the_move))
     _ = here.eero.send(here.proposing([(2, 2050), (3, 2030)]))
     (rival, outcome) = match each(Rival.all) {
-      :choice => (liisa.new_call(here.choosing(3, 2030)), [2036, 0, 2030])
+      :choice => (here.liisa.new_call(here.choosing(3, 2030)), [2036, 0, 2030])
       :withdrawal => (here.eero.new_call(here.declining(1)), [2036, 0, 0])
-      :other_move => (liisa.new_call(here.agreeing(2)), [2036, 2050, 2030])
+      :other_move => (here.liisa.new_call(here.agreeing(2)), [2036, 2050, 2030])
     }
 
     saves = [here.aino.new_call(here.agreeing(1)), rival]
@@ -372,9 +368,9 @@ test "of the last agreement and a save that rules it out, exactly one succeeds" 
 
 test "two owners who agree at the same moment both count" {
   play(() => {
-    (here, liisa) = three_neighbors()
+    here = three_neighbors()
     _ = here.eero.send(here.proposing(all_three))
-    saves = [here.aino.new_call(here.agreeing(1)), liisa.new_call(here.agreeing(1))]
+    saves = [here.aino.new_call(here.agreeing(1)), here.liisa.new_call(here.agreeing(1))]
     simulate(only: [], () => {
       expect tasks.map_index(2, i => saves[i].send()).all(reply => reply.status() == 200)
       expect planned_years(here) == [2038, 2028, 2038]
@@ -384,7 +380,7 @@ test "two owners who agree at the same moment both count" {
 
 test "a move outlasts a restart, and is saved whole even if the server crashes or its disk fails" {
   play(() => {
-    (here, _) = three_neighbors()
+    here = three_neighbors()
     _ = here.eero.send(here.proposing(the_move))
     kill()
     start([])

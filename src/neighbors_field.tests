@@ -24,7 +24,7 @@ fn complaints(tab: BrowserTab) -> List<Text> { tab.texts(css(".neighbors .field-
 
 test "a new stand isn't recorded until the neighbors that were typed have been picked" {
   play(() => {
-    (here, liisa) = two_stands()
+    here = two_stands()
     tab = here.sanna.open_tab("/forests/{here.id}/new-stand")
     fill_in_stand_3(tab)
     typed = each("1, 2", "1")
@@ -40,7 +40,7 @@ test "a new stand isn't recorded until the neighbors that were typed have been p
     expect tab.value(field) == "" and tab.count(css(".chip")) == 0 and complaints(tab).is_empty()
 
     here.aino.send(here.choosing(1, 2030))
-    expect liisa.send(here.choosing(3, 2030)) fails e
+    expect here.liisa.send(here.choosing(3, 2030)) fails e
       and e.message.contains("one clearing of 5.5 ha")
       and e.message.ends_with("The nearest year that fits is 2040.")
   })
@@ -48,7 +48,7 @@ test "a new stand isn't recorded until the neighbors that were typed have been p
 
 test "Enter picks a stand that matches, and spaces hold nothing up" {
   play(() => {
-    (here, _) = two_stands()
+    here = two_stands()
     tab = here.sanna.open_tab("/forests/{here.id}/new-stand")
     fill_in_stand_3(tab)
     tab.type(field, "2")
@@ -61,7 +61,7 @@ test "Enter picks a stand that matches, and spaces hold nothing up" {
 
 test "a correction isn't saved until a neighbor that was typed has been picked or cleared" {
   play(() => {
-    (here, _) = two_stands()
+    here = two_stands()
     tab = here.sanna.open_tab("/forests/{here.id}/new-stand")
     fill_in_stand_3(tab)
     tab.click("Record stand")
@@ -87,7 +87,7 @@ const texts: List<Text> = ["1", "2", "1, 2", "stand 2", "9", " ", ""]
 test "whatever is done in the field, a stand is saved just when all of it is picked" (seed: u32) {
   set_time_limit(2m)
   play(() => {
-    (here, _) = two_stands()
+    here = two_stands()
     var rng = random.new(seed), picked = List<Int>(), typed = ""
     is_new = rng.below(2) == 0
     if not is_new { _ = here.add_stand(here.aino_id, 1.0) }

@@ -2,7 +2,7 @@ import test_tabs { css, in_row }
 import server/scenarios { anonymous, checkpoint }
 import ./account { joined, mailed_code, signed_in }
 import ./main { play }
-import ./people { invited }
+import ./people { id_of, invited }
 import ./village { village }
 import ./reset
 import ./forests
@@ -11,33 +11,33 @@ test "the surveyor invites an owner, who then sees the forest" with scenarios, t
   play(() => {
     (here, since) = (village(), checkpoint())
     tab = here.sanna.open_tab("/forests/{here.id}/owners")
-    tab.type("Their name", "Liisa")
-    tab.type("Their email", "liisa@example.com")
+    tab.type("Their name", "Pekka")
+    tab.type("Their email", "pekka@example.com")
     tab.click("Add owner")
     expect tab.is_visible("Added, and invited by email.")
-    expect tab.texts(css(".owners strong")) == ["Aino", "Eero", "Liisa"]
+    expect tab.texts(css(".owners strong")) == ["Aino", "Eero", "Liisa", "Pekka"]
     expect tab.texts(css(".owners li:last-child .badge")) == ["Invited"]
       and tab.count(css(".owners .badge")) == 1
 
-    anonymous().send(Server.reset.set_password(mailed_code("Liisa", since), "a-password"))
-    expect signed_in("Liisa").send(Server.forests.mine()).map(it => it.name) == ["Kuusiharju"]
+    anonymous().send(Server.reset.set_password(mailed_code("Pekka", since), "a-password"))
+    expect signed_in("Pekka").send(Server.forests.mine()).map(it => it.name) == ["Kuusiharju"]
   })
 }
 
 test "nobody is added twice, or renamed by being added" with scenarios {
   play(() => {
-    (here, _) = (village(), joined("Liisa"))
+    (here, _) = (village(), joined("Pekka"))
     expect here.sanna.send(Server.owners.add(here.id, "Aino", "AINO@example.com")) fails e
       and e.message == "Aino is already an owner here."
-    expect not here.sanna.send(Server.owners.add(here.id, "Someone else", "liisa@example.com"))
-    expect here.forest().owners.map(it => it.name) == ["Aino", "Eero", "Liisa"]
+    expect not here.sanna.send(Server.owners.add(here.id, "Someone else", "pekka@example.com"))
+    expect here.forest().owners.map(it => it.name) == ["Aino", "Eero", "Liisa", "Pekka"]
   })
 }
 
 test "a forest can have 100 owners, and no more" with scenarios {
   play(() => {
     here = village()
-    for n in 3..=100 {
+    for n in 4..=100 {
       _ = here.sanna.send(Server.owners.add(here.id, "Owner", "{n}@example.com"))
     }
 
@@ -52,7 +52,7 @@ test "an owner who is removed can no longer see the forest" with scenarios, test
     tab = here.sanna.open_tab("/forests/{here.id}/owners")
     tab.click("Remove Eero")
     tab.click(css("dialog button", text: "Remove"))
-    expect tab.texts(css(".owners strong")) == ["Aino"]
+    expect tab.texts(css(".owners strong")) == ["Aino", "Liisa"]
     expect here.eero.send(Server.forests.one(here.id)) fails e and e.kind is :not_found
     expect here.eero.send(Server.forests.mine()).is_empty()
   })
@@ -78,11 +78,11 @@ test "only the forest's surveyor or an admin can change who its owners are"
 test "an invitation can't be withdrawn from someone who is still in a forest" with scenarios {
   play(() => {
     here = village()
-    _ = here.sanna.send(Server.owners.add(here.id, "Liisa", "lisa@example.com"))
-    liisa_id = here.forest().owners[2].id
-    expect here.sanna.send(Server.people.withdraw(liisa_id)) fails e and e.kind is :invalid
-    here.sanna.send(Server.owners.remove(here.id, liisa_id))
-    here.sanna.send(Server.people.withdraw(liisa_id))
+    _ = here.sanna.send(Server.owners.add(here.id, "Pekka", "pekka@example.com"))
+    pekka_id = id_of(here.sanna, "Pekka")
+    expect here.sanna.send(Server.people.withdraw(pekka_id)) fails e and e.kind is :invalid
+    here.sanna.send(Server.owners.remove(here.id, pekka_id))
+    here.sanna.send(Server.people.withdraw(pekka_id))
   })
 }
 
@@ -91,6 +91,7 @@ test "each owner is listed with their stands and their area" with scenarios, tes
     here = village()
     _ = (here.add_stand(here.eero_id, 1.25), here.add_stand(here.eero_id, 2.5))
     tab = here.aino.open_tab("/forests/{here.id}/owners")
-    expect tab.texts(css(".owners small")) == ["No stands yet", "3.75 ha in stands 1 and 2"]
+    expect tab.texts(css(".owners small"))
+      == ["No stands yet", "3.75 ha in stands 1 and 2", "No stands yet"]
   })
 }

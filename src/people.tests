@@ -7,7 +7,7 @@ import ./owners
 import ./people
 import ./reset
 import ./roles { Role }
-import ./village { village }
+import ./village { Village, village }
 
 // Returns someone whom the admin has invited, and their account's id.
 pub fn invited(name: Str, role: Role = :owner) -> (TestClient, Text) {
@@ -17,7 +17,7 @@ pub fn invited(name: Str, role: Role = :owner) -> (TestClient, Text) {
   (signed_in(name), id_of(admin, name))
 }
 
-fn id_of(staff: TestClient, name: Str) -> Text {
+pub fn id_of(staff: TestClient, name: Str) -> Text {
   everyone = staff.send(Server.people.list())
   copy (everyone.first_where(it => it.email == email_of(name)) else panic("not listed")).id
 }
@@ -101,6 +101,8 @@ test "a surveyor can't get round an admin by deleting a disabled invitation and 
   })
 }
 
+fn pekkas_name(here: Village) -> Text { here.forest().owner_name(id_of(here.sanna, "Pekka")) }
+
 test "inviting someone again sends a new link, but only their own surveyor renames them"
     with scenarios {
   play(() => {
@@ -108,7 +110,7 @@ test "inviting someone again sends a new link, but only their own surveyor renam
     _ = here.sanna.send(Server.owners.add(here.id, "Pekka", email_of("Pekka")))
     (old_code, second) = (mailed_code("Pekka", first), checkpoint())
     outi.send(Server.people.invite("Nobody", email_of("Pekka"), :owner))
-    expect mailed_code("Pekka", second) != old_code and here.forest().owners[2].name == "Pekka"
+    expect mailed_code("Pekka", second) != old_code and pekkas_name(here) == "Pekka"
 
     third = checkpoint()
     here.sanna.send(Server.people.invite("Pekka Laine", email_of("Pekka"), :owner))
@@ -128,9 +130,9 @@ test "someone who is in two surveyors' forests is only renamed by an admin" with
     _ = here.sanna.send(Server.owners.add(here.id, "Outi", email_of("Outi")))
     inviting = Server.people.invite("Pekka Laine", email_of("Pekka"), :owner)
     for surveyor in [outi, copy here.sanna] { surveyor.send(inviting) }
-    expect here.forest().owners[2].name == "Pekka"
+    expect pekkas_name(here) == "Pekka"
     signed_in("admin").send(inviting)
-    expect here.forest().owners[2].name == "Pekka Laine"
+    expect pekkas_name(here) == "Pekka Laine"
   })
 }
 

@@ -1,7 +1,6 @@
 // What the plan shows, against answers that were worked out by hand from kuusiharju.tests.
 import test_tabs { BrowserTab, css }
 import server/scenarios
-import ./agreement
 import ./kuusiharju { kuusiharju }
 import ./main { play }
 import ./village { usual_terms, village }
@@ -94,7 +93,7 @@ test "a new forest says what has to be done next" {
     expect here.sanna.open_tab(address).texts(css(".next-step a")) == ["Record a stand"]
     _ = here.add_stand(here.aino_id, 1.0)
     expect here.aino.open_tab(address).texts(css(".next-step a")) == ["Propose terms"]
-    here.aino.send(Server.agreement.propose(here.id, usual_terms))
+    here.put_to_eero(usual_terms)
     expect here.aino.open_tab(address).texts(css(".next-step a")) == ["See who has"]
 
     tab = here.eero.open_tab(address)

@@ -24,7 +24,7 @@ fn filled_in(here: Village) -> BrowserTab {
 
 test "an owner is told to ask for a split, and the surveyor makes it from the stand's form" {
   play(() => {
-    (here, _) = large_stand()
+    here = large_stand()
     eeros = here.eero.open_tab("/forests/{here.id}/plan?stand=2")
     eeros.click("2030, which doesn't fit")
     expect eeros.has_text(css(".verdict"), "Ask the surveyor to split it.")
@@ -54,7 +54,7 @@ test "an owner is told to ask for a split, and the surveyor makes it from the st
 
 test "the surveyor's mistakes are explained, and the neighbors touch both parts if they're left alone" {
   play(() => {
-    (here, _) = large_stand()
+    here = large_stand()
     tab = filled_in(here)
     for (number, area, reason) in [
       ("2b", "0", "Enter an area from 0.01 to 1,000 hectares."),
@@ -75,7 +75,7 @@ test "the surveyor's mistakes are explained, and the neighbors touch both parts 
 
 test "the surveyor is told that a part that's sold loses its year" {
   play(() => {
-    (here, _) = planned_stand(2030)
+    here = planned_stand(2030)
     tab = filled_in(here)
     expect tab.has_text(css(".facts"), "Eero · 4.0 ha · Spruce · Planned for 2030")
     expect tab.count(css("form .alert")) == 0
@@ -83,13 +83,13 @@ test "the surveyor is told that a part that's sold loses its year" {
     tab.type("Owner", "Liisa (liisa@example.com)")
     expect tab.has_text(css("form .alert"), "planned for 2030. The new part loses that year")
     tab.click("Split stand")
-    expect here.stand(4).owner_id == here.forest().owners[2].id and here.stand(4).planned is none
+    expect here.stand(4).owner_id == here.liisa_id and here.stand(4).planned is none
   })
 }
 
 test "the surveyor who sells a part of this year's cut has to say whether it has been felled" {
   play(() => {
-    (here, _) = planned_stand(2027)
+    here = planned_stand(2027)
     tab = filled_in(here)
     expect tab.count(css(".due-cut")) == 0
     tab.type("Owner", "Liisa (liisa@example.com)")
@@ -111,7 +111,7 @@ test "the surveyor who sells a part of this year's cut has to say whether it has
 
 test "a split that was filled in before an admin's change is refused, until it's looked at again" {
   play(() => {
-    ((here, _), admin) = (large_stand(), signed_in("admin"))
+    (here, admin) = (large_stand(), signed_in("admin"))
     tab = filled_in(here)
     tab.type("Stand 3 touches", "Only the new part")
     (seen, is_corrected) = (here.survey(2), each(true, false))

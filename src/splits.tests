@@ -1,37 +1,33 @@
 // The surveyor splits a stand in two.
 import calls { Edit, ExportCall, Seen }
 import tasks
-import server/scenarios { TestClient, kill, start }
+import server/scenarios { kill, start }
 import /share/breaches { BrokenCuts }
 import /share/clearings
 import /share/plan { Hectares, Spot, Stand, Terms, Year }
 import /share/splitting { NewPart, Side, Sides }
 import /share/survey { Survey }
 import ./account { signed_in }
-import ./agreement
 import ./logbook { latest_entry }
 import ./main { play }
 import ./moves { planned_years }
 import ./people { invited }
 import ./stands
 import ./this_year { logbook_of }
-import ./village { Village, new_owner, village }
+import ./village { Village, village }
 
 with scenarios
 
 // Eero's stand 2, of 6 ha of spruce, lies between Aino's stand 1 and Liisa's stand 3, of 2 ha each.
-// The limit is 4 ha, for 10 years. The client is Liisa's.
-pub fn large_stand() -> (Village, TestClient) {
+// The limit is 4 ha, for 10 years.
+pub fn large_stand() -> Village {
   here = village()
-  liisa = new_owner(here.sanna, here.id, "Liisa")
   _ = here.add_stand(here.aino_id, 2.0)
   _ = here.add_stand(here.eero_id, 6.0, neighbors: [1])
-  _ = here.add_stand(here.forest().owners[2].id, 2.0, neighbors: [2])
+  _ = here.add_stand(here.liisa_id, 2.0, neighbors: [2])
   here.correct(2, it => it.trees = :spruce)
-  terms = Terms { largest_clearing: 4.0, regrowth_years: 10 }
-  here.agree_on(terms)
-  liisa.send(Server.agreement.agree(here.id, Seen.of(terms)))
-  (here, liisa)
+  here.agree_on(Terms { largest_clearing: 4.0, regrowth_years: 10 })
+  here
 }
 
 // It gets the id 4.
@@ -43,16 +39,16 @@ fn one_each() -> Sides { Map.of_pairs([(1, Side.rest), (3, Side.part)]) }
 fn the_split(here: Village) -> ExportCall<Int> { here.splitting(2, part_2b, one_each()) }
 
 fn selling_to_liisa(here: Village, unmade_cut: Year? = none) -> ExportCall<Int> {
-  part = NewPart { ..part_2b, owner_id: here.forest().owners[2].id }
+  part = NewPart { ..part_2b, owner_id: here.liisa_id }
   here.splitting(2, part, one_each(), unmade_cut)
 }
 
 // Stand 2 is only 4 ha, and Eero has planned it.
-pub fn planned_stand(year: Year) -> (Village, TestClient) {
-  (here, liisa) = large_stand()
+pub fn planned_stand(year: Year) -> Village {
+  here = large_stand()
   here.correct(2, it => it.area = 4.0)
   here.eero.send(here.choosing(2, year))
-  (here, liisa)
+  here
 }
 
 fn areas_open(here: Village, year: Int) -> List<Hectares> {
@@ -61,7 +57,7 @@ fn areas_open(here: Village, year: Int) -> List<Hectares> {
 
 test "a stand that's too large to plan is split, and its parts are planned one at a time" {
   play(() => {
-    (here, _) = large_stand()
+    here = large_stand()
     expect here.eero.send(here.choosing(2, 2030)) fails e
       and e.message.contains("Ask the surveyor to split it.")
 
@@ -82,7 +78,7 @@ test "a stand that's too large to plan is split, and its parts are planned one a
 
 test "both parts of a felled stand are still growing back" {
   play(() => {
-    (here, _) = large_stand()
+    here = large_stand()
     here.correct(2, it => it.felled = 2022)
     _ = here.sanna.send(here.splitting(2, part_2b, Map.of([1, 3], id => (id, Side.both))))
     expect here.survey(2).neighbors == [1, 3, 4] and here.survey(4).neighbors == [1, 2, 3]
@@ -95,7 +91,7 @@ test "both parts of a felled stand are still growing back" {
 
 test "both parts keep the planned year, and can then be moved apart" {
   play(() => {
-    (here, _) = planned_stand(2030)
+    here = planned_stand(2030)
     _ = here.sanna.send(the_split(here))
     for id in [2, 4] {
       expect here.stand(id).owner_id == here.eero_id and here.stand(id).planned == 2030
@@ -113,18 +109,18 @@ test "both parts keep the planned year, and can then be moved apart" {
 
 test "a part that's sold is its new owner's to plan" {
   play(() => {
-    (here, liisa) = large_stand()
+    here = large_stand()
     _ = here.sanna.send(selling_to_liisa(here))
     expect here.stand(2).owner_id == here.eero_id
     expect latest_entry(here).ends_with("of 2.5 ha, is Liisa's and touches stands 2 and 3")
     expect here.eero.send(here.choosing(4, 2030)) fails e and e.kind is :forbidden
-    liisa.send(here.choosing(4, 2030))
+    here.liisa.send(here.choosing(4, 2030))
   })
 }
 
 test "a buyer isn't held to the seller's year" {
   play(() => {
-    (here, _) = planned_stand(2030)
+    here = planned_stand(2030)
     _ = here.sanna.send(selling_to_liisa(here, unmade_cut: 2027))
     expect here.stand(2).planned == 2030 and here.stand(4).planned is none
     expect latest_entry(here).ends_with("That part is no longer planned for 2030")
@@ -133,7 +129,7 @@ test "a buyer isn't held to the seller's year" {
 
 test "a part of this year's cut is only sold with a word on whether it was made" {
   play(() => {
-    (here, _) = planned_stand(2027)
+    here = planned_stand(2027)
     for unmade_cut in [none, some(Year(2026))] {
       expect here.sanna.send(selling_to_liisa(here, unmade_cut)) fails e
         and e.code == "cut_may_be_made"
@@ -150,7 +146,7 @@ test "a part of this year's cut is only sold with a word on whether it was made"
 
 test "a cut for this year, or one that's over the limit or too soon, stays on both parts unasked" {
   play(() => {
-    (here, _) = planned_stand(2027)
+    here = planned_stand(2027)
     seen = here.survey(2)
     change = Edit.of(seen, Survey { ..seen, area: 6.0, felled: 2020 })
     _ = here.sanna.send(Server.stands.correct(here.id, 2, change, BrokenCuts {
@@ -166,7 +162,7 @@ test "a cut for this year, or one that's over the limit or too soon, stays on bo
 
 test "each mistake in a split is explained, and changes nothing" {
   play(() => {
-    (here, _) = large_stand()
+    here = large_stand()
     (plan, entries) = (here.forest().plan, logbook_of(here))
     too_large = "Stand 2 is 6.0 ha, and has to keep at least 0.01 ha."
     for (part, message) in [
@@ -206,7 +202,7 @@ type Meanwhile = area | trees | year | new_neighbor | lost_neighbor
 
 test "a split is refused if the stand's record, year or neighbors have changed since it was seen" {
   play(() => {
-    (here, _) = planned_stand(2030)
+    here = planned_stand(2030)
     late = the_split(here)
     match each(Meanwhile.all) {
       :area => here.correct(2, it => it.area = 3.0)
@@ -224,7 +220,7 @@ test "a split is refused if the stand's record, year or neighbors have changed s
 
 test "a split makes each joint move of that stand lapse, and no other" {
   play(() => {
-    (here, _) = large_stand()
+    here = large_stand()
     here.correct(2, it => it.area = 4.0)
     _ = here.eero.send(here.proposing([(2, 2030), (1, 2040)]))
     _ = here.aino.send(here.proposing([(1, 2045), (3, 2045)]))
@@ -244,7 +240,7 @@ type Rival = other_split | choice | last_agreement
 
 test "of a split and another change to that stand at the same moment, exactly one succeeds" {
   play(() => {
-    ((here, _), admin) = (planned_stand(2030), signed_in("admin"))
+    (here, admin) = (planned_stand(2030), signed_in("admin"))
     _ = here.eero.send(here.proposing([(2, 2040), (1, 2050)]))
     (rival, outcome) = match each(Rival.all) {
       :other_split => (admin.new_call(selling_to_liisa(here)), Text("0 2030 0 0"))
@@ -264,7 +260,7 @@ test "of a split and another change to that stand at the same moment, exactly on
 
 test "a split is saved whole or not at all, even if the server crashes or its disk fails" {
   play(() => {
-    (here, _) = planned_stand(2030)
+    here = planned_stand(2030)
     _ = here.eero.send(here.proposing([(2, 2040), (1, 2050)]))
     (was, entries, splitting) = (here.forest(), logbook_of(here), the_split(here))
     sanna = here.sanna.with_header("idempotency-key", "first")

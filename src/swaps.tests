@@ -36,13 +36,13 @@ const proposal_changed = "The proposal has changed"
 
 test "an agreement to terms is stopped once after a swap, however long that took" {
   play(() => {
-    (here, liisa) = two_stands()
+    here = two_stands()
     propose(here, 5.0)
     tab = open_screen(here, "terms")
     withdraw(here, 5.0)
     wait(each(10s, 0s, 15m))
     propose(here, 50.0)
-    agree(here, liisa, 50.0)
+    agree(here, here.liisa, 50.0)
     wait(each(5s, 0s))
     tab.click("I agree")
     expect here.forest().terms == up_to(4.0) and notices(tab).contains(proposal_changed)
@@ -55,7 +55,7 @@ type Quiet = opened_after_swap | first_proposal | only_an_agreement
 
 test "an agreement to terms isn't stopped if nothing was taken from the screen" {
   play(() => {
-    (here, liisa) = two_stands()
+    here = two_stands()
     story = each(Quiet.all)
     if story is :opened_after_swap {
       propose(here, 5.0)
@@ -65,7 +65,7 @@ test "an agreement to terms isn't stopped if nothing was taken from the screen" 
     if story is not :first_proposal { propose(here, 50.0) }
     tab = open_screen(here, "terms")
     if story is :first_proposal { propose(here, 50.0) }
-    agree(here, liisa, 50.0)
+    agree(here, here.liisa, 50.0)
     wait(5s)
     tab.click("I agree")
     expect here.forest().terms == up_to(50.0)
@@ -79,7 +79,7 @@ fn propose_move(here: Village, year: Int) -> Int {
 
 test "an agreement to a joint move is stopped once after a swap, however long that took" {
   play(() => {
-    (here, _) = two_stands()
+    here = two_stands()
     here.eero.send(here.choosing(2, 2030))
     _ = propose_move(here, 2040)
     tab = open_screen(here, "moves")
@@ -97,7 +97,7 @@ test "an agreement to a joint move is stopped once after a swap, however long th
 
 test "declining one joint move doesn't stop an owner's agreement to another" {
   play(() => {
-    (here, _) = two_stands()
+    here = two_stands()
     for year in [2040, 2070] { _ = propose_move(here, year) }
     tab = open_screen(here, "moves")
     tab.click("Decline joint move 1")
@@ -109,13 +109,13 @@ test "declining one joint move doesn't stop an owner's agreement to another" {
 // Eero has a proposal of 50 ha or a move to 2070 before him, in place of the one that he read. That
 // came in one step, which his screen has shown only if `is_shown`. Gives his button's label too.
 fn swapped(screen: Str, is_shown: Bool = true) -> (Village, BrowserTab, Text) {
-  (here, liisa) = two_stands()
+  here = two_stands()
   propose(here, 5.0)
   _ = propose_move(here, 2040)
   tab = open_screen(here, screen)
   withdraw(here, 5.0)
   propose(here, 50.0)
-  agree(here, liisa, 50.0)
+  agree(here, here.liisa, 50.0)
   here.aino.send(here.declining(1))
   _ = propose_move(here, 2070)
   if is_shown { wait(5s) }
@@ -164,7 +164,7 @@ test "if the server is first to tell of a swap, that's the one stop" {
 
 test "each swap stops one press, even if the owner had agreed to what it replaced" {
   play(() => {
-    (here, _) = two_stands()
+    here = two_stands()
     propose(here, 5.0)
     tab = open_screen(here, "terms")
     tab.click("I agree")
@@ -186,7 +186,7 @@ test "each swap stops one press, even if the owner had agreed to what it replace
 
 test "a swap that comes with the answer to an owner's own save still stops him" {
   play(() => {
-    (here, _) = two_stands()
+    here = two_stands()
     for year in [2040, 2050] { _ = propose_move(here, year) }
     tab = open_screen(here, "moves")
     here.aino.send(here.declining(2))
@@ -200,7 +200,7 @@ test "a swap that comes with the answer to an owner's own save still stops him" 
 
 test "moves that lapse by an owner's own mark don't stop his agreement to another" {
   play(() => {
-    (here, _) = two_stands()
+    here = two_stands()
     here.eero.send(here.choosing(2, 2027))
     for year in [2040, 2050] { _ = propose_move(here, year) }
     _ = here.aino.send(here.proposing([(1, 2040), (here.add_stand(here.eero_id, 1.0), 2040)]))
@@ -219,7 +219,7 @@ test "moves that lapse by an owner's own mark don't stop his agreement to anothe
 test "whatever becomes of proposals, an owner is stopped just when he's owed a word" (seed: u32) {
   set_time_limit(2m)
   play(() => {
-    (here, liisa) = two_stands()
+    here = two_stands()
     tab = open_screen(here, "terms")
     var rng = random.new(seed), is_owed = false
     for _ in 0..40 {
@@ -234,11 +234,11 @@ test "whatever becomes of proposals, an owner is stopped just when he's owed a w
       is_awaited = not open.agreed_ids.has(here.eero_id)
       match rng.below(8) {
         0..=1 => {
-          ender = [copy here.aino, copy liisa][rng.below(2)]
+          ender = [copy here.aino, copy here.liisa][rng.below(2)]
           ender.send(Server.agreement.turn_down(here.id, Seen.of(open.terms)))
           is_owed = is_owed or is_awaited
         }
-        2 => agree(here, liisa, open.terms.largest_clearing)
+        2 => agree(here, here.liisa, open.terms.largest_clearing)
         3 => tab.click("Turn down")
         4 => {
           tab.reload()
@@ -263,7 +263,7 @@ type MoveStep = proposed | withdrawn | lapsed | liisa_agrees | liisa_declines | 
 test "whatever becomes of joint moves, an owner is stopped just when he's owed a word" (seed: u32) {
   set_time_limit(2m)
   play(() => {
-    (here, liisa) = two_stands()
+    here = two_stands()
     stands =
       here.forest().owners.map(it => [here.add_stand(it.id, 1.0), here.add_stand(it.id, 1.0)])
     tab = open_screen(here, "moves")
@@ -281,8 +281,8 @@ test "whatever becomes of joint moves, an owner is stopped just when he's owed a
         }
         :withdrawn => here.aino.send(here.declining(id))
         :lapsed => here.aino.send(here.choosing(picked[0], Year(year)))
-        :liisa_agrees => _ = liisa.post_call(here.agreeing(id))
-        :liisa_declines => _ = liisa.post_call(here.declining(id))
+        :liisa_agrees => _ = here.liisa.post_call(here.agreeing(id))
+        :liisa_declines => _ = here.liisa.post_call(here.declining(id))
         :declined => if was.moves[id].involves(here.eero_id) {
           tab.click("Decline joint move {id}")
         }

@@ -129,26 +129,26 @@ test "a mark is the same as the surveyor's record, and the surveyor can undo it"
   })
 }
 
-// Aino has marked this year's cut as made, and planned the next for 2070. Gives Liisa's id too.
-pub fn made_and_planned_again() -> (Village, Text) {
-  (here, _) = two_stands()
+// Aino has marked this year's cut as made, and planned the next for 2070.
+pub fn made_and_planned_again() -> Village {
+  here = two_stands()
   here.aino.send(here.choosing(1, 2027))
   here.aino.send(here.marking(1))
   here.aino.send(here.choosing(1, 2070))
-  (here, here.forest().owners[2].id)
+  here
 }
 
 const recorded_confirmation = "They confirmed that the cut recorded for 2027 hadn't been made"
 
 test "a sale only clears or backdates this year's felling once that's confirmed as not made" {
   play(() => {
-    (here, liisa_id) = made_and_planned_again()
+    here = made_and_planned_again()
     felled = each(none, some(Year(2020)))
     for unmade_cut in [none, some(Year(2026))] {
       expect here.correct(
         1,
         unmade_cut,
-        it => (it.owner_id, it.felled) = (liisa_id, felled),
+        it => (it.owner_id, it.felled) = (here.liisa_id, felled),
       ) fails e
         and e.code == "cut_may_be_made"
         and e.message
@@ -158,24 +158,24 @@ test "a sale only clears or backdates this year's felling once that's confirmed 
     expect here.eero.send(here.choosing(2, 2028)) fails e
       and e.message.contains("one clearing of 5.0 ha")
       and e.message.ends_with("fits is 2037.")
-    here.correct(1, unmade_cut: 2027, it => (it.owner_id, it.felled) = (liisa_id, felled))
+    here.correct(1, unmade_cut: 2027, it => (it.owner_id, it.felled) = (here.liisa_id, felled))
     expect here.stand(1).felled == felled and logbook_of(here)[0].ends_with(recorded_confirmation)
   })
 }
 
 test "a sale that leaves this year's felling alone asks nothing" {
   play(() => {
-    (here, liisa_id) = made_and_planned_again()
-    here.correct(1, it => it.owner_id = liisa_id)
+    here = made_and_planned_again()
+    here.correct(1, it => it.owner_id = here.liisa_id)
     Stand { owner_id, felled, planned, .. } = here.stand(1)
-    expect owner_id == liisa_id and felled == 2027 and planned is none
+    expect owner_id == here.liisa_id and felled == 2027 and planned is none
     expect logbook_of(here)[0] == "Sanna corrected stand 1: now Liisa's, no longer planned for 2070"
   })
 }
 
 test "a felling that was never planned takes the confirmation too, but only if it's this year's" {
   play(() => {
-    (here, _) = two_stands()
+    here = two_stands()
     year = each(Year(2027), 2026)
     here.correct(1, it => it.felled = year)
     if year == 2027 {

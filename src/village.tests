@@ -8,29 +8,35 @@ import /share/survey { Survey }
 import /share/shown_forest { ShownForest }
 import ./account { email_of, joined }
 import ./agreement
-import ./forests
+import ./forests { ForestName }
 import ./moves
 import ./owners
 import ./people { invited }
 import ./stands
 import ./years
 
-// Sanna surveys the forest `id`, and Aino and Eero are its owners.
+// Sanna surveys the forest `id`, and Aino, Eero and Liisa are its owners.
 pub data Village {
   id: Text,
   sanna: TestClient,
   aino: TestClient,
   eero: TestClient,
+  liisa: TestClient,
   aino_id: Text,
   eero_id: Text,
+  liisa_id: Text,
 }
 
 pub fn village() -> Village {
-  (sanna, _) = invited("Sanna", :surveyor)
-  id = sanna.send(Server.forests.start("Kuusiharju"))
-  (aino, eero) = (new_owner(sanna, id, "Aino"), new_owner(sanna, id, "Eero"))
-  listed = sanna.send(Server.forests.one(id)).owners
-  Village { id, sanna, aino, eero, aino_id: listed[0].id, eero_id: listed[1].id }
+  village_of(invited("Sanna", :surveyor).0, "Kuusiharju", ["Aino", "Eero", "Liisa"])
+}
+
+// For a second forest on one server, where other people play the same parts.
+pub fn village_of(sanna: TestClient, name: ForestName, owner_names: [Str]) -> Village {
+  id = sanna.send(Server.forests.start(name))
+  [aino, eero, liisa] = owner_names.map(it => new_owner(sanna, id, it)) else panic("it takes three")
+  ids = sanna.send(Server.forests.one(id)).owners.map(it => it.id)
+  Village { id, sanna, aino, eero, liisa, aino_id: ids[0], eero_id: ids[1], liisa_id: ids[2] }
 }
 
 pub fn new_owner(surveyor: TestClient, forest_id: Str, name: Str) -> TestClient {
@@ -67,8 +73,14 @@ pub fn Village.correct(self, id: Int, unmade_cut: Year? = none, make_edit: fn(ed
 
 pub const usual_terms = Terms { largest_clearing: 4.0, regrowth_years: 5 }
 
-pub fn Village.agree_on(self, terms: Terms) {
+// Aino proposes these terms and Liisa agrees, so Eero's is the last answer.
+pub fn Village.put_to_eero(self, terms: Terms) {
   @aino.send(Server.agreement.propose(@id, terms))
+  @liisa.send(Server.agreement.agree(@id, Seen.of(terms)))
+}
+
+pub fn Village.agree_on(self, terms: Terms) {
+  @put_to_eero(terms)
   @eero.send(Server.agreement.agree(@id, Seen.of(terms)))
 }
 

@@ -51,7 +51,7 @@ test "of a choice and slower regrowth that can't both stand, exactly one succeed
     here = two_neighbors()
     slower = Terms { ..usual_terms, regrowth_years: 10 }
     here.correct(1, it => it.felled = 2025)
-    here.aino.send(Server.agreement.propose(here.id, slower))
+    here.put_to_eero(slower)
     saves = [
       here.aino.new_call(here.choosing(1, 2030)),
       here.eero.new_call(Server.agreement.agree(here.id, Seen.of(slower))),
@@ -143,7 +143,7 @@ test "stricter terms wait until the planned cuts fit them" {
     here = two_neighbors()
     slower = Terms { ..usual_terms, regrowth_years: 6 }
     here.aino.send(here.choosing(1, 2030))
-    here.aino.send(Server.agreement.propose(here.id, slower))
+    here.put_to_eero(slower)
     here.eero.send(here.choosing(2, 2035))
     agreeing = Server.agreement.agree(here.id, Seen.of(slower))
     expect here.eero.send(agreeing) fails e and e.message.contains("planned for stands 1 and 2")
@@ -159,7 +159,7 @@ test "slower regrowth waits until no stand is planned before it would have grown
     slower = Terms { ..usual_terms, regrowth_years: 10 }
     here.correct(1, it => it.felled = 2025)
     here.aino.send(here.choosing(1, 2030))
-    here.aino.send(Server.agreement.propose(here.id, slower))
+    here.put_to_eero(slower)
     agreeing = Server.agreement.agree(here.id, Seen.of(slower))
     expect here.eero.send(agreeing) fails e and e.message.contains("planned for stand 1 would")
     here.aino.send(here.choosing(1, 2034))
