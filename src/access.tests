@@ -14,10 +14,10 @@ import ./main { play }
 import ./moves
 import ./owners
 import ./people { invited }
+import ./samples { five_years, two_neighbors }
 import ./stands
-import ./village { Village, new_owner, usual_terms, village_of }
+import ./village { Village, new_owner, village_of }
 import ./years
-import ./years { two_neighbors }
 
 // This fails if someone can see or change another forest, or use what's only for surveyors. It
 // finds each export by itself.
@@ -49,7 +49,7 @@ test "an owner can't tell the address of someone who has only had a part in anot
     with scenarios {
   set_time_limit(5m)
   two_worlds.run(play, worlds => {
-    (here, (outi, _)) = (two_neighbors(), invited("Outi", :surveyor))
+    (here, (outi, _)) = (two_neighbors(five_years), invited("Outi", :surveyor))
     pekka = new_owner(outi, outi.send(Server.forests.start("Koivuniemi")), "Pekka")
     _ = worlds.secretly_either(
       owner: here.aino,
@@ -64,7 +64,8 @@ test "nobody outside a forest can tell what's planned there, not even another su
     with scenarios {
   set_time_limit(5m)
   two_worlds.run(play, worlds => {
-    (here, (rival, _), stranger) = (two_neighbors(), invited("Risto", :surveyor), joined("Mallory"))
+    (here, (rival, _), stranger) =
+      (two_neighbors(five_years), invited("Risto", :surveyor), joined("Mallory"))
     _ = worlds.secretly_either(
       owner: here.aino,
       outsiders: [copy stranger, copy rival, anonymous()],
@@ -110,7 +111,7 @@ test "nobody outside a forest can tell what's planned there, not even another su
 
 test "an owner who has sold up and left can do nothing more" with scenarios {
   play(() => {
-    here = two_neighbors()
+    here = two_neighbors(five_years)
     moving = here.proposing([(1, 2030), (2, 2040)])
     _ = here.aino.send(moving)
     here.correct(2, it => it.owner_id = here.aino_id)
@@ -124,7 +125,7 @@ test "an owner who has sold up and left can do nothing more" with scenarios {
     splitting = here.splitting(2, part, Map.of([1], id => (id, Side.both)))
     expect here.eero.send(splitting) fails e and e.kind is :forbidden
 
-    proposing = Server.agreement.propose(here.id, Terms { ..usual_terms, regrowth_years: 1 })
+    proposing = Server.agreement.propose(here.id, Terms { ..five_years, regrowth_years: 1 })
     for call in [proposing, here.choosing(2, 2030), here.withdrawing(2), here.marking(2)] {
       expect here.eero.send(call) fails e and e.kind is :not_found
     }
@@ -166,7 +167,7 @@ fn set_up_forest(name: Str) -> Customer {
 
 fn forest_with_plans(name: Str, surveyor: scenarios.TestClient) -> Village {
   here = village_of(surveyor, "{name} forest", [name, "second-{name}", "third-{name}"])
-  here.agree_on(usual_terms)
+  here.agree_on(five_years)
   for _ in 0..3 { _ = here.add_stand(here.aino_id, 1.0) }
   here.aino.send(here.choosing(1, 2030))
   here.aino.send(here.choosing(2, 2030))
@@ -183,7 +184,7 @@ fn forest_with_plans(name: Str, surveyor: scenarios.TestClient) -> Village {
   _ = here.eero.send(here.proposing(moved.map(it => (it, 2042))))
   part = NewPart { number: "2b", area: 0.5, spot: here.stand(2).spot }
   _ = surveyor.send(here.splitting(2, part, Map()))
-  here.aino.send(Server.agreement.propose(here.id, Terms { ..usual_terms, regrowth_years: 6 }))
+  here.aino.send(Server.agreement.propose(here.id, Terms { ..five_years, regrowth_years: 6 }))
   here.aino.send(Server.logbook.add_note(here.id, "A note from {name}"))
   here
 }

@@ -9,8 +9,8 @@ import ./logbook
 import ./main { play }
 import ./owners
 import ./people { invited }
-import ./this_year { cut_this_year, logbook_of }
-import ./village { new_owner, usual_terms, village }
+import ./samples { due_this_year, five_years }
+import ./village { new_owner, village }
 
 with scenarios, test_tabs
 
@@ -22,7 +22,7 @@ fn rename(person: TestClient, name: UserName) {
 
 test "an owner who takes her neighbor's name can't pass for him" {
   play(() => {
-    here = cut_this_year()
+    here = due_this_year()
     here.aino.send(Server.logbook.add_note(here.id, "I'll wait until 2040."))
     rename(here.aino, "Eero")
 
@@ -87,7 +87,7 @@ test "whatever people call themselves, each is shown with their own address" (na
     here.liisa.send(Server.logbook.add_note(here.id, "Goodbye"))
     admin.send(Server.owners.remove(here.id, here.liisa_id))
     here.sanna.send(Server.forests.hand_over(here.id, risto_id))
-    here.eero.send(Server.agreement.propose(here.id, usual_terms))
+    here.eero.send(Server.agreement.propose(here.id, five_years))
     for person in [
       copy here.aino,
       copy here.eero,
@@ -120,7 +120,7 @@ test "whatever people call themselves, no screen offers two choices that read th
 ) {
   set_time_limit(2m)
   play(() => {
-    (here, (risto, risto_id)) = (cut_this_year(), invited("Risto", :surveyor))
+    (here, (risto, risto_id)) = (due_this_year(), invited("Risto", :surveyor))
     for person in [copy here.aino, copy here.eero, risto, signed_in("admin")] {
       rename(person, name)
     }
@@ -135,7 +135,7 @@ test "whatever people call themselves, no screen offers two choices that read th
     }
 
     here.sanna.send(Server.forests.hand_over(here.id, risto_id))
-    expect logbook_of(here)[0].ends_with(" ({email_of("risto")})")
+    expect here.logbook()[0].ends_with(" ({email_of("risto")})")
   })
 }
 

@@ -3,8 +3,8 @@ import server/scenarios { becomes_true }
 import ./account { joined }
 import ./main { play }
 import ./owners
-import ./village { usual_terms, village }
-import ./years { two_neighbors }
+import ./samples { five_years, two_neighbors }
+import ./village { village }
 
 with scenarios
 
@@ -13,25 +13,25 @@ const looser = Terms { largest_clearing: 9.0, regrowth_years: 5 }
 test "terms come into force when the last owner agrees, and not before" {
   play(() => {
     here = village()
-    agreeing = Server.agreement.agree(here.id, Seen.of(usual_terms))
-    here.aino.send(Server.agreement.propose(here.id, usual_terms))
+    agreeing = Server.agreement.agree(here.id, Seen.of(five_years))
+    here.aino.send(Server.agreement.propose(here.id, five_years))
 
     // Agreeing twice doesn't count for two.
     for _ in 0..2 { here.eero.send(agreeing) }
     expect here.forest().terms is none
     here.liisa.send(agreeing)
-    expect here.forest().terms == usual_terms and here.forest().proposal is none
+    expect here.forest().terms == five_years and here.forest().proposal is none
   })
 }
 
 test "the surveyor can propose terms, but has no say in them" {
   play(() => {
     here = village()
-    here.sanna.send(Server.agreement.propose(here.id, usual_terms))
+    here.sanna.send(Server.agreement.propose(here.id, five_years))
     expect here.forest().proposal?.agreed_ids == some([])
-    expect here.sanna.send(Server.agreement.agree(here.id, Seen.of(usual_terms))) fails e
+    expect here.sanna.send(Server.agreement.agree(here.id, Seen.of(five_years))) fails e
       and e.message == "Only the owners can agree to terms."
-    here.sanna.send(Server.agreement.turn_down(here.id, Seen.of(usual_terms)))
+    here.sanna.send(Server.agreement.turn_down(here.id, Seen.of(five_years)))
 
     here.aino.send(Server.agreement.propose(here.id, looser))
     expect here.sanna.send(Server.agreement.turn_down(here.id, Seen.of(looser))) fails e
@@ -44,23 +44,23 @@ test "the surveyor can propose terms, but has no say in them" {
 test "one owner can turn a proposal down, which leaves the terms as they were" {
   play(() => {
     here = village()
-    here.agree_on(usual_terms)
-    expect here.aino.send(Server.agreement.propose(here.id, usual_terms)) fails e
+    here.agree_on(five_years)
+    expect here.aino.send(Server.agreement.propose(here.id, five_years)) fails e
       and e.message == "Those terms are already in force."
     here.aino.send(Server.agreement.propose(here.id, looser))
     here.eero.send(Server.agreement.turn_down(here.id, Seen.of(looser)))
-    expect here.forest().terms == usual_terms and here.forest().proposal is none
+    expect here.forest().terms == five_years and here.forest().proposal is none
   })
 }
 
 test "nobody agrees to a proposal that they haven't seen" {
   play(() => {
     here = village()
-    late = Server.agreement.agree(here.id, Seen.of(usual_terms))
-    here.aino.send(Server.agreement.propose(here.id, usual_terms))
+    late = Server.agreement.agree(here.id, Seen.of(five_years))
+    here.aino.send(Server.agreement.propose(here.id, five_years))
     expect here.eero.send(Server.agreement.propose(here.id, looser)) fails e
       and e.message.contains("already a proposal")
-    here.aino.send(Server.agreement.turn_down(here.id, Seen.of(usual_terms)))
+    here.aino.send(Server.agreement.turn_down(here.id, Seen.of(five_years)))
     expect here.eero.send(late) fails e and e.message == "That proposal has already been settled."
     here.put_to_eero(looser)
     expect here.eero.send(late) fails e and e.code == "changed_elsewhere"
@@ -107,13 +107,10 @@ test "one owner proposes terms, and the last is asked and agrees" with test_tabs
 
 test "a proposal shows which planned cuts stand in its way" with test_tabs {
   play(() => {
-    here = two_neighbors()
+    here = two_neighbors(five_years)
     here.aino.send(here.choosing(1, 2030))
     here.eero.send(here.choosing(2, 2040))
-    here.eero.send(Server.agreement.propose(here.id, Terms {
-      ..usual_terms,
-      largest_clearing: 2.5,
-    }))
+    here.eero.send(Server.agreement.propose(here.id, Terms { ..five_years, largest_clearing: 2.5 }))
 
     tab = here.aino.open_tab("/forests/{here.id}/terms")
     expect tab.has_text(css(".proposal"), "What's planned for stand 1 (Aino) would break")
@@ -124,10 +121,10 @@ test "a proposal shows which planned cuts stand in its way" with test_tabs {
 
 test "a proposal shows a cut that would come before its stand has grown back" with test_tabs {
   play(() => {
-    here = two_neighbors()
+    here = two_neighbors(five_years)
     here.correct(1, it => it.felled = 2025)
     here.aino.send(here.choosing(1, 2030))
-    here.eero.send(Server.agreement.propose(here.id, Terms { ..usual_terms, regrowth_years: 10 }))
+    here.eero.send(Server.agreement.propose(here.id, Terms { ..five_years, regrowth_years: 10 }))
     tab = here.aino.open_tab("/forests/{here.id}/terms")
     expect tab.has_text(css(".proposal"), "What's planned for stand 1 (Aino) would break")
     tab.visit("/forests/{here.id}/plan?stand=1")

@@ -6,13 +6,13 @@ import /share/plan { Spot }
 import /share/survey { Survey }
 import ./account { joined, signed_in }
 import ./main { play }
+import ./samples { five_years, two_neighbors }
 import ./stands
-import ./village { Village, village }
-import ./years { two_neighbors }
+import ./village { village }
 
 test "the logbook says who did what, and leaves out what was refused" with scenarios, test_tabs {
   play(() => {
-    here = two_neighbors()
+    here = two_neighbors(five_years)
     here.aino.send(here.choosing(1, 2030))
     expect here.eero.send(here.choosing(2, 2030)) fails _
     here.aino.send(here.choosing(1, 2031))
@@ -40,25 +40,21 @@ test "the logbook says who did what, and leaves out what was refused" with scena
   })
 }
 
-pub fn latest_entry(here: Village) -> Text {
-  copy here.sanna.send(Server.logbook.list(here.id, none)).entries[0].text
-}
-
 test "the logbook says when a survey takes away a planned year" with scenarios {
   play(() => {
-    here = two_neighbors()
+    here = two_neighbors(five_years)
     here.aino.send(here.choosing(1, 2030))
     here.eero.send(here.choosing(2, 2040))
     here.correct(1, it => it.owner_id = here.eero_id)
-    expect latest_entry(here) == "corrected stand 1: now Eero's, no longer planned for 2030"
+    expect here.logbook()[0] == "Sanna corrected stand 1: now Eero's, no longer planned for 2030"
     here.sanna.send(Server.stands.remove(here.id, 2, Seen.of(here.stand(2))))
-    expect latest_entry(here) == "removed stand 2, which was planned for 2040"
+    expect here.logbook()[0] == "Sanna removed stand 2, which was planned for 2040"
   })
 }
 
 test "the logbook says how a new stand came to break a planned cut" with scenarios {
   play(() => {
-    here = two_neighbors()
+    here = two_neighbors(five_years)
     here.aino.send(here.choosing(1, 2030))
     spot = Spot { east: 0, north: 140 }
     open = Survey {
@@ -71,15 +67,15 @@ test "the logbook says how a new stand came to break a planned cut" with scenari
     }
 
     _ = here.sanna.send(Server.stands.add(here.id, open, BrokenCuts { over: [1] }))
-    expect latest_entry(here)
-      == "recorded stand 3, of 1.5 ha, as Eero's: last felled in 2027, touches stand 1. This puts what's planned for stand 1 over the limit"
+    expect here.logbook()[0]
+      == "Sanna recorded stand 3, of 1.5 ha, as Eero's: last felled in 2027, touches stand 1. This puts what's planned for stand 1 over the limit"
   })
 }
 
 test "a cut that's recorded as made is never said to be planned, moved or withdrawn"
     with scenarios, test_tabs {
   play(() => {
-    here = two_neighbors()
+    here = two_neighbors(five_years)
     here.aino.send(here.choosing(1, 2027))
     here.correct(1, it => it.felled = 2027)
     expect here.aino.send(here.withdrawing(1)) fails e and e.message.contains("no year to withdraw")
@@ -90,7 +86,7 @@ test "a cut that's recorded as made is never said to be planned, moved or withdr
     expect tab.texts(css("tbody tr:first-child td"))[5..7] == ["2027", "–"]
 
     here.aino.send(here.choosing(1, 2070))
-    expect latest_entry(here) == "planned stand 1 for 2070"
+    expect here.logbook()[0] == "Aino planned stand 1 for 2070"
   })
 }
 
@@ -115,7 +111,7 @@ test "a note reaches the neighbors, and nobody else" with scenarios, test_tabs {
 test "one owner can't fill the server, or keep the others from saving" with scenarios {
   set_time_limit(2m)
   play(() => {
-    here = two_neighbors()
+    here = two_neighbors(five_years)
     noting = Server.logbook.add_note(here.id, "Hello")
 
     // Agreeing to the terms was Eero's first entry.

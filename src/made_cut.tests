@@ -3,13 +3,13 @@ import test_tabs { css }
 import server/scenarios { move_clock, wait }
 import /share/plan { Year }
 import ./main { play }
-import ./this_year { cut_this_year, logbook_of, made_and_planned_again, new_years_eve }
+import ./samples { due_in_a_minute, due_this_year, made_and_planned_again }
 
 with scenarios, test_tabs
 
 test "an owner marks her cut as made, from her list of stands or from the stand, and is asked once" {
   play(() => {
-    here = cut_this_year()
+    here = due_this_year()
     query = each("", "?stand=1")
     tab = here.aino.open_tab("/forests/{here.id}/plan{query}")
     tab.click("Mark 2027 as made for stand 1")
@@ -33,7 +33,7 @@ test "an owner marks her cut as made, from her list of stands or from the stand,
 
 test "nobody is offered a mark for someone else's cut, or for a later year's" {
   play(() => {
-    here = cut_this_year()
+    here = due_this_year()
     here.eero.send(here.choosing(2, 2037))
     for person in [copy here.eero, copy here.sanna] {
       for query in ["", "?stand=1", "?stand=2"] {
@@ -45,7 +45,7 @@ test "nobody is offered a mark for someone else's cut, or for a later year's" {
 
 test "an owner who moves or withdraws this year's cut is asked whether it has been made" {
   play(() => {
-    here = cut_this_year()
+    here = due_this_year()
     tab = here.aino.open_tab("/forests/{here.id}/plan?stand=1")
     (button, no, planned) = each(
       ("Save 2070", "No, move it to 2070", some(2070)),
@@ -60,7 +60,7 @@ test "an owner who moves or withdraws this year's cut is asked whether it has be
     tab.click(button)
     tab.click(no)
     expect here.stand(1).planned.map(it => Int(it)) == planned and here.stand(1).felled is none
-    expect logbook_of(here)[0].ends_with("hadn't been made")
+    expect here.logbook()[0].ends_with("hadn't been made")
 
     tab.click("2060")
     tab.click("Save 2060")
@@ -70,7 +70,7 @@ test "an owner who moves or withdraws this year's cut is asked whether it has be
 
 test "an owner who answers that it has been made marks it instead, and can then save her year" {
   play(() => {
-    here = cut_this_year()
+    here = due_this_year()
     tab = here.aino.open_tab("/forests/{here.id}/plan?stand=1")
     tab.click("2070")
     tab.click("Save 2070")
@@ -83,7 +83,7 @@ test "an owner who answers that it has been made marks it instead, and can then 
 
 test "an answer isn't saved if the surveyor has recorded the cut while the question was open" {
   play(() => {
-    here = cut_this_year()
+    here = due_this_year()
     tab = here.aino.open_tab("/forests/{here.id}/plan?stand=1")
     tab.click("2070")
     tab.click("Save 2070")
@@ -96,7 +96,7 @@ test "an answer isn't saved if the surveyor has recorded the cut while the quest
 
 test "an owner whose page was opened before midnight on New Year's Eve is asked too" {
   play(() => {
-    here = new_years_eve()
+    here = due_in_a_minute()
     tab = here.aino.open_tab("/forests/{here.id}/plan?stand=1")
     tab.click("2040")
     move_clock(1m)
@@ -110,7 +110,7 @@ test "an owner whose page was opened before midnight on New Year's Eve is asked 
 
 test "the surveyor who gives such a stand to another owner has to say whether it has been felled" {
   play(() => {
-    here = cut_this_year()
+    here = due_this_year()
     tab = here.sanna.open_tab("/forests/{here.id}/stands/1")
     expect tab.count(css(".due-cut")) == 0
     tab.type("Owner", "Eero (eero@example.com)")
@@ -127,7 +127,7 @@ test "the surveyor who gives such a stand to another owner has to say whether it
     tab.click("Save")
     expect here.stand(1).owner_id == here.eero_id and here.stand(1).planned is none
     expect here.stand(1).felled == felled
-    expect logbook_of(here)[0].ends_with("hadn't been made") == (felled is none)
+    expect here.logbook()[0].ends_with("hadn't been made") == (felled is none)
   })
 }
 
@@ -153,13 +153,13 @@ test "a surveyor who sells a stand and takes away this year's felling is asked a
     tab.click("Save")
     expect here.stand(1).owner_id == here.liisa_id and here.stand(1).planned is none
     expect here.stand(1).felled == (if is_made { some(Year(2027)) } else { felled })
-    expect logbook_of(here)[0].ends_with("hadn't been made") != is_made
+    expect here.logbook()[0].ends_with("hadn't been made") != is_made
   })
 }
 
 test "a surveyor whose form was opened before midnight on New Year's Eve can answer too" {
   play(() => {
-    here = new_years_eve()
+    here = due_in_a_minute()
     tab = here.sanna.open_tab("/forests/{here.id}/stands/1")
     tab.type("Owner", "Eero (eero@example.com)")
     expect tab.count(css(".due-cut")) == 0

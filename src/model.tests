@@ -3,14 +3,12 @@
 // calls none of the app's code.
 import calls { Edit, Seen }
 import random
-import server/scenarios { TestClient, day, move_clock }
+import server/scenarios { TestClient, day }
 import /share/breaches { BrokenCuts }
 import /share/plan { Hectares, Terms, Year }
 import /share/splitting { NewPart, Side }
 import /share/survey { Survey }
-import ./account { signed_in }
 import ./agreement
-import ./logbook { latest_entry }
 import ./main { play }
 import ./owners
 import ./stands
@@ -192,7 +190,7 @@ fn propose_move(here: Village, edit model: Model, owner: Int, years: [(Int, Int)
   proposing = here.proposing(years.map(((at, year)) => (at + 1, year)), unmade)
   expect (here.owner(owner).post_call(proposing).status() == 200) == is_fair
   if not is_fair { return }
-  expect latest_entry(here).contains("They confirmed") == model.has_to_confirm(owner, years)
+  expect here.logbook()[0].contains("They confirmed") == model.has_to_confirm(owner, years)
   model.last_move_id += 1
   if is_alone {
     model = model.moved(years)
@@ -210,8 +208,8 @@ fn agree(here: Village, edit model: Model, owner: Int, id: Int, unmade: Year?) {
       and (unmade == Year(model.year) or not model.has_to_confirm(owner, open.years)))
   if not is_accepted { return }
   Move { proposer, years } = model.moves.swap_remove(id) else never
-  expect latest_entry(here).contains("They confirmed") == model.has_to_confirm(owner, years)
-  expect latest_entry(here).contains("had confirmed") == model.has_to_confirm(proposer, years)
+  expect here.logbook()[0].contains("They confirmed") == model.has_to_confirm(owner, years)
+  expect here.logbook()[0].contains("had confirmed") == model.has_to_confirm(proposer, years)
   model = model.moved(years)
 }
 
@@ -272,7 +270,7 @@ fn correct(
   _ = here.sanna.send(correcting)
   if corrected != model { expect has_just_confirmed(here) == drops_cut }
   if broken != BrokenCuts {} {
-    entry = latest_entry(here)
+    entry = here.logbook()[0]
     expect entry.contains("over the limit") == (broken.over.size + broken.further_over.size > 0)
     expect entry.contains("grown back") == (broken.too_soon.size > 0)
   }
@@ -280,7 +278,7 @@ fn correct(
   model = corrected
 }
 
-fn has_just_confirmed(here: Village) -> Bool { latest_entry(here).contains("hadn't been made") }
+fn has_just_confirmed(here: Village) -> Bool { here.logbook()[0].contains("hadn't been made") }
 
 // Each way to leave one cut out of a confirmation.
 fn all_but_one(cuts: BrokenCuts) -> List<BrokenCuts> {
@@ -384,8 +382,7 @@ fn terms_of(largest: Int, regrowth: Int) -> Terms {
 }
 
 fn pass_a_year(edit here: Village, edit model: Model) {
-  move_clock(365 * day)
-  (here.sanna, here.aino, here.eero) = (signed_in("Sanna"), signed_in("Aino"), signed_in("Eero"))
+  here.skip(365 * day)
   (next, patches) = (model.year + 1, copy model.patches)
   model.moves.retain((_, move) => move.years.all(((at, year)) => {
     year >= next and not (patches[at].has_cut_to_come() and (patches[at].planned else 0) <= next)
@@ -418,7 +415,7 @@ fn expect_same(here: Village, model: Model) {
 // and still is.
 fn expect_logged(here: Village, was: Patch, now: Patch) {
   if was.planned == now.planned { return }
-  entry = latest_entry(here)
+  entry = here.logbook()[0]
   if was.planned is some(year) {
     expect entry.contains("{year}") == (was.has_cut_to_come() or now.felled != year)
   }
@@ -428,8 +425,8 @@ fn expect_logged(here: Village, was: Patch, now: Patch) {
 
 fn expect_lapses_logged(here: Village, ids: [Int]) {
   for id in ids {
-    expect latest_entry(here).contains("'s joint move {id} ")
-      or latest_entry(here).contains("'s joint move {id},")
+    expect here.logbook()[0].contains("'s joint move {id} ")
+      or here.logbook()[0].contains("'s joint move {id},")
   }
 }
 

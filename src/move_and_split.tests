@@ -7,9 +7,10 @@ import /share/joint { shifts_of }
 import /share/plan { Area, Spot }
 import /share/splitting { NewPart, Side }
 import ./main { play }
-import ./moves { planned_years, two_stands }
+import ./samples { ten_years, two_neighbors }
 import ./stands
 import ./village { Village }
+import ./moves
 
 with scenarios, test_tabs
 
@@ -17,7 +18,7 @@ const has_changed = "One of those stands has changed since you saw it."
 
 // Eero also has stand 3, of 4 ha, which touches nothing and is planned for 2030.
 fn with_stand_3() -> Village {
-  here = two_stands()
+  here = two_neighbors(ten_years)
   here.eero.send(here.choosing(here.add_stand(here.eero_id, 4.0), 2030))
   here
 }
@@ -48,13 +49,13 @@ test "a move of a stand that has been split is refused, until its owner has look
     split(here, 3, 3.0)
     wait(each(5s, 15m))
     tab.double_click("Save these years")
-    expect planned_years(here) == [0, 0, 2030, 2030] and tab.has_text(css("#notices"), has_changed)
+    expect here.planned_years() == [0, 0, 2030, 2030] and tab.has_text(css("#notices"), has_changed)
     expect tab.has_text(css("#notices"), "Stand 3 was 4.0 ha, and is now 1.0 ha. Look again.")
     expect tab.texts(css(".move-form li small"))
       == ["Eero · 1.0 ha · now 2030", "Eero · 2.0 ha · no year yet"]
     add(tab, "3b", 2040)
     tab.click("Save these years")
-    expect planned_years(here) == [0, 2045, 2040, 2040]
+    expect here.planned_years() == [0, 2045, 2040, 2040]
   })
 }
 
@@ -64,7 +65,7 @@ test "the server refuses a proposal from before a split of one of its stands" {
     late = here.proposing([(3, 2040), (each(2, 1), 2045)])
     split(here, 3, 3.0)
     expect here.eero.send(late) fails e and e.message.starts_with(has_changed)
-    expect planned_years(here) == [0, 0, 2030, 2030] and here.forest().moves.is_empty()
+    expect here.planned_years() == [0, 0, 2030, 2030] and here.forest().moves.is_empty()
   })
 }
 
@@ -90,7 +91,7 @@ test "of a split and a move of its stand that are sent together, no part is left
     simulate(only: [], () => {
       replies = tasks.map_index(2, i => saves[i].send())
       expect replies.count(reply => reply.status() == 200) == 1
-      expect planned_years(here)
+      expect here.planned_years()
         == (if replies[0].status() == 200 { [0, 2045, 2040].list() } else { [0, 0, 2030, 2030] })
     })
   })
@@ -103,7 +104,7 @@ test "a split of a stand that isn't in the move doesn't stop it" {
     split(here, 1, 1.0)
     wait(5s)
     tab.click("Save these years")
-    expect planned_years(here) == [0, 2045, 2040, 0]
+    expect here.planned_years() == [0, 2045, 2040, 0]
   })
 }
 

@@ -4,8 +4,7 @@ import server/scenarios { TestClient, becomes_true }
 import /share/plan { Terms }
 import ./agreement
 import ./main { play }
-import ./moves { all_three, planned_years, the_move, three_neighbors }
-import ./this_year { logbook_of }
+import ./samples { all_three, the_move, three_neighbors }
 
 with scenarios, test_tabs
 
@@ -69,7 +68,7 @@ test "an owner follows her notice and agrees, whatever else the forest is waitin
     tab.click("See the move")
     tab.click("Preview joint move 1")
     tab.click("Agree to joint move 1")
-    expect planned_years(here) == [2038, 2028, 0]
+    expect here.planned_years() == [2038, 2028, 0]
     expect tab.count(css(".move")) == 0 and not tab.is_visible("Not saved")
     expect tab.texts(css(".stand-year")) == ["2038", "2028"] and not tab.is_visible(notice)
   })
@@ -86,7 +85,7 @@ test "an owner who is asked twice declines one move, and the other after agreein
     tab.click("Agree to joint move 2")
     expect tab.texts(css(".move .badge")) == ["Agreed", "Proposed and agreed", "Not yet"]
     tab.click("Decline joint move 2")
-    expect tab.is_visible("No joint move is open.") and planned_years(here) == [2036, 0, 0]
+    expect tab.is_visible("No joint move is open.") and here.planned_years() == [2036, 0, 0]
   })
 }
 
@@ -100,11 +99,11 @@ test "a move is shown as not fitting for as long as it doesn't" {
     expect tab.is_visible("Doesn't fit")
     expect tab.texts(css(".move .alert")) == ["As things stand, this can't be saved. {why}"]
     tab.click("Agree to joint move 1")
-    expect tab.is_visible(why) and planned_years(here) == [2036, 0, 2030]
+    expect tab.is_visible(why) and here.planned_years() == [2036, 0, 2030]
     here.liisa.send(here.withdrawing(3))
     expect becomes_true(15s, () => not tab.is_visible("Doesn't fit"))
     tab.click("Agree to joint move 1")
-    expect planned_years(here) == [2038, 2028, 0]
+    expect here.planned_years() == [2038, 2028, 0]
   })
 }
 
@@ -119,15 +118,15 @@ test "an owner who agrees is asked about each of her cuts for this year" {
     expect tab.has_text(css("dialog"), "Has stand 1 been felled in 2027?")
     tab.click("No, move it to 2038")
     expect tab.has_text(css("dialog"), "Has stand 4 been felled in 2027?")
-    expect planned_years(here) == [2027, 0, 0, 2027]
+    expect here.planned_years() == [2027, 0, 0, 2027]
     if each(false, true) {
       tab.click("Yes, mark it as made")
       expect here.stand(4).felled == 2027 and here.stand(1).felled is none
-      expect planned_years(here) == [2027, 0, 0, 2027]
+      expect here.planned_years() == [2027, 0, 0, 2027]
     } else {
       tab.click("No, move it to 2050")
-      expect planned_years(here) == [2038, 2028, 0, 2050]
-      expect logbook_of(here)[0].ends_with("the cuts planned for 2027 hadn't been made")
+      expect here.planned_years() == [2038, 2028, 0, 2050]
+      expect here.logbook()[0].ends_with("the cuts planned for 2027 hadn't been made")
     }
 
     expect tab.is_visible("No joint move is open.") and tab.count(css("dialog")) == 0

@@ -3,8 +3,7 @@ import test_tabs { BrowserTab, css }
 import server/scenarios { becomes_true, move_clock, wait }
 import /share/plan { Year }
 import ./main { play }
-import ./moves { go_to_new_years_eve, planned_years, the_move, three_neighbors }
-import ./this_year { logbook_of }
+import ./samples { the_move, three_neighbors }
 
 with scenarios, test_tabs
 
@@ -42,7 +41,7 @@ test "an owner puts a move together, is told what it lacks or breaks, and propos
     expect tab.texts(css(".stand-year")) == ["2038", "2028"] and tab.is_visible("Not saved")
     tab.click("Propose this move")
     expect tab.texts(css(".shift")) == ["Stand 1: 2036 → 2038", "Stand 2: no year → 2028"]
-    expect planned_years(here) == [2036, 0, 0]
+    expect here.planned_years() == [2036, 0, 0]
   })
 }
 
@@ -83,7 +82,7 @@ test "a move of an owner's own stands is saved straight away" {
     add(tab, "1, Eero's", 2046)
     add(tab, "2, Eero's", 2036)
     tab.click("Save these years")
-    expect planned_years(here) == [2046, 2036, 0] and tab.is_visible("The new years are saved.")
+    expect here.planned_years() == [2046, 2036, 0] and tab.is_visible("The new years are saved.")
     expect tab.count(css(".move-form")) == 0 and not tab.is_visible("Not saved")
   })
 }
@@ -92,7 +91,7 @@ test "a proposer is asked about her cut, even if its year began while the page w
   play(() => {
     var here = three_neighbors()
     here.aino.send(here.choosing(1, 2028))
-    go_to_new_years_eve(edit here)
+    here.go_to_new_years_eve()
     tab = here.aino.open_tab("/forests/{here.id}/plan?propose=true")
     add(tab, "1, Aino's", 2038)
     add(tab, "2, Eero's", 2028)
@@ -100,7 +99,7 @@ test "a proposer is asked about her cut, even if its year began while the page w
     tab.click("Propose this move")
     expect tab.has_text(css("dialog"), "Has stand 1 been felled in 2028?")
     tab.click("No, move it to 2038")
-    expect logbook_of(here)[0].ends_with("the cut planned for 2028 hadn't been made")
+    expect here.logbook()[0].ends_with("the cut planned for 2028 hadn't been made")
   })
 }
 
@@ -152,7 +151,7 @@ test "an owner whose year doesn't fit is shown whose move would help, and starts
     expect ["2", "1"].map(it => tab.value("New year for stand {it}")) == ["2028", "2038"]
     tab.click("Propose this move")
     here.aino.send(here.agreeing(1))
-    expect planned_years(here) == [2038, 2028, 0]
+    expect here.planned_years() == [2038, 2028, 0]
   })
 }
 

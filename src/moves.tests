@@ -1,43 +1,16 @@
 import calls { Seen }
 import tasks
-import time
 import server/scenarios { kill, move_clock, start }
 import /share/plan { Terms }
 import ./account { joined, signed_in }
 import ./main { play }
+import ./samples { all_three, ten_years, the_move, three_neighbors }
 import ./stands
-import ./this_year { logbook_of }
 import ./village { Village, village }
 
 with scenarios
 
-const ten_years = Terms { largest_clearing: 4.0, regrowth_years: 10 }
-
-// Aino's stand 1, of 3 ha, touches Eero's stand 2, of 2 ha, and neither has a year. The limit is
-// 4 ha, for 10 years.
-pub fn two_stands() -> Village {
-  here = village()
-  _ = here.add_stand(here.aino_id, 3.0)
-  _ = here.add_stand(here.eero_id, 2.0, neighbors: [1])
-  here.agree_on(ten_years)
-  here
-}
-
-// Stand 2 also touches Liisa's stand 3, of 3 ha, and stand 1 is planned for 2036.
-pub fn three_neighbors() -> Village {
-  here = two_stands()
-  _ = here.add_stand(here.liisa_id, 3.0, neighbors: [2])
-  here.aino.send(here.choosing(1, 2036))
-  here
-}
-
-pub const the_move: List<(Int, Int)> = [(2, 2028), (1, 2038)]
 const its_years = "stand 1 from 2036 to 2038 and stand 2 to 2028"
-
-// Each stand's planned year, or 0 if it has none.
-pub fn planned_years(here: Village) -> List<Int> {
-  here.forest().plan.stands.map((_, stand) => Int(stand.planned else 0))
-}
 
 fn open_ids(here: Village) -> List<Int> { here.forest().moves.keys().sorted() }
 
@@ -55,7 +28,7 @@ test "a move that fits is proposed to everyone, and changes nothing in the plan"
     expect here.eero.send(here.proposing(the_move)) == 1
     expect here.forest().plan == plan
     expect here.liisa.send(Server.forests.one(here.id)).moves[1].agreed_ids == [here.eero_id]
-    expect logbook_of(here)[0] == "Eero proposed joint move 1: {its_years}"
+    expect here.logbook()[0] == "Eero proposed joint move 1: {its_years}"
   })
 }
 
@@ -102,8 +75,8 @@ test "an owner swaps the years of two of his own stands at once" {
     }
 
     _ = here.eero.send(here.proposing([(1, 2046), (2, 2036)]))
-    expect planned_years(here) == [2046, 2036, 0] and open_ids(here).is_empty()
-    expect logbook_of(here)[0]
+    expect here.planned_years() == [2046, 2036, 0] and open_ids(here).is_empty()
+    expect here.logbook()[0]
       == "Eero proposed joint move 1: stand 1 from 2036 to 2046 and stand 2 from 2046 to 2036. These years are now saved"
   })
 }
@@ -119,8 +92,8 @@ test "only the owners of its stands can decline or withdraw a move" {
     expect joined("Mallory").send(here.declining(1)) fails e and e.kind is :not_found
     here.aino.send(here.declining(1))
     here.eero.send(here.declining(2))
-    expect open_ids(here).is_empty() and planned_years(here) == [2036, 0, 0]
-    expect logbook_of(here)[..2]
+    expect open_ids(here).is_empty() and here.planned_years() == [2036, 0, 0]
+    expect here.logbook()[..2]
       == ["Eero withdrew joint move 2: {its_years}", "Aino declined joint move 1: {its_years}"]
     expect here.eero.send(here.proposing(the_move)) == 3
   })
@@ -161,7 +134,7 @@ test "a move lapses when one of its stands changes, and the logbook says so" {
     }
 
     expect open_ids(here) == [2]
-    expect logbook_of(here)[0].ends_with(". This made Eero's joint move 1 lapse")
+    expect here.logbook()[0].ends_with(". This made Eero's joint move 1 lapse")
     expect here.aino.send(here.agreeing(1)) fails e and e.message.contains("has lapsed")
   })
 }
@@ -173,16 +146,10 @@ test "a move stays open through changes that leave its stands' owners and years 
     here.correct(1, it => it.trees = :birch)
     here.correct(1, it => (it.number, it.area) = ("1a", 3.5))
     here.aino.send(here.choosing(1, 2036))
-    expect open_ids(here) == [1] and not logbook_of(here).any(it => it.contains("lapse"))
+    expect open_ids(here) == [1] and not here.logbook().any(it => it.contains("lapse"))
     here.aino.send(here.agreeing(1))
-    expect planned_years(here) == [2038, 2028, 0]
+    expect here.planned_years() == [2038, 2028, 0]
   })
-}
-
-// Everyone has to sign in again by then.
-pub fn go_to_new_years_eve(edit here: Village) {
-  move_clock((time.parse("2027-12-31T21:59:00Z") else never) - Clock.now())
-  (here.sanna, here.aino, here.eero) = (signed_in("Sanna"), signed_in("Aino"), signed_in("Eero"))
 }
 
 test "a move lapses at New Year if a new year of its has passed, or an old one has begun" {
@@ -192,17 +159,17 @@ test "a move lapses at New Year if a new year of its has passed, or an old one h
     here.aino.send(here.choosing(1, Year(old_year)))
     _ = here.eero.send(here.proposing(the_move))
     _ = here.eero.send(here.proposing([(2, 2027), (1, 2037)]))
-    go_to_new_years_eve(edit here)
+    here.go_to_new_years_eve()
     expect open_ids(here) == [1, 2]
     move_clock(1m)
     expect open_ids(here) == still_open
 
     // No later save is blamed for it.
     here.correct(3, it => it.trees = :birch)
-    expect open_ids(here) == still_open and not logbook_of(here)[0].contains("lapse")
+    expect open_ids(here) == still_open and not here.logbook()[0].contains("lapse")
     expect here.aino.send(here.agreeing(2)) fails e and e.kind is :not_found
     expect (here.aino.post_call(here.agreeing(1)).status() == 200) == still_open.has(1)
-    expect (planned_years(here) == [2038, 2028, 0]) == still_open.has(1)
+    expect (here.planned_years() == [2038, 2028, 0]) == still_open.has(1)
   })
 }
 
@@ -212,7 +179,7 @@ test "a cut that's recorded as made isn't an old year, so its passing leaves a m
     here.aino.send(here.choosing(1, 2027))
     here.aino.send(here.marking(1))
     _ = here.eero.send(here.proposing([(2, 2040), (1, 2070)]))
-    go_to_new_years_eve(edit here)
+    here.go_to_new_years_eve()
     move_clock(1m)
     expect open_ids(here) == [1]
   })
@@ -225,14 +192,14 @@ test "a proposer confirms that her own cuts for this year haven't been made" {
     expect here.aino.send(here.proposing(the_move, each(none, some(Year(2026))))) fails e
       and e.code == "cut_may_be_made"
     _ = here.aino.send(here.proposing(the_move, unmade_cut: 2027))
-    expect logbook_of(here)[0]
+    expect here.logbook()[0]
       .ends_with("They confirmed that the cut planned for 2027 hadn't been made")
 
     // Eero can't speak for her cut.
     _ = here.eero.send(here.proposing(the_move, unmade_cut: 2027))
-    expect not logbook_of(here)[0].contains("confirmed")
+    expect not here.logbook()[0].contains("confirmed")
     here.aino.send(here.marking(1))
-    expect logbook_of(here)[0]
+    expect here.logbook()[0]
       == "Aino marked the cut of stand 1 in 2027 as made. This made Aino's joint move 1 and Eero's joint move 2 lapse"
   })
 }
@@ -250,13 +217,11 @@ test "the last agreement saves all of the years, and nobody else can give it" {
 
     expect here.eero.send(here.agreeing(1)) fails e and e.message.contains("already agreed")
     here.aino.send(here.agreeing(1))
-    expect planned_years(here) == [2038, 2028, 0] and open_ids(here).is_empty()
-    expect logbook_of(here)[0]
+    expect here.planned_years() == [2038, 2028, 0] and open_ids(here).is_empty()
+    expect here.logbook()[0]
       == "Aino agreed to joint move 1: {its_years}. These years are now saved"
   })
 }
-
-pub const all_three: List<(Int, Int)> = [(2, 2028), (1, 2038), (3, 2038)]
 
 test "no year changes until every owner has agreed, and one who has can still decline" {
   play(() => {
@@ -264,14 +229,14 @@ test "no year changes until every owner has agreed, and one who has can still de
     here.liisa.send(here.choosing(3, 2030))
     _ = here.eero.send(here.proposing(all_three))
     here.aino.send(here.agreeing(1))
-    expect planned_years(here) == [2036, 0, 2030] and not logbook_of(here)[0].contains("saved")
+    expect here.planned_years() == [2036, 0, 2030] and not here.logbook()[0].contains("saved")
     if each(false, true) {
       here.aino.send(here.declining(1))
       expect here.liisa.send(here.agreeing(1)) fails e and e.kind is :not_found
-      expect planned_years(here) == [2036, 0, 2030]
+      expect here.planned_years() == [2036, 0, 2030]
     } else {
       here.liisa.send(here.agreeing(1))
-      expect planned_years(here) == [2038, 2028, 2038]
+      expect here.planned_years() == [2038, 2028, 2038]
     }
   })
 }
@@ -287,7 +252,7 @@ test "an open move holds up no choice, and isn't saved while that's in its way" 
     expect here.forest() == before and open_ids(here) == [1]
     here.liisa.send(here.withdrawing(3))
     here.aino.send(here.agreeing(1))
-    expect planned_years(here) == [2038, 2028, 0]
+    expect here.planned_years() == [2038, 2028, 0]
   })
 }
 
@@ -312,7 +277,7 @@ test "a move that has lapsed doesn't come back with its stand's old year" {
     _ = here.eero.send(here.proposing(the_move))
     for year in [Year(2035), 2036] { here.aino.send(here.choosing(1, year)) }
     expect here.aino.send(here.agreeing(1)) fails e and e.kind is :not_found
-    expect logbook_of(here)[..2] == [
+    expect here.logbook()[..2] == [
       "Aino moved stand 1 from 2035 to 2036",
       "Aino moved stand 1 from 2036 to 2035. This made Eero's joint move 1 lapse",
     ]
@@ -330,16 +295,16 @@ test "an owner's agreement to move this year's cut takes her word that it hasn't
     }
 
     here.aino.send(here.agreeing(1, unmade_cut: 2027))
-    expect logbook_of(here)[0]
+    expect here.logbook()[0]
       .ends_with("They confirmed that the cut planned for 2027 hadn't been made")
     if not is_last {
       here.liisa.send(here.agreeing(1))
-      expect logbook_of(here)[0].ends_with(
+      expect here.logbook()[0].ends_with(
         "These years are now saved. Aino had confirmed that stand 1 hadn't been felled in 2027"
       )
     }
 
-    expect planned_years(here)[..2] == [2038, 2028]
+    expect here.planned_years()[..2] == [2038, 2028]
   })
 }
 
@@ -360,7 +325,7 @@ test "of the last agreement and a save that rules it out, exactly one succeeds" 
     simulate(only: [], () => {
       replies = tasks.map_index(2, i => saves[i].send())
       expect replies.count(reply => reply.status() == 200) == 1
-      expect planned_years(here)
+      expect here.planned_years()
         == (if replies[0].status() == 200 { [2038, 2028, 0] } else { outcome })
     })
   })
@@ -373,7 +338,7 @@ test "two owners who agree at the same moment both count" {
     saves = [here.aino.new_call(here.agreeing(1)), here.liisa.new_call(here.agreeing(1))]
     simulate(only: [], () => {
       expect tasks.map_index(2, i => saves[i].send()).all(reply => reply.status() == 200)
-      expect planned_years(here) == [2038, 2028, 2038]
+      expect here.planned_years() == [2038, 2028, 2038]
     })
   })
 }
@@ -386,9 +351,9 @@ test "a move outlasts a restart, and is saved whole even if the server crashes o
     start([])
     aino = here.aino.with_header("idempotency-key", "first")
     _ = simulate(() => aino.post_call(here.agreeing(1)))
-    expect planned_years(here)
+    expect here.planned_years()
       == (if open_ids(here) == [1] { [2036, 0, 0] } else { [2038, 2028, 0] })
     aino.send(here.agreeing(1))
-    expect planned_years(here) == [2038, 2028, 0]
+    expect here.planned_years() == [2038, 2028, 0]
   })
 }

@@ -3,7 +3,7 @@ import random
 import test_tabs { BrowserTab, css }
 import server/scenarios
 import ./main { play }
-import ./moves { two_stands }
+import ./samples { ten_years, two_neighbors }
 
 with scenarios, test_tabs
 
@@ -24,7 +24,7 @@ fn complaints(tab: BrowserTab) -> List<Text> { tab.texts(css(".neighbors .field-
 
 test "a new stand isn't recorded until the neighbors that were typed have been picked" {
   play(() => {
-    here = two_stands()
+    here = two_neighbors(ten_years)
     tab = here.sanna.open_tab("/forests/{here.id}/new-stand")
     fill_in_stand_3(tab)
     typed = each("1, 2", "1")
@@ -48,7 +48,7 @@ test "a new stand isn't recorded until the neighbors that were typed have been p
 
 test "Enter picks a stand that matches, and spaces hold nothing up" {
   play(() => {
-    here = two_stands()
+    here = two_neighbors(ten_years)
     tab = here.sanna.open_tab("/forests/{here.id}/new-stand")
     fill_in_stand_3(tab)
     tab.type(field, "2")
@@ -61,7 +61,7 @@ test "Enter picks a stand that matches, and spaces hold nothing up" {
 
 test "a correction isn't saved until a neighbor that was typed has been picked or cleared" {
   play(() => {
-    here = two_stands()
+    here = two_neighbors(ten_years)
     tab = here.sanna.open_tab("/forests/{here.id}/new-stand")
     fill_in_stand_3(tab)
     tab.click("Record stand")
@@ -87,7 +87,7 @@ const texts: List<Text> = ["1", "2", "1, 2", "stand 2", "9", " ", ""]
 test "whatever is done in the field, a stand is saved just when all of it is picked" (seed: u32) {
   set_time_limit(2m)
   play(() => {
-    here = two_stands()
+    here = two_neighbors(ten_years)
     var rng = random.new(seed), picked = List<Int>(), typed = ""
     is_new = rng.below(2) == 0
     if not is_new { _ = here.add_stand(here.aino_id, 1.0) }

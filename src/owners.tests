@@ -1,4 +1,4 @@
-import test_tabs { css, in_row }
+import test_tabs { css }
 import server/scenarios { anonymous, checkpoint }
 import ./account { joined, mailed_code, signed_in }
 import ./main { play }

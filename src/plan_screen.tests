@@ -3,8 +3,8 @@ import test_tabs { BrowserTab, css }
 import server/scenarios
 import ./kuusiharju { kuusiharju }
 import ./main { play }
-import ./village { usual_terms, village }
-import ./years { two_neighbors }
+import ./samples { five_years, two_neighbors }
+import ./village { village }
 
 with scenarios, test_tabs
 
@@ -59,7 +59,7 @@ fn is_painted_open(tab: BrowserTab, stand: Str) -> Bool {
 
 test "a clearing of exactly the limit isn't shown as over it" {
   play(() => {
-    here = two_neighbors()
+    here = two_neighbors(five_years)
     here.correct(2, it => it.area = 1.0)
     here.aino.send(here.choosing(1, 2030))
     here.eero.send(here.choosing(2, 2030))
@@ -93,7 +93,7 @@ test "a new forest says what has to be done next" {
     expect here.sanna.open_tab(address).texts(css(".next-step a")) == ["Record a stand"]
     _ = here.add_stand(here.aino_id, 1.0)
     expect here.aino.open_tab(address).texts(css(".next-step a")) == ["Propose terms"]
-    here.put_to_eero(usual_terms)
+    here.put_to_eero(five_years)
     expect here.aino.open_tab(address).texts(css(".next-step a")) == ["See who has"]
 
     tab = here.eero.open_tab(address)
@@ -183,7 +183,7 @@ test "the table has every clearing to come, as it joins and parts" {
 
 test "stands that join, part and join again get a row for each time" {
   play(() => {
-    here = two_neighbors()
+    here = two_neighbors(five_years)
     here.correct(2, it => (it.area, it.felled) = (1.0, 2023))
     here.aino.send(here.choosing(1, 2027))
     here.eero.send(here.choosing(2, 2030))

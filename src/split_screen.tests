@@ -5,9 +5,8 @@ import server/scenarios { wait }
 import /share/plan { Spot, Year }
 import /share/survey { Survey }
 import ./account { signed_in }
-import ./logbook { latest_entry }
 import ./main { play }
-import ./splits { large_stand, planned_stand }
+import ./samples { large_stand, planned_stand }
 import ./stands
 import ./village { Village }
 
@@ -105,7 +104,7 @@ test "the surveyor who sells a part of this year's cut has to say whether it has
     tab.click("Split stand")
     expect here.stand(2).felled == felled and here.stand(4).felled == felled
     expect here.stand(2).planned == 2027 and here.stand(4).planned is none
-    expect latest_entry(here).ends_with("hadn't been made") == (felled is none)
+    expect here.logbook()[0].ends_with("hadn't been made") == (felled is none)
   })
 }
 

@@ -1,34 +1,20 @@
 // The surveyor splits a stand in two.
-import calls { Edit, ExportCall, Seen }
+import calls { Edit, ExportCall }
 import tasks
 import server/scenarios { kill, start }
 import /share/breaches { BrokenCuts }
 import /share/clearings
-import /share/plan { Hectares, Spot, Stand, Terms, Year }
+import /share/plan { Hectares, Spot, Stand, Year }
 import /share/splitting { NewPart, Side, Sides }
 import /share/survey { Survey }
 import ./account { signed_in }
-import ./logbook { latest_entry }
 import ./main { play }
-import ./moves { planned_years }
 import ./people { invited }
+import ./samples { large_stand, planned_stand }
 import ./stands
-import ./this_year { logbook_of }
-import ./village { Village, village }
+import ./village { Village }
 
 with scenarios
-
-// Eero's stand 2, of 6 ha of spruce, lies between Aino's stand 1 and Liisa's stand 3, of 2 ha each.
-// The limit is 4 ha, for 10 years.
-pub fn large_stand() -> Village {
-  here = village()
-  _ = here.add_stand(here.aino_id, 2.0)
-  _ = here.add_stand(here.eero_id, 6.0, neighbors: [1])
-  _ = here.add_stand(here.liisa_id, 2.0, neighbors: [2])
-  here.correct(2, it => it.trees = :spruce)
-  here.agree_on(Terms { largest_clearing: 4.0, regrowth_years: 10 })
-  here
-}
 
 // It gets the id 4.
 const part_2b = NewPart { number: "2b", area: 2.5, spot: Spot { east: 200, north: 10 } }
@@ -43,14 +29,6 @@ fn selling_to_liisa(here: Village, unmade_cut: Year? = none) -> ExportCall<Int> 
   here.splitting(2, part, one_each(), unmade_cut)
 }
 
-// Stand 2 is only 4 ha, and Eero has planned it.
-pub fn planned_stand(year: Year) -> Village {
-  here = large_stand()
-  here.correct(2, it => it.area = 4.0)
-  here.eero.send(here.choosing(2, year))
-  here
-}
-
 fn areas_open(here: Village, year: Int) -> List<Hectares> {
   clearings.in_year(here.forest().plan, year, 10).map(it => it.area)
 }
@@ -61,13 +39,13 @@ test "a stand that's too large to plan is split, and its parts are planned one a
     expect here.eero.send(here.choosing(2, 2030)) fails e
       and e.message.contains("Ask the surveyor to split it.")
 
-    (whole, entries) = (here.stand(2), logbook_of(here))
+    (whole, entries) = (here.stand(2), here.logbook())
     expect here.sanna.send(the_split(here)) == 4
     expect here.stand(2) == Stand { ..whole, area: 3.5 } and here.survey(2).neighbors == [1, 4]
     expect here.stand(4) == Stand { ..whole, number: "2b", area: 2.5, spot: part_2b.spot }
     expect here.survey(4).neighbors == [2, 3] and here.forest().plan.area_of([1, 2, 3, 4]) == 10.0
-    expect logbook_of(here)[1..] == entries
-    expect logbook_of(here)[0]
+    expect here.logbook()[1..] == entries
+    expect here.logbook()[0]
       == "Sanna split stand 2 in two. Stand 2, of 3.5 ha, is Eero's and touches stands 1 and 2b. Stand 2b, of 2.5 ha, is Eero's and touches stands 2 and 3"
 
     here.eero.send(here.choosing(2, 2030))
@@ -112,7 +90,7 @@ test "a part that's sold is its new owner's to plan" {
     here = large_stand()
     _ = here.sanna.send(selling_to_liisa(here))
     expect here.stand(2).owner_id == here.eero_id
-    expect latest_entry(here).ends_with("of 2.5 ha, is Liisa's and touches stands 2 and 3")
+    expect here.logbook()[0].ends_with("of 2.5 ha, is Liisa's and touches stands 2 and 3")
     expect here.eero.send(here.choosing(4, 2030)) fails e and e.kind is :forbidden
     here.liisa.send(here.choosing(4, 2030))
   })
@@ -123,7 +101,7 @@ test "a buyer isn't held to the seller's year" {
     here = planned_stand(2030)
     _ = here.sanna.send(selling_to_liisa(here, unmade_cut: 2027))
     expect here.stand(2).planned == 2030 and here.stand(4).planned is none
-    expect latest_entry(here).ends_with("That part is no longer planned for 2030")
+    expect here.logbook()[0].ends_with("That part is no longer planned for 2030")
   })
 }
 
@@ -140,7 +118,7 @@ test "a part of this year's cut is only sold with a word on whether it was made"
     _ = here.sanna.send(selling_to_liisa(here, if is_made { none } else { 2027 }))
     expect here.stand(4).planned is none
       and areas_open(here, 2036) == [if is_made { 4.0 } else { 1.5 }]
-    expect latest_entry(here).ends_with("hadn't been made") == not is_made
+    expect here.logbook()[0].ends_with("hadn't been made") == not is_made
   })
 }
 
@@ -163,7 +141,7 @@ test "a cut for this year, or one that's over the limit or too soon, stays on bo
 test "each mistake in a split is explained, and changes nothing" {
   play(() => {
     here = large_stand()
-    (plan, entries) = (here.forest().plan, logbook_of(here))
+    (plan, entries) = (here.forest().plan, here.logbook())
     too_large = "Stand 2 is 6.0 ha, and has to keep at least 0.01 ha."
     for (part, message) in [
       (NewPart { ..part_2b, area: 6.0 }, too_large),
@@ -191,7 +169,7 @@ test "each mistake in a split is explained, and changes nothing" {
     (risto, _) = invited("Risto", :surveyor)
     expect here.eero.send(the_split(here)) fails e and e.kind is :forbidden
     expect risto.send(the_split(here)) fails e and e.kind is :not_found
-    expect here.forest().plan == plan and logbook_of(here) == entries
+    expect here.forest().plan == plan and here.logbook() == entries
 
     _ = signed_in("admin").send(here.splitting(2, NewPart { ..part_2b, area: 5.99 }, one_each()))
     expect here.stand(2).area == 0.01
@@ -226,7 +204,7 @@ test "a split makes each joint move of that stand lapse, and no other" {
     _ = here.aino.send(here.proposing([(1, 2045), (3, 2045)]))
     _ = here.sanna.send(the_split(here))
     expect here.forest().moves.keys() == [2]
-    expect latest_entry(here).ends_with("stands 2 and 3. This made Eero's joint move 1 lapse")
+    expect here.logbook()[0].ends_with("stands 2 and 3. This made Eero's joint move 1 lapse")
     expect here.aino.send(here.agreeing(1)) fails e and e.kind is :not_found
 
     // A later move can have both parts, and outlasts other changes.
@@ -252,7 +230,7 @@ test "of a split and another change to that stand at the same moment, exactly on
     simulate(only: [], () => {
       replies = tasks.map_index(2, i => saves[i].send())
       expect replies.count(reply => reply.status() == 200) == 1
-      expect planned_years(here).map(year => "{year}").join(" ")
+      expect here.planned_years().map(year => "{year}").join(" ")
         == (if replies[0].status() == 200 { "0 2030 0 2030" } else { outcome })
     })
   })
@@ -262,15 +240,15 @@ test "a split is saved whole or not at all, even if the server crashes or its di
   play(() => {
     here = planned_stand(2030)
     _ = here.eero.send(here.proposing([(2, 2040), (1, 2050)]))
-    (was, entries, splitting) = (here.forest(), logbook_of(here), the_split(here))
+    (was, entries, splitting) = (here.forest(), here.logbook(), the_split(here))
     sanna = here.sanna.with_header("idempotency-key", "first")
     _ = simulate(() => sanna.post_call(splitting))
-    (found, logged) = (here.forest(), logbook_of(here))
+    (found, logged) = (here.forest(), here.logbook())
 
     expect sanna.send(splitting) == 4
     kill()
     start([])
-    expect planned_years(here) == [0, 2030, 0, 2030] and logbook_of(here)[1..] == entries
-    expect (found, logged) == (was, entries) or (found, logged) == (here.forest(), logbook_of(here))
+    expect here.planned_years() == [0, 2030, 0, 2030] and here.logbook()[1..] == entries
+    expect (found, logged) == (was, entries) or (found, logged) == (here.forest(), here.logbook())
   })
 }

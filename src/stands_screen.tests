@@ -6,9 +6,9 @@ import /share/survey { Survey }
 import ./kuusiharju { kuusiharju }
 import ./main { play }
 import ./owners
+import ./samples { five_years, two_neighbors }
 import ./stands
 import ./village { village }
-import ./years { two_neighbors }
 
 with scenarios, test_tabs
 
@@ -85,7 +85,7 @@ test "the surveyor's mistakes are explained, and then they correct a stand and r
 
 test "a confirmation doesn't cover a cut that's planned after the surveyor gave it" {
   play(() => {
-    here = two_neighbors()
+    here = two_neighbors(five_years)
     _ = here.add_stand(here.eero_id, 1.0, neighbors: [1])
     here.aino.send(here.choosing(1, 2030))
     tab = here.sanna.open_tab("/forests/{here.id}/stands/2")

@@ -6,7 +6,7 @@ import server/scenarios { TestClient, wait }
 import /share/plan { Area, Terms, Year }
 import ./agreement
 import ./main { play }
-import ./moves { planned_years, two_stands }
+import ./samples { ten_years, two_neighbors }
 import ./village { Village }
 import ./forests
 
@@ -36,7 +36,7 @@ const proposal_changed = "The proposal has changed"
 
 test "an agreement to terms is stopped once after a swap, however long that took" {
   play(() => {
-    here = two_stands()
+    here = two_neighbors(ten_years)
     propose(here, 5.0)
     tab = open_screen(here, "terms")
     withdraw(here, 5.0)
@@ -55,7 +55,7 @@ type Quiet = opened_after_swap | first_proposal | only_an_agreement
 
 test "an agreement to terms isn't stopped if nothing was taken from the screen" {
   play(() => {
-    here = two_stands()
+    here = two_neighbors(ten_years)
     story = each(Quiet.all)
     if story is :opened_after_swap {
       propose(here, 5.0)
@@ -79,7 +79,7 @@ fn propose_move(here: Village, year: Int) -> Int {
 
 test "an agreement to a joint move is stopped once after a swap, however long that took" {
   play(() => {
-    here = two_stands()
+    here = two_neighbors(ten_years)
     here.eero.send(here.choosing(2, 2030))
     _ = propose_move(here, 2040)
     tab = open_screen(here, "moves")
@@ -88,28 +88,28 @@ test "an agreement to a joint move is stopped once after a swap, however long th
     _ = propose_move(here, 2070)
     wait(5s)
     tab.click("Agree to joint move 2")
-    expect planned_years(here) == [0, 2030]
+    expect here.planned_years() == [0, 2030]
     expect notices(tab).contains("Joint move 1 has ended since it was shown here")
     tab.click("Agree to joint move 2")
-    expect planned_years(here) == [2030, 2070]
+    expect here.planned_years() == [2030, 2070]
   })
 }
 
 test "declining one joint move doesn't stop an owner's agreement to another" {
   play(() => {
-    here = two_stands()
+    here = two_neighbors(ten_years)
     for year in [2040, 2070] { _ = propose_move(here, year) }
     tab = open_screen(here, "moves")
     tab.click("Decline joint move 1")
     tab.click("Agree to joint move 2")
-    expect planned_years(here) == [2030, 2070]
+    expect here.planned_years() == [2030, 2070]
   })
 }
 
 // Eero has a proposal of 50 ha or a move to 2070 before him, in place of the one that he read. That
 // came in one step, which his screen has shown only if `is_shown`. Gives his button's label too.
 fn swapped(screen: Str, is_shown: Bool = true) -> (Village, BrowserTab, Text) {
-  here = two_stands()
+  here = two_neighbors(ten_years)
   propose(here, 5.0)
   _ = propose_move(here, 2040)
   tab = open_screen(here, screen)
@@ -123,7 +123,7 @@ fn swapped(screen: Str, is_shown: Bool = true) -> (Village, BrowserTab, Text) {
 }
 
 fn has_agreed(here: Village) -> Bool {
-  here.forest().terms == up_to(50.0) or planned_years(here) == [2030, 2070]
+  here.forest().terms == up_to(50.0) or here.planned_years() == [2030, 2070]
 }
 
 type Press = double_click | double_tap | held_enter
@@ -164,7 +164,7 @@ test "if the server is first to tell of a swap, that's the one stop" {
 
 test "each swap stops one press, even if the owner had agreed to what it replaced" {
   play(() => {
-    here = two_stands()
+    here = two_neighbors(ten_years)
     propose(here, 5.0)
     tab = open_screen(here, "terms")
     tab.click("I agree")
@@ -186,7 +186,7 @@ test "each swap stops one press, even if the owner had agreed to what it replace
 
 test "a swap that comes with the answer to an owner's own save still stops him" {
   play(() => {
-    here = two_stands()
+    here = two_neighbors(ten_years)
     for year in [2040, 2050] { _ = propose_move(here, year) }
     tab = open_screen(here, "moves")
     here.aino.send(here.declining(2))
@@ -200,7 +200,7 @@ test "a swap that comes with the answer to an owner's own save still stops him" 
 
 test "moves that lapse by an owner's own mark don't stop his agreement to another" {
   play(() => {
-    here = two_stands()
+    here = two_neighbors(ten_years)
     here.eero.send(here.choosing(2, 2027))
     for year in [2040, 2050] { _ = propose_move(here, year) }
     _ = here.aino.send(here.proposing([(1, 2040), (here.add_stand(here.eero_id, 1.0), 2040)]))
@@ -208,7 +208,7 @@ test "moves that lapse by an owner's own mark don't stop his agreement to anothe
     tab.click("Agree to joint move 1")
     tab.click("Yes, mark it as made")
     tab.click("Agree to joint move 3")
-    expect planned_years(here) == [2040, 2027, 2040]
+    expect here.planned_years() == [2040, 2027, 2040]
   })
 }
 
@@ -219,7 +219,7 @@ test "moves that lapse by an owner's own mark don't stop his agreement to anothe
 test "whatever becomes of proposals, an owner is stopped just when he's owed a word" (seed: u32) {
   set_time_limit(2m)
   play(() => {
-    here = two_stands()
+    here = two_neighbors(ten_years)
     tab = open_screen(here, "terms")
     var rng = random.new(seed), is_owed = false
     for _ in 0..40 {
@@ -263,7 +263,7 @@ type MoveStep = proposed | withdrawn | lapsed | liisa_agrees | liisa_declines | 
 test "whatever becomes of joint moves, an owner is stopped just when he's owed a word" (seed: u32) {
   set_time_limit(2m)
   play(() => {
-    here = two_stands()
+    here = two_neighbors(ten_years)
     stands =
       here.forest().owners.map(it => [here.add_stand(it.id, 1.0), here.add_stand(it.id, 1.0)])
     tab = open_screen(here, "moves")

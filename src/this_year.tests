@@ -1,29 +1,18 @@
 // A cut that's planned for this year may have been made already.
 import calls { Edit, Seen }
 import tasks
-import time
 import server/scenarios { move_clock }
-import /share/plan { Stand, Terms, Year }
+import /share/plan { Stand, Year }
 import /share/survey { Survey }
 import ./account { signed_in }
-import ./logbook
 import ./main { play }
-import ./moves { two_stands }
+import ./samples {
+  due_in_a_minute, due_this_year, made_and_planned_again, ten_years, two_neighbors,
+}
 import ./stands
-import ./village { Village, village }
+import ./village { Village }
 
 with scenarios
-
-// Aino's stand 1, of 3 ha, is planned for this year, 2027. It touches Eero's stand 2, of 2 ha. The
-// limit is 4 ha, for 10 years.
-pub fn cut_this_year() -> Village {
-  here = village()
-  _ = here.add_stand(here.aino_id, 3.0)
-  _ = here.add_stand(here.eero_id, 2.0, neighbors: [1])
-  here.agree_on(Terms { largest_clearing: 4.0, regrowth_years: 10 })
-  here.aino.send(here.choosing(1, 2027))
-  here
-}
 
 fn expect_eero_has_to_wait(here: Village) {
   expect here.eero.send(here.choosing(2, 2028)) fails e
@@ -32,12 +21,12 @@ fn expect_eero_has_to_wait(here: Village) {
 
 test "this year's cut isn't moved, withdrawn or sold away without a word on whether it was made" {
   play(() => {
-    here = cut_this_year()
-    (plan, entries) = (here.forest().plan, logbook_of(here))
+    here = due_this_year()
+    (plan, entries) = (here.forest().plan, here.logbook())
     expect here.aino.send(here.choosing(1, 2070)) fails e and e.code == "cut_may_be_made"
     expect here.aino.send(here.withdrawing(1)) fails e and e.code == "cut_may_be_made"
     expect here.correct(1, it => it.owner_id = here.eero_id) fails e and e.code == "cut_may_be_made"
-    expect here.forest().plan == plan and logbook_of(here) == entries
+    expect here.forest().plan == plan and here.logbook() == entries
     expect_eero_has_to_wait(here)
   })
 }
@@ -46,7 +35,7 @@ const confirmation = "They confirmed that the cut planned for 2027 hadn't been m
 
 test "an owner moves or withdraws this year's cut by confirming that it hasn't been made" {
   play(() => {
-    here = cut_this_year()
+    here = due_this_year()
     expect here.aino.send(here.withdrawing(1)) fails e
       and e.message
         == "Stand 1 is planned for this year, 2027. Mark that cut as made, or confirm that it hasn't been made."
@@ -55,7 +44,7 @@ test "an owner moves or withdraws this year's cut by confirming that it hasn't b
     here.aino.send(here.choosing(1, 2060))
     here.eero.send(here.choosing(2, 2027))
     here.eero.send(here.withdrawing(2, unmade_cut: 2027))
-    expect logbook_of(here)[..5] == [
+    expect here.logbook()[..5] == [
       "Eero withdrew 2027 as the year for stand 2. {confirmation}",
       "Eero moved stand 2 from 2028 to 2027",
       "Aino moved stand 1 from 2070 to 2060",
@@ -67,22 +56,22 @@ test "an owner moves or withdraws this year's cut by confirming that it hasn't b
 
 test "a stand that's sold and recorded as felled in one save stays open" {
   play(() => {
-    here = cut_this_year()
+    here = due_this_year()
     expect here.correct(1, it => (it.owner_id, it.felled) = (here.eero_id, 2026)) fails e
       and e.message
         == "Stand 1 is planned for this year. Record it as felled in 2027, or confirm that the cut hasn't been made."
     here.correct(1, it => (it.owner_id, it.felled) = (here.eero_id, 2027))
-    expect logbook_of(here)[0] == "Sanna corrected stand 1: now Eero's, last felled in 2027"
+    expect here.logbook()[0] == "Sanna corrected stand 1: now Eero's, last felled in 2027"
     expect_eero_has_to_wait(here)
   })
 }
 
 test "a stand that's sold has no year, once the surveyor confirms that its cut hasn't been made" {
   play(() => {
-    here = cut_this_year()
+    here = due_this_year()
     here.correct(1, unmade_cut: 2027, it => it.owner_id = here.eero_id)
     expect here.stand(1).planned is none and here.stand(1).felled is none
-    expect logbook_of(here)[0]
+    expect here.logbook()[0]
       == "Sanna corrected stand 1: now Eero's, no longer planned for 2027. {confirmation}"
     here.eero.send(here.choosing(2, 2028))
   })
@@ -90,31 +79,31 @@ test "a stand that's sold has no year, once the surveyor confirms that its cut h
 
 test "a stand that's planned for this year is removed with no question" {
   play(() => {
-    here = cut_this_year()
+    here = due_this_year()
     here.sanna.send(Server.stands.remove(here.id, 1, Seen.of(here.stand(1))))
-    expect logbook_of(here)[0] == "Sanna removed stand 1, which was planned for 2027"
+    expect here.logbook()[0] == "Sanna removed stand 1, which was planned for 2027"
   })
 }
 
 test "a cut that its owner has marked as made stays in the plan, whatever she chooses next" {
   play(() => {
-    here = cut_this_year()
+    here = due_this_year()
     here.aino.send(here.marking(1))
     marked = here.stand(1)
     expect marked.felled == 2027
-      and logbook_of(here)[0] == "Aino marked the cut of stand 1 in 2027 as made"
+      and here.logbook()[0] == "Aino marked the cut of stand 1 in 2027 as made"
     expect here.aino.send(here.withdrawing(1, unmade_cut: 2027)) fails e
       and e.message.contains("no year to withdraw")
     expect here.aino.send(here.choosing(1, 2036)) fails e and e.message.ends_with("fits is 2037.")
     here.aino.send(here.choosing(1, 2070))
-    expect here.stand(1).felled == 2027 and logbook_of(here)[0] == "Aino planned stand 1 for 2070"
+    expect here.stand(1).felled == 2027 and here.logbook()[0] == "Aino planned stand 1 for 2070"
     expect_eero_has_to_wait(here)
   })
 }
 
 test "a mark is the same as the surveyor's record, and the surveyor can undo it" {
   play(() => {
-    here = cut_this_year()
+    here = due_this_year()
     unmarked = here.forest().plan
     here.aino.send(here.marking(1))
     marked = here.forest().plan
@@ -127,15 +116,6 @@ test "a mark is the same as the surveyor's record, and the surveyor can undo it"
     expect here.correct(1, it => (it.owner_id, it.felled) = (here.eero_id, none)) fails e
       and e.code == "cut_may_be_made"
   })
-}
-
-// Aino has marked this year's cut as made, and planned the next for 2070.
-pub fn made_and_planned_again() -> Village {
-  here = two_stands()
-  here.aino.send(here.choosing(1, 2027))
-  here.aino.send(here.marking(1))
-  here.aino.send(here.choosing(1, 2070))
-  here
 }
 
 const recorded_confirmation = "They confirmed that the cut recorded for 2027 hadn't been made"
@@ -159,7 +139,7 @@ test "a sale only clears or backdates this year's felling once that's confirmed 
       and e.message.contains("one clearing of 5.0 ha")
       and e.message.ends_with("fits is 2037.")
     here.correct(1, unmade_cut: 2027, it => (it.owner_id, it.felled) = (here.liisa_id, felled))
-    expect here.stand(1).felled == felled and logbook_of(here)[0].ends_with(recorded_confirmation)
+    expect here.stand(1).felled == felled and here.logbook()[0].ends_with(recorded_confirmation)
   })
 }
 
@@ -169,13 +149,13 @@ test "a sale that leaves this year's felling alone asks nothing" {
     here.correct(1, it => it.owner_id = here.liisa_id)
     Stand { owner_id, felled, planned, .. } = here.stand(1)
     expect owner_id == here.liisa_id and felled == 2027 and planned is none
-    expect logbook_of(here)[0] == "Sanna corrected stand 1: now Liisa's, no longer planned for 2070"
+    expect here.logbook()[0] == "Sanna corrected stand 1: now Liisa's, no longer planned for 2070"
   })
 }
 
 test "a felling that was never planned takes the confirmation too, but only if it's this year's" {
   play(() => {
-    here = two_stands()
+    here = two_neighbors(ten_years)
     year = each(Year(2027), 2026)
     here.correct(1, it => it.felled = year)
     if year == 2027 {
@@ -186,13 +166,13 @@ test "a felling that was never planned takes the confirmation too, but only if i
     unmade_cut = if year == 2027 { some(year) } else { none }
     here.correct(1, unmade_cut, it => (it.owner_id, it.felled) = (here.eero_id, none))
     expect here.stand(1).felled is none
-    expect logbook_of(here)[0].ends_with(recorded_confirmation) == (year == 2027)
+    expect here.logbook()[0].ends_with(recorded_confirmation) == (year == 2027)
   })
 }
 
 test "only its owner can mark a cut as made, and only one that's still to come this year" {
   play(() => {
-    here = cut_this_year()
+    here = due_this_year()
     for other in [copy here.eero, copy here.sanna, signed_in("admin")] {
       expect other.send(here.marking(1)) fails e
         and e.message == "Only a stand's owner can mark its cut as made."
@@ -209,7 +189,7 @@ test "only its owner can mark a cut as made, and only one that's still to come t
 
 test "of a mark and a sale that calls the cut unmade, exactly one succeeds" {
   play(() => {
-    here = cut_this_year()
+    here = due_this_year()
     sale = Edit.of(here.survey(1), Survey { ..here.survey(1), owner_id: here.eero_id })
     saves = [
       here.aino.new_call(here.marking(1)),
@@ -225,19 +205,9 @@ test "of a mark and a sale that calls the cut unmade, exactly one succeeds" {
   })
 }
 
-// Aino's cut has moved to 2028, which begins in Finland in a minute.
-pub fn new_years_eve() -> Village {
-  var here = cut_this_year()
-  here.aino.send(here.choosing(1, 2028, unmade_cut: 2027))
-  move_clock((time.parse("2027-12-31T21:59:00Z") else never) - Clock.now())
-  (here.sanna, here.aino, here.eero) = (signed_in("Sanna"), signed_in("Aino"), signed_in("Eero"))
-  expect here.forest().this_year == 2027
-  here
-}
-
 test "it's the year of the save that counts, and not the year in which the stand was opened" {
   play(() => {
-    here = new_years_eve()
+    here = due_in_a_minute()
     (silent, outdated) = (here.choosing(1, 2040), here.choosing(1, 2040, unmade_cut: 2027))
     confirmed = here.choosing(1, 2040, unmade_cut: 2028)
     move_clock(1m)
@@ -246,10 +216,6 @@ test "it's the year of the save that counts, and not the year in which the stand
     }
 
     here.aino.send(confirmed)
-    expect logbook_of(here)[0].ends_with("the cut planned for 2028 hadn't been made")
+    expect here.logbook()[0].ends_with("the cut planned for 2028 hadn't been made")
   })
-}
-
-pub fn logbook_of(here: Village) -> List<Text> {
-  here.eero.send(Server.logbook.list(here.id, none)).entries.map(it => "{it.author} {it.text}")
 }

@@ -1,14 +1,16 @@
-// The people that most scenes start with.
+// The people that most scenes start with, and what they can see and do.
 import calls { Edit, ExportCall, Seen }
-import server/scenarios { TestClient }
+import time
+import server/scenarios { TestClient, move_clock }
 import /share/joint { shifts_of }
 import /share/plan { Area, Spot, Stand, Terms, Year }
 import /share/splitting { NewPart, Sides, Whole }
 import /share/survey { Survey }
 import /share/shown_forest { ShownForest }
-import ./account { email_of, joined }
+import ./account { email_of, joined, signed_in }
 import ./agreement
 import ./forests { ForestName }
+import ./logbook
 import ./moves
 import ./owners
 import ./people { invited }
@@ -51,6 +53,29 @@ pub fn Village.stand(self, id: Int) -> Stand { @forest().plan.stands[id] }
 
 pub fn Village.survey(self, id: Int) -> Survey { survey.of(@forest().plan, id) else never }
 
+// Each stand's planned year, or 0 if it has none.
+pub fn Village.planned_years(self) -> List<Int> {
+  @forest().plan.stands.map((_, stand) => Int(stand.planned else 0))
+}
+
+// The newest entries first, each after its author's name.
+pub fn Village.logbook(self) -> List<Text> {
+  @eero.send(Server.logbook.list(@id, none)).entries.map(it => "{it.author} {it.text}")
+}
+
+// Nobody's session lasts for months, so they all sign in again.
+pub fn Village.skip(edit self, span: Duration) {
+  move_clock(span)
+  (@sanna, @aino) = (signed_in("Sanna"), signed_in("Aino"))
+  (@eero, @liisa) = (signed_in("Eero"), signed_in("Liisa"))
+}
+
+// 2028 then begins in Finland in a minute.
+pub fn Village.go_to_new_years_eve(edit self) {
+  @skip((time.parse("2027-12-31T21:59:00Z") else never) - Clock.now())
+  expect @forest().this_year == 2027
+}
+
 // Records a stand to the east of the others, numbered from 1, and returns its id.
 pub fn Village.add_stand(self, owner_id: Str, area: Area, neighbors: List<Int> = []) -> Int {
   count = @forest().plan.stands.size
@@ -70,8 +95,6 @@ pub fn Village.correct(self, id: Int, unmade_cut: Year? = none, make_edit: fn(ed
   make_edit(edit typed)
   _ = @sanna.send(Server.stands.correct(@id, id, Edit.of(seen, typed), unmade_cut: unmade_cut))
 }
-
-pub const usual_terms = Terms { largest_clearing: 4.0, regrowth_years: 5 }
 
 // Aino proposes these terms and Liisa agrees, so Eero's is the last answer.
 pub fn Village.put_to_eero(self, terms: Terms) {

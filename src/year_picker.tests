@@ -6,8 +6,7 @@ import ./agreement
 import ./kuusiharju { kuusiharju }
 import ./logbook
 import ./main { play }
-import ./village { usual_terms }
-import ./years { two_neighbors }
+import ./samples { five_years, two_neighbors }
 
 with scenarios, test_tabs
 
@@ -76,7 +75,7 @@ test "a neighbor's stand can be looked at, but has no years to choose from" {
 
 test "an owner whose save is overtaken by a neighbor's is told why, and offered another year" {
   play(() => {
-    here = two_neighbors()
+    here = two_neighbors(five_years)
     aino = here.aino.open_tab("/forests/{here.id}/plan?stand=1")
     eero = here.eero.open_tab("/forests/{here.id}/plan?stand=2")
     aino.click("2030")
@@ -99,7 +98,7 @@ test "an owner whose save is overtaken by a neighbor's is told why, and offered 
 
 test "a year is saved once, whatever the network does" {
   play(() => {
-    here = two_neighbors()
+    here = two_neighbors(five_years)
     tab = here.aino.open_tab("/forests/{here.id}/plan?stand=1")
     tab.click("2030")
     tab.set_network(each(:lost_request(1), :lost_reply(1), :repeat(5s)))
@@ -113,10 +112,10 @@ test "a year is saved once, whatever the network does" {
 
 test "while stricter terms are proposed, an owner is shown a year that would fit those" {
   play(() => {
-    here = two_neighbors()
+    here = two_neighbors(five_years)
     here.aino.send(here.choosing(1, 2030))
     here.eero.send(here.choosing(2, 2035))
-    here.aino.send(Server.agreement.propose(here.id, Terms { ..usual_terms, regrowth_years: 7 }))
+    here.aino.send(Server.agreement.propose(here.id, Terms { ..five_years, regrowth_years: 7 }))
     tab = here.eero.open_tab("/forests/{here.id}/plan?stand=2")
     expect tab.texts(css(".verdict .warning"))
       == ["It wouldn't fit the terms that are proposed. The nearest year that would is 2037."]
@@ -127,7 +126,7 @@ test "while stricter terms are proposed, an owner is shown a year that would fit
 
 test "this year's cut isn't offered for moving once the surveyor has recorded it as made" {
   play(() => {
-    here = two_neighbors()
+    here = two_neighbors(five_years)
     here.aino.send(here.choosing(1, 2027))
     here.correct(1, it => it.felled = 2027)
     tab = here.aino.open_tab("/forests/{here.id}/plan?stand=1")

@@ -1,29 +1,21 @@
 import calls { Edit }
 import tasks
-import server/scenarios { anonymous, day, kill, move_clock, start }
+import server/scenarios { anonymous, day, kill, start }
 import /share/breaches { BrokenCuts }
 import /share/plan { Terms }
 import /share/survey { Survey }
 import ./account { joined, signed_in }
 import ./agreement
 import ./main { play }
+import ./samples { five_years, two_neighbors }
 import ./stands
-import ./village { Village, usual_terms, village }
+import ./village { village }
 
 with scenarios
 
-// Aino's stand 1, of 3 ha, touches Eero's stand 2, of 2 ha. The limit is 4 ha, for 5 years.
-pub fn two_neighbors() -> Village {
-  here = village()
-  _ = here.add_stand(here.aino_id, 3.0)
-  _ = here.add_stand(here.eero_id, 2.0, neighbors: [1])
-  here.agree_on(usual_terms)
-  here
-}
-
 test "the later of two choices that break the limit is refused, with the reason and a way out" {
   play(() => {
-    here = two_neighbors()
+    here = two_neighbors(five_years)
     here.aino.send(here.choosing(1, 2031))
     expect here.eero.send(here.choosing(2, 2029)) fails e
       and e.message
@@ -35,7 +27,7 @@ test "the later of two choices that break the limit is refused, with the reason 
 
 test "of two owners who save at the same moment, exactly one succeeds" {
   play(() => {
-    here = two_neighbors()
+    here = two_neighbors(five_years)
     saves = [here.aino.new_call(here.choosing(1, 2030)), here.eero.new_call(here.choosing(2, 2032))]
     simulate(only: [], () => {
       replies = tasks.map_index(2, i => saves[i].send())
@@ -48,8 +40,8 @@ test "of two owners who save at the same moment, exactly one succeeds" {
 
 test "of a choice and slower regrowth that can't both stand, exactly one succeeds" {
   play(() => {
-    here = two_neighbors()
-    slower = Terms { ..usual_terms, regrowth_years: 10 }
+    here = two_neighbors(five_years)
+    slower = Terms { ..five_years, regrowth_years: 10 }
     here.correct(1, it => it.felled = 2025)
     here.put_to_eero(slower)
     saves = [
@@ -67,7 +59,7 @@ test "of a choice and slower regrowth that can't both stand, exactly one succeed
 
 test "only a stand's owner can choose or withdraw its year" {
   play(() => {
-    here = two_neighbors()
+    here = two_neighbors(five_years)
     here.aino.send(here.choosing(1, 2031))
     stranger = joined("Mallory")
     for call in [here.choosing(1, 2040), here.withdrawing(1)] {
@@ -90,7 +82,7 @@ test "no year can be chosen without terms, or for a stand that's over the limit 
     _ = here.add_stand(here.aino_id, 4.5)
     expect here.aino.send(here.choosing(1, 2030)) fails e
       and e.message.contains("agree on the limit")
-    here.agree_on(usual_terms)
+    here.agree_on(five_years)
     expect here.aino.send(here.choosing(1, 2030)) fails e
       and e.message.starts_with("Stand 1 is 4.5 ha by itself, and the limit is 4.0 ha.")
   })
@@ -98,7 +90,7 @@ test "no year can be chosen without terms, or for a stand that's over the limit 
 
 test "a choice from an old screen doesn't overwrite a newer one" {
   play(() => {
-    here = two_neighbors()
+    here = two_neighbors(five_years)
     (late_choice, late_withdrawal) = (here.choosing(1, 2030), here.withdrawing(1))
     here.aino.send(here.choosing(1, 2033))
     expect here.aino.send(late_choice) fails e and e.code == "changed_elsewhere"
@@ -108,10 +100,9 @@ test "a choice from an old screen doesn't overwrite a newer one" {
 
 test "once its year has passed, a cut can't be taken back, and still counts" {
   play(() => {
-    var here = two_neighbors()
+    var here = two_neighbors(five_years)
     here.aino.send(here.choosing(1, 2027))
-    move_clock(365 * day)
-    (here.sanna, here.aino, here.eero) = (signed_in("Sanna"), signed_in("Aino"), signed_in("Eero"))
+    here.skip(365 * day)
 
     expect here.stand(1).felled == 2027 and here.stand(1).planned is none
     expect here.aino.send(here.withdrawing(1)) fails e and e.message.contains("no year to withdraw")
@@ -128,7 +119,7 @@ test "once its year has passed, a cut can't be taken back, and still counts" {
 
 test "a stand keeps its year through a correction, but not when it changes hands" {
   play(() => {
-    here = two_neighbors()
+    here = two_neighbors(five_years)
     here.aino.send(here.choosing(1, 2031))
     here.correct(1, it => it.area = 3.1)
     expect here.stand(1).planned == 2031
@@ -140,8 +131,8 @@ test "a stand keeps its year through a correction, but not when it changes hands
 
 test "stricter terms wait until the planned cuts fit them" {
   play(() => {
-    here = two_neighbors()
-    slower = Terms { ..usual_terms, regrowth_years: 6 }
+    here = two_neighbors(five_years)
+    slower = Terms { ..five_years, regrowth_years: 6 }
     here.aino.send(here.choosing(1, 2030))
     here.put_to_eero(slower)
     here.eero.send(here.choosing(2, 2035))
@@ -155,8 +146,8 @@ test "stricter terms wait until the planned cuts fit them" {
 
 test "slower regrowth waits until no stand is planned before it would have grown back" {
   play(() => {
-    here = two_neighbors()
-    slower = Terms { ..usual_terms, regrowth_years: 10 }
+    here = two_neighbors(five_years)
+    slower = Terms { ..five_years, regrowth_years: 10 }
     here.correct(1, it => it.felled = 2025)
     here.aino.send(here.choosing(1, 2030))
     here.put_to_eero(slower)
@@ -172,7 +163,7 @@ test "slower regrowth waits until no stand is planned before it would have grown
 
 test "the surveyor is told of each way in which a correction would break a planned cut" {
   play(() => {
-    here = two_neighbors()
+    here = two_neighbors(five_years)
     here.aino.send(here.choosing(1, 2030))
     expect here.correct(1, it => it.felled = 2026) fails e
       and e.message
@@ -187,7 +178,7 @@ test "the surveyor is told of each way in which a correction would break a plann
 
 test "the surveyor is asked before a cut that's broken already is made worse" {
   play(() => {
-    here = two_neighbors()
+    here = two_neighbors(five_years)
     here.aino.send(here.choosing(1, 2030))
     seen = here.survey(1)
     change = Edit.of(seen, Survey { ..seen, area: 4.1, felled: 2026 })
@@ -210,7 +201,7 @@ test "the surveyor is asked before a cut that's broken already is made worse" {
 
 test "a choice is saved once and lasts, even if the server crashes or its disk fails" {
   play(() => {
-    here = two_neighbors()
+    here = two_neighbors(five_years)
     (aino, choice) = (here.aino.with_header("idempotency-key", "first"), here.choosing(1, 2030))
     _ = simulate(() => aino.post_call(choice))
     aino.send(choice)
