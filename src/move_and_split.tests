@@ -1,12 +1,11 @@
 // A stand is split, or otherwise changed, while an owner is putting a joint move together.
 import calls { Seen }
-import tasks
 import test_tabs { BrowserTab, css }
 import server/scenarios { wait }
 import /share/joint { shifts_of }
 import /share/plan { Area, Spot }
 import /share/splitting { NewPart, Side }
-import ./main { play }
+import ./main { play, race }
 import ./samples { ten_years, two_neighbors }
 import ./stands
 import ./village { Village }
@@ -83,17 +82,10 @@ test "of a split and a move of its stand that are sent together, no part is left
   play(() => {
     here = with_stand_3()
     part = NewPart { number: "3b", area: 3.0, spot: here.stand(3).spot }
-    saves = [
-      here.eero.new_call(here.proposing([(3, 2040), (2, 2045)])),
-      here.sanna.new_call(here.splitting(3, part, Map())),
-    ]
-
-    simulate(only: [], () => {
-      replies = tasks.map_index(2, i => saves[i].send())
-      expect replies.count(reply => reply.status() == 200) == 1
-      expect here.planned_years()
-        == (if replies[0].status() == 200 { [0, 2045, 2040].list() } else { [0, 0, 2030, 2030] })
-    })
+    moving = here.eero.new_call(here.proposing([(3, 2040), (2, 2045)]))
+    is_moved = race(moving, here.sanna.new_call(here.splitting(3, part, Map()))).first_won
+    expect here.planned_years()
+      == (if is_moved { [0, 2045, 2040].list() } else { [0, 0, 2030, 2030] })
   })
 }
 

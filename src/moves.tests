@@ -1,9 +1,8 @@
 import calls { Seen }
-import tasks
 import server/scenarios { kill, move_clock, start }
 import /share/plan { Terms }
 import ./account { joined, signed_in }
-import ./main { play }
+import ./main { at_once, play, race }
 import ./samples { all_three, ten_years, the_move, three_neighbors }
 import ./stands
 import ./village { Village, village }
@@ -321,13 +320,8 @@ test "of the last agreement and a save that rules it out, exactly one succeeds" 
       :other_move => (here.liisa.new_call(here.agreeing(2)), [2036, 2050, 2030])
     }
 
-    saves = [here.aino.new_call(here.agreeing(1)), rival]
-    simulate(only: [], () => {
-      replies = tasks.map_index(2, i => saves[i].send())
-      expect replies.count(reply => reply.status() == 200) == 1
-      expect here.planned_years()
-        == (if replies[0].status() == 200 { [2038, 2028, 0] } else { outcome })
-    })
+    is_moved = race(here.aino.new_call(here.agreeing(1)), rival).first_won
+    expect here.planned_years() == (if is_moved { [2038, 2028, 0] } else { outcome })
   })
 }
 
@@ -335,11 +329,9 @@ test "two owners who agree at the same moment both count" {
   play(() => {
     here = three_neighbors()
     _ = here.eero.send(here.proposing(all_three))
-    saves = [here.aino.new_call(here.agreeing(1)), here.liisa.new_call(here.agreeing(1))]
-    simulate(only: [], () => {
-      expect tasks.map_index(2, i => saves[i].send()).all(reply => reply.status() == 200)
-      expect here.planned_years() == [2038, 2028, 2038]
-    })
+    replies = at_once([here.aino.new_call(here.agreeing(1)), here.liisa.new_call(here.agreeing(1))])
+    expect replies.all(reply => reply.status() == 200)
+    expect here.planned_years() == [2038, 2028, 2038]
   })
 }
 

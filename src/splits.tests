@@ -1,6 +1,5 @@
 // The surveyor splits a stand in two.
 import calls { Edit, ExportCall }
-import tasks
 import server/scenarios { kill, start }
 import /share/breaches { BrokenCuts }
 import /share/clearings
@@ -8,7 +7,7 @@ import /share/plan { Hectares, Spot, Stand, Year }
 import /share/splitting { NewPart, Side, Sides }
 import /share/survey { Survey }
 import ./account { signed_in }
-import ./main { play }
+import ./main { play, race }
 import ./people { invited }
 import ./samples { large_stand, planned_stand }
 import ./stands
@@ -226,13 +225,9 @@ test "of a split and another change to that stand at the same moment, exactly on
       :last_agreement => (here.aino.new_call(here.agreeing(1)), Text("2050 2040 0"))
     }
 
-    saves = [here.sanna.new_call(the_split(here)), rival]
-    simulate(only: [], () => {
-      replies = tasks.map_index(2, i => saves[i].send())
-      expect replies.count(reply => reply.status() == 200) == 1
-      expect here.planned_years().map(year => "{year}").join(" ")
-        == (if replies[0].status() == 200 { "0 2030 0 2030" } else { outcome })
-    })
+    is_split = race(here.sanna.new_call(the_split(here)), rival).first_won
+    expect here.planned_years().map(year => "{year}").join(" ")
+      == (if is_split { "0 2030 0 2030" } else { outcome })
   })
 }
 

@@ -1,11 +1,10 @@
 // A cut that's planned for this year may have been made already.
 import calls { Edit, Seen }
-import tasks
 import server/scenarios { move_clock }
 import /share/plan { Stand, Year }
 import /share/survey { Survey }
 import ./account { signed_in }
-import ./main { play }
+import ./main { play, race }
 import ./samples {
   due_in_a_minute, due_this_year, made_and_planned_again, ten_years, two_neighbors,
 }
@@ -191,17 +190,10 @@ test "of a mark and a sale that calls the cut unmade, exactly one succeeds" {
   play(() => {
     here = due_this_year()
     sale = Edit.of(here.survey(1), Survey { ..here.survey(1), owner_id: here.eero_id })
-    saves = [
-      here.aino.new_call(here.marking(1)),
-      here.sanna.new_call(Server.stands.correct(here.id, 1, sale, unmade_cut: 2027)),
-    ]
-
-    simulate(only: [], () => {
-      replies = tasks.map_index(2, i => saves[i].send())
-      expect replies.count(reply => reply.status() == 200) == 1
-      expect (here.stand(1).felled == 2027) == (replies[0].status() == 200)
-      expect (here.stand(1).owner_id == here.eero_id) == (replies[1].status() == 200)
-    })
+    selling = here.sanna.new_call(Server.stands.correct(here.id, 1, sale, unmade_cut: 2027))
+    is_marked = race(here.aino.new_call(here.marking(1)), selling).first_won
+    expect (here.stand(1).felled == 2027) == is_marked
+    expect (here.stand(1).owner_id == here.eero_id) != is_marked
   })
 }
 

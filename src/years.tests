@@ -1,12 +1,11 @@
 import calls { Edit }
-import tasks
 import server/scenarios { anonymous, day, kill, start }
 import /share/breaches { BrokenCuts }
 import /share/plan { Terms }
 import /share/survey { Survey }
 import ./account { joined, signed_in }
 import ./agreement
-import ./main { play }
+import ./main { play, race }
 import ./samples { five_years, two_neighbors }
 import ./stands
 import ./village { village }
@@ -28,13 +27,10 @@ test "the later of two choices that break the limit is refused, with the reason 
 test "of two owners who save at the same moment, exactly one succeeds" {
   play(() => {
     here = two_neighbors(five_years)
-    saves = [here.aino.new_call(here.choosing(1, 2030)), here.eero.new_call(here.choosing(2, 2032))]
-    simulate(only: [], () => {
-      replies = tasks.map_index(2, i => saves[i].send())
-      expect replies.count(reply => reply.status() == 200) == 1
-      expect replies.count(reply => reply.contains("in one clearing of 5.0 ha")) == 1
-      expect [1, 2].count(id => here.stand(id).planned is not none) == 1
-    })
+    outcome =
+      race(here.aino.new_call(here.choosing(1, 2030)), here.eero.new_call(here.choosing(2, 2032)))
+    expect outcome.refusal.contains("in one clearing of 5.0 ha")
+    expect here.planned_years() == (if outcome.first_won { [2030, 0] } else { [0, 2032] })
   })
 }
 
@@ -44,16 +40,10 @@ test "of a choice and slower regrowth that can't both stand, exactly one succeed
     slower = Terms { ..five_years, regrowth_years: 10 }
     here.correct(1, it => it.felled = 2025)
     here.put_to_eero(slower)
-    saves = [
-      here.aino.new_call(here.choosing(1, 2030)),
-      here.eero.new_call(Server.agreement.agree(here.id, Seen.of(slower))),
-    ]
-
-    simulate(only: [], () => {
-      replies = tasks.map_index(2, i => saves[i].send())
-      expect replies.count(reply => reply.status() == 200) == 1
-      expect (here.stand(1).planned == 2030) != (here.forest().terms == slower)
-    })
+    agreeing = here.eero.new_call(Server.agreement.agree(here.id, Seen.of(slower)))
+    is_chosen = race(here.aino.new_call(here.choosing(1, 2030)), agreeing).first_won
+    expect (here.stand(1).planned == 2030) == is_chosen
+    expect (here.forest().terms == slower) != is_chosen
   })
 }
 
