@@ -1,7 +1,7 @@
 import test_tabs { css }
 import server/scenarios { becomes_true }
 import ./account { joined }
-import ./main { play }
+import ./main { play, race }
 import ./owners
 import ./samples { five_years, two_neighbors }
 import ./village { village }
@@ -76,6 +76,51 @@ test "removing the one owner who hasn't agreed doesn't itself change the terms" 
     expect here.forest().terms is none
     here.aino.send(Server.agreement.agree(here.id, Seen.of(looser)))
     expect here.forest().terms == looser
+  })
+}
+
+test "stricter terms wait until the planned cuts fit them" {
+  play(() => {
+    here = two_neighbors(five_years)
+    slower = Terms { ..five_years, regrowth_years: 6 }
+    here.aino.send(here.choosing(1, 2030))
+    here.put_to_eero(slower)
+    here.eero.send(here.choosing(2, 2035))
+    agreeing = Server.agreement.agree(here.id, Seen.of(slower))
+    expect here.eero.send(agreeing) fails e and e.message.contains("planned for stands 1 and 2")
+    here.eero.send(here.choosing(2, 2036))
+    here.eero.send(agreeing)
+    expect here.forest().terms == slower
+  })
+}
+
+test "slower regrowth waits until no stand is planned before it would have grown back" {
+  play(() => {
+    here = two_neighbors(five_years)
+    slower = Terms { ..five_years, regrowth_years: 10 }
+    here.correct(1, it => it.felled = 2025)
+    here.aino.send(here.choosing(1, 2030))
+    here.put_to_eero(slower)
+    agreeing = Server.agreement.agree(here.id, Seen.of(slower))
+    expect here.eero.send(agreeing) fails e and e.message.contains("planned for stand 1 would")
+    here.aino.send(here.choosing(1, 2034))
+    expect here.eero.send(agreeing) fails e and e.message.contains("planned for stand 1 would")
+    here.aino.send(here.choosing(1, 2035))
+    here.eero.send(agreeing)
+    expect here.forest().terms == slower
+  })
+}
+
+test "of a choice and slower regrowth that can't both stand, exactly one succeeds" {
+  play(() => {
+    here = two_neighbors(five_years)
+    slower = Terms { ..five_years, regrowth_years: 10 }
+    here.correct(1, it => it.felled = 2025)
+    here.put_to_eero(slower)
+    agreeing = here.eero.new_call(Server.agreement.agree(here.id, Seen.of(slower)))
+    is_chosen = race(here.aino.new_call(here.choosing(1, 2030)), agreeing).first_won
+    expect (here.stand(1).planned == 2030) == is_chosen
+    expect (here.forest().terms == slower) != is_chosen
   })
 }
 

@@ -63,7 +63,7 @@ test "no move can be proposed until there are terms" {
   })
 }
 
-test "an owner swaps the years of two of his own stands at once" {
+test "an owner trades the years of two of his own stands at once" {
   play(() => {
     here = three_neighbors()
     here.eero.send(here.choosing(2, 2046))

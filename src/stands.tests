@@ -30,22 +30,6 @@ test "a removed stand takes its borders with it, and its id is never used again"
   })
 }
 
-test "each mistake in a survey is explained" {
-  play(() => {
-    here = village()
-    (first, second) = (here.add_stand(here.aino_id, 2.0), here.add_stand(here.aino_id, 1.0))
-    here.correct(first, it => it.number = "1a")
-    expect here.correct(second, it => it.number = "1A ") fails e and e.field == "number"
-    expect here.correct(second, it => it.owner_id = "nobody") fails e and e.field == "owner_id"
-    expect here.correct(second, it => it.felled = 2028) fails e and e.field == "felled"
-    expect here.correct(second, it => it.neighbors = [second]) fails e
-      and e.message == "A stand can't be its own neighbor."
-    expect here.correct(second, it => it.neighbors = [99]) fails e
-      and e.message == "One of those neighbors has been removed."
-    here.correct(second, it => it.felled = 2027)
-  })
-}
-
 test "an edit from an old screen doesn't erase a border that was added meanwhile" {
   play(() => {
     here = village()

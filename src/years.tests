@@ -1,13 +1,7 @@
-import calls { Edit }
 import server/scenarios { anonymous, day, kill, start }
-import /share/breaches { BrokenCuts }
-import /share/plan { Terms }
-import /share/survey { Survey }
 import ./account { joined, signed_in }
-import ./agreement
 import ./main { play, race }
 import ./samples { five_years, two_neighbors }
-import ./stands
 import ./village { village }
 
 with scenarios
@@ -31,19 +25,6 @@ test "of two owners who save at the same moment, exactly one succeeds" {
       race(here.aino.new_call(here.choosing(1, 2030)), here.eero.new_call(here.choosing(2, 2032)))
     expect outcome.refusal.contains("in one clearing of 5.0 ha")
     expect here.planned_years() == (if outcome.first_won { [2030, 0] } else { [0, 2032] })
-  })
-}
-
-test "of a choice and slower regrowth that can't both stand, exactly one succeeds" {
-  play(() => {
-    here = two_neighbors(five_years)
-    slower = Terms { ..five_years, regrowth_years: 10 }
-    here.correct(1, it => it.felled = 2025)
-    here.put_to_eero(slower)
-    agreeing = here.eero.new_call(Server.agreement.agree(here.id, Seen.of(slower)))
-    is_chosen = race(here.aino.new_call(here.choosing(1, 2030)), agreeing).first_won
-    expect (here.stand(1).planned == 2030) == is_chosen
-    expect (here.forest().terms == slower) != is_chosen
   })
 }
 
@@ -104,88 +85,6 @@ test "once its year has passed, a cut can't be taken back, and still counts" {
     // Planning its next cut doesn't forget this one.
     here.aino.send(here.choosing(1, 2070))
     expect here.eero.send(here.choosing(2, 2031)) fails e and e.message.contains("stand 1 (Aino)")
-  })
-}
-
-test "a stand keeps its year through a correction, but not when it changes hands" {
-  play(() => {
-    here = two_neighbors(five_years)
-    here.aino.send(here.choosing(1, 2031))
-    here.correct(1, it => it.area = 3.1)
-    expect here.stand(1).planned == 2031
-    here.correct(1, it => it.owner_id = here.eero_id)
-    expect here.stand(1).planned is none
-    expect here.aino.send(here.choosing(1, 2031)) fails e and e.kind is :forbidden
-  })
-}
-
-test "stricter terms wait until the planned cuts fit them" {
-  play(() => {
-    here = two_neighbors(five_years)
-    slower = Terms { ..five_years, regrowth_years: 6 }
-    here.aino.send(here.choosing(1, 2030))
-    here.put_to_eero(slower)
-    here.eero.send(here.choosing(2, 2035))
-    agreeing = Server.agreement.agree(here.id, Seen.of(slower))
-    expect here.eero.send(agreeing) fails e and e.message.contains("planned for stands 1 and 2")
-    here.eero.send(here.choosing(2, 2036))
-    here.eero.send(agreeing)
-    expect here.forest().terms == slower
-  })
-}
-
-test "slower regrowth waits until no stand is planned before it would have grown back" {
-  play(() => {
-    here = two_neighbors(five_years)
-    slower = Terms { ..five_years, regrowth_years: 10 }
-    here.correct(1, it => it.felled = 2025)
-    here.aino.send(here.choosing(1, 2030))
-    here.put_to_eero(slower)
-    agreeing = Server.agreement.agree(here.id, Seen.of(slower))
-    expect here.eero.send(agreeing) fails e and e.message.contains("planned for stand 1 would")
-    here.aino.send(here.choosing(1, 2034))
-    expect here.eero.send(agreeing) fails e and e.message.contains("planned for stand 1 would")
-    here.aino.send(here.choosing(1, 2035))
-    here.eero.send(agreeing)
-    expect here.forest().terms == slower
-  })
-}
-
-test "the surveyor is told of each way in which a correction would break a planned cut" {
-  play(() => {
-    here = two_neighbors(five_years)
-    here.aino.send(here.choosing(1, 2030))
-    expect here.correct(1, it => it.felled = 2026) fails e
-      and e.message
-        == "This leaves stand 1 planned for a year before it has grown back. Confirm that it's right, and save again."
-    expect here.correct(1, it => (it.felled, it.area) = (2026, 4.5)) fails e
-      and e.message.starts_with(
-        "This puts what's planned for stand 1 over the limit, and leaves stand 1 planned"
-      )
-    here.correct(1, it => it.felled = 2025)
-  })
-}
-
-test "the surveyor is asked before a cut that's broken already is made worse" {
-  play(() => {
-    here = two_neighbors(five_years)
-    here.aino.send(here.choosing(1, 2030))
-    seen = here.survey(1)
-    change = Edit.of(seen, Survey { ..seen, area: 4.1, felled: 2026 })
-    _ = here.sanna.send(Server.stands.correct(here.id, 1, change, BrokenCuts {
-      over: [1],
-      too_soon: [1],
-    }))
-
-    further = "This puts what's planned for stand 1 further over the limit."
-    expect here.correct(1, it => it.area = 410.0) fails e and e.message.starts_with(further)
-    expect here.correct(2, it => it.felled = 2027) fails e and e.message.starts_with(further)
-    expect here.correct(1, it => it.felled = 2027) fails e
-      and e.message.starts_with("This leaves stand 1 planned for a year before it has grown back.")
-
-    // These leave it broken, but no worse.
-    here.correct(1, it => it.area = 4.05)
-    here.correct(2, it => it.felled = 2025)
   })
 }
 

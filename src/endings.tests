@@ -1,4 +1,5 @@
-// A proposal or a joint move is swapped for another while an owner has it open.
+// A proposal or a joint move ends while an owner has it open, and another takes its place. Here
+// that's called a swap.
 import calls { Seen }
 import random
 import test_tabs { BrowserTab, css }
