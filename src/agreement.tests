@@ -3,8 +3,9 @@ import server/scenarios { becomes_true }
 import ./account { joined }
 import ./main { play, race }
 import ./owners
-import ./samples { five_years, two_neighbors }
-import ./village { village }
+import ./people { id_of }
+import ./samples { five_years, ten_years, two_neighbors }
+import ./village { new_owner, village }
 
 with scenarios
 
@@ -147,6 +148,26 @@ test "one owner proposes terms, and the last is asked and agrees" with test_tabs
     eero.click("I agree")
     expect eero.texts(css(".in-force dd")) == ["3.5 ha", "12 years"]
     expect eero.has_text(css(".explanation"), "felled in 2027 is open to the end of 2038")
+  })
+}
+
+test "an owner who comes and goes holds a proposal up, until another puts it into force"
+    with test_tabs {
+  play(() => {
+    here = two_neighbors(ten_years)
+    larger = Terms { ..ten_years, largest_clearing: 5.0 }
+    here.aino.send(Server.agreement.propose(here.id, larger))
+    here.eero.send(Server.agreement.agree(here.id, Seen.of(larger)))
+    _ = new_owner(here.sanna, here.id, "Pekka")
+    here.liisa.send(Server.agreement.agree(here.id, Seen.of(larger)))
+    expect here.forest().terms == ten_years
+    here.sanna.send(Server.owners.remove(here.id, id_of(here.sanna, "Pekka")))
+    expect here.forest().terms == ten_years
+
+    tab = here.eero.open_tab("/forests/{here.id}/terms")
+    expect tab.texts(css(".proposal button")) == ["Put into force", "Turn down"]
+    tab.click("Put into force")
+    expect here.forest().terms == larger
   })
 }
 

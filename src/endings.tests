@@ -96,6 +96,23 @@ test "an agreement to a joint move is stopped once after a swap, however long th
   })
 }
 
+test "one stop tells of all the joint moves that have ended" {
+  play(() => {
+    here = two_neighbors(ten_years)
+    for year in [2040, 2050, 2060] { _ = propose_move(here, year) }
+    tab = open_screen(here, "moves")
+    for id in [1, 2] { here.aino.send(here.declining(id)) }
+    wait(5s)
+    tab.click("Agree to joint move 3")
+    expect here.planned_years() == [0, 0]
+    expect notices(tab).contains(
+      "Joint moves 1 and 2 have ended since they were shown here. This is joint move 3, so read it before you agree."
+    )
+    tab.click("Agree to joint move 3")
+    expect here.planned_years() == [2030, 2060]
+  })
+}
+
 test "declining one joint move doesn't stop an owner's agreement to another" {
   play(() => {
     here = two_neighbors(ten_years)

@@ -4,6 +4,7 @@ import ./account { join_by_form, joined, signed_in }
 import ./kuusiharju { kuusiharju }
 import ./main { play }
 import ./people { invited }
+import ./samples { ten_years, two_neighbors }
 import ./village { village }
 import ./owners
 
@@ -54,6 +55,32 @@ test "a surveyor who is demoted loses their forests, and an admin steps in" with
     expect signed_in("Sanna").send(Server.forests.one(here.id)) fails e and e.kind is :not_found
     admin.send(Server.forests.hand_over(here.id, risto_id))
     expect risto.send(Server.forests.one(here.id)).standing.is_surveyor
+  })
+}
+
+test "a demoted surveyor stays named, and has the forest back once she's promoted"
+    with scenarios, test_tabs {
+  play(() => {
+    (here, admin) = (two_neighbors(ten_years), signed_in("admin"))
+    sanna_id = here.forest().surveyor_id
+    admin.send(Server.people.set_role(sanna_id, :owner))
+    expect here.sanna.send(Server.forests.one(here.id)) fails e and e.kind is :not_found
+    expect here.aino.open_tab("/forests/{here.id}/owners").texts(css(".surveyor"))
+      == ["Sanna sanna@example.com"]
+    admin.send(Server.people.set_role(sanna_id, :surveyor))
+    here.correct(1, it => it.trees = :birch)
+    expect here.stand(1).trees is :birch
+  })
+}
+
+test "a surveyor who is disabled can't be handed a forest, or added as an owner" with scenarios {
+  play(() => {
+    (here, (_, risto_id)) = (village(), invited("Risto", :surveyor))
+    signed_in("admin").send(Server.people.set_disabled(risto_id, true))
+    expect here.sanna.send(Server.forests.hand_over(here.id, risto_id)) fails e
+      and e.message == "Choose someone who is a surveyor."
+    expect here.sanna.send(Server.owners.add(here.id, "Risto", "risto@example.com")) fails e
+      and e.message == "That account has been disabled."
   })
 }
 

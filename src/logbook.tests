@@ -1,12 +1,15 @@
-import calls { Seen }
+import calls { Edit, Seen }
 import test_tabs { css }
 import server/scenarios { day, move_clock }
 import /share/breaches { BrokenCuts }
-import /share/plan { Spot }
+import /share/plan { Spot, Terms }
 import /share/survey { Survey }
 import ./account { joined, signed_in }
+import ./agreement
+import ./forests { ForestName }
 import ./main { play }
-import ./samples { five_years, two_neighbors }
+import ./owners
+import ./samples { five_years, ten_years, two_neighbors }
 import ./stands
 import ./village { village }
 
@@ -37,6 +40,43 @@ test "the logbook says who did what, and leaves out what was refused" with scena
       "Sanna sanna@example.com added Aino as an owner.",
       "Sanna sanna@example.com started the forest.",
     ]
+  })
+}
+
+test "the logbook has each small change, and nothing for a save that changes nothing"
+    with scenarios {
+  play(() => {
+    here = two_neighbors(ten_years)
+    earlier = here.logbook()
+    here.correct(1, it => it.trees = :birch)
+    for _ in 0..2 { here.correct(1, it => it.number = "1a") }
+    _ = here.sanna.send(
+      Server.forests.rename(here.id, Edit.of(ForestName("Kuusiharju"), "Koivuniemi"))
+    )
+    here.sanna.send(Server.owners.remove(here.id, here.liisa_id))
+    expect here.logbook()[4..] == earlier
+    expect here.logbook()[..4] == [
+      "Sanna removed Liisa as an owner",
+      "Sanna renamed the forest Koivuniemi",
+      "Sanna corrected stand 1: now number 1a",
+      "Sanna corrected stand 1: its trees or its place on the map",
+    ]
+  })
+}
+
+test "the logbook says whether a proposal was turned down or withdrawn" with scenarios {
+  play(() => {
+    here = two_neighbors(ten_years)
+    (five, six) =
+      (Terms { ..ten_years, largest_clearing: 5.0 }, Terms { ..ten_years, largest_clearing: 6.0 })
+    here.aino.send(Server.agreement.propose(here.id, five))
+    here.eero.send(Server.agreement.turn_down(here.id, Seen.of(five)))
+    expect here.logbook()[0]
+      == "Eero turned down the proposal of clearings of up to 5.0 ha, and 10 years to grow back"
+    here.aino.send(Server.agreement.propose(here.id, six))
+    here.aino.send(Server.agreement.turn_down(here.id, Seen.of(six)))
+    expect here.logbook()[0]
+      == "Aino withdrew the proposal of clearings of up to 6.0 ha, and 10 years to grow back"
   })
 }
 

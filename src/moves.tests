@@ -3,7 +3,7 @@ import server/scenarios { kill, move_clock, start }
 import /share/plan { Terms }
 import ./account { joined, signed_in }
 import ./main { at_once, play, race }
-import ./samples { all_three, ten_years, the_move, three_neighbors }
+import ./samples { all_three, ten_years, the_move, three_neighbors, two_neighbors }
 import ./stands
 import ./village { Village, village }
 
@@ -51,6 +51,23 @@ test "a move has 2 to 10 stands, each as its proposer saw it, and each with anot
     for late in [moved, removed] {
       expect here.eero.send(late) fails e and e.message.contains("has changed since you saw it")
     }
+  })
+}
+
+test "a late proposal is told that a stand has changed, and of any new area" {
+  play(() => {
+    here = two_neighbors(ten_years)
+    (late, late_and_short) = (here.proposing([(1, 2030), (2, 2040)]), here.proposing([(2, 2040)]))
+    here.eero.send(here.choosing(2, 2050))
+    expect here.aino.send(late) fails e
+      and e.message == "One of those stands has changed since you saw it. Look again."
+    expect here.eero.send(late_and_short) fails e
+      and e.message == "A joint move has 2 to 10 stands."
+
+    here.correct(2, it => it.area = 2.5)
+    resized = "One of those stands has changed since you saw it. Stand 2 was 2.0 ha, and is now 2.5 ha. Look again."
+    expect here.aino.send(late) fails e and e.message == resized
+    expect here.eero.send(late_and_short) fails e and e.message == resized
   })
 }
 

@@ -3,7 +3,7 @@ import test_tabs { BrowserTab, css }
 import server/scenarios
 import ./kuusiharju { kuusiharju }
 import ./main { play }
-import ./samples { five_years, two_neighbors }
+import ./samples { five_years, ten_years, two_neighbors }
 import ./village { village }
 
 with scenarios, test_tabs
@@ -190,6 +190,22 @@ test "stands that join, part and join again get a row for each time" {
     tab = here.eero.open_tab("/forests/{here.id}/clearings")
     expect column(tab, 1) == ["2027", "2028–2029", "2030–2031", "2032–2034"]
     expect column(tab, 2) == ["1 + 2", "1", "1 + 2", "2"]
+  })
+}
+
+test "recorded fellings alone can be over the limit, and a cut can still be planned after them" {
+  play(() => {
+    here = two_neighbors(ten_years)
+    here.correct(1, it => it.felled = 2026)
+    here.correct(2, it => it.felled = 2025)
+    here.aino.send(here.choosing(1, 2036))
+    tab = here.eero.open_tab("/forests/{here.id}/clearings")
+    expect column(tab, 1) == ["2027–2034", "2035–2045"] and column(tab, 2) == ["1 + 2", "1"]
+    expect column(tab, 4) == ["5.00 ha", "3.00 ha"]
+    expect column(tab, 5) == ["Over the limit", "One stand"]
+    expect here.eero.send(here.choosing(2, 2035)) fails e
+      and e.message
+        == "In 2035, stand 2 would join stand 1 (Aino) in one clearing of 5.0 ha. The limit is 4.0 ha. The nearest year that fits is 2046."
   })
 }
 

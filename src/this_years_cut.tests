@@ -117,6 +117,18 @@ test "a mark is the same as the surveyor's record, and the surveyor can undo it"
   })
 }
 
+test "a sale that undoes a mark is asked about the planned cut, if no later one is planned" {
+  play(() => {
+    here = due_this_year()
+    here.aino.send(here.marking(1))
+    expect here.correct(1, it => (it.owner_id, it.felled) = (here.liisa_id, none)) fails e
+      and e.message
+        == "Stand 1 is planned for this year. Record it as felled in 2027, or confirm that the cut hasn't been made."
+    here.correct(1, unmade_cut: 2027, it => (it.owner_id, it.felled) = (here.liisa_id, none))
+    expect here.logbook()[0] == "Sanna corrected stand 1: now Liisa's, not felled. {confirmation}"
+  })
+}
+
 const recorded_confirmation = "They confirmed that the cut recorded for 2027 hadn't been made"
 
 test "a sale only clears or backdates this year's felling once that's confirmed as not made" {

@@ -6,7 +6,7 @@ import ./agreement
 import ./kuusiharju { kuusiharju }
 import ./logbook
 import ./main { play }
-import ./samples { five_years, two_neighbors }
+import ./samples { five_years, ten_years, two_neighbors }
 
 with scenarios, test_tabs
 
@@ -121,6 +121,20 @@ test "while stricter terms are proposed, an owner is shown a year that would fit
       == ["It wouldn't fit the terms that are proposed. The nearest year that would is 2037."]
     tab.click("2037")
     expect tab.count(css(".verdict .warning")) == 0
+  })
+}
+
+test "an owner can save a year though none would fit the terms that are proposed" {
+  play(() => {
+    here = two_neighbors(ten_years)
+    here.aino.send(Server.agreement.propose(here.id, Terms { ..ten_years, largest_clearing: 2.5 }))
+    tab = here.aino.open_tab("/forests/{here.id}/plan?stand=1")
+    tab.click("2030")
+    expect tab.has_text(css(".verdict .success"), "2030 fits.")
+    expect tab.texts(css(".verdict .warning"))
+      == ["It wouldn't fit the terms that are proposed. No year would."]
+    tab.click("Save 2030")
+    expect here.stand(1).planned == 2030
   })
 }
 
