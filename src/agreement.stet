@@ -7,6 +7,7 @@ import /share/plan { Terms }
 import /share/shown_forest { Proposal }
 import /share/wording
 import ./access
+import ./entries
 import ./forest { Forest }
 import ./state { Author, State, follows_rules, is_logged_as }
 
@@ -27,7 +28,7 @@ export mutation propose(edit db: State, edit tx: Tx, id: Text, terms: Terms) {
     saved.proposal = proposal
   }
 
-  db.save_forest(edit tx, id, saved, deed("proposed", terms, saved))
+  db.save_forest(edit tx, id, saved, entries.proposed_terms(saved, terms))
 }
 
 // `seen` is what the owner was reading, so they can't agree to a proposal that has replaced it.
@@ -37,21 +38,15 @@ export mutation agree(edit db: State, edit tx: Tx, id: Text, seen: Seen<Terms>) 
 
   var saved = access.forest_to_change(db, tx, id, :agree)
   add_agreement(edit saved, open_proposal(saved, seen), tx.user_id)
-  db.save_forest(edit tx, id, saved, deed("agreed to", seen.value, saved))
+  db.save_forest(edit tx, id, saved, entries.agreed_to_terms(saved, seen.value))
 }
 
 // An owner turns the proposal down, or whoever made it withdraws it.
 export mutation turn_down(edit db: State, edit tx: Tx, id: Text, seen: Seen<Terms>) {
   var saved = access.forest_to_change(db, tx, id, :turn_down)
   proposal = open_proposal(saved, seen)
-  verb = if proposal.proposer_id == tx.user_id { "withdrew" } else { "turned down" }
   saved.proposal = none
-  db.save_forest(edit tx, id, saved, deed("{verb} the proposal of", proposal.terms, saved))
-}
-
-fn deed(verb: Str, terms: Terms, saved: Forest) -> Text {
-  outcome = if saved.terms == terms { ". These terms are now in force" } else { "" }
-  "{verb} {wording.terms_text(terms)}{outcome}"
+  db.save_forest(edit tx, id, saved, entries.ended_proposal(saved, proposal, tx.user_id))
 }
 
 fn open_proposal(saved: Forest, seen: Seen<Terms>) -> Proposal {

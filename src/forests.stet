@@ -6,6 +6,7 @@ import /share/plan { year_in_finland }
 import /share/shown_forest { Owner, ShownForest }
 import ./access
 import ./account
+import ./entries
 import ./forest { Forest }
 import ./state { database, State }
 
@@ -59,7 +60,7 @@ pub fn owners_of(db: State, saved: Forest) -> List<Owner> {
 export mutation start(_: Staff, edit db: State, edit tx: Tx, name: ForestName) -> Text {
   id = tx.new_id()
   db.forests.insert(id, Private(id, Forest { name, surveyor_id: tx.user_id }))
-  db.write_in_logbook(edit tx, id, "started the forest")
+  db.write_in_logbook(edit tx, id, entries.started_forest)
   id
 }
 
@@ -74,7 +75,7 @@ export mutation rename(
   new_name = name.over(saved.name)
   if new_name != saved.name {
     saved.name = new_name
-    db.save_forest(edit tx, id, saved, "renamed the forest {new_name}")
+    db.save_forest(edit tx, id, saved, entries.renamed_forest(new_name))
   }
 
   new_name
@@ -88,8 +89,8 @@ export mutation hand_over(_: Staff, edit db: State, edit tx: Tx, id: Text, surve
 
   saved.surveyor_id = surveyor_id
   email = tx.members.get(surveyor_id)?.name else panic("a surveyor has an account")
-  deed = "handed the forest over to {account.name_of(db, surveyor_id)} ({email})"
-  db.save_forest(edit tx, id, saved, deed)
+  entry = entries.handed_over(account.name_of(db, surveyor_id), email)
+  db.save_forest(edit tx, id, saved, entry)
 }
 
 export mutation delete(_: Staff, edit db: State, edit tx: Tx, id: Text) {

@@ -6,7 +6,7 @@ import /share/joint { Areas, JointMove, Shifts, max_moved_stands }
 import /share/plan { Year, year_in_finland }
 import /share/wording
 import ./access
-import ./account
+import ./entries
 import ./forest { Forest }
 import ./forests
 import ./rules
@@ -63,7 +63,7 @@ export mutation propose(
   if saved.moves.has(move_id) { panic("no move has an id beyond the last") }
   add_agreement(edit saved, move_id, move, tx.user_id)
   proof agreeing_is_allowed(change_by(tx, was, saved, confirmed), move_id, move)
-  db.save_confirmed(edit tx, id, saved, agreement("proposed", db, saved, move_id, move), confirmed)
+  db.save_confirmed(edit tx, id, saved, entries.proposed_move(db, saved, move_id, move), confirmed)
   move_id
 }
 
@@ -110,7 +110,7 @@ export mutation agree(
   spec was = saved
   add_agreement(edit saved, move_id, move, tx.user_id)
   proof agreeing_is_allowed(change_by(tx, was, saved, confirmed), move_id, move)
-  db.save_confirmed(edit tx, id, saved, agreement("agreed to", db, saved, move_id, move), confirmed)
+  db.save_confirmed(edit tx, id, saved, entries.agreed_to_move(db, saved, move_id, move), confirmed)
 }
 
 // One of its owners declines the move, or its proposer withdraws it.
@@ -126,11 +126,10 @@ export mutation turn_down(edit db: State, edit tx: Tx, id: Text, move_id: Int) {
 
   var saved = access.forest_to_change(db, tx, id, :answer_move(move_id))
   move = open_move(saved, move_id)
-  verb = if move.proposer_id == tx.user_id { "withdrew" } else { "declined" }
   spec was = saved
   saved.moves.swap_remove(move_id)
   proof ending_is_allowed(change_by(tx, was, saved, Confirmed {}), move_id)
-  db.save_forest(edit tx, id, saved, deed(verb, saved, move_id, move))
+  db.save_forest(edit tx, id, saved, entries.ended_move(saved, move_id, move, tx.user_id))
 }
 
 // A move is never altered, and its id is never used again. So an id is enough to say what was seen.
@@ -219,26 +218,6 @@ fn add_agreement(edit saved: Forest, move_id: Int, take move: JointMove, owner_i
     move.agreed_ids.push(owner_id)
     saved.moves[move_id] = move
   }
-}
-
-fn deed(verb: Str, saved: Forest, move_id: Int, move: JointMove) -> Text {
-  "{verb} joint move {move_id}: {wording.shifts(saved.plan, move.shifts)}"
-}
-
-// `move` is as it was before this agreement. A move that's saved has the confirmations that came
-// with the earlier ones too.
-fn agreement(verb: Str, db: State, saved: Forest, move_id: Int, move: JointMove) -> Text {
-  var text = deed(verb, saved, move_id, move)
-  if saved.moves.has(move_id) { return text }
-  text.add(". These years are now saved")
-  for owner_id in move.agreed_ids {
-    uncut_ids = joint.due_cuts(move.shifts, owner_id, move.proposed_in)
-    if uncut_ids.is_empty() { continue }
-    (name, stands) = (account.name_of(db, owner_id), wording.stands(saved.plan, uncut_ids))
-    text.add(". {name} had confirmed that {stands} hadn't been felled in {move.proposed_in}")
-  }
-
-  text
 }
 
 // ## For the claims above

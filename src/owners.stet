@@ -7,6 +7,7 @@ import ./access
 import ./account
 import ./account { UserName }
 import ./account_mail
+import ./entries
 import ./forest { max_owners }
 import ./state { Author, State, database, follows_rules, is_one_logged_edit }
 
@@ -49,7 +50,7 @@ fn add_owner(edit db: State, edit tx: Tx, id: Str, owner_id: Str) {
   }
 
   saved.owner_ids.push(owner_id)
-  db.save_forest(edit tx, id, saved, "added {name} as an owner")
+  db.save_forest(edit tx, id, saved, entries.added_owner(name))
 }
 
 fn NewOwner.invite(self, staff: Staff, edit db: State, edit tx: Tx) -> members.Member {
@@ -74,6 +75,6 @@ export mutation remove(_: Staff, edit db: State, edit tx: Tx, id: Text, owner_id
   }
 
   saved.owner_ids.retain(other => other != owner_id)
-  db.save_forest(edit tx, id, saved, "removed {name} as an owner")
+  db.save_forest(edit tx, id, saved, entries.removed_owner(name))
   tx.withhold_stored_responses(owner_id)
 }

@@ -8,7 +8,7 @@ import /share/splitting { NewPart, Sides, Whole }
 import /share/survey { Survey }
 import /share/wording
 import ./access
-import ./account
+import ./entries
 import ./forest { Forest }
 import ./rules
 import ./rules { Confirmed }
@@ -42,8 +42,8 @@ export mutation add(
   saved.last_stand_id += 1
   stand_id = saved.last_stand_id
   needed = record(edit saved, tx, stand_id, details, confirmed, none)
-  deed = with_harm(addition(db, saved.plan, details), saved.plan, needed.broken)
-  db.save_confirmed(edit tx, id, saved, deed, needed)
+  entry = entries.recorded_stand(db, saved.plan, details, needed.broken)
+  db.save_confirmed(edit tx, id, saved, entry, needed)
   stand_id
 }
 
@@ -72,8 +72,8 @@ export mutation correct(
   if typed == was { return typed }
   planned = saved.plan.stands.get(stand_id)?.cut_to_come()
   needed = record(edit saved, tx, stand_id, typed, confirmed, unmade_cut)
-  deed = with_harm(correction(db, saved.plan, was, typed, planned), saved.plan, needed.broken)
-  db.save_confirmed(edit tx, id, saved, deed, needed)
+  entry = entries.corrected_stand(db, saved.plan, was, typed, planned, needed.broken)
+  db.save_confirmed(edit tx, id, saved, entry, needed)
   survey_of(saved, stand_id)
 }
 
@@ -117,13 +117,8 @@ export mutation split(
   check_room(saved)
   needed = divide(edit saved, tx, stand_id, part, sides, unmade_cut)
   part_id = saved.last_stand_id
-  db.save_confirmed(
-    edit tx,
-    id,
-    saved,
-    division(db, saved.plan, whole.stand, stand_id, part_id),
-    needed,
-  )
+  entry = entries.split_stand(db, saved.plan, whole.stand, stand_id, part_id)
+  db.save_confirmed(edit tx, id, saved, entry, needed)
   part_id
 }
 
@@ -147,72 +142,7 @@ export mutation remove(
   spec was = saved.plan
   saved.plan = survey.removed(saved.plan, stand_id)
   prove rules.adds_nothing(was, saved.plan)
-  db.save_forest(edit tx, id, saved, removal(seen.value))
-}
-
-// These spell out for the logbook each change that can affect a clearing, since the owners rely on
-// those.
-fn addition(db: State, current: Plan, details: Survey) -> Text {
-  (area, owner) = (wording.hectares(details.area), account.name_of(db, details.owner_id))
-  deed = "recorded stand {details.number}, of {area}, as {owner}'s"
-  var facts = List<Text>()
-  if details.felled is some(year) { facts.push("last felled in {year}") }
-  touched = current.stands.keys().filter(id => details.neighbors.has(id))
-  if not touched.is_empty() { facts.push("touches {wording.stands(current, touched)}") }
-  if facts.is_empty() { deed } else { "{deed}: {facts.join(", ")}" }
-}
-
-fn correction(db: State, current: Plan, was: Survey, now: Survey, planned: Year?) -> Text {
-  var changes = List<Text>()
-  if now.number != was.number { changes.push("now number {now.number}") }
-  if now.owner_id != was.owner_id {
-    changes.push("now {account.name_of(db, now.owner_id)}'s")
-    if planned is some(year) and year != now.felled { changes.push("no longer planned for {year}") }
-  }
-
-  if now.area != was.area {
-    changes.push("{wording.hectares(was.area)} to {wording.hectares(now.area)}")
-  }
-
-  if now.felled != was.felled {
-    changes.push(if now.felled is some(year) { "last felled in {year}" } else { "not felled" })
-  }
-
-  gained = current.stands.keys().filter(id => now.neighbors.has(id) and not was.neighbors.has(id))
-  lost = was.neighbors.filter(id => not now.neighbors.has(id))
-  if not gained.is_empty() { changes.push("touches {wording.stands(current, gained)}") }
-  if not lost.is_empty() {
-    changes.push("no longer touches {wording.stands(current, lost)}")
-  }
-
-  if changes.is_empty() { changes.push("its trees or its place on the map") }
-  "corrected stand {was.number}: {changes.join(", ")}"
-}
-
-fn division(db: State, current: Plan, whole: Stand, stand_id: Int, part_id: Int) -> Text {
-  parts = [stand_id, part_id].map(id => {
-    Stand { number, owner_id, area, .. } = current.stands[id]
-    (owner, touched) =
-      (account.name_of(db, owner_id), wording.stands(current, current.neighbors(id)))
-    "Stand {number}, of {wording.hectares(area)}, is {owner}'s and touches {touched}"
-  })
-
-  deed = "split stand {whole.number} in two. {parts.join(". ")}"
-  if whole.cut_to_come() is some(year) and current.stands[part_id].planned is none {
-    "{deed}. That part is no longer planned for {year}"
-  } else {
-    deed
-  }
-}
-
-fn removal(stand: Stand) -> Text {
-  year = stand.cut_to_come() else return "removed stand {stand.number}"
-  "removed stand {stand.number}, which was planned for {year}"
-}
-
-fn with_harm(deed: Str, current: Plan, broken: BrokenCuts) -> Text {
-  harm = wording.survey_warning(broken, ids => wording.stands(current, ids)) else return deed
-  "{deed}. {harm}"
+  db.save_forest(edit tx, id, saved, entries.removed_stand(seen.value))
 }
 
 fn survey_of(saved: Forest, stand_id: Int) -> Survey {

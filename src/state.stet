@@ -6,7 +6,7 @@ import server/private_rows { Private }
 import server/saved_state
 import server/store
 import /share/plan { year_in_finland }
-import /share/wording
+import ./entries
 import ./forest { Forest }
 import ./roles { Role }
 import ./rules
@@ -24,7 +24,7 @@ pub data Entry { at: Moment, author_id: Text, text: Text, is_note: Bool }
 data Confirmation { count: Int, confirmed: Confirmed }
 
 pub type State {
-  // By user id. Show these to others, and not email addresses.
+  // By user id. Two people can share a name, so it takes `account.address_of` to tell them apart.
   pub names: store.Table<Text, UserName> = store.Table(),
 
   // By id, which is also each row's owner. A whole forest is one row, since a rule about one stand
@@ -42,17 +42,18 @@ pub type State {
 
 pub State is store.Tables
 
-// `deed` says what the user did, for the logbook. Each caller proves the rules here, where little
-// else is in view, and `State.rules` then only has to use that.
-pub fn State.save_forest(edit self, edit tx: saved_state.Tx, id: Str, saved: Forest, deed: Str) {
+// `text` is the logbook's entry, from entries.stet. Whatever the change was, this also ends each
+// joint move whose stands are no longer as they were. Each caller proves the rules here, where
+// little else is in view, and `State.rules` then only has to use that.
+pub fn State.save_forest(edit self, edit tx: saved_state.Tx, id: Str, saved: Forest, text: Str) {
   proved require @may_save(Author.of(tx), id, saved, Confirmed {})
   claim follows_rules(old self, self, Author.of(tx))
   claim @has_saved(id, saved, none)
   claim is_logged_as(old self, self, id, tx.user_id)
 
-  (kept, text) = @after_lapses(saved, none, deed)
+  kept = saved.without_lapsed_moves()
   proof may_save_without_lapsed(self, Author.of(tx), id, saved, kept, Confirmed {})
-  @put_forest(edit tx, id, kept, text)
+  @put_forest(edit tx, id, kept, entries.with_lapses(self, text, saved, kept))
 }
 
 // For a change that may break or drop just the cuts in `confirmed`, or split the stand that it
@@ -62,7 +63,7 @@ pub fn State.save_confirmed(
   edit tx: saved_state.Tx,
   id: Str,
   saved: Forest,
-  deed: Str,
+  text: Str,
   confirmed: Confirmed,
 ) {
   proved require @may_save(Author.of(tx), id, saved, confirmed)
@@ -71,37 +72,21 @@ pub fn State.save_confirmed(
   claim @logbook.count_under(id) > (old @logbook).count_under(id)
   claim is_logged_as(old self, self, id, tx.user_id)
 
-  (kept, text) =
-    @after_lapses(saved, confirmed.split_id, with_confirmation(deed, confirmed, tx.now))
+  kept = saved.without_lapsed_moves(confirmed.split_id)
   proof may_save_without_lapsed(self, Author.of(tx), id, saved, kept, confirmed)
   count = (@confirmations.get(id)?.count else 0) + 1
   @confirmations.put(id, Confirmation { count, confirmed })
-  @put_forest(edit tx, id, kept, text)
+  @put_forest(
+    edit tx,
+    id,
+    kept,
+    entries.with_lapses(self, entries.with_confirmation(text, confirmed, tx.now), saved, kept),
+  )
 }
 
-fn with_confirmation(deed: Str, confirmed: Confirmed, now: Moment) -> Text {
-  if confirmed.uncut_ids.is_empty() { return deed }
-  cuts = if confirmed.uncut_ids.size == 1 { "cut" } else { "cuts" }
-  known_as = if confirmed.is_only_recorded { "recorded" } else { "planned" }
-  "{deed}. They confirmed that the {cuts} {known_as} for {year_in_finland(now)} hadn't been made"
-}
-
-// Whatever the change was, it ends each joint move whose stands are no longer as they were. This
-// gives the forest without those, and the logbook's text.
-fn State.after_lapses(self, saved: Forest, split_id: Int?, deed: Str) -> (Forest, Text) {
-  claim identical(result.0, Forest { ..saved, moves: result.0.moves })
-  claim result.0.has_moves_that_stand(saved, split_id)
-
-  kept = saved.without_lapsed_moves(split_id)
-  lapsed = saved.moves.keys().filter(id => not kept.moves.has(id)).sorted()
-  if lapsed.is_empty() { return (kept, deed) }
-  named = lapsed.map(id => "{@names.get(saved.moves[id].proposer_id) else ""}'s joint move {id}")
-  (kept, "{deed}. This made {wording.listed(named)} lapse")
-}
-
-fn State.put_forest(edit self, edit tx: saved_state.Tx, id: Str, take saved: Forest, deed: Str) {
+fn State.put_forest(edit self, edit tx: saved_state.Tx, id: Str, take saved: Forest, text: Str) {
   @forests.put(id, Private(id, saved))
-  @write_in_logbook(edit tx, id, deed)
+  @write_in_logbook(edit tx, id, text)
 }
 
 pub fn State.write_in_logbook(

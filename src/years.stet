@@ -8,6 +8,7 @@ import /share/plan { Stand, Year, drops_cut, year_in_finland }
 import /share/survey
 import /share/wording
 import ./access
+import ./entries
 import ./forest { Forest }
 import ./forests
 import ./rules { Change, Confirmed }
@@ -49,14 +50,7 @@ export mutation choose(
   spec was = saved
   saved.set_year(stand_id, year)
   proof choosing_is_allowed(change_by(tx, was, saved, confirmed), stand_id, year)
-  db.save_confirmed(edit tx, id, saved, deed(stand, year), confirmed)
-}
-
-fn deed(stand: Stand, year: Year) -> Text {
-  match stand.cut_to_come() {
-    some(earlier) if earlier != year => "moved stand {stand.number} from {earlier} to {year}"
-    else => "planned stand {stand.number} for {year}"
-  }
+  db.save_confirmed(edit tx, id, saved, entries.chose_year(stand, year), confirmed)
 }
 
 // The rules would all hold if every year were refused, so this claims just when one is accepted.
@@ -102,13 +96,7 @@ export mutation withdraw(
   year = stand.cut_to_come() else fail calls.invalid("This stand has no year to withdraw.")
   confirmed = check_unmade(stand_id, stand, none, year_in_finland(tx.now), unmade_cut)
   saved.set_year(stand_id, none)
-  db.save_confirmed(
-    edit tx,
-    id,
-    saved,
-    "withdrew {year} as the year for stand {stand.number}",
-    confirmed,
-  )
+  db.save_confirmed(edit tx, id, saved, entries.withdrew_year(stand, year), confirmed)
 }
 
 // This leaves the stand just as if the surveyor had recorded the felling.
@@ -135,12 +123,7 @@ export mutation mark_made(edit db: State, edit tx: Tx, id: Text, stand_id: Int, 
   }
 
   saved.set_felled(stand_id, this_year)
-  db.save_forest(
-    edit tx,
-    id,
-    saved,
-    "marked the cut of stand {stand.number} in {this_year} as made",
-  )
+  db.save_forest(edit tx, id, saved, entries.marked_cut(stand, this_year))
 }
 
 // Returns what the owner has had to confirm, to give the stand the year `planned`.
