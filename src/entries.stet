@@ -2,14 +2,14 @@
 // Wherever one is given the plan or the forest, that's as the change leaves it.
 import /share/breaches { BrokenCuts }
 import /share/joint { JointMove }
-import /share/plan { Plan, Stand, Terms, Year, year_in_finland }
+import /share/plan { Plan, Stand, Terms, Year }
 import /share/shown_forest { Proposal }
 import /share/survey { Survey }
 import /share/wording
 import ./account
 import ./forest { Forest }
-import ./rules { Confirmed }
 import ./state { State }
+import ./this_years_cut { UnmadeCuts }
 
 // ## The forest and its owners
 
@@ -45,6 +45,7 @@ pub fn corrected_stand(
   now: Survey,
   planned: Year?,
   broken: BrokenCuts,
+  unmade: UnmadeCuts,
 ) -> Text {
   var changes = List<Text>()
   if now.number != was.number { changes.push("now number {now.number}") }
@@ -69,15 +70,18 @@ pub fn corrected_stand(
   }
 
   if changes.is_empty() { changes.push("its trees or its place on the map") }
-  with_harm("corrected stand {was.number}: {changes.join(", ")}", current, broken)
+  text = "corrected stand {was.number}: {changes.join(", ")}"
+  with_unmade(with_harm(text, current, broken), unmade)
 }
 
-fn with_harm(text: Str, current: Plan, broken: BrokenCuts) -> Text {
-  harm = wording.survey_warning(broken, ids => wording.stands(current, ids)) else return text
-  "{text}. {harm}"
-}
-
-pub fn split_stand(db: State, current: Plan, whole: Stand, stand_id: Int, part_id: Int) -> Text {
+pub fn split_stand(
+  db: State,
+  current: Plan,
+  whole: Stand,
+  stand_id: Int,
+  part_id: Int,
+  unmade: UnmadeCuts,
+) -> Text {
   parts = [stand_id, part_id].map(id => {
     Stand { number, owner_id, area, .. } = current.stands[id]
     (owner, touched) =
@@ -85,12 +89,12 @@ pub fn split_stand(db: State, current: Plan, whole: Stand, stand_id: Int, part_i
     "Stand {number}, of {wording.hectares(area)}, is {owner}'s and touches {touched}"
   })
 
-  text = "split stand {whole.number} in two. {parts.join(". ")}"
+  var text = "split stand {whole.number} in two. {parts.join(". ")}"
   if whole.cut_to_come() is some(year) and current.stands[part_id].planned is none {
-    "{text}. That part is no longer planned for {year}"
-  } else {
-    text
+    text.add(". That part is no longer planned for {year}")
   }
+
+  with_unmade(text, unmade)
 }
 
 pub fn removed_stand(stand: Stand) -> Text {
@@ -100,26 +104,21 @@ pub fn removed_stand(stand: Stand) -> Text {
 
 // ## Years
 
-pub fn chose_year(was: Stand, year: Year) -> Text {
-  match was.cut_to_come() {
+pub fn chose_year(was: Stand, year: Year, unmade: UnmadeCuts) -> Text {
+  text = match was.cut_to_come() {
     some(earlier) if earlier != year => "moved stand {was.number} from {earlier} to {year}"
     else => "planned stand {was.number} for {year}"
   }
+
+  with_unmade(text, unmade)
 }
 
-pub fn withdrew_year(was: Stand, year: Year) -> Text {
-  "withdrew {year} as the year for stand {was.number}"
+pub fn withdrew_year(was: Stand, year: Year, unmade: UnmadeCuts) -> Text {
+  with_unmade("withdrew {year} as the year for stand {was.number}", unmade)
 }
 
 pub fn marked_cut(was: Stand, year: Year) -> Text {
   "marked the cut of stand {was.number} in {year} as made"
-}
-
-pub fn with_confirmation(text: Str, confirmed: Confirmed, now: Moment) -> Text {
-  if confirmed.uncut_ids.is_empty() { return text }
-  cuts = if confirmed.uncut_ids.size == 1 { "cut" } else { "cuts" }
-  known_as = if confirmed.is_only_recorded { "recorded" } else { "planned" }
-  "{text}. They confirmed that the {cuts} {known_as} for {year_in_finland(now)} hadn't been made"
 }
 
 // ## Terms
@@ -143,12 +142,26 @@ fn about_terms(verb: Str, saved: Forest, terms: Terms) -> Text {
 // ## Joint moves
 // `move` is as it was before its author's answer.
 
-pub fn proposed_move(db: State, saved: Forest, id: Int, move: JointMove) -> Text {
-  about_move("proposed", saved, id, move) + outcome_of_move(db, saved, id, move)
+pub fn proposed_move(
+  db: State,
+  saved: Forest,
+  id: Int,
+  move: JointMove,
+  unmade: UnmadeCuts,
+) -> Text {
+  text = about_move("proposed", saved, id, move) + outcome_of_move(db, saved, id, move)
+  with_unmade(text, unmade)
 }
 
-pub fn agreed_to_move(db: State, saved: Forest, id: Int, move: JointMove) -> Text {
-  about_move("agreed to", saved, id, move) + outcome_of_move(db, saved, id, move)
+pub fn agreed_to_move(
+  db: State,
+  saved: Forest,
+  id: Int,
+  move: JointMove,
+  unmade: UnmadeCuts,
+) -> Text {
+  text = about_move("agreed to", saved, id, move) + outcome_of_move(db, saved, id, move)
+  with_unmade(text, unmade)
 }
 
 pub fn ended_move(saved: Forest, id: Int, move: JointMove, author_id: Str) -> Text {
@@ -173,7 +186,21 @@ fn outcome_of_move(db: State, saved: Forest, id: Int, move: JointMove) -> Text {
   text
 }
 
-// Any entry can end with this. `kept` is `saved` without the moves that the change has made lapse.
+// ## What an entry can go on to say, in this order
+
+fn with_harm(text: Str, current: Plan, broken: BrokenCuts) -> Text {
+  harm = wording.survey_warning(broken, ids => wording.stands(current, ids)) else return text
+  "{text}. {harm}"
+}
+
+fn with_unmade(text: Str, unmade: UnmadeCuts) -> Text {
+  if unmade.stand_ids.is_empty() { return text }
+  cuts = if unmade.stand_ids.size == 1 { "cut" } else { "cuts" }
+  known_as = if unmade.way is :sold_recorded { "recorded" } else { "planned" }
+  "{text}. They confirmed that the {cuts} {known_as} for {unmade.year} hadn't been made"
+}
+
+// `kept` is `saved` without the moves that the change has made lapse.
 pub fn with_lapses(db: State, text: Str, saved: Forest, kept: Forest) -> Text {
   lapsed = saved.moves.keys().filter(id => not kept.moves.has(id)).sorted()
   if lapsed.is_empty() { return text }

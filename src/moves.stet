@@ -1,5 +1,6 @@
 // Owners move their years together. An open move reserves nothing: it's checked when it's proposed,
-// and again when the last of its stands' owners agrees to it.
+// and again when the last of its stands' owners agrees to it. this_years_cut.stet explains
+// `unmade_cut`.
 import calls
 import server/backend { Tx }
 import /share/joint { Areas, JointMove, Shifts, max_moved_stands }
@@ -12,13 +13,12 @@ import ./forests
 import ./rules
 import ./rules { Change, Confirmed }
 import ./state { Author, State, change_by, follows_rules, is_logged_as, is_one_logged_edit }
-import ./years
+import ./this_years_cut
 
 const max_open_proposals = 5
 const changed_meanwhile = "One of those stands has changed since you saw it."
 
-// `shifts` and `areas` have each stand as the proposer saw it. `unmade_cut` is the year of their
-// own cuts that they confirm haven't been made. Returns the move's id.
+// `shifts` and `areas` have each stand as the proposer saw it. Returns the move's id.
 export mutation propose(
   edit db: State,
   edit tx: Tx,
@@ -56,14 +56,16 @@ export mutation propose(
   check_areas(saved, shifts, areas)
   check_proposal(saved, move)
   check_fit(db, saved, this_year, shifts)
-  confirmed = check_unmade(saved, move, tx.user_id, this_year, unmade_cut)
+  unmade = this_years_cut.check_move(saved.plan, move.shifts, tx.user_id, this_year, unmade_cut)
+  confirmed = Confirmed { uncut_ids: unmade.stand_ids }
   spec was = saved
   saved.last_move_id += 1
   move_id = saved.last_move_id
   if saved.moves.has(move_id) { panic("no move has an id beyond the last") }
   add_agreement(edit saved, move_id, move, tx.user_id)
   proof agreeing_is_allowed(change_by(tx, was, saved, confirmed), move_id, move)
-  db.save_confirmed(edit tx, id, saved, entries.proposed_move(db, saved, move_id, move), confirmed)
+  entry = entries.proposed_move(db, saved, move_id, move, unmade)
+  db.save_confirmed(edit tx, id, saved, entry, confirmed)
   move_id
 }
 
@@ -106,11 +108,13 @@ export mutation agree(
   (move, this_year) = (open_move(saved, move_id), year_in_finland(tx.now))
   if move.agreed_ids.has(tx.user_id) { fail calls.invalid("You've already agreed to this move.") }
   if move.is_settled_by(tx.user_id) { check_fit(db, saved, this_year, move.shifts) }
-  confirmed = check_unmade(saved, move, tx.user_id, this_year, unmade_cut)
+  unmade = this_years_cut.check_move(saved.plan, move.shifts, tx.user_id, this_year, unmade_cut)
+  confirmed = Confirmed { uncut_ids: unmade.stand_ids }
   spec was = saved
   add_agreement(edit saved, move_id, move, tx.user_id)
   proof agreeing_is_allowed(change_by(tx, was, saved, confirmed), move_id, move)
-  db.save_confirmed(edit tx, id, saved, entries.agreed_to_move(db, saved, move_id, move), confirmed)
+  entry = entries.agreed_to_move(db, saved, move_id, move, unmade)
+  db.save_confirmed(edit tx, id, saved, entry, confirmed)
 }
 
 // One of its owners declines the move, or its proposer withdraws it.
@@ -185,26 +189,6 @@ fn check_fit(db: State, saved: Forest, this_year: Year, shifts: Shifts) {
   (id, reason) = joint.objection(saved.plan, terms, this_year, shifts) else return
   why = wording.misfit(saved.plan, terms, forests.owners_of(db, saved), id, shifts[id].to, reason)
   fail calls.invalid(why)
-}
-
-// Returns what this owner has had to confirm, to agree to the move.
-fn check_unmade(
-  saved: Forest,
-  move: JointMove,
-  owner_id: Str,
-  this_year: Year,
-  unmade_cut: Year?,
-) -> Confirmed {
-  claim if succeeds {
-    identical(result.uncut_ids, joint.due_cuts(move.shifts, owner_id, this_year))
-  }
-
-  uncut_ids = joint.due_cuts(move.shifts, owner_id, this_year)
-  if uncut_ids.first() is some(id) and unmade_cut != this_year {
-    fail years.may_be_made(saved.stand(id), this_year)
-  }
-
-  Confirmed { uncut_ids }
 }
 
 // The last agreement saves all of the years, and ends the move.

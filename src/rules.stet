@@ -34,7 +34,6 @@ fn is_surveyor(saved: Forest, user_id: Str, rank: Int) -> Bool {
 pub data Confirmed {
   broken: BrokenCuts = BrokenCuts {},  // the planned cuts that a survey may break
   uncut_ids: List<Int> = [],           // the stands whose cuts for this year haven't been made
-  is_only_recorded: Bool = false,      // whether that cut was on record, and not the planned one
   split_id: Int? = none,               // the stand that the surveyor splits in two
 }
 

@@ -1,9 +1,10 @@
 // The surveyor records a forest's stands, corrects them, splits them and removes them.
+// this_years_cut.stet explains `unmade_cut`.
 import calls { Edit, Seen }
 import unicode
 import server/backend { Staff, Tx }
 import /share/breaches { BrokenCuts }
-import /share/plan { Plan, Stand, Year, drops_cut, max_stands, year_in_finland }
+import /share/plan { Plan, Stand, Year, max_stands, year_in_finland }
 import /share/splitting { NewPart, Sides, Whole }
 import /share/survey { Survey }
 import /share/wording
@@ -12,7 +13,8 @@ import ./entries
 import ./forest { Forest }
 import ./rules
 import ./rules { Confirmed }
-import ./state { Author, State, follows_rules, is_logged_as, is_one_logged_edit }
+import ./state { Author, State, change_by, follows_rules, is_logged_as, is_one_logged_edit }
+import ./this_years_cut { UnmadeCuts }
 
 // Returns the new stand's id.
 export mutation add(
@@ -41,13 +43,12 @@ export mutation add(
   check_room(saved)
   saved.last_stand_id += 1
   stand_id = saved.last_stand_id
-  needed = record(edit saved, tx, stand_id, details, confirmed, none)
-  entry = entries.recorded_stand(db, saved.plan, details, needed.broken)
-  db.save_confirmed(edit tx, id, saved, entry, needed)
+  (broken, _) = record(edit saved, tx, stand_id, details, confirmed, none)
+  entry = entries.recorded_stand(db, saved.plan, details, broken)
+  db.save_confirmed(edit tx, id, saved, entry, Confirmed { broken })
   stand_id
 }
 
-// `unmade_cut` is the year of a cut that the surveyor confirms hasn't been made.
 export mutation correct(
   _: Staff,
   edit db: State,
@@ -71,13 +72,13 @@ export mutation correct(
   typed = change.over(was)
   if typed == was { return typed }
   planned = saved.plan.stands.get(stand_id)?.cut_to_come()
-  needed = record(edit saved, tx, stand_id, typed, confirmed, unmade_cut)
-  entry = entries.corrected_stand(db, saved.plan, was, typed, planned, needed.broken)
-  db.save_confirmed(edit tx, id, saved, entry, needed)
+  (broken, unmade) = record(edit saved, tx, stand_id, typed, confirmed, unmade_cut)
+  entry = entries.corrected_stand(db, saved.plan, was, typed, planned, broken, unmade)
+  db.save_confirmed(edit tx, id, saved, entry, Confirmed { broken, uncut_ids: unmade.stand_ids })
   survey_of(saved, stand_id)
 }
 
-// Returns the new part's id. `unmade_cut` is as for a correction.
+// Returns the new part's id.
 export mutation split(
   _: Staff,
   edit db: State,
@@ -115,10 +116,11 @@ export mutation split(
     "This stand has changed since you saw it. Look again, and then split it.",
   )
   check_room(saved)
-  needed = divide(edit saved, tx, stand_id, part, sides, unmade_cut)
+  unmade = divide(edit saved, tx, stand_id, part, sides, unmade_cut)
   part_id = saved.last_stand_id
-  entry = entries.split_stand(db, saved.plan, whole.stand, stand_id, part_id)
-  db.save_confirmed(edit tx, id, saved, entry, needed)
+  entry = entries.split_stand(db, saved.plan, whole.stand, stand_id, part_id, unmade)
+  confirmed = Confirmed { uncut_ids: unmade.stand_ids, split_id: stand_id }
+  db.save_confirmed(edit tx, id, saved, entry, confirmed)
   part_id
 }
 
@@ -159,7 +161,7 @@ fn record(
   details: Survey,
   confirmed: BrokenCuts,
   unmade_cut: Year?,
-) -> Confirmed {
+) -> (BrokenCuts, UnmadeCuts) {
   claim identical(saved, Forest { ..old saved, plan: saved.plan })
   claim if succeeds {
     identical(saved.plan, survey.applied((old saved).plan, stand_id, details))
@@ -177,27 +179,20 @@ fn record(
   claim if succeeds
       and (old saved).plan.stands.has(stand_id)
       and access.standing(old saved, tx.user_id, tx.role).is_surveyor {
-    rules.Change {
-      was: old saved,
-      now: saved,
-      user_id: tx.user_id,
-      rank: tx.role,
-      this_year: year_in_finland(tx.now),
-      confirmed: result,
-    }.is_allowed()
+    confirmed_here = Confirmed { broken: result.0, uncut_ids: result.1.stand_ids }
+    change_by(tx, old saved, saved, confirmed_here).is_allowed()
   }
 
   check_survey(saved, stand_id, details, year_in_finland(tx.now))
   recorded = survey.applied(saved.plan, stand_id, details)
   broken = check_confirmed(saved, recorded, confirmed)
-  (was, this_year) = (saved.plan.stands.get(stand_id), year_in_finland(tx.now))
-  is_uncut = check_unmade(was, recorded.stands.get(stand_id), this_year, unmade_cut)
-  is_only_recorded = is_uncut and was?.planned != this_year
+  (was, now) = (saved.plan.stands.get(stand_id), recorded.stands.get(stand_id))
+  unmade = this_years_cut.check_stand(stand_id, was, now, year_in_finland(tx.now), unmade_cut)
   saved.plan = recorded
-  Confirmed { broken, uncut_ids: if is_uncut { [stand_id] } else { [] }, is_only_recorded }
+  (broken, unmade)
 }
 
-// Gives the new part the next id. Returns what the rules have to be told of the split.
+// Gives the new part the next id. Returns what the surveyor has had to confirm.
 fn divide(
   edit saved: Forest,
   tx: Tx,
@@ -205,7 +200,7 @@ fn divide(
   part: NewPart,
   sides: Sides,
   unmade_cut: Year?,
-) -> Confirmed {
+) -> UnmadeCuts {
   claim identical(saved, Forest {
     ..old saved,
     plan: saved.plan,
@@ -217,14 +212,8 @@ fn divide(
   }
 
   claim if succeeds and access.standing(old saved, tx.user_id, tx.role).is_surveyor {
-    rules.Change {
-      was: old saved,
-      now: saved,
-      user_id: tx.user_id,
-      rank: tx.role,
-      this_year: year_in_finland(tx.now),
-      confirmed: result,
-    }.is_allowed()
+    confirmed_here = Confirmed { uncut_ids: result.stand_ids, split_id: stand_id }
+    change_by(tx, old saved, saved, confirmed_here).is_allowed()
   }
 
   (whole, part_id) = (saved.stand(stand_id), saved.last_stand_id + 1)
@@ -237,9 +226,10 @@ fn divide(
   )
 
   proof recorded_split_is_fair(saved.plan, divided, stand_id, part_id, part, sides)
-  is_uncut = check_unmade(whole, divided.stands.get(part_id), year_in_finland(tx.now), unmade_cut)
+  new = divided.stands.get(part_id)
+  unmade = this_years_cut.check_stand(part_id, whole, new, year_in_finland(tx.now), unmade_cut)
   (saved.plan, saved.last_stand_id) = (divided, part_id)
-  Confirmed { split_id: stand_id, uncut_ids: if is_uncut { [part_id] } else { [] } }
+  unmade
 }
 
 fn check_sides(current: Plan, stand_id: Int, sides: Sides) {
@@ -255,21 +245,6 @@ fn check_sides(current: Plan, stand_id: Int, sides: Sides) {
   if sides.has(stand_id) or not sides.all((id, _) => neighbors.has(id)) {
     fail calls.invalid("A split can't add a neighbor.")
   }
-}
-
-// Returns whether the surveyor has had to confirm that this year's cut hasn't been made.
-fn check_unmade(current: Stand?, recorded: Stand?, this_year: Year, unmade_cut: Year?) -> Bool {
-  (some(was), some(now)) = (current, recorded) else return false
-  if not drops_cut(was, now, this_year) { return false }
-  if unmade_cut == this_year { return true }
-  why = if was.planned == this_year {
-    "Stand {was.number} is planned for this year. Record it as felled in {this_year}"
-  } else {
-    "Stand {was.number} is recorded as felled in {this_year}. Keep that"
-  }
-
-  fail calls.invalid("{why}, or confirm that the cut hasn't been made.")
-    .with_code("cut_may_be_made")
 }
 
 fn check_confirmed(saved: Forest, recorded: Plan, confirmed: BrokenCuts) -> BrokenCuts {

@@ -76,12 +76,7 @@ pub fn State.save_confirmed(
   proof may_save_without_lapsed(self, Author.of(tx), id, saved, kept, confirmed)
   count = (@confirmations.get(id)?.count else 0) + 1
   @confirmations.put(id, Confirmation { count, confirmed })
-  @put_forest(
-    edit tx,
-    id,
-    kept,
-    entries.with_lapses(self, entries.with_confirmation(text, confirmed, tx.now), saved, kept),
-  )
+  @put_forest(edit tx, id, kept, entries.with_lapses(self, text, saved, kept))
 }
 
 fn State.put_forest(edit self, edit tx: saved_state.Tx, id: Str, take saved: Forest, text: Str) {

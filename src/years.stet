@@ -1,10 +1,10 @@
 // An owner chooses their stand's felling year, withdraws it, or marks this year's cut as made.
 // Changes are saved one at a time, so of two choices that together break the limit, the later one
-// is refused.
+// is refused. this_years_cut.stet explains `unmade_cut`.
 import calls { Seen }
 import server/backend { Tx }
 import /share/limit
-import /share/plan { Stand, Year, drops_cut, year_in_finland }
+import /share/plan { Stand, Year, year_in_finland }
 import /share/survey
 import /share/wording
 import ./access
@@ -13,11 +13,10 @@ import ./forest { Forest }
 import ./forests
 import ./rules { Change, Confirmed }
 import ./state { Author, State, change_by, follows_rules, is_logged_as }
+import ./this_years_cut
 
 const changed_meanwhile = "This stand has changed since you saw it. Look again, and then choose."
 
-// Here and in `withdraw`, `unmade_cut` is the year of a cut that the owner confirms hasn't been
-// made.
 export mutation choose(
   edit db: State,
   edit tx: Tx,
@@ -46,11 +45,13 @@ export mutation choose(
   stand = saved.stand(stand_id)
   seen.check_unchanged(stand, changed_meanwhile)
   check_year(db, saved, year_in_finland(tx.now), stand_id, year)
-  confirmed = check_unmade(stand_id, stand, year, year_in_finland(tx.now), unmade_cut)
+  chosen = Stand { ..stand, planned: year }
+  unmade = this_years_cut.check_stand(stand_id, stand, chosen, year_in_finland(tx.now), unmade_cut)
+  confirmed = Confirmed { uncut_ids: unmade.stand_ids }
   spec was = saved
   saved.set_year(stand_id, year)
   proof choosing_is_allowed(change_by(tx, was, saved, confirmed), stand_id, year)
-  db.save_confirmed(edit tx, id, saved, entries.chose_year(stand, year), confirmed)
+  db.save_confirmed(edit tx, id, saved, entries.chose_year(stand, year, unmade), confirmed)
 }
 
 // The rules would all hold if every year were refused, so this claims just when one is accepted.
@@ -94,9 +95,11 @@ export mutation withdraw(
   stand = saved.stand(stand_id)
   seen.check_unchanged(stand, changed_meanwhile)
   year = stand.cut_to_come() else fail calls.invalid("This stand has no year to withdraw.")
-  confirmed = check_unmade(stand_id, stand, none, year_in_finland(tx.now), unmade_cut)
+  cleared = Stand { ..stand, planned: none }
+  unmade = this_years_cut.check_stand(stand_id, stand, cleared, year_in_finland(tx.now), unmade_cut)
+  confirmed = Confirmed { uncut_ids: unmade.stand_ids }
   saved.set_year(stand_id, none)
-  db.save_confirmed(edit tx, id, saved, entries.withdrew_year(stand, year), confirmed)
+  db.save_confirmed(edit tx, id, saved, entries.withdrew_year(stand, year, unmade), confirmed)
 }
 
 // This leaves the stand just as if the surveyor had recorded the felling.
@@ -124,25 +127,6 @@ export mutation mark_made(edit db: State, edit tx: Tx, id: Text, stand_id: Int, 
 
   saved.set_felled(stand_id, this_year)
   db.save_forest(edit tx, id, saved, entries.marked_cut(stand, this_year))
-}
-
-// Returns what the owner has had to confirm, to give the stand the year `planned`.
-fn check_unmade(
-  stand_id: Int,
-  stand: Stand,
-  planned: Year?,
-  this_year: Year,
-  unmade_cut: Year?,
-) -> Confirmed {
-  if not drops_cut(stand, Stand { ..stand, planned }, this_year) { return Confirmed {} }
-  if unmade_cut == this_year { return Confirmed { uncut_ids: [stand_id] } }
-  fail may_be_made(stand, this_year)
-}
-
-pub fn may_be_made(stand: Stand, this_year: Year) -> calls.CallError {
-  calls.invalid(
-    "Stand {stand.number} is planned for this year, {this_year}. Mark that cut as made, or confirm that it hasn't been made."
-  ).with_code("cut_may_be_made")
 }
 
 // An owner confirms no broken cut, and only calls their cut unmade if they've said so of this
