@@ -15,11 +15,11 @@ pub proof fn only_a_confirmed_survey_breaks_a_cut(change: Change, terms: Terms, 
   require change.splits_fairly() and change.now.terms == terms
 
   spec (was, now) = (change.was, change.now)
-  claim if is_cut_over(now.plan, terms, id) and not change.confirmed.broken.over.has(id) {
+  claim if is_cut_over(now.plan, terms, id) and not change.declared.broken.over.has(id) {
     was.terms == terms and is_cut_over(was.plan, terms, change.origin(id))
   }
 
-  claim if is_cut_too_soon(now.plan, terms, id) and not change.confirmed.broken.too_soon.has(id) {
+  claim if is_cut_too_soon(now.plan, terms, id) and not change.declared.broken.too_soon.has(id) {
     was.terms == terms and is_cut_too_soon(was.plan, terms, change.origin(id))
   }
 
@@ -35,8 +35,8 @@ pub proof fn only_a_confirmed_survey_breaks_a_cut(change: Change, terms: Terms, 
 pub proof fn no_breach_grows_unasked(change: Change, terms: Terms, id: Int, year: Int, ares: Int) {
   require change.respects_limit() and change.breaks_no_cut_unasked() and change.now.terms == terms
   require change.splits_fairly()
-  require not change.confirmed.broken.over.has(id)
-    and not change.confirmed.broken.further_over.has(id)
+  require not change.declared.broken.over.has(id)
+    and not change.declared.broken.further_over.has(id)
   require change.now.plan.stands.get(id) is some(stand)
     and leaves_open(stand.cut_to_come(), year, terms.regrowth_years)
 
@@ -54,7 +54,7 @@ pub proof fn no_breach_grows_unasked(change: Change, terms: Terms, id: Int, year
 // Nor is a cut that's too soon left with even less time since its stand's last felling.
 pub proof fn no_early_cut_gets_earlier_unasked(change: Change, terms: Terms, id: Int) {
   require change.respects_regrowth_and_reach() and change.breaks_no_cut_unasked()
-  require change.now.terms == terms and not change.confirmed.broken.too_soon.has(id)
+  require change.now.terms == terms and not change.declared.broken.too_soon.has(id)
   require change.splits_fairly() and is_cut_too_soon(change.now.plan, terms, id)
   claim change.was.plan.stands.get(change.origin(id)) is some(was)
     and change.now.plan.stands.get(id) is some(now)
@@ -75,7 +75,7 @@ pub proof fn no_split_enlarges_a_clearing(
   claim is_at_most(change.now.plan, terms, id, year, ares)
 
   (was, now, part_id) = (change.was.plan, change.now.plan, change.now.last_stand_id)
-  whole_id = change.confirmed.split_id else return
+  whole_id = change.declared.split_id else return
   prove every group: List<Int> {
     if group.has(id) and are_joined(now, group, year, terms.regrowth_years) {
       group.sum(member => now.ares(member)) <= ares
@@ -106,7 +106,7 @@ pub proof fn no_buyer_is_held_to_a_year(change: Change, id: Int, new: Stand) {
   require change.respects_owners_years() and change.splits_fairly()
   require not change.was.plan.stands.has(id) and change.now.plan.stands.get(id) == new
   claim new.planned is none
-    or (change.confirmed.split_id is some(whole_id)
+    or (change.declared.split_id is some(whole_id)
       and change.was.plan.stands.get(whole_id) is some(whole)
       and whole.owner_id == new.owner_id
       and whole.planned == new.planned)
@@ -170,7 +170,7 @@ pub proof fn no_fresh_clearing_is_hidden(
     and was.planned == change.this_year
     and (was.felled else 0) <= change.this_year
 
-  require change.now.plan.stands.has(id) and not change.confirmed.uncut_ids.has(id)
+  require change.now.plan.stands.has(id) and not change.declared.unmade_ids.has(id)
   require every _, move in change.was.moves {
     not (move.shifts.get(id) is some(shift)
       and move.agreed_ids.has(shift.owner_id)
@@ -200,7 +200,7 @@ pub proof fn no_sale_hides_a_fresh_clearing(
 
   require change.this_year <= year < change.this_year + regrowth
   claim change.now.plan.is_open(id, year, regrowth)
-    or (change.confirmed.uncut_ids.has(id) and not is_only_an_owner(change))
+    or (change.declared.unmade_ids.has(id) and not is_only_an_owner(change))
 }
 
 // Nobody comes to have agreed to a move but by their own act, in which they confirm each of their
@@ -213,7 +213,7 @@ pub proof fn no_agreement_is_made_up(change: Change, move_id: Int, owner_id: Tex
   claim if change.now.moves.get(move_id)?.shifts.get(id) is some(shift) {
     shift.owner_id != owner_id
       or shift.from != change.this_year
-      or change.confirmed.uncut_ids.has(id)
+      or change.declared.unmade_ids.has(id)
   }
 }
 

@@ -38,8 +38,8 @@ claim never uses access.visible_forest except [
   access.surveys_all_forests_of,
 ]
 
-// Only these can confirm anything, and each claims to confirm no more than its caller has.
-claim never uses state.State.save_confirmed except [
+// Only these can declare anything, and each claims to declare no more than its caller has.
+claim never uses state.State.save_declared except [
   moves.agree,
   moves.propose,
   stands.add,

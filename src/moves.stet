@@ -11,7 +11,7 @@ import ./entries
 import ./forest { Forest }
 import ./forests
 import ./rules
-import ./rules { Change, Confirmed }
+import ./rules { Change, Declared }
 import ./state { Author, State, change_by, follows_rules, is_logged_as, is_one_logged_edit }
 import ./this_years_cut
 
@@ -46,7 +46,7 @@ export mutation propose(
       }
   }
 
-  claim before State.save_confirmed(_, at, _, _, _, given) {
+  claim before State.save_declared(_, at, _, _, _, given) {
     is_owners_word(given, unmade_cut, at.now)
   }
 
@@ -57,15 +57,15 @@ export mutation propose(
   check_proposal(saved, move)
   check_fit(db, saved, this_year, shifts)
   unmade = this_years_cut.check_move(saved.plan, move.shifts, tx.user_id, this_year, unmade_cut)
-  confirmed = Confirmed { uncut_ids: unmade.stand_ids }
+  declared = Declared { unmade_ids: unmade.stand_ids }
   spec was = saved
   saved.last_move_id += 1
   move_id = saved.last_move_id
   if saved.moves.has(move_id) { panic("no move has an id beyond the last") }
   add_agreement(edit saved, move_id, move, tx.user_id)
-  proof agreeing_is_allowed(change_by(tx, was, saved, confirmed), move_id, move)
+  proof agreeing_is_allowed(change_by(tx, was, saved, declared), move_id, move)
   entry = entries.proposed_move(db, saved, move_id, move, unmade)
-  db.save_confirmed(edit tx, id, saved, entry, confirmed)
+  db.save_declared(edit tx, id, saved, entry, declared)
   move_id
 }
 
@@ -100,7 +100,7 @@ export mutation agree(
         and (not move.is_settled_by(user_id) or fits(was, this_year, move.shifts)))
   }
 
-  claim before State.save_confirmed(_, at, _, _, _, given) {
+  claim before State.save_declared(_, at, _, _, _, given) {
     is_owners_word(given, unmade_cut, at.now)
   }
 
@@ -109,12 +109,12 @@ export mutation agree(
   if move.agreed_ids.has(tx.user_id) { fail calls.invalid("You've already agreed to this move.") }
   if move.is_settled_by(tx.user_id) { check_fit(db, saved, this_year, move.shifts) }
   unmade = this_years_cut.check_move(saved.plan, move.shifts, tx.user_id, this_year, unmade_cut)
-  confirmed = Confirmed { uncut_ids: unmade.stand_ids }
+  declared = Declared { unmade_ids: unmade.stand_ids }
   spec was = saved
   add_agreement(edit saved, move_id, move, tx.user_id)
-  proof agreeing_is_allowed(change_by(tx, was, saved, confirmed), move_id, move)
+  proof agreeing_is_allowed(change_by(tx, was, saved, declared), move_id, move)
   entry = entries.agreed_to_move(db, saved, move_id, move, unmade)
-  db.save_confirmed(edit tx, id, saved, entry, confirmed)
+  db.save_declared(edit tx, id, saved, entry, declared)
 }
 
 // One of its owners declines the move, or its proposer withdraws it.
@@ -132,7 +132,7 @@ export mutation turn_down(edit db: State, edit tx: Tx, id: Text, move_id: Int) {
   move = open_move(saved, move_id)
   spec was = saved
   saved.moves.swap_remove(move_id)
-  proof ending_is_allowed(change_by(tx, was, saved, Confirmed {}), move_id)
+  proof ending_is_allowed(change_by(tx, was, saved, Declared {}), move_id)
   db.save_forest(edit tx, id, saved, entries.ended_move(saved, move_id, move, tx.user_id))
 }
 
@@ -218,10 +218,10 @@ spec fn has_areas(saved: Forest, shifts: Shifts, areas: Areas) -> Bool {
 }
 
 // An owner confirms no broken cut, and only calls cuts unmade if they've said so of this year's.
-spec fn is_owners_word(given: Confirmed, unmade_cut: Year?, now: Moment) -> Bool {
+spec fn is_owners_word(given: Declared, unmade_cut: Year?, now: Moment) -> Bool {
   given.broken.is_empty()
     and given.split_id is none
-    and (given.uncut_ids.is_empty() or unmade_cut == year_in_finland(now))
+    and (given.unmade_ids.is_empty() or unmade_cut == year_in_finland(now))
 }
 
 // ## Proofs

@@ -30,11 +30,11 @@ fn is_surveyor(saved: Forest, user_id: Str, rank: Int) -> Bool {
   rank >= Role.admin.rank() or (rank >= Role.surveyor.rank() and saved.surveyor_id == user_id)
 }
 
-// What someone has confirmed in making a change.
-pub data Confirmed {
-  broken: BrokenCuts = BrokenCuts {},  // the planned cuts that a survey may break
-  uncut_ids: List<Int> = [],           // the stands whose cuts for this year haven't been made
-  split_id: Int? = none,               // the stand that the surveyor splits in two
+// What a change's author has declared about it, which the forest alone can't show.
+pub data Declared {
+  broken: BrokenCuts = BrokenCuts {},  // the planned cuts that they confirm a survey may break
+  unmade_ids: List<Int> = [],  // the stands whose cuts for this year they confirm weren't made
+  split_id: Int? = none,  // the stand that they split in two
 }
 
 // One person's change to a forest. In `was`, any cut whose year has passed already counts as made.
@@ -44,7 +44,7 @@ pub data Change {
   user_id: Text,
   rank: Int,
   this_year: Year,
-  confirmed: Confirmed = Confirmed {},
+  declared: Declared = Declared {},
 }
 
 // The rules for a change to a forest. A broken one is logged by its `text`.
@@ -71,7 +71,7 @@ pub table Rule | text: Literal {
 }
 
 pub fn Change.keeps(self, rule: Rule) -> Bool {
-  claim if @is_allowed() and has_no_lapsed_move(@now, @confirmed.split_id) { result }
+  claim if @is_allowed() and has_no_lapsed_move(@now, @declared.split_id) { result }
 
   match rule {
     :records => @respects_records()
@@ -91,7 +91,7 @@ pub fn Change.keeps(self, rule: Rule) -> Bool {
     :sales => @sells_no_fresh_felling_away()
     :moves => @respects_moves()
     :answers => @answers_only_for_self()
-    :lapses => has_no_lapsed_move(@now, @confirmed.split_id)
+    :lapses => has_no_lapsed_move(@now, @declared.split_id)
     :splits => @splits_fairly()
   }
 }
@@ -115,7 +115,7 @@ pub spec fn Change.is_allowed(self) -> Bool {
     and (@leaves_moves_alone() or @is_fair_to_moves())
     and @splits_fairly()
     and (@is_split()
-      or if breaks_only(@confirmed.broken, @was.plan, @now.plan, @now.terms) returns is_kept {
+      or if breaks_only(@declared.broken, @was.plan, @now.plan, @now.terms) returns is_kept {
         is_kept
       })
     and (@is_split()
@@ -202,7 +202,7 @@ pub fn Change.reuses_no_stand_id(self) -> Bool {
 
 // A split breaks none, as harms.stet proves.
 pub fn Change.breaks_no_cut_unasked(self) -> Bool {
-  @is_split() or breaks_only(@confirmed.broken, @was.plan, @now.plan, @now.terms)
+  @is_split() or breaks_only(@declared.broken, @was.plan, @now.plan, @now.terms)
 }
 
 // A survey that adds nothing can't break a planned cut, so the slow search is skipped for it.
@@ -223,16 +223,16 @@ pub fn adds_nothing(was: Plan, now: Plan) -> Bool {
 
 // ## Splits
 
-pub fn Change.is_split(self) -> Bool { @confirmed.split_id is not none }
+pub fn Change.is_split(self) -> Bool { @declared.split_id is not none }
 
 pub fn Change.splits_fairly(self) -> Bool {
-  id = @confirmed.split_id else return true
+  id = @declared.split_id else return true
   is_divided(@was.plan, @now.plan, id, @now.last_stand_id)
 }
 
 // The stand that this one was before the change, or was a part of.
 pub fn Change.origin(self, id: Int) -> Int {
-  if @was.plan.stands.has(id) { id } else { @confirmed.split_id else id }
+  if @was.plan.stands.has(id) { id } else { @declared.split_id else id }
 }
 
 fn Change.earlier(self, id: Int) -> Stand? { @was.plan.stands.get(@origin(id)) }
@@ -287,7 +287,7 @@ pub fn Change.keeps_this_years_cuts(self) -> Bool {
     @earlier(id)?.planned != @this_year
       or stand.planned == @this_year
       or (stand.felled else 0) >= @this_year
-      or @confirmed.uncut_ids.has(id)
+      or @declared.unmade_ids.has(id)
       or (@was.plan.stands.get(id)?.cut_to_come() == @this_year and @is_moved_jointly(id))
   })
 }
@@ -299,7 +299,7 @@ pub fn Change.sells_no_fresh_felling_away(self) -> Bool {
     earlier.owner_id == stand.owner_id
       or earlier.felled != @this_year
       or (stand.felled else 0) >= @this_year
-      or @confirmed.uncut_ids.has(id)
+      or @declared.unmade_ids.has(id)
   })
 }
 
@@ -355,7 +355,7 @@ pub fn Change.respects_moves(self) -> Bool {
     and @was.moves.all((id, move) => {
       @now.moves.has(id)
         or has_stand_in(move, @user_id)
-        or not outlasts(move, @now.plan, @confirmed.split_id)
+        or not outlasts(move, @now.plan, @declared.split_id)
     })
 }
 
@@ -382,7 +382,7 @@ pub fn Change.saves(self, move: JointMove) -> Bool {
 
 pub fn Change.may_agree_to(self, move: JointMove) -> Bool {
   has_stand_in(move, @user_id) and move.shifts.all((id, shift) => {
-    shift.owner_id != @user_id or shift.from != @this_year or @confirmed.uncut_ids.has(id)
+    shift.owner_id != @user_id or shift.from != @this_year or @declared.unmade_ids.has(id)
   })
 }
 
@@ -459,7 +459,7 @@ fn Change.has_consent(self, owner_id: Str, terms: Terms) -> Bool {
 pub proof fn lapsing_is_allowed(change: Change, kept: Forest) {
   require change.is_allowed()
   require identical(kept, Forest { ..change.now, moves: kept.moves })
-  require kept.has_moves_that_stand(change.now, change.confirmed.split_id)
+  require kept.has_moves_that_stand(change.now, change.declared.split_id)
   claim Change { ..change, now: kept }.is_allowed()
 
   prove change.respects_moves() and change.answers_only_for_self()

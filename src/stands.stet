@@ -12,7 +12,7 @@ import ./access
 import ./entries
 import ./forest { Forest }
 import ./rules
-import ./rules { Confirmed }
+import ./rules { Declared }
 import ./state { Author, State, change_by, follows_rules, is_logged_as, is_one_logged_edit }
 import ./this_years_cut { UnmadeCuts }
 
@@ -35,8 +35,8 @@ export mutation add(
 
   claim if succeeds { follows_rules(old db, db, Author.of(tx)) }
   claim if succeeds { is_one_logged_edit(old db, db, id, Author.of(tx)) }
-  claim before State.save_confirmed(_, _, _, _, _, given) {
-    confirmed.covers(given.broken) and given.uncut_ids.is_empty() and given.split_id is none
+  claim before State.save_declared(_, _, _, _, _, given) {
+    confirmed.covers(given.broken) and given.unmade_ids.is_empty() and given.split_id is none
   }
 
   var saved = access.forest_to_change(db, tx, id, :survey)
@@ -45,7 +45,7 @@ export mutation add(
   stand_id = saved.last_stand_id
   (broken, _) = record(edit saved, tx, stand_id, details, confirmed, none)
   entry = entries.recorded_stand(db, saved.plan, details, broken)
-  db.save_confirmed(edit tx, id, saved, entry, Confirmed { broken })
+  db.save_declared(edit tx, id, saved, entry, Declared { broken })
   stand_id
 }
 
@@ -61,10 +61,10 @@ export mutation correct(
 ) -> Survey {
   claim if succeeds { follows_rules(old db, db, Author.of(tx)) }
   claim if succeeds { is_logged_as(old db, db, id, tx.user_id) }
-  claim before State.save_confirmed(_, at, _, _, _, given) {
+  claim before State.save_declared(_, at, _, _, _, given) {
     confirmed.covers(given.broken)
       and given.split_id is none
-      and given.uncut_ids.all(it => it == stand_id and unmade_cut == year_in_finland(at.now))
+      and given.unmade_ids.all(it => it == stand_id and unmade_cut == year_in_finland(at.now))
   }
 
   var saved = access.forest_to_change(db, tx, id, :survey)
@@ -74,7 +74,7 @@ export mutation correct(
   planned = saved.plan.stands.get(stand_id)?.cut_to_come()
   (broken, unmade) = record(edit saved, tx, stand_id, typed, confirmed, unmade_cut)
   entry = entries.corrected_stand(db, saved.plan, was, typed, planned, broken, unmade)
-  db.save_confirmed(edit tx, id, saved, entry, Confirmed { broken, uncut_ids: unmade.stand_ids })
+  db.save_declared(edit tx, id, saved, entry, Declared { broken, unmade_ids: unmade.stand_ids })
   survey_of(saved, stand_id)
 }
 
@@ -101,10 +101,10 @@ export mutation split(
       and splitting.is_recorded(was.plan, now.plan, stand_id, result, part, sides)
   }
 
-  claim before State.save_confirmed(_, at, _, divided, _, given) {
+  claim before State.save_declared(_, at, _, divided, _, given) {
     given.split_id == stand_id
       and given.broken.is_empty()
-      and given.uncut_ids.all(
+      and given.unmade_ids.all(
         it => it == divided.last_stand_id and unmade_cut == year_in_finland(at.now)
       )
   }
@@ -119,8 +119,8 @@ export mutation split(
   unmade = divide(edit saved, tx, stand_id, part, sides, unmade_cut)
   part_id = saved.last_stand_id
   entry = entries.split_stand(db, saved.plan, whole.stand, stand_id, part_id, unmade)
-  confirmed = Confirmed { uncut_ids: unmade.stand_ids, split_id: stand_id }
-  db.save_confirmed(edit tx, id, saved, entry, confirmed)
+  declared = Declared { unmade_ids: unmade.stand_ids, split_id: stand_id }
+  db.save_declared(edit tx, id, saved, entry, declared)
   part_id
 }
 
@@ -179,8 +179,8 @@ fn record(
   claim if succeeds
       and (old saved).plan.stands.has(stand_id)
       and access.standing(old saved, tx.user_id, tx.role).is_surveyor {
-    confirmed_here = Confirmed { broken: result.0, uncut_ids: result.1.stand_ids }
-    change_by(tx, old saved, saved, confirmed_here).is_allowed()
+    declared = Declared { broken: result.0, unmade_ids: result.1.stand_ids }
+    change_by(tx, old saved, saved, declared).is_allowed()
   }
 
   check_survey(saved, stand_id, details, year_in_finland(tx.now))
@@ -212,8 +212,8 @@ fn divide(
   }
 
   claim if succeeds and access.standing(old saved, tx.user_id, tx.role).is_surveyor {
-    confirmed_here = Confirmed { uncut_ids: result.stand_ids, split_id: stand_id }
-    change_by(tx, old saved, saved, confirmed_here).is_allowed()
+    declared = Declared { unmade_ids: result.stand_ids, split_id: stand_id }
+    change_by(tx, old saved, saved, declared).is_allowed()
   }
 
   (whole, part_id) = (saved.stand(stand_id), saved.last_stand_id + 1)

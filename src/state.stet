@@ -10,7 +10,7 @@ import ./entries
 import ./forest { Forest }
 import ./roles { Role }
 import ./rules
-import ./rules { Confirmed, Rule }
+import ./rules { Declared, Rule }
 
 // A form shows the message that follows each `where`.
 pub type UserName = Text
@@ -19,9 +19,9 @@ pub type UserName = Text
 // A note is in its author's own words. Any other text follows their name, as in "planned stand 4".
 pub data Entry { at: Moment, author_id: Text, text: Text, is_note: Bool }
 
-// What was confirmed in the latest change to a forest that could confirm anything, and how many of
+// What was declared in the latest change to a forest that could declare anything, and how many of
 // those it has had.
-data Confirmation { count: Int, confirmed: Confirmed }
+data Declaration { count: Int, declared: Declared }
 
 pub type State {
   // By user id. Two people can share a name, so it takes `account.address_of` to tell them apart.
@@ -35,9 +35,9 @@ pub type State {
   pub logbook: store.Table<(Text, Text), Private<Entry>, store.InMemory, LogbookIndexes> =
     store.Table(),
 
-  // By the forest's id. The rules can't see a request, so they read what its sender has confirmed
+  // By the forest's id. The rules can't see a request, so they read what its sender has declared
   // from here. It only counts in the change that wrote it.
-  confirmations: store.Table<Text, Confirmation, store.Unsaved> = store.Table(),
+  declarations: store.Table<Text, Declaration, store.Unsaved> = store.Table(),
 }
 
 pub State is store.Tables
@@ -46,36 +46,36 @@ pub State is store.Tables
 // joint move whose stands are no longer as they were. Each caller proves the rules here, where
 // little else is in view, and `State.rules` then only has to use that.
 pub fn State.save_forest(edit self, edit tx: saved_state.Tx, id: Str, saved: Forest, text: Str) {
-  proved require @may_save(Author.of(tx), id, saved, Confirmed {})
+  proved require @may_save(Author.of(tx), id, saved, Declared {})
   claim follows_rules(old self, self, Author.of(tx))
   claim @has_saved(id, saved, none)
   claim is_logged_as(old self, self, id, tx.user_id)
 
   kept = saved.without_lapsed_moves()
-  proof may_save_without_lapsed(self, Author.of(tx), id, saved, kept, Confirmed {})
+  proof may_save_without_lapsed(self, Author.of(tx), id, saved, kept, Declared {})
   @put_forest(edit tx, id, kept, entries.with_lapses(self, text, saved, kept))
 }
 
-// For a change that may break or drop just the cuts in `confirmed`, or split the stand that it
+// For a change that may break or drop just the cuts in `declared`, or split the stand that it
 // names. main.stet lists who may call it.
-pub fn State.save_confirmed(
+pub fn State.save_declared(
   edit self,
   edit tx: saved_state.Tx,
   id: Str,
   saved: Forest,
   text: Str,
-  confirmed: Confirmed,
+  declared: Declared,
 ) {
-  proved require @may_save(Author.of(tx), id, saved, confirmed)
+  proved require @may_save(Author.of(tx), id, saved, declared)
   claim follows_rules(old self, self, Author.of(tx))
-  claim @has_saved(id, saved, confirmed.split_id)
+  claim @has_saved(id, saved, declared.split_id)
   claim @logbook.count_under(id) > (old @logbook).count_under(id)
   claim is_logged_as(old self, self, id, tx.user_id)
 
-  kept = saved.without_lapsed_moves(confirmed.split_id)
-  proof may_save_without_lapsed(self, Author.of(tx), id, saved, kept, confirmed)
-  count = (@confirmations.get(id)?.count else 0) + 1
-  @confirmations.put(id, Confirmation { count, confirmed })
+  kept = saved.without_lapsed_moves(declared.split_id)
+  proof may_save_without_lapsed(self, Author.of(tx), id, saved, kept, declared)
+  count = (@declarations.get(id)?.count else 0) + 1
+  @declarations.put(id, Declaration { count, declared })
   @put_forest(edit tx, id, kept, entries.with_lapses(self, text, saved, kept))
 }
 
@@ -138,7 +138,7 @@ pub State is saved_state.Stored {
   // This runs after every change, whichever mutation, job or sign-up made it. If a rule is broken,
   // nothing is saved. rules.stet spells out those about a forest.
   fn rules(before: State, after: State, edit tx: saved_state.Tx) {
-    State { names, forests, logbook, confirmations: _ } = after
+    State { names, forests, logbook, declarations: _ } = after
 
     may_name = names.all_changes(before.names, (member_id, _, _) => {
       if member_id == tx.user_id { return true }
@@ -226,8 +226,8 @@ fn all_edits_keep(before: State, after: State, author: Author, rule: Rule) -> Bo
 
   after.forests.all_changes(before.forests, (id, old_row, new_row) => {
     (some(stored), some(now)) = (opened(old_row), opened(new_row)) else return true
-    confirmed = newly_confirmed(before.confirmations.get(id), after.confirmations.get(id))
-    change_to(stored, now, author, confirmed).keeps(rule)
+    declared = newly_declared(before.declarations.get(id), after.declarations.get(id))
+    change_to(stored, now, author, declared).keeps(rule)
   })
 }
 
@@ -239,34 +239,29 @@ fn is_within_daily_limit(before: State, after: State) -> Bool {
   })
 }
 
-fn newly_confirmed(before: Confirmation?, after: Confirmation?) -> Confirmed {
+fn newly_declared(before: Declaration?, after: Declaration?) -> Declared {
   if after is some(latest) and latest.count != before?.count {
-    latest.confirmed
+    latest.declared
   } else {
-    Confirmed {}
+    Declared {}
   }
 }
 
-fn change_to(stored: Forest, now: Forest, author: Author, confirmed: Confirmed) -> rules.Change {
+fn change_to(stored: Forest, now: Forest, author: Author, declared: Declared) -> rules.Change {
   Author { user_id, rank, at } = author
   this_year = year_in_finland(at)
-  rules.Change { was: stored.as_of(this_year), now, user_id, rank, this_year, confirmed }
+  rules.Change { was: stored.as_of(this_year), now, user_id, rank, this_year, declared }
 }
 
 // For a mutation's proofs.
-pub fn change_by(
-  tx: saved_state.Tx,
-  was: Forest,
-  now: Forest,
-  confirmed: Confirmed,
-) -> rules.Change {
+pub fn change_by(tx: saved_state.Tx, was: Forest, now: Forest, declared: Declared) -> rules.Change {
   rules.Change {
     was,
     now,
     user_id: tx.user_id,
     rank: tx.role,
     this_year: year_in_finland(tx.now),
-    confirmed,
+    declared,
   }
 }
 
@@ -284,10 +279,10 @@ pub spec fn follows_rules(before: State, after: State, author: Author) -> Bool {
   opaque
   every id: Text {
     if after.stored(id) is some(now) {
-      confirmed = newly_confirmed(before.confirmations.row(id), after.confirmations.row(id))
+      declared = newly_declared(before.declarations.row(id), after.declarations.row(id))
       identical(after.forests.row(id), before.forests.row(id))
-        or (before.may_save(author, id, now, confirmed)
-          and rules.has_no_lapsed_move(now, confirmed.split_id))
+        or (before.may_save(author, id, now, declared)
+          and rules.has_no_lapsed_move(now, declared.split_id))
     }
   }
 }
@@ -319,8 +314,8 @@ pub spec fn is_one_logged_edit(before: State, after: State, id: Str, author: Aut
     }
 }
 
-spec fn State.may_save(self, author: Author, id: Str, now: Forest, confirmed: Confirmed) -> Bool {
-  if @stored(id) is some(stored) and change_to(stored, now, author, confirmed) returns change {
+spec fn State.may_save(self, author: Author, id: Str, now: Forest, declared: Declared) -> Bool {
+  if @stored(id) is some(stored) and change_to(stored, now, author, declared) returns change {
     change.is_allowed()
   }
 }
@@ -331,15 +326,15 @@ proof fn may_save_without_lapsed(
   id: Str,
   saved: Forest,
   kept: Forest,
-  confirmed: Confirmed,
+  declared: Declared,
 ) {
-  require db.may_save(author, id, saved, confirmed)
+  require db.may_save(author, id, saved, declared)
   require identical(kept, Forest { ..saved, moves: kept.moves })
-    and kept.has_moves_that_stand(saved, confirmed.split_id)
-  claim db.may_save(author, id, kept, confirmed)
-    and rules.has_no_lapsed_move(kept, confirmed.split_id)
+    and kept.has_moves_that_stand(saved, declared.split_id)
+  claim db.may_save(author, id, kept, declared)
+    and rules.has_no_lapsed_move(kept, declared.split_id)
 
-  if db.stored(id) is some(stored) and change_to(stored, saved, author, confirmed) returns change {
+  if db.stored(id) is some(stored) and change_to(stored, saved, author, declared) returns change {
     rules.lapsing_is_allowed(change, kept)
   }
 }

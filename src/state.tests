@@ -81,13 +81,13 @@ fn stopped_by(user_id: Str, make_edit: fn(edit Forest)) -> Text? {
 }
 
 fn stopped_in(stored: Forest, user_id: Str, make_edit: fn(edit Forest)) -> Text? {
-  stopped_confirming(stored, user_id, Confirmed {}, make_edit)
+  stopped_declaring(stored, user_id, Declared {}, make_edit)
 }
 
-fn stopped_confirming(
+fn stopped_declaring(
   stored: Forest,
   user_id: Str,
-  confirmed: Confirmed,
+  declared: Declared,
   make_edit: fn(edit Forest),
 ) -> Text? {
   var before = State {}, edited = stored.as_of(2027)
@@ -103,7 +103,7 @@ fn stopped_confirming(
     before,
     user_id,
     role,
-    (db, tx) => db.save_confirmed(edit tx, "f", edited, "edited it", confirmed),
+    (db, tx) => db.save_declared(edit tx, "f", edited, "edited it", declared),
   )
 }
 
@@ -152,27 +152,27 @@ test "a survey only breaks a planned cut once it's confirmed" {
 }
 
 test "a confirmation is for one change to one forest, and for the cuts that it names" {
-  over = Confirmed { broken: BrokenCuts { over: [1] } }
-  expect stopped_despite("f", Confirmation { count: 2, confirmed: over }) is none
-  expect stopped_despite("f", Confirmation { count: 1, confirmed: over }) == only_if_confirmed
-  expect stopped_despite("another", Confirmation { count: 2, confirmed: over }) == only_if_confirmed
+  over = Declared { broken: BrokenCuts { over: [1] } }
+  expect stopped_despite("f", Declaration { count: 2, declared: over }) is none
+  expect stopped_despite("f", Declaration { count: 1, declared: over }) == only_if_confirmed
+  expect stopped_despite("another", Declaration { count: 2, declared: over }) == only_if_confirmed
   cuts = each(BrokenCuts {}, BrokenCuts { over: [2] }, BrokenCuts { too_soon: [1] })
-  expect stopped_despite("f", Confirmation { count: 2, confirmed: Confirmed { broken: cuts } })
+  expect stopped_despite("f", Declaration { count: 2, declared: Declared { broken: cuts } })
     == only_if_confirmed
 }
 
 // Puts stand 1 over the limit, in the change that gives the forest `id` this confirmation.
-fn stopped_despite(id: Str, given: Confirmation) -> Text? {
+fn stopped_despite(id: Str, given: Declaration) -> Text? {
   var before = State {}, edited = sample_forest().as_of(2027)
   before.forests.put("f", Private("f", sample_forest()))
-  before.confirmations.put("f", Confirmation {
+  before.declarations.put("f", Declaration {
     count: 1,
-    confirmed: Confirmed { broken: BrokenCuts { over: [1] } },
+    declared: Declared { broken: BrokenCuts { over: [1] } },
   })
 
   edited.plan.stands[1].area = 4.01
   broken_rule(before, "sanna", :surveyor, (db, tx) => {
-    db.confirmations.put(id, given)
+    db.declarations.put(id, given)
     db.save_forest(edit tx, "f", edited, "edited it")
   })
 }
@@ -316,9 +316,9 @@ test "this year's cut is only dropped once it's recorded as made, or confirmed a
   var stored = due_forest()
   stored.plan.stands[1].felled = each(none, some(2000))
   dropped = Stand { ..stored.plan.stands[1], owner_id, planned }
-  confirmed = Confirmed { uncut_ids: each(List<Int>(), [1], [3], [3, 1]) }
-  stopped = stopped_confirming(stored, user_id, confirmed, it => it.plan.stands[1] = dropped)
-  expect stopped == (if confirmed.uncut_ids.has(1) { none } else { some(Text(Rule.due.text)) })
+  declared = Declared { unmade_ids: each(List<Int>(), [1], [3], [3, 1]) }
+  stopped = stopped_declaring(stored, user_id, declared, it => it.plan.stands[1] = dropped)
+  expect stopped == (if declared.unmade_ids.has(1) { none } else { some(Text(Rule.due.text)) })
 }
 
 test "this year's cut can go once it's recorded as made, or with its stand" {
@@ -334,10 +334,10 @@ test "a sale only takes away this year's felling once it's confirmed as not made
   was = stored.plan.stands[1]
   (owner_id, planned) = each(("aino", was.planned), ("eero", none))
   now = Stand { ..was, owner_id, planned, felled: each(none, some(Year(2020)), was.felled) }
-  confirmed = Confirmed { uncut_ids: each(List<Int>(), [1], [3]) }
+  declared = Declared { unmade_ids: each(List<Int>(), [1], [3]) }
   is_unasked =
-    owner_id == "eero" and was.felled == 2027 and now.felled != 2027 and confirmed.uncut_ids != [1]
-  expect stopped_confirming(stored, "sanna", confirmed, it => it.plan.stands[1] = now)
+    owner_id == "eero" and was.felled == 2027 and now.felled != 2027 and declared.unmade_ids != [1]
+  expect stopped_declaring(stored, "sanna", declared, it => it.plan.stands[1] = now)
     == (if is_unasked { some(Text(Rule.sales.text)) } else { none })
 }
 
@@ -405,9 +405,9 @@ test "an owner only agrees to a joint move for themselves, and confirms their cu
   expect stopped_in(was, "aino", it => it.moves[1].agreed_ids = ["aino"]) == rule
 
   due = with_eeros_move(due_forest())
-  confirmed = Confirmed { uncut_ids: [each(1, 3)] }
-  stopped = stopped_confirming(due, "aino", confirmed, it => it.moves[1].agreed_ids.push("aino"))
-  expect stopped == (if confirmed.uncut_ids == [1] { none } else { some(Text(rule)) })
+  declared = Declared { unmade_ids: [each(1, 3)] }
+  stopped = stopped_declaring(due, "aino", declared, it => it.moves[1].agreed_ids.push("aino"))
+  expect stopped == (if declared.unmade_ids == [1] { none } else { some(Text(rule)) })
 }
 
 fn save_move(edit saved: Forest, move: JointMove) {
@@ -438,9 +438,9 @@ test "another owner's year is only saved by the last agreement to a move, with a
 
 test "the last owner to agree has to confirm her cut for this year too" {
   due = with_eeros_move(due_forest())
-  confirmed = Confirmed { uncut_ids: [each(1, 3)] }
-  stopped = stopped_confirming(due, "aino", confirmed, it => save_move(edit it, due.moves[1]))
-  expect (stopped is none) == (confirmed.uncut_ids == [1])
+  declared = Declared { unmade_ids: [each(1, 3)] }
+  stopped = stopped_declaring(due, "aino", declared, it => save_move(edit it, due.moves[1]))
+  expect (stopped is none) == (declared.unmade_ids == [1])
 }
 
 test "a move of a stand whose cut was made doesn't let its record go too, unasked" {
@@ -464,7 +464,7 @@ test "a joint move lapses when one of its stands changes, even if a save would k
     == Rule.lapses.text
 }
 
-const split_of_1 = Confirmed { split_id: 1 }
+const split_of_1 = Declared { split_id: 1 }
 
 // Splits 1 ha off Aino's stand 1, as stand 4. Only that part then touches stand 2.
 fn split(edit saved: Forest, owner_id: Str = "aino") {
@@ -475,7 +475,7 @@ fn split(edit saved: Forest, owner_id: Str = "aino") {
 
 // Returns the rule that stops that split, if Sanna makes this edit along with it.
 fn stopped_with_split(make_edit: fn(edit Plan)) -> Text? {
-  stopped_confirming(sample_forest(), "sanna", split_of_1, it => {
+  stopped_declaring(sample_forest(), "sanna", split_of_1, it => {
     split(edit it)
     make_edit(edit it.plan)
   })
@@ -483,8 +483,8 @@ fn stopped_with_split(make_edit: fn(edit Plan)) -> Text? {
 
 test "a new stand only has a year as a part that the surveyor splits off for the same owner" {
   was = sample_forest()
-  expect stopped_confirming(was, each("sanna", "admin"), split_of_1, it => split(edit it)) is none
-  expect stopped_confirming(was, "aino", split_of_1, it => split(edit it)) == Rule.records.text
+  expect stopped_declaring(was, each("sanna", "admin"), split_of_1, it => split(edit it)) is none
+  expect stopped_declaring(was, "aino", split_of_1, it => split(edit it)) == Rule.records.text
   expect stopped_in(was, "sanna", it => split(edit it)) == Rule.years.text
   expect stopped_with_split(it => it.stands[4].owner_id = "eero") == Rule.years.text
   expect stopped_with_split(it => it.stands[4].planned = each(none, some(Year(2031))))
@@ -508,18 +508,14 @@ test "a split shares out a stand's area and neighbors, and changes nothing else 
     expect stopped_with_split(it => it.borders.add(border)) == rule
   }
 
-  expect stopped_confirming(
-    sample_forest(),
-    "sanna",
-    split_of_1,
-    it => it.plan.stands[1].area = 9.0,
-  ) == rule
+  expect stopped_declaring(sample_forest(), "sanna", split_of_1, it => it.plan.stands[1].area = 9.0)
+    == rule
 }
 
 test "a part only loses this year's cut once that's confirmed as not made" {
-  confirmed = Confirmed { ..split_of_1, uncut_ids: each(List<Int>(), [1], [4]) }
-  stopped = stopped_confirming(due_forest(), "sanna", confirmed, it => split(edit it, "eero"))
-  expect stopped == (if confirmed.uncut_ids == [4] { none } else { some(Text(Rule.due.text)) })
+  declared = Declared { ..split_of_1, unmade_ids: each(List<Int>(), [1], [4]) }
+  stopped = stopped_declaring(due_forest(), "sanna", declared, it => split(edit it, "eero"))
+  expect stopped == (if declared.unmade_ids == [4] { none } else { some(Text(Rule.due.text)) })
 }
 
 test "a joint move lapses when one of its stands is split, even if a save would keep it" {
@@ -528,7 +524,7 @@ test "a joint move lapses when one of its stands is split, even if a save would 
   split(edit edited)
   is_kept = each(false, true)
   broken = broken_rule(before, "sanna", :surveyor, (db, tx) => {
-    db.save_confirmed(edit tx, "f", edited, "split it", split_of_1)
+    db.save_declared(edit tx, "f", edited, "split it", split_of_1)
     if is_kept { db.forests.put("f", Private("f", edited)) }
   })
 

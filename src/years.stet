@@ -11,7 +11,7 @@ import ./access
 import ./entries
 import ./forest { Forest }
 import ./forests
-import ./rules { Change, Confirmed }
+import ./rules { Change, Declared }
 import ./state { Author, State, change_by, follows_rules, is_logged_as }
 import ./this_years_cut
 
@@ -37,7 +37,7 @@ export mutation choose(
         and (year == this_year or unmade_cut == this_year or not seen.value.is_due(this_year)))
   }
 
-  claim before State.save_confirmed(_, at, _, _, _, given) {
+  claim before State.save_declared(_, at, _, _, _, given) {
     is_owners_word(given, stand_id, unmade_cut, at.now)
   }
 
@@ -47,11 +47,11 @@ export mutation choose(
   check_year(db, saved, year_in_finland(tx.now), stand_id, year)
   chosen = Stand { ..stand, planned: year }
   unmade = this_years_cut.check_stand(stand_id, stand, chosen, year_in_finland(tx.now), unmade_cut)
-  confirmed = Confirmed { uncut_ids: unmade.stand_ids }
+  declared = Declared { unmade_ids: unmade.stand_ids }
   spec was = saved
   saved.set_year(stand_id, year)
-  proof choosing_is_allowed(change_by(tx, was, saved, confirmed), stand_id, year)
-  db.save_confirmed(edit tx, id, saved, entries.chose_year(stand, year, unmade), confirmed)
+  proof choosing_is_allowed(change_by(tx, was, saved, declared), stand_id, year)
+  db.save_declared(edit tx, id, saved, entries.chose_year(stand, year, unmade), declared)
 }
 
 // The rules would all hold if every year were refused, so this claims just when one is accepted.
@@ -87,7 +87,7 @@ export mutation withdraw(
         and (unmade_cut == this_year or not seen.value.is_due(this_year)))
   }
 
-  claim before State.save_confirmed(_, at, _, _, _, given) {
+  claim before State.save_declared(_, at, _, _, _, given) {
     is_owners_word(given, stand_id, unmade_cut, at.now)
   }
 
@@ -97,9 +97,9 @@ export mutation withdraw(
   year = stand.cut_to_come() else fail calls.invalid("This stand has no year to withdraw.")
   cleared = Stand { ..stand, planned: none }
   unmade = this_years_cut.check_stand(stand_id, stand, cleared, year_in_finland(tx.now), unmade_cut)
-  confirmed = Confirmed { uncut_ids: unmade.stand_ids }
+  declared = Declared { unmade_ids: unmade.stand_ids }
   saved.set_year(stand_id, none)
-  db.save_confirmed(edit tx, id, saved, entries.withdrew_year(stand, year, unmade), confirmed)
+  db.save_declared(edit tx, id, saved, entries.withdrew_year(stand, year, unmade), declared)
 }
 
 // This leaves the stand just as if the surveyor had recorded the felling.
@@ -131,10 +131,10 @@ export mutation mark_made(edit db: State, edit tx: Tx, id: Text, stand_id: Int, 
 
 // An owner confirms no broken cut, and only calls their cut unmade if they've said so of this
 // year's.
-spec fn is_owners_word(given: Confirmed, stand_id: Int, unmade_cut: Year?, now: Moment) -> Bool {
+spec fn is_owners_word(given: Declared, stand_id: Int, unmade_cut: Year?, now: Moment) -> Bool {
   given.broken.is_empty()
     and given.split_id is none
-    and given.uncut_ids.all(it => it == stand_id and unmade_cut == year_in_finland(now))
+    and given.unmade_ids.all(it => it == stand_id and unmade_cut == year_in_finland(now))
 }
 
 // For the claims above: the forest as it is this year, if the caller is in it, owns that stand and
@@ -159,7 +159,7 @@ proof fn choosing_is_allowed(change: Change, id: Int, year: Year) {
   require was.terms is some(terms) and limit.fits(was.plan, terms, this_year, id, year)
   require was.plan.stands.get(id) is some(stand)
     and stand.owner_id == change.user_id
-    and (year == this_year or not stand.is_due(this_year) or change.confirmed.uncut_ids.has(id))
+    and (year == this_year or not stand.is_due(this_year) or change.declared.unmade_ids.has(id))
 
   claim change.is_allowed()
 
