@@ -140,8 +140,7 @@ spec fn is_owners_word(given: Declared, stand_id: Int, unmade_cut: Year?, now: M
 // For the claims above: the forest as it is this year, if the caller is in it, owns that stand and
 // has seen it as it is.
 fn own_forest(db: State, tx: Tx, id: Str, stand_id: Int, seen: Stand) -> Forest? {
-  found = try access.visible_forest(db, tx.user_id, tx.role, id)
-  current = found.as_of(year_in_finland(tx.now))
+  current = try access.as_found(db, tx, id)
   if current.plan.stands.get(stand_id) == seen and seen.owner_id == tx.user_id {
     current
   } else {
