@@ -53,7 +53,7 @@ export mutation propose(
   var saved = access.forest_to_change(db, tx, id, :propose_move(shifts.keys()))
   this_year = year_in_finland(tx.now)
   move = JointMove { proposer_id: tx.user_id, proposed_in: this_year, shifts }
-  check_areas(saved, shifts, areas)
+  check_stands(saved, shifts, areas)
   check_proposal(saved, move)
   check_fit(db, saved, this_year, shifts)
   unmade = this_years_cut.check_move(saved.plan, move.shifts, tx.user_id, this_year, unmade_cut)
@@ -142,15 +142,40 @@ fn open_move(saved: Forest, move_id: Int) -> JointMove {
     else fail calls.not_found("That joint move has lapsed, or has already been settled.")
 }
 
-fn check_proposal(saved: Forest, move: JointMove) {
-  if not (2 <= move.shifts.size <= max_moved_stands) {
+// A proposal has 2 to 10 stands, each as its proposer saw it. The areas come first, since they may
+// have a stand that was removed, and that would be why there are too few.
+fn check_stands(saved: Forest, shifts: Shifts, areas: Areas) {
+  claim if succeeds { has_areas(saved, shifts, areas) }
+
+  is_same_ground = shifts.all((id, _) => areas.has(id))
+    and areas.all((id, area) => saved.plan.stands.get(id)?.area == area)
+  if not is_same_ground {
+    // The page knows this refusal by its code, and then goes by the areas as they now are.
+    message = "{changed_meanwhile} {new_areas(saved, shifts, areas)}Look again."
+    fail calls.invalid(message).with_code("stand_changed")
+  }
+
+  if not (2 <= shifts.size <= max_moved_stands) {
     fail calls.invalid("A joint move has 2 to {max_moved_stands} stands.")
   }
 
-  if not joint.are_current(saved.plan, move.shifts) {
+  if not joint.are_current(saved.plan, shifts) {
     fail calls.invalid("{changed_meanwhile} Look again.")
   }
+}
 
+// A sentence for each stand whose area isn't the one that was seen, with a space after it.
+fn new_areas(saved: Forest, shifts: Shifts, areas: Areas) -> Text {
+  sentences = shifts.keys().filter_map(id => {
+    (was, stand) = (try areas.get(id), try saved.plan.stands.get(id))
+    if stand.area == was { return none }
+    "Stand {stand.number} was {wording.hectares(was)}, and is now {wording.hectares(stand.area)}. "
+  })
+
+  sentences.join("")
+}
+
+fn check_proposal(saved: Forest, move: JointMove) {
   for id, shift in move.shifts {
     if shift.from == shift.to {
       fail calls.invalid("Stand {saved.stand(id).number} is already planned for {shift.to}.")
@@ -163,23 +188,6 @@ fn check_proposal(saved: Forest, move: JointMove) {
       "You already have {max_open_proposals} joint moves open in this forest. Withdraw one first."
     )
   }
-}
-
-// `areas` may have a stand that the proposer's form has lost, since it was removed.
-fn check_areas(saved: Forest, shifts: Shifts, areas: Areas) {
-  claim if succeeds { has_areas(saved, shifts, areas) }
-
-  is_unchanged = shifts.all((id, _) => areas.has(id))
-    and areas.all((id, area) => saved.plan.stands.get(id)?.area == area)
-  if is_unchanged { return }
-  resized = shifts.keys().filter_map(id => {
-    (was, stand) = (try areas.get(id), try saved.plan.stands.get(id))
-    if stand.area == was { return none }
-    "Stand {stand.number} was {wording.hectares(was)}, and is now {wording.hectares(stand.area)}. "
-  })
-
-  message = "{changed_meanwhile} {resized.join("")}Look again."
-  fail calls.invalid(message).with_code("stand_changed")
 }
 
 fn check_fit(db: State, saved: Forest, this_year: Year, shifts: Shifts) {

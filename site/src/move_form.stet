@@ -2,7 +2,7 @@
 import router
 import widgets/combobox { MultiSelect, Option }
 import widgets/toasts
-import ../../share/joint { Areas, Shift, Shifts, max_moved_stands }
+import ../../share/joint { Shift, Shifts, max_moved_stands }
 import ../../share/plan { Plan, Stand, Year, years_ahead }
 import ../../share/shown_forest { ShownForest }
 import ../../share/wording
@@ -10,6 +10,7 @@ import ../../src/moves
 import ./forest_frame { OwnerName }
 import ./made_cut { MoveQuestions }
 import ./move_card
+import ./seen_areas
 
 // The stands of a move that's being put together, by id, each with its new year once it has one.
 pub type Wishes = Map<Int, Year?>
@@ -27,23 +28,10 @@ pub view MoveForm(forest: ShownForest, edit wishes: Wishes, on.show: Int, on.clo
   live missing = what_is_missing(forest, @ids, @shifts, @search)
   live why_not = if @missing is none { move_card.misfit(forest, @shifts) } else { none }
   live others = @shifts.keys().filter(id => @shifts[id].owner_id != forest.my_id)
+  live seen = seen_areas.remember(forest.plan, @ids)
 
   // The move that the user is being asked about, as it was when they pressed the button.
   var asked: Shifts? = none
-
-  // The form follows the plan, but the server is sent each stand's area from when it came into the
-  // move. One that has been split or removed since is then refused, until the user has been told.
-  var areas: Areas = Map()
-  var times_told = 0
-
-  task note_areas {
-    restart on @ids, @times_told
-
-    @areas.retain((id, _) => @ids.has(id) or not forest.plan.stands.has(id))
-    for id in @ids {
-      if not @areas.has(id) { @areas[id] = forest.plan.stands[id].area }
-    }
-  }
 
   fn set_year(id: Int, year: Year?) {
     @wishes[id] = year
@@ -52,8 +40,8 @@ pub view MoveForm(forest: ShownForest, edit wishes: Wishes, on.show: Int, on.clo
 
   fn propose(sent: Shifts, unmade_cut: Year? = none) {
     @asked = none
-    id = await Server.moves.propose(forest.id, sent, @areas, unmade_cut) catch error {
-      if error.code == "stand_changed" { (@areas, @times_told) = (Map(), @times_told + 1) }
+    id = await Server.moves.propose(forest.id, sent, @seen.areas, unmade_cut) catch error {
+      if error.code == "stand_changed" { @seen.forget() }
       if error.code != "cut_may_be_made" { fail error }
       @asked = sent
       return
