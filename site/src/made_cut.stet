@@ -6,6 +6,7 @@ import ../../share/joint { Shifts }
 import ../../share/plan { Stand, Year }
 import ../../share/shown_forest { ShownForest }
 import ../../src/years
+import ./endings
 
 const is_final = "Once it's marked as made, only the surveyor can undo that."
 
@@ -58,12 +59,12 @@ pub view QuestionDialog(stand: Stand, question: Question, on.answer: Bool, on.cl
 
 // Asks about each of the user's cuts that a joint move would take from this year. `on.confirm` is
 // given that year if none has been made. One that has is marked, and that ends the questions.
-// `on.lapse` is then given the ids of the moves that the mark has ended.
+// `watch` is told of the open moves that this makes lapse.
 pub view MoveQuestions(
   forest: ShownForest,
   shifts: Shifts,
+  watch: endings.watch<Int>? = none,
   on.confirm: Year,
-  on.lapse: List<Int>,
   on.close,
 ) {
   // This year is the earliest that a cut can have, and may have begun while the page was open.
@@ -74,43 +75,42 @@ pub view MoveQuestions(
   live ids = forest.plan.in_order(joint.due_cuts(shifts, forest.my_id, @cut))
   var answered = 0
 
+  fn mark_made(id: Int, seen: calls.Seen<Stand>) {
+    if watch is some(watching) {
+      await watching.end(forest.moves_of([id]), () => await mark(forest.id, id, seen))
+    } else {
+      await mark(forest.id, id, seen)
+    }
+
+    await on.close()
+  }
+
   if @ids.get(@answered) is some(id) and forest.plan.stands.get(id) is some(stand) {
     <MoveQuestion
       key={id}
-      forest={forest}
-      id={id}
       stand={stand}
       question={Question { cut: @cut, planned: shifts[id].to }}
-      on.confirm={if @answered + 1 < @ids.size { @answered += 1 } else { await on.confirm(@cut) }}
-      on.lapse={await on.lapse(value)}
+      on.made={await mark_made(id, value)}
+      on.unmade={if @answered + 1 < @ids.size { @answered += 1 } else { await on.confirm(@cut) }}
       on.close={on.close()}
     />
   }
 }
 
+// Each question has its own decision, which goes by the stand as it was when that was asked.
 view MoveQuestion(
-  forest: ShownForest,
-  id: Int,
   stand: Stand,
   question: Question,
-  on.confirm,
-  on.lapse: List<Int>,
+  on.made: calls.Seen<Stand>,
+  on.unmade,
   on.close,
 ) {
   live decision = calls.deciding_on(stand)
 
-  fn answer(is_made: Bool) {
-    if not is_made { return await on.confirm() }
-    lapsing = forest.moves_of([id])
-    await mark(forest.id, id, @decision.seen)
-    await on.lapse(lapsing)
-    await on.close()
-  }
-
   <QuestionDialog
     stand={stand}
     question={question}
-    on.answer={await answer(value)}
+    on.answer={if value { await on.made(@decision.seen) } else { await on.unmade() }}
     on.close={on.close()}
   />
 }

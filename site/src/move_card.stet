@@ -5,7 +5,7 @@ import ../../share/plan { Year }
 import ../../share/shown_forest { ShownForest }
 import ../../share/wording
 import ../../src/moves
-import ./endings
+import ./endings { AgreeButton }
 import ./forest_frame { OwnerName, Person }
 import ./made_cut { MoveQuestions }
 
@@ -78,38 +78,38 @@ view Answers(forest: ShownForest, id: Int, move: JointMove, watch: endings.watch
 
   fn agree(unmade_cut: Year? = none) {
     @is_asking = false
-    watch.stop_if_any("agree-{id}", ended => why_stopped(ended, id))
 
     // The last agreement also makes the other moves of these stands lapse.
-    is_last = move.is_settled_by(forest.my_id)
-    answered = if is_last { forest.moves_of(move.shifts.keys()) } else { [id] }
-    await Server.moves.agree(forest.id, id, unmade_cut) catch error {
-      if error.kind is :not_found { await watch.forget([id]) }
+    ends = if move.is_settled_by(forest.my_id) { forest.moves_of(move.shifts.keys()) } else { [id] }
+    await watch.agree(
+      id,
+      ends,
+      "agree-{id}",
+      ended => why_stopped(ended, id),
+      () => await Server.moves.agree(forest.id, id, unmade_cut),
+    ) catch error {
       if error.code != "cut_may_be_made" { fail error }
       @is_asking = true
       return
     }
 
-    await watch.forget(answered)
     toasts.show("You've agreed to joint move {id}.", :success)
   }
 
   fn turn_down() {
-    await Server.moves.turn_down(forest.id, id)
-    await watch.forget([id])
+    await watch.end([id], () => await Server.moves.turn_down(forest.id, id))
   }
 
   <div class="row">
     if move.awaits(forest.my_id) {
-      <button
-        key={watch.stops}
+      <AgreeButton
+        watch={watch}
         id="agree-{id}"
-        class="primary"
         aria-label="Agree to joint move {id}"
         on.click={await agree()}
       >
         "Agree"
-      </button>
+      </AgreeButton>
     }
     <button aria-label="{@verb} joint move {id}" on.click={await turn_down()}>{@verb}</button>
   </div>
@@ -117,8 +117,8 @@ view Answers(forest: ShownForest, id: Int, move: JointMove, watch: endings.watch
     <MoveQuestions
       forest={forest}
       shifts={move.shifts}
+      watch={watch}
       on.confirm={await agree(value)}
-      on.lapse={await watch.forget(value)}
       on.close={@is_asking = false}
     />
   }

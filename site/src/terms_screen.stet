@@ -7,7 +7,7 @@ import ../../share/shown_forest { Proposal, ShownForest }
 import ../../share/wording
 import ../../src/agreement
 import ../../src/forests
-import ./endings
+import ./endings { AgreeButton }
 import ./forest_frame { AreaField, ForestFrame, OwnerName, Person }
 import ./layout { Field, Shell }
 
@@ -133,9 +133,9 @@ view Answers(forest: ShownForest, proposal: Proposal, watch: endings.watch<Offer
   live is_mine = proposal.proposer_id == forest.my_id
 
   fn turn_down() {
-    offer = Offer.of(proposal)
-    await Server.agreement.turn_down(forest.id, @decision.seen)
-    await watch.forget([offer])
+    await watch.end([Offer.of(proposal)], () => {
+      await Server.agreement.turn_down(forest.id, @decision.seen)
+    })
   }
 
   <div class="row">
@@ -148,28 +148,26 @@ view Answers(forest: ShownForest, proposal: Proposal, watch: endings.watch<Offer
   </div>
 }
 
-// It has its own decision, which starts over when the watch stops a press, so no swap stops two.
+// Its decision also stops a press after the terms have changed. So it's keyed to start over when
+// the watch stops one, or one new proposal would stop two.
 view Agreement(forest: ShownForest, proposal: Proposal, watch: endings.watch<Offer>) {
   live decision = calls.deciding_on(proposal.terms)
 
   fn agree() {
-    watch.stop_if_any("agree", _ => "The proposal has changed. Read the new one first.")
     offer = Offer.of(proposal)
-    await Server.agreement.agree(forest.id, @decision.seen) catch error {
-      if error.code == "changed_elsewhere" or error.kind is :not_found {
-        await watch.forget([offer])
-      }
-
-      fail error
-    }
-
-    await watch.forget([offer])
+    await watch.agree(
+      offer,
+      [offer],
+      "agree",
+      _ => "The proposal has changed. Read the new one first.",
+      () => await Server.agreement.agree(forest.id, @decision.seen),
+    )
   }
 
   if can_agree(forest) {
-    <button id="agree" class="primary" on.click={await agree()}>
+    <AgreeButton watch={watch} id="agree" on.click={await agree()}>
       if forest.awaits_my_answer() { "I agree" } else { "Put into force" }
-    </button>
+    </AgreeButton>
   }
 }
 
