@@ -38,9 +38,9 @@ test "an owner who takes her neighbor's name can't pass for him" {
     survey = here.sanna.open_tab("/forests/{here.id}/stands/1")
     expect survey.texts(css("option")).filter(it => it.starts_with("Eero"))
       == ["Eero (aino@example.com)", "Eero (eero@example.com)"]
-    expect survey.texts(css(".chosen-owner")) == ["aino@example.com"]
+    expect survey.texts(css(".chosen-person")) == ["aino@example.com"]
     survey.type("Owner", "Eero (eero@example.com)")
-    expect survey.texts(css(".chosen-owner")) == ["eero@example.com"]
+    expect survey.texts(css(".chosen-person")) == ["eero@example.com"]
 
     _ = here.aino.send(here.proposing([(1, 2040), (2, 2028)], unmade_cut: 2027))
     tab.visit("/forests/{here.id}/moves")

@@ -78,7 +78,7 @@ test "the surveyor is told that a part that's sold loses its year" {
     tab = filled_in(here)
     expect tab.has_text(css(".facts"), "Eero · 4.0 ha · Spruce · Planned for 2030")
     expect tab.count(css("form .alert")) == 0
-      and tab.texts(css(".chosen-owner")) == ["eero@example.com"]
+      and tab.texts(css(".chosen-person")) == ["eero@example.com"]
     tab.type("Owner", "Liisa (liisa@example.com)")
     expect tab.has_text(css("form .alert"), "planned for 2030. The new part loses that year")
     tab.click("Split stand")

@@ -32,7 +32,7 @@ test "a new stand isn't recorded until the neighbors that were typed have been p
     if typed == "1" { tab.click("Record stand") } else { tab.press_in(field, "enter") }
     expect here.forest().plan.stands.size == 2 and complaints(tab) == [not_picked]
     expect ["Number", "Area, in hectares", field].map(it => tab.value(it)) == ["3", "2.5", typed]
-    expect tab.texts(css(".chosen-owner")) == ["liisa@example.com"]
+    expect tab.texts(css(".chosen-person")) == ["liisa@example.com"]
 
     for number in [1, 2] { pick(tab, number) }
     tab.click("Record stand")

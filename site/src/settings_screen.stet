@@ -8,6 +8,7 @@ import ../../src/forests
 import ../../src/people
 import ./forest_frame { ForestFrame }
 import ./layout { Field, Shell }
+import ./person_field { Choice, PersonField }
 
 view SettingsScreen(id: Text) at "/forests/{id}/settings" in Shell {
   live forest = await Server.forests.one(id)
@@ -56,22 +57,15 @@ view HandOverForm(forest: ShownForest) {
     }
   >
     <h2>"Surveyor"</h2>
-    <div>
-      <label>
-        "New surveyor"
-        <select name="surveyor_id" value={edit @chosen_id} required>
-          <option value="">"Choose…"</option>
-          for person in @others {
-            <option value={person.id}>"{person.name} ({person.email})"</option>
-          }
-        </select>
-      </label>
-
-      // The field cuts a long name short, and the address with it.
-      if @others.first_where(it => it.id == @chosen_id) is some(chosen) {
-        <small class="person chosen-person muted">{chosen.email}</small>
-      }
-    </div>
+    <PersonField
+      label="New surveyor"
+      blank="Choose…"
+      choices={@others.map(it => Choice { id: it.id, name: it.name, email: it.email })}
+      chosen_email={@others.first_where(it => it.id == @chosen_id)?.email}
+      name="surveyor_id"
+      value={edit @chosen_id}
+      required
+    />
     <small class="muted">"They take the place of {forest.surveyor}."</small>
     <button>"Hand over"</button>
   </form>

@@ -10,6 +10,7 @@ import ./forest_frame { AreaField }
 import ./forest_map { Ground, Highlight, Markers }
 import ./geometry { Point }
 import ./layout { Field }
+import ./person_field { Choice, PersonField }
 import ./sketch { Sketch }
 
 // The children are the form's buttons.
@@ -95,24 +96,17 @@ pub view SurveyFields(
   </div>
 }
 
-// `blank` is the label of the option that picks nobody.
-pub view OwnerField(forest: ShownForest, chosen_id: Str, blank: Str, ...select) {
-  <div>
-    <label>
-      "Owner"
-      <select ...>
-        <option value="">{blank}</option>
-        for owner in forest.owners {
-          <option value={owner.id}>"{owner.name} ({forest.emails[owner.id]})"</option>
-        }
-      </select>
-    </label>
+pub view OwnerField(forest: ShownForest, chosen_id: Str, blank: Str, ...PersonField) {
+  live owners =
+    forest.owners.map(it => Choice { id: it.id, name: it.name, email: forest.emails[it.id] })
 
-    // The field cuts a long name short, and the address with it.
-    if forest.emails.get(chosen_id) is some(email) {
-      <small class="person chosen-owner muted">{email}</small>
-    }
-  </div>
+  <PersonField
+    label="Owner"
+    blank={blank}
+    choices={@owners}
+    chosen_email={forest.emails.get(chosen_id)}
+    ...
+  />
 }
 
 // For a stand that's changing hands in the year of its cut. The server refuses that until it's
