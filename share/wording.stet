@@ -5,9 +5,6 @@ import ./limit { Objection }
 import ./plan { Hectares, Plan, Terms, Year, years_ahead }
 import ./shown_forest { Owner }
 
-// For a field of stands that still holds typed text, which a save would leave out.
-pub const not_picked = "Pick each stand from the list, or clear what's typed."
-
 // As in "4.0 ha" or "4.25 ha". It's never rounded, so an area over the limit never looks equal to
 // it.
 pub fn hectares(area: Hectares) -> Text {

@@ -105,8 +105,8 @@ main.forest > header hgroup { display: flex; flex-wrap: wrap; align-items: basel
 /* Recording a stand */
 .placing { cursor: crosshair }
 .pair { display: grid; grid-template-columns: repeat(2, minmax(0, 1fr)); gap: 1rem; align-items: start }
-.neighbors, .stands-field { display: grid; gap: .4rem }
-.neighbors .field-error { flex-basis: 100%; padding-inline: .45rem }
+.stands-field { display: grid; gap: .4rem }
+.stands-field .field-error { flex-basis: 100%; padding-inline: .45rem }
 .suggestion { display: flex; align-items: center; justify-content: space-between; gap: .75rem }
 .suggestion :is(button, .button) { flex: none }
 .breach, .due-cut { display: grid; gap: .5rem }

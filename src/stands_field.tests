@@ -20,7 +20,7 @@ fn pick(tab: BrowserTab, number: Int) {
   tab.click(css("[role=option]", text: "stand {number}"))
 }
 
-fn complaints(tab: BrowserTab) -> List<Text> { tab.texts(css(".neighbors .field-error")) }
+fn complaints(tab: BrowserTab) -> List<Text> { tab.texts(css(".stands-field .field-error")) }
 
 test "a new stand isn't recorded until the neighbors that were typed have been picked" {
   play(() => {

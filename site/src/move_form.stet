@@ -1,6 +1,5 @@
 // An owner puts a joint move together, sees what it would lead to, and proposes it.
 import router
-import widgets/combobox { MultiSelect, Option }
 import widgets/toasts
 import ../../share/joint { Shift, Shifts, max_moved_stands }
 import ../../share/plan { Plan, Stand, Year, years_ahead }
@@ -11,6 +10,7 @@ import ./forest_frame { OwnerName }
 import ./made_cut { MoveQuestions }
 import ./move_card
 import ./seen_areas
+import ./stands_field { StandsField }
 
 // The stands of a move that's being put together, by id, each with its new year once it has one.
 pub type Wishes = Map<Int, Year?>
@@ -22,10 +22,10 @@ pub fn shifts_for(plan: Plan, wishes: Wishes) -> Shifts {
 
 // `on.show` is given the year that's most worth looking at.
 pub view MoveForm(forest: ShownForest, edit wishes: Wishes, on.show: Int, on.close) {
-  var search = ""
+  var typed = ""
   live ids = @wishes.keys().filter(id => forest.plan.stands.has(id))
   live shifts = shifts_for(forest.plan, @wishes)
-  live missing = what_is_missing(forest, @ids, @shifts, @search)
+  live missing = what_is_missing(forest, @ids, @shifts, @typed)
   live why_not = if @missing is none { move_card.misfit(forest, @shifts) } else { none }
   live others = @shifts.keys().filter(id => @shifts[id].owner_id != forest.my_id)
   live seen = seen_areas.remember(forest.plan, @ids)
@@ -59,9 +59,13 @@ pub view MoveForm(forest: ShownForest, edit wishes: Wishes, on.show: Int, on.clo
   <div class="card stack move move-form" data-never-store="">
     <h2 tabindex="-1" autofocus>"A joint move"</h2>
     <StandsField
-      forest={forest}
+      id="moved-stands"
+      label="Stands to move"
+      plan={forest.plan}
+      choices={forest.plan.stands.keys()}
       chosen={@ids}
-      search={edit @search}
+      label_of={id => with_owner(forest, id)}
+      typed={edit @typed}
       on.change={@wishes = Map.of(value, id => (id, @wishes.get(id) else none))}
     />
     <ul class="list">
@@ -109,8 +113,8 @@ pub view MoveForm(forest: ShownForest, edit wishes: Wishes, on.show: Int, on.clo
   }
 }
 
-fn what_is_missing(forest: ShownForest, ids: [Int], shifts: Shifts, search: Str) -> Text? {
-  if not search.is_blank() { return wording.not_picked }
+fn what_is_missing(forest: ShownForest, ids: [Int], shifts: Shifts, typed: Str) -> Text? {
+  if stands_field.notice(typed) is some(notice) { return notice }
   if not (2 <= ids.size <= max_moved_stands) {
     return "Choose 2 to {max_moved_stands} stands, here or on the map."
   }
@@ -124,25 +128,9 @@ fn what_is_missing(forest: ShownForest, ids: [Int], shifts: Shifts, search: Str)
   "Choose a new year for {wording.stands(forest.plan, undecided)}."
 }
 
-view StandsField(forest: ShownForest, chosen: List<Int>, edit search: Text, on.change: List<Int>) {
-  live all = forest.plan.in_order(forest.plan.stands.keys()).map(id => option(forest, id))
-  live offered = @all.filter(it => it.label.lower_ascii().contains(@search.trim().lower_ascii()))
-
-  <div class="stands-field">
-    <label for="moved-stands">"Stands to move"</label>
-    <MultiSelect
-      id="moved-stands"
-      chosen={chosen.map(id => option(forest, id))}
-      options={@offered}
-      on.search={@search = value}
-      on.change={on.change(value.filter_map(it => it.value.to_int()))}
-    />
-  </div>
-}
-
-fn option(forest: ShownForest, id: Int) -> Option {
+fn with_owner(forest: ShownForest, id: Int) -> Text {
   stand = forest.plan.stands[id]
-  Option { value: "{id}", label: "stand {stand.number} ({forest.owner_name(stand.owner_id)})" }
+  "stand {stand.number} ({forest.owner_name(stand.owner_id)})"
 }
 
 view WishRow(forest: ShownForest, stand: Stand, year: Year?, on.change: Year?) {

@@ -1,6 +1,5 @@
 // The map and the fields that the forms for a new stand, a correction and a split share.
 import editing { Draft }
-import widgets/combobox { MultiSelect, Option }
 import ../../share/breaches { BrokenCuts }
 import ../../share/plan { Plan, Spot, Trees, Year, drops_cut }
 import ../../share/shown_forest { ShownForest }
@@ -12,6 +11,7 @@ import ./geometry { Point }
 import ./layout { Field }
 import ./person_field { Choice, PersonField }
 import ./sketch { Sketch }
+import ./stands_field { StandsField }
 
 // The children are the form's buttons.
 pub view SurveyFields(
@@ -203,29 +203,23 @@ view PlacingMap(saved: Plan, preview: ShownForest, id: Int, on.place: Spot) {
 // the form while one is typed and not picked. `gone` are those that were chosen and have since been
 // removed, which the form still holds.
 view NeighborsField(plan: Plan, id: Int, gone: List<Int>, edit part: Draft<List<Int>>) {
-  var search = ""
-  var resets = 0  // A form's reset would leave spaces in the field, so that starts it over.
+  var typed = ""
+  live others = plan.stands.keys().filter(other => other != id)
   live chosen = plan.neighbors(id)
   live missed = sketch.lying_against(plan, id).filter(other => not @chosen.has(other))
-  live offered = options(plan, plan.stands.keys().filter(other => other != id))
-    .filter(option => option.label.lower_ascii().contains(@search.trim().lower_ascii()))
 
-  <div class="neighbors">
-    <label for="neighbors">"Stands that it touches"</label>
-    <MultiSelect
-      key={@resets}
-      id="neighbors"
-      chosen={
-        options(plan, @chosen)
-          + gone.map(other => Option { value: "{other}", label: "a stand that's gone" })
-      }
-      options={@offered}
-      form-part={edit @part}
-      form-problem={if not @search.is_blank() { wording.not_picked }}
-      on.reset={if @search != "" { (@search, @resets) = ("", @resets + 1) }}
-      on.search={@search = value}
-      on.change={@part.set(value.filter_map(option => option.value.to_int()).sorted())}
-    />
+  <StandsField
+    id="neighbors"
+    label="Stands that it touches"
+    plan={plan}
+    choices={@others}
+    chosen={plan.in_order(@chosen) + gone}
+    label_of={it => if gone.has(it) { "a stand that's gone" } else { wording.stands(plan, [it]) }}
+    typed={edit @typed}
+    form-part={edit @part}
+    form-problem={stands_field.notice(@typed)}
+    on.change={@part.set(value.sorted())}
+  >
     if not @missed.is_empty() {
       <div class="alert warning suggestion">
         <span>"On the map, it lies against {wording.stands(plan, @missed)}."</span>
@@ -234,9 +228,5 @@ view NeighborsField(plan: Plan, id: Int, gone: List<Int>, edit part: Draft<List<
         </button>
       </div>
     }
-  </div>
-}
-
-fn options(plan: Plan, ids: [Int]) -> List<Option> {
-  plan.in_order(ids).map(id => Option { value: "{id}", label: wording.stands(plan, [id]) })
+  </StandsField>
 }
