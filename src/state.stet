@@ -51,9 +51,9 @@ pub fn State.save_forest(edit self, edit tx: saved_state.Tx, id: Str, saved: For
   claim @has_saved(id, saved, none)
   claim is_logged_as(old self, self, id, tx.user_id)
 
-  kept = saved.without_lapsed_moves()
+  (kept, entry) = @after_lapses(saved, none, text)
   proof may_save_without_lapsed(self, Author.of(tx), id, saved, kept, Declared {})
-  @put_forest(edit tx, id, kept, entries.with_lapses(self, text, saved, kept))
+  @put_forest(edit tx, id, kept, entry)
 }
 
 // For a change that may break or drop just the cuts in `declared`, or split the stand that it
@@ -72,11 +72,20 @@ pub fn State.save_declared(
   claim @logbook.count_under(id) > (old @logbook).count_under(id)
   claim is_logged_as(old self, self, id, tx.user_id)
 
-  kept = saved.without_lapsed_moves(declared.split_id)
+  (kept, entry) = @after_lapses(saved, declared.split_id, text)
   proof may_save_without_lapsed(self, Author.of(tx), id, saved, kept, declared)
   count = (@declarations.get(id)?.count else 0) + 1
   @declarations.put(id, Declaration { count, declared })
-  @put_forest(edit tx, id, kept, entries.with_lapses(self, text, saved, kept))
+  @put_forest(edit tx, id, kept, entry)
+}
+
+// The forest without the moves that have lapsed, and the logbook's entry with word of those.
+fn State.after_lapses(self, saved: Forest, split_id: Int?, text: Str) -> (Forest, Text) {
+  claim identical(result.0, Forest { ..saved, moves: result.0.moves })
+  claim result.0.has_moves_that_stand(saved, split_id)
+
+  kept = saved.without_lapsed_moves(split_id)
+  (kept, entries.with_lapses(self, text, saved, kept))
 }
 
 fn State.put_forest(edit self, edit tx: saved_state.Tx, id: Str, take saved: Forest, text: Str) {
