@@ -23,6 +23,7 @@ pub fn shifts_for(plan: Plan, wishes: Wishes) -> Shifts {
 // `on.show` is given the year that's most worth looking at.
 pub view MoveForm(forest: ShownForest, edit wishes: Wishes, on.show: Int, on.close) {
   var typed = ""
+  live all_ids = forest.plan.stands.keys()
   live ids = @wishes.keys().filter(id => forest.plan.stands.has(id))
   live shifts = shifts_for(forest.plan, @wishes)
   live missing = what_is_missing(forest, @ids, @shifts, @typed)
@@ -62,7 +63,7 @@ pub view MoveForm(forest: ShownForest, edit wishes: Wishes, on.show: Int, on.clo
       id="moved-stands"
       label="Stands to move"
       plan={forest.plan}
-      choices={forest.plan.stands.keys()}
+      choices={@all_ids}
       chosen={@ids}
       label_of={id => with_owner(forest, id)}
       typed={edit @typed}
